@@ -1,0 +1,48 @@
+// Home money, foreign prices, and the exchange rates between them.
+import json { Json }
+import time
+
+// Home and foreign amounts have different types, so one can't be added to the other by mistake.
+pub type Money = Decimal(2)
+pub type Foreign = Decimal(2)
+pub type Ratio = Decimal(6)
+
+// What a person enters has an upper limit, which keeps every total far from overflowing.
+pub type Amount = Money where 0 <= it <= 9_999_999_999, "Enter an amount from 0 to 9,999,999,999."
+
+pub type ForeignAmount = Foreign
+  where 0 <= it <= 9_999_999_999, "Enter an amount from 0 to 9,999,999,999."
+
+// A rate is what one unit of a foreign currency costs in home money.
+pub type Rate = Ratio where 0 < it <= 1000, "Enter a rate above 0, and no more than 1,000."
+
+pub type Currency = Text
+  where it.size == 3 and it.bytes.all(letter => letter is 'A'..='Z'),
+    "Use a code of three capital letters, such as NZD."
+
+// A payment records what really left the bank, so no later rate has a say in it.
+pub data Payment is Json { day: time.Date, amount: Amount }
+
+pub data Rates is Json { home: Currency, foreign: Map<Currency, Rate> = Map() }
+
+pub fn Rates.of(self, currency: Currency) -> Rate? {
+  if currency == @home { 1 } else { @foreign.get(currency) }
+}
+
+pub fn Rates.knows(self, currency: Currency) -> Bool { @of(currency) is not none }
+
+pub fn Rates.currencies(self) -> List<Currency> { [@home] + @foreign.keys() }
+
+pub fn Rates.convert(self, amount: ForeignAmount, currency: Currency) -> Money {
+  require @knows(currency)
+
+  at_rate(amount, @of(currency) else panic("the currency has a rate"))
+}
+
+pub fn at_rate(amount: ForeignAmount, rate: Rate) -> Money {
+  // The result is the nearest cent, and half a cent rounds up.
+  claim -500_000 < result.units * 1_000_000 - amount.units * rate.units <= 500_000
+  claim result >= 0
+
+  Money.units(amount.units).mul(rate, :half_up) else panic("the limits keep the product in range")
+}
