@@ -1,0 +1,70 @@
+// A shipping bill, and how it's shared among the requests that it covers.
+import json { Json }
+import time
+import ./money { Currency, ForeignAmount, Money, Payment, Rates }
+
+// A freight bill takes the place of a supplier's estimate. Other charges come on top of it.
+pub table Kind | label: Str {
+  freight      | "Freight"
+  charges      | "Duty and port charges"
+}
+
+pub table Basis | label: Str | unit: Str {
+  weight        | "Weight"   | "kg"
+  volume        | "Volume"   | "m³"
+  value         | "Value"    | ""
+  equal         | "Equally"  | ""
+}
+
+pub type Quantity = Decimal(3)
+pub type Measure = Quantity where 0 < it <= 9_999_999_999_000, "Enter a number above 0."
+
+// The measure is kept on the bill, so a later change to a request or a rate can't shift a share.
+pub data Line is Json { request: Int, measure: Measure }
+pub type Lines = List<Line> where it.size > 0, "A bill has to cover a request."
+
+pub data Bill is Json {
+  name: Text,
+  day: time.Date,
+  kind: Kind,
+  currency: Currency,
+  amount: ForeignAmount,
+  basis: Basis,
+  lines: Lines,
+  payment: Payment? = none,
+}
+
+pub data Share { request: Int, amount: Money }
+
+pub fn Bill.is_paid(self) -> Bool { @payment is not none }
+
+pub fn Bill.covers(self, request: Int) -> Bool { @lines.any(line => line.request == request) }
+
+// What the bill comes to in home money.
+pub fn Bill.total(self, rates: Rates) -> Money {
+  if @payment is some(paid) { paid.amount } else { rates.convert(@amount, @currency) }
+}
+
+pub fn Bill.share_of(self, request: Int, rates: Rates) -> Money {
+  shares = share_out(@total(rates), @lines)
+  shares.sum(share => if share.request == request { share.amount } else { 0 })
+}
+
+// The cents that rounding leaves over go to the lines that lost the most by it.
+pub fn share_out(total: Money, lines: Lines) -> List<Share> {
+  require total >= 0
+  spec whole = lines.sum(line => line.measure.units)
+  claim result.sum(share => share.amount) == total
+  claim result.size == lines.size
+  claim every i, share in result { share.request == lines[i].request }
+
+  // Nobody is given a negative share, or one that's a cent or more from the exact proportion.
+  claim every share in result { share.amount >= 0 }
+  claim every i, share in result {
+    -whole < share.amount.units * whole - total.units * lines[i].measure.units < whole
+  }
+
+  amounts = total.split_by_weights(lines.map(line => line.measure.units))
+    else panic("a bill has a line, and each measure is positive")
+  List.filled_by(lines.size, i => Share { request: lines[i].request, amount: amounts[i] })
+}
