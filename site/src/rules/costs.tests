@@ -1,0 +1,44 @@
+import ./fixtures { details, nzd_at, nzd_bill, nzd_quote, today }
+import ./money { Payment }
+
+const pump = Request {
+  id: 1,
+  details: details("Pump"),
+  chosen: nzd_quote("Kiwi", 1000, freight: 400),
+}
+
+test "a freight bill replaces the estimate, and other charges add to it" {
+  var bills = Bills()
+  expect delivered(pump, bills, nzd_at(1.5)) == 2100
+  bills[1] = nzd_bill(100, [(1, 1)], kind: :charges)
+  expect delivered(pump, bills, nzd_at(1.5)) == 2250
+  bills[2] = nzd_bill(5000, [(2, 1)])
+  expect delivered(pump, bills, nzd_at(1.5)) == 2250
+  bills[3] = nzd_bill(3000, [(1, 10), (2, 20)])
+  expect delivered(pump, bills, nzd_at(1.5)) == 3150
+}
+
+test "a new rate moves the unpaid freight, and not the paid goods" {
+  bought = Request { ..pump, stage: :ordered, payment: Payment { day: today, amount: 1490 } }
+  expect delivered(bought, Bills(), nzd_at(1.5)) == 2090
+  expect delivered(bought, Bills(), nzd_at(2)) == 2290
+  expect paid(bought, Bills(), nzd_at(2)) == 1490
+}
+
+test "a request is spent only when it's received, and its goods and bills are paid" {
+  var request = copy pump, bills = Bills()
+  expect standing(request, bills) == :reserved
+  request.stage = :approved
+  expect standing(request, bills) == :reserved
+  request.stage = :received
+  expect standing(request, bills) == :committed
+  request.payment = Payment { day: today, amount: 1500 }
+  expect standing(request, bills) == :committed
+  expect standing(Request { ..request, expects_freight_bill: false }, bills) == :spent
+  bills[1] = nzd_bill(300, [(1, 1)])
+  expect standing(request, bills) == :committed
+  bills[1] = Bill { ..nzd_bill(300, [(1, 1)]), payment: Payment { day: today, amount: 450 } }
+  expect standing(request, bills) == :spent
+  expect standing(Request { ..request, stage: :shipped }, bills) == :committed
+  expect standing(Request { ..request, payment: none }, bills) == :committed
+}

@@ -1,0 +1,70 @@
+// A request to buy something, with its quotes, its signatures and its history.
+import json { Json }
+import time
+import unicode
+import ./money { Currency, ForeignAmount, Money, Payment }
+
+pub table Stage | label: Str | is_placed: Bool {
+  quoted        | "Quoted"   | false
+  approved      | "Approved" | false
+  ordered       | "Ordered"  | true
+  shipped       | "Shipped"  | true
+  received      | "Received" | true
+}
+
+// `freight` is the supplier's estimate, in the same currency as the price.
+pub data Quote is Json {
+  supplier: Text,
+  currency: Currency,
+  price: ForeignAmount,
+  freight: ForeignAmount,
+}
+
+// People sign for an amount, so a signature lapses while the cost is above it.
+pub data Signature is Json { signer: Text, day: time.Date, up_to: Money }
+
+pub data Details is Json { title: Text, category: Text, budget: Int, raised: time.Date }
+
+pub type Event =
+  | signed(signer: Text, up_to: Money)
+  | unsigned(signer: Text)
+  | signatures_cleared
+  | approved(up_to: Money)
+  | outgrew(cost: Money, approved_cost: Money)
+  | route_changed
+  | placed(cost: Money, approved_cost: Money)
+  | moved(to: Stage)
+  | paid(amount: Money)
+  | payment_taken_back
+
+pub data Entry is Json { day: time.Date, event: Event }
+
+pub data Request is Json {
+  id: Int,
+  details: Details,
+  chosen: Quote,
+  other_quotes: List<Quote> = [],
+  stage: Stage = :quoted,
+  signatures: List<Signature> = [],
+  approved_cost: Money = 0,  // This is 0 while the request is quoted.
+  payment: Payment? = none,
+  expects_freight_bill: Bool = true,
+  history: List<Entry> = [],
+}
+
+pub fn Request.number(self) -> Text { "PR-{@id.zero_pad(3)}" }
+
+pub fn Request.quotes(self) -> List<Quote> { [@chosen] + @other_quotes }
+
+pub fn Request.quote_count(self) -> Int { 1 + @other_quotes.size }
+
+pub fn Request.has_quote_from(self, supplier: Str) -> Bool {
+  @quotes().any(quote => is_same_name(quote.supplier, supplier))
+}
+
+pub fn Request.note(edit self, day: time.Date, event: Event) { @history.push(Entry { day, event }) }
+
+// Case and stray spaces don't make a second supplier, or a second kind of goods.
+pub fn is_same_name(one: Str, other: Str) -> Bool {
+  unicode.name_key(one) == unicode.name_key(other)
+}
