@@ -54,6 +54,8 @@ pub fn Policy.route(self, cost: Money) -> Route {
 pub fn Policy.ceiling(self, cost: Money) -> Money {
   require cost >= 0
   claim cost <= result and result * 100 <= cost * (100 + @margin)
+  claim (result + 0.01) * 100 > cost * (100 + @margin)
+    or @bands.any(band => band.from == result + 0.01)
 
   // The margin never lets anyone approve an amount that needs more than they were asked for.
   claim every band in @bands { (band.from <= result) == (band.from <= cost) }

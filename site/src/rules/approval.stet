@@ -1,0 +1,72 @@
+// When a request has the quotes and signatures that a cost calls for.
+import time
+import ./money { Money }
+import ./policy { Policy }
+import ./requests { Request }
+
+pub fn is_signed(request: Request, signer: Str, cost: Money) -> Bool {
+  request.signatures.any(signature => signature.signer == signer and signature.up_to >= cost)
+}
+
+pub fn has_signatures(request: Request, cost: Money, policy: Policy) -> Bool {
+  policy.bands.all(
+    band => cost < band.from or band.signers.all(signer => is_signed(request, signer, cost))
+  )
+}
+
+pub fn has_quotes(request: Request, cost: Money, policy: Policy) -> Bool {
+  policy.bands.all(band => cost < band.from or request.quote_count() >= band.quotes)
+}
+
+pub fn may_be_ordered(request: Request, cost: Money, policy: Policy) -> Bool {
+  cost <= request.approved_cost
+    and has_quotes(request, cost, policy)
+    and has_signatures(request, cost, policy)
+}
+
+// An order can't be taken back from a supplier, so one that outgrows its approval stays where it is
+// and goes back for signatures.
+pub fn is_overrun(request: Request, cost: Money) -> Bool {
+  request.stage.is_placed and cost > request.approved_cost
+}
+
+// The cost that the signatures approve: the ceiling, unless somebody signed for less.
+pub fn cost_to_approve(request: Request, cost: Money, policy: Policy) -> Money {
+  require cost >= 0
+  claim cost <= result <= policy.ceiling(cost)
+
+  // Nothing is approved for more than its signers put their names to, or more than they may sign.
+  claim if has_signatures(request, cost, policy) { has_signatures(request, result, policy) }
+  claim if has_quotes(request, cost, policy) { has_quotes(request, result, policy) }
+
+  var limit = policy.ceiling(cost)
+  for done, signature in request.signatures {
+    invariant every earlier in request.signatures[..done] {
+      earlier.up_to < cost or limit <= earlier.up_to
+    }
+
+    if cost <= signature.up_to < limit { limit = signature.up_to }
+  }
+
+  limit
+}
+
+// Returns an approved request to the quoted stage if its approval no longer covers it. It keeps its
+// signatures, since any that were given for enough still count.
+pub fn review(edit request: Request, cost: Money, policy: Policy, today: time.Date) {
+  spec is_returned =
+    (old request).stage == :approved and not may_be_ordered(old request, cost, policy)
+  claim if is_returned {
+    request == Request { ..old request, stage: :quoted, approved_cost: 0, history: request.history }
+  } else {
+    identical(request, old request)
+  }
+
+  if request.stage != :approved or may_be_ordered(request, cost, policy) { return }
+  approved_cost = copy request.approved_cost
+  request.note(
+    today,
+    if cost > approved_cost { :outgrew(cost, approved_cost) } else { :route_changed },
+  )
+  (request.stage, request.approved_cost) = (:quoted, 0)
+}
