@@ -1,0 +1,13 @@
+// Why the board turns a change down, in words for the purchaser.
+pub table Refusal     | message: Str {
+  gone                | "That's no longer on the board."
+  already_approved    | "It's already approved. Send it back to Quoted to change that."
+  supplier_has_quoted | "That supplier has already quoted for this request."
+  not_a_signer        | "This request's route doesn't ask for that signature."
+  needs_quotes        | "It needs more quotes before it can be approved."
+  needs_signatures    | "It needs more signatures before it can be approved."
+  not_approved        | "It has to be approved before it's ordered."
+  not_ordered         | "Nothing can be paid for until it's ordered."
+  not_received        | "The freight estimate stays until the goods are received."
+  already_paid        | "It's already paid. Take the payment back first."
+}

@@ -1,0 +1,179 @@
+// The steps that the purchaser can take with one request.
+import time
+import ./approval
+import ./money { Amount, Money, Payment }
+import ./policy { Policy }
+import ./refusals { Refusal }
+import ./requests { Details, Quote, Request, Signature, Stage, is_same_name }
+
+pub type Step =
+  | describe(Details)
+  | add_quote(Quote)
+  | revise_quote(supplier: Text, quote: Quote)
+  | remove_quote(supplier: Text)
+  | choose_quote(supplier: Text)
+  | sign(signer: Text)
+  | unsign(signer: Text)
+  | move(to: Stage)
+  | approve_overrun
+  | pay(Amount)
+  | take_back_payment
+  | expect_freight_bill(Bool)
+
+// `cost` is the request's delivered cost before the step.
+pub data Facts { cost: Money, policy: Policy, today: time.Date } where cost >= 0
+
+pub fn take_step(edit request: Request, step: Step, facts: Facts) {
+  spec was = old request
+  claim request.id == was.id
+
+  // Only an approved request becomes an order, and nothing that sets its cost changes on the way.
+  claim if request.stage.is_placed and not was.stage.is_placed {
+    was.stage == :approved
+      and request == Request { ..was, stage: request.stage, history: request.history }
+  }
+
+  // The approved cost goes up only when everyone on the route has signed for the new amount.
+  claim if request.approved_cost > was.approved_cost and request.stage != :quoted {
+    approval.has_signatures(request, request.approved_cost, facts.policy)
+  }
+
+  match step {
+    :describe(details) => describe(edit request, details, facts.today)
+    :add_quote(quote) => add_quote(edit request, quote)
+    :revise_quote(supplier, quote) => revise_quote(edit request, supplier, quote, facts.today)
+    :remove_quote(supplier) => _ = take_other_quote(edit request, supplier)
+    :choose_quote(supplier) => choose_quote(edit request, supplier, facts.today)
+    :sign(signer) => sign(edit request, signer, facts)
+    :unsign(signer) => unsign(edit request, signer, facts.today)
+    :move(to) => move(edit request, to, facts)
+    :approve_overrun => approve_overrun(edit request, facts)
+    :pay(amount) => pay(edit request, amount, facts.today)
+    :take_back_payment => take_back_payment(edit request, facts.today)
+    :expect_freight_bill(is_expected) => expect_freight_bill(edit request, is_expected)
+  }
+}
+
+fn check_is_quoted(request: Request) {
+  if request.stage != :quoted { fail Refusal.already_approved }
+}
+
+// People sign for one supplier and one budget, so a change to either needs their signatures again.
+fn clear_signatures(edit request: Request, today: time.Date) {
+  if not request.signatures.is_empty() { request.note(today, :signatures_cleared) }
+  request.signatures = []
+}
+
+fn describe(edit request: Request, details: Details, today: time.Date) {
+  if details.budget != request.details.budget {
+    check_is_quoted(request)
+    clear_signatures(edit request, today)
+  }
+
+  request.details = details
+}
+
+fn add_quote(edit request: Request, quote: Quote) {
+  check_is_quoted(request)
+  if request.has_quote_from(quote.supplier) { fail Refusal.supplier_has_quoted }
+  request.other_quotes.push(quote)
+}
+
+fn revise_quote(edit request: Request, supplier: Str, quote: Quote, today: time.Date) {
+  check_is_quoted(request)
+  is_renamed = not is_same_name(supplier, quote.supplier)
+  if is_renamed and request.has_quote_from(quote.supplier) { fail Refusal.supplier_has_quoted }
+  if request.chosen.supplier == supplier {
+    if is_renamed { clear_signatures(edit request, today) }
+    request.chosen = quote
+  } else {
+    _ = take_other_quote(edit request, supplier)
+    request.other_quotes.push(quote)
+  }
+}
+
+fn take_other_quote(edit request: Request, supplier: Str) -> Quote {
+  check_is_quoted(request)
+  position =
+    request.other_quotes.find_where(quote => quote.supplier == supplier) else fail Refusal.gone
+  request.other_quotes.remove(position)
+}
+
+fn choose_quote(edit request: Request, supplier: Str, today: time.Date) {
+  if request.chosen.supplier == supplier { return }
+  quote = take_other_quote(edit request, supplier)
+  previous = replace(edit request.chosen, quote)
+  request.other_quotes.push(previous)
+  clear_signatures(edit request, today)
+}
+
+fn sign(edit request: Request, signer: Str, facts: Facts) {
+  if not approval.is_overrun(request, facts.cost) { check_is_quoted(request) }
+  if not facts.policy.route(facts.cost).signers.has(signer) { fail Refusal.not_a_signer }
+  up_to = facts.policy.ceiling(facts.cost)
+  request.signatures.retain(signature => signature.signer != signer)
+  request.signatures.push(Signature { signer, day: facts.today, up_to })
+  request.note(facts.today, :signed(signer, up_to))
+}
+
+fn unsign(edit request: Request, signer: Str, today: time.Date) {
+  check_is_quoted(request)
+  position =
+    request.signatures.find_where(signature => signature.signer == signer) else fail Refusal.gone
+  _ = request.signatures.remove(position)
+  request.note(today, :unsigned(signer))
+}
+
+fn move(edit request: Request, to: Stage, facts: Facts) {
+  if to == request.stage { return }
+  if request.stage == :quoted {
+    if to.is_placed { fail Refusal.not_approved }
+    if not approval.has_quotes(request, facts.cost, facts.policy) { fail Refusal.needs_quotes }
+    approve(edit request, facts)
+  } else if request.stage == :approved and to.is_placed {
+    request.note(facts.today, :placed(facts.cost, copy request.approved_cost))
+    if to != :ordered { request.note(facts.today, :moved(to)) }
+  } else {
+    if request.payment is not none and not to.is_placed { fail Refusal.already_paid }
+    if to == :quoted { request.approved_cost = 0 }
+    request.expects_freight_bill = true
+    request.note(facts.today, :moved(to))
+  }
+
+  request.stage = to
+}
+
+fn approve(edit request: Request, facts: Facts) {
+  if not approval.has_signatures(request, facts.cost, facts.policy) {
+    fail Refusal.needs_signatures
+  }
+
+  approved_cost = approval.cost_to_approve(request, facts.cost, facts.policy)
+  request.approved_cost = approved_cost
+  request.note(facts.today, :approved(approved_cost))
+}
+
+// It's too late to ask for more quotes, so an overrun needs only signatures.
+fn approve_overrun(edit request: Request, facts: Facts) {
+  if not approval.is_overrun(request, facts.cost) { fail Refusal.already_approved }
+  approve(edit request, facts)
+}
+
+fn pay(edit request: Request, amount: Amount, today: time.Date) {
+  if not request.stage.is_placed { fail Refusal.not_ordered }
+  if request.payment is not none { fail Refusal.already_paid }
+  request.payment = Payment { day: today, amount }
+  request.note(today, :paid(amount))
+}
+
+fn take_back_payment(edit request: Request, today: time.Date) {
+  if request.payment is none { return }
+  request.payment = none
+  request.note(today, :payment_taken_back)
+}
+
+// The estimate can be dropped only once the goods are here, or it could hide part of the cost.
+fn expect_freight_bill(edit request: Request, is_expected: Bool) {
+  if request.stage != :received { fail Refusal.not_received }
+  request.expects_freight_bill = is_expected
+}

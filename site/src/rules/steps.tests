@@ -1,0 +1,89 @@
+import ./fixtures { details, nzd_quote, today }
+import ./policy { starting_policy }
+
+const pump = Request { id: 1, details: details("Pump"), chosen: nzd_quote("Kiwi", 1000) }
+const head = Step.sign("Head of Division")
+const finance = Step.sign("Finance Officer")
+
+fn after(request: Request, cost: Money, steps: [Step]) -> Request {
+  var changed = copy request
+  for step in steps {
+    take_step(edit changed, step, Facts { cost, policy: starting_policy(), today })
+  }
+
+  changed
+}
+
+test "approval waits for the quotes and then the signatures that the cost calls for" {
+  second = Step.add_quote(nzd_quote("Tasman", 1200))
+  expect after(pump, 6000, [head, finance, :move(:approved)]) fails Refusal.needs_quotes
+  expect after(pump, 6000, [second, head, :move(:approved)]) fails Refusal.needs_signatures
+  expect after(pump, 6000, [second, head, finance, :move(:approved)]).approved_cost == 6300
+  expect after(pump, 1000, [finance]) fails Refusal.not_a_signer
+  expect after(pump, 1000, [
+    head,
+    :unsign("Head of Division"),
+    :move(:approved),
+  ]) fails Refusal.needs_signatures
+}
+
+test "a signature lapses when the cost passes it" {
+  signed = after(pump, 1000, [head])
+  expect after(signed, 1050.01, [:move(:approved)]) fails Refusal.needs_signatures
+  expect after(signed, 1050.01, [head, :move(:approved)]).signatures.map(it => it.up_to)
+    == [1102.51]
+}
+
+test "no stage can be reached by skipping approval" {
+  stage = each(Stage.ordered, :shipped, :received)
+  expect after(pump, 1000, [head, :move(stage)]) fails Refusal.not_approved
+}
+
+test "one supplier can't count as two quotes" {
+  expect after(pump, 1000, [:add_quote(nzd_quote(" KIWI ", 5))]) fails Refusal.supplier_has_quoted
+  two = after(pump, 1000, [:add_quote(nzd_quote("Tasman", 5))])
+  expect after(two, 1000, [
+    :revise_quote("Tasman", nzd_quote("kiwi", 5)),
+  ]) fails Refusal.supplier_has_quoted
+}
+
+test "another supplier or budget needs new signatures, and a corrected price doesn't" {
+  signed = after(pump, 1000, [:add_quote(nzd_quote("Tasman", 900)), head])
+  expect after(signed, 1000, [:choose_quote("Tasman")]).signatures.is_empty()
+  expect after(signed, 1000, [:revise_quote("Kiwi", nzd_quote("Moa", 1000))]).signatures.is_empty()
+  expect after(signed, 1000, [:describe(details("Pump", budget: 2))]).signatures.is_empty()
+  expect after(signed, 1000, [:revise_quote("Kiwi", nzd_quote("Kiwi", 990))]).signatures.size == 1
+}
+
+test "an approved request's quotes and budget are locked" {
+  approved = after(pump, 1000, [:add_quote(nzd_quote("Tasman", 900)), head, :move(:approved)])
+  step = each(
+    Step.choose_quote("Tasman"),
+    :remove_quote("Tasman"),
+    :revise_quote("Kiwi", nzd_quote("Kiwi", 2000)),
+    :describe(details("Pump", budget: 2)),
+  )
+  expect after(approved, 1000, [step]) fails Refusal.already_approved
+}
+
+test "an overrun is approved again by signatures alone" {
+  ordered = after(pump, 1000, [head, :move(:approved), :move(:ordered)])
+  expect after(ordered, 6000, [head, :approve_overrun]) fails Refusal.needs_signatures
+  expect after(ordered, 6000, [head, finance, :approve_overrun]).approved_cost == 6300
+}
+
+test "only an order is paid, only once, and a paid one can't be canceled" {
+  expect after(pump, 1000, [:pay(1000)]) fails Refusal.not_ordered
+  paid = after(pump, 1000, [head, :move(:approved), :move(:ordered), :pay(1000)])
+  expect after(paid, 1000, [:pay(1000)]) fails Refusal.already_paid
+  expect after(paid, 1000, [:move(:approved)]) fails Refusal.already_paid
+  expect after(paid, 1000, [:take_back_payment, :move(:quoted)]).approved_cost == 0
+}
+
+test "the freight estimate can be dropped only while the goods are received" {
+  expect after(pump, 1000, [:expect_freight_bill(false)]) fails Refusal.not_received
+  closed =
+    after(pump, 1000, [head, :move(:approved), :move(:received), :expect_freight_bill(false)])
+  expect not closed.expects_freight_bill
+  expect after(closed, 1000, [:move(:approved)]).expects_freight_bill
+}
