@@ -10,4 +10,8 @@ pub table Refusal     | message: Str {
   not_ordered         | "Nothing can be paid for until it's ordered."
   not_received        | "The freight estimate stays until the goods are received."
   already_paid        | "It's already paid. Take the payment back first."
+  already_ordered     | "It has been ordered. Cancel the order first."
+  on_a_bill           | "It has a share of a shipping bill. Take it off that bill first."
+  budget_in_use       | "Requests are charged to this budget, so it has to stay."
+  no_rate             | "That currency has no exchange rate yet."
 }

@@ -1,0 +1,197 @@
+// The whole purchasing board. Other files can read it, and can change it only by these methods.
+part saving
+
+import json { Json }
+import time
+import ./approval
+import ./bills { Bill }
+import ./costs { Bills }
+import ./money { Amount, Currency, Money, Payment, Rate, Rates }
+import ./policy { Policy, starting_policy }
+import ./refusals { Refusal }
+import ./requests { Details, Quote, Request }
+import ./steps { Facts, Step }
+
+pub data Budget is Json { name: Text, allocation: Amount }
+
+pub type Board {
+  pub readonly ministry: Text,
+  pub readonly rates: Rates,
+  pub readonly policy: Policy,
+  pub readonly budgets: Map<Int, Budget> = Map(),
+  pub readonly requests: Map<Int, Request> = Map(),
+  pub readonly bills: Bills = Map(),
+  last_request: Int = 0,
+}
+  // Whatever changes, a request stays approved only while its approval covers its delivered cost.
+  claim every _, request in @requests {
+    if request.stage == :approved {
+      approval.may_be_ordered(request, costs.delivered(request, @bills, @rates), @policy)
+    }
+  }
+  claim is_complete(@requests, @bills, @budgets, @rates)
+  claim every id, request in @requests { request.id == id and id <= @last_request }
+  claim every method { places_only_approved_orders(old self, self) }
+
+// No money can go missing by way of a budget, a request or a rate that isn't there.
+fn is_complete(
+  requests: Map<Int, Request>,
+  bills: Bills,
+  budgets: Map<Int, Budget>,
+  rates: Rates,
+) -> Bool {
+  requests.all((_, request) => fits(request, budgets, rates))
+    and bills.all(
+      (_, bill) => rates.knows(bill.currency) and bill.lines.all(line => requests.has(line.request))
+    )
+}
+
+fn fits(request: Request, budgets: Map<Int, Budget>, rates: Rates) -> Bool {
+  budgets.has(request.details.budget)
+    and rates.knows(request.chosen.currency)
+    and request.other_quotes.all(quote => rates.knows(quote.currency))
+}
+
+// No order is placed above the cost that had been approved for it, or without the quotes and
+// signatures that the table asks for.
+spec fn places_only_approved_orders(was: Board, now: Board) -> Bool {
+  every id, order in now.requests {
+    if order.stage.is_placed {
+      was.requests.get(id) is some(request)
+        and if not request.stage.is_placed {
+          cost = costs.delivered(order, now.bills, now.rates)
+          cost <= request.approved_cost
+            and approval.has_quotes(order, cost, now.policy)
+            and approval.has_signatures(order, cost, now.policy)
+        }
+    }
+  }
+}
+
+pub fn Board.new(ministry: Str, home: Currency) -> Board {
+  Board { ministry, rates: Rates { home }, policy: starting_policy() }
+}
+
+pub fn Board.cost_of(self, request: Request) -> Money { costs.delivered(request, @bills, @rates) }
+
+// Returns the new request's id. An id is never used twice, since it's the number on the paperwork.
+pub fn Board.add_request(edit self, details: Details, quote: Quote) -> Int {
+  request = Request { id: @last_request + 1, details, chosen: quote }
+  check_fits(request, @budgets, @rates)
+  @last_request = request.id
+  @requests[request.id] = request
+  @last_request
+}
+
+pub fn Board.take_step(edit self, id: Int, step: Step, today: time.Date) {
+  claim if fails { identical(self, old self) }
+
+  var request = copy (@requests.get(id) else fail Refusal.gone)
+  steps.take_step(edit request, step, Facts { cost: @cost_of(request), policy: @policy, today })
+  check_fits(request, @budgets, @rates)
+  approval.review(edit request, @cost_of(request), @policy, today)
+  @requests[id] = request
+}
+
+pub fn Board.remove_request(edit self, id: Int) {
+  request = @requests.get(id) else fail Refusal.gone
+  if request.stage.is_placed { fail Refusal.already_ordered }
+  if @bills.any((_, bill) => bill.covers(id)) { fail Refusal.on_a_bill }
+  @requests.retain((other, _) => other != id)
+}
+
+// Adds the bill if there's none with this id.
+pub fn Board.save_bill(edit self, id: Int, bill: Bill, today: time.Date) {
+  if @bills.get(id) is some(saved) and saved.is_paid() { fail Refusal.already_paid }
+  if not @rates.knows(bill.currency) { fail Refusal.no_rate }
+  if not bill.lines.all(line => @requests.has(line.request)) { fail Refusal.gone }
+  @bills[id] = bill
+  review_all(edit @requests, @bills, @rates, @policy, today)
+}
+
+pub fn Board.pay_bill(edit self, id: Int, amount: Amount, today: time.Date) {
+  bill = @bills.get(id) else fail Refusal.gone
+  @save_bill(id, Bill { ..bill, payment: Payment { day: today, amount } }, today)
+}
+
+pub fn Board.take_back_bill_payment(edit self, id: Int, today: time.Date) {
+  edit bill = @bills.get(id) else fail Refusal.gone
+  bill.payment = none
+  review_all(edit @requests, @bills, @rates, @policy, today)
+}
+
+// Removing a bill can raise a cost, since the supplier's estimate then counts again.
+pub fn Board.remove_bill(edit self, id: Int, today: time.Date) {
+  if @bills.get(id) is some(saved) and saved.is_paid() { fail Refusal.already_paid }
+  @bills.retain((other, _) => other != id)
+  review_all(edit @requests, @bills, @rates, @policy, today)
+}
+
+// The rates change together, so that a request isn't returned because of only some of them.
+pub fn Board.set_rates(edit self, changed: Map<Currency, Rate>, today: time.Date) {
+  // Nothing but the rates and the approvals changes, so every payment stays as it was.
+  claim identical(@bills, old @bills)
+  claim every id, request in old @requests {
+    @requests.get(id) is some(now) and is_reviewed(request, now)
+  }
+
+  for currency, rate in changed {
+    if currency != @rates.home { @rates.foreign[currency] = rate }
+  }
+
+  review_all(edit @requests, @bills, @rates, @policy, today)
+}
+
+pub fn Board.set_policy(edit self, policy: Policy, today: time.Date) {
+  @policy = policy
+  review_all(edit @requests, @bills, @rates, @policy, today)
+}
+
+// Adds the budget if there's none with this id.
+pub fn Board.save_budget(edit self, id: Int, budget: Budget) { @budgets[id] = budget }
+
+pub fn Board.remove_budget(edit self, id: Int) {
+  if @requests.any((_, request) => request.details.budget == id) { fail Refusal.budget_in_use }
+  @budgets.retain((other, _) => other != id)
+}
+
+pub fn Board.rename(edit self, ministry: Str) { @ministry = ministry }
+
+pub fn Board.unused_bill_id(self) -> Int { (@bills.keys().max() else 0) + 1 }
+pub fn Board.unused_budget_id(self) -> Int { (@budgets.keys().max() else 0) + 1 }
+
+fn check_fits(request: Request, budgets: Map<Int, Budget>, rates: Rates) {
+  if not budgets.has(request.details.budget) { fail Refusal.gone }
+  if not fits(request, budgets, rates) { fail Refusal.no_rate }
+}
+
+// A review leaves a request as it was, or returns an approved one to the quoted stage.
+spec fn is_reviewed(was: Request, now: Request) -> Bool {
+  now == was
+    or (was.stage == :approved
+      and now == Request { ..was, stage: :quoted, approved_cost: 0, history: now.history })
+}
+
+fn review_all(
+  edit requests: Map<Int, Request>,
+  bills: Bills,
+  rates: Rates,
+  policy: Policy,
+  today: time.Date,
+) {
+  claim every id: Int { requests.has(id) == (old requests).has(id) }
+  claim every id, request in requests {
+    (old requests).get(id) is some(was) and is_reviewed(was, request)
+  }
+
+  claim every _, request in requests {
+    if request.stage == :approved {
+      approval.may_be_ordered(request, costs.delivered(request, bills, rates), policy)
+    }
+  }
+
+  for _, edit request in requests {
+    if request.stage != :approved { continue }
+    approval.review(edit request, costs.delivered(request, bills, rates), policy, today)
+  }
+}

@@ -1,0 +1,92 @@
+import ./fixtures { approve, clinic, details, nzd_bill, nzd_quote, nzd_rate, today }
+import ./policy { Band }
+
+// Request 1 costs 2,000 and 800 of estimated freight, and is approved for 2,940.
+fn with_approved_pump() -> Board {
+  var board = clinic()
+  approve(edit board, board.add_request(details("Pump"), nzd_quote("Kiwi", 1000, freight: 400)))
+  board
+}
+
+test "a rate that outgrows an approval returns the request, which then can't be ordered" {
+  var board = with_approved_pump()
+  board.set_rates(nzd_rate(2.1), today)
+  expect board.requests[1].stage == :approved
+  board.set_rates(nzd_rate(2.10001), today)
+  expect board.requests[1].stage == :quoted
+  expect board.take_step(1, :move(:ordered), today) fails Refusal.not_approved
+}
+
+test "a bill returns a request whether it's added, paid dearly or removed" {
+  var added = with_approved_pump()
+  added.save_bill(1, nzd_bill(471, [(1, 1)]), today)
+  expect added.requests[1].stage == :quoted
+
+  var paid = with_approved_pump()
+  paid.save_bill(1, nzd_bill(470, [(1, 1)]), today)
+  expect paid.requests[1].stage == :approved
+  paid.pay_bill(1, 940.01, today)
+  expect paid.requests[1].stage == :quoted
+
+  var removed = clinic()
+  id = removed.add_request(details("Pump"), nzd_quote("Kiwi", 1000, freight: 400))
+  removed.save_bill(1, nzd_bill(10, [(id, 1)]), today)
+  approve(edit removed, id)
+  removed.remove_bill(1, today)
+  expect removed.requests[id].stage == :quoted
+}
+
+test "a stricter table returns a request that's approved, and leaves one that's ordered" {
+  var board = with_approved_pump()
+  hose = board.add_request(details("Hose"), nzd_quote("Kiwi", 10))
+  approve(edit board, hose)
+  board.take_step(hose, :move(:ordered), today)
+  bands = [Band { from: 0, name: "All", quotes: 2, signers: [] }]
+  board.set_policy(Policy { ..board.policy, bands }, today)
+  expect board.requests.values().map(request => request.stage) == [:quoted, :ordered]
+}
+
+test "canceling an order that has overrun doesn't leave it approved" {
+  var board = with_approved_pump()
+  board.take_step(1, :move(:ordered), today)
+  board.set_rates(nzd_rate(3), today)
+  board.take_step(1, :move(:approved), today)
+  expect board.requests[1].stage == :quoted
+}
+
+test "a paid bill can't be changed, paid again or removed" {
+  var board = with_approved_pump()
+  board.save_bill(1, nzd_bill(100, [(1, 1)]), today)
+  board.pay_bill(1, 205, today)
+  expect board.pay_bill(1, 205, today) fails Refusal.already_paid
+  expect board.save_bill(1, nzd_bill(5, [(1, 1)]), today) fails Refusal.already_paid
+  expect board.remove_bill(1, today) fails Refusal.already_paid
+  board.take_back_bill_payment(1, today)
+  expect board.cost_of(board.requests[1]) == 2200
+}
+
+test "nothing that holds money can be removed, and a number isn't used again" {
+  var board = with_approved_pump()
+  board.save_bill(1, nzd_bill(100, [(1, 1)]), today)
+  expect board.remove_request(1) fails Refusal.on_a_bill
+  expect board.remove_budget(1) fails Refusal.budget_in_use
+  board.remove_bill(1, today)
+  board.remove_request(1)
+  expect board.add_request(details("Hose"), nzd_quote("Kiwi", 10)) == 2
+  approve(edit board, 2)
+  board.take_step(2, :move(:ordered), today)
+  expect board.remove_request(2) fails Refusal.already_ordered
+}
+
+test "a saved board reads back, unless it has been edited to break a rule" {
+  board = with_approved_pump()
+  text = json.encode(board)
+  expect json.try_decode<Board>(text) == board
+  (honest, edited) = each(
+    (`"price":1000.00`, `"price":5000.00`),
+    (`"currency":"NZD"`, `"currency":"EUR"`),
+    (`"budget":1`, `"budget":7`),
+    (`"last_request":1`, `"last_request":0`),
+  )
+  expect text.contains(honest) and json.try_decode<Board>(text.replace(honest, edited)) is none
+}

@@ -1,0 +1,44 @@
+// How a board is saved. What's read back may have been edited by hand, so it's checked first.
+part of board
+
+pub data Saved is Json {
+  ministry: Text,
+  rates: Rates,
+  policy: Policy,
+  budgets: Map<Int, Budget>,
+  requests: Map<Int, Request>,
+  bills: Bills,
+  last_request: Int,
+}
+
+pub Board is Json
+
+pub Board is StandIn {
+  rejection = "breaks the board's rules"
+
+  fn stand_in(self) -> Saved {
+    Saved {
+      ministry: @ministry,
+      rates: @rates,
+      policy: @policy,
+      budgets: @budgets,
+      requests: @requests,
+      bills: @bills,
+      last_request: @last_request,
+    }
+  }
+
+  fn from_stand_in(take saved: Saved) -> Board? {
+    Saved { ministry, rates, policy, budgets, requests, bills, last_request } = take saved
+    is_sound = requests.all((id, request) => request.id == id and id <= last_request)
+      and is_complete(requests, bills, budgets, rates)
+    if not is_sound { return none }
+    for _, request in requests {
+      if request.stage != :approved { continue }
+      cost = costs.delivered(request, bills, rates)
+      if not approval.may_be_ordered(request, cost, policy) { return none }
+    }
+
+    Board { ministry, rates, policy, budgets, requests, bills, last_request }
+  }
+}
