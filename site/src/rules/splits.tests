@@ -1,0 +1,68 @@
+import ./cards { cards_of }
+import ./fixtures { clinic, details, nzd_quote, today }
+import ./requests { Details }
+
+type Word = paper | toner | paint
+type Day = Int where 0 <= it <= 70
+type Thousands = Int where 0 <= it <= 24
+data Order { category: Word, supplier: Word, day: Day, thousands: Thousands }
+
+// Each order is a category, a supplier, a day and a cost in thousands.
+fn splits_of(orders: [(Str, Str, Int, Int)]) -> List<Split> {
+  var board = clinic()
+  for (category, supplier, day, thousands) in orders {
+    raised = today.plus_days(day) else panic("that's a date")
+    quote = nzd_quote(supplier, money.Foreign(thousands * 500))
+    _ = board.add_request(Details { ..details(category), raised }, quote)
+  }
+
+  find_splits(cards_of(board), board.policy)
+}
+
+test "two small orders of one kind that just reach a threshold are flagged, however they're spelled" {
+  expect splits_of([("Toner", "A", 30, 3), (" toner", "B", 0, 2)])
+    == [Split { ids: [1, 2], likeness: :category, name: " toner", total: 5000, threshold: 5000 }]
+}
+
+test "orders that are too small, too far apart or unalike aren't flagged" {
+  expect splits_of([]).is_empty()
+  expect splits_of([("Toner", "A", 0, 2), ("Toner", "A", 1, 2)]).is_empty()
+  expect splits_of([("Toner", "A", 0, 3), ("Toner", "A", 31, 3)]).is_empty()
+  expect splits_of([("Toner", "A", 0, 3), ("Paint", "B", 0, 3)]).is_empty()
+  expect splits_of([("Toner", "A", 0, 3), ("Toner", "A", 0, 6)]).is_empty()
+}
+
+test "a large order doesn't hide the small ones from the same supplier" {
+  found = splits_of([("Toner", "A", 0, 3), ("Truck", "A", 1, 90), ("Paint", "A", 2, 3)])
+  expect found
+    == [Split { ids: [1, 3], likeness: :supplier, name: "A", total: 6000, threshold: 5000 }]
+}
+
+test "orders that share both a kind and a supplier get one flag" {
+  expect splits_of([("Toner", "A", 0, 3), ("Toner", "A", 1, 3), ("Toner", "A", 2, 3)]).size == 1
+}
+
+fn is_split(group: [Order]) -> Bool {
+  are_close = group.all(one => group.all(other => (one.day - other.day).abs() <= 30))
+  are_alike = group.all(it => it.category == group[0].category)
+    or group.all(it => it.supplier == group[0].supplier)
+  crosses = [5, 20, 75].any(limit => {
+    group.all(it => it.thousands < limit) and group.sum(it => it.thousands) >= limit
+  })
+
+  are_close and are_alike and crosses
+}
+
+test "the flags agree with trying every group of orders" (orders: [Order; 6]) {
+  found = splits_of(
+    orders.map(it => (it.category.name, it.supplier.name, Int(it.day), Int(it.thousands)))
+  )
+  for split in found { expect is_split(split.ids.map(id => orders[id - 1])) }
+
+  for choice in 1..64 {
+    ids = [1, 2, 3, 4, 5, 6].filter(id => (choice >> (id - 1)) % 2 == 1)
+    if is_split(ids.map(id => orders[id - 1])) {
+      expect found.any(split => ids.all(id => split.ids.has(id)))
+    }
+  }
+}
