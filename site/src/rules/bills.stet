@@ -46,8 +46,14 @@ pub fn Bill.total(self, rates: Rates) -> Money {
 }
 
 pub fn Bill.share_of(self, request: Int, rates: Rates) -> Money {
+  claim result.units == cents_for(request, share_out(@total(rates), @lines))
+
   shares = share_out(@total(rates), @lines)
   shares.sum(share => if share.request == request { share.amount } else { 0 })
+}
+
+spec fn cents_for(request: Int, shares: [Share]) -> Int {
+  shares.sum(share => if share.request == request { share.amount.units } else { 0 })
 }
 
 // The cents that rounding leaves over go to the lines that lost the most by it.
@@ -67,4 +73,43 @@ pub fn share_out(total: Money, lines: Lines) -> List<Share> {
   amounts = total.split_by_weights(lines.map(line => line.measure.units))
     else panic("a bill has a line, and each measure is positive")
   List.filled_by(lines.size, i => Share { request: lines[i].request, amount: amounts[i] })
+}
+
+// What the requests are charged for a bill adds up to it, if each one that it covers is listed
+// once.
+pub proof fn charges_add_up(total: Money, lines: Lines, requests: [Int]) {
+  require total >= 0
+  require every line in lines { requests.count(id => id == line.request) == 1 }
+  claim if share_out(total, lines) returns shares {
+    requests.sum(id => cents_for(id, shares)) == total.units
+  }
+
+  if share_out(total, lines) returns shares { each_share_is_charged_once(shares, requests) }
+}
+
+proof fn each_share_is_charged_once(shares: [Share], requests: [Int]) {
+  require every share in shares { requests.count(id => id == share.request) == 1 }
+  claim requests.sum(id => cents_for(id, shares)) == shares.sum(share => share.amount.units)
+
+  prove every share in shares {
+    requests.sum(id => if share.request == id { share.amount.units } else { 0 })
+      == share.amount.units
+  } by {
+    is_charged_per_listing(share, requests)
+  }
+
+  sum_by_rows_or_columns(
+    requests,
+    shares,
+    (id, share) => if share.request == id { share.amount.units } else { 0 },
+    id => cents_for(id, shares),
+    share => share.amount.units,
+  )
+}
+
+proof fn is_charged_per_listing(share: Share, requests: [Int]) {
+  claim requests.sum(id => if share.request == id { share.amount.units } else { 0 })
+    == share.amount.units * requests.count(id => id == share.request)
+
+  if requests.size > 0 { is_charged_per_listing(share, requests[..requests.size - 1]) }
 }

@@ -1,0 +1,86 @@
+// Random days of work on a small board, whose cards are checked against sums in whole cents.
+import ./bills { Kind, Measure }
+import ./fixtures { approve, clinic, details, nzd_bill, nzd_quote, nzd_rate, today }
+import ./money { Amount, Foreign, ForeignAmount, Rate, Ratio }
+import ./refusals { Refusal }
+import ./requests { Stage }
+
+type Id = Int where 1 <= it <= 3
+type Cents = Int where 0 <= it <= 200_000
+type Millionths = Int where 1_500_000 <= it <= 2_500_000
+
+type Action =
+  | approve(Id)
+  | move(Id, Stage)
+  | pay(Id, Cents)
+  | enter_bill(Id, Cents, Kind, last_request: Id)
+  | pay_bill(Id, Cents)
+  | remove_bill(Id)
+  | set_rate(Millionths)
+
+const weights: List<(Int, Measure)> = [(1, 7), (2, 11), (3, 0.3)]
+
+fn act(edit board: Board, action: Action) {
+  match action {
+    :approve(id) => approve(edit board, id)
+    :move(id, stage) => board.take_step(id, :move(stage), today)
+    :pay(id, cents) => board.take_step(id, :pay(Money.units(cents)), today)
+    :enter_bill(id, cents, kind, last) => {
+      bill = nzd_bill(Foreign.units(cents), weights[..last], kind: kind)
+      board.save_bill(id, bill, today)
+    }
+    :pay_bill(id, cents) => board.pay_bill(id, Money.units(cents), today)
+    :remove_bill(id) => board.remove_bill(id, today)
+    :set_rate(millionths) => board.set_rates(nzd_rate(Ratio.units(millionths)), today)
+  }
+}
+
+// All that the board owes or has paid. It never shares a bill out, so a lost cent would show.
+fn cents_in_all(board: Board) -> Int {
+  rate = board.rates.foreign["NZD"].units
+  var cents = 0
+  for _, bill in board.bills {
+    cents += bill.payment?.amount.units else (bill.amount.units * rate + 500_000) / 1_000_000
+  }
+
+  for id, request in board.requests {
+    cents += request.payment?.amount.units
+      else (request.chosen.price.units * rate + 500_000) / 1_000_000
+    is_billed = board.bills.any((_, bill) => bill.kind == :freight and bill.lines.size >= id)
+    if not is_billed {
+      cents += (request.chosen.freight.units * rate + 500_000) / 1_000_000
+    }
+  }
+
+  cents
+}
+
+fn cents_paid(board: Board) -> Int {
+  board.bills.values().sum(bill => bill.payment?.amount.units else 0)
+    + board.requests.values().sum(request => request.payment?.amount.units else 0)
+}
+
+test "the cards always add up to what's owed and paid" (actions: List<Action>) {
+  var board = clinic()
+  for title in ["Pump", "Hose", "Tank"] {
+    approve(
+      edit board,
+      board.add_request(details(title), nzd_quote("Kiwi", 1111.11, freight: 333.33)),
+    )
+  }
+
+  for action in actions {
+    before = cards_of(board)
+    act(edit board, action) catch Refusal(_) {}
+    cards = cards_of(board)
+    expect cards.sum(card => card.cost.units) == cents_in_all(board)
+    expect cards.sum(card => card.paid.units) == cents_paid(board)
+    for i, card in cards {
+      if card.request.stage.is_placed and not before[i].request.stage.is_placed {
+        expect card.cost <= before[i].request.approved_cost
+      }
+
+      if action is :set_rate(_) and before[i].standing == :spent { expect card == before[i] }
+    }
+  }
+}
