@@ -60,3 +60,11 @@ pub fn Card.is_ready_to_approve(self) -> Bool {
   @missing_signers().is_empty()
     and (@is_overrun() or (@request.stage == :quoted and @missing_quotes() == 0))
 }
+
+// Whether the board sent it back, and nobody has approved it since.
+pub fn Card.was_returned(self) -> Bool {
+  latest = @request.history.last_where(
+    entry => entry.event is :approved(_) | :outgrew(_, _) | :route_changed
+  )
+  latest is some(entry) and entry.event is not :approved(_)
+}

@@ -1,0 +1,83 @@
+// A request as it's shown on the board.
+import icons { Icon }
+import ../rules/cards { Card }
+import ./show
+
+pub view RequestCard(card: Card) {
+  <article class="request" class.troubled={card.is_overrun() or card.was_returned()}>
+    <h3>{card.request.details.title}</h3>
+    <p class="origin">"{card.request.number()} · {card.request.chosen.supplier}"</p>
+    <p class="cost">
+      <strong>{show.home(card.cost)}</strong>
+      " "
+      <small>{card.standing.name}</small>
+    </p>
+    <CostBar card={card}/>
+    <p class="freight-note">{freight_note(card)}</p>
+    <Progress card={card}/>
+  </article>
+}
+
+// The goods and the freight side by side, with a mark at the approved cost.
+pub view CostBar(card: Card) {
+  whole = max(card.cost, card.request.approved_cost)
+
+  <div class="bar" aria-hidden="true">
+    <span class="goods" style.width="{show.percent_of(card.goods, whole)}%"></span>
+    <span
+      class="freight"
+      class.estimated={card.is_estimated}
+      style.width="{show.percent_of(card.shipping(), whole)}%"
+    ></span>
+    if card.request.stage != :quoted {
+      <span class="limit" style.left="{show.percent_of(card.request.approved_cost, whole)}%"></span>
+    }
+  </div>
+}
+
+fn freight_note(card: Card) -> Text {
+  if card.shipping() == 0 { return "No freight" }
+  label = if card.is_estimated { "Est. freight" } else { "Freight" }
+  if card.goods == 0 { return "{label} {show.home(card.shipping())}" }
+  "{label} {show.home(card.shipping())} · +{show.percent_of(card.shipping(), card.goods).to_fixed(0)}%"
+}
+
+// The one thing that the purchaser most needs to know about where this request stands.
+view Progress(card: Card) {
+  request = card.request
+
+  <p class="progress">
+    if card.is_overrun() {
+      <span class="danger">
+        <Icon name={icons.triangle_alert}/>
+        "{show.home(card.cost - request.approved_cost)} over approval"
+      </span>
+    } else if request.stage == :quoted {
+      if card.was_returned() {
+        <span class="danger"><Icon name={icons.undo_2}/>"Returned"</span>
+      }
+      if card.is_ready_to_approve() {
+        <span class="success"><Icon name={icons.check}/>"Ready to approve"</span>
+      } else {
+        <span><Icon name={icons.signature}/>"Needs {still_needed(card)}"</span>
+      }
+    } else if request.stage == :approved {
+      <span><Icon name={icons.stamp}/>"Up to {show.home(request.approved_cost)}"</span>
+    } else if card.standing == :spent {
+      <span class="success"><Icon name={icons.check}/>"Paid in full"</span>
+    } else {
+      <span><Icon name={icons.banknote}/>"{show.home(card.cost - card.paid)} to pay"</span>
+    }
+  </p>
+}
+
+pub fn still_needed(card: Card) -> Text {
+  var needs = List<Text>()
+  if card.missing_quotes() > 0 {
+    needs.push(card.missing_quotes().with_noun("quote", "quotes"))
+  }
+
+  signatures = card.missing_signers().size
+  if signatures > 0 { needs.push(signatures.with_noun("signature", "signatures")) }
+  needs.join(", ")
+}

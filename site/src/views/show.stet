@@ -1,0 +1,33 @@
+// How amounts are written on the page.
+import locale
+import ../rules/money { Currency, Foreign, Money }
+import ../store
+
+table symbol(currency: Str) -> Str? {
+  "AUD" => "A$"
+  "FJD" => "FJ$"
+  "NZD" => "NZ$"
+  "PGK" => "K"
+  "SBD" => "SI$"
+  "TOP" => "T$"
+  "USD" => "US$"
+  "WST" => "WS$"
+  else  => none
+}
+
+// Home money has a symbol and foreign money has a code, so the two can be told apart at a glance.
+pub fn home(amount: Money) -> Text {
+  currency = store.current.rates.home
+  sign = if amount < 0 { "−" } else { "" }
+  prefix = symbol(currency) else "{currency} "
+  "{sign}{prefix}{locale.number(amount.abs(), decimals: 2)}"
+}
+
+pub fn foreign(amount: Foreign, currency: Currency) -> Text {
+  "{currency} {locale.number(amount, decimals: 2)}"
+}
+
+// How much of a bar's length a part takes.
+pub fn percent_of(part: Money, whole: Money) -> F64 {
+  if whole <= 0 { 0.0 } else { 100.0 * F64(part) / F64(whole) }
+}
