@@ -22,6 +22,7 @@
   --caution-wash: light-dark(#fdf5df, #362f1c);
 }
 
+html { background: var(--sand) }
 body { background: var(--sand); font-variant-numeric: tabular-nums }
 :root:has(:modal) { overflow: hidden }
 
@@ -92,3 +93,49 @@ body { background: var(--sand); font-variant-numeric: tabular-nums }
 .request .progress { display: grid; gap: 0.15rem; margin-top: 0.5rem; padding-top: 0.45rem; border-top: 1px solid var(--border) }
 .progress span { display: flex; align-items: center; gap: 0.35rem }
 .progress span:is(.danger, .warning) { font-weight: 600 }
+.request h3 button { display: inline; padding: 0; font: inherit; text-align: start; white-space: normal; background: none }
+.request h3 button::after { content: ""; position: absolute; inset: 0 }
+.request:hover h3 { color: var(--primary-text) }
+
+/* A request's sheet. */
+
+dialog.request-sheet { width: min(42rem, 100vw); max-width: none }
+.request-sheet > header { display: flex; flex-wrap: nowrap; align-items: start; gap: 0.25rem }
+.request-sheet > header hgroup { flex: 1; min-width: 0; overflow-wrap: anywhere }
+.request-sheet h2 { font-size: 1.6rem }
+.request-sheet > section { display: grid; gap: 0.6rem; margin-top: 1.6rem }
+.request-sheet > section > header { display: flex; align-items: center; justify-content: space-between; gap: 1rem }
+.request-sheet > section > button { justify-self: end }
+.request-sheet h3 { margin: 0; font-size: 1.15rem }
+.request-sheet > header button { width: 2.2rem; height: 2.2rem }
+.delivered > header strong { font-size: 1.4rem }
+.delivered .bar { height: 0.75rem }
+.hint, .budget-note { margin: 0; font-size: 0.87rem }
+.hint, .budget-note:not(.danger) { color: var(--muted-foreground) }
+
+.stages { display: grid; grid-template-columns: repeat(5, 1fr); gap: 3px; margin: 1rem 0; padding: 0; list-style: none }
+.stages li { display: flex; flex-wrap: wrap; align-items: center; gap: 0 0.35rem; margin: 0; padding-top: 0.4rem; border-top: 4px solid var(--track); font-size: 0.85rem; color: var(--muted-foreground) }
+.stages :is(.passed, [aria-current]) { border-color: var(--goods) }
+.stages [aria-current] { font-weight: 700; color: var(--primary-text) }
+
+.next-step { display: flex; align-items: center; gap: 1rem; padding: 0.75rem 0.9rem; border-radius: var(--radius); background: var(--sand) }
+.next-step.troubled { background: var(--alarm-wash) }
+.next-step p { flex: 1; margin: 0 }
+
+.lines { margin: 0; padding: 0; list-style: none }
+.lines > li { display: flex; align-items: center; gap: 0.7rem; margin: 0; padding: 0.5rem 0; border-bottom: 1px solid var(--border) }
+.lines > li > div { flex: 1; min-width: 0; overflow-wrap: anywhere }
+.lines small { display: block; color: var(--muted-foreground) }
+.amount { font-weight: 600; white-space: nowrap }
+
+.seal { display: grid; flex: none; place-items: center; width: 2rem; height: 2rem; border: 1.5px dashed var(--muted-foreground); border-radius: 50%; color: var(--muted-foreground) }
+.seal.signed { border: none; background: var(--primary); color: var(--primary-foreground) }
+
+.history ol { margin: 0; padding: 0; list-style: none; font-size: 0.87rem }
+.history li { display: grid; grid-template-columns: 7rem 1fr; margin: 0.2rem 0 }
+.history time { color: var(--muted-foreground) }
+
+@media print {
+  .request-sheet button { display: none }
+  .bar, .seal { print-color-adjust: exact }
+}

@@ -1,8 +1,10 @@
 // A ministry's purchasing board. The rules are in rules/, and the screens in views/.
 import icons { Icon }
 import site
+import widgets/toasts
 import ./store
 import ./views/board_screen { BoardScreen }
+import ./views/request_sheet { OpenRequest }
 
 const config = site.Config { base: "./" }
 
@@ -15,5 +17,7 @@ view Page() {
       </div>
     </header>
     <main><BoardScreen/></main>
+    <OpenRequest/>
+    <toasts.ToastList/>
   </div>
 }

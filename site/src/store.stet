@@ -2,10 +2,14 @@
 import locale
 import storage
 import time
+import widgets/toasts
 import ./rules/board { Board }
 import ./rules/budgets { Balance }
 import ./rules/cards { Card, cards_of }
+import ./rules/effects { effects_of }
+import ./rules/refusals { Refusal }
 import ./rules/sample { sample_board }
+import ./rules/steps { Step }
 
 pub data BudgetLine { key id: Int, name: Text, balance: Balance }
 
@@ -22,4 +26,45 @@ pub live budget_lines = @current.budgets.map((id, budget) => {
 
 pub fn today() -> time.Date {
   locale.local_date(Clock.now()) else panic("the clock gives a date")
+}
+
+// Every change goes through here. It returns false, and tells the purchaser why, if it's refused.
+pub fn change(make: pure fn(edit Board, time.Date) fails Refusal) -> ignorable Bool {
+  day = today()
+  before = @slot.change(board => {
+    unchanged = copy board
+    make(edit board, day)
+    unchanged
+  }) catch refusal {
+    toasts.show(refusal.message, kind: :error)
+    return false
+  }
+
+  announce_effects(before)
+  true
+}
+
+pub fn take_step(id: Int, step: Step) -> ignorable Bool {
+  change((board, day) => board.take_step(id, step, day))
+}
+
+fn announce_effects(before: Board) {
+  effects = effects_of(before, @current)
+  returned = effects.filter(it => it.outcome == :returned).map(it => it.card.request.number())
+  overran = effects.filter(it => it.outcome == :overran).map(it => it.card.request.number())
+  if not returned.is_empty() {
+    toasts.show(
+      "Returned for a new approval: {locale.list(returned)}.",
+      kind: :warning,
+      duration: 10s,
+    )
+  }
+
+  if not overran.is_empty() {
+    toasts.show(
+      "Already ordered, and now over approval: {locale.list(overran)}.",
+      kind: :warning,
+      duration: 10s,
+    )
+  }
 }

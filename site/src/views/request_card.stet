@@ -1,11 +1,16 @@
 // A request as it's shown on the board.
 import icons { Icon }
 import ../rules/cards { Card }
+import ./request_sheet
 import ./show
 
 pub view RequestCard(card: Card) {
   <article class="request" class.troubled={card.is_overrun() or card.was_returned()}>
-    <h3>{card.request.details.title}</h3>
+    <h3>
+      <button class="plain" on.click={request_sheet.open(card.id)}>
+        {card.request.details.title}
+      </button>
+    </h3>
     <p class="origin">"{card.request.number()} · {card.request.chosen.supplier}"</p>
     <p class="cost">
       <strong>{show.home(card.cost)}</strong>

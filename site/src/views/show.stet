@@ -1,6 +1,6 @@
 // How amounts are written on the page.
 import locale
-import ../rules/money { Currency, Foreign, Money }
+import ../rules/money { Currency, Foreign, Money, Ratio }
 import ../store
 
 table symbol(currency: Str) -> Str? {
@@ -31,3 +31,5 @@ pub fn foreign(amount: Foreign, currency: Currency) -> Text {
 pub fn percent_of(part: Money, whole: Money) -> F64 {
   if whole <= 0 { 0.0 } else { 100.0 * F64(part) / F64(whole) }
 }
+
+pub fn rate(ratio: Ratio) -> Text { locale.number(ratio, max_decimals: 6) }

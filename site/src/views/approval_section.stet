@@ -1,0 +1,89 @@
+// The route that a request's cost calls for, and who has signed.
+import icons { Icon }
+import locale
+import ../rules/approval
+import ../rules/cards { Card }
+import ../store
+import ./show
+
+pub view ApprovalSection(card: Card) {
+  policy = store.current.policy
+  is_open = card.request.stage == :quoted or card.is_overrun()
+
+  <section class="approval">
+    <header><h3>"Signatures"</h3><span class="badge">"{card.route.name} route"</span></header>
+    if is_open {
+      <p class="hint">
+        if policy.route(card.goods).level < card.route.level {
+          "The goods alone would take the {policy.route(card.goods).name} route, but freight lifts it to {card.route.name}. "
+        }
+        if card.route.signers.is_empty() {
+          "This route needs no signatures."
+        } else {
+          "A signature given now is good for up to {show.home(policy.ceiling(card.cost))}."
+        }
+      </p>
+    }
+    <ul class="lines">
+      for signer in signers_to_show(card, is_open) {
+        <Signer card={card} signer={signer} is_open={is_open}/>
+      }
+    </ul>
+    if card.is_overrun() {
+      <button
+        class="primary"
+        disabled={not card.is_ready_to_approve()}
+        on.click={store.take_step(card.id, :approve_overrun)}
+      >
+        "Approve the new cost"
+      </button>
+    }
+  </section>
+}
+
+// Once it's approved, what matters is who did sign, whatever the table has asked for since.
+fn signers_to_show(card: Card, is_open: Bool) -> List<Text> {
+  if is_open {
+    card.route.signers
+  } else {
+    card.request.signatures.map(signature => signature.signer)
+  }
+}
+
+view Signer(card: Card, signer: Str, is_open: Bool) {
+  is_signed = approval.is_signed(card.request, signer, card.cost)
+
+  <li>
+    <span class="seal" class.signed={is_signed}>
+      <Icon name={if is_signed { icons.check } else { icons.signature }}/>
+    </span>
+    <div>
+      {signer}
+      <small>
+        match card.request.signatures.first_where(signature => signature.signer == signer) {
+          some(given)
+            if is_signed => "Signed {locale.date(given.day)}, for up to {show.home(given.up_to)}"
+          some(given) => "Lapsed: signed for only {show.home(given.up_to)}"
+          none => "Not signed yet"
+        }
+      </small>
+    </div>
+    if is_open and not is_signed {
+      <button
+        class="small"
+        aria-label="Record signature of {signer}"
+        on.click={store.take_step(card.id, :sign(signer))}
+      >
+        "Record signature"
+      </button>
+    } else if card.request.stage == :quoted {
+      <button
+        class="small ghost"
+        aria-label="Remove signature of {signer}"
+        on.click={store.take_step(card.id, :unsign(signer))}
+      >
+        "Remove"
+      </button>
+    }
+  </li>
+}

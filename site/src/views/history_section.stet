@@ -1,0 +1,33 @@
+// What has happened to a request, latest first, for whoever audits it.
+import locale
+import ../rules/requests { Event, Request }
+import ./show
+
+pub view HistorySection(request: Request) {
+  <section class="history">
+    <header><h3>"History"</h3></header>
+    <ol>
+      for i, entry in request.history.reversed() key i {
+        <li><time>{locale.date(entry.day)}</time><span>{describe(entry.event)}</span></li>
+      }
+      <li><time>{locale.date(request.details.raised)}</time><span>"Raised"</span></li>
+    </ol>
+  </section>
+}
+
+fn describe(event: Event) -> Text {
+  match event {
+    :signed(signer, up_to) => "{signer} signed for up to {show.home(up_to)}"
+    :unsigned(signer) => "Signature of {signer} removed"
+    :signatures_cleared => "Signatures cleared, since the supplier or the budget changed"
+    :approved(up_to) => "Approved up to {show.home(up_to)}"
+    :outgrew(cost, approved) =>
+      "Returned: {show.home(cost)} is over the {show.home(approved)} approved"
+    :route_changed => "Returned: its route now asks for more quotes or signatures"
+    :placed(cost, approved) =>
+      "Ordered at {show.home(cost)}, within the {show.home(approved)} approved"
+    :moved(stage) => "Moved to {stage.label}"
+    :paid(amount) => "Paid {show.home(amount)} for the goods"
+    :payment_taken_back => "Payment taken back"
+  }
+}

@@ -1,0 +1,128 @@
+// Everything about one request, in a sheet beside the board.
+import icons { Icon }
+import locale
+import widgets/dialog
+import widgets/menus
+import ../rules/cards { Card }
+import ../rules/requests { Stage }
+import ../store
+import ./approval_section { ApprovalSection }
+import ./board_screen { StageIcon }
+import ./cost_section { CostSection }
+import ./history_section { HistorySection }
+import ./request_card { still_needed }
+import ./show
+
+var open_id: Int? = none
+
+pub fn open(id: Int) { @open_id = id }
+
+pub view OpenRequest() {
+  card = store.all_cards.first_where(card => card.id == @open_id) else return
+
+  <dialog.Sheet
+    side={:right}
+    class="request-sheet"
+    key={card.id}
+    aria-label={card.request.details.title}
+    on.close={@open_id = none}
+  >
+    <SheetHeading card={card}/>
+    <Stages current={card.request.stage}/>
+    <NextStep card={card}/>
+    <CostSection card={card}/>
+    <ApprovalSection card={card}/>
+    <HistorySection request={card.request}/>
+  </dialog.Sheet>
+}
+
+view SheetHeading(card: Card) {
+  details = card.request.details
+
+  <header>
+    <hgroup>
+      <h2>{details.title}</h2>
+      <p>
+        "{card.request.number()} · {details.category} · "
+        "{store.current.budgets[details.budget].name} · raised {locale.date(details.raised)}"
+      </p>
+    </hgroup>
+    <menus.Menu class="ghost icon" aria-label="More for this request">
+      view label() { <Icon name={icons.ellipsis}/> }
+      for stage in Stage.all if Int(stage) < Int(card.request.stage) {
+        <menus.MenuItem on.click={store.take_step(card.id, :move(stage))}>
+          "Send back to {stage.label}"
+        </menus.MenuItem>
+      }
+      <menus.MenuItem on.click={Window.print()}>"Print"</menus.MenuItem>
+    </menus.Menu>
+    <button class="ghost icon" aria-label="Close" autofocus on.click={@open_id = none}>
+      <Icon name={icons.x}/>
+    </button>
+  </header>
+}
+
+view Stages(current: Stage) {
+  <ol class="stages">
+    for stage in Stage.all {
+      <li class.passed={Int(stage) < Int(current)} aria-current={if stage == current { "step" }}>
+        <StageIcon stage={stage}/>
+        {stage.label}
+      </li>
+    }
+  </ol>
+}
+
+table next_move(stage: Stage) -> (Stage, Str)? {
+  :quoted   => (:approved, "Approve")
+  :approved => (:ordered, "Place the order")
+  :ordered  => (:shipped, "Mark as shipped")
+  :shipped  => (:received, "Mark as received")
+  :received => none
+}
+
+view NextStep(card: Card) {
+  stage = card.request.stage
+
+  <div class="next-step" class.troubled={card.is_overrun() or card.was_returned()}>
+    <p role="status">{situation(card)}</p>
+    if next_move(stage) is some((next, label)) {
+      // With the key, a double click can't press the next stage's button too.
+      <button
+        class="primary"
+        key={stage}
+        disabled={stage == :quoted and not card.is_ready_to_approve()}
+        on.click={store.take_step(card.id, :move(next))}
+      >
+        {label}
+      </button>
+    }
+  </div>
+}
+
+fn situation(card: Card) -> Text {
+  approved_cost = card.request.approved_cost
+  if card.is_overrun() {
+    return "It's {show.home(card.cost - approved_cost)} over the {show.home(approved_cost)} that was approved, so the new cost has to be signed for."
+  }
+
+  match card.request.stage {
+    :quoted => {
+      returned = if card.was_returned() {
+        "Returned, because its approval no longer covered it. "
+      } else {
+        ""
+      }
+
+      if card.is_ready_to_approve() {
+        "{returned}It has the quotes and signatures that it needs."
+      } else {
+        "{returned}It still needs {still_needed(card)}."
+      }
+    }
+    :approved => "Approved up to {show.home(approved_cost)}. It will be returned if the cost rises by more than {show.home(approved_cost - card.cost)}."
+    _ if card.standing == :spent => "Received and paid in full. No exchange rate can change it now."
+    else =>
+      "{show.home(card.paid)} is paid, and {show.home(card.cost - card.paid)} is still to pay."
+  }
+}
