@@ -83,9 +83,12 @@ body { background: var(--sand); font-variant-numeric: tabular-nums }
 .stage > header :is(p, small) { font: 0.8rem var(--font-sans); color: var(--muted-foreground) }
 .stage > ul { display: flex; flex: 1; flex-direction: column; gap: 0.5rem; min-height: 5rem; margin: 0; padding: 0; list-style: none }
 
-.request { position: relative; flex: 1; min-width: 0; padding: 0.7rem 0.75rem; border-radius: 0.55rem; background: var(--paper); box-shadow: 0 1px 2px #0002; overflow-wrap: anywhere }
-.request.troubled { box-shadow: 0 0 0 1.5px var(--alarm) }
-.request h3 { font: 600 0.97rem/1.25 var(--font-sans) }
+.stage .sortable-row { position: relative; padding: 0; --card: var(--paper) }
+.stage .sortable-row:has(.troubled) { border-color: var(--alarm) }
+.stage .sortable-handle { position: absolute; top: 0.35rem; right: 0.1rem; z-index: 1 }
+
+.request { position: relative; flex: 1; min-width: 0; padding: 0.7rem 0.75rem; overflow-wrap: anywhere }
+.request h3 { padding-right: 1.2rem; text-wrap: wrap; font: 600 0.97rem/1.25 var(--font-sans) }
 .request p { margin: 0; font-size: 0.8rem; color: var(--muted-foreground) }
 .request .cost { display: flex; flex-wrap: wrap; align-items: baseline; justify-content: space-between; margin: 0.45rem 0 0.3rem }
 .request .cost strong { font-size: 1.15rem; color: var(--foreground) }

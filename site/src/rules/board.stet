@@ -21,6 +21,7 @@ pub type Board {
   pub readonly budgets: Map<Int, Budget> = Map(),
   pub readonly requests: Map<Int, Request> = Map(),
   pub readonly bills: Bills = Map(),
+  pub readonly card_order: List<Int> = [],  // A request that isn't listed comes last.
   last_request: Int = 0,
 }
   // Whatever changes, a request stays approved only while its approval covers its delivered cost.
@@ -154,6 +155,8 @@ pub fn Board.remove_budget(edit self, id: Int) {
   if @requests.any((_, request) => request.details.budget == id) { fail Refusal.budget_in_use }
   @budgets.retain((other, _) => other != id)
 }
+
+pub fn Board.arrange(edit self, ids: [Int]) { @card_order = ids }
 
 pub fn Board.rename(edit self, ministry: Str) { @ministry = ministry }
 

@@ -8,6 +8,7 @@ pub data Saved is Json {
   budgets: Map<Int, Budget>,
   requests: Map<Int, Request>,
   bills: Bills,
+  card_order: List<Int>,
   last_request: Int,
 }
 
@@ -24,12 +25,14 @@ pub Board is StandIn {
       budgets: @budgets,
       requests: @requests,
       bills: @bills,
+      card_order: @card_order,
       last_request: @last_request,
     }
   }
 
   fn from_stand_in(take saved: Saved) -> Board? {
-    Saved { ministry, rates, policy, budgets, requests, bills, last_request } = take saved
+    Saved { ministry, rates, policy, budgets, requests, bills, card_order, last_request } =
+      take saved
     is_sound = requests.all((id, request) => request.id == id and id <= last_request)
       and is_complete(requests, bills, budgets, rates)
     if not is_sound { return none }
@@ -39,6 +42,6 @@ pub Board is StandIn {
       if not approval.may_be_ordered(request, cost, policy) { return none }
     }
 
-    Board { ministry, rates, policy, budgets, requests, bills, last_request }
+    Board { ministry, rates, policy, budgets, requests, bills, card_order, last_request }
   }
 }

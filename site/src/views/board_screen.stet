@@ -1,14 +1,38 @@
 // The board: what each budget has left, and a column of cards for each stage.
 import icons { Icon }
+import extra/sortable
 import ../rules/cards { Card }
 import ../rules/requests { Stage }
 import ../store
 import ./budget_bar { BudgetTile }
 import ./request_card { RequestCard }
+import ./request_sheet
 import ./show
 
+live arranged =
+  store.all_cards.sorted_by(card => store.current.card_order.find(card.id) else Int.max_value())
+
+fn drop_card(move: sortable.Move<Int>) {
+  stage = Stage.all[move.to.list]
+  var ids = @arranged.map(card => card.id)
+  move.apply(edit ids, id => id)
+  was_moved = store.change((board, day) => {
+    board.take_step(move.id, :move(stage), day)
+    board.arrange(ids)
+  })
+
+  // The sheet shows what's missing.
+  if not was_moved { request_sheet.open(move.id) }
+}
+
 pub view BoardScreen() {
-  live columns = Stage.all.map(stage => store.all_cards.filter(card => card.request.stage == stage))
+  live columns = Stage.all.map(stage => @arranged.filter(card => card.request.stage == stage))
+  live dragging = sortable.board(
+    @columns,
+    card => card.id,
+    card => card.request.details.title,
+    on.move: drop_card(value),
+  )
 
   <section class="budget-strip" aria-label="What each budget has left">
     for line in store.budget_lines { <BudgetTile name={line.name} balance={line.balance}/> }
@@ -17,9 +41,9 @@ pub view BoardScreen() {
     for index, stage in Stage.all key stage {
       <section class="stage stage-{stage.name}">
         <StageHeading stage={stage} cards={@columns[index]}/>
-        <ul>
-          for card in @columns[index] { <li><RequestCard card={card}/></li> }
-        </ul>
+        <sortable.Column board={@dragging} index={index} label={stage.label}>
+          view row(card) { <RequestCard card={card}/> }
+        </sortable.Column>
       </section>
     }
   </div>
