@@ -53,6 +53,10 @@ body { background: var(--sand); font-variant-numeric: tabular-nums }
 .identity h1 { font-size: 1.3rem; line-height: 1.15; color: inherit }
 .identity p { margin: 0; font-size: 0.85rem; color: #b5d3dc }
 
+.tools { display: flex; align-items: center; gap: 0.25rem; margin-left: auto }
+button.accent { background: #f2a05a; color: #07242e; font-weight: 600 }
+button.accent:hover { background: #f7b87f }
+
 .app > main { max-width: 100rem; margin-inline: auto; padding: 1.6rem 1.5rem 3rem }
 
 /* Bars, for a cost or a budget. */
@@ -137,6 +141,18 @@ dialog.request-sheet { width: min(42rem, 100vw); max-width: none }
 .history ol { margin: 0; padding: 0; list-style: none; font-size: 0.87rem }
 .history li { display: grid; grid-template-columns: 7rem 1fr; margin: 0.2rem 0 }
 .history time { color: var(--muted-foreground) }
+
+.line-buttons { display: flex; align-items: center; gap: 0.15rem }
+.quotes h3 small { font: 0.87rem var(--font-sans); letter-spacing: 0; color: var(--muted-foreground) }
+
+/* Forms. */
+
+dialog.form-dialog { width: min(36rem, 100vw - 1.5rem); max-width: none }
+dialog.form-dialog.wide { width: min(48rem, 100vw - 1.5rem) }
+.form-dialog h3 { margin: 0.4rem 0 0; font-size: 1.05rem }
+.fields { display: grid; grid-template-columns: repeat(auto-fit, minmax(9rem, 1fr)); align-items: start; gap: 0.8rem }
+.fields :is(input, select) { width: 100%; min-width: 0 }
+.preview { display: block; padding: 0.7rem 0.9rem; border-radius: var(--radius); background: var(--sand); font-size: 0.9rem }
 
 @media print {
   .request-sheet button { display: none }

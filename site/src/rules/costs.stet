@@ -1,7 +1,7 @@
 // What a request costs once it's delivered, and which part of a budget it counts in.
 import ./bills { Bill }
 import ./money { Money, Rates }
-import ./requests { Request }
+import ./requests { Quote, Request }
 
 pub type Bills = Map<Int, Bill>
 
@@ -13,6 +13,11 @@ pub table Standing | label: Str {
 
 pub fn delivered(request: Request, bills: Bills, rates: Rates) -> Money {
   goods(request, rates) + estimate(request, bills, rates) + billed(request.id, bills, rates)
+}
+
+// What a quote would cost delivered, going by its supplier's own estimate.
+pub fn quoted(quote: Quote, rates: Rates) -> Money {
+  rates.convert(quote.price, quote.currency) + rates.convert(quote.freight, quote.currency)
 }
 
 pub fn goods(request: Request, rates: Rates) -> Money {

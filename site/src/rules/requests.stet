@@ -12,9 +12,11 @@ pub table Stage | label: Str | is_placed: Bool {
   received      | "Received" | true
 }
 
+pub type Name = Text where not it.is_blank(), "This can't be blank."
+
 // `freight` is the supplier's estimate, in the same currency as the price.
 pub data Quote is Json {
-  supplier: Text,
+  supplier: Name,
   currency: Currency,
   price: ForeignAmount,
   freight: ForeignAmount,
@@ -23,7 +25,7 @@ pub data Quote is Json {
 // People sign for an amount, so a signature lapses while the cost is above it.
 pub data Signature is Json { signer: Text, day: time.Date, up_to: Money }
 
-pub data Details is Json { title: Text, category: Text, budget: Int, raised: time.Date }
+pub data Details is Json { title: Name, category: Name, budget: Int, raised: time.Date }
 
 pub type Event =
   | signed(signer: Text, up_to: Money)

@@ -10,7 +10,9 @@ import ./approval_section { ApprovalSection }
 import ./board_screen { StageIcon }
 import ./cost_section { CostSection }
 import ./history_section { HistorySection }
+import ./quotes_section { QuotesSection }
 import ./request_card { still_needed }
+import ./request_forms { DetailsForm }
 import ./show
 
 var open_id: Int? = none
@@ -31,12 +33,19 @@ pub view OpenRequest() {
     <Stages current={card.request.stage}/>
     <NextStep card={card}/>
     <CostSection card={card}/>
+    <QuotesSection card={card}/>
     <ApprovalSection card={card}/>
     <HistorySection request={card.request}/>
   </dialog.Sheet>
 }
 
+fn delete(id: Int) {
+  if store.change((board, _) => board.remove_request(id)) { @open_id = none }
+}
+
 view SheetHeading(card: Card) {
+  var is_editing = false
+
   details = card.request.details
 
   <header>
@@ -49,17 +58,24 @@ view SheetHeading(card: Card) {
     </hgroup>
     <menus.Menu class="ghost icon" aria-label="More for this request">
       view label() { <Icon name={icons.ellipsis}/> }
+      <menus.MenuItem on.click={@is_editing = true}>"Edit details"</menus.MenuItem>
       for stage in Stage.all if Int(stage) < Int(card.request.stage) {
         <menus.MenuItem on.click={store.take_step(card.id, :move(stage))}>
           "Send back to {stage.label}"
         </menus.MenuItem>
       }
       <menus.MenuItem on.click={Window.print()}>"Print"</menus.MenuItem>
+      if not card.request.stage.is_placed {
+        <menus.MenuItem class="danger" on.click={delete(card.id)}>"Delete request"</menus.MenuItem>
+      }
     </menus.Menu>
     <button class="ghost icon" aria-label="Close" autofocus on.click={@open_id = none}>
       <Icon name={icons.x}/>
     </button>
   </header>
+  if @is_editing {
+    <DetailsForm request={card.request} on.close={@is_editing = false}/>
+  }
 }
 
 view Stages(current: Stage) {

@@ -1,6 +1,7 @@
 // How amounts are written on the page.
 import locale
 import ../rules/money { Currency, Foreign, Money, Ratio }
+import ../rules/policy { Route }
 import ../store
 
 table symbol(currency: Str) -> Str? {
@@ -33,3 +34,8 @@ pub fn percent_of(part: Money, whole: Money) -> F64 {
 }
 
 pub fn rate(ratio: Ratio) -> Text { locale.number(ratio, max_decimals: 6) }
+
+pub fn needs(route: Route) -> Text {
+  quotes = route.quotes.with_noun("quote", "quotes")
+  if route.signers.is_empty() { quotes } else { "{quotes}, signed by {locale.list(route.signers)}" }
+}

@@ -1,0 +1,95 @@
+// A request's quotes, compared by what each would cost delivered.
+import icons { Icon }
+import ../rules/cards { Card }
+import ../rules/costs
+import ../rules/requests { Quote }
+import ../store
+import ./request_forms { QuoteForm }
+import ./show
+
+type Editing = nothing | new_quote | quote(Quote)
+
+pub view QuotesSection(card: Card) {
+  var editing = Editing.nothing
+  live ranked = card.request.quotes()
+    .sorted_by(quote => (costs.quoted(quote, store.current.rates), quote.supplier[..]))
+
+  <section class="quotes">
+    <header>
+      <h3>
+        "Quotes " <small>"{card.request.quote_count()} in hand, {card.route.quotes} needed"</small>
+      </h3>
+      if card.request.stage == :quoted {
+        <button class="small" on.click={@editing = :new_quote}>
+          <Icon name={icons.plus}/>"Add a quote"
+        </button>
+      }
+    </header>
+    <ul class="lines">
+      for rank, quote in @ranked key quote.supplier {
+        <QuoteLine
+          card={card}
+          quote={quote}
+          is_lowest={rank == 0 and @ranked.size > 1}
+          on.revise={@editing = :quote(quote)}
+        />
+      }
+    </ul>
+    match @editing {
+      :nothing => {}
+      :new_quote => <QuoteForm
+        request={card.request}
+        revised={none}
+        on.close={@editing = :nothing}
+      />
+      :quote(quote) => <QuoteForm
+        request={card.request}
+        revised={quote}
+        on.close={@editing = :nothing}
+      />
+    }
+  </section>
+}
+
+view QuoteLine(card: Card, quote: Quote, is_lowest: Bool, on.revise) {
+  is_chosen = quote == card.request.chosen
+
+  <li>
+    <div>
+      <span class="supplier">{quote.supplier}</span>
+      if is_chosen { " " <span class="badge primary">"Chosen"</span> }
+      if is_lowest { " " <span class="badge success">"Lowest delivered"</span> }
+      <small>
+        "{show.foreign(quote.price, quote.currency)} + {show.foreign(quote.freight, quote.currency)} freight"
+      </small>
+    </div>
+    if card.request.stage == :quoted {
+      <span class="line-buttons">
+        if not is_chosen {
+          <button
+            class="small"
+            aria-label="Choose {quote.supplier}"
+            on.click={store.take_step(card.id, :choose_quote(quote.supplier))}
+          >
+            "Choose"
+          </button>
+          <button
+            class="small ghost icon"
+            aria-label="Remove quote from {quote.supplier}"
+            on.click={store.take_step(card.id, :remove_quote(quote.supplier))}
+          >
+            <Icon name={icons.trash_2}/>
+          </button>
+        }
+        <button
+          class="small ghost icon"
+          aria-label="Edit quote from {quote.supplier}"
+          on.click={on.revise()}
+        >
+          <Icon name={icons.pencil}/>
+        </button>
+      </span>
+    }
+    <span class="amount">{show.home(costs.quoted(quote, store.current.rates))}</span>
+  </li>
+}

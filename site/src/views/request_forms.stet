@@ -1,0 +1,119 @@
+// The forms that raise a request, and that change its details and its quotes.
+import editing { Draft }
+import ../rules/costs
+import ../rules/requests { Details, Quote, Request }
+import ../rules/steps
+import ../store
+import ./forms { CurrencyField, FormButtons, FormDialog, NameField }
+import ./request_sheet
+import ./show
+
+data NewRequest { details: Details, quote: Quote }
+
+pub view NewRequestForm(on.close) {
+  var today = store.today()
+  var draft = Draft<NewRequest>.blank().preset((edit new) => {
+    new.details.raised.set(@today)
+    new.quote.currency.set(store.current.rates.home)
+  })
+
+  fn save(entered: NewRequest) {
+    if not store.change((board, _) => _ = board.add_request(entered.details, entered.quote)) {
+      return
+    }
+
+    on.close()
+    if store.all_cards.last() is some(card) { request_sheet.open(card.id) }
+  }
+
+  <FormDialog title="New request" on.close={on.close()}>
+    <form edits={edit @draft} key="new" on.submit={save(form)}>
+      <DetailsFields details={edit @draft.details}/>
+      <h3>"First quote"</h3>
+      <QuoteFields quote={edit @draft.quote}/>
+      <FormButtons submit="Add request" on.cancel={on.close()}/>
+    </form>
+  </FormDialog>
+}
+
+pub view DetailsForm(request: Request, on.close) {
+  var draft = Draft.of(request.details)
+
+  fn save(details: Details) {
+    if store.take_step(request.id, :describe(details)) { on.close() }
+  }
+
+  <FormDialog title="Edit details" on.close={on.close()}>
+    <form edits={edit @draft} key={request.id} on.submit={save(form)}>
+      <DetailsFields details={edit @draft}/>
+      <FormButtons submit="Save details" on.cancel={on.close()}/>
+    </form>
+  </FormDialog>
+}
+
+// `revised` is none for a new quote.
+pub view QuoteForm(request: Request, revised: Quote?, on.close) {
+  var draft = Draft<Quote>.blank().preset((edit new) => {
+    if revised is some(was) { new.set(was) } else { new.currency.set(request.chosen.currency) }
+  })
+
+  fn save(quote: Quote) {
+    step = if revised is some(was) {
+      steps.Step.revise_quote(was.supplier, quote)
+    } else {
+      :add_quote(quote)
+    }
+
+    if store.take_step(request.id, step) { on.close() }
+  }
+
+  <FormDialog
+    title={if revised is none { "New quote" } else { "Edit quote" }}
+    on.close={on.close()}
+  >
+    <form edits={edit @draft} key={request.id} on.submit={save(form)}>
+      <QuoteFields quote={edit @draft}/>
+      <FormButtons submit="Save quote" on.cancel={on.close()}/>
+    </form>
+  </FormDialog>
+}
+
+view DetailsFields(edit details: Draft<Details>) {
+  <label>"What is being bought" <input autofocus value={edit @details.title}/></label>
+  <div class="fields">
+    <NameField
+      label="Kind of goods"
+      name={edit @details.category}
+      known={store.all_cards.map(card => card.request.details.category)}
+    />
+    <label>
+      "Budget"
+      <select value={edit @details.budget}>
+        <option value="">"Choose…"</option>
+        for line in store.budget_lines { <option value="{line.id}">{line.name}</option> }
+      </select>
+    </label>
+    <label>"Raised on" <input type="date" value={edit @details.raised}/></label>
+  </div>
+}
+
+view QuoteFields(edit quote: Draft<Quote>) {
+  live suppliers = store.all_cards.flat_map(card => card.request.quotes().map(it => it.supplier))
+
+  <NameField label="Supplier" name={edit @quote.supplier} known={@suppliers}/>
+  <div class="fields">
+    <CurrencyField currency={edit @quote.currency}/>
+    <label>"Price" <input inputmode="decimal" value={edit @quote.price}/></label>
+    <label>"Estimated freight" <input inputmode="decimal" value={edit @quote.freight}/></label>
+  </div>
+  <output class="preview">
+    if @quote.value() is some(entered) and store.current.rates.knows(entered.currency) {
+      cost = costs.quoted(entered, store.current.rates)
+      route = store.current.policy.route(cost)
+      <strong>"{show.home(cost)} delivered."</strong>
+      " That's the {route.name} route: {show.needs(route)}."
+    } else {
+      "Enter the price and the freight, or 0 if there's none, to see the route. Other currencies are added under Exchange rates."
+    }
+  </output>
+}

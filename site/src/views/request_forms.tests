@@ -1,0 +1,90 @@
+import test_tabs { BrowserTab, css, open_tab }
+import ./helpers { budgets_left, has_toast, next_step, titles }
+
+with test_tabs
+
+fn enter_quote(tab: BrowserTab, supplier: Str, currency: Str, price: Str, freight: Str) {
+  tab.type("Supplier", supplier)
+  tab.type("Currency", currency)
+  tab.type("Price", price)
+  tab.type("Estimated freight", freight)
+}
+
+fn enter_generator(tab: BrowserTab) {
+  tab.click("New request")
+  tab.type("What is being bought", "Generator")
+  tab.type("Kind of goods", "Power")
+  tab.type("Budget", "Office and IT")
+  enter_quote(tab, "Tasman Power", "AUD", "3,000.50", "6000")
+}
+
+test "a new request is routed by its delivered cost, and reserves it" {
+  tab = open_tab("/")
+  enter_generator(tab)
+  expect tab.texts(css(".preview")) == [
+    "T$13,950.78 delivered. That's the Standard route: 2 quotes, signed by Head of Division and Finance Officer.",
+  ]
+  tab.click("Add request")
+  expect next_step(tab) == "It still needs 1 quote, 2 signatures."
+  expect tab.is_visible("Counted as reserved in Office and IT, which is T$1,610.28 overdrawn.")
+  tab.click("Close")
+  expect budgets_left(tab)[2] == "T$1,610.28 overdrawn"
+}
+
+test "a request with a blank or impossible entry isn't added" {
+  mistakes = [
+    ("What is being bought", "  "),
+    ("Supplier", ""),
+    ("Price", "-5"),
+    ("Price", "1.234"),
+    ("Estimated freight", ""),
+  ]
+  tab = open_tab("/")
+  enter_generator(tab)
+  for (field, mistake) in mistakes {
+    entered = tab.value(field)
+    tab.type(field, mistake)
+    tab.click("Add request")
+    expect tab.count(css(".field-error")) == 1
+    tab.type(field, entered)
+  }
+
+  tab.click("Cancel")
+  expect titles(tab, "quoted").size == 3
+}
+
+test "quotes are ranked by delivered cost, and choosing another clears the signatures" {
+  tab = open_tab("/")
+  tab.click("Clinic roofing iron")
+  tab.click("Add a quote")
+  enter_quote(tab, "northland steel", "FJD", "5000", "1000")
+  tab.click("Save quote")
+  expect has_toast(tab, "That supplier has already quoted for this request.")
+  tab.type("Supplier", "Viti Steel")
+  tab.click("Save quote")
+  expect tab.texts(css(".quotes .supplier")) == ["Viti Steel", "Northland Steel"]
+  expect tab.texts(css(".quotes .amount")) == ["T$6,300.00", "T$8,248.50"]
+  expect next_step(tab) == "It still needs 1 signature."
+  tab.click("Choose Viti Steel")
+  expect next_step(tab) == "It still needs 2 signatures."
+  tab.click("Edit quote from Viti Steel")
+  tab.type("Price", "3000")
+  tab.click("Save quote")
+  tab.click("Remove quote from Northland Steel")
+  expect tab.texts(css(".quotes .amount")) == ["T$4,200.00"]
+  expect next_step(tab) == "It still needs 1 signature."
+}
+
+test "a request moves to another budget, and deleting it frees the money" {
+  tab = open_tab("/")
+  tab.click("Toner for the hospital")
+  tab.click("More for this request")
+  tab.click("Edit details")
+  tab.type("Budget", "Boats and vehicles")
+  tab.click("Save details")
+  expect budgets_left(tab)[2..] == ["T$15,028.50 left", "T$15,271.00 left"]
+  tab.click("More for this request")
+  tab.click("Delete request")
+  expect budgets_left(tab)[2..] == ["T$15,028.50 left", "T$17,959.00 left"]
+  expect tab.count(css("dialog")) == 0
+}
