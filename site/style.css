@@ -114,7 +114,7 @@ dialog.request-sheet { width: min(42rem, 100vw); max-width: none }
 .request-sheet > section > header { display: flex; align-items: center; justify-content: space-between; gap: 1rem }
 .request-sheet > section > button { justify-self: end }
 .request-sheet h3 { margin: 0; font-size: 1.15rem }
-.request-sheet > header button { width: 2.2rem; height: 2.2rem }
+.request-sheet > header button { display: grid; place-items: center; width: 2.2rem; height: 2.2rem; padding: 0 }
 .delivered > header strong { font-size: 1.4rem }
 .delivered .bar { height: 0.75rem }
 .hint, .budget-note { margin: 0; font-size: 0.87rem }
@@ -151,6 +151,8 @@ dialog.form-dialog { width: min(36rem, 100vw - 1.5rem); max-width: none }
 dialog.form-dialog.wide { width: min(48rem, 100vw - 1.5rem) }
 .form-dialog h3 { margin: 0.4rem 0 0; font-size: 1.05rem }
 .fields { display: grid; grid-template-columns: repeat(auto-fit, minmax(9rem, 1fr)); align-items: start; gap: 0.8rem }
+.field { display: grid; gap: 0.25rem; min-width: 0 }
+.field .field-error { margin: 0 }
 .fields :is(input, select) { width: 100%; min-width: 0 }
 .preview { display: block; padding: 0.7rem 0.9rem; border-radius: var(--radius); background: var(--sand); font-size: 0.9rem }
 

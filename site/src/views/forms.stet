@@ -28,13 +28,17 @@ pub view FormButtons(submit: Str, on.cancel) {
   </footer>
 }
 
+// A field's message is put after its label, so the box keeps the two together in a row of fields.
+pub view Field(label: Str, children: view()) {
+  <div class="field"><label>{label} children()</label></div>
+}
+
 pub view CurrencyField(edit currency: Draft<Currency>) {
-  <label>
-    "Currency"
+  <Field label="Currency">
     <select value={edit @currency}>
       for code in store.current.rates.currencies() { <option value={code}>{code}</option> }
     </select>
-  </label>
+  </Field>
 }
 
 // Offering the names that are already in use keeps their spelling the same, which finding split
@@ -42,8 +46,7 @@ pub view CurrencyField(edit currency: Draft<Currency>) {
 pub view NameField(label: Str, edit name: Draft<Name>, known: List<Text>) {
   live matches = suggestions(known, @name.text())
 
-  <label>
-    {label}
+  <Field label={label}>
     <combobox.Combobox
       text={@name.text()}
       options={@matches}
@@ -53,7 +56,7 @@ pub view NameField(label: Str, edit name: Draft<Name>, known: List<Text>) {
     >
       view row(option) { {option} }
     </combobox.Combobox>
-  </label>
+  </Field>
 }
 
 fn suggestions(known: [Text], typed: Str) -> List<Text> {

@@ -4,7 +4,7 @@ import ../rules/costs
 import ../rules/requests { Details, Quote, Request }
 import ../rules/steps
 import ../store
-import ./forms { CurrencyField, FormButtons, FormDialog, NameField }
+import ./forms { CurrencyField, Field, FormButtons, FormDialog, NameField }
 import ./request_sheet
 import ./show
 
@@ -37,6 +37,7 @@ pub view NewRequestForm(on.close) {
 }
 
 pub view DetailsForm(request: Request, on.close) {
+  // allow(unchecked-edit): The draft follows the saved details, so another tab's change shows here.
   var draft = Draft.of(request.details)
 
   fn save(details: Details) {
@@ -79,21 +80,20 @@ pub view QuoteForm(request: Request, revised: Quote?, on.close) {
 }
 
 view DetailsFields(edit details: Draft<Details>) {
-  <label>"What is being bought" <input autofocus value={edit @details.title}/></label>
+  <Field label="What is being bought"><input autofocus value={edit @details.title}/></Field>
   <div class="fields">
     <NameField
       label="Kind of goods"
       name={edit @details.category}
       known={store.all_cards.map(card => card.request.details.category)}
     />
-    <label>
-      "Budget"
+    <Field label="Budget">
       <select value={edit @details.budget}>
         <option value="">"Choose…"</option>
         for line in store.budget_lines { <option value="{line.id}">{line.name}</option> }
       </select>
-    </label>
-    <label>"Raised on" <input type="date" value={edit @details.raised}/></label>
+    </Field>
+    <Field label="Raised on"><input type="date" value={edit @details.raised}/></Field>
   </div>
 }
 
@@ -103,8 +103,10 @@ view QuoteFields(edit quote: Draft<Quote>) {
   <NameField label="Supplier" name={edit @quote.supplier} known={@suppliers}/>
   <div class="fields">
     <CurrencyField currency={edit @quote.currency}/>
-    <label>"Price" <input inputmode="decimal" value={edit @quote.price}/></label>
-    <label>"Estimated freight" <input inputmode="decimal" value={edit @quote.freight}/></label>
+    <Field label="Price"><input inputmode="decimal" value={edit @quote.price}/></Field>
+    <Field label="Estimated freight">
+      <input inputmode="decimal" value={edit @quote.freight}/>
+    </Field>
   </div>
   <output class="preview">
     if @quote.value() is some(entered) and store.current.rates.knows(entered.currency) {
