@@ -4,6 +4,7 @@ import ../rules/cards { Card }
 import ../rules/costs
 import ../rules/money { Currency, Foreign, Money, Payment }
 import ../store
+import ./payment { PaymentButton }
 import ./request_card { CostBar }
 import ./show
 
@@ -19,7 +20,11 @@ pub view CostSection(card: Card) {
         name="Goods from {quote.supplier}"
         amount={card.goods}
         note={terms(quote.price, quote.currency, request.payment)}
-      />
+      >
+        if request.stage.is_placed {
+          <PaymentButton name="the goods" due={card.goods} is_paid={request.payment is not none} on.pay={store.take_step(card.id, :pay(value))} on.take_back={store.take_step(card.id, :take_back_payment)}/>
+        }
+      </CostLine>
       if card.is_estimated {
         <CostLine
           name="Freight, as the supplier estimates it"
@@ -35,6 +40,12 @@ pub view CostSection(card: Card) {
         />
       }
     </ul>
+    if request.stage == :received and (card.is_estimated or not request.expects_freight_bill) {
+      <label>
+        <input type="checkbox" checked={not request.expects_freight_bill} on.change={store.take_step(card.id, :expect_freight_bill(not checked))}/>
+        "No freight bill is coming, so drop the estimate"
+      </label>
+    }
     <BudgetNote card={card}/>
   </section>
 }
