@@ -53,11 +53,29 @@ body { background: var(--sand); font-variant-numeric: tabular-nums }
 .identity h1 { font-size: 1.3rem; line-height: 1.15; color: inherit }
 .identity p { margin: 0; font-size: 0.85rem; color: #b5d3dc }
 
+.masthead [role=tablist] { gap: 0.15rem; max-width: 100%; margin: 0; border: none; box-shadow: none; overflow-x: auto }
+.masthead [role=tab] { margin: 0; padding: 0.45rem 0.8rem; border: none; border-radius: 2rem; box-shadow: none; color: #b5d3dc; white-space: nowrap }
+.masthead [role=tab]:is(:hover, [aria-selected=true]) { background: #ffffff22; color: #fff }
+.masthead :focus-visible { outline-color: #fff }
+
 .tools { display: flex; align-items: center; gap: 0.25rem; margin-left: auto }
 button.accent { background: #f2a05a; color: #07242e; font-weight: 600 }
 button.accent:hover { background: #f7b87f }
 
 .app > main { max-width: 100rem; margin-inline: auto; padding: 1.6rem 1.5rem 3rem }
+
+.screen-heading { display: flex; flex-wrap: wrap; align-items: center; justify-content: space-between; gap: 0.6rem 1rem; margin-bottom: 1.2rem }
+.screen-heading h2 { margin: 0; font-size: 1.7rem }
+
+.panel { display: flex; flex-direction: column; gap: 0.8rem; min-width: 0; margin: 0; padding: 1.1rem 1.2rem; border: 1px solid var(--border); border-radius: 0.8rem; background: var(--paper); }
+.panel :is(th, td) { background: var(--paper) }
+.labeled { display: flex; align-items: center }
+.panel > header { display: flex; align-items: start; justify-content: space-between; gap: 1rem }
+.panel h3 { margin: 0; font-size: 1.2rem; overflow-wrap: anywhere }
+.panel hgroup p { font-size: 0.87rem }
+.panel > footer { display: flex; flex-wrap: wrap; align-items: center; justify-content: end; gap: 0.4rem; margin-top: auto }
+button.link { text-align: start; white-space: normal }
+.swatch { display: inline-block; flex: none; width: 0.7rem; height: 0.7rem; margin-right: 0.45rem; border-radius: 2px }
 
 /* Bars, for a cost or a budget. */
 
@@ -144,6 +162,18 @@ dialog.request-sheet { width: min(42rem, 100vw); max-width: none }
 
 .line-buttons { display: flex; align-items: center; gap: 0.15rem }
 .quotes h3 small { font: 0.87rem var(--font-sans); letter-spacing: 0; color: var(--muted-foreground) }
+
+/* Shipping bills. */
+
+.bills { display: grid; grid-template-columns: repeat(auto-fill, minmax(min(32rem, 100%), 1fr)); gap: 1rem }
+.bill > header strong { font-size: 1.3rem }
+.bill > footer .badge { margin-right: auto }
+.cargo { display: flex; gap: 3px; padding: 0 0.9rem 0.75rem; background: linear-gradient(var(--spent) 0 0) bottom / 100% 0.6rem no-repeat; clip-path: polygon(0 0, 100% 0, 100% calc(100% - 0.6rem), calc(100% - 0.6rem) 100%, 0.6rem 100%, 0 calc(100% - 0.6rem)) }
+.cargo span { min-width: 2px; overflow: hidden; border-radius: 3px; background-image: repeating-linear-gradient(90deg, transparent 0 7px, #0002 7px 9px); color: #fff; font-weight: 700; line-height: 2.4rem; text-align: center }
+.load-0 { background-color: #c2571a }
+.load-1 { background-color: #11798a }
+.load-2 { background-color: #6b5ca5 }
+.load-3 { background-color: #4d7c2f }
 
 /* Forms. */
 

@@ -1,6 +1,7 @@
 // A request as it's shown on the board.
 import icons { Icon }
 import ../rules/cards { Card }
+import ../store
 import ./request_sheet
 import ./show
 
@@ -21,6 +22,12 @@ pub view RequestCard(card: Card) {
     <p class="freight-note">{freight_note(card)}</p>
     <Progress card={card}/>
   </article>
+}
+
+pub view RequestLink(id: Int) {
+  request = store.current.requests.get(id) else return
+
+  <button class="link" on.click={request_sheet.open(id)}>"{request.number()} {request.details.title}"</button>
 }
 
 // The goods and the freight side by side, with a mark at the approved cost.

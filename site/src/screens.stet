@@ -1,0 +1,9 @@
+// Which screen is showing.
+pub table Screen | label: Str {
+  board | "Board"
+  freight | "Shipping bills"
+}
+
+pub var showing = Screen.board
+
+pub fn go_to(screen: Screen) { @showing = screen }

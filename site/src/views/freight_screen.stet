@@ -1,0 +1,151 @@
+// The shipping bills, each with the share that every request takes of it.
+import fields
+import icons { Icon }
+import locale
+import extra/data_table
+import ../rules/bills { Basis, Bill, Quantity, share_out }
+import ../rules/money { Amount, Money }
+import ../store
+import ./cost_section { terms }
+import ./payment { PaymentButton }
+import ./request_card { RequestLink }
+import ./show
+
+data ShareRow { key id: Int, title: Text, measure: Quantity, share: Money }
+ShareRow is fields.Fields
+
+// Unpaid bills come first, and then the newest.
+live bill_ids = store.current.bills.keys()
+  .sorted_by(id => {
+    bill = store.current.bills[id]
+    (not bill.is_paid(), bill.day, id)
+  })
+  .reversed()
+
+pub view FreightScreen() {
+  <header class="screen-heading">
+    <hgroup>
+      <h2>"Shipping bills"</h2>
+      <p>"Each bill is spread across the requests that it covers, to the cent."</p>
+    </hgroup>
+  </header>
+  if @bill_ids.is_empty() {
+    <p class="empty">
+      "There are no bills yet. Until one covers a request, its supplier's estimate is used."
+    </p>
+  }
+  <div class="bills">
+    for id in @bill_ids {
+      if store.current.bills.get(id) is some(bill) { <BillCard id={id} bill={bill}/> }
+    }
+  </div>
+}
+
+view BillCard(id: Int, bill: Bill) {
+  total = bill.total(store.current.rates)
+
+  <article class="panel bill">
+    <header>
+      <hgroup>
+        <h3>{bill.name}</h3>
+        <p>
+          "{bill.kind.label} · {locale.date(bill.day)} · {terms(bill.amount, bill.currency, bill.payment)}"
+        </p>
+      </hgroup>
+      <strong>{show.home(total)}</strong>
+    </header>
+    <Shares bill={bill}/>
+    <footer>
+      if bill.is_paid() {
+        <span class="badge success">"Paid"</span>
+      } else {
+        <span class="badge warning">"Unpaid"</span>
+      }
+      if not bill.is_paid() {
+        <button
+          class="small ghost"
+          aria-label="Delete {bill.name}"
+          on.click={store.change((board, day) => board.remove_bill(id, day))}
+        >
+          <Icon name={icons.trash_2}/>"Delete"
+        </button>
+      }
+      <PaymentButton
+        name={bill.name}
+        due={total}
+        is_paid={bill.is_paid()}
+        on.pay={pay(id, value)}
+        on.take_back={store.change((board, day) => board.take_back_bill_payment(id, day))}
+      />
+    </footer>
+  </article>
+}
+
+fn pay(id: Int, amount: Amount) {
+  store.change((board, day) => board.pay_bill(id, amount, day))
+}
+
+fn share_rows(bill: Bill) -> List<ShareRow> {
+  shares = share_out(bill.total(store.current.rates), bill.lines)
+  List.filled_by(shares.size, i => {
+    id = shares[i].request
+    ShareRow {
+      id,
+      title: store.current.requests[id].details.title,
+      measure: bill.lines[i].measure,
+      share: shares[i].amount,
+    }
+  })
+}
+
+view Shares(bill: Bill) {
+  live rows = share_rows(bill)
+  live columns = [
+    data_table.column("title", "Request", sortable: false, cell_class: "wrap"),
+    data_table.column(
+      "measure",
+      "Shared by {bill.basis.name}",
+      sortable: false,
+      hidden: bill.basis == :equal,
+      width: 150,
+    ),
+    data_table.column(
+      "share",
+      if bill.basis == :equal { "Equal share" } else { "Share" },
+      sortable: false,
+      width: 130,
+    ),
+  ]
+  live table = data_table.table(@rows, row => "{row.id}", @columns, is_paged: false)
+  live total = @rows.sum(row => row.share)
+
+  // Each share is drawn as a container, whose length is its part of the bill.
+  <div class="cargo" aria-hidden="true">
+    for i, row in @rows {
+      percent = show.percent_of(row.share, @total)
+      <span class="load-{i % 4}" style.width="{percent}%">
+        if percent >= 6.0 { "{percent.to_fixed(0)}%" }
+      </span>
+    }
+  </div>
+  <data_table.Table table={@table} label="Shares of {bill.name}" cards={false}>
+    view cell(row, field) {
+      match field {
+        "title" => <span class="labeled">
+          <span class="swatch load-{(@rows.find(row) else 0) % 4}"></span>
+          <RequestLink id={row.id}/>
+        </span>
+        "measure" => "{measure_text(row.measure, bill.basis)}"
+        else => <span class="amount">{show.home(row.share)}</span>
+      }
+    }
+  </data_table.Table>
+}
+
+fn measure_text(measure: Quantity, basis: Basis) -> Text {
+  if basis == :value {
+    locale.number(measure, decimals: 2)
+  } else {
+    "{locale.number(measure)} {basis.unit}"
+  }
+}

@@ -1,0 +1,35 @@
+import test_tabs { css, open_tab }
+import ./helpers { budgets_left }
+
+with test_tabs
+
+test "the bills show their shares, unpaid ones first" {
+  tab = open_tab("/")
+  tab.click("Shipping bills")
+  expect tab.texts(css(".bill header strong")) == ["T$11,491.50", "T$185.00", "T$4,575.60"]
+  expect tab.texts(css(".bill .amount"))
+    == ["T$10,607.54", "T$883.96", "T$185.00", "T$2,660.99", "T$1,914.61"]
+  expect tab.texts(css(".cargo span")) == ["92%", "8%", "100%", "58%", "42%"]
+  expect tab.is_visible("26.4 m³") and tab.is_visible("410 kg")
+}
+
+test "paying the last bill makes a received request spent" {
+  tab = open_tab("/")
+  tab.click("Shipping bills")
+  tab.click("Record payment for Wharf storage, 9 days")
+  tab.type("Amount paid, in TOP", "190")
+  tab.click("Save payment")
+  expect not tab.is_visible("Delete Wharf storage, 9 days")
+  tab.click("Board")
+  expect tab.texts(css(".stage-received .cost")) == ["T$16,316.39 spent", "T$7,550.61 spent"]
+  expect budgets_left(tab)[1] == "T$24,873.24 left"
+}
+
+test "deleting a freight bill brings the suppliers' estimates back" {
+  tab = open_tab("/")
+  tab.click("Shipping bills")
+  tab.click("Delete Southern Trader 44, Auckland")
+  tab.click("Board")
+  expect tab.texts(css(".stage-shipped .cost"))
+    == ["T$14,946.00 committed", "T$13,389.15 committed"]
+}
