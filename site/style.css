@@ -186,6 +186,14 @@ dialog.form-dialog.wide { width: min(48rem, 100vw - 1.5rem) }
 .fields :is(input, select) { width: 100%; min-width: 0 }
 .preview { display: block; padding: 0.7rem 0.9rem; border-radius: var(--radius); background: var(--sand); font-size: 0.9rem }
 
+.preview h3 { margin: 0 }
+.effects > li:last-child { border: none }
+.covered:empty { display: none }
+.covered .amount { min-width: 6.5rem; text-align: end }
+.measure { display: flex; flex-wrap: wrap; align-items: center; gap: 0.2rem 0.4rem; width: 9rem }
+.measure input { width: 6.5rem; text-align: end }
+.measure .field-error { order: 1 }
+
 @media print {
   .request-sheet button { display: none }
   .bar, .seal { print-color-adjust: exact }

@@ -10,9 +10,9 @@ pub table Kind | label: Str {
 }
 
 pub table Basis | label: Str | unit: Str {
-  weight        | "Weight"   | "kg"
-  volume        | "Volume"   | "m³"
-  value         | "Value"    | ""
+  weight        | "By weight"   | "kg"
+  volume        | "By volume"   | "m³"
+  value         | "By value of the goods"    | ""
   equal         | "Equally"  | ""
 }
 

@@ -6,6 +6,7 @@ import extra/data_table
 import ../rules/bills { Basis, Bill, Quantity, share_out }
 import ../rules/money { Amount, Money }
 import ../store
+import ./bill_form { BillForm }
 import ./cost_section { terms }
 import ./payment { PaymentButton }
 import ./request_card { RequestLink }
@@ -23,12 +24,16 @@ live bill_ids = store.current.bills.keys()
   .reversed()
 
 pub view FreightScreen() {
+  var is_adding = false
+
   <header class="screen-heading">
     <hgroup>
       <h2>"Shipping bills"</h2>
       <p>"Each bill is spread across the requests that it covers, to the cent."</p>
     </hgroup>
+    <button class="primary" on.click={@is_adding = true}><Icon name={icons.plus}/>"New bill"</button>
   </header>
+  if @is_adding { <BillForm id={none} on.close={@is_adding = false}/> }
   if @bill_ids.is_empty() {
     <p class="empty">
       "There are no bills yet. Until one covers a request, its supplier's estimate is used."
@@ -42,6 +47,8 @@ pub view FreightScreen() {
 }
 
 view BillCard(id: Int, bill: Bill) {
+  var is_editing = false
+
   total = bill.total(store.current.rates)
 
   <article class="panel bill">
@@ -62,6 +69,7 @@ view BillCard(id: Int, bill: Bill) {
         <span class="badge warning">"Unpaid"</span>
       }
       if not bill.is_paid() {
+        <button class="small ghost" aria-label="Edit {bill.name}" on.click={@is_editing = true}><Icon name={icons.pencil}/>"Edit"</button>
         <button
           class="small ghost"
           aria-label="Delete {bill.name}"
@@ -79,6 +87,7 @@ view BillCard(id: Int, bill: Bill) {
       />
     </footer>
   </article>
+  if @is_editing { <BillForm id={id} on.close={@is_editing = false}/> }
 }
 
 fn pay(id: Int, amount: Amount) {

@@ -39,3 +39,5 @@ pub fn needs(route: Route) -> Text {
   quotes = route.quotes.with_noun("quote", "quotes")
   if route.signers.is_empty() { quotes } else { "{quotes}, signed by {locale.list(route.signers)}" }
 }
+
+pub fn change(amount: Money) -> Text { if amount > 0 { "+{home(amount)}" } else { home(amount) } }

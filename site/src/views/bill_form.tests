@@ -1,0 +1,76 @@
+import test_tabs { BrowserTab, css, open_tab, role }
+import ./helpers { has_toast, titles }
+
+with test_tabs
+
+const autoclave = "PR-007 Theatre autoclave"
+const toner = "PR-008 Toner for head office"
+const outboard = "PR-005 Ambulance boat outboard"
+
+fn begin_bill(currency: Str, amount: Str, requests: [Str]) -> BrowserTab {
+  tab = open_tab("/")
+  tab.click("Shipping bills")
+  tab.click("New bill")
+  tab.type("Voyage or invoice", "Voyage 45")
+  tab.type("Currency", currency)
+  tab.type("Amount", amount)
+  for request in requests {
+    tab.type("Requests on this bill", request)
+    tab.click(role(:option, request))
+  }
+
+  tab.click("Amount")
+  tab
+}
+
+test "a bill's shares and effects show first, and saving it returns what it outgrows" {
+  tab = begin_bill("AUD", "3000", [autoclave, toner])
+  tab.type("kg of {autoclave}", "600")
+  tab.type("kg of {toner}", "40")
+  expect tab.texts(css(".covered .amount")) == ["T$4,359.38", "T$290.62"]
+  expect tab.texts(css(".effects small"))
+    == ["T$20,847.50 → T$22,649.38", "T$2,971.50 → T$2,863.12"]
+  expect tab.texts(css(".effects .amount")) == ["+T$1,801.88", "−T$108.38"]
+  expect tab.texts(css(".effects .badge")) == ["Would be returned"]
+  tab.click("Save bill")
+  expect has_toast(tab, "Returned for a new approval: PR-007.")
+  tab.click("Board")
+  expect titles(tab, "approved") == ["Toner for head office"]
+}
+
+test "charges can be shared equally or by value, on top of the estimates" {
+  tab = begin_bill("TOP", "100", [autoclave, toner, outboard])
+  tab.type("Charged for", "Duty and port charges")
+  tab.type("Share it out", "Equally")
+  expect tab.texts(css(".covered .amount")) == ["T$33.34", "T$33.33", "T$33.33"]
+  tab.type("Share it out", "By value of the goods")
+  expect tab.texts(css(".covered .amount")) == ["T$46.30", "T$6.51", "T$47.19"]
+  expect tab.texts(css(".effects .amount")) == ["+T$47.19", "+T$46.30", "+T$6.51"]
+}
+
+test "a bill isn't saved without a request, or without its weight" {
+  tab = begin_bill("TOP", "100", [])
+  tab.click("Save bill")
+  expect has_toast(tab, "Choose the requests that this bill covers.")
+  tab.type("Requests on this bill", toner)
+  tab.click(role(:option, toner))
+  tab.click("Amount")
+  for weight in ["", "0"] {
+    tab.type("kg of {toner}", weight)
+    tab.click("Save bill")
+    expect tab.count(css(".field-error")) == 1
+  }
+
+  tab.click("Cancel")
+  expect tab.count(css(".bill")) == 3
+}
+
+test "an edited bill is shared again, in place of the old one" {
+  tab = open_tab("/")
+  tab.click("Shipping bills")
+  tab.click("Edit Southern Trader 44, Auckland")
+  tab.type("Amount", "2860")
+  tab.click("Save bill")
+  expect tab.texts(css(".bill .amount"))
+    == ["T$3,722.40", "T$310.20", "T$185.00", "T$2,660.99", "T$1,914.61"]
+}
