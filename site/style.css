@@ -175,6 +175,14 @@ dialog.request-sheet { width: min(42rem, 100vw); max-width: none }
 .load-2 { background-color: #6b5ca5 }
 .load-3 { background-color: #4d7c2f }
 
+/* Exchange rates. */
+
+.side-by-side { display: grid; grid-template-columns: repeat(auto-fit, minmax(min(28rem, 100%), 1fr)); align-items: start; gap: 1rem }
+form.panel { max-width: none }
+.rates td input { width: 6.5rem; text-align: end }
+.rates input[type=range] { width: 100% }
+.outlook .budget-strip { grid-template-columns: repeat(auto-fit, minmax(max(9rem, 40%), 1fr)); margin-bottom: 0.4rem }
+
 /* Forms. */
 
 dialog.form-dialog { width: min(36rem, 100vw - 1.5rem); max-width: none }

@@ -7,6 +7,7 @@ import ./screens { Screen }
 import ./store
 import ./views/board_screen { BoardScreen }
 import ./views/freight_screen { FreightScreen }
+import ./views/rates_screen { RatesScreen }
 import ./views/request_forms { NewRequestForm }
 import ./views/request_sheet { OpenRequest }
 
@@ -35,6 +36,7 @@ view Page() {
         match screens.showing {
           :board => <BoardScreen/>
           :freight => <FreightScreen/>
+          :rates => <RatesScreen/>
         }
       </tabs.Panel>
     </main>

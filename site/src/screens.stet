@@ -2,6 +2,7 @@
 pub table Screen | label: Str {
   board | "Board"
   freight | "Shipping bills"
+  rates | "Exchange rates"
 }
 
 pub var showing = Screen.board

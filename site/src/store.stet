@@ -13,9 +13,10 @@ import ./rules/steps { Step }
 
 pub data BudgetLine { key id: Int, name: Text, balance: Balance }
 
-var sample = sample_board(today())
+pub var opened_on = today()
 
-live slot = storage.slot("board", @sample, area: :unsent)
+
+live slot = storage.slot("board", sample_board(@opened_on), area: :unsent)
 
 pub live current = @slot.value
 pub live all_cards = cards_of(@current)

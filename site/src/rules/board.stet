@@ -140,6 +140,7 @@ pub fn Board.set_rates(edit self, changed: Map<Currency, Rate>, today: time.Date
     if currency != @rates.home { @rates.foreign[currency] = rate }
   }
 
+  @rates.updated = today
   review_all(edit @requests, @bills, @rates, @policy, today)
 }
 

@@ -1,7 +1,8 @@
 // What a change does to the requests, for a preview beforehand and a notice afterward.
 import ./board { Board }
 import ./cards { Card, card_for }
-import ./money { Money }
+import ./costs
+import ./money { Currency, Foreign, Money }
 
 pub type Outcome = repriced | returned | overran
 
@@ -25,4 +26,20 @@ pub fn effects_of(before: Board, after: Board) -> List<Effect> {
 fn outcome_of(was: Card, now: Card) -> Outcome {
   if now.was_returned() and not was.was_returned() { return :returned }
   if now.is_overrun() and not was.is_overrun() { :overran } else { :repriced }
+}
+
+// How much of a currency is still to be paid, which is all that a change in its rate can reach.
+pub fn unpaid_in(currency: Currency, board: Board) -> Foreign {
+  var unpaid: Foreign = 0
+  for _, request in board.requests {
+    if request.chosen.currency != currency { continue }
+    if request.payment is none { unpaid += request.chosen.price }
+    if costs.is_estimated(request, board.bills) { unpaid += request.chosen.freight }
+  }
+
+  for _, bill in board.bills {
+    if bill.currency == currency and not bill.is_paid() { unpaid += bill.amount }
+  }
+
+  unpaid
 }

@@ -1,0 +1,79 @@
+import test_tabs { BrowserTab, css, open_tab }
+import ./helpers { budgets_left, has_toast, titles }
+
+with test_tabs
+
+fn open_rates() -> BrowserTab {
+  tab = open_tab("/")
+  tab.click("Exchange rates")
+  tab
+}
+
+test "each currency shows its rate, and how much of it is still unpaid" {
+  tab = open_rates()
+  expect tab.texts(css(".rate")) == ["1.41", "1.55", "2.38", "1.05", "0.0158"]
+  expect tab.texts(css(".unpaid"))
+    == ["21,400.00", "13,450.00", "21,300.00", "5,390.00", "1,395,000.00"]
+}
+
+test "a new rate changes the unpaid amounts, and none that are paid" {
+  tab = open_rates()
+  tab.type("New rate for NZD", "2")
+  expect tab.texts(css(".effects .subject")) == [
+    "PR-003 Rainwater tanks, 5,000 L",
+    "PR-004 Clinic solar batteries",
+    "PR-010 Clinic roofing iron",
+  ]
+  expect budgets_left(tab)[1] == "T$12,252.24 left"
+  tab.click("Save new rates")
+  expect tab.value("New rate for NZD") == ""
+  tab.click("Board")
+  expect tab.texts(css(".stage-shipped .cost"))
+    == ["T$29,846.15 committed", "T$13,656.00 committed"]
+  expect tab.texts(css(".stage-received .cost")) == ["T$16,316.39 spent", "T$7,545.61 committed"]
+}
+
+test "the slider only previews, and saving returns what it said it would" {
+  tab = open_rates()
+  tab.type("Move every rate", "5")
+  expect tab.value("New rate for AUD") == "1.6275"
+  expect tab.texts(css(".effects li:has(.badge) .subject")) == [
+    "PR-005 Ambulance boat outboard",
+    "PR-007 Theatre autoclave",
+    "PR-008 Toner for head office",
+  ]
+  tab.click("Discard")
+  expect budgets_left(tab)[0] == "T$52,142.11 left"
+  tab.type("Move every rate", "5")
+  tab.click("Save new rates")
+  expect has_toast(tab, "Returned for a new approval: PR-007 and PR-008.")
+  expect has_toast(tab, "Already ordered, and now over approval: PR-005.")
+  tab.click("Board")
+  expect titles(tab, "approved").is_empty()
+}
+
+test "one mistyped rate stops them all from being saved" {
+  tab = open_rates()
+  tab.type("New rate for AUD", "1.612")
+  for mistake in ["0", "-1", "1,4", "1.2345678", "1001"] {
+    tab.type("New rate for NZD", mistake)
+    expect tab.is_disabled("Save new rates")
+  }
+
+  tab.type("New rate for NZD", "")
+  expect tab.is_enabled("Save new rates")
+}
+
+test "a currency is added once, and can then be quoted in" {
+  tab = open_rates()
+  tab.click("Add a currency")
+  tab.type("Code", "TOP")
+  tab.type("Cost of one unit, in TOP", "2.612")
+  tab.click("Add currency")
+  expect has_toast(tab, "TOP is already on the board.")
+  tab.type("Code", "EUR")
+  tab.click("Add currency")
+  expect tab.texts(css(".rate")).last() == "2.612"
+  tab.click("New request")
+  tab.type("Currency", "EUR")
+}
