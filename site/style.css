@@ -183,6 +183,15 @@ form.panel { max-width: none }
 .rates input[type=range] { width: 100% }
 .outlook .budget-strip { grid-template-columns: repeat(auto-fit, minmax(max(9rem, 40%), 1fr)); margin-bottom: 0.4rem }
 
+/* Budgets. */
+
+.budget-panels { display: grid; grid-template-columns: repeat(auto-fill, minmax(17rem, 1fr)); gap: 1rem; margin-bottom: 1rem }
+.panel > .budget h3 { font-size: 1rem; color: var(--foreground) }
+.figures { display: grid; gap: 0.25rem; margin: 0 }
+.figures > div { display: flex; justify-content: space-between; gap: 1rem }
+.figures :is(dt, dd) { margin: 0; font-weight: 400 }
+.register button.link { white-space: nowrap }
+
 /* Forms. */
 
 dialog.form-dialog { width: min(36rem, 100vw - 1.5rem); max-width: none }

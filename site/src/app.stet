@@ -6,6 +6,7 @@ import widgets/toasts
 import ./screens { Screen }
 import ./store
 import ./views/board_screen { BoardScreen }
+import ./views/budgets_screen { BudgetsScreen }
 import ./views/freight_screen { FreightScreen }
 import ./views/rates_screen { RatesScreen }
 import ./views/request_forms { NewRequestForm }
@@ -37,6 +38,7 @@ view Page() {
           :board => <BoardScreen/>
           :freight => <FreightScreen/>
           :rates => <RatesScreen/>
+          :budgets => <BudgetsScreen/>
         }
       </tabs.Panel>
     </main>

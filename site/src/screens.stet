@@ -3,6 +3,7 @@ pub table Screen | label: Str {
   board | "Board"
   freight | "Shipping bills"
   rates | "Exchange rates"
+  budgets | "Budgets"
 }
 
 pub var showing = Screen.board

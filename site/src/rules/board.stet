@@ -9,10 +9,10 @@ import ./costs { Bills }
 import ./money { Amount, Currency, Money, Payment, Rate, Rates }
 import ./policy { Policy, starting_policy }
 import ./refusals { Refusal }
-import ./requests { Details, Quote, Request }
+import ./requests { Details, Name, Quote, Request }
 import ./steps { Facts, Step }
 
-pub data Budget is Json { name: Text, allocation: Amount }
+pub data Budget is Json { name: Name, allocation: Amount }
 
 pub type Board {
   pub readonly ministry: Text,

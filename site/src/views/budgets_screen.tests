@@ -1,0 +1,49 @@
+import test_tabs { BrowserTab, css, open_tab, role, wait }
+import ./helpers { budgets_left, has_toast }
+
+with test_tabs
+
+fn open_budgets() -> BrowserTab {
+  tab = open_tab("/")
+  tab.click("Budgets")
+  tab
+}
+
+test "each budget shows its allocation, and what's spent, committed and reserved" {
+  expect open_budgets().texts(css(".figures dd")).chunks(4).map(figures => figures.join(" ")) == [
+    "T$140,000.00 T$16,316.39 T$0.00 T$71,541.50",
+    "T$75,000.00 T$0.00 T$41,873.26 T$8,248.50",
+    "T$18,000.00 T$0.00 T$0.00 T$5,659.50",
+    "T$40,000.00 T$0.00 T$22,041.00 T$0.00",
+  ]
+}
+
+test "a budget is added and changed, and deleted only while nothing is charged to it" {
+  tab = open_budgets()
+  tab.click("New budget")
+  tab.type("Name", "Cyclone repairs")
+  tab.type("Allocation, in TOP", "9000")
+  tab.click("Save budget")
+  tab.click("Edit Office and IT")
+  tab.type("Allocation, in TOP", "5000")
+  tab.click("Save budget")
+  expect tab.texts(css(".budget p"))[2..]
+    == ["T$659.50 overdrawn", "T$17,959.00 left", "T$9,000.00 left"]
+  tab.click("Delete Cyclone repairs")
+  tab.click("Delete Office and IT")
+  expect has_toast(tab, "Requests are charged to this budget, so it has to stay.")
+  tab.click("Board")
+  expect budgets_left(tab).size == 4
+}
+
+test "the register downloads the rows that a search leaves" {
+  tab = open_budgets()
+  tab.type(css(".register input[type=search]"), "solar")
+  wait(1s)
+  expect tab.texts(css(".register .amount")) == ["T$16,316.39", "T$13,286.11"]
+  tab.click("Download as CSV")
+  expect tab.downloads()[0].text().lines()[1..] == [
+    "PR-001,Solar vaccine fridges,Kauri Medical,Medical equipment,received,spent,TOP,13655.40,2660.99,16316.39,16316.39",
+    "PR-004,Clinic solar batteries,Hauraki Solar,Outer island clinics,shipped,committed,TOP,12402.15,883.96,13286.11,12402.15",
+  ]
+}
