@@ -192,6 +192,12 @@ form.panel { max-width: none }
 .figures :is(dt, dd) { margin: 0; font-weight: 400 }
 .register button.link { white-space: nowrap }
 
+/* The approval table. */
+
+.bands { margin-bottom: 1rem }
+.signers { display: flex; flex-wrap: wrap; gap: 0.3rem; padding-block: 0.3rem }
+.panel .field input { max-width: 7rem }
+
 /* Forms. */
 
 dialog.form-dialog { width: min(36rem, 100vw - 1.5rem); max-width: none }
@@ -203,6 +209,7 @@ dialog.form-dialog.wide { width: min(48rem, 100vw - 1.5rem) }
 .fields :is(input, select) { width: 100%; min-width: 0 }
 .preview { display: block; padding: 0.7rem 0.9rem; border-radius: var(--radius); background: var(--sand); font-size: 0.9rem }
 
+.apart { margin-right: auto }
 .preview h3 { margin: 0 }
 .effects > li:last-child { border: none }
 .covered:empty { display: none }

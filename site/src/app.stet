@@ -8,6 +8,7 @@ import ./store
 import ./views/board_screen { BoardScreen }
 import ./views/budgets_screen { BudgetsScreen }
 import ./views/freight_screen { FreightScreen }
+import ./views/policy_screen { PolicyScreen }
 import ./views/rates_screen { RatesScreen }
 import ./views/request_forms { NewRequestForm }
 import ./views/request_sheet { OpenRequest }
@@ -39,6 +40,7 @@ view Page() {
           :freight => <FreightScreen/>
           :rates => <RatesScreen/>
           :budgets => <BudgetsScreen/>
+          :policy => <PolicyScreen/>
         }
       </tabs.Panel>
     </main>

@@ -4,6 +4,7 @@ pub table Screen | label: Str {
   freight | "Shipping bills"
   rates | "Exchange rates"
   budgets | "Budgets"
+  policy | "Approval table"
 }
 
 pub var showing = Screen.board

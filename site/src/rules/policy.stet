@@ -1,6 +1,7 @@
 // The purchaser's table of required quotes and signatures.
 import json { Json }
 import ./money { Amount, Money }
+import ./refusals { Refusal }
 
 pub type QuoteCount = Int where 1 <= it <= 20, "Ask for 1 to 20 quotes."
 pub type Margin = Int where 0 <= it <= 100, "Enter a whole number from 0 to 100."
@@ -66,6 +67,14 @@ pub fn Policy.ceiling(self, cost: Money) -> Money {
   }
 
   ceiling
+}
+
+// Takes one band out and puts another in its proper place. Either may be none.
+pub fn Policy.replacing(self, removed: Band?, added: Band?) -> Policy {
+  var bands = @bands.filter(band => band.from != removed?.from)
+  if added is some(band) { bands.push(band) }
+  bands.sort_by(band => band.from)
+  Policy { ..self, bands: Bands.of(bands) else fail Refusal.bands_clash }
 }
 
 // The table that a new board starts with. Its figures are invented.
