@@ -122,6 +122,15 @@ button.link { text-align: start; white-space: normal }
 .request h3 button::after { content: ""; position: absolute; inset: 0 }
 .request:hover h3 { color: var(--primary-text) }
 
+.legend { display: flex; flex-wrap: wrap; gap: 0.3rem 1rem; max-width: none; margin: 0.8rem 0 0; font-size: 0.8rem; color: var(--muted-foreground) }
+.legend .end { margin-left: auto }
+.swatch.limit { width: 2px; background: var(--foreground) }
+
+.split-flag { display: flex; align-items: center; gap: 0.8rem; margin-block: 0.7rem; padding: 0.6rem 0.9rem; border: 1px solid color-mix(in srgb, var(--caution) 35%, transparent); border-radius: var(--radius); background: var(--caution-wash); font-size: 0.9rem }
+.split-flag > svg { flex: none; color: var(--caution) }
+.split-flag > div { flex: 1; min-width: 0 }
+.split-flag p { max-width: none; margin: 0 }
+
 /* A request's sheet. */
 
 dialog.request-sheet { width: min(42rem, 100vw); max-width: none }

@@ -24,7 +24,13 @@ view Page() {
         <Icon name={icons.ship}/>
         <hgroup><h1>"Import Purchase Approvals"</h1><p>{store.current.ministry}</p></hgroup>
       </div>
-      <tabs.Tabs id="screens" aria-label="Screens" items={Screen.all} selected={screens.showing} on.select={screens.go_to(value)}>
+      <tabs.Tabs
+        id="screens"
+        aria-label="Screens"
+        items={Screen.all}
+        selected={screens.showing}
+        on.select={screens.go_to(value)}
+      >
         view label(screen) { {screen.label} }
       </tabs.Tabs>
       <div class="tools">

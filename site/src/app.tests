@@ -20,9 +20,11 @@ test "each card says what it's waiting for" {
   expect tab.texts(css(".progress span")) == [
     "Returned",
     "Needs 3 signatures",
+    "Possible split order",
     "Needs 1 signature",
     "Needs 1 quote, 1 signature",
     "Up to T$21,748.65",
+    "Possible split order",
     "Up to T$3,120.07",
     "T$22,041.00 to pay",
     "T$5,570.84 over approval",

@@ -1,10 +1,10 @@
 // Which screen is showing.
 pub table Screen | label: Str {
-  board | "Board"
-  freight | "Shipping bills"
-  rates | "Exchange rates"
-  budgets | "Budgets"
-  policy | "Approval table"
+  board          | "Board"
+  freight        | "Shipping bills"
+  rates          | "Exchange rates"
+  budgets        | "Budgets"
+  policy         | "Approval table"
 }
 
 pub var showing = Screen.board

@@ -9,17 +9,20 @@ import ./rules/cards { Card, cards_of }
 import ./rules/effects { effects_of }
 import ./rules/refusals { Refusal }
 import ./rules/sample { sample_board }
+import ./rules/splits { find_splits }
 import ./rules/steps { Step }
 
 pub data BudgetLine { key id: Int, name: Text, balance: Balance }
 
 pub var opened_on = today()
 
-
 live slot = storage.slot("board", sample_board(@opened_on), area: :unsent)
 
 pub live current = @slot.value
 pub live all_cards = cards_of(@current)
+
+pub live flagged =
+  find_splits(@all_cards, @current.policy).filter(split => not split.is_explained(@all_cards))
 
 pub live budget_lines = @current.budgets.map((id, budget) => {
   BudgetLine { id, name: budget.name, balance: budgets.balance(id, budget.allocation, @all_cards) }

@@ -9,11 +9,11 @@ pub table Kind | label: Str {
   charges      | "Duty and port charges"
 }
 
-pub table Basis | label: Str | unit: Str {
-  weight        | "By weight"   | "kg"
-  volume        | "By volume"   | "m³"
-  value         | "By value of the goods"    | ""
-  equal         | "Equally"  | ""
+pub table Basis | label: Str              | unit: Str {
+  weight        | "By weight"             | "kg"
+  volume        | "By volume"             | "m³"
+  value         | "By value of the goods" | ""
+  equal         | "Equally"               | ""
 }
 
 pub type Quantity = Decimal(3)

@@ -63,8 +63,10 @@ pub fn Card.is_ready_to_approve(self) -> Bool {
 
 // Whether the board sent it back, and nobody has approved it since.
 pub fn Card.was_returned(self) -> Bool {
-  latest = @request.history.last_where(
-    entry => entry.event is :approved(_) | :outgrew(_, _) | :route_changed
-  )
-  latest is some(entry) and entry.event is not :approved(_)
+  for entry in reverse @request.history {
+    if entry.event is :approved(_) { return false }
+    if entry.event is :outgrew(_, _) | :route_changed { return true }
+  }
+
+  false
 }

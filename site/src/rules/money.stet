@@ -23,7 +23,11 @@ pub type Currency = Text
 // A payment records what really left the bank, so no later rate has a say in it.
 pub data Payment is Json { day: time.Date, amount: Amount }
 
-pub data Rates is Json { home: Currency, foreign: Map<Currency, Rate> = Map(), updated: time.Date? = none }
+pub data Rates is Json {
+  home: Currency,
+  foreign: Map<Currency, Rate> = Map(),
+  updated: time.Date? = none,
+}
 
 pub fn Rates.of(self, currency: Currency) -> Rate? {
   if currency == @home { 1 } else { @foreign.get(currency) }

@@ -14,5 +14,5 @@ pub table Refusal     | message: Str {
   on_a_bill           | "It has a share of a shipping bill. Take it off that bill first."
   budget_in_use       | "Requests are charged to this budget, so it has to stay."
   no_rate             | "That currency has no exchange rate yet."
-  bands_clash | "One band has to start at 0, and no two can start at the same cost."
+  bands_clash         | "One band has to start at 0, and no two can start at the same cost."
 }

@@ -27,6 +27,9 @@ pub data Signature is Json { signer: Text, day: time.Date, up_to: Money }
 
 pub data Details is Json { title: Name, category: Name, budget: Int, raised: time.Date }
 
+// Why some requests that together reach a threshold aren't one purchase that was split up.
+pub data Explanation is Json { ids: List<Int>, threshold: Money, reason: Name }
+
 pub type Event =
   | signed(signer: Text, up_to: Money)
   | unsigned(signer: Text)
@@ -38,6 +41,7 @@ pub type Event =
   | moved(to: Stage)
   | paid(amount: Money)
   | payment_taken_back
+  | split_explained(Explanation)
 
 pub data Entry is Json { day: time.Date, event: Event }
 
@@ -54,7 +58,9 @@ pub data Request is Json {
   history: List<Entry> = [],
 }
 
-pub fn Request.number(self) -> Text { "PR-{@id.zero_pad(3)}" }
+pub fn number_for(id: Int) -> Text { "PR-{id.zero_pad(3)}" }
+
+pub fn Request.number(self) -> Text { number_for(@id) }
 
 pub fn Request.quotes(self) -> List<Quote> { [@chosen] + @other_quotes }
 

@@ -61,3 +61,14 @@ fn is_soon_after(first: Card, card: Card, policy: Policy) -> Bool {
     <= time.days_between(first.request.details.raised, card.request.details.raised)
     <= policy.split_days
 }
+
+// An explanation doesn't stretch to a request that has joined since, or to a higher threshold.
+pub fn Split.is_explained(self, cards: [Card]) -> Bool {
+  cards.any(
+    card => @ids.has(card.id) and card.request.history.any(entry => {
+      entry.event is :split_explained(given)
+        and given.threshold >= @threshold
+        and @ids.all(id => given.ids.has(id))
+    })
+  )
+}

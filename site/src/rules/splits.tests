@@ -1,6 +1,6 @@
 import ./cards { cards_of }
-import ./fixtures { clinic, details, nzd_quote, today }
-import ./requests { Details }
+import ./fixtures { clinic, details, nzd_quote, nzd_rate, today }
+import ./requests { Details, Explanation }
 
 type Word = paper | toner | paint
 type Day = Int where 0 <= it <= 70
@@ -65,4 +65,17 @@ test "the flags agree with trying every group of orders" (orders: [Order; 6]) {
       expect found.any(split => ids.all(id => split.ids.has(id)))
     }
   }
+}
+
+test "an explanation doesn't cover a higher threshold" {
+  var board = clinic()
+  ids = [1, 2].map(_ => board.add_request(details("Toner"), nzd_quote("Kiwi", 1500)))
+  board.take_step(
+    1,
+    :explain_split(Explanation { ids, threshold: 5000, reason: "Two sites" }),
+    today,
+  )
+  expect find_splits(cards_of(board), board.policy)[0].is_explained(cards_of(board))
+  board.set_rates(nzd_rate(8), today)
+  expect not find_splits(cards_of(board), board.policy)[0].is_explained(cards_of(board))
 }

@@ -4,7 +4,7 @@ import ./approval
 import ./money { Amount, Money, Payment }
 import ./policy { Policy }
 import ./refusals { Refusal }
-import ./requests { Details, Quote, Request, Signature, Stage, is_same_name }
+import ./requests { Details, Explanation, Quote, Request, Signature, Stage, is_same_name }
 
 pub type Step =
   | describe(Details)
@@ -19,6 +19,7 @@ pub type Step =
   | pay(Amount)
   | take_back_payment
   | expect_freight_bill(Bool)
+  | explain_split(Explanation)
 
 // `cost` is the request's delivered cost before the step.
 pub data Facts { cost: Money, policy: Policy, today: time.Date } where cost >= 0
@@ -51,6 +52,7 @@ pub fn take_step(edit request: Request, step: Step, facts: Facts) {
     :pay(amount) => pay(edit request, amount, facts.today)
     :take_back_payment => take_back_payment(edit request, facts.today)
     :expect_freight_bill(is_expected) => expect_freight_bill(edit request, is_expected)
+    :explain_split(explanation) => request.note(facts.today, :split_explained(explanation))
   }
 }
 

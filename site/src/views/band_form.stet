@@ -17,19 +17,26 @@ fn Entered.band(self) -> Band {
 
 fn with_band(revised: Band?, band: Band) -> Board? {
   var board = copy store.current
-  board.set_policy(board.policy.replacing(revised, band) catch _ { return none }, store.opened_on)
+  board.set_policy(board.policy.replacing(revised, copy band) catch _ { return none }, store.opened_on)
   board
 }
 
 // `revised` is none for a new band.
 pub view BandForm(revised: Band?, on.close) {
   var draft = Draft<Entered>.blank().preset((edit new) => if revised is some(band) {
-    new.set(Entered { name: band.name, from: band.from, quotes: band.quotes, signers: band.signers.join("\n") })
+    new.set(Entered {
+      name: band.name,
+      from: band.from,
+      quotes: band.quotes,
+      signers: band.signers.join("\n"),
+    })
   })
 
   fn put(band: Band?) {
     was = copy revised
-    if store.change((board, day) => board.set_policy(board.policy.replacing(was, band), day)) { on.close() }
+    if store.change((board, day) => board.set_policy(board.policy.replacing(was, band), day)) {
+      on.close()
+    }
   }
 
   fn save(entered: Entered) { put(entered.band()) }
@@ -38,16 +45,22 @@ pub view BandForm(revised: Band?, on.close) {
     <form edits={edit @draft} key="band" on.submit={save(form)}>
       <div class="fields">
         <Field label="Name of the route"><input autofocus value={edit @draft.name}/></Field>
-        <Field label="From, in {store.current.rates.home}"><input inputmode="decimal" value={edit @draft.from}/></Field>
+        <Field label="From, in {store.current.rates.home}">
+          <input inputmode="decimal" value={edit @draft.from}/>
+        </Field>
         <Field label="Quotes needed"><input inputmode="numeric" value={edit @draft.quotes}/></Field>
       </div>
-      <Field label="Signers that it adds, one on each line"><textarea value={edit @draft.signers}></textarea></Field>
+      <Field label="Signers that it adds, one on each line">
+        <textarea value={edit @draft.signers}></textarea>
+      </Field>
       if @draft.value() is some(entered) and with_band(revised, entered.band()) is some(proposed) {
         <div class="preview"><EffectsList proposed={proposed}/></div>
       }
       <footer>
         if revised is some(band) and band.from > 0 {
-          <button type="button" class="ghost danger apart" on.click={put(none)}>"Remove band"</button>
+          <button type="button" class="ghost danger apart" on.click={put(none)}>
+            "Remove band"
+          </button>
         }
         <button type="button" on.click={on.close()}>"Cancel"</button>
         <button class="primary">"Save band"</button>

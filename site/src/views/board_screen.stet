@@ -8,6 +8,7 @@ import ./budget_bar { BudgetTile }
 import ./request_card { RequestCard }
 import ./request_sheet
 import ./show
+import ./split_flag { SplitFlag }
 
 live arranged =
   store.all_cards.sorted_by(card => store.current.card_order.find(card.id) else Int.max_value())
@@ -37,6 +38,7 @@ pub view BoardScreen() {
   <section class="budget-strip" aria-label="What each budget has left">
     for line in store.budget_lines { <BudgetTile name={line.name} balance={line.balance}/> }
   </section>
+  for split in store.flagged key split.ids { <SplitFlag split={split}/> }
   <div class="board">
     for index, stage in Stage.all key stage {
       <section class="stage stage-{stage.name}">
@@ -47,6 +49,21 @@ pub view BoardScreen() {
       </section>
     }
   </div>
+  <Legend/>
+}
+
+view Legend() {
+  <p class="legend">
+    <span>"Cards:"</span>
+    <span><span class="swatch goods"></span>"goods"</span>
+    <span><span class="swatch freight"></span>"billed freight and charges"</span>
+    <span><span class="swatch freight estimated"></span>"estimated freight"</span>
+    <span><span class="swatch limit"></span>"approved cost"</span>
+    <span class="end">"Budgets:"</span>
+    <span><span class="swatch spent"></span>"spent"</span>
+    <span><span class="swatch committed"></span>"committed"</span>
+    <span><span class="swatch reserved"></span>"reserved"</span>
+  </p>
 }
 
 view StageHeading(stage: Stage, cards: List<Card>) {

@@ -22,7 +22,13 @@ pub view CostSection(card: Card) {
         note={terms(quote.price, quote.currency, request.payment)}
       >
         if request.stage.is_placed {
-          <PaymentButton name="the goods" due={card.goods} is_paid={request.payment is not none} on.pay={store.take_step(card.id, :pay(value))} on.take_back={store.take_step(card.id, :take_back_payment)}/>
+          <PaymentButton
+            name="the goods"
+            due={card.goods}
+            is_paid={request.payment is not none}
+            on.pay={store.take_step(card.id, :pay(value))}
+            on.take_back={store.take_step(card.id, :take_back_payment)}
+          />
         }
       </CostLine>
       if card.is_estimated {
@@ -42,7 +48,11 @@ pub view CostSection(card: Card) {
     </ul>
     if request.stage == :received and (card.is_estimated or not request.expects_freight_bill) {
       <label>
-        <input type="checkbox" checked={not request.expects_freight_bill} on.change={store.take_step(card.id, :expect_freight_bill(not checked))}/>
+        <input
+          type="checkbox"
+          checked={not request.expects_freight_bill}
+          on.change={store.take_step(card.id, :expect_freight_bill(not checked))}
+        />
         "No freight bill is coming, so drop the estimate"
       </label>
     }

@@ -22,8 +22,12 @@ pub view CurrencyForm(on.close) {
   <FormDialog title="New currency" on.close={on.close()}>
     <form edits={edit @draft} key="currency" on.submit={save(form)}>
       <div class="fields">
-        <Field label="Code"><input autofocus autocapitalize="characters" placeholder="NZD" value={edit @draft.code}/></Field>
-        <Field label="Cost of one unit, in {store.current.rates.home}"><input inputmode="decimal" value={edit @draft.rate}/></Field>
+        <Field label="Code">
+          <input autofocus autocapitalize="characters" placeholder="NZD" value={edit @draft.code}/>
+        </Field>
+        <Field label="Cost of one unit, in {store.current.rates.home}">
+          <input inputmode="decimal" value={edit @draft.rate}/>
+        </Field>
       </div>
       <FormButtons submit="Add currency" on.cancel={on.close()}/>
     </form>

@@ -23,7 +23,11 @@ view EffectLine(effect: Effect) {
     <div>
       <span class="subject">"{card.request.number()} {card.request.details.title}"</span>
       <small>
-        if card.cost == effect.cost_before { {show.home(card.cost)} } else { "{show.home(effect.cost_before)} → {show.home(card.cost)}" }
+        if card.cost == effect.cost_before {
+          {show.home(card.cost)}
+        } else {
+          "{show.home(effect.cost_before)} → {show.home(card.cost)}"
+        }
       </small>
     </div>
     match effect.outcome {
@@ -31,6 +35,8 @@ view EffectLine(effect: Effect) {
       :overran => <span class="badge danger">"Would be over approval"</span>
       :repriced => {}
     }
-    if card.cost != effect.cost_before { <span class="amount">{show.change(card.cost - effect.cost_before)}</span> }
+    if card.cost != effect.cost_before {
+      <span class="amount">{show.change(card.cost - effect.cost_before)}</span>
+    }
   </li>
 }

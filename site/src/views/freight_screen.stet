@@ -31,7 +31,9 @@ pub view FreightScreen() {
       <h2>"Shipping bills"</h2>
       <p>"Each bill is spread across the requests that it covers, to the cent."</p>
     </hgroup>
-    <button class="primary" on.click={@is_adding = true}><Icon name={icons.plus}/>"New bill"</button>
+    <button class="primary" on.click={@is_adding = true}>
+      <Icon name={icons.plus}/>"New bill"
+    </button>
   </header>
   if @is_adding { <BillForm id={none} on.close={@is_adding = false}/> }
   if @bill_ids.is_empty() {
@@ -69,7 +71,9 @@ view BillCard(id: Int, bill: Bill) {
         <span class="badge warning">"Unpaid"</span>
       }
       if not bill.is_paid() {
-        <button class="small ghost" aria-label="Edit {bill.name}" on.click={@is_editing = true}><Icon name={icons.pencil}/>"Edit"</button>
+        <button class="small ghost" aria-label="Edit {bill.name}" on.click={@is_editing = true}>
+          <Icon name={icons.pencil}/>"Edit"
+        </button>
         <button
           class="small ghost"
           aria-label="Delete {bill.name}"

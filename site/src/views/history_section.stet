@@ -1,6 +1,6 @@
 // What has happened to a request, latest first, for whoever audits it.
 import locale
-import ../rules/requests { Event, Request }
+import ../rules/requests { Event, Request, number_for }
 import ./show
 
 pub view HistorySection(request: Request) {
@@ -29,5 +29,7 @@ fn describe(event: Event) -> Text {
     :moved(stage) => "Moved to {stage.label}"
     :paid(amount) => "Paid {show.home(amount)} for the goods"
     :payment_taken_back => "Payment taken back"
+    :split_explained(given) =>
+      "Possible split order of {locale.list(given.ids.map(number_for))} explained: {given.reason}"
   }
 }

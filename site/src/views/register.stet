@@ -1,9 +1,9 @@
 // Every request in one table, to search, sort and download.
 import browser
 import csv
-import extra/data_table { DataTable }
 import fields
 import icons { Icon }
+import extra/data_table { DataTable }
 import ../rules/cards { Card }
 import ../rules/costs { Standing }
 import ../rules/money { Money }
@@ -47,9 +47,20 @@ fn row_for(card: Card) -> Row {
 
 fn download(rows: [Row]) {
   var writer = csv.Writer.for_people(',')
-  writer.write_row(["Number", "Request", "Supplier", "Budget", "Stage", "Counts as", "Currency", "Goods", "Freight", "Delivered", "Paid"])
+  writer.write_row([
+    "Number", "Request", "Supplier", "Budget", "Stage", "Counts as", "Currency", "Goods", "Freight",
+    "Delivered", "Paid",
+  ])
   for row in rows {
-    words: List<Text> = [row.number, row.title, row.supplier, row.budget, row.stage.name, row.standing.name, store.current.rates.home]
+    words: List<Text> = [
+      row.number,
+      row.title,
+      row.supplier,
+      row.budget,
+      row.stage.name,
+      row.standing.name,
+      store.current.rates.home,
+    ]
     writer.write_row(words + [row.goods, row.freight, row.cost, row.paid].map(amount => "{amount}"))
   }
 
@@ -74,7 +85,9 @@ pub view Register() {
   <section class="panel register">
     <header>
       <h3>"Register"</h3>
-      <button class="small" on.click={download(@table.matching_rows())}><Icon name={icons.download}/>"Download as CSV"</button>
+      <button class="small" on.click={download(@table.matching_rows())}>
+        <Icon name={icons.download}/>"Download as CSV"
+      </button>
     </header>
     <DataTable table={@table} label="Register" empty="There are no requests yet.">
       view cell(row, field) {

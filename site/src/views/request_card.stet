@@ -27,7 +27,9 @@ pub view RequestCard(card: Card) {
 pub view RequestLink(id: Int) {
   request = store.current.requests.get(id) else return
 
-  <button class="link" on.click={request_sheet.open(id)}>"{request.number()} {request.details.title}"</button>
+  <button class="link" on.click={request_sheet.open(id)}>
+    "{request.number()} {request.details.title}"
+  </button>
 }
 
 // The goods and the freight side by side, with a mark at the approved cost.
@@ -59,6 +61,9 @@ view Progress(card: Card) {
   request = card.request
 
   <p class="progress">
+    if store.flagged.any(split => split.ids.has(card.id)) {
+      <span class="warning"><Icon name={icons.flag}/>"Possible split order"</span>
+    }
     if card.is_overrun() {
       <span class="danger">
         <Icon name={icons.triangle_alert}/>

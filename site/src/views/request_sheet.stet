@@ -14,6 +14,7 @@ import ./quotes_section { QuotesSection }
 import ./request_card { still_needed }
 import ./request_forms { DetailsForm }
 import ./show
+import ./split_flag { SplitFlag }
 
 var open_id: Int? = none
 
@@ -32,6 +33,9 @@ pub view OpenRequest() {
     <SheetHeading card={card}/>
     <Stages current={card.request.stage}/>
     <NextStep card={card}/>
+    for split in store.flagged if split.ids.has(card.id) key split.ids {
+      <SplitFlag split={split}/>
+    }
     <CostSection card={card}/>
     <QuotesSection card={card}/>
     <ApprovalSection card={card}/>

@@ -40,4 +40,6 @@ pub fn needs(route: Route) -> Text {
   if route.signers.is_empty() { quotes } else { "{quotes}, signed by {locale.list(route.signers)}" }
 }
 
-pub fn change(amount: Money) -> Text { if amount > 0 { "+{home(amount)}" } else { home(amount) } }
+pub fn change(amount: Money) -> Text {
+  if amount > 0 { "+{home(amount)}" } else { home(amount) }
+}

@@ -1,0 +1,68 @@
+// The flag on requests that look like one purchase cut into pieces.
+import editing { Draft }
+import icons { Icon }
+import ../rules/requests { Explanation, Name }
+import ../rules/splits { Split }
+import ../store
+import ./forms { Field, FormButtons, FormDialog }
+import ./request_card { RequestLink }
+import ./show
+
+pub view SplitFlag(split: Split) {
+  var is_explaining = false
+
+  route = store.current.policy.route(split.total)
+
+  <aside class="split-flag">
+    <Icon name={icons.flag}/>
+    <div>
+      <p>
+        <strong>"Possible split order: "</strong>
+        for i, id in split.ids key id {
+          if i > 0 { " + " }
+          <RequestLink id={id}/>
+        }
+      </p>
+      <p class="reason">
+        match split.likeness {
+          :category => "Each is for {split.name}. "
+          :supplier => "Each is from {split.name}. "
+        }
+        "Together they cost {show.home(split.total)}, which reaches the {show.home(split.threshold)} threshold of the {route.name} route."
+      </p>
+    </div>
+    <button class="small" on.click={@is_explaining = true}>"Explain"</button>
+  </aside>
+  if @is_explaining {
+    <ExplanationForm split={split} on.close={@is_explaining = false}/>
+  }
+}
+
+data Entered { reason: Name }
+
+view ExplanationForm(split: Split, on.close) {
+  var draft = Draft<Entered>.blank()
+
+  fn save(entered: Entered) {
+    explanation = Explanation { ids: split.ids, threshold: split.threshold, reason: entered.reason }
+    on.close()
+    store.change(
+      (board, day) => for id in explanation.ids {
+        board.take_step(id, :explain_split(copy explanation), day)
+      }
+    )
+  }
+
+  <FormDialog title="Explain these requests" on.close={on.close()}>
+    <form edits={edit @draft} key="explanation" on.submit={save(form)}>
+      <Field label="Why they're separate purchases">
+        <textarea autofocus value={edit @draft.reason}></textarea>
+      </Field>
+      <p class="hint">
+        "This goes in each request's history and clears the flag, until another request joins them or they reach a higher threshold. "
+        "If they're really one purchase, raise them as one request instead."
+      </p>
+      <FormButtons submit="Clear the flag" on.cancel={on.close()}/>
+    </form>
+  </FormDialog>
+}
