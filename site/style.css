@@ -59,7 +59,9 @@ body { background: var(--sand); font-variant-numeric: tabular-nums }
 .masthead :focus-visible { outline-color: #fff }
 
 .tools { display: flex; align-items: center; gap: 0.25rem; margin-left: auto }
-button.accent { background: #f2a05a; color: #07242e; font-weight: 600 }
+.tools > .ghost { color: #fff }
+.tools > .ghost:hover { background: #ffffff22 }
+button.accent { margin-left: 0.5rem; background: #f2a05a; color: #07242e; font-weight: 600 }
 button.accent:hover { background: #f7b87f }
 
 .app > main { max-width: 100rem; margin-inline: auto; padding: 1.6rem 1.5rem 3rem }

@@ -2,6 +2,7 @@
 import locale
 import storage
 import time
+import extra/undo
 import widgets/toasts
 import ./rules/board { Board }
 import ./rules/budgets { Balance }
@@ -16,9 +17,19 @@ pub data BudgetLine { key id: Int, name: Text, balance: Balance }
 
 pub var opened_on = today()
 
-live slot = storage.slot("board", sample_board(@opened_on), area: :unsent)
+var history = undo.History<Board>.new(max_steps: 100)
+
+// Another tab's change clears the history, or Undo would erase that tab's work.
+live slot = storage.slot(
+  "board",
+  sample_board(@opened_on),
+  area: :unsent,
+  on.outside_change: @history.clear(),
+)
 
 pub live current = @slot.value
+pub live can_undo = @history.can_undo()
+pub live can_redo = @history.can_redo()
 pub live all_cards = cards_of(@current)
 
 pub live flagged =
@@ -45,11 +56,22 @@ pub fn change(make: pure fn(edit Board, time.Date) fails Refusal) -> ignorable B
   }
 
   announce_effects(before)
+  if before != @current { @history.record(before) }
   true
 }
 
 pub fn take_step(id: Int, step: Step) -> ignorable Bool {
   change((board, day) => board.take_step(id, step, day))
+}
+
+pub fn undo_change() {
+  var restored = copy @current
+  if @history.undo(edit restored) { @slot.set(restored) }
+}
+
+pub fn redo_change() {
+  var restored = copy @current
+  if @history.redo(edit restored) { @slot.set(restored) }
 }
 
 fn announce_effects(before: Board) {

@@ -1,0 +1,22 @@
+// The bar at the top: the screens, and the commands that work on any of them.
+import icons { Icon }
+import widgets/tabs
+import ../screens { Screen }
+import ../store
+
+pub view Masthead(on.new_request) {
+  <header class="masthead">
+    <div class="identity">
+      <Icon name={icons.ship}/>
+      <hgroup><h1>"Import Purchase Approvals"</h1><p>{store.current.ministry}</p></hgroup>
+    </div>
+    <tabs.Tabs id="screens" aria-label="Screens" items={Screen.all} selected={screens.showing} on.select={screens.go_to(value)}>
+      view label(screen) { {screen.label} }
+    </tabs.Tabs>
+    <div class="tools">
+      <button class="ghost icon" aria-label="Undo" data-tip="Undo" disabled={not store.can_undo} on.click={store.undo_change()}><Icon name={icons.undo_2}/></button>
+      <button class="ghost icon" aria-label="Redo" data-tip="Redo" disabled={not store.can_redo} on.click={store.redo_change()}><Icon name={icons.redo_2}/></button>
+      <button class="accent" on.click={on.new_request()}><Icon name={icons.plus}/>"New request"</button>
+    </div>
+  </header>
+}
