@@ -53,6 +53,8 @@ body { background: var(--sand); font-variant-numeric: tabular-nums }
 .identity h1 { font-size: 1.3rem; line-height: 1.15; color: inherit }
 .identity p { margin: 0; font-size: 0.85rem; color: #b5d3dc }
 
+.identity button.link { font-size: inherit; color: #f7b87f }
+
 .masthead [role=tablist] { gap: 0.15rem; max-width: 100%; margin: 0; border: none; box-shadow: none; overflow-x: auto }
 .masthead [role=tab] { margin: 0; padding: 0.45rem 0.8rem; border: none; border-radius: 2rem; box-shadow: none; color: #b5d3dc; white-space: nowrap }
 .masthead [role=tab]:is(:hover, [aria-selected=true]) { background: #ffffff22; color: #fff }
@@ -123,6 +125,9 @@ button.link { text-align: start; white-space: normal }
 .request h3 button { display: inline; padding: 0; font: inherit; text-align: start; white-space: normal; background: none }
 .request h3 button::after { content: ""; position: absolute; inset: 0 }
 .request:hover h3 { color: var(--primary-text) }
+
+.first-steps { max-width: 46rem; margin: 0 auto 1.4rem }
+main > .alert { margin-bottom: 1rem }
 
 .legend { display: flex; flex-wrap: wrap; gap: 0.3rem 1rem; max-width: none; margin: 0.8rem 0 0; font-size: 0.8rem; color: var(--muted-foreground) }
 .legend .end { margin-left: auto }

@@ -1,5 +1,6 @@
 // A ministry's purchasing board. The rules are in rules/, and the screens in views/.
 import site
+import widgets/dialog
 import widgets/shortcuts
 import widgets/tabs
 import widgets/toasts
@@ -29,17 +30,29 @@ view Page() {
   var is_adding = false
   var listener = shortcuts.Listener()
 
+  fn begin_request() {
+    if store.current.budgets.is_empty() {
+      screens.go_to(:budgets)
+      toasts.show("Add a budget first, to charge requests to.")
+    } else {
+      @is_adding = true
+    }
+  }
+
   fn run(command: Command) {
     match command {
       :undo => store.undo_change()
       :redo => store.redo_change()
-      :new_request => @is_adding = true
+      :new_request => begin_request()
     }
   }
 
   <div class="app" on.keydown={if @listener.press(event, commands) is some(command) { run(command) }}>
-    <Masthead on.new_request={@is_adding = true}/>
+    <Masthead on.new_request={begin_request()}/>
     <main>
+      if store.is_unreadable {
+        <p class="alert danger" role="alert">"The board that's saved in this browser can't be read, so this is the sample. Restore a backup if you have one."</p>
+      }
       <tabs.Panel id="screens">
         match screens.showing {
           :board => <BoardScreen/>
@@ -52,6 +65,7 @@ view Page() {
     </main>
     if @is_adding { <NewRequestForm on.close={@is_adding = false}/> }
     <OpenRequest/>
+    <dialog.ConfirmDialog/>
     <toasts.ToastList/>
     <tooltips.Tooltips/>
   </div>

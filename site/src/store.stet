@@ -28,6 +28,8 @@ live slot = storage.slot(
 )
 
 pub live current = @slot.value
+pub live is_unreadable = @slot.is_unreadable
+pub live is_untouched = @slot.found is none and not @is_unreadable
 pub live can_undo = @history.can_undo()
 pub live can_redo = @history.can_redo()
 pub live all_cards = cards_of(@current)
@@ -62,6 +64,11 @@ pub fn change(make: pure fn(edit Board, time.Date) fails Refusal) -> ignorable B
 
 pub fn take_step(id: Int, step: Step) -> ignorable Bool {
   change((board, day) => board.take_step(id, step, day))
+}
+
+pub fn replace_board(replacement: Board) {
+  @history.record(@current)
+  @slot.set(replacement)
 }
 
 pub fn undo_change() {

@@ -159,8 +159,6 @@ pub fn Board.remove_budget(edit self, id: Int) {
 
 pub fn Board.arrange(edit self, ids: [Int]) { @card_order = ids }
 
-pub fn Board.rename(edit self, ministry: Str) { @ministry = ministry }
-
 pub fn Board.unused_bill_id(self) -> Int { (@bills.keys().max() else 0) + 1 }
 pub fn Board.unused_budget_id(self) -> Int { (@budgets.keys().max() else 0) + 1 }
 

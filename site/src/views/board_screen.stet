@@ -5,6 +5,7 @@ import ../rules/cards { Card }
 import ../rules/requests { Stage }
 import ../store
 import ./budget_bar { BudgetTile }
+import ./first_steps { FirstSteps }
 import ./request_card { RequestCard }
 import ./request_sheet
 import ./show
@@ -39,6 +40,7 @@ pub view BoardScreen() {
     for line in store.budget_lines { <BudgetTile name={line.name} balance={line.balance}/> }
   </section>
   for split in store.flagged key split.ids { <SplitFlag split={split}/> }
+  if store.all_cards.is_empty() { <FirstSteps/> }
   <div class="board">
     for index, stage in Stage.all key stage {
       <section class="stage stage-{stage.name}">

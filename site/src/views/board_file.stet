@@ -1,0 +1,90 @@
+// The board as a whole: backing it up, restoring it, and starting a new one.
+import browser
+import editing { Draft }
+import icons { Icon }
+import json
+import uploads
+import widgets/dialog
+import widgets/toasts
+import ../rules/board { Board }
+import ../rules/money { Currency }
+import ../rules/requests { Name }
+import ../screens
+import ../store
+import ./forms { Field, FormDialog }
+
+fn download_backup() {
+  Files.download(File([json.encode(store.current)], "purchase-approvals-{store.today()}.json"))
+}
+
+// The sample isn't worth a question, unless the purchaser has made it her own.
+fn may_replace() -> Bool {
+  store.is_untouched
+    or await dialog.confirm(
+      "Replace the board of {store.current.ministry}?",
+      detail: "Undo can bring it back only until this tab is closed or reloaded. Download a backup first if you may need it.",
+      accept: "Replace it",
+      is_destructive: true,
+    )
+}
+
+fn read_backup(file: File) -> Board? { json.try_decode<Board>(try await Files.read_text(file)) }
+
+data Entered { ministry: Name, home: Currency }
+
+pub view BoardFile(on.close) {
+  var draft = Draft<Entered>.blank()
+
+  action replace_with(board: Board) {
+    skip if running
+
+    if not await may_replace() { return }
+    store.replace_board(board)
+    screens.go_to(:board)
+    await on.close()
+  }
+
+  action restore(file: File) {
+    skip if running
+
+    if await read_backup(file) is some(board) {
+      replace_with(board)
+    } else {
+      toasts.show(
+        "That file isn't a sound backup of a board, so nothing has changed.",
+        kind: :error,
+      )
+    }
+  }
+
+  fn start(entered: Entered) { replace_with(Board(entered.ministry.trim(), entered.home)) }
+
+  <FormDialog title="Back up or start over" on.close={on.close()}>
+    <p class="hint">
+      "The board is kept in this browser and nowhere else, so download a backup now and then."
+    </p>
+    <div class="row">
+      <button on.click={download_backup()}><Icon name={icons.download}/>"Download a backup"</button>
+      <uploads.FileButton
+        accept=".json,application/json"
+        multiple={false}
+        on.files={for file in value { restore(file) }}
+      >
+        <Icon name={icons.upload}/>"Restore a backup"
+      </uploads.FileButton>
+    </div>
+    <form edits={edit @draft} key="new" on.submit={start(form)}>
+      <h3>"Start an empty board"</h3>
+      <div class="fields">
+        <Field label="Ministry"><input value={edit @draft.ministry}/></Field>
+        <Field label="Home currency">
+          <input autocapitalize="characters" placeholder="TOP, WST, FJD…" value={edit @draft.home}/>
+        </Field>
+      </div>
+      <footer>
+        <button type="button" on.click={on.close()}>"Close"</button>
+        <button class="primary">"Start the board"</button>
+      </footer>
+    </form>
+  </FormDialog>
+}

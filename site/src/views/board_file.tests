@@ -1,0 +1,67 @@
+import test_tabs { BrowserTab, css, open_tab }
+import ./helpers { budgets_left, has_toast, titles }
+
+with test_tabs
+
+fn start_board(tab: BrowserTab, ministry: Str) {
+  tab.click("Back up or start over")
+  tab.type("Ministry", ministry)
+  tab.type("Home currency", "VUV")
+  tab.click("Start the board")
+}
+
+fn restore_text(tab: BrowserTab, text: Str) {
+  tab.add_file("backup.json", "application/json", text.bytes)
+  tab.click("Back up or start over")
+  tab.type(css("input[type=file]"), "backup.json")
+}
+
+test "an empty board leads the way to its first request" {
+  tab = open_tab("/")
+  start_board(tab, "Fisheries")
+  tab.click("New request")
+  expect has_toast(tab, "Add a budget first, to charge requests to.")
+  tab.click("New budget")
+  tab.type("Name", "Nets")
+  tab.type("Allocation, in VUV", "900000")
+  tab.click("Save budget")
+  tab.click("Shipping bills")
+  expect tab.count(css(".bill")) == 0 and tab.count(css("p.empty")) == 1
+  tab.click("Exchange rates")
+  expect tab.is_visible("Add the currencies that your suppliers quote in.")
+  tab.click("Board")
+  expect budgets_left(tab) == ["VUV 900,000.00 left"]
+  expect tab.count(css(".first-steps .signed")) == 1
+}
+
+test "a board that has been worked on is replaced only after a yes, and a backup restores it" {
+  tab = open_tab("/")
+  tab.click("Theatre autoclave")
+  tab.click("Place the order")
+  tab.click("Close")
+  start_board(tab, "Fisheries")
+  tab.click("Cancel")
+  tab.click("Download a backup")
+  expect titles(tab, "ordered").size == 2
+  tab.click("Start the board")
+  tab.click("Replace it")
+  expect titles(tab, "ordered").is_empty()
+  restore_text(tab, tab.downloads()[0].text())
+  tab.click("Replace it")
+  expect titles(tab, "ordered") == ["Ambulance boat outboard", "Theatre autoclave"]
+}
+
+test "a file that isn't a backup changes nothing" {
+  tab = open_tab("/")
+  restore_text(tab, `{"ministry": "Nobody"}`)
+  expect has_toast(tab, "That file isn't a sound backup of a board, so nothing has changed.")
+  expect titles(tab, "quoted").size == 3
+}
+
+test "a saved board that can't be read is reported, and not passed off as the sample" {
+  tab = open_tab("/")
+  expect tab.count(css(".alert")) == 0
+  tab.store(:unsent, "board", "damaged")
+  tab.reload()
+  expect tab.has_text(css(".alert"), "The board that's saved in this browser can't be read")
+}
