@@ -23,6 +23,7 @@
 }
 
 html { background: var(--sand) }
+dialog { background: var(--paper) }
 body { background: var(--sand); font-variant-numeric: tabular-nums }
 :root:has(:modal) { overflow: hidden }
 
@@ -72,7 +73,7 @@ button.accent:hover { background: #f7b87f }
 .screen-heading h2 { margin: 0; font-size: 1.7rem }
 
 .panel { display: flex; flex-direction: column; gap: 0.8rem; min-width: 0; margin: 0; padding: 1.1rem 1.2rem; border: 1px solid var(--border); border-radius: 0.8rem; background: var(--paper); }
-.panel :is(th, td) { background: var(--paper) }
+.panel :is(th, td, tr) { background: var(--paper) }
 .labeled { display: flex; align-items: center }
 .panel > header { display: flex; align-items: start; justify-content: space-between; gap: 1rem }
 .panel h3 { margin: 0; font-size: 1.2rem; overflow-wrap: anywhere }
@@ -109,7 +110,8 @@ button.link { text-align: start; white-space: normal }
 .stage > header :is(p, small) { font: 0.8rem var(--font-sans); color: var(--muted-foreground) }
 .stage > ul { display: flex; flex: 1; flex-direction: column; gap: 0.5rem; min-height: 5rem; margin: 0; padding: 0; list-style: none }
 
-.stage .sortable-row { position: relative; padding: 0; --card: var(--paper) }
+.stage .sortable-row { position: relative; padding: 0 }
+.stage .sortable-row:has(.request) { background: var(--paper) }
 .stage .sortable-row:has(.troubled) { border-color: var(--alarm) }
 .stage .sortable-handle { position: absolute; top: 0.35rem; right: 0.1rem; z-index: 1 }
 
@@ -119,7 +121,7 @@ button.link { text-align: start; white-space: normal }
 .request .cost { display: flex; flex-wrap: wrap; align-items: baseline; justify-content: space-between; margin: 0.45rem 0 0.3rem }
 .request .cost strong { font-size: 1.15rem; color: var(--foreground) }
 .request .freight-note { margin-top: 0.3rem }
-.request .progress { display: grid; gap: 0.15rem; margin-top: 0.5rem; padding-top: 0.45rem; border-top: 1px solid var(--border) }
+.request .progress { display: grid; gap: 0.15rem; margin-top: 0.5rem; padding-top: 0.45rem; border-top: 1px solid var(--track) }
 .progress span { display: flex; align-items: center; gap: 0.35rem }
 .progress span:is(.danger, .warning) { font-weight: 600 }
 .request h3 button { display: inline; padding: 0; font: inherit; text-align: start; white-space: normal; background: none }
@@ -148,7 +150,7 @@ dialog.request-sheet { width: min(42rem, 100vw); max-width: none }
 .request-sheet > section > header { display: flex; align-items: center; justify-content: space-between; gap: 1rem }
 .request-sheet > section > button { justify-self: end }
 .request-sheet h3 { margin: 0; font-size: 1.15rem }
-.request-sheet > header button { display: grid; place-items: center; width: 2.2rem; height: 2.2rem; padding: 0 }
+.request-sheet > header button { display: grid; place-items: center; align-self: start; width: 2.2rem; height: 2.2rem; margin: 0; padding: 0 }
 .delivered > header strong { font-size: 1.4rem }
 .delivered .bar { height: 0.75rem }
 .hint, .budget-note { margin: 0; font-size: 0.87rem }
@@ -218,6 +220,7 @@ form.panel { max-width: none }
 
 dialog.form-dialog { width: min(36rem, 100vw - 1.5rem); max-width: none }
 dialog.form-dialog.wide { width: min(48rem, 100vw - 1.5rem) }
+.form-dialog > .row { margin-block: 0.7rem 1.2rem }
 .form-dialog h3 { margin: 0.4rem 0 0; font-size: 1.05rem }
 .fields { display: grid; grid-template-columns: repeat(auto-fit, minmax(9rem, 1fr)); align-items: start; gap: 0.8rem }
 .field { display: grid; gap: 0.25rem; min-width: 0 }
@@ -235,6 +238,27 @@ dialog.form-dialog.wide { width: min(48rem, 100vw - 1.5rem) }
 .measure .field-error { order: 1 }
 
 @media print {
-  .request-sheet button { display: none }
+  dialog.request-sheet { width: 100% }
+  dialog.request-sheet button:not(.link) { display: none }
   .bar, .seal { print-color-adjust: exact }
+}
+
+@media (max-width: 44rem) {
+  .masthead { gap: 0.5rem; padding: 0.7rem 0.9rem }
+  .identity { flex: 1 0 100% }
+  .masthead [role=tablist] { order: 1; flex: 1 0 100% }
+  .masthead [role=tab] { flex: 1; padding: 0.35rem 0.3rem; border-radius: 0.6rem; font-size: 0.85rem; line-height: 1.15; white-space: normal }
+  .tools { flex: 1; margin-left: 0 }
+  button.accent { margin-left: auto }
+  .app > main { padding: 1.3rem 0.9rem 2rem }
+  .budget-strip { gap: 0.8rem 1rem }
+  .budget strong { font-size: 1.05rem }
+  .board { grid-template-columns: minmax(0, 1fr) }
+  .legend .end { margin-left: 0 }
+  .next-step, .split-flag, .lines > li { flex-wrap: wrap }
+  .next-step p, .split-flag > div { flex-basis: 80% }
+  :is(.quotes, .delivered, .covered, .effects) li:has(button, input, .danger) > div { flex-basis: 100% }
+  .lines .amount { margin-left: auto }
+  .stages li { flex-direction: column; font-size: 0.75rem }
+  .panel { padding-inline: 0.8rem }
 }

@@ -47,11 +47,16 @@ view Page() {
     }
   }
 
-  <div class="app" on.keydown={if @listener.press(event, commands) is some(command) { run(command) }}>
+  <div
+    class="app"
+    on.keydown={if @listener.press(event, commands) is some(command) { run(command) }}
+  >
     <Masthead on.new_request={begin_request()}/>
     <main>
       if store.is_unreadable {
-        <p class="alert danger" role="alert">"The board that's saved in this browser can't be read, so this is the sample. Restore a backup if you have one."</p>
+        <p class="alert danger" role="alert">
+          "The board that's saved in this browser can't be read, so this is the sample. Restore a backup if you have one."
+        </p>
       }
       <tabs.Panel id="screens">
         match screens.showing {

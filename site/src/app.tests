@@ -17,7 +17,7 @@ test "the sample's cards show their delivered costs, stage by stage" {
 
 test "each card says what it's waiting for" {
   tab = open_tab("/")
-  expect tab.texts(css(".progress span")) == [
+  expect tab.texts(css(".progress span:not(.route)")) == [
     "Returned",
     "Needs 3 signatures",
     "Possible split order",
@@ -34,6 +34,25 @@ test "each card says what it's waiting for" {
   ]
   expect tab.texts(css(".stage-shipped .freight-note"))
     == ["Freight T$10,607.54 · +102%", "Freight T$883.96 · +7%"]
+}
+
+test "a card that isn't ordered yet shows the route that its delivered cost takes" {
+  expect open_tab("/").texts(css(".route")) == [
+    "Major route",
+    "Small purchase route",
+    "Standard route",
+    "Major route",
+    "Small purchase route",
+  ]
+}
+
+test "every screen fits a phone" {
+  tab = open_tab("/")
+  tab.resize(390, 800)
+  for screen in screens.Screen.all {
+    tab.click(screen.label)
+    expect not tab.overflows_horizontally(css("html"))
+  }
 }
 
 test "the budgets show what they have left" {

@@ -141,7 +141,7 @@ view Shares(bill: Bill) {
       </span>
     }
   </div>
-  <data_table.Table table={@table} label="Shares of {bill.name}" cards={false}>
+  <data_table.Table table={@table} label="Shares of {bill.name}">
     view cell(row, field) {
       match field {
         "title" => <span class="labeled">

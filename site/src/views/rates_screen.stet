@@ -133,7 +133,6 @@ view RatesTable(edit typed: Map<Currency, Text>) {
   <data_table.Table
     table={@table}
     label="Exchange rates"
-    cards={false}
     empty="Add the currencies that your suppliers quote in."
   >
     view cell(row, field) {
