@@ -110,6 +110,7 @@ button.link { text-align: start; white-space: normal }
 .stage > header :is(p, small) { font: 0.8rem var(--font-sans); color: var(--muted-foreground) }
 .stage > ul { display: flex; flex: 1; flex-direction: column; gap: 0.5rem; min-height: 5rem; margin: 0; padding: 0; list-style: none }
 
+.stage > button.link { margin: 0.6rem 0.3rem 0.2rem; font-size: 0.87rem }
 .stage .sortable-row { position: relative; padding: 0 }
 .stage .sortable-row:has(.request) { background: var(--paper) }
 .stage .sortable-row:has(.troubled) { border-color: var(--alarm) }
@@ -135,6 +136,8 @@ main > .alert { margin-bottom: 1rem }
 .legend .end { margin-left: auto }
 .swatch.limit { width: 2px; background: var(--foreground) }
 
+.flags { display: grid; gap: 0.4rem; max-height: 15rem; margin-bottom: 0.7rem; overflow-y: auto }
+.flags .split-flag { margin: 0 }
 .split-flag { display: flex; align-items: center; gap: 0.8rem; margin-block: 0.7rem; padding: 0.6rem 0.9rem; border: 1px solid color-mix(in srgb, var(--caution) 35%, transparent); border-radius: var(--radius); background: var(--caution-wash); font-size: 0.9rem }
 .split-flag > svg { flex: none; color: var(--caution) }
 .split-flag > div { flex: 1; min-width: 0 }

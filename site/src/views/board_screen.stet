@@ -3,6 +3,7 @@ import icons { Icon }
 import extra/sortable
 import ../rules/cards { Card }
 import ../rules/requests { Stage }
+import ../screens
 import ../store
 import ./budget_bar { BudgetTile }
 import ./first_steps { FirstSteps }
@@ -13,6 +14,12 @@ import ./split_flag { SplitFlag }
 
 live arranged =
   store.all_cards.sorted_by(card => store.current.card_order.find(card.id) else Int.max_value())
+
+// Finished requests pile up over a year, so the board keeps only the newest of them in sight.
+const finished_shown = 6
+
+live finished = store.all_cards.filter(card => card.standing == :spent and not card.is_overrun())
+live put_away = Set.of(@finished[..max(@finished.size - finished_shown, 0)].map(card => card.id))
 
 fn drop_card(move: sortable.Move<Int>) {
   stage = Stage.all[move.to.list]
@@ -29,8 +36,9 @@ fn drop_card(move: sortable.Move<Int>) {
 
 pub view BoardScreen() {
   live columns = Stage.all.map(stage => @arranged.filter(card => card.request.stage == stage))
+  live in_sight = @columns.map(cards => cards.filter(card => not @put_away.has(card.id)))
   live dragging = sortable.board(
-    @columns,
+    @in_sight,
     card => card.id,
     card => card.request.details.title,
     on.move: drop_card(value),
@@ -39,7 +47,9 @@ pub view BoardScreen() {
   <section class="budget-strip" aria-label="What each budget has left">
     for line in store.budget_lines { <BudgetTile name={line.name} balance={line.balance}/> }
   </section>
-  for split in store.flagged key split.ids { <SplitFlag split={split}/> }
+  <div class="flags">
+    for split in store.flagged key split.ids { <SplitFlag split={split}/> }
+  </div>
   if store.all_cards.is_empty() { <FirstSteps/> }
   <div class="board">
     for index, stage in Stage.all key stage {
@@ -48,6 +58,11 @@ pub view BoardScreen() {
         <sortable.Column board={@dragging} index={index} label={stage.label}>
           view row(card) { <RequestCard card={card}/> }
         </sortable.Column>
+        if stage == :received and @put_away.size > 0 {
+          <button class="link" on.click={screens.go_to(:budgets)}>
+            "{@put_away.size} more, paid in full, in the register"
+          </button>
+        }
       </section>
     }
   </div>

@@ -1,5 +1,8 @@
+import json
 import test_tabs { BrowserTab, css, open_tab, wait }
-import ./helpers { has_toast, titles }
+import ../rules/board { Board, Budget }
+import ../rules/fixtures { approve, clinic, details, nzd_bill, nzd_quote, today }
+import ./helpers { budgets_left, has_toast, titles }
 
 with test_tabs
 
@@ -44,4 +47,35 @@ test "cards keep the order that they're put in, and Escape cancels a drag" {
   tab.pointer_up()
   wait(1s)
   expect titles(tab, "ordered") == ["Ambulance boat outboard"]
+}
+
+// Each request costs 220 delivered. They sail in fours, and all but the last 20 are finished.
+fn busy_year(requests: Int) -> Board {
+  var board = clinic()
+  board.save_budget(1, Budget { name: "Equipment", allocation: 100_000 })
+  for id in 1..=requests {
+    _ = board.add_request(details("Item {id}"), nzd_quote("Supplier {id % 40}", 100, freight: 10))
+    approve(edit board, id)
+    if id > requests - 20 { continue }
+    board.take_step(id, :move(:received), today)
+    board.take_step(id, :pay(200), today)
+    if id % 4 == 0 {
+      board.save_bill(id, nzd_bill(40, [(id - 3, 1), (id - 2, 1), (id - 1, 1), (id, 1)]), today)
+      board.pay_bill(id, 80, today)
+    }
+  }
+
+  board
+}
+
+test "after a busy year the finished cards are put away, and still counted" {
+  set_time_limit(120s)
+  tab = open_tab("/")
+  tab.store(:unsent, "board", json.encode(busy_year(400)))
+  tab.reload()
+  expect titles(tab, "received") == [375, 376, 377, 378, 379, 380].map(id => "Item {id}")
+  expect tab.texts(css(".stage-received > header p")) == ["T$83,600.00"]
+  expect budgets_left(tab)[0] == "T$12,000.00 left"
+  tab.click("374 more, paid in full, in the register")
+  expect tab.is_visible("PR-001 Item 1")
 }
