@@ -1,4 +1,4 @@
-import test_tabs { css, open_tab }
+import test_tabs { BrowserTab, css, open_tab, wait }
 
 with test_tabs
 
@@ -59,4 +59,60 @@ test "the budgets show what they have left" {
   tab = open_tab("/")
   expect tab.texts(css(".budget p"))
     == ["T$52,142.11 left", "T$24,878.24 left", "T$12,340.50 left", "T$17,959.00 left"]
+}
+
+// Where each part of a bar starts and ends, in hundredths of its length.
+fn parts_of(tab: BrowserTab, bar: Str) -> List<(Int, Int)> {
+  whole = tab.bounding_box(css(bar))
+  tab.bounding_boxes(css("{bar} > span")).map(part => {
+    (
+      hundredths(part.x - whole.x, whole.width),
+      hundredths(part.x + part.width - whole.x, whole.width),
+    )
+  })
+}
+
+fn hundredths(length: F64, whole: F64) -> Int {
+  (100.0 * length / whole).round().to_int_clamped(0, 100)
+}
+
+test "the bars are drawn to the figures" {
+  tab = open_tab("/")
+  tab.resize(1440, 900)
+  wait(1s)
+
+  // The tanks' goods are 10,434.00 of 21,041.54, and 15,470.70 was approved.
+  tab.click("Rainwater tanks, 5,000 L")
+  expect parts_of(tab, ".delivered .bar") == [(0, 50), (50, 100), (73, 74)]
+  tab.click("Close")
+
+  // Of 75,000.00 for the clinics, 41,873.26 is committed and 8,248.50 is reserved.
+  expect parts_of(tab, ".budget:nth-child(2) .bar").filter(part => part.1 > part.0)
+    == [(0, 56), (56, 67)]
+  expect parts_of(tab, ".budget:nth-child(1) .bar").filter(part => part.1 > part.0)
+    == [(0, 12), (12, 63)]
+}
+
+test "N opens an empty form, which takes the largest price there is" {
+  tab = open_tab("/")
+  tab.press("n")
+  expect tab.value("What is being bought") == ""
+  for field in ["What is being bought", "Kind of goods", "Supplier"] { tab.type(field, "Ship") }
+  for field in ["Price", "Estimated freight"] { tab.type(field, "9999999999") }
+  tab.type("Budget", "Boats and vehicles")
+  tab.type("Currency", "USD")
+  tab.click("Add request")
+  tab.click("Close")
+  tab.click("Exchange rates")
+  tab.type("New rate for USD", "1000")
+  tab.click("Save new rates")
+  tab.reload()
+  expect tab.texts(css(".stage-quoted .cost")).last() == "T$19,999,999,998,000.00 reserved"
+}
+
+test "no screen panics under random clicks and typing" {
+  set_time_limit(120s)
+  tab = open_tab("/")
+  tab.click(each(screens.Screen.all).label)
+  tab.run_random_steps(60)
 }
