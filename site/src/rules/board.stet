@@ -87,6 +87,13 @@ pub fn Board.add_request(edit self, details: Details, quote: Quote) -> Int {
 pub fn Board.take_step(edit self, id: Int, step: Step, today: time.Date) {
   claim if fails { identical(self, old self) }
 
+  // The guard on orders doesn't work by refusing them: any approved request can be ordered.
+  claim if step == :move(:ordered)
+      and (old @requests).get(id) is some(was)
+      and was.stage == :approved {
+    succeeds and @requests[id].stage == :ordered
+  }
+
   var request = copy (@requests.get(id) else fail Refusal.gone)
   steps.take_step(edit request, step, Facts { cost: @cost_of(request), policy: @policy, today })
   check_fits(request, @budgets, @rates)

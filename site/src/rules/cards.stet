@@ -40,7 +40,7 @@ pub fn card_for(request: Request, board: Board) -> Card {
 
 pub fn cards_of(board: Board) -> List<Card> {
   claim result.size == board.requests.size
-  claim every i, card in result { card.request == board.requests.values()[i] }
+  claim every i, card in result { card == card_for(board.requests.values()[i], board) }
 
   board.requests.values().map(request => card_for(request, board))
 }

@@ -5,11 +5,7 @@ import ./requests { Quote, Request }
 
 pub type Bills = Map<Int, Bill>
 
-pub table Standing | label: Str {
-  reserved         | "Reserved"
-  committed        | "Committed"
-  spent            | "Spent"
-}
+pub type Standing = reserved | committed | spent
 
 pub fn delivered(request: Request, bills: Bills, rates: Rates) -> Money {
   goods(request, rates) + estimate(request, bills, rates) + billed(request.id, bills, rates)

@@ -17,7 +17,10 @@ fn Entered.band(self) -> Band {
 
 fn with_band(revised: Band?, band: Band) -> Board? {
   var board = copy store.current
-  board.set_policy(board.policy.replacing(revised, copy band) catch _ { return none }, store.opened_on)
+  board.set_policy(
+    board.policy.replacing(revised, copy band) catch _ { return none },
+    store.opened_on,
+  )
   board
 }
 

@@ -15,18 +15,51 @@ pub view Masthead(on.new_request) {
         <h1>"Import Purchase Approvals"</h1>
         <p>
           {store.current.ministry}
-          if store.is_untouched { " · " <button class="link" on.click={@shows_file = true}>"Start your own"</button> }
+          if store.is_untouched {
+            " · " <button class="link" on.click={@shows_file = true}>"Start your own"</button>
+          }
         </p>
       </hgroup>
     </div>
-    <tabs.Tabs id="screens" aria-label="Screens" items={Screen.all} selected={screens.showing} on.select={screens.go_to(value)}>
+    <tabs.Tabs
+      id="screens"
+      aria-label="Screens"
+      items={Screen.all}
+      selected={screens.showing}
+      on.select={screens.go_to(value)}
+    >
       view label(screen) { {screen.label} }
     </tabs.Tabs>
     <div class="tools">
-      <button class="ghost icon" aria-label="Undo" data-tip="Undo" disabled={not store.can_undo} on.click={store.undo_change()}><Icon name={icons.undo_2}/></button>
-      <button class="ghost icon" aria-label="Redo" data-tip="Redo" disabled={not store.can_redo} on.click={store.redo_change()}><Icon name={icons.redo_2}/></button>
-      <button class="ghost icon" aria-label="Back up or start over" data-tip="Back up or start over" on.click={@shows_file = true}><Icon name={icons.archive}/></button>
-      <button class="accent" on.click={on.new_request()}><Icon name={icons.plus}/>"New request"</button>
+      <button
+        class="ghost icon"
+        aria-label="Undo"
+        data-tip="Undo"
+        disabled={not store.can_undo}
+        on.click={store.undo_change()}
+      >
+        <Icon name={icons.undo_2}/>
+      </button>
+      <button
+        class="ghost icon"
+        aria-label="Redo"
+        data-tip="Redo"
+        disabled={not store.can_redo}
+        on.click={store.redo_change()}
+      >
+        <Icon name={icons.redo_2}/>
+      </button>
+      <button
+        class="ghost icon"
+        aria-label="Back up or start over"
+        data-tip="Back up or start over"
+        on.click={@shows_file = true}
+      >
+        <Icon name={icons.archive}/>
+      </button>
+      <button class="accent" on.click={on.new_request()}>
+        <Icon name={icons.plus}/>"New request"
+      </button>
     </div>
   </header>
   if @shows_file { <BoardFile on.close={@shows_file = false}/> }

@@ -17,7 +17,10 @@ pub view QuotesSection(card: Card) {
   <section class="quotes">
     <header>
       <h3>
-        "Quotes " if not card.request.stage.is_placed { <small>"{card.request.quote_count()} in hand, {card.route.quotes} needed"</small> }
+        "Quotes "
+        if not card.request.stage.is_placed {
+          <small>"{card.request.quote_count()} in hand, {card.route.quotes} needed"</small>
+        }
       </h3>
       if card.request.stage == :quoted {
         <button class="small" on.click={@editing = :new_quote}>

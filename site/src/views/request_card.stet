@@ -64,7 +64,9 @@ view Progress(card: Card) {
     if store.flagged.any(split => split.ids.has(card.id)) {
       <span class="warning"><Icon name={icons.flag}/>"Possible split order"</span>
     }
-    if not request.stage.is_placed { <span class="route"><Icon name={icons.route}/>"{card.route.name} route"</span> }
+    if not request.stage.is_placed {
+      <span class="route"><Icon name={icons.route}/>"{card.route.name} route"</span>
+    }
     if card.is_overrun() {
       <span class="danger">
         <Icon name={icons.triangle_alert}/>
