@@ -56,8 +56,23 @@ body { background: var(--sand); font-variant-numeric: tabular-nums }
 
 .identity button.link { font-size: inherit; color: #f7b87f }
 
-.masthead [role=tablist] { gap: 0.15rem; max-width: 100%; margin: 0; border: none; box-shadow: none; overflow-x: auto }
-.masthead [role=tab] { margin: 0; padding: 0.45rem 0.8rem; border: none; border-radius: 2rem; box-shadow: none; color: #b5d3dc; white-space: nowrap }
+.masthead [role=tablist] {
+  gap: 0.15rem;
+  max-width: 100%;
+  margin: 0;
+  border: none;
+  box-shadow: none;
+  overflow-x: auto;
+}
+.masthead [role=tab] {
+  margin: 0;
+  padding: 0.45rem 0.8rem;
+  border: none;
+  border-radius: 2rem;
+  box-shadow: none;
+  color: #b5d3dc;
+  white-space: nowrap;
+}
 .masthead [role=tab]:is(:hover, [aria-selected=true]) { background: #ffffff22; color: #fff }
 .masthead :focus-visible { outline-color: #fff }
 
@@ -69,46 +84,123 @@ button.accent:hover { background: #f7b87f }
 
 .app > main { max-width: 100rem; margin-inline: auto; padding: 1.6rem 1.5rem 3rem }
 
-.screen-heading { display: flex; flex-wrap: wrap; align-items: center; justify-content: space-between; gap: 0.6rem 1rem; margin-bottom: 1.2rem }
+.screen-heading {
+  display: flex;
+  flex-wrap: wrap;
+  align-items: center;
+  justify-content: space-between;
+  gap: 0.6rem 1rem;
+  margin-bottom: 1.2rem;
+}
 .screen-heading h2 { margin: 0; font-size: 1.7rem }
 
-.panel { display: flex; flex-direction: column; gap: 0.8rem; min-width: 0; margin: 0; padding: 1.1rem 1.2rem; border: 1px solid var(--border); border-radius: 0.8rem; background: var(--paper); }
+.panel {
+  display: flex;
+  flex-direction: column;
+  gap: 0.8rem;
+  min-width: 0;
+  margin: 0;
+  padding: 1.1rem 1.2rem;
+  border: 1px solid var(--border);
+  border-radius: 0.8rem;
+  background: var(--paper);
+  ;
+}
 .panel :is(th, td, tr) { background: var(--paper) }
 .labeled { display: flex; align-items: center }
 .panel > header { display: flex; align-items: start; justify-content: space-between; gap: 1rem }
 .panel h3 { margin: 0; font-size: 1.2rem; overflow-wrap: anywhere }
 .panel hgroup p { font-size: 0.87rem }
-.panel > footer { display: flex; flex-wrap: wrap; align-items: center; justify-content: end; gap: 0.4rem; margin-top: auto }
+.panel > footer {
+  display: flex;
+  flex-wrap: wrap;
+  align-items: center;
+  justify-content: end;
+  gap: 0.4rem;
+  margin-top: auto;
+}
 button.link { text-align: start; white-space: normal }
-.swatch { display: inline-block; flex: none; width: 0.7rem; height: 0.7rem; margin-right: 0.45rem; border-radius: 2px }
+.swatch {
+  display: inline-block;
+  flex: none;
+  width: 0.7rem;
+  height: 0.7rem;
+  margin-right: 0.45rem;
+  border-radius: 2px;
+}
 
 /* Bars, for a cost or a budget. */
 
-.bar { position: relative; display: flex; height: 0.5rem; border-radius: 2px; background: var(--track) }
+.bar {
+  position: relative;
+  display: flex;
+  height: 0.5rem;
+  border-radius: 2px;
+  background: var(--track);
+}
 .bar > span { transition: width 0.3s, left 0.3s }
-.bar > .limit { position: absolute; inset-block: -3px; width: 2px; margin-left: -1px; background: var(--foreground) }
+.bar > .limit {
+  position: absolute;
+  inset-block: -3px;
+  width: 2px;
+  margin-left: -1px;
+  background: var(--foreground);
+}
 .goods { background: var(--goods) }
 .freight { background: var(--freight) }
-.freight.estimated { background: repeating-linear-gradient(120deg, var(--freight) 0 3px, transparent 3px 5px) }
+.freight.estimated {
+  background: repeating-linear-gradient(120deg, var(--freight) 0 3px, transparent 3px 5px);
+}
 .spent { background: var(--spent) }
 .committed { background: var(--committed) }
 .reserved { background: var(--reserved) }
 
 /* The board. */
 
-.budget-strip { display: grid; grid-template-columns: repeat(auto-fit, minmax(10rem, 1fr)); gap: 1rem 2rem; margin-bottom: 1.4rem }
+.budget-strip {
+  display: grid;
+  grid-template-columns: repeat(auto-fit, minmax(10rem, 1fr));
+  gap: 1rem 2rem;
+  margin-bottom: 1.4rem;
+}
 .budget h3 { font: 600 0.87rem var(--font-sans); color: var(--muted-foreground) }
 .budget p { margin: 0.1rem 0 0.4rem; color: var(--muted-foreground) }
 .budget strong { font-size: 1.3rem; color: var(--foreground) }
 .budget.overdrawn :is(p, strong) { color: var(--alarm) }
 
-.board { display: grid; grid-template-columns: repeat(5, minmax(14.5rem, 1fr)); gap: 0.7rem; overflow-x: auto }
-.stage { display: flex; flex-direction: column; padding: 0.55rem; border-radius: 0.8rem; background: var(--well) }
-.stage > header { display: flex; align-items: baseline; justify-content: space-between; gap: 0.5rem; padding: 0.25rem 0.3rem 0.6rem }
+.board {
+  display: grid;
+  grid-template-columns: repeat(5, minmax(14.5rem, 1fr));
+  gap: 0.7rem;
+  overflow-x: auto;
+}
+.stage {
+  display: flex;
+  flex-direction: column;
+  padding: 0.55rem;
+  border-radius: 0.8rem;
+  background: var(--well);
+}
+.stage > header {
+  display: flex;
+  align-items: baseline;
+  justify-content: space-between;
+  gap: 0.5rem;
+  padding: 0.25rem 0.3rem 0.6rem;
+}
 .stage > header h2 { font-size: 1.1rem; white-space: nowrap }
 .stage > header svg { margin-right: 0.35rem; color: var(--primary-text) }
 .stage > header :is(p, small) { font: 0.8rem var(--font-sans); color: var(--muted-foreground) }
-.stage > ul { display: flex; flex: 1; flex-direction: column; gap: 0.5rem; min-height: 5rem; margin: 0; padding: 0; list-style: none }
+.stage > ul {
+  display: flex;
+  flex: 1;
+  flex-direction: column;
+  gap: 0.5rem;
+  min-height: 5rem;
+  margin: 0;
+  padding: 0;
+  list-style: none;
+}
 
 .stage > button.link { margin: 0.6rem 0.3rem 0.2rem; font-size: 0.87rem }
 .stage .sortable-row { position: relative; padding: 0 }
@@ -116,29 +208,72 @@ button.link { text-align: start; white-space: normal }
 .stage .sortable-row:has(.troubled) { border-color: var(--alarm) }
 .stage .sortable-handle { position: absolute; top: 0.35rem; right: 0.1rem; z-index: 1 }
 
-.request { position: relative; flex: 1; min-width: 0; padding: 0.7rem 0.75rem; overflow-wrap: anywhere }
+.request {
+  position: relative;
+  flex: 1;
+  min-width: 0;
+  padding: 0.7rem 0.75rem;
+  overflow-wrap: anywhere;
+}
 .request h3 { padding-right: 1.2rem; text-wrap: wrap; font: 600 0.97rem/1.25 var(--font-sans) }
 .request p { margin: 0; font-size: 0.8rem; color: var(--muted-foreground) }
-.request .cost { display: flex; flex-wrap: wrap; align-items: baseline; justify-content: space-between; margin: 0.45rem 0 0.3rem }
+.request .cost {
+  display: flex;
+  flex-wrap: wrap;
+  align-items: baseline;
+  justify-content: space-between;
+  margin: 0.45rem 0 0.3rem;
+}
 .request .cost strong { font-size: 1.15rem; color: var(--foreground) }
 .request .freight-note { margin-top: 0.3rem }
-.request .progress { display: grid; gap: 0.15rem; margin-top: 0.5rem; padding-top: 0.45rem; border-top: 1px solid var(--track) }
+.request .progress {
+  display: grid;
+  gap: 0.15rem;
+  margin-top: 0.5rem;
+  padding-top: 0.45rem;
+  border-top: 1px solid var(--track);
+}
 .progress span { display: flex; align-items: center; gap: 0.35rem }
 .progress span:is(.danger, .warning) { font-weight: 600 }
-.request h3 button { display: inline; padding: 0; font: inherit; text-align: start; white-space: normal; background: none }
+.request h3 button {
+  display: inline;
+  padding: 0;
+  font: inherit;
+  text-align: start;
+  white-space: normal;
+  background: none;
+}
 .request h3 button::after { content: ""; position: absolute; inset: 0 }
 .request:hover h3 { color: var(--primary-text) }
 
 .first-steps { max-width: 46rem; margin: 0 auto 1.4rem }
 main > .alert { margin-bottom: 1rem }
 
-.legend { display: flex; flex-wrap: wrap; gap: 0.3rem 1rem; max-width: none; margin: 0.8rem 0 0; font-size: 0.8rem; color: var(--muted-foreground) }
+.legend {
+  display: flex;
+  flex-wrap: wrap;
+  gap: 0.3rem 1rem;
+  max-width: none;
+  margin: 0.8rem 0 0;
+  font-size: 0.8rem;
+  color: var(--muted-foreground);
+}
 .legend .end { margin-left: auto }
 .swatch.limit { width: 2px; background: var(--foreground) }
 
 .flags { display: grid; gap: 0.4rem; max-height: 15rem; margin-bottom: 0.7rem; overflow-y: auto }
 .flags .split-flag { margin: 0 }
-.split-flag { display: flex; align-items: center; gap: 0.8rem; margin-block: 0.7rem; padding: 0.6rem 0.9rem; border: 1px solid color-mix(in srgb, var(--caution) 35%, transparent); border-radius: var(--radius); background: var(--caution-wash); font-size: 0.9rem }
+.split-flag {
+  display: flex;
+  align-items: center;
+  gap: 0.8rem;
+  margin-block: 0.7rem;
+  padding: 0.6rem 0.9rem;
+  border: 1px solid color-mix(in srgb, var(--caution) 35%, transparent);
+  border-radius: var(--radius);
+  background: var(--caution-wash);
+  font-size: 0.9rem;
+}
 .split-flag > svg { flex: none; color: var(--caution) }
 .split-flag > div { flex: 1; min-width: 0 }
 .split-flag p { max-width: none; margin: 0 }
@@ -150,31 +285,84 @@ dialog.request-sheet { width: min(42rem, 100vw); max-width: none }
 .request-sheet > header hgroup { flex: 1; min-width: 0; overflow-wrap: anywhere }
 .request-sheet h2 { font-size: 1.6rem }
 .request-sheet > section { display: grid; gap: 0.6rem; margin-top: 1.6rem }
-.request-sheet > section > header { display: flex; align-items: center; justify-content: space-between; gap: 1rem }
+.request-sheet > section > header {
+  display: flex;
+  align-items: center;
+  justify-content: space-between;
+  gap: 1rem;
+}
 .request-sheet > section > button { justify-self: end }
 .request-sheet h3 { margin: 0; font-size: 1.15rem }
-.request-sheet > header button { display: grid; place-items: center; align-self: start; width: 2.2rem; height: 2.2rem; margin: 0; padding: 0 }
+.request-sheet > header button {
+  display: grid;
+  place-items: center;
+  align-self: start;
+  width: 2.2rem;
+  height: 2.2rem;
+  margin: 0;
+  padding: 0;
+}
 .delivered > header strong { font-size: 1.4rem }
 .delivered .bar { height: 0.75rem }
 .hint, .budget-note { margin: 0; font-size: 0.87rem }
 .hint, .budget-note:not(.danger) { color: var(--muted-foreground) }
 
-.stages { display: grid; grid-template-columns: repeat(5, 1fr); gap: 3px; margin: 1rem 0; padding: 0; list-style: none }
-.stages li { display: flex; flex-wrap: wrap; align-items: center; gap: 0 0.35rem; margin: 0; padding-top: 0.4rem; border-top: 4px solid var(--track); font-size: 0.85rem; color: var(--muted-foreground) }
+.stages {
+  display: grid;
+  grid-template-columns: repeat(5, 1fr);
+  gap: 3px;
+  margin: 1rem 0;
+  padding: 0;
+  list-style: none;
+}
+.stages li {
+  display: flex;
+  flex-wrap: wrap;
+  align-items: center;
+  gap: 0 0.35rem;
+  margin: 0;
+  padding-top: 0.4rem;
+  border-top: 4px solid var(--track);
+  font-size: 0.85rem;
+  color: var(--muted-foreground);
+}
 .stages :is(.passed, [aria-current]) { border-color: var(--goods) }
 .stages [aria-current] { font-weight: 700; color: var(--primary-text) }
 
-.next-step { display: flex; align-items: center; gap: 1rem; padding: 0.75rem 0.9rem; border-radius: var(--radius); background: var(--sand) }
+.next-step {
+  display: flex;
+  align-items: center;
+  gap: 1rem;
+  padding: 0.75rem 0.9rem;
+  border-radius: var(--radius);
+  background: var(--sand);
+}
 .next-step.troubled { background: var(--alarm-wash) }
 .next-step p { flex: 1; margin: 0 }
 
 .lines { margin: 0; padding: 0; list-style: none }
-.lines > li { display: flex; align-items: center; gap: 0.7rem; margin: 0; padding: 0.5rem 0; border-bottom: 1px solid var(--border) }
+.lines > li {
+  display: flex;
+  align-items: center;
+  gap: 0.7rem;
+  margin: 0;
+  padding: 0.5rem 0;
+  border-bottom: 1px solid var(--border);
+}
 .lines > li > div { flex: 1; min-width: 0; overflow-wrap: anywhere }
 .lines small { display: block; color: var(--muted-foreground) }
 .amount { font-weight: 600; white-space: nowrap }
 
-.seal { display: grid; flex: none; place-items: center; width: 2rem; height: 2rem; border: 1.5px dashed var(--muted-foreground); border-radius: 50%; color: var(--muted-foreground) }
+.seal {
+  display: grid;
+  flex: none;
+  place-items: center;
+  width: 2rem;
+  height: 2rem;
+  border: 1.5px dashed var(--muted-foreground);
+  border-radius: 50%;
+  color: var(--muted-foreground);
+}
 .seal.signed { border: none; background: var(--primary); color: var(--primary-foreground) }
 
 .history ol { margin: 0; padding: 0; list-style: none; font-size: 0.87rem }
@@ -182,15 +370,38 @@ dialog.request-sheet { width: min(42rem, 100vw); max-width: none }
 .history time { color: var(--muted-foreground) }
 
 .line-buttons { display: flex; align-items: center; gap: 0.15rem }
-.quotes h3 small { font: 0.87rem var(--font-sans); letter-spacing: 0; color: var(--muted-foreground) }
+.quotes h3 small {
+  font: 0.87rem var(--font-sans);
+  letter-spacing: 0;
+  color: var(--muted-foreground);
+}
 
 /* Shipping bills. */
 
-.bills { display: grid; grid-template-columns: repeat(auto-fill, minmax(min(32rem, 100%), 1fr)); gap: 1rem }
+.bills {
+  display: grid;
+  grid-template-columns: repeat(auto-fill, minmax(min(32rem, 100%), 1fr));
+  gap: 1rem;
+}
 .bill > header strong { font-size: 1.3rem }
 .bill > footer .badge { margin-right: auto }
-.cargo { display: flex; gap: 3px; padding: 0 0.9rem 0.75rem; background: linear-gradient(var(--spent) 0 0) bottom / 100% 0.6rem no-repeat; clip-path: polygon(0 0, 100% 0, 100% calc(100% - 0.6rem), calc(100% - 0.6rem) 100%, 0.6rem 100%, 0 calc(100% - 0.6rem)) }
-.cargo span { min-width: 2px; overflow: hidden; border-radius: 3px; background-image: repeating-linear-gradient(90deg, transparent 0 7px, #0002 7px 9px); color: #fff; font-weight: 700; line-height: 2.4rem; text-align: center }
+.cargo {
+  display: flex;
+  gap: 3px;
+  padding: 0 0.9rem 0.75rem;
+  background: linear-gradient(var(--spent) 0 0) bottom / 100% 0.6rem no-repeat;
+  clip-path: polygon(0 0, 100% 0, 100% calc(100% - 0.6rem), calc(100% - 0.6rem) 100%, 0.6rem 100%, 0 calc(100% - 0.6rem));
+}
+.cargo span {
+  min-width: 2px;
+  overflow: hidden;
+  border-radius: 3px;
+  background-image: repeating-linear-gradient(90deg, transparent 0 7px, #0002 7px 9px);
+  color: #fff;
+  font-weight: 700;
+  line-height: 2.4rem;
+  text-align: center;
+}
 .load-0 { background-color: #c2571a }
 .load-1 { background-color: #11798a }
 .load-2 { background-color: #6b5ca5 }
@@ -198,15 +409,28 @@ dialog.request-sheet { width: min(42rem, 100vw); max-width: none }
 
 /* Exchange rates. */
 
-.side-by-side { display: grid; grid-template-columns: repeat(auto-fit, minmax(min(28rem, 100%), 1fr)); align-items: start; gap: 1rem }
+.side-by-side {
+  display: grid;
+  grid-template-columns: repeat(auto-fit, minmax(min(28rem, 100%), 1fr));
+  align-items: start;
+  gap: 1rem;
+}
 form.panel { max-width: none }
 .rates td input { width: 6.5rem; text-align: end }
 .rates input[type=range] { width: 100% }
-.outlook .budget-strip { grid-template-columns: repeat(auto-fit, minmax(max(9rem, 40%), 1fr)); margin-bottom: 0.4rem }
+.outlook .budget-strip {
+  grid-template-columns: repeat(auto-fit, minmax(max(9rem, 40%), 1fr));
+  margin-bottom: 0.4rem;
+}
 
 /* Budgets. */
 
-.budget-panels { display: grid; grid-template-columns: repeat(auto-fill, minmax(17rem, 1fr)); gap: 1rem; margin-bottom: 1rem }
+.budget-panels {
+  display: grid;
+  grid-template-columns: repeat(auto-fill, minmax(17rem, 1fr));
+  gap: 1rem;
+  margin-bottom: 1rem;
+}
 .panel > .budget h3 { font-size: 1rem; color: var(--foreground) }
 .figures { display: grid; gap: 0.25rem; margin: 0 }
 .figures > div { display: flex; justify-content: space-between; gap: 1rem }
@@ -225,11 +449,22 @@ dialog.form-dialog { width: min(36rem, 100vw - 1.5rem); max-width: none }
 dialog.form-dialog.wide { width: min(48rem, 100vw - 1.5rem) }
 .form-dialog > .row { margin-block: 0.7rem 1.2rem }
 .form-dialog h3 { margin: 0.4rem 0 0; font-size: 1.05rem }
-.fields { display: grid; grid-template-columns: repeat(auto-fit, minmax(9rem, 1fr)); align-items: start; gap: 0.8rem }
+.fields {
+  display: grid;
+  grid-template-columns: repeat(auto-fit, minmax(9rem, 1fr));
+  align-items: start;
+  gap: 0.8rem;
+}
 .field { display: grid; gap: 0.25rem; min-width: 0 }
 .field .field-error { margin: 0 }
 .fields :is(input, select) { width: 100%; min-width: 0 }
-.preview { display: block; padding: 0.7rem 0.9rem; border-radius: var(--radius); background: var(--sand); font-size: 0.9rem }
+.preview {
+  display: block;
+  padding: 0.7rem 0.9rem;
+  border-radius: var(--radius);
+  background: var(--sand);
+  font-size: 0.9rem;
+}
 
 .apart { margin-right: auto }
 .preview h3 { margin: 0 }
@@ -239,6 +474,8 @@ dialog.form-dialog.wide { width: min(48rem, 100vw - 1.5rem) }
 .measure { display: flex; flex-wrap: wrap; align-items: center; gap: 0.2rem 0.4rem; width: 9rem }
 .measure input { width: 6.5rem; text-align: end }
 .measure .field-error { order: 1 }
+
+/* Paper, and phones. */
 
 @media print {
   dialog.request-sheet { width: 100% }
@@ -250,7 +487,14 @@ dialog.form-dialog.wide { width: min(48rem, 100vw - 1.5rem) }
   .masthead { gap: 0.5rem; padding: 0.7rem 0.9rem }
   .identity { flex: 1 0 100% }
   .masthead [role=tablist] { order: 1; flex: 1 0 100% }
-  .masthead [role=tab] { flex: 1; padding: 0.35rem 0.3rem; border-radius: 0.6rem; font-size: 0.85rem; line-height: 1.15; white-space: normal }
+  .masthead [role=tab] {
+    flex: 1;
+    padding: 0.35rem 0.3rem;
+    border-radius: 0.6rem;
+    font-size: 0.85rem;
+    line-height: 1.15;
+    white-space: normal;
+  }
   .tools { flex: 1; margin-left: 0 }
   button.accent { margin-left: auto }
   .app > main { padding: 1.3rem 0.9rem 2rem }
@@ -260,7 +504,9 @@ dialog.form-dialog.wide { width: min(48rem, 100vw - 1.5rem) }
   .legend .end { margin-left: 0 }
   .next-step, .split-flag, .lines > li { flex-wrap: wrap }
   .next-step p, .split-flag > div { flex-basis: 80% }
-  :is(.quotes, .delivered, .covered, .effects) li:has(button, input, .danger) > div { flex-basis: 100% }
+  :is(.quotes, .delivered, .covered, .effects) li:has(button, input, .danger) > div {
+    flex-basis: 100%;
+  }
   .lines .amount { margin-left: auto }
   .stages li { flex-direction: column; font-size: 0.75rem }
   .panel { padding-inline: 0.8rem }
