@@ -35,7 +35,7 @@ pub fn take_step(edit request: Request, step: Step, facts: Facts) {
   }
 
   // The approved cost goes up only when everyone on the route has signed for the new amount.
-  claim if request.approved_cost > was.approved_cost and request.stage != :quoted {
+  claim if request.approved_cost > max(was.approved_cost, 0) {
     approval.has_signatures(request, request.approved_cost, facts.policy)
   }
 
