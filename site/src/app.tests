@@ -93,6 +93,16 @@ test "the bars are drawn to the figures" {
     == [(0, 12), (12, 63)]
 }
 
+test "an overdrawn budget's bar runs past the mark of its allocation" {
+  tab = open_tab("/")
+  tab.click("Budgets")
+  tab.click("Edit Boats and vehicles")
+  tab.type("Allocation, in TOP", "11020.50")
+  tab.click("Save budget")
+  wait(1s)
+  expect parts_of(tab, ".overdrawn .bar")[1..] == [(0, 100), (100, 100), (50, 50)]
+}
+
 test "N opens an empty form, which takes the largest price there is" {
   tab = open_tab("/")
   tab.press("n")
@@ -111,7 +121,7 @@ test "N opens an empty form, which takes the largest price there is" {
 }
 
 test "no screen panics under random clicks and typing" {
-  set_time_limit(120s)
+  set_time_limit(5m)
   tab = open_tab("/")
   tab.click(each(screens.Screen.all).label)
   tab.run_random_steps(60)

@@ -74,3 +74,15 @@ test "an edited bill is shared again, in place of the old one" {
   expect tab.texts(css(".bill .amount"))
     == ["T$3,722.40", "T$310.20", "T$185.00", "T$2,660.99", "T$1,914.61"]
 }
+
+test "a request that's taken off a bill leaves the rest to the others, with their own measures" {
+  tab = open_tab("/")
+  tab.click("Shipping bills")
+  tab.click("Edit Southern Trader 44, Auckland")
+  tab.click("Remove: PR-003 Rainwater tanks, 5,000 L")
+  expect tab.value("m³ of PR-004 Clinic solar batteries") == "2.200"
+  tab.click("Save bill")
+  tab.click("Board")
+  expect tab.texts(css(".stage-shipped .cost"))
+    == ["T$14,946.00 committed", "T$23,893.65 committed"]
+}

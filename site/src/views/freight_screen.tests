@@ -33,3 +33,12 @@ test "deleting a freight bill brings the suppliers' estimates back" {
   expect tab.texts(css(".stage-shipped .cost"))
     == ["T$14,946.00 committed", "T$13,389.15 committed"]
 }
+
+test "a bill whose payment is taken back follows the rate again" {
+  tab = open_tab("/")
+  tab.click("Shipping bills")
+  tab.click("Take back payment for Southern Trader 41, Auckland")
+  expect tab.texts(css(".bill header strong")) == ["T$11,491.50", "T$185.00", "T$4,624.80"]
+  tab.click("Board")
+  expect tab.texts(css(".stage-received .cost"))[0] == "T$16,345.00 committed"
+}

@@ -64,6 +64,8 @@ test "quotes are ranked by delivered cost, and choosing another clears the signa
   tab.click("Save quote")
   expect tab.texts(css(".quotes .supplier")) == ["Viti Steel", "Northland Steel"]
   expect tab.texts(css(".quotes .amount")) == ["T$6,300.00", "T$8,248.50"]
+  expect tab.texts(css(".quotes li:has(.success) .supplier")) == ["Viti Steel"]
+  expect tab.texts(css(".quotes li:has(.badge.primary) .supplier")) == ["Northland Steel"]
   expect next_step(tab) == "It still needs 1 signature."
   tab.click("Choose Viti Steel")
   expect next_step(tab) == "It still needs 2 signatures."

@@ -72,3 +72,10 @@ test "canceling an overrun order returns it, and a paid order can't be canceled"
   expect has_toast(tab, "It's already paid. Take the payment back first.")
   expect tab.texts(css(".stages [aria-current]")) == ["Shipped"]
 }
+
+test "a signature that was recorded by mistake can be removed" {
+  tab = open_tab("/")
+  tab.click("Clinic roofing iron")
+  tab.click("Remove signature of Head of Division")
+  expect next_step(tab) == "It still needs 1 quote, 2 signatures."
+}
