@@ -49,6 +49,7 @@ These are **only tested:**
 
 - That a delivered cost is made of the right parts. Random days of work are compared with a plain
   sum in cents.
+- That `has_quotes` and `has_signatures`, which the claims share with the code, read the table right.
 - That a request with its quotes and signatures is let through to approved, that a new rate, bill or
   band returns only those that it should, and that quotes come from different suppliers.
 - Finding split orders, which is compared with trying every group of six random requests.

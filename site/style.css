@@ -215,7 +215,7 @@ button.link { text-align: start; white-space: normal }
   padding: 0.7rem 0.75rem;
   overflow-wrap: anywhere;
 }
-.request h3 { padding-right: 1.2rem; text-wrap: wrap; font: 600 0.97rem/1.25 var(--font-sans) }
+.request h3 { padding-right: 1.2rem; text-wrap: balance; font: 600 0.97rem/1.25 var(--font-sans) }
 .request p { margin: 0; font-size: 0.8rem; color: var(--muted-foreground) }
 .request .cost {
   display: flex;
