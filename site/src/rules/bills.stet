@@ -42,6 +42,14 @@ pub fn Bill.is_paid(self) -> Bool { @payment is not none }
 
 pub fn Bill.covers(self, request: Int) -> Bool { @lines.any(line => line.request == request) }
 
+pub fn Bill.is_sound(self) -> Bool {
+  not @name.is_blank()
+    and every i in 0..@lines.size {
+      every j in 0..i { @lines[i].request != @lines[j].request }
+    }
+    and (@basis != :equal or @lines.all(line => line.measure == 1))
+}
+
 // What the bill comes to in home money.
 pub fn Bill.total(self, rates: Rates) -> Money {
   if @payment is some(paid) { paid.amount } else { rates.convert(@amount, @currency) }

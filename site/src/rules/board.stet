@@ -31,7 +31,14 @@ pub type Board {
     }
   }
   claim is_complete(@requests, @bills, @budgets, @rates)
-  claim every id, request in @requests { request.id == id and id <= @last_request }
+  claim @last_request >= 0
+  claim every id, request in @requests { request.id == id and 1 <= id <= @last_request }
+
+  // A board holds nothing that the page would refuse, even if it came from a backup.
+  claim every _, request in @requests { request.is_sound() }
+  claim every _, bill in @bills { bill.is_sound() }
+  claim not @ministry.is_blank() and @policy.has_names() and not @rates.foreign.has(@rates.home)
+
   claim every method { places_only_approved_orders(old self, self) }
 
 // No money can go missing by way of a budget, a request or a rate that isn't there.
@@ -69,7 +76,7 @@ spec fn places_only_approved_orders(was: Board, now: Board) -> Bool {
   }
 }
 
-pub fn Board.new(ministry: Str, home: Currency) -> Board {
+pub fn Board.new(ministry: Name, home: Currency) -> Board {
   Board { ministry, rates: Rates { home }, policy: starting_policy() }
 }
 
@@ -111,6 +118,7 @@ pub fn Board.remove_request(edit self, id: Int) {
 // Adds the bill if there's none with this id.
 pub fn Board.save_bill(edit self, id: Int, bill: Bill, today: time.Date) {
   if @bills.get(id) is some(saved) and saved.is_paid() { fail Refusal.already_paid }
+  if not bill.is_sound() { fail Refusal.unsound_bill }
   if not @rates.knows(bill.currency) { fail Refusal.no_rate }
   if not bill.lines.all(line => @requests.has(line.request)) { fail Refusal.gone }
   @bills[id] = bill
@@ -152,6 +160,8 @@ pub fn Board.set_rates(edit self, changed: Map<Currency, Rate>, today: time.Date
 }
 
 pub fn Board.set_policy(edit self, policy: Policy, today: time.Date) {
+  require policy.has_names()
+
   @policy = policy
   review_all(edit @requests, @bills, @rates, @policy, today)
 }
@@ -191,6 +201,10 @@ fn review_all(
   claim every id: Int { requests.has(id) == (old requests).has(id) }
   claim every id, request in requests {
     (old requests).get(id) is some(was) and is_reviewed(was, request)
+  }
+
+  claim every id, request in requests {
+    if (old requests)[id].is_sound() { request.is_sound() }
   }
 
   claim every _, request in requests {

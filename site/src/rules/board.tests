@@ -65,6 +65,18 @@ test "a paid bill can't be changed, paid again or removed" {
   expect board.cost_of(board.requests[1]) == 2200
 }
 
+test "a bill can't list a request twice, or call unequal shares equal" {
+  var board = with_approved_pump()
+  hose = board.add_request(details("Hose"), nzd_quote("Kiwi", 10))
+  expect board.save_bill(
+    1,
+    nzd_bill(9, [(1, 1), (hose, 1), (1, 1)]),
+    today,
+  ) fails Refusal.unsound_bill
+  unequal = Bill { ..nzd_bill(9, [(1, 1), (hose, 2)]), basis: :equal }
+  expect board.save_bill(1, unequal, today) fails Refusal.unsound_bill
+}
+
 test "nothing that holds money can be removed, and a number isn't used again" {
   var board = with_approved_pump()
   board.save_bill(1, nzd_bill(100, [(1, 1)]), today)

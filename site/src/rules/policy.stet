@@ -25,6 +25,10 @@ pub data Policy is Json { bands: Bands, margin: Margin, split_days: Days }
 
 pub data Route { name: Text, level: Size, quotes: Int, signers: List<Text> }
 
+pub fn Policy.has_names(self) -> Bool {
+  @bands.all(band => not band.name.is_blank() and band.signers.all(signer => not signer.is_blank()))
+}
+
 pub fn Policy.route(self, cost: Money) -> Route {
   // The route asks for all that the bands it reaches do, and for nobody else.
   claim every band in @bands {

@@ -12,6 +12,7 @@ pub table Refusal     | message: Str {
   already_paid        | "It's already paid. Take the payment back first."
   already_ordered     | "It has been ordered. Cancel the order first."
   on_a_bill           | "It has a share of a shipping bill. Take it off that bill first."
+  unsound_bill        | "A bill needs a name, and one fair share for each request that it covers."
   budget_in_use       | "Requests are charged to this budget, so it has to stay."
   no_rate             | "That currency has no exchange rate yet."
   bands_clash         | "One band has to start at 0, and no two can start at the same cost."

@@ -2,7 +2,7 @@
 import json { Json }
 import time
 import unicode
-import ./money { Currency, ForeignAmount, Money, Payment }
+import ./money { Amount, Currency, ForeignAmount, Money, Payment }
 
 pub table Stage | label: Str | is_placed: Bool {
   quoted        | "Quoted"   | false
@@ -68,6 +68,46 @@ pub fn Request.quote_count(self) -> Int { 1 + @other_quotes.size }
 
 pub fn Request.has_quote_from(self, supplier: Str) -> Bool {
   @quotes().any(quote => is_same_name(quote.supplier, supplier))
+}
+
+// What's true of any request that the page's steps have made.
+pub fn Request.is_sound(self) -> Bool {
+  @has_different_suppliers()
+    and @has_different_signers()
+    and (@payment is none or @stage.is_placed)
+    and (@expects_freight_bill or @stage == :received)
+    and @approved_cost >= 0
+    and (if @stage == :quoted {
+      @approved_cost == 0
+    } else {
+      @approval_on_record() == @approved_cost
+    })
+    and @payment_on_record() == @payment
+}
+
+fn Request.has_different_suppliers(self) -> Bool {
+  every i, quote in @other_quotes {
+    not is_same_name(quote.supplier, @chosen.supplier)
+      and every j in 0..i { not is_same_name(quote.supplier, @other_quotes[j].supplier) }
+  }
+}
+
+fn Request.has_different_signers(self) -> Bool {
+  every i in 0..@signatures.size {
+    every j in 0..i { @signatures[i].signer != @signatures[j].signer }
+  }
+}
+
+// The amount of the latest approval in the history.
+fn Request.approval_on_record(self) -> Money? {
+  @history.filter_map(entry => if entry.event is :approved(up_to) { up_to } else { none }).last()
+}
+
+// The latest payment in the history, unless that was taken back.
+fn Request.payment_on_record(self) -> Payment? {
+  entry = try @history.filter(entry => entry.event is :paid(_) | :payment_taken_back).last()
+  :paid(amount) = entry.event else return none
+  Payment { day: entry.day, amount: try Amount.of(amount) }
 }
 
 pub fn Request.note(edit self, day: time.Date, event: Event) { @history.push(Entry { day, event }) }

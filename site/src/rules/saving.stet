@@ -33,7 +33,13 @@ pub Board is StandIn {
   fn from_stand_in(take saved: Saved) -> Board? {
     Saved { ministry, rates, policy, budgets, requests, bills, card_order, last_request } =
       take saved
-    is_sound = requests.all((id, request) => request.id == id and id <= last_request)
+    is_sound = last_request >= 0
+      and requests.all((id, request) => request.id == id and 1 <= id <= last_request)
+      and requests.all((_, request) => request.is_sound())
+      and bills.all((_, bill) => bill.is_sound())
+      and not ministry.is_blank()
+      and policy.has_names()
+      and not rates.foreign.has(rates.home)
       and is_complete(requests, bills, budgets, rates)
     if not is_sound { return none }
     for _, request in requests {
@@ -44,4 +50,9 @@ pub Board is StandIn {
 
     Board { ministry, rates, policy, budgets, requests, bills, card_order, last_request }
   }
+}
+
+// The checks never cost the purchaser her work: any board that the page can hold passes them.
+pub proof fn every_board_is_accepted(board: Board) {
+  claim if Board.from_stand_in(board.stand_in()) returns found { found == board }
 }

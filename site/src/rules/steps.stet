@@ -27,6 +27,7 @@ pub data Facts { cost: Money, policy: Policy, today: time.Date } where cost >= 0
 pub fn take_step(edit request: Request, step: Step, facts: Facts) {
   spec was = old request
   claim request.id == was.id
+  claim if succeeds and was.is_sound() { request.is_sound() }
 
   // Only an approved request becomes an order, and nothing that sets its cost changes on the way.
   claim if request.stage.is_placed and not was.stage.is_placed {
@@ -82,6 +83,8 @@ fn add_quote(edit request: Request, quote: Quote) {
 }
 
 fn revise_quote(edit request: Request, supplier: Str, quote: Quote, today: time.Date) {
+  claim if succeeds and (old request).is_sound() { request.is_sound() }
+
   check_is_quoted(request)
   is_renamed = not is_same_name(supplier, quote.supplier)
   if is_renamed and request.has_quote_from(quote.supplier) { fail Refusal.supplier_has_quoted }
@@ -102,6 +105,8 @@ fn take_other_quote(edit request: Request, supplier: Str) -> Quote {
 }
 
 fn choose_quote(edit request: Request, supplier: Str, today: time.Date) {
+  claim if succeeds and (old request).is_sound() { request.is_sound() }
+
   if request.chosen.supplier == supplier { return }
   quote = take_other_quote(edit request, supplier)
   previous = replace(edit request.chosen, quote)
@@ -110,6 +115,8 @@ fn choose_quote(edit request: Request, supplier: Str, today: time.Date) {
 }
 
 fn sign(edit request: Request, signer: Str, facts: Facts) {
+  claim if succeeds and (old request).is_sound() { request.is_sound() }
+
   if not approval.is_overrun(request, facts.cost) { check_is_quoted(request) }
   if not facts.policy.route(facts.cost).signers.has(signer) { fail Refusal.not_a_signer }
   up_to = facts.policy.ceiling(facts.cost)
@@ -127,6 +134,8 @@ fn unsign(edit request: Request, signer: Str, today: time.Date) {
 }
 
 fn move(edit request: Request, to: Stage, facts: Facts) {
+  claim if succeeds and (old request).is_sound() { request.is_sound() }
+
   if to == request.stage { return }
   if request.stage == :quoted {
     if to.is_placed { fail Refusal.not_approved }
@@ -157,6 +166,8 @@ fn approve(edit request: Request, facts: Facts) {
 
 // It's too late to ask for more quotes, so an overrun needs only signatures.
 fn approve_overrun(edit request: Request, facts: Facts) {
+  claim if succeeds and (old request).is_sound() { request.is_sound() }
+
   if not approval.is_overrun(request, facts.cost) { fail Refusal.already_approved }
   approve(edit request, facts)
 }

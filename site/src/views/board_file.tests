@@ -58,6 +58,18 @@ test "a file that isn't a backup changes nothing" {
   expect titles(tab, "quoted").size == 3
 }
 
+test "a backup that was edited to drop the freight estimates changes nothing" {
+  tab = open_tab("/")
+  before = budgets_left(tab)
+  tab.click("Back up or start over")
+  tab.click("Download a backup")
+  tab.click("Close")
+  backup = tab.downloads()[0].text()
+  restore_text(tab, backup.replace(`"expects_freight_bill":true`, `"expects_freight_bill":false`))
+  expect has_toast(tab, "That file isn't a sound backup of a board, so nothing has changed.")
+  expect budgets_left(tab) == before
+}
+
 test "a saved board that can't be read is reported, and not passed off as the sample" {
   tab = open_tab("/")
   expect tab.count(css(".alert")) == 0

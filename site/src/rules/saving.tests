@@ -1,0 +1,86 @@
+// A backup is a file that anyone can edit, so it has to keep every rule that the page does.
+import ./fixtures { approve, clinic, details, nzd_bill, nzd_quote, today }
+
+// The pump is quoted, the hose is approved for 21, the tank is ordered and paid, and a bill covers
+// the pump and the tank.
+fn worked_board() -> Board {
+  var board = clinic()
+  pump = board.add_request(details("Pump"), nzd_quote("Kiwi", 11_000, freight: 400))
+  hose = board.add_request(details("Hose"), nzd_quote("Kiwi", 10))
+  tank = board.add_request(details("Tank"), nzd_quote("Moa", 500))
+  board.save_bill(1, nzd_bill(30, [(pump, 1), (tank, 2)], kind: :charges), today)
+  approve(edit board, hose)
+  approve(edit board, tank)
+  board.take_step(tank, :move(:ordered), today)
+  board.take_step(tank, :pay(1003), today)
+  board
+}
+
+test "a backup is refused if it holds what no form would take" {
+  text = json.encode(worked_board())
+  expect json.try_decode<Board>(text) == worked_board()
+  (honest, edited) = each(
+    (`"request":3`, `"request":1`),
+    (`"basis":"weight"`, `"basis":"equal"`),
+    (`"name":"Voyage 12"`, `"name":" "`),
+    (`"name":"Major"`, `"name":""`),
+    (`"Chief Executive"`, `" "`),
+    (`"ministry":"Clinic"`, `"ministry":""`),
+    (`"foreign":{`, `"foreign":{"TOP":0.5,`),
+  )
+  expect text.contains(honest) and json.try_decode<Board>(text.replace(honest, edited)) is none
+}
+
+fn is_accepted_after(id: Int, tamper: fn(edit Request)) -> Bool {
+  var saved = worked_board().stand_in()
+  tamper(edit saved.requests[id])
+  json.try_decode<Board>(json.encode(saved)) is not none
+}
+
+test "a backup can't count one supplier's quote twice" {
+  (first, second, is_fair) = each(
+    ("Moa", "Tasman", true),
+    ("Kiwi", "Kiwi", false),
+    ("Moa", " KIWI", false),
+    ("Moa", "moa ", false),
+  )
+  quotes = [nzd_quote(first, 11_000), nzd_quote(second, 11_000)]
+  expect is_accepted_after(1, pump => pump.other_quotes = quotes) == is_fair
+}
+
+test "a backup can't make a request cheaper by a payment or by dropping its estimate" {
+  id = each(1, 2)
+  expect is_accepted_after(id, request => request.note(today, :signatures_cleared))
+  expect not is_accepted_after(id, request => {
+    request.payment = Payment { day: today, amount: 1 }
+    request.note(today, :paid(1))
+  })
+
+  expect not is_accepted_after(each(1, 2, 3), request => request.expects_freight_bill = false)
+}
+
+test "a backup's approved costs and payments have to be those in its histories" {
+  expect not is_accepted_after(each(1, 2, 3), request => request.approved_cost = 9_000_000)
+  expect not is_accepted_after(1, pump => pump.stage = :ordered)
+  expect not is_accepted_after(3, tank => tank.payment = none)
+  expect not is_accepted_after(3, tank => tank.payment = Payment { day: today, amount: 1 })
+  expect not is_accepted_after(3, tank => tank.note(today, :payment_taken_back))
+  expect not is_accepted_after(3, tank => {
+    tank.approved_cost = -1
+    tank.note(today, :approved(-1))
+  })
+}
+
+test "a backup can't list a signer twice, or lead to a number below 1" {
+  expect not is_accepted_after(2, hose => hose.signatures.push(copy hose.signatures[0]))
+  expect Board.from_stand_in(Saved { ..clinic().stand_in(), last_request: -1 }) is none
+}
+
+// The page's first version wrote this file. If it stops reading, so will boards that are in use.
+const first_backup: Str = embed "first_backup.json"
+
+test "a backup from the first version still reads" {
+  board = json.decode<Board>(first_backup)
+  expect board.requests.values().map(request => board.cost_of(request))
+    == [16_316.39, 7545.61, 21_041.54, 13_286.11, 22_041, 50_694, 20_847.50, 2971.50, 2688, 8248.50]
+}
