@@ -62,6 +62,7 @@ pub fn review(edit request: Request, cost: Money, policy: Policy, today: time.Da
     identical(request, old request)
   }
 
+  claim request.history.starts_with(old request.history)
   claim if (old request).is_sound() { request.is_sound() }
 
   if request.stage != :approved or may_be_ordered(request, cost, policy) { return }

@@ -1,4 +1,5 @@
 // The whole purchasing board. Other files can read it, and can change it only by these methods.
+part changes
 part saving
 
 import json { Json }
@@ -40,6 +41,15 @@ pub type Board {
   claim not @ministry.is_blank() and @policy.has_names() and not @rates.foreign.has(@rates.home)
 
   claim every method { places_only_approved_orders(old self, self) }
+  claim every method { approves_only_signed_costs(old self, self) }
+  claim every method { signs_only_for_what_was_shown(old self, self) }
+  claim every method { keeps_orders(old self, self) }
+  claim every method { keeps_records(old self, self) }
+
+  // Payments are in home money. The two exceptions claim just what they do to one.
+  claim every method { @rates.home == old @rates.home }
+  claim every method except [take_step] { keeps_payments_for_goods(old self, self) }
+  claim every method except [take_back_bill_payment] { keeps_paid_bills(old self, self) }
 
 // No money can go missing by way of a budget, a request or a rate that isn't there.
 fn is_complete(
@@ -60,22 +70,6 @@ fn fits(request: Request, budgets: Map<Int, Budget>, rates: Rates) -> Bool {
     and request.other_quotes.all(quote => rates.knows(quote.currency))
 }
 
-// No order is placed above the cost that had been approved for it, or without the quotes and
-// signatures that the table asks for.
-spec fn places_only_approved_orders(was: Board, now: Board) -> Bool {
-  every id, order in now.requests {
-    if order.stage.is_placed {
-      was.requests.get(id) is some(request)
-        and if not request.stage.is_placed {
-          cost = costs.delivered(order, now.bills, now.rates)
-          cost <= request.approved_cost
-            and approval.has_quotes(order, cost, now.policy)
-            and approval.has_signatures(order, cost, now.policy)
-        }
-    }
-  }
-}
-
 pub fn Board.new(ministry: Name, home: Currency) -> Board {
   Board { ministry, rates: Rates { home }, policy: starting_policy() }
 }
@@ -93,6 +87,13 @@ pub fn Board.add_request(edit self, details: Details, quote: Quote) -> Int {
 
 pub fn Board.take_step(edit self, id: Int, step: Step, today: time.Date) {
   claim if fails { identical(self, old self) }
+  claim every other: Int {
+    other == id or @requests.get(other) == (old @requests).get(other)
+  }
+
+  claim if succeeds {
+    steps.pays_as_told((old @requests)[id], @requests[id], step, today)
+  }
 
   // The guard on orders doesn't work by refusing them: any approved request can be ordered.
   claim if step == :move(:ordered)
@@ -126,11 +127,19 @@ pub fn Board.save_bill(edit self, id: Int, bill: Bill, today: time.Date) {
 }
 
 pub fn Board.pay_bill(edit self, id: Int, amount: Amount, today: time.Date) {
+  claim if succeeds {
+    @bills[id] == Bill { ..(old @bills)[id], payment: Payment { day: today, amount } }
+  }
+
   bill = @bills.get(id) else fail Refusal.gone
   @save_bill(id, Bill { ..bill, payment: Payment { day: today, amount } }, today)
 }
 
 pub fn Board.take_back_bill_payment(edit self, id: Int, today: time.Date) {
+  claim every other, was in old @bills {
+    @bills.get(other) == if other == id { Bill { ..was, payment: none } } else { was }
+  }
+
   edit bill = @bills.get(id) else fail Refusal.gone
   bill.payment = none
   review_all(edit @requests, @bills, @rates, @policy, today)
@@ -188,7 +197,8 @@ fn check_fits(request: Request, budgets: Map<Int, Budget>, rates: Rates) {
 spec fn is_reviewed(was: Request, now: Request) -> Bool {
   now == was
     or (was.stage == :approved
-      and now == Request { ..was, stage: :quoted, approved_cost: 0, history: now.history })
+      and now == Request { ..was, stage: :quoted, approved_cost: 0, history: now.history }
+      and now.history.starts_with(was.history))
 }
 
 fn review_all(

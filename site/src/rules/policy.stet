@@ -73,6 +73,10 @@ pub fn Policy.ceiling(self, cost: Money) -> Money {
   ceiling
 }
 
+pub spec fn Policy.is_within_margin(self, amount: Money, cost: Money) -> Bool {
+  cost <= amount and amount * 100 <= cost * (100 + @margin)
+}
+
 // Takes one band out and puts another in its proper place. Either may be none.
 pub fn Policy.replacing(self, removed: Band?, added: Band?) -> Policy {
   var bands = @bands.filter(band => band.from != removed?.from)

@@ -110,6 +110,12 @@ fn Request.payment_on_record(self) -> Payment? {
   Payment { day: entry.day, amount: try Amount.of(amount) }
 }
 
+// People sign for one supplier and one budget. Correcting a name's spelling doesn't change either.
+pub spec fn Request.is_same_purchase(self, other: Request) -> Bool {
+  (one, another) = (@chosen.supplier, other.chosen.supplier)
+  @details.budget == other.details.budget and (one == another or is_same_name(one, another))
+}
+
 pub fn Request.note(edit self, day: time.Date, event: Event) { @history.push(Entry { day, event }) }
 
 // Case and stray spaces don't make a second supplier, or a second kind of goods.

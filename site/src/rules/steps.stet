@@ -38,7 +38,26 @@ pub fn take_step(edit request: Request, step: Step, facts: Facts) {
   // The approved cost goes up only when everyone on the route has signed for the new amount.
   claim if request.approved_cost > max(was.approved_cost, 0) {
     approval.has_signatures(request, request.approved_cost, facts.policy)
+      and request.signatures == was.signatures
+      and facts.policy.is_within_margin(request.approved_cost, facts.cost)
   }
+
+  claim if succeeds {
+    every signature in request.signatures {
+      request.is_same_purchase(was)
+        and (was.signatures.has(signature)
+          or facts.policy.is_within_margin(signature.up_to, facts.cost))
+    }
+  }
+
+  claim if was.stage != :quoted {
+    request.chosen == was.chosen
+      and request.other_quotes == was.other_quotes
+      and request.details.budget == was.details.budget
+  }
+
+  claim request.history.starts_with(was.history)
+  claim if succeeds { pays_as_told(was, request, step, facts.today) }
 
   match step {
     :describe(details) => describe(edit request, details, facts.today)
@@ -54,6 +73,15 @@ pub fn take_step(edit request: Request, step: Step, facts: Facts) {
     :take_back_payment => take_back_payment(edit request, facts.today)
     :expect_freight_bill(is_expected) => expect_freight_bill(edit request, is_expected)
     :explain_split(explanation) => request.note(facts.today, :split_explained(explanation))
+  }
+}
+
+// Goods are paid for once, and only the step that says so takes that payment back.
+pub spec fn pays_as_told(was: Request, now: Request, step: Step, today: time.Date) -> Bool {
+  match step {
+    :pay(amount) => was.payment is none and now.payment == Payment { day: today, amount }
+    :take_back_payment => now.payment is none
+    else => now.payment == was.payment
   }
 }
 

@@ -1,0 +1,85 @@
+// What no change to a board may do. Each rule compares the board before a change with the board
+// after it, and the Board type claims it of every method, including any that's added later.
+part of board
+
+// No order is placed above the cost that had been approved for it, or without the quotes and
+// signatures that the table asks for.
+spec fn places_only_approved_orders(was: Board, now: Board) -> Bool {
+  every id, order in now.requests {
+    if order.stage.is_placed {
+      was.requests.get(id) is some(request)
+        and if not request.stage.is_placed {
+          cost = costs.delivered(order, now.bills, now.rates)
+          cost <= request.approved_cost
+            and approval.has_quotes(order, cost, now.policy)
+            and approval.has_signatures(order, cost, now.policy)
+        }
+    }
+  }
+}
+
+// An approved cost goes up only to an amount that everyone on its route had already signed for, and
+// never past the margin. So a change can't bring its own signatures, or its own table.
+spec fn approves_only_signed_costs(was: Board, now: Board) -> Bool {
+  every id, request in now.requests {
+    if was.requests.get(id) is some(before) {
+      if request.approved_cost > before.approved_cost {
+        approval.has_signatures(before, request.approved_cost, was.policy)
+          and was.policy.is_within_margin(request.approved_cost, was.cost_of(before))
+      }
+    } else {
+      request.approved_cost == 0 and request.signatures.is_empty()
+    }
+  }
+}
+
+// A new signature is for no more than the cost and its margin, and none carries over to another
+// supplier or budget.
+spec fn signs_only_for_what_was_shown(was: Board, now: Board) -> Bool {
+  every id, request in now.requests {
+    if was.requests.get(id) is some(before) {
+      every signature in request.signatures {
+        request.is_same_purchase(before)
+          and (before.signatures.has(signature)
+            or was.policy.is_within_margin(signature.up_to, was.cost_of(before)))
+      }
+    }
+  }
+}
+
+// An order can't be deleted. From its approval on, a request keeps its quotes and its budget.
+spec fn keeps_orders(was: Board, now: Board) -> Bool {
+  every id, before in was.requests {
+    if now.requests.get(id) is some(request) {
+      if before.stage != :quoted {
+        request.chosen == before.chosen
+          and request.other_quotes == before.other_quotes
+          and request.details.budget == before.details.budget
+      }
+    } else {
+      not before.stage.is_placed
+    }
+  }
+}
+
+// A history is only added to, and a number isn't given to a second request.
+spec fn keeps_records(was: Board, now: Board) -> Bool {
+  now.last_request >= was.last_request and every id, request in now.requests {
+    if was.requests.get(id) is some(before) {
+      request.history.starts_with(before.history)
+    } else {
+      id > was.last_request
+    }
+  }
+}
+
+spec fn keeps_payments_for_goods(was: Board, now: Board) -> Bool {
+  every id, request in now.requests { request.payment == was.requests.get(id)?.payment }
+}
+
+// A paid bill keeps its payment and its lines, and so each of its shares.
+spec fn keeps_paid_bills(was: Board, now: Board) -> Bool {
+  every id, bill in was.bills {
+    if bill.is_paid() { now.bills.get(id) == bill }
+  }
+}
