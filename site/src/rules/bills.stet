@@ -52,13 +52,33 @@ pub fn Bill.is_sound(self) -> Bool {
 
 // What the bill comes to in home money.
 pub fn Bill.total(self, rates: Rates) -> Money {
+  claim result.units == @cents(rates) and result >= 0
+
   if @payment is some(paid) { paid.amount } else { rates.convert(@amount, @currency) }
 }
 
+pub spec fn Bill.cents(self, rates: Rates) -> Int {
+  @payment?.amount.units else rates.cents(@amount, @currency)
+}
+
+pub spec fn Bill.lists(self, request: Int) -> Bool {
+  any line in @lines { line.request == request }
+}
+
 pub fn Bill.share_of(self, request: Int, rates: Rates) -> Money {
+  spec whole = @lines.sum(line => line.measure.units)
   claim result.units == cents_for(request, share_out(@total(rates), @lines))
 
+  // A request is charged for its own line, to within a cent, and for no other.
+  claim result >= 0 and (@lists(request) or result == 0)
+  claim every line in @lines {
+    if line.request == request and @is_sound() {
+      -whole < result.units * whole - @cents(rates) * line.measure.units < whole
+    }
+  }
+
   shares = share_out(@total(rates), @lines)
+  proof each_request_has_one_share(shares)
   shares.sum(share => if share.request == request { share.amount } else { 0 })
 }
 

@@ -1,4 +1,4 @@
-// The steps of the proof that what the requests are charged adds up to a bill.
+// The steps of the proofs that each request is charged its own share, and that those add up.
 part of bills
 
 proof fn each_share_is_charged_once(shares: [Share], requests: [Int]) {
@@ -13,4 +13,20 @@ proof fn each_share_is_charged_once(shares: [Share], requests: [Int]) {
     id => cents_for(id, shares),
     share => share.amount.units,
   )
+}
+
+proof fn each_request_has_one_share(shares: [Share]) {
+  claim if shares.all_distinct(share => share.request) {
+    every share in shares { cents_for(share.request, shares) == share.amount.units }
+  }
+
+  if not shares.all_distinct(share => share.request) { return }
+  prove every i, share in shares { cents_for(share.request, shares) == share.amount.units } by {
+    distinct_without(shares, i, other => other.request)
+    sum_without(shares, i, other => if other.request == share.request {
+      other.amount.units
+    } else {
+      0
+    })
+  }
 }

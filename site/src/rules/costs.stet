@@ -8,7 +8,33 @@ pub type Bills = Map<Int, Bill>
 pub type Standing = reserved | committed | spent
 
 pub fn delivered(request: Request, bills: Bills, rates: Rates) -> Money {
+  claim result.units
+    == unshared_cents(request, bills, rates) + shared_cents(request.id, bills, rates)
+  claim result >= 0
+
   goods(request, rates) + estimate(request, bills, rates) + billed(request.id, bills, rates)
+}
+
+// The goods, at what was paid or else at today's rate, and any estimate that still stands.
+pub spec fn unshared_cents(request: Request, bills: Bills, rates: Rates) -> Int {
+  quote = request.chosen
+  price = request.payment?.amount.units else rates.cents(quote.price, quote.currency)
+  price
+    + if awaits_freight_bill(request, bills) {
+      rates.cents(quote.freight, quote.currency)
+    } else {
+      0
+    }
+}
+
+// The request's share of each bill that lists it, whatever that bill is for.
+pub spec fn shared_cents(id: Int, bills: Bills, rates: Rates) -> Int {
+  bills.values().sum(bill => if bill.lists(id) { bill.share_of(id, rates).units } else { 0 })
+}
+
+spec fn awaits_freight_bill(request: Request, bills: Bills) -> Bool {
+  request.expects_freight_bill
+    and every _, bill in bills { bill.kind != :freight or not bill.lists(request.id) }
 }
 
 // What a quote would cost delivered, going by its supplier's own estimate.
@@ -39,6 +65,16 @@ pub fn billed(id: Int, bills: Bills, rates: Rates) -> Money {
 
 // The part of the delivered cost that has left the bank.
 pub fn paid(request: Request, bills: Bills, rates: Rates) -> Money {
+  spec paid_shares = bills.values().sum(bill => {
+    if bill.payment is not none and bill.lists(request.id) {
+      bill.share_of(request.id, rates).units
+    } else {
+      0
+    }
+  })
+
+  claim result.units == (request.payment?.amount.units else 0) + paid_shares
+
   shares = bills.values().sum(bill => {
     if bill.is_paid() and bill.covers(request.id) { bill.share_of(request.id, rates) } else { 0 }
   })
@@ -48,6 +84,15 @@ pub fn paid(request: Request, bills: Bills, rates: Rates) -> Money {
 
 // The whole of a request counts in one place. It's spent only once nothing is left to pay.
 pub fn standing(request: Request, bills: Bills) -> Standing {
+  spec is_settled = request.payment is not none
+    and (request.chosen.freight == 0 or not awaits_freight_bill(request, bills))
+    and every _, bill in bills { bill.payment is not none or not bill.lists(request.id) }
+  claim result == match request.stage {
+    :quoted | :approved => Standing.reserved
+    :ordered | :shipped => :committed
+    :received => if is_settled { :spent } else { :committed }
+  }
+
   if not request.stage.is_placed { return :reserved }
   if request.stage == :received and is_fully_paid(request, bills) { :spent } else { :committed }
 }

@@ -39,8 +39,16 @@ pub fn Rates.currencies(self) -> List<Currency> { [@home] + @foreign.keys() }
 
 pub fn Rates.convert(self, amount: ForeignAmount, currency: Currency) -> Money {
   require @knows(currency)
+  claim result.units == @cents(amount, currency) and result >= 0
 
   at_rate(amount, @of(currency) else panic("the currency has a rate"))
+}
+
+// What an amount comes to in home cents, for claims. Half a cent rounds up.
+pub spec fn Rates.cents(self, amount: ForeignAmount, currency: Currency) -> Int {
+  if currency == @home { return amount.units }
+  millionths = @foreign.get(currency)?.units else 0
+  (amount.units * millionths + 500_000) / 1_000_000
 }
 
 pub fn at_rate(amount: ForeignAmount, rate: Rate) -> Money {
