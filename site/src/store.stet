@@ -5,15 +5,13 @@ import time
 import extra/undo
 import widgets/toasts
 import ./rules/board { Board }
-import ./rules/budgets { Balance }
+import ./rules/budgets { lines_for }
 import ./rules/cards { Card, cards_of }
 import ./rules/effects { effects_of }
 import ./rules/refusals { Refusal }
 import ./rules/sample { sample_board }
 import ./rules/splits { find_splits }
 import ./rules/steps { Step }
-
-pub data BudgetLine { key id: Int, name: Text, balance: Balance }
 
 pub var opened_on = today()
 
@@ -37,9 +35,7 @@ pub live all_cards = cards_of(@current)
 pub live flagged =
   find_splits(@all_cards, @current.policy).filter(split => not split.is_explained(@all_cards))
 
-pub live budget_lines = @current.budgets.map((id, budget) => {
-  BudgetLine { id, name: budget.name, balance: budgets.balance(id, budget.allocation, @all_cards) }
-})
+pub live budget_lines = lines_for(@current.budgets, @all_cards)
 
 pub fn today() -> time.Date {
   locale.local_date(Clock.now()) else panic("the clock gives a date")

@@ -82,6 +82,11 @@ pub fn Bill.share_of(self, request: Int, rates: Rates) -> Money {
   shares.sum(share => if share.request == request { share.amount } else { 0 })
 }
 
+// The cents of this bill that go into a request's delivered cost.
+pub spec fn Bill.charge_to(self, request: Int, rates: Rates) -> Int {
+  if @lists(request) { @share_of(request, rates).units } else { 0 }
+}
+
 spec fn cents_for(request: Int, shares: [Share]) -> Int {
   shares.sum(share => if share.request == request { share.amount.units } else { 0 })
 }
@@ -107,12 +112,18 @@ pub fn share_out(total: Money, lines: Lines) -> List<Share> {
 
 // What the requests are charged for a bill adds up to it, if each one that it covers is listed
 // once.
-pub proof fn charges_add_up(total: Money, lines: Lines, requests: [Int]) {
-  require total >= 0
-  require every line in lines { requests.count(id => id == line.request) == 1 }
-  claim if share_out(total, lines) returns shares {
-    requests.sum(id => cents_for(id, shares)) == total.units
+pub proof fn charges_add_up(bill: Bill, rates: Rates, requests: [Int]) {
+  require every line in bill.lines { requests.count(id => id == line.request) == 1 }
+  require every id in requests {
+    if bill.lists(id) { bill.share_of(id, rates) returns _ }
   }
 
-  if share_out(total, lines) returns shares { each_share_is_charged_once(shares, requests) }
+  claim requests.sum(id => bill.charge_to(id, rates)) == bill.cents(rates)
+
+  prove bill.lists(bill.lines[0].request) and requests.has(bill.lines[0].request)
+  prove bill.share_of(bill.lines[0].request, rates) returns _
+
+  shares = share_out(bill.total(rates), bill.lines)
+  prove every id in requests { bill.charge_to(id, rates) == cents_for(id, shares) }
+  each_share_is_charged_once(shares, requests)
 }

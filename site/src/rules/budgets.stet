@@ -1,9 +1,34 @@
 // What each budget has reserved, committed and spent, and what it has left.
+part budgets_lemmas
+
+import ./board { Budget }
 import ./cards { Card }
 import ./costs { Standing }
 import ./money { Money }
 
 pub data Balance { allocation: Money, reserved: Money, committed: Money, spent: Money, left: Money }
+
+pub data BudgetLine { key id: Int, name: Text, balance: Balance }
+
+pub fn lines_for(budgets: Map<Int, Budget>, cards: [Card]) -> List<BudgetLine> {
+  claim result.map(line => line.id) == budgets.keys()
+  claim every line in result {
+    line.balance == balance(line.id, budgets[line.id].allocation, cards)
+  }
+
+  // Across all the budgets, too, every request is counted once.
+  claim if every card in cards { budgets.has(card.request.details.budget) } {
+    result.sum(line => line.balance.reserved + line.balance.committed + line.balance.spent)
+      == cards.sum(card => card.cost)
+  }
+
+  lines = budgets.map((id, budget) => {
+    BudgetLine { id, name: budget.name, balance: balance(id, budget.allocation, cards) }
+  })
+
+  proof each_card_has_one_budget(lines, cards)
+  lines
+}
 
 pub fn balance(budget: Int, allocation: Money, cards: [Card]) -> Balance {
   claim result.reserved == counted(cards, budget, :reserved)

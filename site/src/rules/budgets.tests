@@ -22,5 +22,12 @@ test "a request's whole cost moves from reserved to committed to spent" {
   expect balance(2, 500, cards_of(board)).left == -400
 }
 
+test "each budget has a line of its own, even with nothing charged to it" {
+  var board = clinic()
+  _ = board.add_request(details("Paint", budget: 2), nzd_quote("Kiwi", 300))
+  expect lines_for(board.budgets, cards_of(board)).map(line => (line.name[..], line.balance.left))
+    == [("Equipment", 10_000), ("Repairs", -100)]
+}
+
 expect balance(1, 500, [])
   == Balance { allocation: 500, reserved: 0, committed: 0, spent: 0, left: 500 }

@@ -1,5 +1,8 @@
 // A card is a request with its figures worked out. Everything that the page shows comes from these.
+part cards_lemmas
+
 import ./approval
+import ./bills { charges_add_up }
 import ./board { Board }
 import ./costs { Standing }
 import ./money { Money }
@@ -20,6 +23,7 @@ pub data Card {
 pub fn card_for(request: Request, board: Board) -> Card {
   claim result.request == request and result.id == request.id
   claim result.cost == costs.delivered(request, board.bills, board.rates)
+  claim result.paid == costs.paid(request, board.bills, board.rates)
   claim result.standing == costs.standing(request, board.bills)
 
   // The route goes by the delivered cost, and not by the price of the goods.
@@ -41,8 +45,21 @@ pub fn card_for(request: Request, board: Board) -> Card {
 pub fn cards_of(board: Board) -> List<Card> {
   claim result.size == board.requests.size
   claim every i, card in result { card == card_for(board.requests.values()[i], board) }
+  claim every card in result { board.budgets.has(card.request.details.budget) }
 
-  board.requests.values().map(request => card_for(request, board))
+  // The cards are charged the whole of each bill, and their costs hold nothing but those bills,
+  // their goods and their estimates.
+  claim every _, bill in board.bills {
+    result.sum(card => bill.charge_to(card.id, board.rates)) == bill.cents(board.rates)
+  }
+
+  claim result.sum(card => card.cost.units)
+    == result.sum(card => costs.unshared_cents(card.request, board.bills, board.rates))
+      + board.bills.values().sum(bill => bill.cents(board.rates))
+
+  cards = board.requests.values().map(request => card_for(request, board))
+  proof bills_are_charged_in_full(board)
+  cards
 }
 
 // Freight and other charges, whether they're billed or estimated.

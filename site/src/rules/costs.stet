@@ -29,7 +29,7 @@ pub spec fn unshared_cents(request: Request, bills: Bills, rates: Rates) -> Int 
 
 // The request's share of each bill that lists it, whatever that bill is for.
 pub spec fn shared_cents(id: Int, bills: Bills, rates: Rates) -> Int {
-  bills.values().sum(bill => if bill.lists(id) { bill.share_of(id, rates).units } else { 0 })
+  bills.values().sum(bill => bill.charge_to(id, rates))
 }
 
 spec fn awaits_freight_bill(request: Request, bills: Bills) -> Bool {
@@ -65,14 +65,8 @@ pub fn billed(id: Int, bills: Bills, rates: Rates) -> Money {
 
 // The part of the delivered cost that has left the bank.
 pub fn paid(request: Request, bills: Bills, rates: Rates) -> Money {
-  spec paid_shares = bills.values().sum(bill => {
-    if bill.payment is not none and bill.lists(request.id) {
-      bill.share_of(request.id, rates).units
-    } else {
-      0
-    }
-  })
-
+  spec paid_shares = bills.values()
+    .sum(bill => if bill.payment is none { 0 } else { bill.charge_to(request.id, rates) })
   claim result.units == (request.payment?.amount.units else 0) + paid_shares
 
   shares = bills.values().sum(bill => {

@@ -2,8 +2,9 @@
 import editing { Draft }
 import icons { Icon }
 import ../rules/board { Budget }
+import ../rules/budgets { BudgetLine }
 import ../rules/money { Money }
-import ../store { BudgetLine }
+import ../store
 import ./budget_bar { BudgetTile }
 import ./forms { Field, FormButtons, FormDialog }
 import ./register { Register }

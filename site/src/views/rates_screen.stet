@@ -154,19 +154,14 @@ view RatesTable(edit typed: Map<Currency, Text>) {
 }
 
 view Outlook(proposed: Board, is_changed: Bool) {
-  live proposed_cards = cards_of(proposed)
+  live budget_lines = budgets.lines_for(proposed.budgets, cards_of(proposed))
 
   <section class="panel outlook">
     <h3>
       if is_changed { "At the new rates" } else { "At the saved rates" }
     </h3>
     <div class="budget-strip">
-      for id, budget in proposed.budgets key id {
-        <BudgetTile
-          name={budget.name}
-          balance={budgets.balance(id, budget.allocation, @proposed_cards)}
-        />
-      }
+      for line in @budget_lines { <BudgetTile name={line.name} balance={line.balance}/> }
     </div>
     if is_changed {
       <EffectsList proposed={proposed}/>
