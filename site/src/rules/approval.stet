@@ -24,6 +24,24 @@ pub fn may_be_ordered(request: Request, cost: Money, policy: Policy) -> Bool {
     and has_signatures(request, cost, policy)
 }
 
+// The other claims lean on these checks, so they're tied here to the route that the page shows.
+pub proof fn checks_follow_the_route(request: Request, cost: Money, policy: Policy) {
+  claim if policy.route(cost) returns route {
+    has_quotes(request, cost, policy) == (1 + request.other_quotes.size >= route.quotes)
+  }
+
+  claim if policy.route(cost) returns route {
+    has_signatures(request, cost, policy) == every signer in route.signers {
+      any given in request.signatures { given.signer == signer and cost <= given.up_to }
+    }
+  }
+
+  claim may_be_ordered(request, cost, policy)
+    == (cost <= request.approved_cost
+      and has_quotes(request, cost, policy)
+      and has_signatures(request, cost, policy))
+}
+
 // An order can't be taken back from a supplier, so one that outgrows its approval stays where it is
 // and goes back for signatures.
 pub fn is_overrun(request: Request, cost: Money) -> Bool {

@@ -43,6 +43,7 @@ pub type Board {
   claim every method { places_only_approved_orders(old self, self) }
   claim every method { approves_only_signed_costs(old self, self) }
   claim every method { signs_only_for_what_was_shown(old self, self) }
+  claim every method except [take_step] { returns_only_what_outgrew(old self, self) }
   claim every method { keeps_orders(old self, self) }
   claim every method { keeps_records(old self, self) }
 
@@ -102,6 +103,16 @@ pub fn Board.take_step(edit self, id: Int, step: Step, today: time.Date) {
     succeeds and @requests[id].stage == :ordered
   }
 
+  // Nor do the rules on approval: the route's quotes and signatures are all that it takes.
+  claim if step == :move(:approved)
+      and (old @requests).get(id) is some(was)
+      and was.stage == :quoted {
+    cost = costs.delivered(was, @bills, @rates)
+    succeeds
+        == (approval.has_quotes(was, cost, @policy) and approval.has_signatures(was, cost, @policy))
+      and if succeeds { @requests[id].stage == :approved }
+  }
+
   var request = copy (@requests.get(id) else fail Refusal.gone)
   steps.take_step(edit request, step, Facts { cost: @cost_of(request), policy: @policy, today })
   check_fits(request, @budgets, @rates)
@@ -118,6 +129,9 @@ pub fn Board.remove_request(edit self, id: Int) {
 
 // Adds the bill if there's none with this id.
 pub fn Board.save_bill(edit self, id: Int, bill: Bill, today: time.Date) {
+  claim if fails { identical(self, old self) } else { @bills.get(id) == bill }
+  claim every other: Int { other == id or @bills.get(other) == (old @bills).get(other) }
+
   if @bills.get(id) is some(saved) and saved.is_paid() { fail Refusal.already_paid }
   if not bill.is_sound() { fail Refusal.unsound_bill }
   if not @rates.knows(bill.currency) { fail Refusal.no_rate }
@@ -154,6 +168,12 @@ pub fn Board.remove_bill(edit self, id: Int, today: time.Date) {
 
 // The rates change together, so that a request isn't returned because of only some of them.
 pub fn Board.set_rates(edit self, changed: Map<Currency, Rate>, today: time.Date) {
+  claim every currency: Currency {
+    currency == @rates.home
+      or @rates.foreign.get(currency)
+        == (changed.get(currency) else (old @rates.foreign).get(currency))
+  }
+
   // Nothing but the rates and the approvals changes, so every payment stays as it was.
   claim identical(@bills, old @bills)
   claim every id, request in old @requests {
@@ -185,8 +205,17 @@ pub fn Board.remove_budget(edit self, id: Int) {
 
 pub fn Board.arrange(edit self, ids: [Int]) { @card_order = ids }
 
-pub fn Board.unused_bill_id(self) -> Int { (@bills.keys().max() else 0) + 1 }
-pub fn Board.unused_budget_id(self) -> Int { (@budgets.keys().max() else 0) + 1 }
+pub fn Board.unused_bill_id(self) -> Int {
+  claim not @bills.has(result)
+
+  (@bills.keys().max() else 0) + 1
+}
+
+pub fn Board.unused_budget_id(self) -> Int {
+  claim not @budgets.has(result)
+
+  (@budgets.keys().max() else 0) + 1
+}
 
 fn check_fits(request: Request, budgets: Map<Int, Budget>, rates: Rates) {
   if not budgets.has(request.details.budget) { fail Refusal.gone }
@@ -211,6 +240,12 @@ fn review_all(
   claim every id: Int { requests.has(id) == (old requests).has(id) }
   claim every id, request in requests {
     (old requests).get(id) is some(was) and is_reviewed(was, request)
+  }
+
+  claim every id, was in old requests {
+    if requests[id].stage != was.stage {
+      not approval.may_be_ordered(was, costs.delivered(was, bills, rates), policy)
+    }
   }
 
   claim every id, request in requests {

@@ -47,6 +47,21 @@ spec fn signs_only_for_what_was_shown(was: Board, now: Board) -> Bool {
   }
 }
 
+// A new rate, bill or table returns just the approved requests that have outgrown their approval.
+spec fn returns_only_what_outgrew(was: Board, now: Board) -> Bool {
+  every id, request in now.requests {
+    if was.requests.get(id) is some(before) and request.stage != before.stage {
+      before.stage == :approved
+        and request.stage == :quoted
+        and not approval.may_be_ordered(
+          before,
+          costs.delivered(before, now.bills, now.rates),
+          now.policy,
+        )
+    }
+  }
+}
+
 // An order can't be deleted. From its approval on, a request keeps its quotes and its budget.
 spec fn keeps_orders(was: Board, now: Board) -> Bool {
   every id, before in was.requests {

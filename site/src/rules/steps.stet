@@ -56,6 +56,20 @@ pub fn take_step(edit request: Request, step: Step, facts: Facts) {
       and request.details.budget == was.details.budget
   }
 
+  claim if step == :move(:approved) and was.stage == :quoted {
+    succeeds
+        == (approval.has_quotes(was, facts.cost, facts.policy)
+          and approval.has_signatures(was, facts.cost, facts.policy))
+      and if succeeds {
+        request == Request {
+          ..was,
+          stage: :approved,
+          approved_cost: request.approved_cost,
+          history: request.history,
+        } and request.approved_cost >= facts.cost
+      }
+  }
+
   claim request.history.starts_with(was.history)
   claim if succeeds { pays_as_told(was, request, step, facts.today) }
 
