@@ -1,0 +1,115 @@
+// A clerk's ledger in whole cents, written from README.md. It keeps its own records and calls none
+// of the rules, so that it can judge them.
+import ./bills { Kind }
+import ./costs { Standing }
+import ./requests { Stage }
+
+pub table Coin | code: Str {
+  home         | "TOP"
+  nzd          | "NZD"
+  usd          | "USD"
+  jpy          | "JPY"
+}
+
+pub data Purchase {
+  budget: Int,
+  coin: Coin,
+  price: Int,
+  freight: Int,
+  stage: Stage = :quoted,
+  approved: Int = 0,
+  paid: Int? = none,
+  is_bill_coming: Bool = true,
+}
+
+// Each weight is beside the id of its purchase.
+pub data Invoice {
+  kind: Kind,
+  coin: Coin,
+  amount: Int,
+  weights: List<(Int, Int)>,
+  paid: Int? = none,
+}
+
+pub data Ledger {
+  millionths: Map<Coin, Int> = Map(),
+  purchases: Map<Int, Purchase> = Map(),
+  invoices: Map<Int, Invoice> = Map(),
+}
+
+const thresholds = [500_000, 2_000_000, 7_500_000]
+
+pub fn level_of(cost: Int) -> Int { thresholds.count(threshold => threshold <= cost) }
+
+pub fn signed_for(cost: Int) -> Int {
+  with_margin = cost * 105 / 100
+  if thresholds.get(level_of(cost)) is some(next) { min(with_margin, next - 1) } else { with_margin }
+}
+
+fn Ledger.at_home(self, cents: Int, coin: Coin) -> Int {
+  if coin == :home { cents } else { (cents * @millionths[coin] + 500_000) / 1_000_000 }
+}
+
+pub fn Invoice.lists(self, id: Int) -> Bool { @weights.any(line => line.0 == id) }
+
+// Each line gets its proportion rounded down, and the lines that lost most get a cent more.
+fn Ledger.share(self, invoice: Invoice, id: Int) -> Int {
+  at = invoice.weights.find_where(line => line.0 == id) else return 0
+  total = invoice.paid else @at_home(invoice.amount, invoice.coin)
+  whole = invoice.weights.sum(line => line.1)
+  floors = invoice.weights.map(line => total * line.1 / whole)
+  lost = invoice.weights.map(line => total * line.1 % whole)
+  ahead = lost.count(other => other > lost[at]) + lost[..at].count(other => other == lost[at])
+  floors[at] + if ahead < total - floors.sum() { 1 } else { 0 }
+}
+
+pub fn Ledger.goods(self, id: Int) -> Int {
+  purchase = @purchases[id]
+  purchase.paid else @at_home(purchase.price, purchase.coin)
+}
+
+// In the purchase's own currency.
+fn Ledger.estimate(self, id: Int) -> Int {
+  is_billed = @invoices.any((_, invoice) => invoice.kind == :freight and invoice.lists(id))
+  if is_billed or not @purchases[id].is_bill_coming { 0 } else { @purchases[id].freight }
+}
+
+pub fn Ledger.cost(self, id: Int) -> Int {
+  @goods(id)
+    + @at_home(@estimate(id), @purchases[id].coin)
+    + @invoices.values().sum(invoice => @share(invoice, id))
+}
+
+pub fn Ledger.paid(self, id: Int) -> Int {
+  settled = @invoices.values().filter(invoice => invoice.paid is not none)
+  (@purchases[id].paid else 0) + settled.sum(invoice => @share(invoice, id))
+}
+
+pub fn Ledger.standing(self, id: Int) -> Standing {
+  purchase = @purchases[id]
+  if purchase.stage is :quoted | :approved { return :reserved }
+  is_owing = purchase.paid is none
+    or @estimate(id) > 0
+    or @invoices.any((_, invoice) => invoice.lists(id) and invoice.paid is none)
+  if purchase.stage == :received and not is_owing { :spent } else { :committed }
+}
+
+pub fn Ledger.counted(self, budget: Int, standing: Standing) -> Int {
+  @purchases.keys()
+    .filter(id => @purchases[id].budget == budget and @standing(id) == standing)
+    .sum(id => @cost(id))
+}
+
+pub fn Ledger.unpaid(self, coin: Coin) -> Int {
+  ids = @purchases.keys().filter(id => @purchases[id].coin == coin)
+  ids.sum(id => @estimate(id) + if @purchases[id].paid is none { @purchases[id].price } else { 0 })
+    + @invoices.values().filter(it => it.coin == coin and it.paid is none).sum(it => it.amount)
+}
+
+// Returns the ids of those that it sent back.
+pub fn Ledger.return_outgrown(edit self) -> List<Int> {
+  ids = @purchases.keys()
+    .filter(id => @purchases[id].stage == :approved and @cost(id) > @purchases[id].approved)
+  for id in ids { @purchases[id] = Purchase { ..@purchases[id], stage: :quoted, approved: 0 } }
+  ids
+}

@@ -1,0 +1,220 @@
+// Random days of work, done both on a board and in a plain ledger, and compared card by card.
+import json
+import random { Rng }
+import ./bills { Bill, Kind, Line, Quantity }
+import ./board { Board }
+import ./budgets { lines_for }
+import ./cards { cards_of }
+import ./effects { effects_of, unpaid_in }
+import ./fixtures { clinic, details, nzd_bill, today }
+import ./ledger { Coin, Invoice, Ledger, Purchase, level_of, signed_for }
+import ./money { Foreign, Money, Ratio }
+import ./refusals { Refusal }
+import ./requests { Quote, Stage }
+import ./steps { Step }
+
+// Each action below does its work twice, and expects a refusal just where the ledger would refuse.
+type Office { rng: Rng, board: Board = clinic(), ledger: Ledger = Ledger {} }
+
+fn Office.pick<T: Copy>(edit self, choices: [T]) -> T { choices[@rng.below(choices.size)] }
+
+// From nothing to past the last threshold.
+fn Office.some_cents(edit self) -> Int { @rng.below(@pick([1, 10, 300_000, 300_000, 6_000_000])) }
+
+fn Office.attempt(edit self, is_allowed: Bool, change: fn(edit Board) fails Refusal) -> Bool {
+  change(edit @board) catch _ {
+    expect not is_allowed
+    return false
+  }
+
+  expect is_allowed
+  true
+}
+
+fn Office.step(edit self, id: Int, is_allowed: Bool, step: Step) -> Bool {
+  @attempt(is_allowed, board => board.take_step(id, step, today))
+}
+
+fn quote_for(supplier: Str, purchase: Purchase) -> Quote {
+  (price, freight) = (Foreign.units(purchase.price), Foreign.units(purchase.freight))
+  Quote { supplier, currency: purchase.coin.code, price, freight }
+}
+
+fn Office.some_purchase(edit self) -> Purchase {
+  (budget, coin) = (@pick([1, 2]), @pick(Coin.all))
+  Purchase { budget, coin, price: @some_cents(), freight: @some_cents() }
+}
+
+fn Office.raise(edit self) {
+  purchase = @some_purchase()
+  id = @board.add_request(details("Pump", budget: purchase.budget), quote_for("Kiwi", purchase))
+  for supplier in ["Moa", "Tui"] {
+    _ = @step(id, true, :add_quote(quote_for(supplier, @some_purchase())))
+  }
+
+  @ledger.purchases[id] = purchase
+}
+
+fn Office.revise(edit self, id: Int) {
+  revised = @some_purchase()
+  is_quoted = @ledger.purchases[id].stage == :quoted
+  if not @step(id, is_quoted, :revise_quote("Kiwi", quote_for("Kiwi", revised))) { return }
+  _ = @step(id, true, :describe(details("Pump", budget: revised.budget)))
+  @ledger.purchases[id] = revised
+}
+
+fn Office.delete(edit self, id: Int) {
+  is_free = @ledger.standing(id) == :reserved and @ledger.invoices.all((_, it) => not it.lists(id))
+  if @attempt(is_free, board => board.remove_request(id)) {
+    @ledger.purchases.retain((other, _) => other != id)
+  }
+}
+
+fn Office.approve(edit self, id: Int) {
+  cost = @ledger.cost(id)
+  is_quoted = @ledger.purchases[id].stage == :quoted
+  is_open = is_quoted or cost > @ledger.purchases[id].approved
+  signers = ["Head of Division", "Finance Officer", "Chief Executive", "Tender Board", "Minister"]
+  needed = [1, 2, 3, 5][level_of(cost)]
+  for i, signer in signers { _ = @step(id, is_open and i < needed, :sign(signer)) }
+
+  if not @step(id, is_open, if is_quoted { :move(:approved) } else { :approve_overrun }) { return }
+  @ledger.purchases[id].approved = signed_for(cost)
+  if is_quoted { @ledger.purchases[id].stage = :approved }
+}
+
+fn Office.move(edit self, id: Int, to: Stage) {
+  was = copy @ledger.purchases[id]
+  if was.stage == :quoted and to == :approved { return @approve(id) }
+  is_allowed = if to is :quoted | :approved { was.paid is none } else { was.stage != :quoted }
+  if not @step(id, is_allowed, :move(to)) or to == was.stage { return }
+  approved = if to == :quoted { 0 } else { was.approved }
+  @ledger.purchases[id] = Purchase { ..was, stage: to, approved, is_bill_coming: true }
+}
+
+fn Office.pay(edit self, id: Int) {
+  cents = @some_cents()
+  is_due = @ledger.standing(id) != :reserved and @ledger.purchases[id].paid is none
+  if @step(id, is_due, :pay(Money.units(cents))) { @ledger.purchases[id].paid = cents }
+}
+
+fn Office.take_back_payment(edit self, id: Int) {
+  if @step(id, true, :take_back_payment) { @ledger.purchases[id].paid = none }
+}
+
+fn Office.expect_bill(edit self, id: Int, is_coming: Bool) {
+  if @step(id, @ledger.purchases[id].stage == :received, :expect_freight_bill(is_coming)) {
+    @ledger.purchases[id].is_bill_coming = is_coming
+  }
+}
+
+fn Office.enter_bill(edit self, number: Int) {
+  var ids = @ledger.purchases.keys()
+  @rng.shuffle(edit ids)
+  ids.truncate(1 + @rng.below(4))
+  weights = ids.map(id => (id, 1 + @rng.below(@pick([2, 900_000]))))
+  invoice = Invoice { kind: @pick(Kind.all), coin: @pick(Coin.all), amount: @some_cents(), weights }
+  bill = Bill {
+    ..nzd_bill(Foreign.units(invoice.amount), [(0, 1)], kind: invoice.kind),
+    currency: invoice.coin.code,
+    lines: invoice.weights.map(((request, grams)) => Line {
+      request,
+      measure: Quantity.units(grams),
+    }),
+  }
+
+  is_unpaid = @ledger.invoices.get(number)?.paid is none
+  if @attempt(is_unpaid, board => board.save_bill(number, bill, today)) {
+    @ledger.invoices[number] = invoice
+  }
+}
+
+fn Office.pay_bill(edit self, number: Int) {
+  cents = @some_cents()
+  is_due = @ledger.invoices.get(number) is some(invoice) and invoice.paid is none
+  if @attempt(is_due, board => board.pay_bill(number, Money.units(cents), today)) {
+    @ledger.invoices[number].paid = cents
+  }
+}
+
+fn Office.take_back_bill_payment(edit self, number: Int) {
+  if @attempt(@ledger.invoices.has(number), board => board.take_back_bill_payment(number, today)) {
+    @ledger.invoices[number].paid = none
+  }
+}
+
+fn Office.remove_bill(edit self, number: Int) {
+  is_unpaid = @ledger.invoices.get(number)?.paid is none
+  if @attempt(is_unpaid, board => board.remove_bill(number, today)) {
+    @ledger.invoices.retain((other, _) => other != number)
+  }
+}
+
+// A rate moves by up to a tenth either way, so that some approvals hold and some don't.
+fn Office.set_rate(edit self, coin: Coin) {
+  usual = [1_000_000, 1_410_000, 2_380_000, 15_800][Int(coin)]
+  millionths = usual * 9 / 10 + @rng.below(usual / 5)
+  @board.set_rates(Map.of([coin], it => (it.code, Ratio.units(millionths))), today)
+  @ledger.millionths[coin] = millionths
+}
+
+fn Office.do_something(edit self) {
+  if @ledger.purchases.size < 6 { return @raise() }
+  (id, number) = (@pick(@ledger.purchases.keys()), @pick([1, 2, 3, 4]))
+  match @rng.below(24) {
+    0 => @delete(id)
+    1 => @revise(id)
+    2..=6 => @approve(id)
+    7..=11 => @move(id, @pick(Stage.all[..] + [Stage.received, :received]))
+    12..=13 => @pay(id)
+    14 => @take_back_payment(id)
+    15 => @expect_bill(id, @pick([true, false, false]))
+    16..=17 => @enter_bill(number)
+    18..=19 => @pay_bill(number)
+    20 => @take_back_bill_payment(number)
+    21 => @remove_bill(number)
+    else => @set_rate(@pick(Coin.all))
+  }
+}
+
+fn expect_same_figures(board: Board, ledger: Ledger) {
+  cards = cards_of(board)
+  expect cards.map(card => card.id) == ledger.purchases.keys()
+  for card in cards {
+    (id, purchase) = (card.id, ledger.purchases[card.id])
+    expect (card.goods.units, card.cost.units) == (ledger.goods(id), ledger.cost(id))
+    expect (card.paid.units, card.standing) == (ledger.paid(id), ledger.standing(id))
+    expect card.request.stage == purchase.stage
+    expect card.request.approved_cost.units == purchase.approved
+    expect card.route.level == level_of(ledger.cost(id))
+    expect card.is_overrun()
+      == (ledger.standing(id) != :reserved and ledger.cost(id) > purchase.approved)
+  }
+
+  for line in lines_for(board.budgets, cards) {
+    expect line.balance.reserved.units == ledger.counted(line.id, :reserved)
+    expect line.balance.committed.units == ledger.counted(line.id, :committed)
+    expect line.balance.spent.units == ledger.counted(line.id, :spent)
+  }
+
+  for coin in Coin.all {
+    expect unpaid_in(coin.code, board).units == ledger.unpaid(coin)
+  }
+}
+
+test "every card and budget agrees with a plain ledger" (seed: u64) {
+  set_time_limit(2m)
+  var office = Office { rng: random.new(seed) }
+  for coin in Coin.all { office.set_rate(coin) }
+
+  for _ in 0..120 {
+    before = copy office.board
+    office.do_something()
+    returned = office.ledger.return_outgrown()
+    expect_same_figures(office.board, office.ledger)
+    announced = effects_of(before, office.board).filter(effect => effect.outcome == :returned)
+    expect announced.map(effect => effect.id) == returned
+  }
+
+  expect json.try_decode<Board>(json.encode(office.board)) == office.board
+}
