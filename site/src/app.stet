@@ -7,6 +7,7 @@ import widgets/toasts
 import widgets/tooltips
 import ./screens
 import ./store
+import ./views/board_file
 import ./views/board_screen { BoardScreen }
 import ./views/budgets_screen { BudgetsScreen }
 import ./views/freight_screen { FreightScreen }
@@ -15,6 +16,9 @@ import ./views/policy_screen { PolicyScreen }
 import ./views/rates_screen { RatesScreen }
 import ./views/request_forms { NewRequestForm }
 import ./views/request_sheet { OpenRequest }
+
+// Replacing the board goes around all its rules on changes, so no handler may do it unasked.
+claim before store.replace_board(_) { board_file.may_replace returned true }
 
 const config = site.Config { base: "./" }
 

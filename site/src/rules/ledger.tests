@@ -43,7 +43,11 @@ pub fn level_of(cost: Int) -> Int { thresholds.count(threshold => threshold <= c
 
 pub fn signed_for(cost: Int) -> Int {
   with_margin = cost * 105 / 100
-  if thresholds.get(level_of(cost)) is some(next) { min(with_margin, next - 1) } else { with_margin }
+  if thresholds.get(level_of(cost)) is some(next) {
+    min(with_margin, next - 1)
+  } else {
+    with_margin
+  }
 }
 
 fn Ledger.at_home(self, cents: Int, coin: Coin) -> Int {
@@ -110,6 +114,9 @@ pub fn Ledger.unpaid(self, coin: Coin) -> Int {
 pub fn Ledger.return_outgrown(edit self) -> List<Int> {
   ids = @purchases.keys()
     .filter(id => @purchases[id].stage == :approved and @cost(id) > @purchases[id].approved)
-  for id in ids { @purchases[id] = Purchase { ..@purchases[id], stage: :quoted, approved: 0 } }
+  for id in ids {
+    @purchases[id] = Purchase { ..@purchases[id], stage: :quoted, approved: 0 }
+  }
+
   ids
 }

@@ -18,7 +18,7 @@ fn download_backup() {
 }
 
 // The sample isn't worth a question, unless the purchaser has made it her own.
-fn may_replace() -> Bool {
+pub fn may_replace() -> Bool {
   store.is_untouched
     or await dialog.confirm(
       "Replace the board of {store.current.ministry}?",
