@@ -29,32 +29,66 @@ download a backup now and then.
 
 ## The rules that it keeps
 
-These are **proved** for every input, in site/src/rules. The proofs cover calls that return, so they
-don't rule out a panic.
+These are **proved** for every input, in site/src/rules.
 
-- **A bill's shares add up to it exactly,** in home money. None is negative, and each is less than a
-  cent from its exact proportion.
-- **A request counts as reserved, committed or spent, and never as two.** A budget's three figures
-  add up to the cost of its requests, and what's left is its allocation less that. Which of the
-  three a request falls in is only tested.
+The figures:
+
+- **A card's delivered cost** is its goods, any estimate that still stands, and its share of each
+  bill that lists it. Goods and bills count at what was paid, or else at the board's rate, to the
+  nearest cent.
+- **On any board, the cards' shares of a bill add up to it exactly,** in home money. None is
+  negative, and each is less than a cent from that request's exact proportion.
+- **A request counts as reserved, committed or spent, and never as two.** Which one is as decided
+  below. A budget's three figures add up to the cost of its requests, and what's left is its
+  allocation less that. All the budgets together count every request once.
 - **New rates change only unpaid amounts.** They leave alone every payment, every share of a paid
   bill, and the whole cost of a spent request.
-- **No change to the board places an order above its approved cost,** or without the quotes and
-  signatures that the table asks for at that cost. Any approved request can be ordered.
-- **A request stays approved only while its approval covers it,** whichever rate, bill or band
-  changes. A saved board or a backup that breaks this rule is refused.
-- **An approved cost goes up only when everyone on its route has signed for the new amount.**
+
+Every change to the board, including one that's added later:
+
+- **No order is placed above its approved cost,** or without the quotes and signatures that the
+  table asks for at that cost. Any approved request can be ordered, and any quoted one that has its
+  quotes and signatures can be approved.
+- **A request stays approved only while its approval covers it.** A new rate, bill or band returns
+  just those that it no longer covers, and moves no other card to another stage.
+- **An approved cost goes up only to an amount that everyone on its route had already signed for.**
+  Neither it nor a new signature goes past the cost and its margin, and no signature carries over to
+  another supplier or budget.
+- **A payment stays until it's taken back,** by the one action that does that for goods, or the one
+  for bills. A paid bill can't be edited or removed.
+- **An order can't be deleted without being canceled,** and a request's quotes and budget change
+  only while it's quoted. Its history is only added to, and its number isn't used again.
+
+Every board, **even one that's saved or restored,** since it's refused otherwise:
+
+- An approved request's approval covers it, and no budget, request or rate that's named is missing.
+- A request's quotes are from different suppliers, and its signatures from different people.
+- Only an order has a payment, and only a received one has its freight estimate dropped.
+- An approved cost or a payment for goods is the one that the request's history last records.
+- A bill lists each request once, and one that's shared equally has equal measures.
+- No name is blank, and the home currency has no rate of its own.
+- These checks pass every board that the page can make.
+
+**Where the proofs stop:**
+
+- They cover calls that return, so they don't rule out a panic.
+- "Every change" means each method that edits a `Board`. A plain function in board.stet or its parts
+  could go around those rules, and so could code that swaps one whole board for another. Undo, Redo,
+  restoring and starting over do that. A claim in app.stet has the last two go through
+  `may_replace`, which asks first.
+- A backup isn't signed. One that's edited consistently, history and all, is accepted, and its
+  orders aren't checked against the table, which may have changed since they were placed.
 
 These are **only tested:**
 
-- That a delivered cost is made of the right parts. Random days of work are compared with a plain
-  sum in cents.
-- That `has_quotes` and `has_signatures`, which the claims share with the code, read the table right.
-- That a request with its quotes and signatures is let through to approved, that a new rate, bill or
-  band returns only those that it should, and that quotes come from different suppliers.
+- The checks on a board that its claims share with the reader: `is_complete`, `has_names`, both
+  `is_sound`s, and `is_same_name`, which says when two suppliers are one. Edited backups try those.
+- Which request gets a bill's odd cent, marking an order that has outgrown its approval, who may
+  sign, and the previews. Random days of work compare every card and budget with a plain ledger.
 - Finding split orders, which is compared with trying every group of six random requests.
-- Saving, Undo, and all that the page shows and does. Undo and restoring a backup replace the whole
-  board, so the orders in it aren't checked again.
+- Writing and reading the JSON, Undo, and all that the page shows and does.
+
+The limits on what's entered, and that a new table has no blank names, are **checked as it runs.**
 
 ## What was decided, where the brief is silent
 
@@ -79,7 +113,8 @@ These are **only tested:**
 ## The code
 
 site/src/rules has the rules, with no page in them, and board.stet is the place to start.
-site/src/store.stet saves the board, and site/src/views draws it. Tests are beside what they test.
+changes.stet has the rules that every change keeps. site/src/store.stet saves the board, and
+site/src/views draws it. Tests are beside what they test.
 
 The page uses Stet's look, sortable board, data tables, undo, dialogs, toasts, tabs, menus,
 tooltips, shortcuts, comboboxes, file button and icons. It leaves out extra/panes, since a request
