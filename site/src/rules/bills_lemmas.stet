@@ -19,14 +19,4 @@ proof fn each_request_has_one_share(shares: [Share]) {
   claim if shares.all_distinct(share => share.request) {
     every share in shares { cents_for(share.request, shares) == share.amount.units }
   }
-
-  if not shares.all_distinct(share => share.request) { return }
-  prove every i, share in shares { cents_for(share.request, shares) == share.amount.units } by {
-    distinct_without(shares, i, other => other.request)
-    sum_without(shares, i, other => if other.request == share.request {
-      other.amount.units
-    } else {
-      0
-    })
-  }
 }
