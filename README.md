@@ -52,8 +52,8 @@ Every change to the board, including one that's added later:
 - **A request stays approved only while its approval covers it.** A new rate, bill or band returns
   just those that it no longer covers, and moves no other card to another stage.
 - **An approved cost goes up only to an amount that everyone on its route had already signed for.**
-  Neither it nor a new signature goes past the cost and its margin, and no signature carries over to
-  another supplier or budget.
+  Neither it nor a new signature is for more than that day's cost and its margin, and no signature
+  carries over to another supplier or budget.
 - **A payment stays until it's taken back,** by the one action that does that for goods, or the one
   for bills. A paid bill can't be edited or removed.
 - **An order can't be deleted without being canceled,** and a request's quotes and budget change
@@ -66,7 +66,8 @@ Every board, **even one that's saved or restored,** since it's refused otherwise
 - Only an order has a payment, and only a received one has its freight estimate dropped.
 - An approved cost or a payment for goods is the one that the request's history last records.
 - A bill lists each request once, and one that's shared equally has equal measures.
-- No name is blank, and the home currency has no rate of its own.
+- The ministry, each bill, and each band and its signers have names, and the home currency has no
+  rate of its own.
 - These checks pass every board that the page can make.
 
 **Where the proofs stop:**
@@ -95,8 +96,8 @@ The limits on what's entered, and that a new table has no blank names, are **che
 - **Delivered cost** is the goods and the shares of any bills. The supplier's estimate of the
   freight stands in until a freight bill covers the request. Duty and port charges come on top.
 - **Reserved** runs from the first quote until the order. A request is then **committed**, all of
-  it, until it's received and its goods and bills are all paid. Then it's **spent**. An overdrawn
-  budget is shown in red, and blocks nothing.
+  it, until it's received, its goods and bills are all paid, and no estimate still stands. Then it's
+  **spent**. An overdrawn budget is shown in red, and blocks nothing.
 - **The table is cumulative:** a band adds its signers to those of the cheaper ones. A cost that's
   exactly on a threshold takes the higher route.
 - **People sign for an amount:** the cost plus a margin, which starts at 5% and never reaches into

@@ -95,6 +95,6 @@ spec fn keeps_payments_for_goods(was: Board, now: Board) -> Bool {
 // A paid bill keeps its payment and its lines, and so each of its shares.
 spec fn keeps_paid_bills(was: Board, now: Board) -> Bool {
   every id, bill in was.bills {
-    if bill.is_paid() { now.bills.get(id) == bill }
+    if bill.payment is not none { now.bills.get(id) == bill }
   }
 }
