@@ -90,3 +90,13 @@ test "a request moves to another budget, and deleting it frees the money" {
   expect budgets_left(tab)[2..] == ["T$15,028.50 left", "T$17,959.00 left"]
   expect tab.count(css("dialog")) == 0
 }
+
+test "a doubled space doesn't turn one supplier into the second quote that a route needs" {
+  tab = open_tab("/")
+  tab.click("Clinic roofing iron")
+  tab.click("Add a quote")
+  enter_quote(tab, "Northland  Steel", "NZD", "3100", "2950")
+  tab.click("Save quote")
+  expect next_step(tab) == "It still needs 1 quote, 1 signature."
+  expect has_toast(tab, "That supplier has already quoted for this request.")
+}
