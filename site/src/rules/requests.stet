@@ -85,11 +85,18 @@ pub fn Request.is_sound(self) -> Bool {
     and @payment_on_record() == @payment
 }
 
+// This lets more through than `is_same_name` does. Boards that are in use may hold two names that
+// only look alike, and they have to stay readable.
 fn Request.has_different_suppliers(self) -> Bool {
   every i, quote in @other_quotes {
-    not is_same_name(quote.supplier, @chosen.supplier)
-      and every j in 0..i { not is_same_name(quote.supplier, @other_quotes[j].supplier) }
+    not is_same_spelling(quote.supplier, @chosen.supplier) and every j in 0..i {
+      not is_same_spelling(quote.supplier, @other_quotes[j].supplier)
+    }
   }
+}
+
+fn is_same_spelling(one: Str, other: Str) -> Bool {
+  unicode.name_key(one) == unicode.name_key(other)
 }
 
 fn Request.has_different_signers(self) -> Bool {
@@ -118,7 +125,18 @@ pub spec fn Request.is_same_purchase(self, other: Request) -> Bool {
 
 pub fn Request.note(edit self, day: time.Date, event: Event) { @history.push(Entry { day, event }) }
 
-// Case and stray spaces don't make a second supplier, or a second kind of goods.
-pub fn is_same_name(one: Str, other: Str) -> Bool {
-  unicode.name_key(one) == unicode.name_key(other)
+pub fn is_same_name(one: Str, other: Str) -> Bool { name_key(one) == name_key(other) }
+
+// Case, spaces and invisible characters don't make a second supplier, or a second kind of goods.
+// Nor does the mark that's typed for an apostrophe or a glottal stop, as in Vava'u.
+pub fn name_key(name: Str) -> Text { as_it_reads(unicode.name_key(name)) }
+
+fn as_it_reads(name: Str) -> Text {
+  var kept = ""
+  for letter in name.chars {
+    if letter.is_space() or unicode.is_default_ignorable(letter) { continue }
+    kept.push_char(if letter is '‘' | '’' | '\u{2bb}' | '\u{2bc}' { '\'' } else { letter })
+  }
+
+  kept
 }

@@ -84,3 +84,12 @@ test "a backup from the first version still reads" {
   expect board.requests.values().map(request => board.cost_of(request))
     == [16_316.39, 7545.61, 21_041.54, 13_286.11, 22_041, 50_694, 20_847.50, 2971.50, 2688, 8248.50]
 }
+
+test "a saved board with two suppliers that only look alike still reads, and can be mended" {
+  var saved = worked_board().stand_in()
+  saved.requests[1].other_quotes = [nzd_quote("Ki wi", 11_000)]
+  var board = json.decode<Board>(json.encode(saved))
+  respelled = Step.revise_quote("Ki wi", nzd_quote("Kiwi", 11_000))
+  expect board.take_step(1, respelled, today) fails Refusal.supplier_has_quoted
+  expect board.take_step(1, :remove_quote("Ki wi"), today) succeeds
+}

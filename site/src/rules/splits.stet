@@ -1,9 +1,9 @@
 // Finds similar small requests that together cross a threshold which none of them crosses alone.
 import time
-import unicode
 import ./cards { Card }
 import ./money { Money }
 import ./policy { Policy }
+import ./requests { name_key }
 
 pub type Likeness = category | supplier
 
@@ -14,7 +14,7 @@ pub data Split { ids: List<Int>, likeness: Likeness, name: Text, total: Money, t
 pub fn find_splits(cards: [Card], policy: Policy) -> List<Split> {
   var found = List<Split>()
   for likeness in Likeness.all {
-    for _, alike in cards.group_by(card => unicode.name_key(name_on(card, likeness))) {
+    for _, alike in cards.group_by(card => name_key(name_on(card, likeness))) {
       found.append(splits_among(alike, likeness, policy))
     }
   }

@@ -128,10 +128,11 @@ fn revise_quote(edit request: Request, supplier: Str, quote: Quote, today: time.
   claim if succeeds and (old request).is_sound() { request.is_sound() }
 
   check_is_quoted(request)
-  is_renamed = not is_same_name(supplier, quote.supplier)
-  if is_renamed and request.has_quote_from(quote.supplier) { fail Refusal.supplier_has_quoted }
+  is_taken = request.quotes()
+    .any(other => other.supplier != supplier and is_same_name(other.supplier, quote.supplier))
+  if is_taken { fail Refusal.supplier_has_quoted }
   if request.chosen.supplier == supplier {
-    if is_renamed { clear_signatures(edit request, today) }
+    if not is_same_name(supplier, quote.supplier) { clear_signatures(edit request, today) }
     request.chosen = quote
   } else {
     _ = take_other_quote(edit request, supplier)
