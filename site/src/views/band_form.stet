@@ -10,6 +10,15 @@ import ./forms { Field, FormDialog }
 
 data Entered { name: Name, from: Amount, quotes: QuoteCount, signers: Text }
 
+fn entered_from(band: Band) -> Entered {
+  Entered {
+    name: band.name,
+    from: band.from,
+    quotes: band.quotes,
+    signers: band.signers.join("\n"),
+  }
+}
+
 fn Entered.band(self) -> Band {
   signers = @signers.lines().filter(line => not line.is_blank()).map(line => Text(line.trim()))
   Band { from: @from, name: @name.trim(), quotes: @quotes, signers }
@@ -26,14 +35,8 @@ fn with_band(revised: Band?, band: Band) -> Board? {
 
 // `revised` is none for a new band.
 pub view BandForm(revised: Band?, on.close) {
-  var draft = Draft<Entered>.blank().preset((edit new) => if revised is some(band) {
-    new.set(Entered {
-      name: band.name,
-      from: band.from,
-      quotes: band.quotes,
-      signers: band.signers.join("\n"),
-    })
-  })
+  // allow(unchecked-edit): The draft follows the saved band, so another tab's change shows here.
+  var draft = Draft.of(revised.map(entered_from)).preset((edit new) => new.switch(true))
 
   fn put(band: Band?) {
     was = copy revised
@@ -42,7 +45,7 @@ pub view BandForm(revised: Band?, on.close) {
     }
   }
 
-  fn save(entered: Entered) { put(entered.band()) }
+  fn save(entered: Entered?) { put((entered else panic("the draft is switched on")).band()) }
 
   <FormDialog title={if revised is none { "New band" } else { "Edit band" }} on.close={on.close()}>
     <form edits={edit @draft} key="band" on.submit={save(form)}>

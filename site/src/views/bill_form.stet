@@ -73,22 +73,20 @@ fn value_of(request: Request, board: Board) -> Measure {
 // `id` is none for a new bill.
 pub view BillForm(id: Int?, on.close) {
   var today = store.today()
-  var saved = if id is some(known) { store.current.bills.get(known) } else { none }
-  var draft = Draft<Entered>.blank().preset((edit new) => {
-    if @saved is some(bill) {
-      new.set(entered_from(bill))
-    } else {
-      new.day.set(@today)
-      new.kind.set(:freight)
-      new.basis.set(:weight)
-      new.currency.set(store.current.rates.home)
-    }
+  live saved = if id is some(known) { store.current.bills.get(known) } else { none }
+
+  // allow(unchecked-edit): The draft follows the saved bill, so another tab's change shows here.
+  var draft = Draft.of(@saved.map(entered_from)).preset((edit new) => if id is none {
+    new.day.set(@today)
+    new.kind.set(:freight)
+    new.basis.set(:weight)
+    new.currency.set(store.current.rates.home)
   })
 
   live bill = if @draft.value() is some(entered) { entered.bill(store.current) } else { none }
 
-  fn save(entered: Entered) {
-    complete = entered.bill(store.current)
+  fn save(entered: Entered?) {
+    complete = entered?.bill(store.current)
       else return toasts.show("Choose the requests that this bill covers.", kind: :error)
     known = copy id
     if store.change(
@@ -126,7 +124,7 @@ fn with_bill(id: Int?, bill: Bill, today: time.Date) -> Board? {
   board
 }
 
-view BillFields(edit draft: Draft<Entered>) {
+view BillFields(edit draft: Draft<Entered?>) {
   <div class="fields">
     <Field label="Voyage or invoice"><input autofocus value={edit @draft.name}/></Field>
     <Field label="Charged for">

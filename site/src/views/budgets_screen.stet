@@ -61,13 +61,13 @@ view Figure(label: Str, color: Literal, amount: Money) {
 
 // `line` is none for a new budget.
 pub view BudgetForm(line: BudgetLine?, on.close) {
-  var draft = Draft<Budget>.blank().preset((edit new) => {
-    if line is some(known) and store.current.budgets.get(known.id) is some(budget) {
-      new.set(budget)
-    }
-  })
+  live saved = if line is some(known) { store.current.budgets.get(known.id) } else { none }
 
-  fn save(budget: Budget) {
+  // allow(unchecked-edit): The draft follows the saved budget, so another tab's change shows here.
+  var draft = Draft.of(@saved).preset((edit new) => new.switch(true))
+
+  fn save(entered: Budget?) {
+    budget = entered else panic("the draft is switched on")
     id = line?.id
     if store.change((board, _) => board.save_budget(id else board.unused_budget_id(), budget)) {
       on.close()

@@ -86,3 +86,14 @@ test "a form doesn't bring back a band that another tab has moved" {
   expect slow.texts(css(".range"))[1..3]
     == ["T$5,000.00 to T$29,999.99", "T$30,000.00 to T$74,999.99"]
 }
+
+test "a form that adds something says what's missing when it's sent blank" {
+  (screen, opener, save) = each(
+    ("Budgets", "New budget", "Save budget"),
+    ("Approval table", "New band", "Save band"),
+    ("Shipping bills", "New bill", "Save bill"),
+  )
+  tab = open_tab("/")
+  for label in [screen, opener, save] { tab.click(label) }
+  expect tab.count(css(".field-error")) > 0 and tab.is_disabled("Undo")
+}

@@ -11,7 +11,7 @@ import ./band_form { BandForm }
 import ./forms { Field }
 import ./show
 
-type Editing = nothing | new_band | band(Band)
+type Editing = nothing | new_band | band(from: Money)
 
 data Row { level: Size, name: Text, from: Money, quotes: Int }
 Row is fields.Fields
@@ -28,12 +28,15 @@ pub view PolicyScreen() {
     </hgroup>
     <button on.click={@editing = :new_band}><Icon name={icons.plus}/>"New band"</button>
   </header>
-  <section class="panel bands"><BandsTable on.choose={@editing = :band(value)}/></section>
+  <section class="panel bands"><BandsTable on.choose={@editing = :band(value.from)}/></section>
   <Allowances/>
   match @editing {
     :nothing => {}
     :new_band => <BandForm revised={none} on.close={@editing = :nothing}/>
-    :band(band) => <BandForm revised={band} on.close={@editing = :nothing}/>
+    :band(from) => if store.current.policy.bands.first_where(band => band.from == from)
+        is some(band) {
+      <BandForm revised={band} on.close={@editing = :nothing}/>
+    }
   }
 }
 

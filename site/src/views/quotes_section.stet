@@ -4,10 +4,10 @@ import ../rules/cards { Card }
 import ../rules/costs
 import ../rules/requests { Quote }
 import ../store
-import ./request_forms { QuoteForm }
+import ./request_forms { NewQuoteForm, QuoteForm }
 import ./show
 
-type Editing = nothing | new_quote | quote(Quote)
+type Editing = nothing | new_quote | quote(supplier: Text)
 
 pub view QuotesSection(card: Card) {
   var editing = Editing.nothing
@@ -34,22 +34,17 @@ pub view QuotesSection(card: Card) {
           card={card}
           quote={quote}
           is_lowest={rank == 0 and @ranked.size > 1}
-          on.revise={@editing = :quote(quote)}
+          on.revise={@editing = :quote(quote.supplier)}
         />
       }
     </ul>
     match @editing {
       :nothing => {}
-      :new_quote => <QuoteForm
-        request={card.request}
-        revised={none}
-        on.close={@editing = :nothing}
-      />
-      :quote(quote) => <QuoteForm
-        request={card.request}
-        revised={quote}
-        on.close={@editing = :nothing}
-      />
+      :new_quote => <NewQuoteForm request={card.request} on.close={@editing = :nothing}/>
+      :quote(supplier) => if @ranked.first_where(quote => quote.supplier == supplier)
+          is some(quote) {
+        <QuoteForm request={card.request} saved={quote} on.close={@editing = :nothing}/>
+      }
     }
   </section>
 }

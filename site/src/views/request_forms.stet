@@ -2,7 +2,6 @@
 import editing { Draft }
 import ../rules/costs
 import ../rules/requests { Details, Quote, Request }
-import ../rules/steps
 import ../store
 import ./forms { CurrencyField, Field, FormButtons, FormDialog, NameField }
 import ./request_sheet
@@ -52,26 +51,30 @@ pub view DetailsForm(request: Request, on.close) {
   </FormDialog>
 }
 
-// `revised` is none for a new quote.
-pub view QuoteForm(request: Request, revised: Quote?, on.close) {
-  var draft = Draft<Quote>.blank().preset((edit new) => {
-    if revised is some(was) { new.set(was) } else { new.currency.set(request.chosen.currency) }
-  })
+pub view NewQuoteForm(request: Request, on.close) {
+  var draft = Draft<Quote>.blank().preset((edit new) => new.currency.set(request.chosen.currency))
 
   fn save(quote: Quote) {
-    step = if revised is some(was) {
-      steps.Step.revise_quote(was.supplier, quote)
-    } else {
-      :add_quote(quote)
-    }
-
-    if store.take_step(request.id, step) { on.close() }
+    if store.take_step(request.id, :add_quote(quote)) { on.close() }
   }
 
-  <FormDialog
-    title={if revised is none { "New quote" } else { "Edit quote" }}
-    on.close={on.close()}
-  >
+  <FormDialog title="New quote" on.close={on.close()}>
+    <form edits={edit @draft} key={request.id} on.submit={save(form)}>
+      <QuoteFields quote={edit @draft}/>
+      <FormButtons submit="Save quote" on.cancel={on.close()}/>
+    </form>
+  </FormDialog>
+}
+
+pub view QuoteForm(request: Request, saved: Quote, on.close) {
+  // allow(unchecked-edit): The draft follows the saved quote, so another tab's change shows here.
+  var draft = Draft.of(saved)
+
+  fn save(quote: Quote) {
+    if store.take_step(request.id, :revise_quote(saved.supplier, quote)) { on.close() }
+  }
+
+  <FormDialog title="Edit quote" on.close={on.close()}>
     <form edits={edit @draft} key={request.id} on.submit={save(form)}>
       <QuoteFields quote={edit @draft}/>
       <FormButtons submit="Save quote" on.cancel={on.close()}/>
