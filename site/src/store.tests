@@ -1,5 +1,6 @@
 import json
-import test_tabs { css, open_tab, wait }
+import test_tabs { BrowserTab, css, open_tab, wait }
+import ./rules/fixtures
 import ./views/helpers { has_toast, next_step, titles }
 
 with test_tabs
@@ -51,4 +52,34 @@ test "a tab that hasn't heard of a new rate still can't order above the approved
   tab.click("Place the order")
   expect has_toast(tab, "It has to be approved before it's ordered.")
   expect tab.texts(css(".stages [aria-current]")) == ["Quoted"]
+}
+
+// The saved board, once another tab has raised the Fiji dollar without this one hearing of it.
+fn change_unheard(tab: BrowserTab) -> Text {
+  saved = tab.stored(:unsent, "board") else json.encode(sample_board(fixtures.today))
+  var newer = json.decode<Board>(saved)
+  var rates = copy newer.rates.foreign
+  rates["FJD"] = 1.8
+  newer.set_rates(rates, fixtures.today)
+  tab.store(:unsent, "board", json.encode(newer), is_heard: false)
+  json.encode(newer)
+}
+
+test "Undo doesn't erase work that this tab hasn't heard of yet" {
+  tab = open_tab("/")
+  for label in ["Theatre autoclave", "Place the order", "Close"] { tab.click(label) }
+  _ = change_unheard(tab)
+  tab.click("Undo")
+  tab.click("Exchange rates")
+  expect tab.texts(css(".rate"))[3] == "1.8"
+}
+
+test "nobody is recorded as signing for more than the page showed" {
+  tab = open_tab("/")
+  tab.click("Toner for the hospital")
+  expect tab.is_visible("A signature given now is good for up to T$2,822.40.")
+  _ = change_unheard(tab)
+  tab.click("Record signature of Head of Division")
+  expect tab.texts(css(".approval small")) == ["Not signed yet"]
+  expect tab.is_visible("A signature given now is good for up to T$4,838.40.")
 }
