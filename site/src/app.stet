@@ -20,6 +20,9 @@ import ./views/request_sheet { OpenRequest }
 // Replacing the board goes around all its rules on changes, so no handler may do it unasked.
 claim before store.replace_board(_) { board_file.may_replace returned true }
 
+// Only one function writes the board, so nothing can skip its checks on what it would overwrite.
+claim never uses Storage.set except [store.change]
+
 const config = site.Config { base: "./" }
 
 type Command = undo | redo | new_request

@@ -83,3 +83,56 @@ test "nobody is recorded as signing for more than the page showed" {
   expect tab.texts(css(".approval small")) == ["Not signed yet"]
   expect tab.is_visible("A signature given now is good for up to T$4,838.40.")
 }
+
+// Each way to save: the presses and entries that lead up to it, and the press that does it.
+data Saving { path: List<Text>, entries: List<(Text, Text)> = [], press: Text }
+
+const savings: List<Saving> = [
+  Saving { path: ["Theatre autoclave"], press: "Place the order" },
+  Saving { path: ["Theatre autoclave", "Place the order", "Close"], press: "Undo" },
+  Saving { path: ["Theatre autoclave", "Place the order", "Close", "Undo"], press: "Redo" },
+  Saving {
+    path: ["Back up or start over"],
+    entries: [("Ministry", "Fisheries"), ("Home currency", "VUV")],
+    press: "Start the board",
+  },
+  Saving {
+    path: ["Ambulance boat outboard", "Record payment for the goods"],
+    entries: [("Amount paid, in TOP", "18700")],
+    press: "Save payment",
+  },
+  Saving {
+    path: ["Explain"],
+    entries: [("Why they're separate purchases", "Different printers")],
+    press: "Clear the flag",
+  },
+  Saving {
+    path: ["Exchange rates"],
+    entries: [("New rate for NZD", "1.5")],
+    press: "Save new rates",
+  },
+  Saving {
+    path: ["Exchange rates", "Add a currency"],
+    entries: [("Code", "EUR"), ("Cost of one unit, in TOP", "2.6")],
+    press: "Add currency",
+  },
+  Saving {
+    path: ["Approval table"],
+    entries: [("Margin on approvals, in percent", "9")],
+    press: "Save margin and period",
+  },
+]
+
+test "a tab that's behind saves nothing, says so, and keeps what was typed" {
+  set_time_limit(5m)
+  saving = each(savings)
+  tab = open_tab("/")
+  for label in saving.path { tab.click(label) }
+  for (field, text) in saving.entries { tab.type(field, text) }
+  newer = change_unheard(tab)
+  tab.click(saving.press)
+  expect tab.stored(:unsent, "board") == newer
+  expect has_toast(tab, "The board has changed in another tab, so look again before you save.")
+  expect not has_toast(tab, "are saved")
+  for (field, text) in saving.entries { expect tab.value(field) == text }
+}
