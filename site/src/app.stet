@@ -21,7 +21,7 @@ import ./views/request_sheet { OpenRequest }
 claim before store.replace_board(_) { board_file.may_replace returned true }
 
 // Only one function writes the board, so nothing can skip its checks on what it would overwrite.
-claim never uses Storage.set except [store.change]
+claim never uses Storage.set except [store.save]
 
 const config = site.Config { base: "./" }
 

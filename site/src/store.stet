@@ -41,18 +41,25 @@ pub fn today() -> time.Date {
   locale.local_date(Clock.now()) else panic("the clock gives a date")
 }
 
-// Every change goes through here. It returns false, and tells the purchaser why, if it's refused.
-pub fn change(make: pure fn(edit Board, time.Date) fails Refusal) -> ignorable Bool {
-  day = today()
-  before = @slot.change(board => {
-    unchanged = copy board
-    make(edit board, day)
-    unchanged
+// Every write goes through here. It returns false, and tells the purchaser why, if it's refused.
+// She decides by what this tab shows, so that has to be the board that's saved.
+fn save(make: pure fn(edit Board) fails Refusal) -> Bool {
+  shown = copy @current
+  @slot.change(board => {
+    is_behind = board != shown
+    make(edit board)
+    if is_behind { fail Refusal.changed_elsewhere }
   }) catch refusal {
     toasts.show(refusal.message, kind: :error)
     return false
   }
 
+  true
+}
+
+pub fn change(make: pure fn(edit Board, time.Date) fails Refusal) -> ignorable Bool {
+  (before, day) = (copy @current, today())
+  if not save(board => make(edit board, day)) { return false }
   announce_effects(before)
   if before != @current { @history.record(before) }
   true
@@ -62,20 +69,25 @@ pub fn take_step(id: Int, step: Step) -> ignorable Bool {
   change((board, day) => board.take_step(id, step, day))
 }
 
-pub fn replace_board(replacement: Board) {
-  @history.record(@current)
-  @slot.set(replacement)
+pub fn replace_board(replacement: Board) -> Bool {
+  before = copy @current
+  if not save(board => board = replacement) { return false }
+  @history.record(before)
+  true
 }
 
 pub fn undo_change() {
   var restored = copy @current
-  if @history.undo(edit restored) { @slot.set(restored) }
+  if @history.undo(edit restored) { go_back_to(restored) }
 }
 
 pub fn redo_change() {
   var restored = copy @current
-  if @history.redo(edit restored) { @slot.set(restored) }
+  if @history.redo(edit restored) { go_back_to(restored) }
 }
+
+// If this is refused, it's for another tab's change, which clears the history too.
+fn go_back_to(restored: Board) { _ = save(board => board = restored) }
 
 fn announce_effects(before: Board) {
   effects = effects_of(before, @current)

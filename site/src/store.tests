@@ -1,6 +1,7 @@
 import json
 import test_tabs { BrowserTab, css, open_tab, wait }
 import ./rules/fixtures
+import ./rules/money { Rate }
 import ./views/helpers { has_toast, next_step, titles }
 
 with test_tabs
@@ -55,11 +56,11 @@ test "a tab that hasn't heard of a new rate still can't order above the approved
 }
 
 // The saved board, once another tab has raised the Fiji dollar without this one hearing of it.
-fn change_unheard(tab: BrowserTab) -> Text {
+fn change_unheard(tab: BrowserTab, rate: Rate) -> Text {
   saved = tab.stored(:unsent, "board") else json.encode(sample_board(fixtures.today))
   var newer = json.decode<Board>(saved)
   var rates = copy newer.rates.foreign
-  rates["FJD"] = 1.8
+  rates["FJD"] = rate
   newer.set_rates(rates, fixtures.today)
   tab.store(:unsent, "board", json.encode(newer), is_heard: false)
   json.encode(newer)
@@ -68,7 +69,7 @@ fn change_unheard(tab: BrowserTab) -> Text {
 test "Undo doesn't erase work that this tab hasn't heard of yet" {
   tab = open_tab("/")
   for label in ["Theatre autoclave", "Place the order", "Close"] { tab.click(label) }
-  _ = change_unheard(tab)
+  _ = change_unheard(tab, 1.8)
   tab.click("Undo")
   tab.click("Exchange rates")
   expect tab.texts(css(".rate"))[3] == "1.8"
@@ -78,7 +79,7 @@ test "nobody is recorded as signing for more than the page showed" {
   tab = open_tab("/")
   tab.click("Toner for the hospital")
   expect tab.is_visible("A signature given now is good for up to T$2,822.40.")
-  _ = change_unheard(tab)
+  _ = change_unheard(tab, 1.8)
   tab.click("Record signature of Head of Division")
   expect tab.texts(css(".approval small")) == ["Not signed yet"]
   expect tab.is_visible("A signature given now is good for up to T$4,838.40.")
@@ -129,10 +130,23 @@ test "a tab that's behind saves nothing, says so, and keeps what was typed" {
   tab = open_tab("/")
   for label in saving.path { tab.click(label) }
   for (field, text) in saving.entries { tab.type(field, text) }
-  newer = change_unheard(tab)
+  newer = change_unheard(tab, 1.5)
   tab.click(saving.press)
   expect tab.stored(:unsent, "board") == newer
   expect has_toast(tab, "The board has changed in another tab, so look again before you save.")
   expect not has_toast(tab, "are saved")
   for (field, text) in saving.entries { expect tab.value(field) == text }
+}
+
+test "work goes on while the storage is full, and is saved once there's room" {
+  tab = open_tab("/")
+  for label in ["Theatre autoclave", "Place the order"] { tab.click(label) }
+  tab.set_storage_full(true)
+  tab.click("Mark as shipped")
+  expect tab.has_text(css("body"), "Your changes couldn't be saved on this device.")
+  tab.click("Mark as received")
+  tab.set_storage_full(false)
+  for label in ["Record payment for the goods", "Save payment"] { tab.click(label) }
+  tab.reload()
+  expect titles(tab, "received").has("Theatre autoclave")
 }

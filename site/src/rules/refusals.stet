@@ -16,4 +16,5 @@ pub table Refusal     | message: Str {
   budget_in_use       | "Requests are charged to this budget, so it has to stay."
   no_rate             | "That currency has no exchange rate yet."
   bands_clash         | "One band has to start at 0, and no two can start at the same cost."
+  changed_elsewhere   | "The board has changed in another tab, so look again before you save."
 }

@@ -39,7 +39,7 @@ pub view BoardFile(on.close) {
     skip if running
 
     if not await may_replace() { return }
-    store.replace_board(board)
+    if not store.replace_board(board) { return }
     screens.go_to(:board)
     await on.close()
   }

@@ -15,8 +15,8 @@ pub view CurrencyForm(on.close) {
       return toasts.show("{entered.code} is already on the board.", kind: :error)
     }
 
-    store.change((board, day) => board.set_rates(Map.of([entered], it => (it.code, it.rate)), day))
-    on.close()
+    rates = Map.of([entered], it => (it.code, it.rate))
+    if store.change((board, day) => board.set_rates(rates, day)) { on.close() }
   }
 
   <FormDialog title="New currency" on.close={on.close()}>

@@ -9,27 +9,24 @@ data Entered { amount: Amount }
 
 // `due` is the amount at today's rate, which is seldom just what the bank takes.
 pub view PaymentButton(name: Str, due: Money, is_paid: Bool, on.pay: Amount, on.take_back) {
-  var is_paying = false
-
   if is_paid {
     <button class="small ghost" aria-label="Take back payment for {name}" on.click={on.take_back()}>
       "Take back payment"
     </button>
   } else {
-    <button class="small" aria-label="Record payment for {name}" on.click={@is_paying = true}>
-      "Record payment"
-    </button>
+    <Unpaid name={name} due={due} on.pay={on.pay(value)}/>
   }
+}
+
+// The form goes with this view once the payment is saved, and stays open if that's refused.
+view Unpaid(name: Str, due: Money, on.pay: Amount) {
+  var is_paying = false
+
+  <button class="small" aria-label="Record payment for {name}" on.click={@is_paying = true}>
+    "Record payment"
+  </button>
   if @is_paying {
-    <PaymentForm
-      name={name}
-      due={due}
-      on.close={@is_paying = false}
-      on.pay={
-        @is_paying = false
-        on.pay(value)
-      }
-    />
+    <PaymentForm name={name} due={due} on.close={@is_paying = false} on.pay={on.pay(value)}/>
   }
 }
 

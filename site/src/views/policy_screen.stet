@@ -100,14 +100,16 @@ view Allowances() {
   var draft = Draft.of(Entered { margin: @policy.margin, split_days: @policy.split_days })
 
   fn save(entered: Entered) {
-    store.change((board, day) => {
+    is_saved = store.change((board, day) => {
       board.set_policy(
         Policy { ..board.policy, margin: entered.margin, split_days: entered.split_days },
         day,
       )
     })
 
-    toasts.show("The margin and the period are saved.", kind: :success)
+    if is_saved {
+      toasts.show("The margin and the period are saved.", kind: :success)
+    }
   }
 
   <form class="panel" edits={edit @draft} key="allowances" on.submit={save(form)}>

@@ -58,7 +58,7 @@ pub view RatesScreen() {
 
   fn save() {
     rates = copy @changed
-    store.change((board, day) => board.set_rates(rates, day))
+    if not store.change((board, day) => board.set_rates(rates, day)) { return }
     discard()
     toasts.show("The new rates are saved.", kind: :success)
   }

@@ -45,12 +45,12 @@ view ExplanationForm(split: Split, on.close) {
 
   fn save(entered: Entered) {
     explanation = Explanation { ids: split.ids, threshold: split.threshold, reason: entered.reason }
-    on.close()
-    store.change(
+    is_saved = store.change(
       (board, day) => for id in explanation.ids {
         board.take_step(id, :explain_split(copy explanation), day)
       }
     )
+    if is_saved { on.close() }
   }
 
   <FormDialog title="Explain these requests" on.close={on.close()}>
