@@ -77,3 +77,13 @@ test "a saved board that can't be read is reported, and not passed off as the sa
   tab.reload()
   expect tab.has_text(css(".alert"), "The board that's saved in this browser can't be read")
 }
+
+test "a saved board that can't be read isn't lost to a click on the sample, and can be downloaded" {
+  tab = open_tab("/")
+  tab.store(:unsent, "board", "a year's work, damaged")
+  tab.reload()
+  for label in ["Theatre autoclave", "Place the order", "Close"] { tab.click(label) }
+  expect tab.has_text(css(".alert"), "The board that's saved in this browser can't be read")
+  for label in ["Back up or start over", "Download a backup"] { tab.click(label) }
+  expect tab.downloads()[0].text() == "a year's work, damaged"
+}
