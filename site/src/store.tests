@@ -150,3 +150,15 @@ test "work goes on while the storage is full, and is saved once there's room" {
   tab.reload()
   expect titles(tab, "received").has("Theatre autoclave")
 }
+
+test "nothing is saved over a board that can't be read, without a yes" {
+  set_time_limit(5m)
+  saving = each(savings.filter(saving => saving.press is not "Undo" | "Redo"))
+  tab = open_tab("/")
+  tab.store(:unsent, "board", "damaged")
+  tab.reload()
+  for label in saving.path { tab.click(label) }
+  for (field, text) in saving.entries { tab.type(field, text) }
+  tab.click(saving.press)
+  expect tab.stored(:unsent, "board") == "damaged"
+}
