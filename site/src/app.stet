@@ -62,7 +62,8 @@ view Page() {
     <main>
       if store.is_unreadable {
         <p class="alert danger" role="alert">
-          "The board that's saved in this browser can't be read, so this is the sample. Restore a backup if you have one."
+          "The board that's saved in this browser can't be read, so this is the sample, and it can't be changed. "
+          "Under Back up or start over, you can download the saved board as it is, restore a backup or start a new one."
         </p>
       }
       <tabs.Panel id="screens">

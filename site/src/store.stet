@@ -1,4 +1,5 @@
 // The board that's saved in this browser, and the figures that follow from it.
+import json
 import locale
 import storage
 import time
@@ -13,17 +14,15 @@ import ./rules/sample { sample_board }
 import ./rules/splits { find_splits }
 import ./rules/steps { Step }
 
+const key = "board"
+
 pub var opened_on = today()
 
 var history = undo.History<Board>.new(max_steps: 100)
 
 // Another tab's change clears the history, or Undo would erase that tab's work.
-live slot = storage.slot(
-  "board",
-  sample_board(@opened_on),
-  area: :unsent,
-  on.outside_change: @history.clear(),
-)
+live slot =
+  storage.slot(key, sample_board(@opened_on), area: :unsent, on.outside_change: @history.clear())
 
 pub live current = @slot.value
 pub live is_unreadable = @slot.is_unreadable
@@ -39,6 +38,12 @@ pub live budget_lines = lines_for(@current.budgets, @all_cards)
 
 pub fn today() -> time.Date {
   locale.local_date(Clock.now()) else panic("the clock gives a date")
+}
+
+// A board that can't be read is given as it's saved, so that somebody can mend it.
+pub fn backup_text() -> Text {
+  if @is_unreadable and Storage.get(:unsent, key) is some(text) { return text }
+  json.encode(@current)
 }
 
 // Every write goes through here. It returns false, and tells the purchaser why, if it's refused.
@@ -58,8 +63,13 @@ fn save(make: pure fn(edit Board) fails Refusal) -> Bool {
 }
 
 pub fn change(make: pure fn(edit Board, time.Date) fails Refusal) -> ignorable Bool {
-  (before, day) = (copy @current, today())
-  if not save(board => make(edit board, day)) { return false }
+  (before, day, is_stand_in) = (copy @current, today(), @is_unreadable)
+  is_saved = save(board => {
+    if is_stand_in { fail Refusal.unreadable }
+    make(edit board, day)
+  })
+
+  if not is_saved { return false }
   announce_effects(before)
   if before != @current { @history.record(before) }
   true
@@ -70,9 +80,9 @@ pub fn take_step(id: Int, step: Step) -> ignorable Bool {
 }
 
 pub fn replace_board(replacement: Board) -> Bool {
-  before = copy @current
+  (before, is_stand_in) = (copy @current, @is_unreadable)
   if not save(board => board = replacement) { return false }
-  @history.record(before)
+  if not is_stand_in { @history.record(before) }
   true
 }
 

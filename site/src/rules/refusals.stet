@@ -17,4 +17,5 @@ pub table Refusal     | message: Str {
   no_rate             | "That currency has no exchange rate yet."
   bands_clash         | "One band has to start at 0, and no two can start at the same cost."
   changed_elsewhere   | "The board has changed in another tab, so look again before you save."
+  unreadable          | "This is only the sample. Restore a backup or start a new board first."
 }

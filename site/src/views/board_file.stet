@@ -14,18 +14,27 @@ import ../store
 import ./forms { Field, FormDialog }
 
 fn download_backup() {
-  Files.download(File([json.encode(store.current)], "purchase-approvals-{store.today()}.json"))
+  Files.download(File([store.backup_text()], "purchase-approvals-{store.today()}.json"))
 }
 
 // The sample isn't worth a question, unless the purchaser has made it her own.
 pub fn may_replace() -> Bool {
-  store.is_untouched
-    or await dialog.confirm(
-      "Replace the board of {store.current.ministry}?",
-      detail: "Undo can bring it back only until this tab is closed or reloaded. Download a backup first if you may need it.",
-      accept: "Replace it",
-      is_destructive: true,
+  if store.is_untouched { return true }
+  (board, warning) = if store.is_unreadable {
+    ("the board that can't be read", "Undo can't bring it back.")
+  } else {
+    (
+      "the board of {store.current.ministry}",
+      "Undo can bring it back only until this tab is closed or reloaded.",
     )
+  }
+
+  await dialog.confirm(
+    "Replace {board}?",
+    detail: "{warning} Download a backup first if you may need it.",
+    accept: "Replace it",
+    is_destructive: true,
+  )
 }
 
 fn read_backup(file: File) -> Board? { json.try_decode<Board>(try await Files.read_text(file)) }

@@ -87,3 +87,14 @@ test "a saved board that can't be read isn't lost to a click on the sample, and 
   for label in ["Back up or start over", "Download a backup"] { tab.click(label) }
   expect tab.downloads()[0].text() == "a year's work, damaged"
 }
+
+test "a board that can't be read gives way to a new one, after a question that names it" {
+  tab = open_tab("/")
+  tab.store(:unsent, "board", "damaged")
+  tab.reload()
+  start_board(tab, "Fisheries")
+  expect tab.is_visible("Replace the board that can't be read?")
+  tab.click("Replace it")
+  expect tab.count(css(".alert")) == 0 and tab.is_disabled("Undo")
+  expect tab.texts(css(".identity p")) == ["Fisheries"]
+}
