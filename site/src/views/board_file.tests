@@ -98,3 +98,22 @@ test "a board that can't be read gives way to a new one, after a question that n
   expect tab.count(css(".alert")) == 0 and tab.is_disabled("Undo")
   expect tab.texts(css(".identity p")) == ["Fisheries"]
 }
+
+// Raises a request, and returns the number that's on its sheet.
+fn raise(tab: BrowserTab, title: Str) -> Text {
+  tab.click("New request")
+  for field in ["What is being bought", "Kind of goods", "Supplier"] { tab.type(field, title) }
+  for field in ["Price", "Estimated freight"] { tab.type(field, "90") }
+  tab.type("Budget", "Boats and vehicles")
+  tab.click("Add request")
+  number = Text(tab.texts(css(".request-sheet hgroup p"))[0].cut(' ').0)
+  tab.click("Close")
+  number
+}
+
+test "Undo doesn't give a request's number to the next one" {
+  tab = open_tab("/")
+  expect raise(tab, "Anchor") == "PR-011"
+  tab.click("Undo")
+  expect raise(tab, "Rope") == "PR-012"
+}
