@@ -117,3 +117,27 @@ test "Undo doesn't give a request's number to the next one" {
   tab.click("Undo")
   expect raise(tab, "Rope") == "PR-012"
 }
+
+type Removal = undone | partly_redone | deleted | deleted_and_all_undone | backup_restored
+
+test "numbers go on from the highest, however the last requests left the board" {
+  set_time_limit(5m)
+  tab = open_tab("/")
+  for label in ["Back up or start over", "Download a backup", "Close"] { tab.click(label) }
+  expect [raise(tab, "Anchor"), raise(tab, "Rope")] == ["PR-011", "PR-012"]
+  delete: List<Text> = ["Rope", "More for this request", "Delete request"]
+  presses: List<Text> = match each(Removal.all) {
+    :undone => ["Undo", "Undo"]
+    :partly_redone => ["Undo", "Undo", "Redo"]
+    :deleted => delete
+    :deleted_and_all_undone => delete + ["Undo", "Undo", "Undo"]
+    :backup_restored => {
+      restore_text(tab, tab.downloads()[0].text())
+      ["Replace it"]
+    }
+  }
+
+  for label in presses { tab.click(label) }
+  tab.reload()
+  expect not tab.is_visible("Rope") and raise(tab, "Buoy") == "PR-013"
+}
