@@ -97,7 +97,10 @@ pub fn redo_change() {
 }
 
 // If this is refused, it's for another tab's change, which clears the history too.
-fn go_back_to(restored: Board) { _ = save(board => board = restored) }
+fn go_back_to(take restored: Board) {
+  restored.number_after(@current)
+  _ = save(board => board = copy restored)
+}
 
 fn announce_effects(before: Board) {
   effects = effects_of(before, @current)

@@ -86,6 +86,20 @@ pub fn Board.add_request(edit self, details: Details, quote: Quote) -> Int {
   @last_request
 }
 
+// An earlier version of a ministry's board mustn't give out the numbers that a later one has used.
+pub fn Board.number_after(edit self, later: Board) {
+  claim identical(self, Board { ..old self, last_request: @last_request })
+  claim @last_request == if later.ministry == @ministry {
+    max(old @last_request, later.last_request)
+  } else {
+    old @last_request
+  }
+
+  if later.ministry == @ministry and later.last_request > @last_request {
+    @last_request = later.last_request
+  }
+}
+
 pub fn Board.take_step(edit self, id: Int, step: Step, today: time.Date) {
   claim if fails { identical(self, old self) }
   claim every other: Int {

@@ -56,7 +56,9 @@ pub view BoardFile(on.close) {
   action restore(file: File) {
     skip if running
 
-    if await read_backup(file) is some(board) {
+    if await read_backup(file) is some(backup) {
+      var board = backup
+      board.number_after(store.current)
       replace_with(board)
     } else {
       toasts.show(

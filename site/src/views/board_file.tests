@@ -141,3 +141,13 @@ test "numbers go on from the highest, however the last requests left the board" 
   tab.reload()
   expect not tab.is_visible("Rope") and raise(tab, "Buoy") == "PR-013"
 }
+
+test "a new ministry's numbers start at 1, even after Undo and Redo" {
+  tab = open_tab("/")
+  start_board(tab, "Fisheries")
+  for label in ["Undo", "Redo", "Budgets", "New budget"] { tab.click(label) }
+  tab.type("Name", "Boats and vehicles")
+  tab.type("Allocation, in VUV", "9000")
+  tab.click("Save budget")
+  expect raise(tab, "Anchor") == "PR-001"
+}
