@@ -47,3 +47,13 @@ test "the register downloads the rows that a search leaves" {
     "PR-004,Clinic solar batteries,Hauraki Solar,Outer island clinics,shipped,committed,TOP,12402.15,883.96,13286.11,12402.15",
   ]
 }
+
+test "the register's file is marked as UTF-8, so that Excel keeps the macrons in a name" {
+  tab = open_budgets()
+  tab.click("Edit Medical equipment")
+  tab.type("Name", "Haʻapai pāsese")
+  tab.click("Save budget")
+  tab.click("Download as CSV")
+  text = tab.downloads()[0].text()
+  expect text.starts_with("\u{feff}Number,") and text.contains(",Haʻapai pāsese,")
+}
