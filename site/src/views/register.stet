@@ -64,7 +64,8 @@ fn download(rows: [Row]) {
     writer.write_row(words + [row.goods, row.freight, row.cost, row.paid].map(amount => "{amount}"))
   }
 
-  Files.download(File([writer.take_text()], "register-{store.today()}.csv"))
+  // Excel reads the file as UTF-8 only if it starts with a byte-order mark.
+  Files.download(File(["\u{feff}" + writer.take_text()], "register-{store.today()}.csv"))
 }
 
 pub view Register() {
