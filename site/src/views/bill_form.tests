@@ -86,3 +86,12 @@ test "a request that's taken off a bill leaves the rest to the others, with thei
   expect tab.texts(css(".stage-shipped .cost"))
     == ["T$14,946.00 committed", "T$23,893.65 committed"]
 }
+
+test "a bill can be shared equally after a weight of 0 was turned down" {
+  tab = begin_bill("TOP", "100", [autoclave, toner])
+  tab.type("kg of {toner}", "0")
+  tab.type("Share it out", "Equally")
+  expect tab.texts(css(".covered .amount")) == ["T$50.00", "T$50.00"]
+  tab.click("Save bill")
+  expect tab.count(css(".bill")) == 4
+}
