@@ -95,3 +95,21 @@ test "a bill can be shared equally after a weight of 0 was turned down" {
   tab.click("Save bill")
   expect tab.count(css(".bill")) == 4
 }
+
+test "what was typed for a weight counts just while its field shows" {
+  set_time_limit(5m)
+  tab = begin_bill("TOP", "100", [autoclave, toner])
+  tab.type("kg of {autoclave}", "3")
+  typed = each("1", "", "0", "heavy")
+  tab.type("kg of {toner}", typed)
+  for (basis, shares) in [
+    ("Equally", "T$50.00 T$50.00"),
+    ("By value of the goods", "T$87.67 T$12.33"),
+    ("By weight", if typed == "1" { "T$75.00 T$25.00" } else { "" }),
+  ] {
+    tab.type("Share it out", basis)
+    expect tab.texts(css(".covered .amount")).join(" ").trim() == shares
+  }
+
+  expect tab.value("kg of {autoclave}") == "3"
+}
