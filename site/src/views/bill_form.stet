@@ -125,6 +125,12 @@ fn with_bill(id: Int?, bill: Bill, today: time.Date) -> Board? {
 }
 
 view BillFields(edit draft: Draft<Entered?>) {
+  // A measure that's hidden is switched off, or a mistake in it would still stop the form.
+  fn follow_basis() {
+    is_shown = @draft.basis.value() is some(basis) and is_typed(basis)
+    for edit line in @draft.lines { line.measure.switch(is_shown) }
+  }
+
   <div class="fields">
     <Field label="Voyage or invoice"><input autofocus value={edit @draft.name}/></Field>
     <Field label="Charged for">
@@ -138,7 +144,7 @@ view BillFields(edit draft: Draft<Entered?>) {
     <CurrencyField currency={edit @draft.currency}/>
     <Field label="Amount"><input inputmode="decimal" value={edit @draft.amount}/></Field>
     <Field label="Share it out">
-      <select value={edit @draft.basis}>
+      <select value={edit @draft.basis} on.change={follow_basis()}>
         for basis in Basis.all { <option value={basis.name}>{basis.label}</option> }
       </select>
     </Field>
