@@ -79,3 +79,11 @@ test "a signature that was recorded by mistake can be removed" {
   tab.click("Remove signature of Head of Division")
   expect next_step(tab) == "It still needs 1 quote, 2 signatures."
 }
+
+test "Ctrl+Z takes back an order in the sheet where it was placed" {
+  tab = open_tab("/")
+  tab.click("Theatre autoclave")
+  tab.click("Place the order")
+  tab.press("control+z")
+  expect tab.texts(css(".stages [aria-current]")) == ["Approved"]
+}
