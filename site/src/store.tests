@@ -162,3 +162,26 @@ test "nothing is saved over a board that can't be read, without a yes" {
   tab.click(saving.press)
   expect tab.stored(:unsent, "board") == "damaged"
 }
+
+test "the keys undo and redo a change wherever it leaves the focus" {
+  set_time_limit(5m)
+  presses: List<Text> = each(
+    ["Toner for the hospital", "Record signature of Head of Division"],
+    ["Ambulance boat outboard", "Record payment for the goods", "Save payment"],
+    ["Theatre autoclave", "More for this request", "Send back to Quoted"],
+    ["Shipping bills", "Delete Wharf storage, 9 days"],
+    ["Approval table", "Edit Tender", "Remove band"],
+  )
+  tab = open_tab("/")
+  for label in ["Clinic roofing iron", "Remove signature of Head of Division", "Close"] {
+    tab.click(label)
+  }
+
+  before = tab.stored(:unsent, "board")
+  for label in presses { tab.click(label) }
+  after = tab.stored(:unsent, "board")
+  tab.press("control+z")
+  expect before != after and tab.stored(:unsent, "board") == before
+  tab.press("control+shift+z")
+  expect tab.stored(:unsent, "board") == after
+}
