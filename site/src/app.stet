@@ -54,10 +54,11 @@ view Page() {
     }
   }
 
-  <div
-    class="app"
-    on.keydown={if @listener.press(event, commands) is some(command) { run(command) }}
-  >
+  fn press(key: KeyEvent) {
+    if @listener.press(key, commands) is some(command) { run(command) }
+  }
+
+  <div class="app" on.keydown={press(event)}>
     <Masthead on.new_request={begin_request()}/>
     <main>
       if store.is_unreadable {
@@ -77,7 +78,8 @@ view Page() {
       </tabs.Panel>
     </main>
     if @is_adding { <NewRequestForm on.close={@is_adding = false}/> }
-    <OpenRequest/>
+    // A key never leaves a dialog, so the sheet has to pass it on.
+    <OpenRequest on.press={press(value)}/>
     <dialog.ConfirmDialog/>
     <toasts.ToastList/>
     <tooltips.Tooltips/>

@@ -89,11 +89,12 @@ pub fn Board.add_request(edit self, details: Details, quote: Quote) -> Int {
 // An earlier version of a ministry's board mustn't give out the numbers that a later one has used.
 pub fn Board.number_after(edit self, later: Board) {
   claim identical(self, Board { ..old self, last_request: @last_request })
-  claim @last_request == if later.ministry == @ministry {
-    max(old @last_request, later.last_request)
-  } else {
-    old @last_request
-  }
+  claim @last_request
+    == if later.ministry == @ministry {
+      max(old @last_request, later.last_request)
+    } else {
+      old @last_request
+    }
 
   if later.ministry == @ministry and later.last_request > @last_request {
     @last_request = later.last_request

@@ -20,7 +20,7 @@ var open_id: Int? = none
 
 pub fn open(id: Int) { @open_id = id }
 
-pub view OpenRequest() {
+pub view OpenRequest(on.press: KeyEvent) {
   card = store.all_cards.first_where(card => card.id == @open_id) else return
 
   <dialog.Sheet
@@ -29,6 +29,7 @@ pub view OpenRequest() {
     key={card.id}
     aria-label={card.request.details.title}
     on.close={@open_id = none}
+    on.keydown={on.press(event)}
   >
     <SheetHeading card={card}/>
     <Stages current={card.request.stage}/>
