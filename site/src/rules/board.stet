@@ -52,6 +52,16 @@ pub type Board {
   claim every method except [take_step] { keeps_payments_for_goods(old self, self) }
   claim every method except [take_back_bill_payment] { keeps_paid_bills(old self, self) }
 
+  // Nothing that the purchaser entered goes or changes as a side effect. Each exception claims
+  // that it touches just what it was asked to.
+  claim every method except [remove_request] { keeps_requests(old self, self) }
+  claim every method except [save_budget, remove_budget] { @budgets == old @budgets }
+  claim every method except [set_rates] { @rates == old @rates }
+  claim every method except [set_policy] { @policy == old @policy }
+  claim every method except [save_bill, pay_bill, take_back_bill_payment, remove_bill] {
+    @bills == old @bills
+  }
+
 // No money can go missing by way of a budget, a request or a rate that isn't there.
 fn is_complete(
   requests: Map<Int, Request>,
@@ -136,6 +146,10 @@ pub fn Board.take_step(edit self, id: Int, step: Step, today: time.Date) {
 }
 
 pub fn Board.remove_request(edit self, id: Int) {
+  claim every other: Int {
+    @requests.get(other) == if other == id and succeeds { none } else { (old @requests).get(other) }
+  }
+
   request = @requests.get(id) else fail Refusal.gone
   if request.stage.is_placed { fail Refusal.already_ordered }
   if @bills.any((_, bill) => bill.covers(id)) { fail Refusal.on_a_bill }
@@ -160,6 +174,8 @@ pub fn Board.pay_bill(edit self, id: Int, amount: Amount, today: time.Date) {
     @bills[id] == Bill { ..(old @bills)[id], payment: Payment { day: today, amount } }
   }
 
+  claim every other: Int { other == id or @bills.get(other) == (old @bills).get(other) }
+
   bill = @bills.get(id) else fail Refusal.gone
   @save_bill(id, Bill { ..bill, payment: Payment { day: today, amount } }, today)
 }
@@ -176,6 +192,10 @@ pub fn Board.take_back_bill_payment(edit self, id: Int, today: time.Date) {
 
 // Removing a bill can raise a cost, since the supplier's estimate then counts again.
 pub fn Board.remove_bill(edit self, id: Int, today: time.Date) {
+  claim every other: Int {
+    @bills.get(other) == if other == id and succeeds { none } else { (old @bills).get(other) }
+  }
+
   if @bills.get(id) is some(saved) and saved.is_paid() { fail Refusal.already_paid }
   @bills.retain((other, _) => other != id)
   review_all(edit @requests, @bills, @rates, @policy, today)
@@ -205,15 +225,26 @@ pub fn Board.set_rates(edit self, changed: Map<Currency, Rate>, today: time.Date
 
 pub fn Board.set_policy(edit self, policy: Policy, today: time.Date) {
   require policy.has_names()
+  claim @policy == policy
 
   @policy = policy
   review_all(edit @requests, @bills, @rates, @policy, today)
 }
 
 // Adds the budget if there's none with this id.
-pub fn Board.save_budget(edit self, id: Int, budget: Budget) { @budgets[id] = budget }
+pub fn Board.save_budget(edit self, id: Int, budget: Budget) {
+  claim every other: Int {
+    @budgets.get(other) == if other == id { some(budget) } else { (old @budgets).get(other) }
+  }
+
+  @budgets[id] = budget
+}
 
 pub fn Board.remove_budget(edit self, id: Int) {
+  claim every other: Int {
+    @budgets.get(other) == if other == id and succeeds { none } else { (old @budgets).get(other) }
+  }
+
   if @requests.any((_, request) => request.details.budget == id) { fail Refusal.budget_in_use }
   @budgets.retain((other, _) => other != id)
 }

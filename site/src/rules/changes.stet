@@ -77,6 +77,10 @@ spec fn keeps_orders(was: Board, now: Board) -> Bool {
   }
 }
 
+spec fn keeps_requests(was: Board, now: Board) -> Bool {
+  every id, _ in was.requests { now.requests.has(id) }
+}
+
 // A history is only added to, and a number isn't given to a second request.
 spec fn keeps_records(was: Board, now: Board) -> Bool {
   now.last_request >= was.last_request and every id, request in now.requests {
