@@ -11,6 +11,31 @@ It's written in Stet, whose pages are experimental. It has been tried only in Ch
     stet prove          # proves the claims
     stet release        # writes the site to site/dist
 
+## Open questions for the owner
+
+The brief doesn't settle these, and each lets something through that a ministry may not want. The
+first four should be answered before the page is relied on.
+
+1. **Should a small freight bill replace the whole estimate?** Any freight bill does. So T$10 of
+   cartage turns a T$22,000 request into a T$4,010 one, which is ordered on one quote and one
+   signature. The estimate could stand until the purchaser says that all the freight is billed.
+2. **Should an overrun need its route's quotes?** It needs only the signatures, and nothing records
+   that quotes are missing. So a low estimate avoids them for good. It could ask for a waiver.
+3. **Should a request's title, kind and date be locked, or their changes recorded?** They can be
+   edited at any stage with no trace. Signatures for a tank then stand for a car, and a new date
+   clears a split-order flag without an explanation.
+4. **Are deposits paid?** A payment is taken as the whole price, so a deposit frees the rest of the
+   budget. Part payments would need a record of their own.
+5. **Where does a canceled order's paid freight count?** It's reserved with the rest of the request,
+   which can't be deleted while it's on the bill. There could be a stage for canceled orders.
+6. **When are the values on a bill that's shared by value fixed?** They're taken afresh each time
+   its form is saved, even for a new name, and not when a quote changes. They could be kept, or
+   follow the quotes until the bill is paid.
+7. **Should overlapping split-order flags be merged?** Each period gets its own. A trial year of 600
+   small requests from 20 suppliers had 504 flags, all above the board.
+8. **Should Undo reach signatures, orders and payments?** It does, and takes their history with
+   them. It could stop at those, or record that they were undone.
+
 ## Using it
 
 The first visit shows an invented ministry. **Start your own** replaces it with an empty board.
@@ -25,7 +50,11 @@ The first visit shows an invented ministry. **Start your own** replaces it with 
 - **Approval table.** Set your thresholds, quotes and signers.
 
 N raises a request, and Ctrl+Z or ⌘Z undoes a change. The board is kept in this browser alone, so
-download a backup now and then.
+download a backup now and then. If the saved board can't be read, the page shows a sample that can't
+be changed, and a backup is then the saved text as it is.
+
+Several tabs can be open. A form takes in another tab's change beside what's being typed, and if
+both change one field, the later save stands. A tab that's behind saves nothing, and says so.
 
 ## The rules that it keeps
 
@@ -58,11 +87,14 @@ Every change to the board, including one that's added later:
   for bills. A paid bill can't be edited or removed.
 - **An order can't be deleted without being canceled,** and a request's quotes and budget change
   only while it's quoted. Its history is only added to, and its number isn't used again.
+- **Nothing goes as a side effect.** A request is deleted, and a bill, a budget, a rate or the table
+  is changed, only by the actions that are for that.
 
 Every board, **even one that's saved or restored,** since it's refused otherwise:
 
 - An approved request's approval covers it, and no budget, request or rate that's named is missing.
-- A request's quotes are from different suppliers, and its signatures from different people.
+- A request's quotes are under different spellings of a supplier's name, and its signatures are
+  from different signers.
 - Only an order has a payment, and only a received one has its freight estimate dropped.
 - An approved cost or a payment for goods is the one that the request's history last records.
 - A bill lists each request once, and one that's shared equally has equal measures.
@@ -76,18 +108,21 @@ Every board, **even one that's saved or restored,** since it's refused otherwise
 - "Every change" means each method that edits a `Board`. A plain function in board.stet or its parts
   could go around those rules, and so could code that swaps one whole board for another. Undo, Redo,
   restoring and starting over do that. A claim in app.stet has the last two go through
-  `may_replace`, which asks first.
-- A backup isn't signed. One that's edited consistently, history and all, is accepted, and its
-  orders aren't checked against the table, which may have changed since they were placed.
+  `may_replace`, which asks first, and another has every write go through `store.save`. Neither
+  stops new code from swapping the board inside `store.change`.
+- A backup isn't signed. Only its approved costs and payments for goods are compared with its
+  histories, so one with an added signature or an altered price is accepted. Its orders aren't
+  checked against the table, which may have changed since they were placed.
 
 These are **only tested:**
 
-- The checks on a board that its claims share with the reader: `is_complete`, `has_names`, both
-  `is_sound`s, and `is_same_name`, which says when two suppliers are one. Edited backups try those.
+- The checks on a board that its claims share with the reader: `is_complete`, `has_names` and both
+  `is_sound`s. Edited backups try those.
+- When two names are one supplier, or one kind of goods, which is tried on many ways to type a name.
 - Which request gets a bill's odd cent, marking an order that has outgrown its approval, who may
   sign, and the previews. Random days of work compare every card and budget with a plain ledger.
 - Finding split orders, which is compared with trying every group of six random requests.
-- Writing and reading the JSON, Undo, and all that the page shows and does.
+- Writing and reading the JSON, Undo, working in two tabs, and all that the page shows and does.
 
 The limits on what's entered, and that a new table has no blank names, are **checked as it runs.**
 
@@ -109,6 +144,11 @@ The limits on what's entered, and that a new table has no blank names, are **che
 - **A split order** is two or more requests for one kind of goods, or from one supplier, that are
   raised within 30 days and together reach a threshold that none reaches alone. The period can be
   changed. The flag blocks nothing, and an explanation clears it and goes in the history.
+- **Two names are one** if they differ only in capitals, spaces, invisible characters, or the mark
+  that's typed for a glottal stop. A saved request that already has two such quotes still reads, and
+  counts them both.
+- **Numbers go on from the highest that's been used,** even after Undo, or restoring a backup over a
+  board of the same ministry. A new board starts at 1.
 - Every currency has two decimal places. The page records signatures, and doesn't verify them.
 
 ## The code
