@@ -11,31 +11,6 @@ It's written in Stet, whose pages are experimental. It has been tried only in Ch
     stet prove          # proves the claims
     stet release        # writes the site to site/dist
 
-## Open questions for the owner
-
-The brief doesn't settle these, and each lets something through that a ministry may not want. The
-first four should be answered before the page is relied on.
-
-1. **Should a small freight bill replace the whole estimate?** Any freight bill does. So T$10 of
-   cartage turns a T$22,000 request into a T$4,010 one, which is ordered on one quote and one
-   signature. The estimate could stand until the purchaser says that all the freight is billed.
-2. **Should an overrun need its route's quotes?** It needs only the signatures, and nothing records
-   that quotes are missing. So a low estimate avoids them for good. It could ask for a waiver.
-3. **Should a request's title, kind and date be locked, or their changes recorded?** They can be
-   edited at any stage with no trace. Signatures for a tank then stand for a car, and a new date
-   clears a split-order flag without an explanation.
-4. **Are deposits paid?** A payment is taken as the whole price, so a deposit frees the rest of the
-   budget. Part payments would need a record of their own.
-5. **Where does a canceled order's paid freight count?** It's reserved with the rest of the request,
-   which can't be deleted while it's on the bill. There could be a stage for canceled orders.
-6. **When are the values on a bill that's shared by value fixed?** They're taken afresh each time
-   its form is saved, even for a new name, and not when a quote changes. They could be kept, or
-   follow the quotes until the bill is paid.
-7. **Should overlapping split-order flags be merged?** Each period gets its own. A trial year of 600
-   small requests from 20 suppliers had 504 flags, all above the board.
-8. **Should Undo reach signatures, orders and payments?** It does, and takes their history with
-   them. It could stop at those, or record that they were undone.
-
 ## Using it
 
 The first visit shows an invented ministry. **Start your own** replaces it with an empty board.
@@ -128,8 +103,13 @@ The limits on what's entered, and that a new table has no blank names, are **che
 
 ## What was decided, where the brief is silent
 
-- **Delivered cost** is the goods and the shares of any bills. The supplier's estimate of the
-  freight stands in until a freight bill covers the request. Duty and port charges come on top.
+- **Delivered cost** is the goods, the freight, and any duty and port charges on top. Until a
+  request is received, its freight is the larger of the supplier's estimate and its shares of
+  freight bills, and its card and sheet show what's left of the estimate. Once it's received, any
+  freight bill replaces the whole estimate.
+- **A board from before freight bills used up the estimate** still opens. An approved request that
+  now costs too much is returned, under the date of the last entry in its history, and such an order
+  is marked as over approval.
 - **Reserved** runs from the first quote until the order. A request is then **committed**, all of
   it, until it's received, its goods and bills are all paid, and no estimate still stands. Then it's
   **spent**. An overdrawn budget is shown in red, and blocks nothing.
@@ -137,18 +117,30 @@ The limits on what's entered, and that a new table has no blank names, are **che
   exactly on a threshold takes the higher route.
 - **People sign for an amount:** the cost plus a margin, which starts at 5% and never reaches into
   the next band. A signature lapses while the cost is above it. Another supplier or budget clears it.
+- **People sign for what is being bought.** From approval on, the title can't change. Before that, a
+  new title clears the signatures, unless the two are one name. The kind of goods and the date
+  raised can always be edited. Each change to these three goes in the history, with both values.
 - **An approved request that outgrows its approval goes back to Quoted.** One that's already ordered
   can't, so it stays where it is, marked, until the new cost is signed for. It can still be received
   and paid meanwhile.
-- **A payment is what really left the bank,** in home money. Goods and bills are each paid whole.
+- **An overrun that's short of quotes needs a waiver:** a written reason as well as the signatures,
+  each time that a new cost is approved. The history keeps it, with the quotes held and required.
+- **A payment is what really left the bank,** in home money. Goods and bills are each paid whole,
+  for now, so a deposit isn't to be entered as a payment.
+- **A canceled order's freight stays reserved** with the rest of the request, even if it's paid.
 - **A split order** is two or more requests for one kind of goods, or from one supplier, that are
   raised within 30 days and together reach a threshold that none reaches alone. The period can be
   changed. The flag blocks nothing, and an explanation clears it and goes in the history.
+- **Three flags show above the board,** with the number in all and a button for the rest. The flag
+  with the latest date raised is first, and on a tie the one with the highest request number. Flags
+  aren't merged, and a request's sheet shows all of its own.
 - **Two names are one** if they differ only in capitals, spaces, invisible characters, or the mark
   that's typed for a glottal stop. A saved request that already has two such quotes still reads, and
   counts them both.
 - **Numbers go on from the highest that's been used,** even after Undo, or restoring a backup over a
   board of the same ministry. A new board starts at 1.
+- **Undo reaches every change,** even a signature, an order or a payment, and takes its history too.
+- **Backups aren't signed.**
 - Every currency has two decimal places. The page records signatures, and doesn't verify them.
 
 ## The code
