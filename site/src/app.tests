@@ -9,10 +9,10 @@ test "the sample's cards show their delivered costs, stage by stage" {
   expect tab.texts(css(".stage-approved .cost")) == ["T$20,847.50 reserved", "T$2,971.50 reserved"]
   expect tab.texts(css(".stage-ordered .cost")) == ["T$22,041.00 committed"]
   expect tab.texts(css(".stage-shipped .cost"))
-    == ["T$21,041.54 committed", "T$13,286.11 committed"]
+    == ["T$21,041.54 committed", "T$13,389.15 committed"]
   expect tab.texts(css(".stage-received .cost")) == ["T$16,316.39 spent", "T$7,545.61 committed"]
   expect tab.texts(css(".stage > header p"))
-    == ["T$61,630.50", "T$23,819.00", "T$22,041.00", "T$34,327.65", "T$23,862.00"]
+    == ["T$61,630.50", "T$23,819.00", "T$22,041.00", "T$34,430.69", "T$23,862.00"]
 }
 
 test "each card says what it's waiting for" {
@@ -28,12 +28,12 @@ test "each card says what it's waiting for" {
     "Up to T$3,120.07",
     "T$22,041.00 to pay",
     "T$5,570.84 over approval",
-    "T$883.96 to pay",
+    "T$987.00 to pay",
     "Paid in full",
     "T$185.00 to pay",
   ]
   expect tab.texts(css(".stage-shipped .freight-note"))
-    == ["Freight T$10,607.54 · +102%", "Freight T$883.96 · +7%"]
+    == ["Freight T$10,607.54 · +102%", "Est. freight T$987.00 · +8%"]
 }
 
 test "a card that isn't ordered yet shows the route that its delivered cost takes" {
@@ -58,7 +58,7 @@ test "every screen fits a phone" {
 test "the budgets show what they have left" {
   tab = open_tab("/")
   expect tab.texts(css(".budget p"))
-    == ["T$52,142.11 left", "T$24,878.24 left", "T$12,340.50 left", "T$17,959.00 left"]
+    == ["T$52,142.11 left", "T$24,775.20 left", "T$12,340.50 left", "T$17,959.00 left"]
 }
 
 // Where each part of a bar starts and ends, in hundredths of its length.
@@ -86,7 +86,7 @@ test "the bars are drawn to the figures" {
   expect parts_of(tab, ".delivered .bar") == [(0, 50), (50, 100), (73, 74)]
   tab.click("Close")
 
-  // Of 75,000.00 for the clinics, 41,873.26 is committed and 8,248.50 is reserved.
+  // Of 75,000.00 for the clinics, 41,976.30 is committed and 8,248.50 is reserved.
   expect parts_of(tab, ".budget:nth-child(2) .bar").filter(part => part.1 > part.0)
     == [(0, 56), (56, 67)]
   expect parts_of(tab, ".budget:nth-child(1) .bar").filter(part => part.1 > part.0)

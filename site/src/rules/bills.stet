@@ -5,7 +5,7 @@ import json { Json }
 import time
 import ./money { Currency, ForeignAmount, Money, Payment, Rates }
 
-// A freight bill takes the place of a supplier's estimate. Other charges come on top of it.
+// A freight bill uses up a supplier's estimate. Other charges come on top of it.
 pub table Kind | label: Str {
   freight      | "Freight"
   charges      | "Duty and port charges"

@@ -190,7 +190,7 @@ pub fn Board.take_back_bill_payment(edit self, id: Int, today: time.Date) {
   review_all(edit @requests, @bills, @rates, @policy, today)
 }
 
-// Removing a bill can raise a cost, since the supplier's estimate then counts again.
+// Removing a bill can raise a received order's cost, since its estimate then counts again.
 pub fn Board.remove_bill(edit self, id: Int, today: time.Date) {
   claim every other: Int {
     @bills.get(other) == if other == id and succeeds { none } else { (old @bills).get(other) }

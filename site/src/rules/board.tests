@@ -17,7 +17,7 @@ test "a rate that outgrows an approval returns the request, which then can't be 
   expect board.take_step(1, :move(:ordered), today) fails Refusal.not_approved
 }
 
-test "a bill returns a request whether it's added, paid dearly or removed" {
+test "a bill returns a request whether it's added or paid dearly" {
   var added = with_approved_pump()
   added.save_bill(1, nzd_bill(471, [(1, 1)]), today)
   expect added.requests[1].stage == :quoted
@@ -27,13 +27,15 @@ test "a bill returns a request whether it's added, paid dearly or removed" {
   expect paid.requests[1].stage == :approved
   paid.pay_bill(1, 940.01, today)
   expect paid.requests[1].stage == :quoted
+}
 
-  var removed = clinic()
-  id = removed.add_request(details("Pump"), nzd_quote("Kiwi", 1000, freight: 400))
-  removed.save_bill(1, nzd_bill(10, [(id, 1)]), today)
-  approve(edit removed, id)
-  removed.remove_bill(1, today)
-  expect removed.requests[id].stage == :quoted
+test "a small freight bill doesn't lower what's approved, so removing it returns nothing" {
+  var board = clinic()
+  id = board.add_request(details("Pump"), nzd_quote("Kiwi", 1000, freight: 400))
+  board.save_bill(1, nzd_bill(10, [(id, 1)]), today)
+  approve(edit board, id)
+  board.remove_bill(1, today)
+  expect (board.requests[id].stage, board.requests[id].approved_cost) == (:approved, 2940)
 }
 
 test "a stricter table returns a request that's approved, and leaves one that's ordered" {
@@ -62,7 +64,7 @@ test "a paid bill can't be changed, paid again or removed" {
   expect board.save_bill(1, nzd_bill(5, [(1, 1)]), today) fails Refusal.already_paid
   expect board.remove_bill(1, today) fails Refusal.already_paid
   board.take_back_bill_payment(1, today)
-  expect board.cost_of(board.requests[1]) == 2200
+  expect (board.bills[1].total(board.rates), board.cost_of(board.requests[1])) == (200, 2800)
 }
 
 test "a bill can't list a request twice, or call unequal shares equal" {

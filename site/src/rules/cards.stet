@@ -15,7 +15,7 @@ pub data Card {
   goods: Money,
   cost: Money,
   paid: Money,
-  is_estimated: Bool,
+  estimate: Money,  // What's left of the supplier's estimate of the freight.
   standing: Standing,
   route: Route,
 }
@@ -23,6 +23,7 @@ pub data Card {
 pub fn card_for(request: Request, board: Board) -> Card {
   claim result.request == request and result.id == request.id
   claim result.cost == costs.delivered(request, board.bills, board.rates)
+  claim result.estimate == costs.estimate(request, board.bills, board.rates)
   claim result.paid == costs.paid(request, board.bills, board.rates)
   claim result.standing == costs.standing(request, board.bills)
 
@@ -36,7 +37,7 @@ pub fn card_for(request: Request, board: Board) -> Card {
     goods: costs.goods(request, board.rates),
     cost,
     paid: costs.paid(request, board.bills, board.rates),
-    is_estimated: costs.is_estimated(request, board.bills),
+    estimate: costs.estimate(request, board.bills, board.rates),
     standing: costs.standing(request, board.bills),
     route: board.policy.route(cost),
   }

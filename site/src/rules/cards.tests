@@ -35,7 +35,7 @@ fn act(edit board: Board, action: Action) {
   }
 }
 
-// All that the board owes or has paid. It never shares a bill out, so a lost cent would show.
+// All that the board owes or has paid. It counts each bill whole, so a lost cent would show.
 fn cents_in_all(board: Board) -> Int {
   rate = board.rates.foreign["NZD"].units
   var cents = 0
@@ -46,9 +46,10 @@ fn cents_in_all(board: Board) -> Int {
   for id, request in board.requests {
     cents += request.payment?.amount.units
       else (request.chosen.price.units * rate + 500_000) / 1_000_000
-    is_billed = board.bills.any((_, bill) => bill.kind == :freight and bill.lines.size >= id)
-    if not is_billed {
-      cents += (request.chosen.freight.units * rate + 500_000) / 1_000_000
+    estimate = (request.chosen.freight.units * rate + 500_000) / 1_000_000
+    freight = board.bills.values().filter(bill => bill.kind == :freight and bill.lines.size >= id)
+    if request.stage != :received or freight.is_empty() {
+      cents += max(estimate - freight.sum(bill => bill.share_of(id, board.rates).units), 0)
     }
   }
 

@@ -12,19 +12,40 @@ pub fn delivered(request: Request, bills: Bills, rates: Rates) -> Money {
     == unshared_cents(request, bills, rates) + shared_cents(request.id, bills, rates)
   claim result >= 0
 
+  // Before the goods are here, no bill takes the cost below the goods and the whole estimate.
+  claim if request.stage != :received {
+    result.units >= goods_cents(request, rates) + quoted_freight_cents(request, rates)
+  }
+
   goods(request, rates) + estimate(request, bills, rates) + billed(request.id, bills, rates)
 }
 
-// The goods, at what was paid or else at today's rate, and any estimate that still stands.
+// The goods, and the part of the freight that no bill has charged. Until they're received, the
+// freight is the larger of its estimate and its shares of freight bills.
 pub spec fn unshared_cents(request: Request, bills: Bills, rates: Rates) -> Int {
-  quote = request.chosen
-  price = request.payment?.amount.units else rates.cents(quote.price, quote.currency)
-  price
-    + if awaits_freight_bill(request, bills) {
-      rates.cents(quote.freight, quote.currency)
+  estimated = quoted_freight_cents(request, rates)
+  charged = freight_cents(request.id, bills, rates)
+  goods_cents(request, rates)
+    + if request.stage != :received {
+      max(estimated, charged) - charged
+    } else if awaits_freight_bill(request, bills) {
+      estimated
     } else {
       0
     }
+}
+
+// What was paid, or else the price at today's rate.
+spec fn goods_cents(request: Request, rates: Rates) -> Int {
+  request.payment?.amount.units else rates.cents(request.chosen.price, request.chosen.currency)
+}
+
+spec fn quoted_freight_cents(request: Request, rates: Rates) -> Int {
+  rates.cents(request.chosen.freight, request.chosen.currency)
+}
+
+spec fn freight_cents(id: Int, bills: Bills, rates: Rates) -> Int {
+  bills.values().sum(bill => if bill.kind == :freight { bill.charge_to(id, rates) } else { 0 })
 }
 
 // The request's share of each bill that lists it, whatever that bill is for.
@@ -47,13 +68,19 @@ pub fn goods(request: Request, rates: Rates) -> Money {
   rates.convert(request.chosen.price, request.chosen.currency)
 }
 
-// The supplier's estimate of the freight stands in until a freight bill covers the request.
+// What's left of the supplier's estimate. Freight bills use it up, since more of them may come.
+// Once the goods are received, any freight bill replaces all of it.
 pub fn estimate(request: Request, bills: Bills, rates: Rates) -> Money {
-  if not is_estimated(request, bills) { return 0 }
-  rates.convert(request.chosen.freight, request.chosen.currency)
+  whole = rates.convert(request.chosen.freight, request.chosen.currency)
+  if request.stage == :received {
+    return if is_unbilled(request, bills) { whole } else { 0 }
+  }
+
+  max(whole - billed_freight(request.id, bills, rates), 0)
 }
 
-pub fn is_estimated(request: Request, bills: Bills) -> Bool {
+// Whether it has an estimate, and its first freight bill is still to come.
+pub fn is_unbilled(request: Request, bills: Bills) -> Bool {
   request.expects_freight_bill
     and request.chosen.freight > 0
     and not bills.any((_, bill) => bill.kind == :freight and bill.covers(request.id))
@@ -61,6 +88,12 @@ pub fn is_estimated(request: Request, bills: Bills) -> Bool {
 
 pub fn billed(id: Int, bills: Bills, rates: Rates) -> Money {
   bills.values().sum(bill => if bill.covers(id) { bill.share_of(id, rates) } else { 0 })
+}
+
+pub fn billed_freight(id: Int, bills: Bills, rates: Rates) -> Money {
+  bills.values().sum(bill => {
+    if bill.kind == :freight and bill.covers(id) { bill.share_of(id, rates) } else { 0 }
+  })
 }
 
 // The part of the delivered cost that has left the bank.
@@ -93,7 +126,7 @@ pub fn standing(request: Request, bills: Bills) -> Standing {
 
 fn is_fully_paid(request: Request, bills: Bills) -> Bool {
   request.payment is not none
-    and not is_estimated(request, bills)
+    and not is_unbilled(request, bills)
     and bills.all((_, bill) => bill.is_paid() or not bill.covers(request.id))
 }
 

@@ -1,5 +1,6 @@
 import ./fixtures { details, nzd_at, nzd_bill, nzd_quote, today }
 import ./money { Payment }
+import ./requests { Stage }
 
 const pump = Request {
   id: 1,
@@ -7,7 +8,7 @@ const pump = Request {
   chosen: nzd_quote("Kiwi", 1000, freight: 400),
 }
 
-test "a freight bill replaces the estimate, and other charges add to it" {
+test "a larger freight bill replaces the estimate, and other charges add to it" {
   var bills = Bills()
   expect delivered(pump, bills, nzd_at(1.5)) == 2100
   bills[1] = nzd_bill(100, [(1, 1)], kind: :charges)
@@ -16,6 +17,16 @@ test "a freight bill replaces the estimate, and other charges add to it" {
   expect delivered(pump, bills, nzd_at(1.5)) == 2250
   bills[3] = nzd_bill(3000, [(1, 10), (2, 20)])
   expect delivered(pump, bills, nzd_at(1.5)) == 3150
+}
+
+test "small freight bills use up the estimate, and replace it only once the goods are received" {
+  var bills = Bills()
+  bills[1] = nzd_bill(10, [(1, 1)])
+  bills[2] = nzd_bill(90, [(1, 1), (2, 2)])
+  bills[3] = nzd_bill(100, [(1, 1)], kind: :charges)
+  request = Request { ..pump, stage: each(Stage.all) }
+  expect (estimate(request, bills, nzd_at(1.5)), delivered(request, bills, nzd_at(1.5)))
+    == if request.stage == :received { (0, 1710) } else { (540, 2250) }
 }
 
 test "a new rate moves the unpaid freight, and not the paid goods" {

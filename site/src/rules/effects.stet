@@ -3,6 +3,7 @@ import ./board { Board }
 import ./cards { Card, card_for }
 import ./costs
 import ./money { Currency, Foreign, Money }
+import ./requests { Request }
 
 pub type Outcome = repriced | returned | overran
 
@@ -34,7 +35,7 @@ pub fn unpaid_in(currency: Currency, board: Board) -> Foreign {
   for _, request in board.requests {
     if request.chosen.currency != currency { continue }
     if request.payment is none { unpaid += request.chosen.price }
-    if costs.is_estimated(request, board.bills) { unpaid += request.chosen.freight }
+    unpaid += estimate_left(request, board)
   }
 
   for _, bill in board.bills {
@@ -42,4 +43,16 @@ pub fn unpaid_in(currency: Currency, board: Board) -> Foreign {
   }
 
   unpaid
+}
+
+// In the quote's currency. The part that bills have used up is counted with those bills.
+fn estimate_left(request: Request, board: Board) -> Foreign {
+  quote = request.chosen
+  if costs.is_unbilled(request, board.bills) { return quote.freight }
+  if costs.estimate(request, board.bills, board.rates) == 0 { return 0 }
+  rate = board.rates.of(quote.currency) else panic("a board has a rate for every quote")
+  used = costs.billed_freight(request.id, board.bills, board.rates)
+      .mul_div(1_000_000, rate.units, :half_up)
+    else panic("it's less than the estimate")
+  quote.freight - Foreign.units(used.units)
 }

@@ -72,17 +72,25 @@ pub fn Ledger.goods(self, id: Int) -> Int {
   purchase.paid else @at_home(purchase.price, purchase.coin)
 }
 
-// In the purchase's own currency.
+// The estimate that counts, in the purchase's own currency.
 fn Ledger.estimate(self, id: Int) -> Int {
+  purchase = @purchases[id]
   is_billed = @invoices.any((_, invoice) => invoice.kind == :freight and invoice.lists(id))
-  if is_billed or not @purchases[id].is_bill_coming { 0 } else { @purchases[id].freight }
+  is_replaced = purchase.stage == :received and (is_billed or not purchase.is_bill_coming)
+  if is_replaced { 0 } else { purchase.freight }
 }
 
-pub fn Ledger.cost(self, id: Int) -> Int {
-  @goods(id)
-    + @at_home(@estimate(id), @purchases[id].coin)
-    + @invoices.values().sum(invoice => @share(invoice, id))
+fn Ledger.shares(self, id: Int, kind: Kind) -> Int {
+  @invoices.values().filter(invoice => invoice.kind == kind).sum(invoice => @share(invoice, id))
 }
+
+fn Ledger.freight(self, id: Int) -> Int {
+  max(@at_home(@estimate(id), @purchases[id].coin), @shares(id, :freight))
+}
+
+pub fn Ledger.estimate_left(self, id: Int) -> Int { @freight(id) - @shares(id, :freight) }
+
+pub fn Ledger.cost(self, id: Int) -> Int { @goods(id) + @freight(id) + @shares(id, :charges) }
 
 pub fn Ledger.paid(self, id: Int) -> Int {
   settled = @invoices.values().filter(invoice => invoice.paid is not none)
@@ -104,9 +112,18 @@ pub fn Ledger.counted(self, budget: Int, standing: Standing) -> Int {
     .sum(id => @cost(id))
 }
 
+// The estimate less its freight bills, in the purchase's own currency.
+fn Ledger.unbilled(self, id: Int) -> Int {
+  (coin, billed) = (@purchases[id].coin, @shares(id, :freight))
+  is_billed = @invoices.any((_, invoice) => invoice.kind == :freight and invoice.lists(id))
+  if is_billed and @estimate_left(id) == 0 { return 0 }
+  rate = if coin == :home { 1_000_000 } else { @millionths[coin] }
+  @estimate(id) - (2_000_000 * billed + rate) / (2 * rate)
+}
+
 pub fn Ledger.unpaid(self, coin: Coin) -> Int {
   ids = @purchases.keys().filter(id => @purchases[id].coin == coin)
-  ids.sum(id => @estimate(id) + if @purchases[id].paid is none { @purchases[id].price } else { 0 })
+  ids.sum(id => @unbilled(id) + if @purchases[id].paid is none { @purchases[id].price } else { 0 })
     + @invoices.values().filter(it => it.coin == coin and it.paid is none).sum(it => it.amount)
 }
 

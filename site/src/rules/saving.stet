@@ -44,12 +44,32 @@ pub Board is StandIn {
     if not is_sound { return none }
     for _, request in requests {
       if request.stage != :approved { continue }
-      cost = costs.delivered(request, bills, rates)
+
+      // Earlier versions costed every request as a received one is now, which is never dearer.
+      cost = costs.delivered(Request { ..request, stage: :received }, bills, rates)
       if not approval.may_be_ordered(request, cost, policy) { return none }
     }
 
-    Board { ministry, rates, policy, budgets, requests, bills, card_order, last_request }
+    reviewed = with_outgrown_returned(requests, bills, rates, policy)
+    Board { ministry, rates, policy, budgets, requests: reviewed, bills, card_order, last_request }
   }
+}
+
+// A saved board has to read the same in every tab and on every day, so a return takes the date of
+// the last entry in the request's history.
+fn with_outgrown_returned(
+  take requests: Map<Int, Request>,
+  bills: Bills,
+  rates: Rates,
+  policy: Policy,
+) -> Map<Int, Request> {
+  for _, edit request in requests {
+    if request.stage != :approved { continue }
+    day = request.history.last()?.day else request.details.raised
+    approval.review(edit request, costs.delivered(request, bills, rates), policy, day)
+  }
+
+  requests
 }
 
 // The checks never cost the purchaser her work: any board that the page can hold passes them.

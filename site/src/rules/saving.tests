@@ -82,7 +82,7 @@ const first_backup: Str = embed "first_backup.json"
 test "a backup from the first version still reads" {
   board = json.decode<Board>(first_backup)
   expect board.requests.values().map(request => board.cost_of(request))
-    == [16_316.39, 7545.61, 21_041.54, 13_286.11, 22_041, 50_694, 20_847.50, 2971.50, 2688, 8248.50]
+    == [16_316.39, 7545.61, 21_041.54, 13_389.15, 22_041, 50_694, 20_847.50, 2971.50, 2688, 8248.50]
 }
 
 test "a saved board with two suppliers that only look alike still reads, and can be mended" {

@@ -184,6 +184,7 @@ fn expect_same_figures(board: Board, ledger: Ledger) {
     (id, purchase) = (card.id, ledger.purchases[card.id])
     expect (card.goods.units, card.cost.units) == (ledger.goods(id), ledger.cost(id))
     expect (card.paid.units, card.standing) == (ledger.paid(id), ledger.standing(id))
+    expect card.estimate.units == ledger.estimate_left(id)
     expect card.request.stage == purchase.stage
     expect card.request.approved_cost.units == purchase.approved
     expect card.route.level == level_of(ledger.cost(id))

@@ -150,7 +150,7 @@ view BillFields(edit draft: Draft<Entered?>) {
     </Field>
   </div>
   <p class="hint">
-    "A freight bill replaces the suppliers' estimates. Duty and port charges come on top."
+    "A freight bill uses up the suppliers' estimates, and replaces them once the goods are received. Duty and port charges come on top."
   </p>
 }
 

@@ -28,9 +28,10 @@ test "a bill's shares and effects show first, and saving it returns what it outg
   tab.type("kg of {autoclave}", "600")
   tab.type("kg of {toner}", "40")
   expect tab.texts(css(".covered .amount")) == ["T$4,359.38", "T$290.62"]
-  expect tab.texts(css(".effects small"))
-    == ["T$20,847.50 → T$22,649.38", "T$2,971.50 → T$2,863.12"]
-  expect tab.texts(css(".effects .amount")) == ["+T$1,801.88", "−T$108.38"]
+
+  // The toner's share is within its estimate of 399.00, so its cost stays.
+  expect tab.texts(css(".effects small")) == ["T$20,847.50 → T$22,649.38"]
+  expect tab.texts(css(".effects .amount")) == ["+T$1,801.88"]
   expect tab.texts(css(".effects .badge")) == ["Would be returned"]
   tab.click("Save bill")
   expect has_toast(tab, "Returned for a new approval: PR-007.")

@@ -151,3 +151,34 @@ test "a new ministry's numbers start at 1, even after Undo and Redo" {
   tab.click("Save budget")
   expect raise(tab, "Anchor") == "PR-001"
 }
+
+// The version in which any freight bill replaced the estimate wrote this. Two pumps of 4,000, with
+// 18,000 of estimated freight and a bill of 10 each, were approved up to 4,210.50. One was ordered.
+const cartage_backup: Str = embed "cartage_backup.json"
+
+test "an earlier version's board opens, and marks what now costs more than was approved" {
+  tab = open_tab("/")
+  if each(true, false) {
+    restore_text(tab, cartage_backup)
+  } else {
+    tab.store(:unsent, "board", cartage_backup)
+    tab.reload()
+  }
+
+  expect tab.count(css(".alert")) == 0
+  expect titles(tab, "approved") == ["Theatre autoclave", "Toner for head office"]
+  expect tab.texts(css(".stage-quoted .cost")).last() == "T$22,000.00 reserved"
+  expect tab.texts(css(".stage-quoted .troubled h3")) == ["Maternity ward beds", "Pump"]
+  expect tab.texts(css(".stage-ordered .progress .danger")) == ["T$17,789.50 over approval"]
+
+  // It can be worked on, and the return is saved just once.
+  tab.click(css(".stage-quoted h3 button", text: "Pump"))
+  tab.click("Record signature of Finance Officer")
+  tab.reload()
+  tab.click(css(".stage-quoted h3 button", text: "Pump"))
+  expect tab.texts(css(".history span"))[..3] == [
+    "Finance Officer signed for up to T$23,100.00",
+    "Returned: T$22,000.00 is over the T$4,210.50 approved",
+    "Approved up to T$4,210.50",
+  ]
+}

@@ -12,7 +12,7 @@ fn open_budgets() -> BrowserTab {
 test "each budget shows its allocation, and what's spent, committed and reserved" {
   expect open_budgets().texts(css(".figures dd")).chunks(4).map(figures => figures.join(" ")) == [
     "T$140,000.00 T$16,316.39 T$0.00 T$71,541.50",
-    "T$75,000.00 T$0.00 T$41,873.26 T$8,248.50",
+    "T$75,000.00 T$0.00 T$41,976.30 T$8,248.50",
     "T$18,000.00 T$0.00 T$0.00 T$5,659.50",
     "T$40,000.00 T$0.00 T$22,041.00 T$0.00",
   ]
@@ -40,11 +40,11 @@ test "the register downloads the rows that a search leaves" {
   tab = open_budgets()
   tab.type(css(".register input[type=search]"), "solar")
   wait(1s)
-  expect tab.texts(css(".register .amount")) == ["T$16,316.39", "T$13,286.11"]
+  expect tab.texts(css(".register .amount")) == ["T$16,316.39", "T$13,389.15"]
   tab.click("Download as CSV")
   expect tab.downloads()[0].text().lines()[1..] == [
     "PR-001,Solar vaccine fridges,Kauri Medical,Medical equipment,received,spent,TOP,13655.40,2660.99,16316.39,16316.39",
-    "PR-004,Clinic solar batteries,Hauraki Solar,Outer island clinics,shipped,committed,TOP,12402.15,883.96,13286.11,12402.15",
+    "PR-004,Clinic solar batteries,Hauraki Solar,Outer island clinics,shipped,committed,TOP,12402.15,987.00,13389.15,12402.15",
   ]
 }
 

@@ -11,6 +11,7 @@ import ./show
 pub view CostSection(card: Card) {
   (request, board) = (card.request, store.current)
   quote = request.chosen
+  is_unbilled = costs.is_unbilled(request, board.bills)
 
   <section class="delivered">
     <header><h3>"Delivered cost"</h3><strong>{show.home(card.cost)}</strong></header>
@@ -31,11 +32,17 @@ pub view CostSection(card: Card) {
           />
         }
       </CostLine>
-      if card.is_estimated {
+      if is_unbilled {
         <CostLine
           name="Freight, as the supplier estimates it"
-          amount={costs.estimate(request, board.bills, board.rates)}
+          amount={card.estimate}
           note={terms(quote.freight, quote.currency, none)}
+        />
+      } else if card.estimate > 0 {
+        <CostLine
+          name="What's left of the freight estimate"
+          amount={card.estimate}
+          note="{terms(quote.freight, quote.currency, none)}, less its freight bills"
         />
       }
       for id, bill in board.bills if bill.covers(card.id) key id {
@@ -46,7 +53,7 @@ pub view CostSection(card: Card) {
         />
       }
     </ul>
-    if request.stage == :received and (card.is_estimated or not request.expects_freight_bill) {
+    if request.stage == :received and (is_unbilled or not request.expects_freight_bill) {
       <label>
         <input
           type="checkbox"

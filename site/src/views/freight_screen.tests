@@ -22,7 +22,7 @@ test "paying the last bill makes a received request spent" {
   expect not tab.is_visible("Delete Wharf storage, 9 days")
   tab.click("Board")
   expect tab.texts(css(".stage-received .cost")) == ["T$16,316.39 spent", "T$7,550.61 spent"]
-  expect budgets_left(tab)[1] == "T$24,873.24 left"
+  expect budgets_left(tab)[1] == "T$24,770.20 left"
 }
 
 test "deleting a freight bill brings the suppliers' estimates back" {

@@ -1,5 +1,5 @@
 // Steps and readings that the page's tests share.
-import test_tabs { BrowserTab, css }
+import test_tabs { BrowserTab, css, role }
 
 pub fn titles(tab: BrowserTab, stage: Str) -> List<Text> { tab.texts(css(".stage-{stage} h3")) }
 
@@ -11,4 +11,16 @@ pub fn has_toast(tab: BrowserTab, text: Str) -> Bool { tab.has_text(css(".toasts
 
 pub fn sign(tab: BrowserTab, signers: [Str]) {
   for signer in signers { tab.click("Record signature of {signer}") }
+}
+
+// Saves a bill in home money that covers one request, and goes back to the board.
+pub fn add_bill(tab: BrowserTab, request: Str, kind: Str, amount: Str) {
+  for label in ["Shipping bills", "New bill"] { tab.click(label) }
+  tab.type("Voyage or invoice", "{kind} of {amount}")
+  tab.type("Charged for", kind)
+  tab.type("Amount", amount)
+  tab.type("Share it out", "Equally")
+  tab.type("Requests on this bill", request)
+  tab.click(role(:option, request))
+  for label in ["Amount", "Save bill", "Board"] { tab.click(label) }
 }

@@ -13,7 +13,7 @@ test "each currency shows its rate, and how much of it is still unpaid" {
   tab = open_rates()
   expect tab.texts(css(".rate")) == ["1.41", "1.55", "2.38", "1.05", "0.0158"]
   expect tab.texts(css(".unpaid"))
-    == ["21,400.00", "13,450.00", "21,300.00", "5,390.00", "1,395,000.00"]
+    == ["21,473.08", "13,450.00", "21,300.00", "5,390.00", "1,395,000.00"]
 }
 
 test "a new rate changes the unpaid amounts, and none that are paid" {
@@ -24,12 +24,12 @@ test "a new rate changes the unpaid amounts, and none that are paid" {
     "PR-004 Clinic solar batteries",
     "PR-010 Clinic roofing iron",
   ]
-  expect budgets_left(tab)[1] == "T$12,252.24 left"
+  expect budgets_left(tab)[1] == "T$12,106.09 left"
   tab.click("Save new rates")
   expect tab.value("New rate for NZD") == ""
   tab.click("Board")
   expect tab.texts(css(".stage-shipped .cost"))
-    == ["T$29,846.15 committed", "T$13,656.00 committed"]
+    == ["T$29,846.15 committed", "T$13,802.15 committed"]
   expect tab.texts(css(".stage-received .cost")) == ["T$16,316.39 spent", "T$7,545.61 committed"]
 }
 

@@ -20,6 +20,9 @@ pub view RequestCard(card: Card) {
     </p>
     <CostBar card={card}/>
     <p class="freight-note">{freight_note(card)}</p>
+    if 0 < card.estimate < card.shipping() {
+      <p class="estimate-left">"{show.home(card.estimate)} of the estimate left"</p>
+    }
     <Progress card={card}/>
   </article>
 }
@@ -35,14 +38,16 @@ pub view RequestLink(id: Int) {
 // The goods and the freight side by side, with a mark at the approved cost.
 pub view CostBar(card: Card) {
   whole = max(card.cost, card.request.approved_cost)
+  billed = card.shipping() - card.estimate
 
   <div class="bar" aria-hidden="true">
     <span class="goods" style.width="{show.percent_of(card.goods, whole)}%"></span>
-    <span
-      class="freight"
-      class.estimated={card.is_estimated}
-      style.width="{show.percent_of(card.shipping(), whole)}%"
-    ></span>
+    if billed > 0 {
+      <span class="freight" style.width="{show.percent_of(billed, whole)}%"></span>
+    }
+    if card.estimate > 0 {
+      <span class="freight estimated" style.width="{show.percent_of(card.estimate, whole)}%"></span>
+    }
     if card.request.stage != :quoted {
       <span class="limit" style.left="{show.percent_of(card.request.approved_cost, whole)}%"></span>
     }
@@ -51,7 +56,7 @@ pub view CostBar(card: Card) {
 
 fn freight_note(card: Card) -> Text {
   if card.shipping() == 0 { return "No freight" }
-  label = if card.is_estimated { "Est. freight" } else { "Freight" }
+  label = if card.estimate > 0 { "Est. freight" } else { "Freight" }
   if card.goods == 0 { return "{label} {show.home(card.shipping())}" }
   "{label} {show.home(card.shipping())} · +{show.percent_of(card.shipping(), card.goods).to_fixed(0)}%"
 }

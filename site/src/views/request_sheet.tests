@@ -41,7 +41,7 @@ test "the sheet adds up the delivered cost, and says when freight lifts the rout
     css(".approval"),
     "The goods alone would take the Small purchase route, but freight lifts it to Standard.",
   )
-  expect tab.is_visible("Counted as reserved in Outer island clinics, which has T$24,878.24 left.")
+  expect tab.is_visible("Counted as reserved in Outer island clinics, which has T$24,775.20 left.")
   tab.click("Close")
   tab.click("Examination couches")
   expect tab.texts(css(".delivered .amount")) == ["T$5,446.00", "T$1,914.61", "T$185.00"]
