@@ -42,6 +42,7 @@ pub type Board {
 
   claim every method { places_only_approved_orders(old self, self) }
   claim every method { approves_only_signed_costs(old self, self) }
+  claim every method { approves_only_quoted_costs(old self, self) }
   claim every method { signs_only_for_what_was_shown(old self, self) }
   claim every method except [take_step] { returns_only_what_outgrew(old self, self) }
   claim every method { keeps_orders(old self, self) }

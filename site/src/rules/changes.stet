@@ -33,6 +33,15 @@ spec fn approves_only_signed_costs(was: Board, now: Board) -> Bool {
   }
 }
 
+// No cost is approved with fewer quotes than its route asks for, unless a reason is recorded.
+spec fn approves_only_quoted_costs(was: Board, now: Board) -> Bool {
+  every id, request in now.requests {
+    if was.requests.get(id) is some(before) and request.approved_cost > before.approved_cost {
+      approval.has_quotes_or_waiver(before, request, was.policy)
+    }
+  }
+}
+
 // A new signature is for no more than the cost and its margin, and none carries over to another
 // supplier or budget.
 spec fn signs_only_for_what_was_shown(was: Board, now: Board) -> Bool {

@@ -6,6 +6,7 @@ pub table Refusal     | message: Str {
   not_a_signer        | "This request's route doesn't ask for that signature."
   needs_quotes        | "It needs more quotes before it can be approved."
   needs_signatures    | "It needs more signatures before it can be approved."
+  needs_reason        | "It's short of quotes, so write down why the new cost should be approved."
   not_approved        | "It has to be approved before it's ordered."
   not_ordered         | "Nothing can be paid for until it's ordered."
   not_received        | "The freight estimate stays until the goods are received."

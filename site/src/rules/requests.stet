@@ -30,6 +30,9 @@ pub data Details is Json { title: Name, category: Name, budget: Int, raised: tim
 // Why some requests that together reach a threshold aren't one purchase that was split up.
 pub data Explanation is Json { ids: List<Int>, threshold: Money, reason: Name }
 
+// Why a cost was approved with fewer quotes than its route asks for.
+pub data Waiver is Json { reason: Name, held: Int, required: Int }
+
 pub type Event =
   | signed(signer: Text, up_to: Money)
   | unsigned(signer: Text)
@@ -42,6 +45,7 @@ pub type Event =
   | paid(amount: Money)
   | payment_taken_back
   | split_explained(Explanation)
+  | quotes_waived(Waiver)
 
 pub data Entry is Json { day: time.Date, event: Event }
 
@@ -121,6 +125,11 @@ fn Request.payment_on_record(self) -> Payment? {
 pub spec fn Request.is_same_purchase(self, other: Request) -> Bool {
   (one, another) = (@chosen.supplier, other.chosen.supplier)
   @details.budget == other.details.budget and (one == another or is_same_name(one, another))
+}
+
+// What the history has gained since an earlier version of the request.
+pub spec fn Request.events_since(self, was: Request) -> [Event] {
+  @history[min(was.history.size, @history.size)..].map(entry => entry.event)
 }
 
 pub fn Request.note(edit self, day: time.Date, event: Event) { @history.push(Entry { day, event }) }

@@ -4,7 +4,9 @@ import ./approval
 import ./money { Amount, Money, Payment }
 import ./policy { Policy }
 import ./refusals { Refusal }
-import ./requests { Details, Explanation, Quote, Request, Signature, Stage, is_same_name }
+import ./requests {
+  Details, Explanation, Quote, Request, Signature, Stage, Waiver, is_same_name, name_key,
+}
 
 pub type Step =
   | describe(Details)
@@ -15,7 +17,7 @@ pub type Step =
   | sign(signer: Text)
   | unsign(signer: Text)
   | move(to: Stage)
-  | approve_overrun
+  | approve_overrun(reason: Text)
   | pay(Amount)
   | take_back_payment
   | expect_freight_bill(Bool)
@@ -40,6 +42,10 @@ pub fn take_step(edit request: Request, step: Step, facts: Facts) {
     approval.has_signatures(request, request.approved_cost, facts.policy)
       and request.signatures == was.signatures
       and facts.policy.is_within_margin(request.approved_cost, facts.cost)
+  }
+
+  claim if succeeds and request.approved_cost > max(was.approved_cost, 0) {
+    approval.has_quotes_or_waiver(was, request, facts.policy)
   }
 
   claim if succeeds {
@@ -82,7 +88,7 @@ pub fn take_step(edit request: Request, step: Step, facts: Facts) {
     :sign(signer) => sign(edit request, signer, facts)
     :unsign(signer) => unsign(edit request, signer, facts.today)
     :move(to) => move(edit request, to, facts)
-    :approve_overrun => approve_overrun(edit request, facts)
+    :approve_overrun(reason) => approve_overrun(edit request, reason, facts)
     :pay(amount) => pay(edit request, amount, facts.today)
     :take_back_payment => take_back_payment(edit request, facts.today)
     :expect_freight_bill(is_expected) => expect_freight_bill(edit request, is_expected)
@@ -207,11 +213,18 @@ fn approve(edit request: Request, facts: Facts) {
   request.note(facts.today, :approved(approved_cost))
 }
 
-// It's too late to ask for more quotes, so an overrun needs only signatures.
-fn approve_overrun(edit request: Request, facts: Facts) {
+// It's too late to ask for more quotes, so a written reason stands in for any that are missing.
+fn approve_overrun(edit request: Request, reason: Str, facts: Facts) {
   claim if succeeds and (old request).is_sound() { request.is_sound() }
 
   if not approval.is_overrun(request, facts.cost) { fail Refusal.already_approved }
+  (held, required) = (request.quote_count(), facts.policy.route(facts.cost).quotes)
+  if held < required {
+    // A reason that's all invisible characters is as blank as one that's all spaces.
+    if reason.is_blank() or name_key(reason).is_empty() { fail Refusal.needs_reason }
+    request.note(facts.today, :quotes_waived(Waiver { reason, held, required }))
+  }
+
   approve(edit request, facts)
 }
 

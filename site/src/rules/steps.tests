@@ -66,10 +66,30 @@ test "an approved request's quotes and budget are locked" {
   expect after(approved, 1000, [step]) fails Refusal.already_approved
 }
 
-test "an overrun is approved again by signatures alone" {
-  ordered = after(pump, 1000, [head, :move(:approved), :move(:ordered)])
-  expect after(ordered, 6000, [head, :approve_overrun]) fails Refusal.needs_signatures
-  expect after(ordered, 6000, [head, finance, :approve_overrun]).approved_cost == 6300
+const ordering: List<Step> = [head, :move(:approved), :move(:ordered)]
+
+fn waivers(request: Request) -> List<Waiver> {
+  request.history.filter_map(entry => if entry.event is :quotes_waived(it) { it } else { none })
+}
+
+test "an overrun that has its route's quotes is approved again by signatures alone" {
+  ordered = after(pump, 1000, [Step.add_quote(nzd_quote("Tasman", 1200))] + ordering)
+  approve = Step.approve_overrun(each("", "Nobody asked"))
+  expect after(ordered, 6000, [head, approve]) fails Refusal.needs_signatures
+  approved = after(ordered, 6000, [head, finance, approve])
+  expect approved.approved_cost == 6300 and waivers(approved).is_empty()
+}
+
+test "an overrun that's short of quotes needs a reason as well, each time" {
+  ordered = after(pump, 1000, ordering)
+  (blank, given) = (Step.approve_overrun(each("", " \n", "\u{ad}")), Step.approve_overrun("Urgent"))
+  expect after(ordered, 4999.99, [head, blank]).approved_cost == 4999.99
+  expect after(ordered, 5000, [head, finance, blank]) fails Refusal.needs_reason
+  expect after(ordered, 5000, [head, given]) fails Refusal.needs_signatures
+  waived = after(ordered, 5000, [head, finance, given])
+  expect waived.approved_cost == 5250
+  expect waivers(waived) == [Waiver { reason: "Urgent", held: 1, required: 2 }]
+  expect after(waived, 6000, [head, finance, blank]) fails Refusal.needs_reason
 }
 
 test "only an order is paid, only once, and a paid one can't be canceled" {

@@ -78,7 +78,10 @@ fn Office.approve(edit self, id: Int) {
   needed = [1, 2, 3, 5][level_of(cost)]
   for i, signer in signers { _ = @step(id, is_open and i < needed, :sign(signer)) }
 
-  if not @step(id, is_open, if is_quoted { :move(:approved) } else { :approve_overrun }) { return }
+  if not @step(id, is_open, if is_quoted { :move(:approved) } else { :approve_overrun("") }) {
+    return
+  }
+
   @ledger.purchases[id].approved = signed_for(cost)
   if is_quoted { @ledger.purchases[id].stage = :approved }
 }

@@ -1,9 +1,12 @@
 // The route that a request's cost calls for, and who has signed.
+import editing { Draft }
 import icons { Icon }
 import locale
 import ../rules/approval
 import ../rules/cards { Card }
+import ../rules/requests { Name }
 import ../store
+import ./forms { Field, FormButtons, FormDialog }
 import ./show
 
 pub view ApprovalSection(card: Card) {
@@ -29,16 +32,49 @@ pub view ApprovalSection(card: Card) {
         <Signer card={card} signer={signer} is_open={is_open}/>
       }
     </ul>
-    if card.is_overrun() {
-      <button
-        class="primary"
-        disabled={not card.is_ready_to_approve()}
-        on.click={store.take_step(card.id, :approve_overrun)}
-      >
-        "Approve the new cost"
-      </button>
-    }
+    if card.is_overrun() { <OverrunButton card={card}/> }
   </section>
+}
+
+// The form goes with this view once the cost is approved, and stays open if that's refused.
+view OverrunButton(card: Card) {
+  var is_waiving = false
+
+  fn approve() {
+    if card.missing_quotes() > 0 {
+      @is_waiving = true
+    } else {
+      store.take_step(card.id, :approve_overrun(""))
+    }
+  }
+
+  if card.missing_quotes() > 0 { <p class="hint">{shortfall(card)}</p> }
+  <button class="primary" disabled={not card.is_ready_to_approve()} on.click={approve()}>
+    "Approve the new cost"
+  </button>
+  if @is_waiving { <WaiverForm card={card} on.close={@is_waiving = false}/> }
+}
+
+fn shortfall(card: Card) -> Text {
+  "It has {card.request.quote_count()} of the {card.route.name} route's {card.route.quotes} quotes, so approving the new cost takes a written reason."
+}
+
+data Entered { reason: Name }
+
+view WaiverForm(card: Card, on.close) {
+  var draft = Draft<Entered>.blank()
+
+  fn save(entered: Entered) { store.take_step(card.id, :approve_overrun(entered.reason)) }
+
+  <FormDialog title="Waive the missing quotes" on.close={on.close()}>
+    <form edits={edit @draft} key={card.id} on.submit={save(form)}>
+      <Field label="Reason for approving without them">
+        <textarea autofocus value={edit @draft.reason}></textarea>
+      </Field>
+      <p class="hint">"{shortfall(card)} It goes in the request's history."</p>
+      <FormButtons submit="Approve with this reason" on.cancel={on.close()}/>
+    </form>
+  </FormDialog>
 }
 
 // Once it's approved, what matters is who did sign, whatever the table has asked for since.

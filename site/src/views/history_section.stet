@@ -21,6 +21,8 @@ fn describe(event: Event) -> Text {
     :unsigned(signer) => "Signature of {signer} removed"
     :signatures_cleared => "Signatures cleared, since the supplier or the budget changed"
     :approved(up_to) => "Approved up to {show.home(up_to)}"
+    :quotes_waived(waiver) =>
+      "Quotes waived, with {waiver.held} of {waiver.required} quotes held: {waiver.reason}"
     :outgrew(cost, approved) =>
       "Returned: {show.home(cost)} is over the {show.home(approved)} approved"
     :route_changed => "Returned: its route now asks for more quotes or signatures"

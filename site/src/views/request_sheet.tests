@@ -1,5 +1,5 @@
 import test_tabs { css, open_tab }
-import ./helpers { has_toast, sign, next_step, titles }
+import ./helpers { add_bill, has_toast, sign, next_step, titles }
 
 with test_tabs
 
@@ -48,14 +48,36 @@ test "the sheet adds up the delivered cost, and says when freight lifts the rout
   expect next_step(tab) == "T$7,360.61 is paid, and T$185.00 is still to pay."
 }
 
-test "an overrun is signed for on the route of its new cost" {
+test "an overrun is signed for on the route of its new cost, with a reason if it lacks quotes" {
   tab = open_tab("/")
   tab.click("Rainwater tanks, 5,000 L")
   sign(tab, ["Head of Division", "Finance Officer"])
   expect tab.is_disabled("Approve the new cost")
   sign(tab, ["Chief Executive"])
   tab.click("Approve the new cost")
+  tab.type("Reason for approving without them", " ")
+  tab.click("Approve with this reason")
+  expect tab.count(css(".field-error")) == 1
+  tab.type("Reason for approving without them", "Freight was billed by volume")
+  tab.click("Approve with this reason")
   expect next_step(tab) == "T$0.00 is paid, and T$21,041.54 is still to pay."
+  expect tab.count(css(".form-dialog")) == 0
+  tab.reload()
+  tab.click("Rainwater tanks, 5,000 L")
+  expect tab.texts(css(".history span"))[..2] == [
+    "Approved up to T$22,093.61",
+    "Quotes waived, with 2 of 3 quotes held: Freight was billed by volume",
+  ]
+}
+
+test "an overrun that has its route's quotes needs no reason" {
+  tab = open_tab("/")
+  add_bill(tab, "PR-005 Ambulance boat outboard", "Duty and port charges", "3306.15")
+  tab.click("Ambulance boat outboard")
+  sign(tab, ["Head of Division", "Finance Officer", "Chief Executive"])
+  tab.click("Approve the new cost")
+  expect tab.texts(css(".history span"))[..2]
+    == ["Approved up to T$26,614.50", "Chief Executive signed for up to T$26,614.50"]
 }
 
 test "canceling an overrun order returns it, and a paid order can't be canceled" {
