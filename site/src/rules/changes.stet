@@ -43,7 +43,7 @@ spec fn approves_only_quoted_costs(was: Board, now: Board) -> Bool {
 }
 
 // A new signature is for no more than the cost and its margin, and none carries over to another
-// supplier or budget.
+// title, supplier or budget.
 spec fn signs_only_for_what_was_shown(was: Board, now: Board) -> Bool {
   every id, request in now.requests {
     if was.requests.get(id) is some(before) {
@@ -71,13 +71,14 @@ spec fn returns_only_what_outgrew(was: Board, now: Board) -> Bool {
   }
 }
 
-// An order can't be deleted. From its approval on, a request keeps its quotes and its budget.
+// An order can't be deleted. From its approval on, a request keeps its title, quotes and budget.
 spec fn keeps_orders(was: Board, now: Board) -> Bool {
   every id, before in was.requests {
     if now.requests.get(id) is some(request) {
       if before.stage != :quoted {
         request.chosen == before.chosen
           and request.other_quotes == before.other_quotes
+          and request.details.title == before.details.title
           and request.details.budget == before.details.budget
       }
     } else {
@@ -90,11 +91,11 @@ spec fn keeps_requests(was: Board, now: Board) -> Bool {
   every id, _ in was.requests { now.requests.has(id) }
 }
 
-// A history is only added to, and a number isn't given to a second request.
+// A history is only added to, and has each edit. A number isn't given to a second request.
 spec fn keeps_records(was: Board, now: Board) -> Bool {
   now.last_request >= was.last_request and every id, request in now.requests {
     if was.requests.get(id) is some(before) {
-      request.history.starts_with(before.history)
+      request.history.starts_with(before.history) and request.records_edits_since(before)
     } else {
       id > was.last_request
     }

@@ -58,6 +58,13 @@ spec fn awaits_freight_bill(request: Request, bills: Bills) -> Bool {
     and every _, bill in bills { bill.kind != :freight or not bill.lists(request.id) }
 }
 
+// What it would cost if it were received now, which is never more than it costs today.
+pub fn once_received(request: Request, bills: Bills, rates: Rates) -> Money {
+  claim if delivered(request, bills, rates) returns cost { result <= cost }
+
+  goods(request, rates) + unbilled_estimate(request, bills, rates) + billed(request.id, bills, rates)
+}
+
 // What a quote would cost delivered, going by its supplier's own estimate.
 pub fn quoted(quote: Quote, rates: Rates) -> Money {
   rates.convert(quote.price, quote.currency) + rates.convert(quote.freight, quote.currency)
@@ -71,12 +78,14 @@ pub fn goods(request: Request, rates: Rates) -> Money {
 // What's left of the supplier's estimate. Freight bills use it up, since more of them may come.
 // Once the goods are received, any freight bill replaces all of it.
 pub fn estimate(request: Request, bills: Bills, rates: Rates) -> Money {
+  if request.stage == :received { return unbilled_estimate(request, bills, rates) }
   whole = rates.convert(request.chosen.freight, request.chosen.currency)
-  if request.stage == :received {
-    return if is_unbilled(request, bills) { whole } else { 0 }
-  }
-
   max(whole - billed_freight(request.id, bills, rates), 0)
+}
+
+fn unbilled_estimate(request: Request, bills: Bills, rates: Rates) -> Money {
+  if not is_unbilled(request, bills) { return 0 }
+  rates.convert(request.chosen.freight, request.chosen.currency)
 }
 
 // Whether it has an estimate, and its first freight bill is still to come.

@@ -46,6 +46,9 @@ pub type Event =
   | payment_taken_back
   | split_explained(Explanation)
   | quotes_waived(Waiver)
+  | title_changed(from: Text, to: Text)
+  | category_changed(from: Text, to: Text)
+  | date_changed(from: time.Date, to: time.Date)
 
 pub data Entry is Json { day: time.Date, event: Event }
 
@@ -121,10 +124,22 @@ fn Request.payment_on_record(self) -> Payment? {
   Payment { day: entry.day, amount: try Amount.of(amount) }
 }
 
-// People sign for one supplier and one budget. Correcting a name's spelling doesn't change either.
+// People sign for one thing, from one supplier and one budget. Retyping a name changes none of them.
 pub spec fn Request.is_same_purchase(self, other: Request) -> Bool {
-  (one, another) = (@chosen.supplier, other.chosen.supplier)
-  @details.budget == other.details.budget and (one == another or is_same_name(one, another))
+  reads_the_same(@details.title, other.details.title)
+    and reads_the_same(@chosen.supplier, other.chosen.supplier)
+    and @details.budget == other.details.budget
+}
+
+spec fn reads_the_same(one: Str, other: Str) -> Bool { one == other or is_same_name(one, other) }
+
+// Any change to the title, the kind of goods or the date raised has gone in the history.
+pub spec fn Request.records_edits_since(self, was: Request) -> Bool {
+  (before, after, events) = (was.details, @details, @events_since(was))
+  (before.title == after.title or events.has(:title_changed(before.title, after.title)))
+    and (before.category == after.category
+      or events.has(:category_changed(before.category, after.category)))
+    and (before.raised == after.raised or events.has(:date_changed(before.raised, after.raised)))
 }
 
 // What the history has gained since an earlier version of the request.

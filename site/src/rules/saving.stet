@@ -45,8 +45,8 @@ pub Board is StandIn {
     for _, request in requests {
       if request.stage != :approved { continue }
 
-      // Earlier versions costed every request as a received one is now, which is never dearer.
-      cost = costs.delivered(Request { ..request, stage: :received }, bills, rates)
+      // Earlier versions costed every request as a received one is now.
+      cost = costs.once_received(request, bills, rates)
       if not approval.may_be_ordered(request, cost, policy) { return none }
     }
 

@@ -59,6 +59,7 @@ pub fn take_step(edit request: Request, step: Step, facts: Facts) {
   claim if was.stage != :quoted {
     request.chosen == was.chosen
       and request.other_quotes == was.other_quotes
+      and request.details.title == was.details.title
       and request.details.budget == was.details.budget
   }
 
@@ -77,6 +78,7 @@ pub fn take_step(edit request: Request, step: Step, facts: Facts) {
   }
 
   claim request.history.starts_with(was.history)
+  claim if succeeds { request.records_edits_since(was) }
   claim if succeeds { pays_as_told(was, request, step, facts.today) }
 
   match step {
@@ -109,19 +111,31 @@ fn check_is_quoted(request: Request) {
   if request.stage != :quoted { fail Refusal.already_approved }
 }
 
-// People sign for one supplier and one budget, so a change to either needs their signatures again.
+// People sign for one title, supplier and budget, so a change to any needs their signatures again.
 fn clear_signatures(edit request: Request, today: time.Date) {
   if not request.signatures.is_empty() { request.note(today, :signatures_cleared) }
   request.signatures = []
 }
 
 fn describe(edit request: Request, details: Details, today: time.Date) {
-  if details.budget != request.details.budget {
-    check_is_quoted(request)
+  was = copy request.details
+  if details.title != was.title or details.budget != was.budget { check_is_quoted(request) }
+  if details.budget != was.budget or not is_same_name(details.title, was.title) {
     clear_signatures(edit request, today)
   }
 
   request.details = details
+  if details.title != was.title {
+    request.note(today, :title_changed(was.title, details.title))
+  }
+
+  if details.category != was.category {
+    request.note(today, :category_changed(was.category, details.category))
+  }
+
+  if details.raised != was.raised {
+    request.note(today, :date_changed(was.raised, details.raised))
+  }
 }
 
 fn add_quote(edit request: Request, quote: Quote) {

@@ -55,13 +55,32 @@ test "another supplier or budget needs new signatures, and a corrected price doe
   expect after(signed, 1000, [:revise_quote("Kiwi", nzd_quote("Kiwi", 990))]).signatures.size == 1
 }
 
-test "an approved request's quotes and budget are locked" {
+test "a new title needs new signatures, even after a return, and a retyped one doesn't" {
+  steps: List<Step> = each([head], [head, :move(:approved), :move(:quoted)])
+  signed = after(pump, 1000, steps)
+  expect after(signed, 1000, [:describe(details("Car"))]).signatures.is_empty()
+  expect after(signed, 1000, [:describe(details(" PUMP"))]).signatures.size == 1
+}
+
+test "the kind and the date change at any stage, and just what changed goes in the history" {
+  signed = after(pump, 1000, [head, :move(:approved), :move(each(Stage.all))])
+  raised = today.plus_days(-9) else panic("that's a date")
+  edited = after(signed, 1000, [:describe(Details { ..pump.details, category: "pump", raised })])
+  expect (edited.stage, edited.signatures) == (signed.stage, signed.signatures)
+  expect edited.history[signed.history.size..].map(entry => entry.event)
+    == [:category_changed("Pump", "pump"), :date_changed(today, raised)]
+  expect after(edited, 1000, [:describe(edited.details)]) == edited
+}
+
+test "an approved request's title, quotes and budget are locked" {
   approved = after(pump, 1000, [:add_quote(nzd_quote("Tasman", 900)), head, :move(:approved)])
   step = each(
     Step.choose_quote("Tasman"),
     :remove_quote("Tasman"),
     :revise_quote("Kiwi", nzd_quote("Kiwi", 2000)),
     :describe(details("Pump", budget: 2)),
+    :describe(details("Car")),
+    :describe(details("PUMP")),
   )
   expect after(approved, 1000, [step]) fails Refusal.already_approved
 }

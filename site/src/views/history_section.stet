@@ -19,7 +19,10 @@ fn describe(event: Event) -> Text {
   match event {
     :signed(signer, up_to) => "{signer} signed for up to {show.home(up_to)}"
     :unsigned(signer) => "Signature of {signer} removed"
-    :signatures_cleared => "Signatures cleared, since the supplier or the budget changed"
+    :signatures_cleared => "Signatures cleared, since the title, the supplier or the budget changed"
+    :title_changed(from, to) => "Title changed from “{from}” to “{to}”"
+    :category_changed(from, to) => "Kind of goods changed from “{from}” to “{to}”"
+    :date_changed(from, to) => "Date raised changed from {locale.date(from)} to {locale.date(to)}"
     :approved(up_to) => "Approved up to {show.home(up_to)}"
     :quotes_waived(waiver) =>
       "Quotes waived, with {waiver.held} of {waiver.required} quotes held: {waiver.reason}"

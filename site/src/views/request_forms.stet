@@ -46,6 +46,13 @@ pub view DetailsForm(request: Request, on.close) {
   <FormDialog title="Edit details" on.close={on.close()}>
     <form edits={edit @draft} key={request.id} on.submit={save(form)}>
       <DetailsFields details={edit @draft}/>
+      <p class="hint">
+        if request.stage == :quoted {
+          "People sign for what is being bought, so a new title or budget clears their signatures."
+        } else {
+          "It has been approved, so only the kind of goods and the date can change."
+        }
+      </p>
       <FormButtons submit="Save details" on.cancel={on.close()}/>
     </form>
   </FormDialog>

@@ -1,4 +1,6 @@
+import json
 import test_tabs { BrowserTab, css, open_tab }
+import ../rules/fixtures { approve, clinic, details, nzd_quote }
 import ./helpers { budgets_left, has_toast, next_step, titles }
 
 with test_tabs
@@ -99,4 +101,59 @@ test "a doubled space doesn't turn one supplier into the second quote that a rou
   tab.click("Save quote")
   expect next_step(tab) == "It still needs 1 quote, 1 signature."
   expect has_toast(tab, "That supplier has already quoted for this request.")
+}
+
+// The request's sheet has to be open.
+fn edit_detail(tab: BrowserTab, field: Str, text: Str) {
+  for label in ["More for this request", "Edit details"] { tab.click(label) }
+  tab.type(field, text)
+  tab.click("Save details")
+}
+
+test "an approved request can't be renamed" {
+  tab = open_tab("/")
+  tab.click("Theatre autoclave")
+  edit_detail(tab, "What is being bought", "Minister's car")
+  expect has_toast(tab, "It's already approved. Send it back to Quoted to change that.")
+  tab.reload()
+  expect titles(tab, "approved") == ["Theatre autoclave", "Toner for head office"]
+}
+
+test "a new title clears the signatures unless it's the same name, and the history has each" {
+  tab = open_tab("/")
+  tab.click("Clinic roofing iron")
+  edit_detail(tab, "What is being bought", "clinic roofing IRON")
+  expect next_step(tab) == "It still needs 1 quote, 1 signature."
+  edit_detail(tab, "What is being bought", "Minister's car")
+  expect next_step(tab) == "It still needs 1 quote, 2 signatures."
+  edit_detail(tab, "Kind of goods", "Vehicles")
+  expect tab.texts(css(".history span"))[..4] == [
+    "Kind of goods changed from “Building” to “Vehicles”",
+    "Title changed from “clinic roofing IRON” to “Minister's car”",
+    "Signatures cleared, since the title, the supplier or the budget changed",
+    "Title changed from “Clinic roofing iron” to “clinic roofing IRON”",
+  ]
+}
+
+test "a new date leaves a request approved, and its history shows how the flag was cleared" {
+  tab = open_tab("/")
+  tab.click("Toner for head office")
+  raised = tab.texts(css(".history time")).last() else panic("it was raised")
+  expect tab.count(css(".split-flag")) == 2
+  edit_detail(tab, "Raised on", "2026-01-01")
+  expect tab.texts(css(".stages [aria-current]")) == ["Approved"]
+  expect tab.count(css(".split-flag")) == 0
+  expect tab.texts(css(".history span"))[0] == "Date raised changed from {raised} to Jan 1, 2026"
+}
+
+test "spaces around a saved title don't count as an edit of it" {
+  var board = clinic()
+  approve(edit board, board.add_request(details(" Pump "), nzd_quote("Kiwi", 10)))
+  tab = open_tab("/")
+  tab.store(:unsent, "board", json.encode(board))
+  tab.reload()
+  tab.click("Pump")
+  edit_detail(tab, "Raised on", "2026-01-01")
+  expect tab.texts(css(".history span"))[..2]
+    == ["Date raised changed from Jan 8, 2027 to Jan 1, 2026", "Approved up to T$21.00"]
 }
