@@ -261,7 +261,10 @@ main > .alert { margin-bottom: 1rem }
 .legend .end { margin-left: auto }
 .swatch.limit { width: 2px; background: var(--foreground) }
 
-.flags { display: grid; gap: 0.4rem; max-height: 15rem; margin-bottom: 0.7rem; overflow-y: auto }
+.flag-count { display: flex; align-items: baseline; gap: 0.8rem; margin: 0 0 0.4rem; font-size: 0.87rem }
+.flag-count > span { font-weight: 600 }
+.flags { display: grid; gap: 0.4rem; margin-bottom: 0.7rem }
+.flags.all { max-height: 70vh; overflow-y: auto }
 .flags .split-flag { margin: 0 }
 .split-flag {
   display: flex;

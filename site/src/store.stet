@@ -11,7 +11,7 @@ import ./rules/cards { Card, cards_of }
 import ./rules/effects { effects_of }
 import ./rules/refusals { Refusal }
 import ./rules/sample { sample_board }
-import ./rules/splits { find_splits }
+import ./rules/splits { find_splits, newest_first }
 import ./rules/steps { Step }
 
 const key = "board"
@@ -31,8 +31,10 @@ pub live can_undo = @history.can_undo()
 pub live can_redo = @history.can_redo()
 pub live all_cards = cards_of(@current)
 
-pub live flagged =
-  find_splits(@all_cards, @current.policy).filter(split => not split.is_explained(@all_cards))
+pub live flagged = newest_first(
+  find_splits(@all_cards, @current.policy).filter(split => not split.is_explained(@all_cards)),
+  @current.requests,
+)
 
 pub live budget_lines = lines_for(@current.budgets, @all_cards)
 

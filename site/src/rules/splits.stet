@@ -3,7 +3,7 @@ import time
 import ./cards { Card }
 import ./money { Money }
 import ./policy { Policy }
-import ./requests { name_key }
+import ./requests { Request, name_key }
 
 pub type Likeness = category | supplier
 
@@ -60,6 +60,14 @@ fn is_soon_after(first: Card, card: Card, policy: Policy) -> Bool {
   0
     <= time.days_between(first.request.details.raised, card.request.details.raised)
     <= policy.split_days
+}
+
+// They go by the latest date raised among their requests, and then by their highest number.
+pub fn newest_first(splits: [Split], requests: Map<Int, Request>) -> List<Split> {
+  splits.sorted_by(split => {
+    latest = split.ids.map(id => requests[id].details.raised).max()
+    (latest else panic("a split has requests"), split.ids.max() else panic("a split has requests"))
+  }).reversed()
 }
 
 // An explanation doesn't stretch to a request that has joined since, or to a higher threshold.

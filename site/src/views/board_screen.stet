@@ -10,7 +10,7 @@ import ./first_steps { FirstSteps }
 import ./request_card { RequestCard }
 import ./request_sheet
 import ./show
-import ./split_flag { SplitFlag }
+import ./split_flag { NewestFlags }
 
 live arranged =
   store.all_cards.sorted_by(card => store.current.card_order.find(card.id) else Int.max_value())
@@ -47,9 +47,7 @@ pub view BoardScreen() {
   <section class="budget-strip" aria-label="What each budget has left">
     for line in store.budget_lines { <BudgetTile name={line.name} balance={line.balance}/> }
   </section>
-  <div class="flags">
-    for split in store.flagged key split.ids { <SplitFlag split={split}/> }
-  </div>
+  if not store.flagged.is_empty() { <NewestFlags/> }
   if store.all_cards.is_empty() { <FirstSteps/> }
   <div class="board">
     for index, stage in Stage.all key stage {

@@ -8,9 +8,39 @@ import ./forms { Field, FormButtons, FormDialog }
 import ./request_card { RequestLink }
 import ./show
 
-pub view SplitFlag(split: Split) {
+const flags_shown = 3
+
+pub view NewestFlags() {
+  var shows_all = false
+
+  count = store.flagged.size
+
+  <p class="flag-count">
+    <span>{count.with_noun("possible split order", "possible split orders")}</span>
+    if count > flags_shown {
+      <button class="link" aria-expanded={@shows_all} on.click={@shows_all = not @shows_all}>
+        if @shows_all { "Show only the newest" } else { "Show all" }
+      </button>
+    }
+  </p>
+  <div class="flags" class.all={@shows_all and count > flags_shown}>
+    for rank, split in store.flagged key split.ids {
+      <SplitFlag split={split} is_in_sight={@shows_all or rank < flags_shown}/>
+    }
+  </div>
+}
+
+// Its form stays open even if another tab's newer flag pushes this one out of sight.
+pub view SplitFlag(split: Split, is_in_sight: Bool = true) {
   var is_explaining = false
 
+  if is_in_sight { <Flag split={split} on.explain={@is_explaining = true}/> }
+  if @is_explaining {
+    <ExplanationForm split={split} on.close={@is_explaining = false}/>
+  }
+}
+
+view Flag(split: Split, on.explain) {
   route = store.current.policy.route(split.total)
 
   <aside class="split-flag">
@@ -31,11 +61,8 @@ pub view SplitFlag(split: Split) {
         "Together they cost {show.home(split.total)}, which reaches the {show.home(split.threshold)} threshold of the {route.name} route."
       </p>
     </div>
-    <button class="small" on.click={@is_explaining = true}>"Explain"</button>
+    <button class="small" on.click={on.explain()}>"Explain"</button>
   </aside>
-  if @is_explaining {
-    <ExplanationForm split={split} on.close={@is_explaining = false}/>
-  }
 }
 
 data Entered { reason: Name }

@@ -1,4 +1,8 @@
-import test_tabs { css, open_tab }
+import json
+import test_tabs { BrowserTab, css, open_tab, wait }
+import time
+import ../rules/fixtures { clinic, details, nzd_quote }
+import ../rules/requests { Details }
 
 with test_tabs
 
@@ -46,4 +50,82 @@ test "a shorter period leaves the toner unflagged" {
   tab.click("Save margin and period")
   tab.click("Board")
   expect tab.count(css(".split-flag")) == 0
+}
+
+// Each request is a kind of goods, a supplier and a day in June, and costs 3,000.
+fn saved_board(requests: [(Str, Str, Int)]) -> Text {
+  var board = clinic()
+  for (kind, supplier, day) in requests {
+    raised = time.Date.of(2026, 6, day) else panic("that's a date")
+    _ = board.add_request(Details { ..details(kind), raised }, nzd_quote(supplier, 1500))
+  }
+
+  json.encode(board)
+}
+
+fn open_board(requests: [(Str, Str, Int)]) -> BrowserTab {
+  tab = open_tab("/")
+  tab.store(:unsent, "board", saved_board(requests))
+  tab.reload()
+  tab
+}
+
+// A pair of requests for each day, which is named by its letter.
+fn pairs(days: [Int]) -> List<(Str, Str, Int)> {
+  names = ["A", "B", "C", "D", "E"]
+  days.flat_map(day => List.filled(2, (names[day - 1], names[day - 1], day)))
+}
+
+// What the requests of each flag have in common.
+fn flags(tab: BrowserTab, place: Str = ".flags") -> Text {
+  tab.texts(css("{place} .reason")).map(text => text.cut('.').0.words().list()[3]).join(" ")
+}
+
+test "the board shows the three newest flags and counts them all" {
+  tab = open_board(pairs(each([1, 2, 3, 4, 5], [4, 1, 5, 3, 2])))
+  expect flags(tab) == "E D C" and tab.is_visible("5 possible split orders")
+  tab.click("Show all")
+  expect flags(tab) == "E D C B A"
+  tab.click("Show only the newest")
+  for left in [("D C B", "4 possible split orders"), ("C B A", "3 possible split orders")] {
+    expect tab.is_visible("Show all")
+    wait(1s)
+    tab.click(css(".split-flag:first-child > button"))
+    tab.type("Why they're separate purchases", "Two islands")
+    tab.click("Clear the flag")
+    expect flags(tab) == left.0 and tab.is_visible(left.1)
+  }
+
+  expect not tab.is_visible("Show all")
+}
+
+test "a flag goes by its latest date, and on a tie by its highest number" {
+  tab = open_board([
+    ("A", "A", 9), ("A", "A", 1),
+    ("B", "B", 5), ("C", "C", 5), ("C", "C", 4), ("B", "B", 2),
+  ])
+  expect flags(tab) == "A B C"
+}
+
+test "a request's sheet shows all of its flags, even those that the board has no room for" {
+  shared = [("Paint", "Kiwi", 1), ("Paint", "Moa", 1), ("Nails", "Kiwi", 2)]
+  tab = open_board(pairs([3, 4, 5]) + shared)
+  expect flags(tab) == "E D C"
+  tab.click("Show all")
+  tab.click("PR-008 Paint")
+  expect flags(tab, place: "dialog") == "Paint"
+  for label in ["Close", "Show only the newest"] { tab.click(label) }
+  tab.click(css(".stage-quoted li:nth-child(7) h3 button"))
+  expect flags(tab, place: "dialog") == "Kiwi Paint"
+}
+
+test "an explanation that's being typed outlasts another tab's newer flag" {
+  tab = open_board(pairs([1, 2, 3]))
+  tab.click(css(".split-flag:last-child > button"))
+  tab.type("Why they're separate purchases", "Two islands")
+  tab.store(:unsent, "board", saved_board(pairs([1, 2, 3, 4])))
+  wait(1s)
+  expect flags(tab) == "D C B" and tab.is_visible("4 possible split orders")
+  tab.click("Clear the flag")
+  expect flags(tab) == "D C B" and tab.is_visible("3 possible split orders")
 }
