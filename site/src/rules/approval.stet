@@ -21,12 +21,14 @@ pub fn has_quotes(request: Request, cost: Money, policy: Policy) -> Bool {
 // `now` has the quotes that its approved cost calls for. Or else its history has gained a waiver
 // since `was`, with the number of quotes that it has and the most that any band of its route asks.
 pub spec fn has_quotes_or_waiver(was: Request, now: Request, policy: Policy) -> Bool {
-  has_quotes(now, now.approved_cost, policy) or any event in now.events_since(was) {
-    event is :quotes_waived(waiver)
+  has_quotes(now, now.approved_cost, policy) or any at in was.history.size..now.history.size {
+    now.history[at].event is :quotes_waived(waiver)
       and not waiver.reason.is_blank()
       and waiver.held == 1 + now.other_quotes.size
       and policy.bands.all(band => now.approved_cost < band.from or band.quotes <= waiver.required)
-      and policy.bands.any(band => band.from <= now.approved_cost and band.quotes == waiver.required)
+      and policy.bands.any(
+        band => band.from <= now.approved_cost and band.quotes == waiver.required
+      )
   }
 }
 

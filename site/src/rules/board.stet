@@ -143,6 +143,7 @@ pub fn Board.take_step(edit self, id: Int, step: Step, today: time.Date) {
   steps.take_step(edit request, step, Facts { cost: @cost_of(request), policy: @policy, today })
   check_fits(request, @budgets, @rates)
   approval.review(edit request, @cost_of(request), @policy, today)
+  proof costs.placing_raises_no_cost(@requests[id], request, @bills, @rates)
   @requests[id] = request
 }
 

@@ -62,7 +62,9 @@ spec fn awaits_freight_bill(request: Request, bills: Bills) -> Bool {
 pub fn once_received(request: Request, bills: Bills, rates: Rates) -> Money {
   claim if delivered(request, bills, rates) returns cost { result <= cost }
 
-  goods(request, rates) + unbilled_estimate(request, bills, rates) + billed(request.id, bills, rates)
+  goods(request, rates)
+    + unbilled_estimate(request, bills, rates)
+    + billed(request.id, bills, rates)
 }
 
 // What a quote would cost delivered, going by its supplier's own estimate.
@@ -157,5 +159,15 @@ pub proof fn rates_change_only_unpaid_amounts(
   claim if delivered(request, bills, now) returns cost
       and paid(request, bills, was) returns amount {
     if standing(request, bills) == :spent { cost == amount }
+  }
+}
+
+// An approved request can be moved straight to Received, where its cost may be another one.
+pub proof fn placing_raises_no_cost(was: Request, now: Request, bills: Bills, rates: Rates) {
+  claim if was.stage == :approved
+      and now == Request { ..was, stage: now.stage, history: now.history }
+      and delivered(was, bills, rates) returns before
+      and delivered(now, bills, rates) returns after {
+    after <= before
   }
 }

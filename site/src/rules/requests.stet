@@ -124,7 +124,8 @@ fn Request.payment_on_record(self) -> Payment? {
   Payment { day: entry.day, amount: try Amount.of(amount) }
 }
 
-// People sign for one thing, from one supplier and one budget. Retyping a name changes none of them.
+// People sign for one thing, from one supplier and one budget. Retyping a name changes none of
+// them.
 pub spec fn Request.is_same_purchase(self, other: Request) -> Bool {
   reads_the_same(@details.title, other.details.title)
     and reads_the_same(@chosen.supplier, other.chosen.supplier)
@@ -135,16 +136,16 @@ spec fn reads_the_same(one: Str, other: Str) -> Bool { one == other or is_same_n
 
 // Any change to the title, the kind of goods or the date raised has gone in the history.
 pub spec fn Request.records_edits_since(self, was: Request) -> Bool {
-  (before, after, events) = (was.details, @details, @events_since(was))
-  (before.title == after.title or events.has(:title_changed(before.title, after.title)))
+  (before, after) = (was.details, @details)
+  (before.title == after.title or @noted_since(was, :title_changed(before.title, after.title)))
     and (before.category == after.category
-      or events.has(:category_changed(before.category, after.category)))
-    and (before.raised == after.raised or events.has(:date_changed(before.raised, after.raised)))
+      or @noted_since(was, :category_changed(before.category, after.category)))
+    and (before.raised == after.raised
+      or @noted_since(was, :date_changed(before.raised, after.raised)))
 }
 
-// What the history has gained since an earlier version of the request.
-pub spec fn Request.events_since(self, was: Request) -> [Event] {
-  @history[min(was.history.size, @history.size)..].map(entry => entry.event)
+spec fn Request.noted_since(self, was: Request, event: Event) -> Bool {
+  any at in was.history.size..@history.size { @history[at].event == event }
 }
 
 pub fn Request.note(edit self, day: time.Date, event: Event) { @history.push(Entry { day, event }) }

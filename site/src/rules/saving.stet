@@ -44,6 +44,9 @@ pub Board is StandIn {
     if not is_sound { return none }
     for _, request in requests {
       if request.stage != :approved { continue }
+      if approval.may_be_ordered(request, costs.delivered(request, bills, rates), policy) {
+        continue
+      }
 
       // Earlier versions costed every request as a received one is now.
       cost = costs.once_received(request, bills, rates)
@@ -63,6 +66,26 @@ fn with_outgrown_returned(
   rates: Rates,
   policy: Policy,
 ) -> Map<Int, Request> {
+  claim every id: Int { result.has(id) == requests.has(id) }
+  claim every id, now in result { requests.get(id) is some(was) and is_reviewed(was, now) }
+
+  claim every id, now in result {
+    if requests[id].is_sound() { now.is_sound() }
+  }
+
+  // It returns just those that their approval doesn't cover.
+  claim every id, was in requests {
+    if result[id].stage != was.stage {
+      not approval.may_be_ordered(was, costs.delivered(was, bills, rates), policy)
+    }
+  }
+
+  claim every _, now in result {
+    if now.stage == :approved {
+      approval.may_be_ordered(now, costs.delivered(now, bills, rates), policy)
+    }
+  }
+
   for _, edit request in requests {
     if request.stage != :approved { continue }
     day = request.history.last()?.day else request.details.raised
@@ -75,4 +98,10 @@ fn with_outgrown_returned(
 // The checks never cost the purchaser her work: any board that the page can hold passes them.
 pub proof fn every_board_is_accepted(board: Board) {
   claim if Board.from_stand_in(board.stand_in()) returns found { found == board }
+
+  prove if with_outgrown_returned(
+    board.requests, board.bills, board.rates, board.policy,
+  ) returns reviewed {
+    reviewed == board.requests
+  }
 }

@@ -64,10 +64,15 @@ fn is_soon_after(first: Card, card: Card, policy: Policy) -> Bool {
 
 // They go by the latest date raised among their requests, and then by their highest number.
 pub fn newest_first(splits: [Split], requests: Map<Int, Request>) -> List<Split> {
-  splits.sorted_by(split => {
-    latest = split.ids.map(id => requests[id].details.raised).max()
-    (latest else panic("a split has requests"), split.ids.max() else panic("a split has requests"))
-  }).reversed()
+  splits
+    .sorted_by(split => {
+      latest = split.ids.map(id => requests[id].details.raised).max()
+      (
+        latest else panic("a split has requests"),
+        split.ids.max() else panic("a split has requests"),
+      )
+    })
+    .reversed()
 }
 
 // An explanation doesn't stretch to a request that has joined since, or to a higher threshold.

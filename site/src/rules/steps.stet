@@ -118,6 +118,8 @@ fn clear_signatures(edit request: Request, today: time.Date) {
 }
 
 fn describe(edit request: Request, details: Details, today: time.Date) {
+  claim if succeeds { request.records_edits_since(old request) }
+
   was = copy request.details
   if details.title != was.title or details.budget != was.budget { check_is_quoted(request) }
   if details.budget != was.budget or not is_same_name(details.title, was.title) {
@@ -230,6 +232,9 @@ fn approve(edit request: Request, facts: Facts) {
 // It's too late to ask for more quotes, so a written reason stands in for any that are missing.
 fn approve_overrun(edit request: Request, reason: Str, facts: Facts) {
   claim if succeeds and (old request).is_sound() { request.is_sound() }
+  claim if succeeds {
+    approval.has_quotes_or_waiver(old request, request, facts.policy)
+  }
 
   if not approval.is_overrun(request, facts.cost) { fail Refusal.already_approved }
   (held, required) = (request.quote_count(), facts.policy.route(facts.cost).quotes)
