@@ -114,3 +114,34 @@ test "what was typed for a weight counts just while its field shows" {
 
   expect tab.value("kg of {autoclave}") == "3"
 }
+
+const batteries = "PR-004 Clinic solar batteries"
+
+// The duty is shared by value, and the yen has risen since.
+fn duty_before_a_new_rate() -> BrowserTab {
+  tab = begin_bill("TOP", "1000", [outboard, batteries])
+  tab.type("Charged for", "Duty and port charges")
+  tab.type("Share it out", "By value of the goods")
+  for label in ["Save bill", "Exchange rates"] { tab.click(label) }
+  tab.type("New rate for JPY", "0.02")
+  for label in ["Save new rates", "Shipping bills"] { tab.click(label) }
+  tab
+}
+
+fn newest_shares(tab: BrowserTab) -> List<Text> { tab.texts(css(".bill:first-child .amount")) }
+
+test "a bill that's shared by value keeps its values through a new rate, name or amount" {
+  set_time_limit(2m)
+  tab = duty_before_a_new_rate()
+  for label in ["Edit Voyage 45", "Save bill"] { tab.click(label) }
+  expect newest_shares(tab) == ["T$600.53", "T$399.47"]
+  tab.click("Edit Voyage 45")
+  tab.type("Voyage or invoice", "Duty")
+  tab.click("Save bill")
+  expect newest_shares(tab) == ["T$600.53", "T$399.47"]
+  tab.click("Edit Duty")
+  tab.type("Amount", "2000")
+  expect tab.texts(css(".covered .amount")) == ["T$1,201.05", "T$798.95"]
+  tab.click("Save bill")
+  expect newest_shares(tab) == ["T$1,201.05", "T$798.95"]
+}
