@@ -47,6 +47,7 @@ pub type Board {
   claim every method except [take_step] { returns_only_what_outgrew(old self, self) }
   claim every method { keeps_orders(old self, self) }
   claim every method { keeps_records(old self, self) }
+  claim every method { keeps_values_on_bills(old self, self) }
 
   // Payments are in home money. The two exceptions claim just what they do to one.
   claim every method { @rates.home == old @rates.home }

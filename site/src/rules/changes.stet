@@ -112,3 +112,15 @@ spec fn keeps_paid_bills(was: Board, now: Board) -> Bool {
     if bill.payment is not none { now.bills.get(id) == bill }
   }
 }
+
+// A bill that's shared by value keeps its values until it gains or loses a request, or is shared
+// another way. So no new rate or price moves money between its requests.
+spec fn keeps_values_on_bills(was: Board, now: Board) -> Bool {
+  every id, bill in now.bills {
+    if was.bills.get(id) is some(before) and before.basis == :value and bill.basis == :value {
+      bill.lines == before.lines
+        or any line in bill.lines { not before.lists(line.request) }
+        or any line in before.lines { not bill.lists(line.request) }
+    }
+  }
+}
