@@ -127,6 +127,8 @@ The limits on what's entered, and that a new table has no blank names, are **che
   each time that a new cost is approved. The history keeps it, with the quotes held and required.
 - **A payment is what really left the bank,** in home money. Goods and bills are each paid whole,
   for now, so a deposit isn't to be entered as a payment.
+- **A bill that's shared by value keeps its values** until it's saved with a request more or less,
+  or shared another way.
 - **A canceled order's freight stays reserved** with the rest of the request, even if it's paid.
 - **A split order** is two or more requests for one kind of goods, or from one supplier, that are
   raised within 30 days and together reach a threshold that none reaches alone. The period can be

@@ -50,6 +50,17 @@ pub fn Bill.is_sound(self) -> Bool {
     and (@basis != :equal or @lines.all(line => line.measure == 1))
 }
 
+// The bill as it's saved in place of `saved`. If both are shared by value among the same requests,
+// the saved values stand, in their own order, which decides who gets an odd cent.
+pub fn Bill.replacing(self, saved: read Bill?) -> Bill {
+  before = saved else return self
+  keeps_values = @basis == :value
+    and before.basis == :value
+    and @lines.all(line => before.covers(line.request))
+    and before.lines.all(line => @covers(line.request))
+  if keeps_values { Bill { ..self, lines: before.lines } } else { self }
+}
+
 // What the bill comes to in home money.
 pub fn Bill.total(self, rates: Rates) -> Money {
   claim result.units == @cents(rates) and result >= 0

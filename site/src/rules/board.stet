@@ -161,14 +161,19 @@ pub fn Board.remove_request(edit self, id: Int) {
 
 // Adds the bill if there's none with this id.
 pub fn Board.save_bill(edit self, id: Int, bill: Bill, today: time.Date) {
-  claim if fails { identical(self, old self) } else { @bills.get(id) == bill }
+  claim if fails {
+    identical(self, old self)
+  } else {
+    @bills.get(id) is some(now) and is_saved_as(bill, (old @bills).get(id), now)
+  }
+
   claim every other: Int { other == id or @bills.get(other) == (old @bills).get(other) }
 
   if @bills.get(id) is some(saved) and saved.is_paid() { fail Refusal.already_paid }
   if not bill.is_sound() { fail Refusal.unsound_bill }
   if not @rates.knows(bill.currency) { fail Refusal.no_rate }
   if not bill.lines.all(line => @requests.has(line.request)) { fail Refusal.gone }
-  @bills[id] = bill
+  @bills[id] = bill.replacing(@bills.get(id))
   review_all(edit @requests, @bills, @rates, @policy, today)
 }
 
@@ -269,6 +274,16 @@ pub fn Board.unused_budget_id(self) -> Int {
 fn check_fits(request: Request, budgets: Map<Int, Budget>, rates: Rates) {
   if not budgets.has(request.details.budget) { fail Refusal.gone }
   if not fits(request, budgets, rates) { fail Refusal.no_rate }
+}
+
+// A bill is saved as it's given, but for the values that it already had for just those requests.
+spec fn is_saved_as(given: Bill, was: Bill?, now: Bill) -> Bool {
+  now == given
+    or (was is some(before)
+      and now == Bill { ..given, lines: before.lines }
+      and given.basis == :value
+      and before.basis == :value
+      and every id: Int { given.lists(id) == before.lists(id) })
 }
 
 // A review leaves a request as it was, or returns an approved one to the quoted stage.

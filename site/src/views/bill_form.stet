@@ -83,7 +83,7 @@ pub view BillForm(id: Int?, on.close) {
     new.currency.set(store.current.rates.home)
   })
 
-  live bill = if @draft.value() is some(entered) { entered.bill(store.current) } else { none }
+  live bill = @draft.value()?.bill(store.current)?.replacing(@saved)
 
   fn save(entered: Entered?) {
     complete = entered?.bill(store.current)

@@ -145,3 +145,26 @@ test "a bill that's shared by value keeps its values through a new rate, name or
   tab.click("Save bill")
   expect newest_shares(tab) == ["T$1,201.05", "T$798.95"]
 }
+
+test "a bill takes today's values when it gains a request, or has been saved shared another way" {
+  set_time_limit(2m)
+  tab = duty_before_a_new_rate()
+  tab.click("Edit Voyage 45")
+  if each(true, false) {
+    tab.type("Requests on this bill", toner)
+    tab.click(role(:option, toner))
+    for label in ["Amount", "Save bill"] { tab.click(label) }
+    expect newest_shares(tab) == ["T$611.80", "T$321.51", "T$66.69"]
+    for label in ["Edit Voyage 45", "Remove: {toner}"] { tab.click(label) }
+  } else {
+    tab.type("Share it out", "Equally")
+    tab.type("Share it out", "By value of the goods")
+    expect tab.texts(css(".covered .amount")) == ["T$600.53", "T$399.47"]
+    tab.type("Share it out", "Equally")
+    for label in ["Save bill", "Edit Voyage 45"] { tab.click(label) }
+    tab.type("Share it out", "By value of the goods")
+  }
+
+  tab.click("Save bill")
+  expect newest_shares(tab) == ["T$655.52", "T$344.48"]
+}
