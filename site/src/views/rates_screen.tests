@@ -77,3 +77,37 @@ test "a currency is added once, and can then be quoted in" {
   tab.click("New request")
   tab.type("Currency", "EUR")
 }
+
+fn add_currency(tab: BrowserTab, code: Str) {
+  tab.click("Add a currency")
+  tab.type("Code", code)
+  tab.type("Cost of one unit, in TOP", "0.33")
+  tab.click("Add currency")
+}
+
+fn last_updated(tab: BrowserTab) -> Text {
+  tab.texts(css(".screen-heading p"))[0]
+    .replace("New rates change only what's still unpaid.", "")
+    .trim()
+}
+
+test "adding a currency doesn't pass the other rates off as today's" {
+  tab = open_rates()
+  expect last_updated(tab) == "Last updated Feb 27, 2027."
+  add_currency(tab, "CNY")
+  expect last_updated(tab) == "Last updated Feb 27, 2027."
+  tab.type("New rate for NZD", "1.41")
+  tab.click("Save new rates")
+  expect last_updated(tab) == "Last updated Mar 1, 2027."
+}
+
+test "a board's first currency gives its rates a date" {
+  tab = open_tab("/")
+  tab.click("Start your own")
+  tab.type("Ministry", "Fisheries")
+  tab.type("Home currency", "TOP")
+  for label in ["Start the board", "Exchange rates"] { tab.click(label) }
+  expect last_updated(tab) == ""
+  add_currency(tab, "CNY")
+  expect last_updated(tab) == "Last updated Mar 1, 2027."
+}
