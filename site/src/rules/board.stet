@@ -217,6 +217,11 @@ pub fn Board.set_rates(edit self, changed: Map<Currency, Rate>, today: time.Date
         == (changed.get(currency) else (old @rates.foreign).get(currency))
   }
 
+  // The date never makes old rates look fresh: it moves only if one of them is entered again.
+  spec is_dated = (old @rates).updated is none
+    or any currency, _ in old @rates.foreign { changed.has(currency) }
+  claim @rates.updated == if is_dated { today } else { (old @rates).updated }
+
   // Nothing but the rates and the approvals changes, so every payment stays as it was.
   claim identical(@bills, old @bills)
   claim every id, request in old @requests {
