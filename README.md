@@ -130,6 +130,8 @@ The limits on what's entered, and that a new table has no blank names, are **che
 - **A bill that's shared by value keeps its values** until it's saved with a request more or less,
   or shared another way.
 - **A canceled order's freight stays reserved** with the rest of the request, even if it's paid.
+- **"Last updated"** is the day that a rate was last entered again. Adding a currency leaves it
+  alone, unless there's no date yet.
 - **A split order** is two or more requests for one kind of goods, or from one supplier, that are
   raised within 30 days and together reach a threshold that none reaches alone. The period can be
   changed. The flag blocks nothing, and an explanation clears it and goes in the history.

@@ -228,11 +228,14 @@ pub fn Board.set_rates(edit self, changed: Map<Currency, Rate>, today: time.Date
     @requests.get(id) is some(now) and is_reviewed(request, now)
   }
 
+  if @rates.updated is none or changed.any((currency, _) => @rates.foreign.has(currency)) {
+    @rates.updated = today
+  }
+
   for currency, rate in changed {
     if currency != @rates.home { @rates.foreign[currency] = rate }
   }
 
-  @rates.updated = today
   review_all(edit @requests, @bills, @rates, @policy, today)
 }
 
