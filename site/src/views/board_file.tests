@@ -1,4 +1,6 @@
 import test_tabs { BrowserTab, css, open_tab }
+import ../rules/fixtures
+import ../rules/sample { sample_board }
 import ./helpers { budgets_left, has_toast, titles }
 
 with test_tabs
@@ -99,13 +101,17 @@ test "a board that can't be read gives way to a new one, after a question that n
   expect tab.texts(css(".identity p")) == ["Fisheries"]
 }
 
-// Raises a request, and returns the number that's on its sheet.
-fn raise(tab: BrowserTab, title: Str) -> Text {
+fn submit_request(tab: BrowserTab, title: Str) {
   tab.click("New request")
   for field in ["What is being bought", "Kind of goods", "Supplier"] { tab.type(field, title) }
   for field in ["Price", "Estimated freight"] { tab.type(field, "90") }
   tab.type("Budget", "Boats and vehicles")
   tab.click("Add request")
+}
+
+// Raises a request, and returns the number that's on its sheet.
+fn raise(tab: BrowserTab, title: Str) -> Text {
+  submit_request(tab, title)
   number = Text(tab.texts(css(".request-sheet hgroup p"))[0].cut(' ').0)
   tab.click("Close")
   number
@@ -181,4 +187,46 @@ test "an earlier version's board opens, and marks what now costs more than was a
     "Returned: T$22,000.00 is over the T$4,210.50 approved",
     "Approved up to T$4,210.50",
   ]
+}
+
+fn sample_numbered_to(last: Int) -> Text {
+  json.encode(sample_board(fixtures.today)).replace(`"last_request":10`, "\"last_request\":{last}")
+}
+
+test "a backup that's numbered past the limit is refused" {
+  tab = open_tab("/")
+  restore_text(tab, sample_numbered_to(each(1_000_000_000, Int.max_value())))
+  expect has_toast(tab, "Request numbers stop at 999,999,999.")
+  tab.click("Close")
+  expect raise(tab, "Anchor") == "PR-011"
+}
+
+test "the last number is given out, and a request after it is refused" {
+  tab = open_tab("/")
+  restore_text(tab, sample_numbered_to(999_999_998))
+  expect raise(tab, "Anchor") == "PR-999999999"
+  full = tab.stored(:unsent, "board") else panic("it's saved")
+  submit_request(tab, "Rope")
+  expect has_toast(tab, "Request numbers stop at 999,999,999, so this board can't take another.")
+  expect tab.stored(:unsent, "board") == full
+
+  other = open_tab("/", browser: "other")
+  restore_text(other, full)
+  expect titles(other, "quoted").has("Anchor")
+}
+
+test "a saved board that's already past the limit opens, and a sound backup mends it" {
+  tab = open_tab("/")
+  tab.store(:unsent, "board", sample_numbered_to(Int.max_value()))
+  tab.reload()
+  expect tab.count(css(".alert")) == 0
+  submit_request(tab, "Rope")
+  expect has_toast(tab, "Request numbers stop at 999,999,999, so this board can't take another.")
+  tab.click("Cancel")
+  restore_text(tab, json.encode(Board("Sample Ministry of Health", "TOP")))
+  for label in ["Replace it", "Budgets", "New budget"] { tab.click(label) }
+  tab.type("Name", "Boats and vehicles")
+  tab.type("Allocation, in TOP", "9000")
+  tab.click("Save budget")
+  expect raise(tab, "Rope") == "PR-011"
 }
