@@ -13,6 +13,8 @@ import ./refusals { Refusal }
 import ./requests { Details, Name, Quote, Request }
 import ./steps { Facts, Step }
 
+pub const highest_number = 999_999_999
+
 pub data Budget is Json { name: Name, allocation: Amount }
 
 pub type Board {
@@ -47,6 +49,7 @@ pub type Board {
   claim every method except [take_step] { returns_only_what_outgrew(old self, self) }
   claim every method { keeps_orders(old self, self) }
   claim every method { keeps_records(old self, self) }
+  claim every method { @last_request <= max(old @last_request, highest_number) }
   claim every method { keeps_values_on_bills(old self, self) }
 
   // Payments are in home money. The two exceptions claim just what they do to one.

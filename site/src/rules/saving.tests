@@ -93,3 +93,25 @@ test "a saved board with two suppliers that only look alike still reads, and can
   expect board.take_step(1, respelled, today) fails Refusal.supplier_has_quoted
   expect board.take_step(1, :remove_quote("Ki wi"), today) succeeds
 }
+
+const huge = [999_999_998, 999_999_999, 1_000_000_000, Int.max_value() - 1, Int.max_value()]
+
+test "whatever number a saved board has reached, the next request is added or refused" {
+  last_request = each(huge)
+  var board = json.decode<Board>(json.encode(Saved { ..worked_board().stand_in(), last_request }))
+  if last_request < 999_999_999 {
+    expect board.add_request(details("Rope"), nzd_quote("Kiwi", 1)) == last_request + 1
+  } else {
+    expect board.add_request(details("Rope"), nzd_quote("Kiwi", 1)) fails Refusal(_)
+  }
+}
+
+test "whatever ids a saved board's budgets and bills have, there's one for the next" {
+  var saved = worked_board().stand_in()
+  id = each(huge[..] + [Int.min_value(), -1, 0])
+  saved.budgets[id] = copy saved.budgets[1]
+  saved.bills[id] = copy saved.bills[1]
+  board = json.decode<Board>(json.encode(saved))
+  expect not board.budgets.has(board.unused_budget_id())
+  expect not board.bills.has(board.unused_bill_id())
+}
