@@ -143,6 +143,9 @@ The limits on what's entered, and that a new table has no blank names, are **che
   counts them both.
 - **Numbers go on from the highest that's been used,** even after Undo, or restoring a backup over a
   board of the same ministry. A new board starts at 1.
+- **Numbers stop at 999,999,999.** A new request beyond that is refused, and so is a backup. A board
+  that's already saved in the browser beyond it still opens, and takes no new request. A sound
+  backup that's restored over it goes on from its highest request within the limit.
 - **Undo reaches every change,** even a signature, an order or a payment, and takes its history too.
 - **Backups aren't signed.**
 - Every currency has two decimal places. The page records signatures, and doesn't verify them.

@@ -94,6 +94,7 @@ pub fn Board.cost_of(self, request: Request) -> Money { costs.delivered(request,
 
 // Returns the new request's id. An id is never used twice, since it's the number on the paperwork.
 pub fn Board.add_request(edit self, details: Details, quote: Quote) -> Int {
+  if @last_request >= highest_number { fail Refusal.out_of_numbers }
   request = Request { id: @last_request + 1, details, chosen: quote }
   check_fits(request, @budgets, @rates)
   @last_request = request.id
@@ -106,14 +107,26 @@ pub fn Board.number_after(edit self, later: Board) {
   claim identical(self, Board { ..old self, last_request: @last_request })
   claim @last_request
     == if later.ministry == @ministry {
-      max(old @last_request, later.last_request)
+      max(old @last_request, later.last_number_used())
     } else {
       old @last_request
     }
 
-  if later.ministry == @ministry and later.last_request > @last_request {
-    @last_request = later.last_request
-  }
+  if later.ministry == @ministry { @last_request = max(@last_request, later.last_number_used()) }
+}
+
+// Earlier versions saved such boards, so one still opens. But it isn't restored from a backup.
+pub fn Board.is_numbered_too_high(self) -> Bool { @last_request > highest_number }
+
+// A count that's too high came from an edited backup, and would block whatever board it's passed
+// to.
+fn Board.last_number_used(self) -> Int {
+  claim result <= highest_number
+  claim if @last_request <= highest_number { result == @last_request }
+  claim every id, _ in @requests { id <= result or id > highest_number }
+
+  if not @is_numbered_too_high() { return @last_request }
+  @requests.keys().filter(id => id <= highest_number).max() else 0
 }
 
 pub fn Board.take_step(edit self, id: Int, step: Step, today: time.Date) {
@@ -273,13 +286,22 @@ pub fn Board.arrange(edit self, ids: [Int]) { @card_order = ids }
 pub fn Board.unused_bill_id(self) -> Int {
   claim not @bills.has(result)
 
-  (@bills.keys().max() else 0) + 1
+  unused_id(@bills.keys())
 }
 
 pub fn Board.unused_budget_id(self) -> Int {
   claim not @budgets.has(result)
 
-  (@budgets.keys().max() else 0) + 1
+  unused_id(@budgets.keys())
+}
+
+// It's the one after the highest, unless a backup has brought the highest that there can be.
+fn unused_id(ids: [Int]) -> Int {
+  claim not ids.has(result)
+
+  var id = (ids.max() else 0).checked_add(1) else 1
+  while ids.has(id) { id += 1 }
+  id
 }
 
 fn check_fits(request: Request, budgets: Map<Int, Budget>, rates: Rates) {

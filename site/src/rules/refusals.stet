@@ -15,6 +15,7 @@ pub table Refusal     | message: Str {
   on_a_bill           | "It has a share of a shipping bill. Take it off that bill first."
   unsound_bill        | "A bill needs a name, and one fair share for each request that it covers."
   budget_in_use       | "Requests are charged to this budget, so it has to stay."
+  out_of_numbers      | "Request numbers stop at 999,999,999, so this board can't take another."
   no_rate             | "That currency has no exchange rate yet."
   bands_clash         | "One band has to start at 0, and no two can start at the same cost."
   changed_elsewhere   | "The board has changed in another tab, so look again before you save."

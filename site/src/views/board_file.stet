@@ -37,6 +37,8 @@ pub fn may_replace() -> Bool {
   )
 }
 
+const unsound = "That file isn't a sound backup of a board, so nothing has changed."
+
 fn read_backup(file: File) -> Board? { json.try_decode<Board>(try await Files.read_text(file)) }
 
 data Entered { ministry: Name, home: Currency }
@@ -56,16 +58,13 @@ pub view BoardFile(on.close) {
   action restore(file: File) {
     skip if running
 
-    if await read_backup(file) is some(backup) {
-      var board = backup
-      board.number_after(store.current)
-      replace_with(board)
-    } else {
-      toasts.show(
-        "That file isn't a sound backup of a board, so nothing has changed.",
-        kind: :error,
-      )
+    var board = await read_backup(file) else return toasts.show(unsound, kind: :error)
+    if board.is_numbered_too_high() {
+      return toasts.show("{unsound} Request numbers stop at 999,999,999.", kind: :error)
     }
+
+    board.number_after(store.current)
+    replace_with(board)
   }
 
   fn start(entered: Entered) { replace_with(Board(entered.ministry.trim(), entered.home)) }
