@@ -20,6 +20,10 @@ import ./views/request_sheet { OpenRequest }
 // Replacing the board goes around all its rules on changes, so no handler may do it unasked.
 claim before store.replace_board(_) { board_file.may_replace returned true }
 
+// Every other save goes through Board.apply, but for Undo and Redo.
+claim never uses store.save except [store.change_together, store.replace_board, store.go_back_to]
+claim never uses store.go_back_to except [store.undo_change, store.redo_change]
+
 // Only one function writes the board, so nothing can skip its checks on what it would overwrite.
 claim never uses Storage.set except [store.save]
 

@@ -5,7 +5,7 @@ import storage
 import time
 import extra/undo
 import widgets/toasts
-import ./rules/board { Board }
+import ./rules/board { Board, Change }
 import ./rules/budgets { lines_for }
 import ./rules/cards { Card, cards_of }
 import ./rules/effects { effects_of }
@@ -64,11 +64,14 @@ fn save(make: pure fn(edit Board) fails Refusal) -> Bool {
   true
 }
 
-pub fn change(make: pure fn(edit Board, time.Date) fails Refusal) -> ignorable Bool {
+pub fn change(wanted: Change) -> ignorable Bool { change_together([wanted]) }
+
+// They're saved or refused as one, and are one step for Undo.
+pub fn change_together(changes: [Change]) -> ignorable Bool {
   (before, day, is_stand_in) = (copy @current, today(), @is_unreadable)
   is_saved = save(board => {
     if is_stand_in { fail Refusal.unreadable }
-    make(edit board, day)
+    for wanted in changes { board.apply(wanted, day) }
   })
 
   if not is_saved { return false }
@@ -77,9 +80,7 @@ pub fn change(make: pure fn(edit Board, time.Date) fails Refusal) -> ignorable B
   true
 }
 
-pub fn take_step(id: Int, step: Step) -> ignorable Bool {
-  change((board, day) => board.take_step(id, step, day))
-}
+pub fn take_step(id: Int, step: Step) -> ignorable Bool { change(:take_step(id, step)) }
 
 pub fn replace_board(replacement: Board) -> Bool {
   (before, is_stand_in) = (copy @current, @is_unreadable)

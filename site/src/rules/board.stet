@@ -1,4 +1,5 @@
 // The whole purchasing board. Other files can read it, and can change it only by these methods.
+part applying
 part changes
 part saving
 
@@ -8,7 +9,7 @@ import ./approval
 import ./bills { Bill }
 import ./costs { Bills }
 import ./money { Amount, Currency, Money, Payment, Rate, Rates }
-import ./policy { Policy, starting_policy }
+import ./policy { Band, Days, Margin, Policy, starting_policy }
 import ./refusals { Refusal }
 import ./requests { Details, Name, Quote, Request }
 import ./steps { Facts, Step }
@@ -46,24 +47,24 @@ pub type Board {
   claim every method { approves_only_signed_costs(old self, self) }
   claim every method { approves_only_quoted_costs(old self, self) }
   claim every method { signs_only_for_what_was_shown(old self, self) }
-  claim every method except [take_step] { returns_only_what_outgrew(old self, self) }
+  claim every method except [apply, take_step] { returns_only_what_outgrew(old self, self) }
   claim every method { keeps_orders(old self, self) }
   claim every method { keeps_records(old self, self) }
   claim every method { @last_request <= max(old @last_request, highest_number) }
   claim every method { keeps_values_on_bills(old self, self) }
 
-  // Payments are in home money. The two exceptions claim just what they do to one.
+  // Payments are in home money. The exceptions claim just what they do to one.
   claim every method { @rates.home == old @rates.home }
-  claim every method except [take_step] { keeps_payments_for_goods(old self, self) }
-  claim every method except [take_back_bill_payment] { keeps_paid_bills(old self, self) }
+  claim every method except [apply, take_step] { keeps_payments_for_goods(old self, self) }
+  claim every method except [apply, take_back_bill_payment] { keeps_paid_bills(old self, self) }
 
   // Nothing that the purchaser entered goes or changes as a side effect. Each exception claims
   // that it touches just what it was asked to.
-  claim every method except [remove_request] { keeps_requests(old self, self) }
-  claim every method except [save_budget, remove_budget] { @budgets == old @budgets }
-  claim every method except [set_rates] { @rates == old @rates }
-  claim every method except [set_policy] { @policy == old @policy }
-  claim every method except [save_bill, pay_bill, take_back_bill_payment, remove_bill] {
+  claim every method except [apply, remove_request] { keeps_requests(old self, self) }
+  claim every method except [apply, save_budget, remove_budget] { @budgets == old @budgets }
+  claim every method except [apply, set_rates] { @rates == old @rates }
+  claim every method except [apply, set_policy] { @policy == old @policy }
+  claim every method except [apply, save_bill, pay_bill, take_back_bill_payment, remove_bill] {
     @bills == old @bills
   }
 

@@ -39,10 +39,7 @@ pub view BandForm(revised: Band?, on.close) {
   var draft = Draft.of(revised.map(entered_from)).preset((edit new) => new.switch(true))
 
   fn put(band: Band?) {
-    was = copy revised
-    if store.change((board, day) => board.set_policy(board.policy.replacing(was, band), day)) {
-      on.close()
-    }
+    if store.change(:replace_band(revised, band)) { on.close() }
   }
 
   fn save(entered: Entered?) { put((entered else panic("the draft is switched on")).band()) }

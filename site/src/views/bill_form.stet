@@ -88,12 +88,7 @@ pub view BillForm(id: Int?, on.close) {
   fn save(entered: Entered?) {
     complete = entered?.bill(store.current)
       else return toasts.show("Choose the requests that this bill covers.", kind: :error)
-    known = copy id
-    if store.change(
-      (board, day) => board.save_bill(known else board.unused_bill_id(), complete, day)
-    ) {
-      on.close()
-    }
+    if store.change(:save_bill(id, complete)) { on.close() }
   }
 
   <FormDialog

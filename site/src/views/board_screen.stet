@@ -25,10 +25,7 @@ fn drop_card(move: sortable.Move<Int>) {
   stage = Stage.all[move.to.list]
   var ids = @arranged.map(card => card.id)
   move.apply(edit ids, id => id)
-  was_moved = store.change((board, day) => {
-    board.take_step(move.id, :move(stage), day)
-    board.arrange(ids)
-  })
+  was_moved = store.change_together([:take_step(move.id, :move(stage)), :arrange(ids)])
 
   // The sheet shows what's missing.
   if not was_moved { request_sheet.open(move.id) }

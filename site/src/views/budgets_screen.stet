@@ -30,7 +30,7 @@ pub view BudgetsScreen() {
   <Register/>
 }
 
-fn delete(id: Int) { store.change((board, _) => board.remove_budget(id)) }
+fn delete(id: Int) { store.change(:remove_budget(id)) }
 
 view BudgetPanel(line: BudgetLine) {
   var is_editing = false
@@ -68,10 +68,7 @@ pub view BudgetForm(line: BudgetLine?, on.close) {
 
   fn save(entered: Budget?) {
     budget = entered else panic("the draft is switched on")
-    id = line?.id
-    if store.change((board, _) => board.save_budget(id else board.unused_budget_id(), budget)) {
-      on.close()
-    }
+    if store.change(:save_budget(line?.id, budget)) { on.close() }
   }
 
   <FormDialog title={if line is none { "New budget" } else { "Edit budget" }} on.close={on.close()}>

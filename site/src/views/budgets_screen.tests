@@ -1,4 +1,6 @@
+import json
 import test_tabs { BrowserTab, css, open_tab, role, wait }
+import ../rules/fixtures { approve, clinic, details, nzd_quote, today }
 import ./helpers { budgets_left, has_toast }
 
 with test_tabs
@@ -56,4 +58,17 @@ test "the register's file is marked as UTF-8, so that Excel keeps the macrons in
   tab.click("Download as CSV")
   text = tab.downloads()[0].text()
   expect text.starts_with("\u{feff}Number,") and text.contains(",Haʻapai pāsese,")
+}
+
+test "a board's only budget can't be deleted from under its order" {
+  var board = clinic()
+  board.remove_budget(2)
+  approve(edit board, board.add_request(details("Pump"), nzd_quote("Kiwi", 10)))
+  board.take_step(1, :move(:ordered), today)
+  tab = open_tab("/")
+  tab.store(:unsent, "board", json.encode(board))
+  tab.reload()
+  for label in ["Budgets", "Delete Equipment"] { tab.click(label) }
+  expect has_toast(tab, "Requests are charged to this budget, so it has to stay.")
+  expect tab.stored(:unsent, "board") == json.encode(board)
 }

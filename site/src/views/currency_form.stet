@@ -16,7 +16,7 @@ pub view CurrencyForm(on.close) {
     }
 
     rates = Map.of([entered], it => (it.code, it.rate))
-    if store.change((board, day) => board.set_rates(rates, day)) { on.close() }
+    if store.change(:set_rates(rates)) { on.close() }
   }
 
   <FormDialog title="New currency" on.close={on.close()}>

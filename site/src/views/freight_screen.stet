@@ -4,7 +4,7 @@ import icons { Icon }
 import locale
 import extra/data_table
 import ../rules/bills { Basis, Bill, Quantity, share_out }
-import ../rules/money { Amount, Money }
+import ../rules/money { Money }
 import ../store
 import ./bill_form { BillForm }
 import ./cost_section { terms }
@@ -77,7 +77,7 @@ view BillCard(id: Int, bill: Bill) {
         <button
           class="small ghost"
           aria-label="Delete {bill.name}"
-          on.click={store.change((board, day) => board.remove_bill(id, day))}
+          on.click={store.change(:remove_bill(id))}
         >
           <Icon name={icons.trash_2}/>"Delete"
         </button>
@@ -86,16 +86,12 @@ view BillCard(id: Int, bill: Bill) {
         name={bill.name}
         due={total}
         is_paid={bill.is_paid()}
-        on.pay={pay(id, value)}
-        on.take_back={store.change((board, day) => board.take_back_bill_payment(id, day))}
+        on.pay={store.change(:pay_bill(id, value))}
+        on.take_back={store.change(:take_back_bill_payment(id))}
       />
     </footer>
   </article>
   if @is_editing { <BillForm id={id} on.close={@is_editing = false}/> }
-}
-
-fn pay(id: Int, amount: Amount) {
-  store.change((board, day) => board.pay_bill(id, amount, day))
 }
 
 fn share_rows(bill: Bill) -> List<ShareRow> {

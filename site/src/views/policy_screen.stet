@@ -100,14 +100,7 @@ view Allowances() {
   var draft = Draft.of(Entered { margin: @policy.margin, split_days: @policy.split_days })
 
   fn save(entered: Entered) {
-    is_saved = store.change((board, day) => {
-      board.set_policy(
-        Policy { ..board.policy, margin: entered.margin, split_days: entered.split_days },
-        day,
-      )
-    })
-
-    if is_saved {
+    if store.change(:set_allowances(entered.margin, entered.split_days)) {
       toasts.show("The margin and the period are saved.", kind: :success)
     }
   }

@@ -57,8 +57,7 @@ pub view RatesScreen() {
   fn discard() { (@typed, @percent) = (Map(), 0) }
 
   fn save() {
-    rates = copy @changed
-    if not store.change((board, day) => board.set_rates(rates, day)) { return }
+    if not store.change(:set_rates(@changed)) { return }
     discard()
     toasts.show("The new rates are saved.", kind: :success)
   }

@@ -17,9 +17,7 @@ pub view NewRequestForm(on.close) {
   })
 
   fn save(entered: NewRequest) {
-    if not store.change((board, _) => _ = board.add_request(entered.details, entered.quote)) {
-      return
-    }
+    if not store.change(:add_request(entered.details, entered.quote)) { return }
 
     on.close()
     if store.all_cards.last() is some(card) { request_sheet.open(card.id) }

@@ -45,7 +45,7 @@ pub view OpenRequest(on.press: KeyEvent) {
 }
 
 fn delete(id: Int) {
-  if store.change((board, _) => board.remove_request(id)) { @open_id = none }
+  if store.change(:remove_request(id)) { @open_id = none }
 }
 
 view SheetHeading(card: Card) {

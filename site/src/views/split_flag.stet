@@ -1,6 +1,7 @@
 // The flag on requests that look like one purchase cut into pieces.
 import editing { Draft }
 import icons { Icon }
+import ../rules/board { Change }
 import ../rules/requests { Explanation, Name }
 import ../rules/splits { Split }
 import ../store
@@ -72,12 +73,8 @@ view ExplanationForm(split: Split, on.close) {
 
   fn save(entered: Entered) {
     explanation = Explanation { ids: split.ids, threshold: split.threshold, reason: entered.reason }
-    is_saved = store.change(
-      (board, day) => for id in explanation.ids {
-        board.take_step(id, :explain_split(copy explanation), day)
-      }
-    )
-    if is_saved { on.close() }
+    changes = split.ids.map(id => Change.take_step(id, :explain_split(copy explanation)))
+    if store.change_together(changes) { on.close() }
   }
 
   <FormDialog title="Explain these requests" on.close={on.close()}>
