@@ -27,6 +27,7 @@ pub type Board {
   pub readonly bills: Bills = Map(),
   pub readonly card_order: List<Int> = [],  // A request that isn't listed comes last.
   last_request: Int = 0,
+  orders: Set<Int> = Set(),  // The requests that have been ordered, and not canceled since.
 }
   // Whatever changes, a request stays approved only while its approval covers its delivered cost.
   claim every _, request in @requests {
@@ -37,6 +38,12 @@ pub type Board {
   claim is_complete(@requests, @bills, @budgets, @rates)
   claim @last_request >= 0
   claim every id, request in @requests { request.id == id and 1 <= id <= @last_request }
+
+  // An order can't be deleted without being canceled. Unlike the claims on every method, this binds
+  // a plain function too.
+  claim every id: Int {
+    @orders.has(id) == (@requests.get(id) is some(request) and request.stage.is_placed)
+  }
 
   // A board holds nothing that the page would refuse, even if it came from a backup.
   claim every _, request in @requests { request.is_sound() }
@@ -162,6 +169,7 @@ pub fn Board.take_step(edit self, id: Int, step: Step, today: time.Date) {
   check_fits(request, @budgets, @rates)
   approval.review(edit request, @cost_of(request), @policy, today)
   proof costs.placing_raises_no_cost(@requests[id], request, @bills, @rates)
+  if request.stage.is_placed { _ = @orders.add(id) } else { _ = @orders.swap_remove(id) }
   @requests[id] = request
 }
 

@@ -1,5 +1,5 @@
 import ./fixtures { approve, clinic, details, nzd_bill, nzd_quote, nzd_rate, today }
-import ./policy { Band }
+import ./sample { sample_board }
 
 // Request 1 costs 2,000 and 800 of estimated freight, and is approved for 2,940.
 fn with_approved_pump() -> Board {
@@ -103,4 +103,12 @@ test "a saved board reads back, unless it has been edited to break a rule" {
     (`"last_request":1`, `"last_request":0`),
   )
   expect text.contains(honest) and json.try_decode<Board>(text.replace(honest, edited)) is none
+}
+
+test "the sample's outboard can't be deleted until its order is canceled" {
+  var board = sample_board(today)
+  expect board.apply(:remove_request(5), today) fails Refusal.already_ordered
+  board.apply(:take_step(5, :move(:approved)), today)
+  board.apply(:remove_request(5), today)
+  expect not board.requests.has(5) and json.try_decode<Board>(json.encode(board)) == board
 }

@@ -54,7 +54,18 @@ pub Board is StandIn {
     }
 
     reviewed = with_outgrown_returned(requests, bills, rates, policy)
-    Board { ministry, rates, policy, budgets, requests: reviewed, bills, card_order, last_request }
+    orders = Set.of(reviewed.keys().filter(id => reviewed[id].stage.is_placed))
+    Board {
+      ministry,
+      rates,
+      policy,
+      budgets,
+      requests: reviewed,
+      bills,
+      card_order,
+      last_request,
+      orders,
+    }
   }
 }
 
@@ -103,5 +114,11 @@ pub proof fn every_board_is_accepted(board: Board) {
     board.requests, board.bills, board.rates, board.policy,
   ) returns reviewed {
     reviewed == board.requests
+  }
+
+  if Board.from_stand_in(board.stand_in()) returns some(found) {
+    prove found.requests == board.requests
+    prove every id: Int { found.orders.has(id) == board.orders.has(id) }
+    prove found.orders == board.orders
   }
 }
