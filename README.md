@@ -37,9 +37,10 @@ These are **proved** for every input, in site/src/rules.
 
 The figures:
 
-- **A card's delivered cost** is its goods, any estimate that still stands, and its share of each
-  bill that lists it. Goods and bills count at what was paid, or else at the board's rate, to the
-  nearest cent.
+- **A card's delivered cost** is its goods, what's left of its estimate, and its share of each bill
+  that lists it. Goods and bills count at what was paid, or else at the board's rate, to the nearest
+  cent.
+- **Before a request is received, no freight bill takes its cost below its goods and its estimate.**
 - **On any board, the cards' shares of a bill add up to it exactly,** in home money. None is
   negative, and each is less than a cent from that request's exact proportion.
 - **A request counts as reserved, committed or spent, and never as two.** Which one is as decided
@@ -57,17 +58,24 @@ Every change to the board, including one that's added later:
   just those that it no longer covers, and moves no other card to another stage.
 - **An approved cost goes up only to an amount that everyone on its route had already signed for.**
   Neither it nor a new signature is for more than that day's cost and its margin, and no signature
-  carries over to another supplier or budget.
+  carries over to another title, supplier or budget.
+- **No cost is approved with fewer quotes than its route asks for,** unless the same change records
+  a reason that isn't blank, with the numbers of quotes held and required.
 - **A payment stays until it's taken back,** by the one action that does that for goods, or the one
   for bills. A paid bill can't be edited or removed.
-- **An order can't be deleted without being canceled,** and a request's quotes and budget change
-  only while it's quoted. Its history is only added to, and its number isn't used again.
+- **An order can't be deleted without being canceled,** and a request's title, quotes and budget
+  change only while it's quoted. Its history is only added to, and gets each change of its title,
+  kind of goods or date. Its number isn't used again, and no new one is above 999,999,999.
+- **A bill that's shared by value keeps its values** while it covers the same requests.
+- **Adding a currency doesn't move the rates' date,** unless there's none yet.
 - **Nothing goes as a side effect.** A request is deleted, and a bill, a budget, a rate or the table
   is changed, only by the actions that are for that.
 
 Every board, **even one that's saved or restored,** since it's refused otherwise:
 
-- An approved request's approval covers it, and no budget, request or rate that's named is missing.
+- An approved request's approval covers it. One that only an earlier version's cost would cover is
+  returned as it's read.
+- No budget, request or rate that's named is missing.
 - A request's quotes are under different spellings of a supplier's name, and its signatures are
   from different signers.
 - Only an order has a payment, and only a received one has its freight estimate dropped.
@@ -80,11 +88,17 @@ Every board, **even one that's saved or restored,** since it's refused otherwise
 **Where the proofs stop:**
 
 - They cover calls that return, so they don't rule out a panic.
-- "Every change" means each method that edits a `Board`. A plain function in board.stet or its parts
-  could go around those rules, and so could code that swaps one whole board for another. Undo, Redo,
-  restoring and starting over do that. A claim in app.stet has the last two go through
-  `may_replace`, which asks first, and another has every write go through `store.save`. Neither
-  stops new code from swapping the board inside `store.change`.
+- "Every change" means each method that edits a `Board`. A screen never holds the saved board: it
+  names a `Change`, which the method `Board.apply` carries out. Only Undo, Redo, restoring and
+  starting over go around the rules, and the last two ask first. app.stet's claims and package.stet
+  refuse any other way to save, or to make a new board.
+- The few lines of store.stet that save are trusted to do as they say. An edit there could still
+  put back an earlier board, or the sample.
+- A plain function in board.stet or its parts keeps only the claims on the type. One of those stops
+  it from dropping an order, unless it also strikes that from the board's list of orders. A screen
+  can save what it does only by way of a method, which has to keep every rule.
+- The rules on waivers and titles cover changes, and say nothing of what was approved or renamed
+  before them.
 - A backup isn't signed. Only its approved costs and payments for goods are compared with its
   histories, so one with an added signature or an altered price is accepted. Its orders aren't
   checked against the table, which may have changed since they were placed.
@@ -93,10 +107,14 @@ These are **only tested:**
 
 - The checks on a board that its claims share with the reader: `is_complete`, `has_names` and both
   `is_sound`s. Edited backups try those.
-- When two names are one supplier, or one kind of goods, which is tried on many ways to type a name.
+- When two names are one supplier, kind of goods or title. Many ways to type a name are tried.
 - Which request gets a bill's odd cent, marking an order that has outgrown its approval, who may
   sign, and the previews. Random days of work compare every card and budget with a plain ledger.
-- Finding split orders, which is compared with trying every group of six random requests.
+- Finding split orders, which is compared with trying every group of six random requests, and the
+  order of their flags.
+- That a board from an earlier version opens, and that a backup numbered too high is refused.
+- That an overrun can be approved once it has its signatures and any reason, and the values that a
+  bill takes when it's first shared by value.
 - Writing and reading the JSON, Undo, working in two tabs, and all that the page shows and does.
 
 The limits on what's entered, and that a new table has no blank names, are **checked as it runs.**
@@ -127,8 +145,8 @@ The limits on what's entered, and that a new table has no blank names, are **che
   each time that a new cost is approved. The history keeps it, with the quotes held and required.
 - **A payment is what really left the bank,** in home money. Goods and bills are each paid whole,
   for now, so a deposit isn't to be entered as a payment.
-- **A bill that's shared by value keeps its values** until it's saved with a request more or less,
-  or shared another way.
+- **A bill that's shared by value** takes the goods' values afresh only when it's saved with a
+  request added or removed, or after it has been saved shared another way.
 - **A canceled order's freight stays reserved** with the rest of the request, even if it's paid.
 - **"Last updated"** is the day that a rate was last entered again. Adding a currency leaves it
   alone, unless there's no date yet.
@@ -153,8 +171,9 @@ The limits on what's entered, and that a new table has no blank names, are **che
 ## The code
 
 site/src/rules has the rules, with no page in them, and board.stet is the place to start.
-changes.stet has the rules that every change keeps. site/src/store.stet saves the board, and
-site/src/views draws it. Tests are beside what they test.
+applying.stet lists the changes that the page can ask for, and changes.stet has the rules that they
+all keep. site/src/store.stet saves the board, and site/src/views draws it. Tests are beside what
+they test.
 
 The page uses Stet's look, sortable board, data tables, undo, dialogs, toasts, tabs, menus,
 tooltips, shortcuts, comboboxes, file button and icons. It leaves out extra/panes, since a request
