@@ -143,8 +143,23 @@ The limits on what's entered, and that a new table has no blank names, are **che
   and paid meanwhile.
 - **An overrun that's short of quotes needs a waiver:** a written reason as well as the signatures,
   each time that a new cost is approved. The history keeps it, with the quotes held and required.
-- **A payment is what really left the bank,** in home money. Goods and bills are each paid whole,
-  for now, so a deposit isn't to be entered as a payment.
+- **A supplier's invoice, or a bill, takes any number of payments.** Each has the part that it
+  settles, what really left the bank in home money, a date that's today or earlier, and perhaps a
+  reference. A part is above 0 and no more than is owed, but an invoice for 0 takes one payment. A
+  percentage is of the whole invoice, and is rounded half up to the cent.
+- **An invoice counts at what left the bank, plus what's still owed at the board's rate.** It's paid
+  only when nothing is owed. Each payment on a bill is shared out on its own, as is what's owed.
+- **Any one payment can be taken back.** While any stands, a bill can't be edited or deleted, and an
+  order can't be canceled. The history dates a payment by when it was recorded, and gives the day
+  that it was paid too.
+- **"The supplier invoices the freight"** can be marked or unmarked on an order that has quoted
+  freight and no payment to its supplier. The invoice is then the price and that freight, no
+  estimate stands, and freight bills come on top. The goods are their part of the invoice's cost, as
+  price to freight, rounded half up. Canceling the order clears the mark, and the history says so.
+- **The list of payments** has the latest date first, and then the lowest request number. A share of
+  a bill's payment has a row even if it comes to 0.
+- **A payment from before there were parts** settles its whole invoice, and its entry in the history
+  now names that part. A backup that settles more than an invoice is refused.
 - **A bill that's shared by value** takes the goods' values afresh only when it's saved with a
   request added or removed, or after it has been saved shared another way.
 - **A canceled order's freight stays reserved** with the rest of the request, even if it's paid.
