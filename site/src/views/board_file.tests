@@ -162,15 +162,21 @@ test "a new ministry's numbers start at 1, even after Undo and Redo" {
 // 18,000 of estimated freight and a bill of 10 each, were approved up to 4,210.50. One was ordered.
 const cartage_backup: Str = embed "cartage_backup.json"
 
-test "an earlier version's board opens, and marks what now costs more than was approved" {
+// An earlier version's board arrives either as a backup, or as what's saved in the browser.
+fn open_earlier(text: Str, is_backup: Bool) -> BrowserTab {
   tab = open_tab("/")
-  if each(true, false) {
-    restore_text(tab, cartage_backup)
+  if is_backup {
+    restore_text(tab, text)
   } else {
-    tab.store(:unsent, "board", cartage_backup)
+    tab.store(:unsent, "board", text)
     tab.reload()
   }
 
+  tab
+}
+
+test "an earlier version's board opens, and marks what now costs more than was approved" {
+  tab = open_earlier(cartage_backup, each(true, false))
   expect tab.count(css(".alert")) == 0
   expect titles(tab, "approved") == ["Theatre autoclave", "Toner for head office"]
   expect tab.texts(css(".stage-quoted .cost")).last() == "T$22,000.00 reserved"
@@ -187,6 +193,36 @@ test "an earlier version's board opens, and marks what now costs more than was a
     "Returned: T$22,000.00 is over the T$4,210.50 approved",
     "Approved up to T$4,210.50",
   ]
+}
+
+// The last version that paid everything whole wrote this. It's the sample, with some donated linen
+// that was priced at 0, and for which the bank took 12.
+const linen_backup: Str = embed "linen_backup.json"
+
+test "a board from when everything was paid whole opens with every figure as it was" {
+  tab = open_earlier(linen_backup, each(true, false))
+  expect tab.texts(css(".cost")) == [
+    "T$50,694.00 reserved",
+    "T$2,688.00 reserved",
+    "T$8,248.50 reserved",
+    "T$20,847.50 reserved",
+    "T$2,971.50 reserved",
+    "T$22,041.00 committed",
+    "T$21,041.54 committed",
+    "T$13,389.15 committed",
+    "T$16,316.39 spent",
+    "T$7,545.61 committed",
+    "T$12.00 spent",
+  ]
+  expect budgets_left(tab)
+    == ["T$52,142.11 left", "T$24,763.20 left", "T$12,340.50 left", "T$17,959.00 left"]
+  tab.click("Donated linen")
+  expect not tab.is_visible("Record payment for the goods")
+  for label in ["Close", "Clinic solar batteries", "Take back payment for the goods"] {
+    tab.click(label)
+  }
+
+  expect tab.texts(css(".delivered header strong")) == ["T$13,536.00"]
 }
 
 fn sample_numbered_to(last: Int) -> Text {
