@@ -9,8 +9,8 @@ pub type Change =
   | remove_request(id: Int)
   | arrange(ids: List<Int>)
   | save_bill(id: Int?, bill: Bill)
-  | pay_bill(id: Int, amount: Amount)
-  | take_back_bill_payment(id: Int)
+  | pay_bill(id: Int, payment: Payment)
+  | take_back_bill_payment(id: Int, at: Int)
   | remove_bill(id: Int)
   | set_rates(Map<Currency, Rate>)
   | replace_band(removed: Band?, added: Band?)
@@ -22,12 +22,16 @@ pub fn Board.apply(edit self, change: Change, today: time.Date) {
   // Each change is let off just the rules that its own method is.
   claim change is :take_step(_, _) or returns_only_what_outgrew(old self, self)
   claim change is :take_step(_, _) or keeps_payments_for_goods(old self, self)
-  claim change is :take_back_bill_payment(_) or keeps_paid_bills(old self, self)
+  claim change is :pay_bill(_, _) | :take_back_bill_payment(_, _)
+    or keeps_paid_bills(old self, self)
   claim change is :remove_request(_) or keeps_requests(old self, self)
   claim change is :save_budget(_, _) | :remove_budget(_) or @budgets == old @budgets
   claim change is :set_rates(_) or @rates == old @rates
   claim change is :replace_band(_, _) | :set_allowances(_, _) or @policy == old @policy
-  claim change is :save_bill(_, _) | :pay_bill(_, _) | :take_back_bill_payment(_) | :remove_bill(_)
+  claim change is :save_bill(_, _)
+      | :pay_bill(_, _)
+      | :take_back_bill_payment(_, _)
+      | :remove_bill(_)
     or @bills == old @bills
 
   // And those that are let off a rule in changes.stet touch just the request or the bill they name.
@@ -37,8 +41,12 @@ pub fn Board.apply(edit self, change: Change, today: time.Date) {
     }
   }
 
-  claim if change is :take_back_bill_payment(id) {
-    every other, was in old @bills { other == id or @bills.get(other) == was }
+  claim if change is :pay_bill(id, payment) {
+    if fails { @bills == old @bills } else { adds_payment(old self, self, id, payment) }
+  }
+
+  claim if change is :take_back_bill_payment(id, at) {
+    if fails { @bills == old @bills } else { drops_payment(old self, self, id, at) }
   }
 
   match change {
@@ -47,8 +55,8 @@ pub fn Board.apply(edit self, change: Change, today: time.Date) {
     :remove_request(id) => @remove_request(id)
     :arrange(ids) => @arrange(ids)
     :save_bill(id, bill) => @save_bill(id else @unused_bill_id(), bill, today)
-    :pay_bill(id, amount) => @pay_bill(id, amount, today)
-    :take_back_bill_payment(id) => @take_back_bill_payment(id, today)
+    :pay_bill(id, payment) => @pay_bill(id, payment, today)
+    :take_back_bill_payment(id, at) => @take_back_bill_payment(id, at, today)
     :remove_bill(id) => @remove_bill(id, today)
     :set_rates(changed) => @set_rates(changed, today)
     :replace_band(removed, added) => @set_policy(@policy.replacing(removed, added), today)

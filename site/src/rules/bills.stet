@@ -3,7 +3,8 @@ part bills_lemmas
 
 import json { Json }
 import time
-import ./money { Currency, ForeignAmount, Money, Payment, Rates }
+import ./invoices { Invoice, Payment, WholePayment }
+import ./money { Currency, ForeignAmount, Money, Rates }
 
 // A freight bill uses up a supplier's estimate. Other charges come on top of it.
 pub table Kind | label: Str {
@@ -25,7 +26,7 @@ pub type Measure = Quantity where 0 < it <= 9_999_999_999_000, "Enter a number a
 pub data Line is Json { request: Int, measure: Measure }
 pub type Lines = List<Line> where it.size > 0, "A bill has to cover a request."
 
-pub data Bill is Json {
+pub data Bill {
   name: Text,
   day: time.Date,
   kind: Kind,
@@ -33,12 +34,39 @@ pub data Bill is Json {
   amount: ForeignAmount,
   basis: Basis,
   lines: Lines,
-  payment: Payment? = none,
+  payments: List<Payment> = [],  // In the order that they were recorded.
 }
+
+pub Bill is Json {
+  version = 2
+
+  fn upgrade(take old: BillV1) -> Bill {
+    BillV1 { name, day, kind, currency, amount, basis, lines, payment } = take old
+    payments = invoices.settling(amount, payment)
+    Bill { name, day, kind, currency, amount, basis, lines, payments }
+  }
+}
+
+data BillV1 {
+  name: Text,
+  day: time.Date,
+  kind: Kind,
+  currency: Currency,
+  amount: ForeignAmount,
+  basis: Basis,
+  lines: Lines,
+  payment: WholePayment? = none,
+}
+
+pub BillV1 is Json
 
 pub data Share { request: Int, amount: Money }
 
-pub fn Bill.is_paid(self) -> Bool { @payment is not none }
+pub fn Bill.invoice(self) -> Invoice {
+  Invoice { amount: @amount, currency: @currency, payments: @payments }
+}
+
+pub fn Bill.is_paid(self) -> Bool { @invoice().is_paid() }
 
 pub fn Bill.covers(self, request: Int) -> Bool { @lines.any(line => line.request == request) }
 
@@ -48,6 +76,7 @@ pub fn Bill.is_sound(self) -> Bool {
       every j in 0..i { @lines[i].request != @lines[j].request }
     }
     and (@basis != :equal or @lines.all(line => line.measure == 1))
+    and @invoice().is_sound()
 }
 
 // The bill as it's saved in place of `saved`. If both are shared by value among the same requests,
@@ -65,30 +94,42 @@ pub fn Bill.replacing(self, saved: read Bill?) -> Bill {
 pub fn Bill.total(self, rates: Rates) -> Money {
   claim result.units == @cents(rates) and result >= 0
 
-  if @payment is some(paid) { paid.amount } else { rates.convert(@amount, @currency) }
+  @invoice().cost(rates)
 }
 
-pub spec fn Bill.cents(self, rates: Rates) -> Int {
-  @payment?.amount.units else rates.cents(@amount, @currency)
-}
+pub spec fn Bill.cents(self, rates: Rates) -> Int { @invoice().cents(rates) }
 
 pub spec fn Bill.lists(self, request: Int) -> Bool {
   any line in @lines { line.request == request }
 }
 
+// Each payment is shared out on its own, and so is what's still owed. So nothing that happens to
+// the rest of the bill can move a share of a payment.
 pub fn Bill.share_of(self, request: Int, rates: Rates) -> Money {
+  claim result >= 0 and (@lists(request) or result == 0)
+
+  @paid_share(request) + @share_in(@invoice().due(rates), request)
+}
+
+pub fn Bill.paid_share(self, request: Int) -> Money {
+  @payments.sum(payment => @share_in(payment.amount, request))
+}
+
+// A request's share of one payment, or of what's still owed.
+pub fn Bill.share_in(self, total: Money, request: Int) -> Money {
+  require total >= 0
   spec whole = @lines.sum(line => line.measure.units)
-  claim result.units == cents_for(request, share_out(@total(rates), @lines))
+  claim result.units == cents_for(request, share_out(total, @lines))
 
   // A request is charged for its own line, to within a cent, and for no other.
   claim result >= 0 and (@lists(request) or result == 0)
   claim every line in @lines {
     if line.request == request and @is_sound() {
-      -whole < result.units * whole - @cents(rates) * line.measure.units < whole
+      -whole < result.units * whole - total.units * line.measure.units < whole
     }
   }
 
-  shares = share_out(@total(rates), @lines)
+  shares = share_out(total, @lines)
   proof each_request_has_one_share(shares)
   shares.sum(share => if share.request == request { share.amount } else { 0 })
 }
@@ -133,8 +174,4 @@ pub proof fn charges_add_up(bill: Bill, rates: Rates, requests: [Int]) {
 
   prove bill.lists(bill.lines[0].request) and requests.has(bill.lines[0].request)
   prove bill.share_of(bill.lines[0].request, rates) returns _
-
-  shares = share_out(bill.total(rates), bill.lines)
-  prove every id in requests { bill.charge_to(id, rates) == cents_for(id, shares) }
-  each_share_is_charged_once(shares, requests)
 }

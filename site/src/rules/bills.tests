@@ -1,3 +1,4 @@
+import ./fixtures { nzd_at, nzd_bill, payment }
 import ./money { Amount }
 
 fn amounts(total: Money, measures: [Measure]) -> List<Money> {
@@ -38,7 +39,14 @@ test "a bill follows the rate until it's paid" {
   }
 
   expect [7, 8, 9].map(id => bill.share_of(id, rates)) == [300, 0, 1200]
-  bill.payment = Payment { day, amount: 1510 }
+  bill.payments = [payment(1000, 1510)]
   rates.foreign["NZD"] = 2
   expect [7, 8, 9].map(id => bill.share_of(id, rates)) == [302, 0, 1208]
+}
+
+test "each payment is shared out on its own, and so is what's owed" {
+  var bill = nzd_bill(1.50, [(1, 1), (2, 1), (3, 1)])
+  bill.payments = [payment(0.50, 1), payment(0.50, 1)]
+  expect [1, 2, 3].map(id => bill.share_of(id, nzd_at(2))) == [1.02, 0.99, 0.99]
+  expect [1, 2, 3].map(id => bill.paid_share(id)) == [0.68, 0.66, 0.66]
 }

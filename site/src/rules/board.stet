@@ -8,7 +8,8 @@ import time
 import ./approval
 import ./bills { Bill }
 import ./costs { Bills }
-import ./money { Amount, Currency, Money, Payment, Rate, Rates }
+import ./invoices { Payment }
+import ./money { Amount, Currency, Money, Rate, Rates }
 import ./policy { Band, Days, Margin, Policy, starting_policy }
 import ./refusals { Refusal }
 import ./requests { Details, Name, Quote, Request }
@@ -63,7 +64,9 @@ pub type Board {
   // Payments are in home money. The exceptions claim just what they do to one.
   claim every method { @rates.home == old @rates.home }
   claim every method except [apply, take_step] { keeps_payments_for_goods(old self, self) }
-  claim every method except [apply, take_back_bill_payment] { keeps_paid_bills(old self, self) }
+  claim every method except [apply, pay_bill, take_back_bill_payment] {
+    keeps_paid_bills(old self, self)
+  }
 
   // Nothing that the purchaser entered goes or changes as a side effect. Each exception claims
   // that it touches just what it was asked to.
@@ -184,7 +187,7 @@ pub fn Board.remove_request(edit self, id: Int) {
   @requests.retain((other, _) => other != id)
 }
 
-// Adds the bill if there's none with this id.
+// Adds the bill if there's none with this id. Its payments come afterward, by `pay_bill`.
 pub fn Board.save_bill(edit self, id: Int, bill: Bill, today: time.Date) {
   claim if fails {
     identical(self, old self)
@@ -194,7 +197,8 @@ pub fn Board.save_bill(edit self, id: Int, bill: Bill, today: time.Date) {
 
   claim every other: Int { other == id or @bills.get(other) == (old @bills).get(other) }
 
-  if @bills.get(id) is some(saved) and saved.is_paid() { fail Refusal.already_paid }
+  if @bills.get(id) is some(saved) { saved.invoice().check_is_unlocked() }
+  bill.invoice().check_is_unlocked()
   if not bill.is_sound() { fail Refusal.unsound_bill }
   if not @rates.knows(bill.currency) { fail Refusal.no_rate }
   if not bill.lines.all(line => @requests.has(line.request)) { fail Refusal.gone }
@@ -202,24 +206,23 @@ pub fn Board.save_bill(edit self, id: Int, bill: Bill, today: time.Date) {
   review_all(edit @requests, @bills, @rates, @policy, today)
 }
 
-pub fn Board.pay_bill(edit self, id: Int, amount: Amount, today: time.Date) {
-  claim if succeeds {
-    @bills[id] == Bill { ..(old @bills)[id], payment: Payment { day: today, amount } }
-  }
-
-  claim every other: Int { other == id or @bills.get(other) == (old @bills).get(other) }
-
-  bill = @bills.get(id) else fail Refusal.gone
-  @save_bill(id, Bill { ..bill, payment: Payment { day: today, amount } }, today)
-}
-
-pub fn Board.take_back_bill_payment(edit self, id: Int, today: time.Date) {
-  claim every other, was in old @bills {
-    @bills.get(other) == if other == id { Bill { ..was, payment: none } } else { was }
-  }
+pub fn Board.pay_bill(edit self, id: Int, payment: Payment, today: time.Date) {
+  claim succeeds == ((old @bills).get(id) is some(was) and was.invoice().takes(payment, today))
+  claim if fails { identical(self, old self) } else { adds_payment(old self, self, id, payment) }
 
   edit bill = @bills.get(id) else fail Refusal.gone
-  bill.payment = none
+  bill.invoice().check_takes(payment, today)
+  bill.payments.push(payment)
+  review_all(edit @requests, @bills, @rates, @policy, today)
+}
+
+pub fn Board.take_back_bill_payment(edit self, id: Int, at: Int, today: time.Date) {
+  claim succeeds == ((old @bills).get(id) is some(was) and 0 <= at < was.payments.size)
+  claim if fails { identical(self, old self) } else { drops_payment(old self, self, id, at) }
+
+  edit bill = @bills.get(id) else fail Refusal.gone
+  if not 0 <= at < bill.payments.size { fail Refusal.gone }
+  _ = bill.payments.remove(at)
   review_all(edit @requests, @bills, @rates, @policy, today)
 }
 
@@ -229,7 +232,7 @@ pub fn Board.remove_bill(edit self, id: Int, today: time.Date) {
     @bills.get(other) == if other == id and succeeds { none } else { (old @bills).get(other) }
   }
 
-  if @bills.get(id) is some(saved) and saved.is_paid() { fail Refusal.already_paid }
+  if @bills.get(id) is some(saved) { saved.invoice().check_is_unlocked() }
   @bills.retain((other, _) => other != id)
   review_all(edit @requests, @bills, @rates, @policy, today)
 }

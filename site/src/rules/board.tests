@@ -1,4 +1,4 @@
-import ./fixtures { approve, clinic, details, nzd_bill, nzd_quote, nzd_rate, today }
+import ./fixtures { approve, clinic, details, nzd_bill, nzd_quote, nzd_rate, payment, today }
 import ./sample { sample_board }
 
 // Request 1 costs 2,000 and 800 of estimated freight, and is approved for 2,940.
@@ -25,7 +25,7 @@ test "a bill returns a request whether it's added or paid dearly" {
   var paid = with_approved_pump()
   paid.save_bill(1, nzd_bill(470, [(1, 1)]), today)
   expect paid.requests[1].stage == :approved
-  paid.pay_bill(1, 940.01, today)
+  paid.pay_bill(1, payment(470, 940.01), today)
   expect paid.requests[1].stage == :quoted
 }
 
@@ -59,12 +59,27 @@ test "canceling an order that has overrun doesn't leave it approved" {
 test "a paid bill can't be changed, paid again or removed" {
   var board = with_approved_pump()
   board.save_bill(1, nzd_bill(100, [(1, 1)]), today)
-  board.pay_bill(1, 205, today)
-  expect board.pay_bill(1, 205, today) fails Refusal.already_paid
+  board.pay_bill(1, payment(100, 205), today)
+  expect board.pay_bill(1, payment(100, 205), today) fails Refusal.already_paid
   expect board.save_bill(1, nzd_bill(5, [(1, 1)]), today) fails Refusal.already_paid
   expect board.remove_bill(1, today) fails Refusal.already_paid
-  board.take_back_bill_payment(1, today)
+  board.take_back_bill_payment(1, 0, today)
   expect (board.bills[1].total(board.rates), board.cost_of(board.requests[1])) == (200, 2800)
+}
+
+test "a bill is locked while any payment stands, and can't be saved with one" {
+  var board = with_approved_pump()
+  bill = nzd_bill(100, [(1, 1)])
+  expect board.save_bill(1, Bill { ..bill, payments: [payment(30, 61)] }, today) fails Refusal(_)
+  board.save_bill(1, bill, today)
+  for paid in [payment(30, 61), payment(70, 144)] { board.pay_bill(1, paid, today) }
+  expect board.take_back_bill_payment(1, each(-1, 2), today) fails Refusal.gone
+  board.take_back_bill_payment(1, 0, today)
+  expect board.bills[1].payments == [payment(70, 144)]
+  expect board.save_bill(1, bill, today) fails Refusal.partly_paid
+  expect board.remove_bill(1, today) fails Refusal.partly_paid
+  board.take_back_bill_payment(1, 0, today)
+  expect board.remove_bill(1, today) succeeds
 }
 
 test "a bill can't list a request twice, or call unequal shares equal" {

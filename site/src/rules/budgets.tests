@@ -1,5 +1,5 @@
 import ./cards { cards_of }
-import ./fixtures { approve, clinic, details, nzd_quote, nzd_rate, today }
+import ./fixtures { approve, clinic, details, nzd_quote, nzd_rate, payment, today }
 
 test "a request's whole cost moves from reserved to committed to spent" {
   var board = clinic()
@@ -11,7 +11,7 @@ test "a request's whole cost moves from reserved to committed to spent" {
     == Balance { allocation: 10_000, reserved: 2100, committed: 0, spent: 0, left: 7900 }
 
   board.take_step(pump, :move(:ordered), today)
-  board.take_step(pump, :pay(2010), today)
+  board.take_step(pump, :pay(payment(board.requests[pump].chosen.price, 2010)), today)
   expect balance(1, 10_000, cards_of(board))
     == Balance { allocation: 10_000, reserved: 100, committed: 2010, spent: 0, left: 7890 }
 

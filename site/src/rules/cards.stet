@@ -24,7 +24,7 @@ pub fn card_for(request: Request, board: Board) -> Card {
   claim result.request == request and result.id == request.id
   claim result.cost == costs.delivered(request, board.bills, board.rates)
   claim result.estimate == costs.estimate(request, board.bills, board.rates)
-  claim result.paid == costs.paid(request, board.bills, board.rates)
+  claim result.paid == costs.paid(request, board.bills)
   claim result.standing == costs.standing(request, board.bills)
 
   // The route goes by the delivered cost, and not by the price of the goods.
@@ -36,7 +36,7 @@ pub fn card_for(request: Request, board: Board) -> Card {
     request,
     goods: costs.goods(request, board.rates),
     cost,
-    paid: costs.paid(request, board.bills, board.rates),
+    paid: costs.paid(request, board.bills),
     estimate: costs.estimate(request, board.bills, board.rates),
     standing: costs.standing(request, board.bills),
     route: board.policy.route(cost),

@@ -103,14 +103,39 @@ spec fn keeps_records(was: Board, now: Board) -> Bool {
 }
 
 spec fn keeps_payments_for_goods(was: Board, now: Board) -> Bool {
-  every id, request in now.requests { request.payment == was.requests.get(id)?.payment }
+  every id, request in now.requests {
+    if was.requests.get(id) is some(before) {
+      request.payments == before.payments
+    } else {
+      request.payments.is_empty()
+    }
+  }
 }
 
-// A paid bill keeps its payment and its lines, and so each of its shares.
+// A bill with a payment keeps its payments and its lines, and so each share of those. No other
+// bill gains one.
 spec fn keeps_paid_bills(was: Board, now: Board) -> Bool {
-  every id, bill in was.bills {
-    if bill.payment is not none { now.bills.get(id) == bill }
-  }
+  every id, bill in was.bills { bill.payments.is_empty() or now.bills.get(id) == bill }
+    and every id, bill in now.bills { bill.payments.is_empty() or was.bills.get(id) == bill }
+}
+
+// One bill gains a payment, and nothing else about any bill changes.
+spec fn adds_payment(was: Board, now: Board, id: Int, payment: Payment) -> Bool {
+  was.bills.get(id) is some(bill)
+    and now.bills.get(id) is some(paid)
+    and paid.payments == bill.payments + [payment]
+    and paid == Bill { ..bill, payments: paid.payments }
+    and every other: Int { other == id or now.bills.get(other) == was.bills.get(other) }
+}
+
+// One bill loses a payment, and nothing else about any bill changes.
+spec fn drops_payment(was: Board, now: Board, id: Int, at: Int) -> Bool {
+  was.bills.get(id) is some(bill)
+    and now.bills.get(id) is some(rest)
+    and 0 <= at < bill.payments.size
+    and rest.payments == bill.payments.without(at)
+    and rest == Bill { ..bill, payments: rest.payments }
+    and every other: Int { other == id or now.bills.get(other) == was.bills.get(other) }
 }
 
 // A bill that's shared by value keeps its values until it gains or loses a request, or is shared

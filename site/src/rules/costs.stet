@@ -35,13 +35,11 @@ pub spec fn unshared_cents(request: Request, bills: Bills, rates: Rates) -> Int 
     }
 }
 
-// What was paid, or else the price at today's rate.
-spec fn goods_cents(request: Request, rates: Rates) -> Int {
-  request.payment?.amount.units else rates.cents(request.chosen.price, request.chosen.currency)
-}
+// What has left the bank, and what's still owed at today's rate.
+spec fn goods_cents(request: Request, rates: Rates) -> Int { request.invoice().cents(rates) }
 
 spec fn quoted_freight_cents(request: Request, rates: Rates) -> Int {
-  rates.cents(request.chosen.freight, request.chosen.currency)
+  rates.cents(request.chosen.freight.units, request.chosen.currency)
 }
 
 spec fn freight_cents(id: Int, bills: Bills, rates: Rates) -> Int {
@@ -72,10 +70,7 @@ pub fn quoted(quote: Quote, rates: Rates) -> Money {
   rates.convert(quote.price, quote.currency) + rates.convert(quote.freight, quote.currency)
 }
 
-pub fn goods(request: Request, rates: Rates) -> Money {
-  if request.payment is some(paid) { return paid.amount }
-  rates.convert(request.chosen.price, request.chosen.currency)
-}
+pub fn goods(request: Request, rates: Rates) -> Money { request.invoice().cost(rates) }
 
 // What's left of the supplier's estimate. Freight bills use it up, since more of them may come.
 // Once the goods are received, any freight bill replaces all of it.
@@ -107,24 +102,21 @@ pub fn billed_freight(id: Int, bills: Bills, rates: Rates) -> Money {
   })
 }
 
-// The part of the delivered cost that has left the bank.
-pub fn paid(request: Request, bills: Bills, rates: Rates) -> Money {
+// The part of the delivered cost that has left the bank. No rate comes into it.
+pub fn paid(request: Request, bills: Bills) -> Money {
   spec paid_shares = bills.values()
-    .sum(bill => if bill.payment is none { 0 } else { bill.charge_to(request.id, rates) })
-  claim result.units == (request.payment?.amount.units else 0) + paid_shares
+    .sum(bill => if bill.lists(request.id) { bill.paid_share(request.id).units } else { 0 })
+  claim result.units == request.invoice().paid_cents() + paid_shares
 
-  shares = bills.values().sum(bill => {
-    if bill.is_paid() and bill.covers(request.id) { bill.share_of(request.id, rates) } else { 0 }
-  })
-
-  shares + if request.payment is some(payment) { payment.amount } else { 0 }
+  request.invoice().paid() + bills.values()
+    .sum(bill => if bill.covers(request.id) { bill.paid_share(request.id) } else { 0 })
 }
 
 // The whole of a request counts in one place. It's spent only once nothing is left to pay.
 pub fn standing(request: Request, bills: Bills) -> Standing {
-  spec is_settled = request.payment is not none
+  spec is_settled = request.invoice().is_settled()
     and (request.chosen.freight == 0 or not awaits_freight_bill(request, bills))
-    and every _, bill in bills { bill.payment is not none or not bill.lists(request.id) }
+    and every _, bill in bills { bill.invoice().is_settled() or not bill.lists(request.id) }
   claim result == match request.stage {
     :quoted | :approved => Standing.reserved
     :ordered | :shipped => :committed
@@ -136,7 +128,7 @@ pub fn standing(request: Request, bills: Bills) -> Standing {
 }
 
 fn is_fully_paid(request: Request, bills: Bills) -> Bool {
-  request.payment is not none
+  request.invoice().is_paid()
     and not is_unbilled(request, bills)
     and bills.all((_, bill) => bill.is_paid() or not bill.covers(request.id))
 }
@@ -147,8 +139,7 @@ pub proof fn rates_change_only_unpaid_amounts(
   was: Rates,
   now: Rates,
 ) {
-  claim paid(request, bills, now) == paid(request, bills, was)
-  claim if request.payment is not none { goods(request, now) == goods(request, was) }
+  claim if request.invoice().is_paid() { goods(request, now) == goods(request, was) }
   claim every _, bill in bills {
     if bill.is_paid() {
       bill.share_of(request.id, now) == bill.share_of(request.id, was)
@@ -156,8 +147,7 @@ pub proof fn rates_change_only_unpaid_amounts(
   }
 
   // All of a spent request's cost has been paid, so no rate can move it.
-  claim if delivered(request, bills, now) returns cost
-      and paid(request, bills, was) returns amount {
+  claim if delivered(request, bills, now) returns cost and paid(request, bills) returns amount {
     if standing(request, bills) == :spent { cost == amount }
   }
 }

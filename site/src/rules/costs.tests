@@ -1,5 +1,4 @@
-import ./fixtures { details, nzd_at, nzd_bill, nzd_quote, today }
-import ./money { Payment }
+import ./fixtures { details, nzd_at, nzd_bill, nzd_quote, payment }
 import ./requests { Stage }
 
 const pump = Request {
@@ -30,10 +29,10 @@ test "small freight bills use up the estimate, and replace it only once the good
 }
 
 test "a new rate moves the unpaid freight, and not the paid goods" {
-  bought = Request { ..pump, stage: :ordered, payment: Payment { day: today, amount: 1490 } }
+  bought = Request { ..pump, stage: :ordered, payments: [payment(1000, 1490)] }
   expect delivered(bought, Bills(), nzd_at(1.5)) == 2090
   expect delivered(bought, Bills(), nzd_at(2)) == 2290
-  expect paid(bought, Bills(), nzd_at(2)) == 1490
+  expect paid(bought, Bills()) == 1490
 }
 
 test "a request is spent only when it's received, and its goods and bills are paid" {
@@ -43,13 +42,16 @@ test "a request is spent only when it's received, and its goods and bills are pa
   expect standing(request, bills) == :reserved
   request.stage = :received
   expect standing(request, bills) == :committed
-  request.payment = Payment { day: today, amount: 1500 }
+  request.payments = [payment(1000, 1500)]
   expect standing(request, bills) == :committed
   expect standing(Request { ..request, expects_freight_bill: false }, bills) == :spent
   bills[1] = nzd_bill(300, [(1, 1)])
   expect standing(request, bills) == :committed
-  bills[1] = Bill { ..nzd_bill(300, [(1, 1)]), payment: Payment { day: today, amount: 450 } }
+  bills[1].payments.push(payment(299.99, 450))
+  expect standing(request, bills) == :committed
+  bills[1].payments.push(payment(0.01, 0))
   expect standing(request, bills) == :spent
   expect standing(Request { ..request, stage: :shipped }, bills) == :committed
-  expect standing(Request { ..request, payment: none }, bills) == :committed
+  expect standing(Request { ..request, payments: [] }, bills) == :committed
+  expect standing(Request { ..request, payments: [payment(999.99, 1500)] }, bills) == :committed
 }

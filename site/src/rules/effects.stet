@@ -34,12 +34,11 @@ pub fn unpaid_in(currency: Currency, board: Board) -> Foreign {
   var unpaid: Foreign = 0
   for _, request in board.requests {
     if request.chosen.currency != currency { continue }
-    if request.payment is none { unpaid += request.chosen.price }
-    unpaid += estimate_left(request, board)
+    unpaid += request.invoice().owed() + estimate_left(request, board)
   }
 
   for _, bill in board.bills {
-    if bill.currency == currency and not bill.is_paid() { unpaid += bill.amount }
+    if bill.currency == currency { unpaid += bill.invoice().owed() }
   }
 
   unpaid

@@ -2,7 +2,8 @@
 import time
 import ./bills { Bill, Kind, Line, Measure }
 import ./board { Board, Budget }
-import ./money { Currency, ForeignAmount, Rate, Rates }
+import ./invoices { Payment }
+import ./money { Amount, Currency, ForeignAmount, Invoiced, Rate, Rates }
 import ./requests { Details, Quote }
 
 pub const today = time.Date.of(2027, 1, 8) else panic("that's a date")
@@ -25,6 +26,8 @@ pub fn nzd_bill(amount: ForeignAmount, weights: [(Int, Measure)], kind: Kind = :
   lines = weights.map(((request, measure)) => Line { request, measure })
   Bill { name: "Voyage 12", day: today, kind, currency: "NZD", amount, basis: :weight, lines }
 }
+
+pub fn payment(part: Invoiced, amount: Amount) -> Payment { Payment { day: today, part, amount } }
 
 pub fn nzd_rate(rate: Rate) -> Map<Currency, Rate> { nzd_at(rate).foreign }
 

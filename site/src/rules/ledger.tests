@@ -11,6 +11,9 @@ pub table Coin | code: Str {
   jpy          | "JPY"
 }
 
+// `part` is in the invoice's cents, and `bank` in home cents.
+pub data Paid { part: Int, bank: Int }
+
 pub data Purchase {
   budget: Int,
   coin: Coin,
@@ -18,7 +21,7 @@ pub data Purchase {
   freight: Int,
   stage: Stage = :quoted,
   approved: Int = 0,
-  paid: Int? = none,
+  paid: List<Paid> = [],
   is_bill_coming: Bool = true,
 }
 
@@ -28,7 +31,7 @@ pub data Invoice {
   coin: Coin,
   amount: Int,
   weights: List<(Int, Int)>,
-  paid: Int? = none,
+  paid: List<Paid> = [],
 }
 
 pub data Ledger {
@@ -56,10 +59,18 @@ fn Ledger.at_home(self, cents: Int, coin: Coin) -> Int {
 
 pub fn Invoice.lists(self, id: Int) -> Bool { @weights.any(line => line.0 == id) }
 
-// Each line gets its proportion rounded down, and the lines that lost most get a cent more.
+pub fn Purchase.owed(self) -> Int { @price - @paid.sum(it => it.part) }
+
+pub fn Invoice.owed(self) -> Int { @amount - @paid.sum(it => it.part) }
+
 fn Ledger.share(self, invoice: Invoice, id: Int) -> Int {
+  invoice.paid.sum(it => share_in(it.bank, invoice, id))
+    + share_in(@at_home(invoice.owed(), invoice.coin), invoice, id)
+}
+
+// Each line gets its proportion rounded down, and the lines that lost most get a cent more.
+fn share_in(total: Int, invoice: Invoice, id: Int) -> Int {
   at = invoice.weights.find_where(line => line.0 == id) else return 0
-  total = invoice.paid else @at_home(invoice.amount, invoice.coin)
   whole = invoice.weights.sum(line => line.1)
   floors = invoice.weights.map(line => total * line.1 / whole)
   lost = invoice.weights.map(line => total * line.1 % whole)
@@ -69,7 +80,7 @@ fn Ledger.share(self, invoice: Invoice, id: Int) -> Int {
 
 pub fn Ledger.goods(self, id: Int) -> Int {
   purchase = @purchases[id]
-  purchase.paid else @at_home(purchase.price, purchase.coin)
+  purchase.paid.sum(it => it.bank) + @at_home(purchase.owed(), purchase.coin)
 }
 
 // The estimate that counts, in the purchase's own currency.
@@ -93,16 +104,19 @@ pub fn Ledger.estimate_left(self, id: Int) -> Int { @freight(id) - @shares(id, :
 pub fn Ledger.cost(self, id: Int) -> Int { @goods(id) + @freight(id) + @shares(id, :charges) }
 
 pub fn Ledger.paid(self, id: Int) -> Int {
-  settled = @invoices.values().filter(invoice => invoice.paid is not none)
-  (@purchases[id].paid else 0) + settled.sum(invoice => @share(invoice, id))
+  @purchases[id].paid.sum(it => it.bank)
+    + @invoices.values().sum(invoice => invoice.paid.sum(it => share_in(it.bank, invoice, id)))
 }
 
 pub fn Ledger.standing(self, id: Int) -> Standing {
   purchase = @purchases[id]
   if purchase.stage is :quoted | :approved { return :reserved }
-  is_owing = purchase.paid is none
+  is_owing = purchase.paid.is_empty()
+    or purchase.owed() > 0
     or @estimate(id) > 0
-    or @invoices.any((_, invoice) => invoice.lists(id) and invoice.paid is none)
+    or @invoices.any(
+      (_, invoice) => invoice.lists(id) and (invoice.paid.is_empty() or invoice.owed() > 0)
+    )
   if purchase.stage == :received and not is_owing { :spent } else { :committed }
 }
 
@@ -123,8 +137,8 @@ fn Ledger.unbilled(self, id: Int) -> Int {
 
 pub fn Ledger.unpaid(self, coin: Coin) -> Int {
   ids = @purchases.keys().filter(id => @purchases[id].coin == coin)
-  ids.sum(id => @unbilled(id) + if @purchases[id].paid is none { @purchases[id].price } else { 0 })
-    + @invoices.values().filter(it => it.coin == coin and it.paid is none).sum(it => it.amount)
+  ids.sum(id => @unbilled(id) + @purchases[id].owed())
+    + @invoices.values().filter(it => it.coin == coin).sum(it => it.owed())
 }
 
 // Returns the ids of those that it sent back.

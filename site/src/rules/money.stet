@@ -13,15 +13,16 @@ pub type Amount = Money where 0 <= it <= 9_999_999_999, "Enter an amount from 0 
 pub type ForeignAmount = Foreign
   where 0 <= it <= 9_999_999_999, "Enter an amount from 0 to 9,999,999,999."
 
+// An invoice, or a part of one. A supplier's may be for both a price and its freight.
+pub type Invoiced = Foreign
+  where 0 <= it <= 19_999_999_998, "Enter an amount above 0, and no more than is owed."
+
 // A rate is what one unit of a foreign currency costs in home money.
 pub type Rate = Ratio where 0 < it <= 1000, "Enter a rate above 0, and no more than 1,000."
 
 pub type Currency = Text
   where it.size == 3 and it.bytes.all(letter => letter is 'A'..='Z'),
     "Use a code of three capital letters, such as NZD."
-
-// A payment records what really left the bank, so no later rate has a say in it.
-pub data Payment is Json { day: time.Date, amount: Amount }
 
 pub data Rates is Json {
   home: Currency,
@@ -37,21 +38,21 @@ pub fn Rates.knows(self, currency: Currency) -> Bool { @of(currency) is not none
 
 pub fn Rates.currencies(self) -> List<Currency> { [@home] + @foreign.keys() }
 
-pub fn Rates.convert(self, amount: ForeignAmount, currency: Currency) -> Money {
+pub fn Rates.convert(self, amount: Invoiced, currency: Currency) -> Money {
   require @knows(currency)
-  claim result.units == @cents(amount, currency) and result >= 0
+  claim result.units == @cents(amount.units, currency) and result >= 0
 
   at_rate(amount, @of(currency) else panic("the currency has a rate"))
 }
 
-// What an amount comes to in home cents, for claims. Half a cent rounds up.
-pub spec fn Rates.cents(self, amount: ForeignAmount, currency: Currency) -> Int {
-  if currency == @home { return amount.units }
+// What some foreign cents come to in home cents, for claims. Half a cent rounds up.
+pub spec fn Rates.cents(self, units: Int, currency: Currency) -> Int {
+  if currency == @home { return units }
   millionths = @foreign.get(currency)?.units else 0
-  (amount.units * millionths + 500_000) / 1_000_000
+  (units * millionths + 500_000) / 1_000_000
 }
 
-pub fn at_rate(amount: ForeignAmount, rate: Rate) -> Money {
+pub fn at_rate(amount: Invoiced, rate: Rate) -> Money {
   // The result is the nearest cent, and half a cent rounds up.
   claim -500_000 < result.units * 1_000_000 - amount.units * rate.units <= 500_000
   claim result >= 0

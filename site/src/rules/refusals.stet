@@ -11,6 +11,10 @@ pub table Refusal     | message: Str {
   not_ordered         | "Nothing can be paid for until it's ordered."
   not_received        | "The freight estimate stays until the goods are received."
   already_paid        | "It's already paid. Take the payment back first."
+  partly_paid         | "It's partly paid. Take its payments back first."
+  more_than_owed      | "That part is more than is still owed."
+  settles_nothing     | "The part that a payment settles has to be above 0."
+  paid_after_today    | "A payment can't be dated after today."
   already_ordered     | "It has been ordered. Cancel the order first."
   on_a_bill           | "It has a share of a shipping bill. Take it off that bill first."
   unsound_bill        | "A bill needs a name, and one fair share for each request that it covers."

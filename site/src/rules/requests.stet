@@ -2,7 +2,8 @@
 import json { Json }
 import time
 import unicode
-import ./money { Amount, Currency, ForeignAmount, Money, Payment }
+import ./invoices { Invoice, Payment, WholePayment }
+import ./money { Amount, Currency, ForeignAmount, Money }
 
 pub table Stage | label: Str | is_placed: Bool {
   quoted        | "Quoted"   | false
@@ -42,7 +43,9 @@ pub type Event =
   | route_changed
   | placed(cost: Money, approved_cost: Money)
   | moved(to: Stage)
-  | paid(amount: Money)
+  | part_paid(Payment, Currency)
+  | part_taken_back(Payment, Currency)
+  | paid(amount: Money)  // This and the next are left from when goods were paid whole.
   | payment_taken_back
   | split_explained(Explanation)
   | quotes_waived(Waiver)
@@ -52,18 +55,62 @@ pub type Event =
 
 pub data Entry is Json { day: time.Date, event: Event }
 
-pub data Request is Json {
+pub data Request {
   id: Int,
   details: Details,
   chosen: Quote,
   other_quotes: List<Quote> = [],
   stage: Stage = :quoted,
   signatures: List<Signature> = [],
-  approved_cost: Money = 0,  // This is 0 while the request is quoted.
-  payment: Payment? = none,
+  approved_cost: Money = 0,      // This is 0 while the request is quoted.
+  payments: List<Payment> = [],  // To the supplier, in the order that they were recorded.
   expects_freight_bill: Bool = true,
   history: List<Entry> = [],
 }
+
+pub Request is Json {
+  version = 2
+
+  // A payment settled the whole price. The entry that recorded it is converted on its own, so a
+  // backup whose payment isn't the one in its history is still refused.
+  fn upgrade(take old: RequestV1) -> Request {
+    (part, currency) = (old.chosen.price, old.chosen.currency)
+    var history = copy old.history
+    if history.find_last_where(entry => entry.event is :paid(_) | :payment_taken_back) is some(at)
+        and history[at].event is :paid(sum)
+        and Amount.of(sum) is some(amount) {
+      history[at].event = :part_paid(Payment { day: history[at].day, part, amount }, currency)
+    }
+
+    Request {
+      id: old.id,
+      details: old.details,
+      chosen: old.chosen,
+      other_quotes: old.other_quotes,
+      stage: old.stage,
+      signatures: old.signatures,
+      approved_cost: old.approved_cost,
+      payments: invoices.settling(part, old.payment),
+      expects_freight_bill: old.expects_freight_bill,
+      history,
+    }
+  }
+}
+
+data RequestV1 {
+  id: Int,
+  details: Details,
+  chosen: Quote,
+  other_quotes: List<Quote> = [],
+  stage: Stage = :quoted,
+  signatures: List<Signature> = [],
+  approved_cost: Money = 0,
+  payment: WholePayment? = none,
+  expects_freight_bill: Bool = true,
+  history: List<Entry> = [],
+}
+
+pub RequestV1 is Json
 
 pub fn number_for(id: Int) -> Text { "PR-{id.zero_pad(3)}" }
 
@@ -73,6 +120,11 @@ pub fn Request.quotes(self) -> List<Quote> { [@chosen] + @other_quotes }
 
 pub fn Request.quote_count(self) -> Int { 1 + @other_quotes.size }
 
+// What the supplier asks for.
+pub fn Request.invoice(self) -> Invoice {
+  Invoice { amount: @chosen.price, currency: @chosen.currency, payments: @payments }
+}
+
 pub fn Request.has_quote_from(self, supplier: Str) -> Bool {
   @quotes().any(quote => is_same_name(quote.supplier, supplier))
 }
@@ -81,7 +133,8 @@ pub fn Request.has_quote_from(self, supplier: Str) -> Bool {
 pub fn Request.is_sound(self) -> Bool {
   @has_different_suppliers()
     and @has_different_signers()
-    and (@payment is none or @stage.is_placed)
+    and (@payments.is_empty() or @stage.is_placed)
+    and @invoice().is_sound()
     and (@expects_freight_bill or @stage == :received)
     and @approved_cost >= 0
     and (if @stage == :quoted {
@@ -89,7 +142,7 @@ pub fn Request.is_sound(self) -> Bool {
     } else {
       @approval_on_record() == @approved_cost
     })
-    and @payment_on_record() == @payment
+    and are_on_record(@payments, @payments_made(), @payments_taken_back())
 }
 
 // This lets more through than `is_same_name` does. Boards that are in use may hold two names that
@@ -117,11 +170,36 @@ fn Request.approval_on_record(self) -> Money? {
   @history.filter_map(entry => if entry.event is :approved(up_to) { up_to } else { none }).last()
 }
 
-// The latest payment in the history, unless that was taken back.
-fn Request.payment_on_record(self) -> Payment? {
-  entry = try @history.filter(entry => entry.event is :paid(_) | :payment_taken_back).last()
-  :paid(amount) = entry.event else return none
-  Payment { day: entry.day, amount: try Amount.of(amount) }
+fn Request.payments_made(self) -> List<Payment> {
+  @history.filter_map(entry => if entry.event is :part_paid(payment, _) { payment } else { none })
+}
+
+fn Request.payments_taken_back(self) -> List<Payment> {
+  @history.filter_map(entry => if entry.event is :part_taken_back(payment, _) {
+    payment
+  } else {
+    none
+  })
+}
+
+// Each payment that was made either stands or was taken back, and there are no others.
+fn are_on_record(standing: [Payment], made: [Payment], taken_back: [Payment]) -> Bool {
+  claim result == every payment: Payment { is_accounted_for(payment, standing, made, taken_back) }
+
+  standing.all(payment => is_accounted_for(payment, standing, made, taken_back))
+    and made.all(payment => is_accounted_for(payment, standing, made, taken_back))
+    and taken_back.all(payment => is_accounted_for(payment, standing, made, taken_back))
+}
+
+// Two payments may be just alike, so they're counted.
+fn is_accounted_for(
+  payment: Payment,
+  standing: [Payment],
+  made: [Payment],
+  taken_back: [Payment],
+) -> Bool {
+  made.count(it => it == payment)
+    == standing.count(it => it == payment) + taken_back.count(it => it == payment)
 }
 
 // People sign for one thing, from one supplier and one budget. Retyping a name changes none of

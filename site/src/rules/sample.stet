@@ -3,6 +3,7 @@
 import time
 import ./bills { Basis, Bill, Kind, Line, Measure }
 import ./board { Board, Budget }
+import ./invoices { Payment }
 import ./money { Currency, ForeignAmount, Rate }
 import ./requests { Details, Quote, Stage }
 
@@ -46,8 +47,8 @@ fn Story.first_voyage(edit self) {
   ])
   @days_ago(88)
   @advance([fridges, couches], :ordered)
-  @board.take_step(fridges, :pay(13_655.40), @day)
-  @board.take_step(couches, :pay(5446), @day)
+  @board.take_step(fridges, :pay(Payment { day: @day, part: 9800, amount: 13_655.40 }), @day)
+  @board.take_step(couches, :pay(Payment { day: @day, part: 3900, amount: 5446 }), @day)
   @days_ago(61)
   @advance([fridges, couches], :shipped)
   voyage = @bill("Southern Trader 41, Auckland", :freight, "NZD", 3280, :weight, [
@@ -56,7 +57,7 @@ fn Story.first_voyage(edit self) {
   ])
   @days_ago(44)
   @advance([fridges, couches], :received)
-  @board.pay_bill(voyage, 4575.60, @day)
+  @board.pay_bill(voyage, Payment { day: @day, part: 3280, amount: 4575.60 }, @day)
   _ = @bill("Wharf storage, 9 days", :charges, "TOP", 185, :equal, [(couches, 1)])
 }
 
@@ -72,7 +73,7 @@ fn Story.second_voyage(edit self) {
   ])
   @days_ago(37)
   @advance([tanks, batteries], :ordered)
-  @board.take_step(batteries, :pay(12_402.15), @day)
+  @board.take_step(batteries, :pay(Payment { day: @day, part: 8900, amount: 12_402.15 }), @day)
   outboard = @raise("Ambulance boat outboard", "Marine", transport, [
     quote("Setouchi Marine", "JPY", 1_180_000, 215_000),
     quote("Bay Outboards", "NZD", 14_900, 1700),

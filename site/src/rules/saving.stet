@@ -1,7 +1,7 @@
 // How a board is saved. What's read back may have been edited by hand, so it's checked first.
 part of board
 
-pub data Saved is Json {
+pub data Saved {
   ministry: Text,
   rates: Rates,
   policy: Policy,
@@ -12,7 +12,9 @@ pub data Saved is Json {
   last_request: Int,
 }
 
-pub Board is Json
+// With `is_saved`, a backup has the versions of its records, as the board in the browser does.
+pub Saved is Json { is_saved = true }
+pub Board is Json { is_saved = true }
 
 pub Board is StandIn {
   rejection = "breaks the board's rules"

@@ -1,5 +1,6 @@
 // A backup is a file that anyone can edit, so it has to keep every rule that the page does.
-import ./fixtures { approve, clinic, details, nzd_bill, nzd_quote, today }
+import ./fixtures { approve, clinic, details, nzd_bill, nzd_quote, payment, today }
+import ./money { Foreign }
 
 // The pump is quoted, the hose is approved for 21, the tank is ordered and paid, and a bill covers
 // the pump and the tank.
@@ -12,7 +13,7 @@ fn worked_board() -> Board {
   approve(edit board, hose)
   approve(edit board, tank)
   board.take_step(tank, :move(:ordered), today)
-  board.take_step(tank, :pay(1003), today)
+  board.take_step(tank, :pay(payment(500, 1003)), today)
   board
 }
 
@@ -52,8 +53,8 @@ test "a backup can't make a request cheaper by a payment or by dropping its esti
   id = each(1, 2)
   expect is_accepted_after(id, request => request.note(today, :signatures_cleared))
   expect not is_accepted_after(id, request => {
-    request.payment = Payment { day: today, amount: 1 }
-    request.note(today, :paid(1))
+    request.payments = [payment(10, 1)]
+    request.note(today, :part_paid(payment(10, 1), "NZD"))
   })
 
   expect not is_accepted_after(each(1, 2, 3), request => request.expects_freight_bill = false)
@@ -62,12 +63,25 @@ test "a backup can't make a request cheaper by a payment or by dropping its esti
 test "a backup's approved costs and payments have to be those in its histories" {
   expect not is_accepted_after(each(1, 2, 3), request => request.approved_cost = 9_000_000)
   expect not is_accepted_after(1, pump => pump.stage = :ordered)
-  expect not is_accepted_after(3, tank => tank.payment = none)
-  expect not is_accepted_after(3, tank => tank.payment = Payment { day: today, amount: 1 })
-  expect not is_accepted_after(3, tank => tank.note(today, :payment_taken_back))
+  expect not is_accepted_after(3, tank => tank.payments = [])
+  (paid, other) = (payment(500, 1003), each(payment(500, 1), payment(499, 1003)))
+  expect not is_accepted_after(3, tank => tank.payments = [copy other])
+  expect not is_accepted_after(3, tank => tank.note(today, :part_taken_back(copy paid, "NZD")))
   expect not is_accepted_after(3, tank => {
     tank.approved_cost = -1
     tank.note(today, :approved(-1))
+  })
+}
+
+test "a backup's parts are above 0, and settle no more than the invoice" {
+  (cents, is_fair) = each((2999, true), (3000, true), (3001, false), (0, false))
+  part = Foreign.units(cents)
+  var saved = worked_board().stand_in()
+  saved.bills[1].payments = [payment(part, 1)]
+  expect (json.try_decode<Board>(json.encode(saved)) is not none) == is_fair
+  expect not is_accepted_after(3, tank => {
+    tank.payments.push(payment(part, 1))
+    tank.note(today, :part_paid(payment(part, 1), "NZD"))
   })
 }
 
@@ -83,6 +97,30 @@ test "a backup from the first version still reads" {
   board = json.decode<Board>(first_backup)
   expect board.requests.values().map(request => board.cost_of(request))
     == [16_316.39, 7545.61, 21_041.54, 13_389.15, 22_041, 50_694, 20_847.50, 2971.50, 2688, 8248.50]
+}
+
+test "an old payment settles its whole invoice, and isn't converted twice" {
+  board = json.decode<Board>(first_backup)
+  expect board.requests[4].payments.map(it => (it.part, it.amount)) == [(8900, 12_402.15)]
+  expect board.bills[1].payments.map(it => (it.part, it.amount)) == [(3280, 4575.60)]
+  expect json.try_decode<Board>(json.encode(board)) == board
+}
+
+test "an old backup's payment has to be the last one in its history" {
+  entry = `"event":{"paid":12402.15}}`
+  taken_back = `,{"day":"2027-01-01","event":"payment_taken_back"}`
+  earlier = `"event":{"paid":5.00}}` + taken_back + `,{"day":"2026-12-02",`
+  expect json.try_decode<Board>(first_backup.replace(entry, earlier + entry)) is some(board)
+    and board.requests[4].history.any(it => it.event == :paid(5))
+    and board.requests[4].payments.size == 1
+
+  (honest, edited) = each(
+    (entry[..], entry + taken_back),
+    (`"amount":12402.15`, `"amount":1.00`),
+    (`"payment":{"day":"2026-12-02","amount":12402.15},`, ""),
+  )
+  expect first_backup.contains(honest)
+  expect json.try_decode<Board>(first_backup.replace(honest, edited)) is none
 }
 
 test "a saved board with two suppliers that only look alike still reads, and can be mended" {

@@ -1,7 +1,8 @@
 // The steps that the purchaser can take with one request.
 import time
 import ./approval
-import ./money { Amount, Money, Payment }
+import ./invoices { Payment }
+import ./money { Money }
 import ./policy { Policy }
 import ./refusals { Refusal }
 import ./requests {
@@ -18,8 +19,8 @@ pub type Step =
   | unsign(signer: Text)
   | move(to: Stage)
   | approve_overrun(reason: Text)
-  | pay(Amount)
-  | take_back_payment
+  | pay(Payment)
+  | take_back_payment(at: Int)
   | expect_freight_bill(Bool)
   | explain_split(Explanation)
 
@@ -91,19 +92,21 @@ pub fn take_step(edit request: Request, step: Step, facts: Facts) {
     :unsign(signer) => unsign(edit request, signer, facts.today)
     :move(to) => move(edit request, to, facts)
     :approve_overrun(reason) => approve_overrun(edit request, reason, facts)
-    :pay(amount) => pay(edit request, amount, facts.today)
-    :take_back_payment => take_back_payment(edit request, facts.today)
+    :pay(payment) => pay(edit request, payment, facts.today)
+    :take_back_payment(at) => take_back_payment(edit request, at, facts.today)
     :expect_freight_bill(is_expected) => expect_freight_bill(edit request, is_expected)
     :explain_split(explanation) => request.note(facts.today, :split_explained(explanation))
   }
 }
 
-// Goods are paid for once, and only the step that says so takes that payment back.
+// Only the steps that say so make a payment or take one back, and they leave the others alone.
 pub spec fn pays_as_told(was: Request, now: Request, step: Step, today: time.Date) -> Bool {
   match step {
-    :pay(amount) => was.payment is none and now.payment == Payment { day: today, amount }
-    :take_back_payment => now.payment is none
-    else => now.payment == was.payment
+    :pay(payment) =>
+      was.invoice().takes(payment, today) and now.payments == was.payments + [payment]
+    :take_back_payment(at) =>
+      0 <= at < was.payments.size and now.payments == was.payments.without(at)
+    else => now.payments == was.payments
   }
 }
 
@@ -210,7 +213,7 @@ fn move(edit request: Request, to: Stage, facts: Facts) {
     request.note(facts.today, :placed(facts.cost, copy request.approved_cost))
     if to != :ordered { request.note(facts.today, :moved(to)) }
   } else {
-    if request.payment is not none and not to.is_placed { fail Refusal.already_paid }
+    if not to.is_placed { request.invoice().check_is_unlocked() }
     if to == :quoted { request.approved_cost = 0 }
     request.expects_freight_bill = true
     request.note(facts.today, :moved(to))
@@ -247,17 +250,21 @@ fn approve_overrun(edit request: Request, reason: Str, facts: Facts) {
   approve(edit request, facts)
 }
 
-fn pay(edit request: Request, amount: Amount, today: time.Date) {
+fn pay(edit request: Request, payment: Payment, today: time.Date) {
+  claim if succeeds and (old request).is_sound() { request.is_sound() }
+
   if not request.stage.is_placed { fail Refusal.not_ordered }
-  if request.payment is not none { fail Refusal.already_paid }
-  request.payment = Payment { day: today, amount }
-  request.note(today, :paid(amount))
+  request.invoice().check_takes(payment, today)
+  request.payments.push(payment)
+  request.note(today, :part_paid(payment, copy request.chosen.currency))
 }
 
-fn take_back_payment(edit request: Request, today: time.Date) {
-  if request.payment is none { return }
-  request.payment = none
-  request.note(today, :payment_taken_back)
+fn take_back_payment(edit request: Request, at: Int, today: time.Date) {
+  claim if succeeds and (old request).is_sound() { request.is_sound() }
+
+  if not 0 <= at < request.payments.size { fail Refusal.gone }
+  payment = request.payments.remove(at)
+  request.note(today, :part_taken_back(payment, copy request.chosen.currency))
 }
 
 // The estimate can be dropped only once the goods are here, or it could hide part of the cost.

@@ -1,4 +1,4 @@
-import ./fixtures { details, nzd_quote, today }
+import ./fixtures { details, nzd_quote, payment, today }
 import ./policy { starting_policy }
 
 const pump = Request { id: 1, details: details("Pump"), chosen: nzd_quote("Kiwi", 1000) }
@@ -111,12 +111,20 @@ test "an overrun that's short of quotes needs a reason as well, each time" {
   expect after(waived, 6000, [head, finance, blank]) fails Refusal.needs_reason
 }
 
-test "only an order is paid, only once, and a paid one can't be canceled" {
-  expect after(pump, 1000, [:pay(1000)]) fails Refusal.not_ordered
-  paid = after(pump, 1000, [head, :move(:approved), :move(:ordered), :pay(1000)])
-  expect after(paid, 1000, [:pay(1000)]) fails Refusal.already_paid
+test "only an order is paid, only until nothing is owed, and a paid one can't be canceled" {
+  expect after(pump, 1000, [:pay(payment(1000, 1000))]) fails Refusal.not_ordered
+  paid = after(pump, 1000, [head, :move(:approved), :move(:ordered), :pay(payment(1000, 1000))])
+  expect after(paid, 1000, [:pay(payment(1000, 1000))]) fails Refusal.already_paid
   expect after(paid, 1000, [:move(:approved)]) fails Refusal.already_paid
-  expect after(paid, 1000, [:take_back_payment, :move(:quoted)]).approved_cost == 0
+  expect after(paid, 1000, [:take_back_payment(0), :move(:quoted)]).approved_cost == 0
+}
+
+test "of two payments that are alike, one can be taken back, and the other still locks the order" {
+  (half, undo) = (Step.pay(payment(500, 990)), Step.take_back_payment(0))
+  left = after(pump, 1000, [head, :move(:approved), :move(:ordered), half, half, undo])
+  expect left.payments == [payment(500, 990)] and left.is_sound()
+  expect after(left, 1000, [:move(each(Stage.quoted, :approved))]) fails Refusal.partly_paid
+  expect after(left, 1000, [undo, undo]) fails Refusal.gone
 }
 
 test "the freight estimate can be dropped only while the goods are received" {

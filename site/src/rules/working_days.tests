@@ -6,8 +6,9 @@ import ./board { Board }
 import ./budgets { lines_for }
 import ./cards { cards_of }
 import ./effects { effects_of, unpaid_in }
-import ./fixtures { clinic, details, nzd_bill, today }
-import ./ledger { Coin, Invoice, Ledger, Purchase, level_of, signed_for }
+import ./fixtures { clinic, details, nzd_bill, payment, today }
+import ./invoices { Payment }
+import ./ledger { Coin, Invoice, Ledger, Paid, Purchase, level_of, signed_for }
 import ./money { Foreign, Money, Ratio }
 import ./refusals { Refusal }
 import ./requests { Quote, Stage }
@@ -89,20 +90,35 @@ fn Office.approve(edit self, id: Int) {
 fn Office.move(edit self, id: Int, to: Stage) {
   was = copy @ledger.purchases[id]
   if was.stage == :quoted and to == :approved { return @approve(id) }
-  is_allowed = if to is :quoted | :approved { was.paid is none } else { was.stage != :quoted }
+  is_allowed = if to is :quoted | :approved { was.paid.is_empty() } else { was.stage != :quoted }
   if not @step(id, is_allowed, :move(to)) or to == was.stage { return }
   approved = if to == :quoted { 0 } else { was.approved }
   @ledger.purchases[id] = Purchase { ..was, stage: to, approved, is_bill_coming: true }
 }
 
+// It's often all that's owed, and sometimes a cent too much.
+fn Office.some_payment(edit self, owed: Int) -> Paid {
+  part = @pick([owed, owed, owed + 1, 0, @rng.below(owed + 1), @rng.below(owed + 1)])
+  Paid { part, bank: @some_cents() }
+}
+
+fn Paid.payment(self) -> Payment { payment(Foreign.units(@part), Money.units(@bank)) }
+
+fn Paid.fits(self, owed: Int, earlier: [Paid]) -> Bool {
+  0 < @part <= owed or (@part == 0 and owed == 0 and earlier.is_empty())
+}
+
 fn Office.pay(edit self, id: Int) {
-  cents = @some_cents()
-  is_due = @ledger.standing(id) != :reserved and @ledger.purchases[id].paid is none
-  if @step(id, is_due, :pay(Money.units(cents))) { @ledger.purchases[id].paid = cents }
+  was = copy @ledger.purchases[id]
+  paid = @some_payment(was.owed())
+  is_due = @ledger.standing(id) != :reserved and paid.fits(was.owed(), was.paid)
+  if @step(id, is_due, :pay(paid.payment())) { @ledger.purchases[id].paid.push(paid) }
 }
 
 fn Office.take_back_payment(edit self, id: Int) {
-  if @step(id, true, :take_back_payment) { @ledger.purchases[id].paid = none }
+  count = @ledger.purchases[id].paid.size
+  at = @rng.below(max(count, 1))
+  if @step(id, at < count, :take_back_payment(at)) { _ = @ledger.purchases[id].paid.remove(at) }
 }
 
 fn Office.expect_bill(edit self, id: Int, is_coming: Bool) {
@@ -126,28 +142,32 @@ fn Office.enter_bill(edit self, number: Int) {
     }),
   }
 
-  is_unpaid = @ledger.invoices.get(number)?.paid is none
+  is_unpaid = @payments_on(number) == 0
   if @attempt(is_unpaid, board => board.save_bill(number, bill, today)) {
     @ledger.invoices[number] = invoice
   }
 }
 
+fn Office.payments_on(self, number: Int) -> Int { @ledger.invoices.get(number)?.paid.size else 0 }
+
 fn Office.pay_bill(edit self, number: Int) {
-  cents = @some_cents()
-  is_due = @ledger.invoices.get(number) is some(invoice) and invoice.paid is none
-  if @attempt(is_due, board => board.pay_bill(number, Money.units(cents), today)) {
-    @ledger.invoices[number].paid = cents
+  paid = @some_payment(@ledger.invoices.get(number)?.owed() else 1)
+  is_due = @ledger.invoices.get(number) is some(invoice) and paid.fits(invoice.owed(), invoice.paid)
+  if @attempt(is_due, board => board.pay_bill(number, paid.payment(), today)) {
+    @ledger.invoices[number].paid.push(paid)
   }
 }
 
 fn Office.take_back_bill_payment(edit self, number: Int) {
-  if @attempt(@ledger.invoices.has(number), board => board.take_back_bill_payment(number, today)) {
-    @ledger.invoices[number].paid = none
+  count = @payments_on(number)
+  at = @rng.below(max(count, 1))
+  if @attempt(at < count, board => board.take_back_bill_payment(number, at, today)) {
+    _ = @ledger.invoices[number].paid.remove(at)
   }
 }
 
 fn Office.remove_bill(edit self, number: Int) {
-  is_unpaid = @ledger.invoices.get(number)?.paid is none
+  is_unpaid = @payments_on(number) == 0
   if @attempt(is_unpaid, board => board.remove_bill(number, today)) {
     @ledger.invoices.retain((other, _) => other != number)
   }
@@ -164,18 +184,18 @@ fn Office.set_rate(edit self, coin: Coin) {
 fn Office.do_something(edit self) {
   if @ledger.purchases.size < 6 { return @raise() }
   (id, number) = (@pick(@ledger.purchases.keys()), @pick([1, 2, 3, 4]))
-  match @rng.below(24) {
+  match @rng.below(28) {
     0 => @delete(id)
     1 => @revise(id)
     2..=6 => @approve(id)
     7..=11 => @move(id, @pick(Stage.all[..] + [Stage.received, :received]))
-    12..=13 => @pay(id)
-    14 => @take_back_payment(id)
-    15 => @expect_bill(id, @pick([true, false, false]))
-    16..=17 => @enter_bill(number)
-    18..=19 => @pay_bill(number)
-    20 => @take_back_bill_payment(number)
-    21 => @remove_bill(number)
+    12..=15 => @pay(id)
+    16 => @take_back_payment(id)
+    17 => @expect_bill(id, @pick([true, false, false]))
+    18..=19 => @enter_bill(number)
+    20..=23 => @pay_bill(number)
+    24 => @take_back_bill_payment(number)
+    25 => @remove_bill(number)
     else => @set_rate(@pick(Coin.all))
   }
 }

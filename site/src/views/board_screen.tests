@@ -1,7 +1,7 @@
 import json
 import test_tabs { BrowserTab, css, open_tab, wait }
 import ../rules/board { Board, Budget }
-import ../rules/fixtures { approve, clinic, details, nzd_bill, nzd_quote, today }
+import ../rules/fixtures { approve, clinic, details, nzd_bill, nzd_quote, payment, today }
 import ./helpers { budgets_left, has_toast, titles }
 
 with test_tabs
@@ -58,10 +58,10 @@ fn busy_year(requests: Int) -> Board {
     approve(edit board, id)
     if id > requests - 20 { continue }
     board.take_step(id, :move(:received), today)
-    board.take_step(id, :pay(200), today)
+    board.take_step(id, :pay(payment(100, 200)), today)
     if id % 4 == 0 {
       board.save_bill(id, nzd_bill(40, [(id - 3, 1), (id - 2, 1), (id - 1, 1), (id, 1)]), today)
-      board.pay_bill(id, 80, today)
+      board.pay_bill(id, payment(40, 80), today)
     }
   }
 

@@ -2,7 +2,8 @@
 import locale
 import ../rules/cards { Card }
 import ../rules/costs
-import ../rules/money { Currency, Foreign, Money, Payment }
+import ../rules/invoices { Invoice, Payment }
+import ../rules/money { Currency, Foreign, Money }
 import ../store
 import ./payment { PaymentButton }
 import ./request_card { CostBar }
@@ -20,15 +21,19 @@ pub view CostSection(card: Card) {
       <CostLine
         name="Goods from {quote.supplier}"
         amount={card.goods}
-        note={terms(quote.price, quote.currency, request.payment)}
+        note={terms(request.invoice())}
       >
         if request.stage.is_placed {
           <PaymentButton
             name="the goods"
             due={card.goods}
-            is_paid={request.payment is not none}
-            on.pay={store.take_step(card.id, :pay(value))}
-            on.take_back={store.take_step(card.id, :take_back_payment)}
+            is_paid={request.invoice().is_paid()}
+            on.pay={store.take_step(card.id, :pay(Payment {
+              day: store.today(),
+              part: quote.price,
+              amount: value,
+            }))}
+            on.take_back={store.take_step(card.id, :take_back_payment(0))}
           />
         }
       </CostLine>
@@ -36,20 +41,20 @@ pub view CostSection(card: Card) {
         <CostLine
           name="Freight, as the supplier estimates it"
           amount={card.estimate}
-          note={terms(quote.freight, quote.currency, none)}
+          note={at_board_rate(quote.freight, quote.currency)}
         />
       } else if card.estimate > 0 {
         <CostLine
           name="What's left of the freight estimate"
           amount={card.estimate}
-          note="{terms(quote.freight, quote.currency, none)}, less its freight bills"
+          note="{at_board_rate(quote.freight, quote.currency)}, less its freight bills"
         />
       }
       for id, bill in board.bills if bill.covers(card.id) key id {
         <CostLine
           name={bill.name}
           amount={bill.share_of(card.id, board.rates)}
-          note="Share of {terms(bill.amount, bill.currency, bill.payment)}"
+          note="Share of {terms(bill.invoice())}"
         />
       }
     </ul>
@@ -75,11 +80,17 @@ view CostLine(name: Str, note: Str, amount: Money, children: view()) {
   </li>
 }
 
-pub fn terms(amount: Foreign, currency: Currency, payment: Payment?) -> Text {
+pub fn terms(invoice: Invoice) -> Text {
+  last_day = invoice.payments.map(payment => payment.day).max()
+    else return at_board_rate(invoice.amount, invoice.currency)
+  price = show.foreign(invoice.amount, invoice.currency)
+  if invoice.is_paid() { "{price}, paid {locale.date(last_day)}" } else { "{price}, partly paid" }
+}
+
+fn at_board_rate(amount: Foreign, currency: Currency) -> Text {
   price = show.foreign(amount, currency)
-  rates = store.current.rates
-  if payment is some(paid) { return "{price}, paid {locale.date(paid.day)}" }
-  if rates.foreign.get(currency) is some(rate) { "{price} at {show.rate(rate)}" } else { price }
+  rate = store.current.rates.foreign.get(currency) else return price
+  "{price} at {show.rate(rate)}"
 }
 
 view BudgetNote(card: Card) {

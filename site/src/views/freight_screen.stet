@@ -3,7 +3,8 @@ import fields
 import icons { Icon }
 import locale
 import extra/data_table
-import ../rules/bills { Basis, Bill, Quantity, share_out }
+import ../rules/bills { Basis, Bill, Quantity }
+import ../rules/invoices { Payment }
 import ../rules/money { Money }
 import ../store
 import ./bill_form { BillForm }
@@ -57,9 +58,7 @@ view BillCard(id: Int, bill: Bill) {
     <header>
       <hgroup>
         <h3>{bill.name}</h3>
-        <p>
-          "{bill.kind.label} · {locale.date(bill.day)} · {terms(bill.amount, bill.currency, bill.payment)}"
-        </p>
+        <p>"{bill.kind.label} · {locale.date(bill.day)} · {terms(bill.invoice())}"</p>
       </hgroup>
       <strong>{show.home(total)}</strong>
     </header>
@@ -86,8 +85,12 @@ view BillCard(id: Int, bill: Bill) {
         name={bill.name}
         due={total}
         is_paid={bill.is_paid()}
-        on.pay={store.change(:pay_bill(id, value))}
-        on.take_back={store.change(:take_back_bill_payment(id))}
+        on.pay={store.change(:pay_bill(id, Payment {
+          day: store.today(),
+          part: bill.amount,
+          amount: value,
+        }))}
+        on.take_back={store.change(:take_back_bill_payment(id, 0))}
       />
     </footer>
   </article>
@@ -95,14 +98,12 @@ view BillCard(id: Int, bill: Bill) {
 }
 
 fn share_rows(bill: Bill) -> List<ShareRow> {
-  shares = share_out(bill.total(store.current.rates), bill.lines)
-  List.filled_by(shares.size, i => {
-    id = shares[i].request
+  bill.lines.map(line => {
     ShareRow {
-      id,
-      title: store.current.requests[id].details.title,
-      measure: bill.lines[i].measure,
-      share: shares[i].amount,
+      id: line.request,
+      title: store.current.requests[line.request].details.title,
+      measure: line.measure,
+      share: bill.share_of(line.request, store.current.rates),
     }
   })
 }

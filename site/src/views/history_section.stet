@@ -1,5 +1,7 @@
 // What has happened to a request, latest first, for whoever audits it.
 import locale
+import ../rules/invoices { Payment }
+import ../rules/money { Currency }
 import ../rules/requests { Event, Request, number_for }
 import ./show
 
@@ -32,9 +34,16 @@ fn describe(event: Event) -> Text {
     :placed(cost, approved) =>
       "Ordered at {show.home(cost)}, within the {show.home(approved)} approved"
     :moved(stage) => "Moved to {stage.label}"
+    :part_paid(payment, currency) => "Paid {describe_payment(payment, currency)}"
+    :part_taken_back(payment, currency) =>
+      "Payment taken back: {describe_payment(payment, currency)}"
     :paid(amount) => "Paid {show.home(amount)} for the goods"
     :payment_taken_back => "Payment taken back"
     :split_explained(given) =>
       "Possible split order of {locale.list(given.ids.map(number_for))} explained: {given.reason}"
   }
+}
+
+fn describe_payment(payment: Payment, currency: Currency) -> Text {
+  "{show.home(payment.amount)} for {show.payment(payment, currency)}"
 }

@@ -1,5 +1,6 @@
 // How amounts are written on the page.
 import locale
+import ../rules/invoices { Payment }
 import ../rules/money { Currency, Foreign, Money, Ratio }
 import ../rules/policy { Route }
 import ../store
@@ -26,6 +27,12 @@ pub fn home(amount: Money) -> Text {
 
 pub fn foreign(amount: Foreign, currency: Currency) -> Text {
   "{currency} {locale.number(amount, decimals: 2)}"
+}
+
+// The part that it settles, its date and any reference.
+pub fn payment(paid: Payment, currency: Currency) -> Text {
+  part = "{foreign(paid.part, currency)} on {locale.date(paid.day)}"
+  if paid.reference.is_blank() { part } else { "{part} ({paid.reference})" }
 }
 
 // How much of a bar's length a part takes.

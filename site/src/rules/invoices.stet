@@ -1,0 +1,94 @@
+// What a supplier or a shipping bill asks for, and the payments that settle it part by part.
+import json { Json }
+import time
+import ./money { Amount, Currency, Foreign, Invoiced, Money, Rates }
+import ./refusals { Refusal }
+
+// `part` is what it settles, in the invoice's currency. `amount` is what really left the bank, so
+// no later rate has a say in it.
+pub data Payment is Json { day: time.Date, part: Invoiced, amount: Amount, reference: Text = "" }
+
+// How a payment was saved when everything was paid whole.
+pub data WholePayment is Json { day: time.Date, amount: Amount }
+
+pub fn settling(whole: Invoiced, payment: WholePayment?) -> List<Payment> {
+  WholePayment { day, amount } = payment else return []
+  [Payment { day, part: whole, amount }]
+}
+
+pub data Invoice { amount: Invoiced, currency: Currency, payments: List<Payment> }
+
+pub fn Invoice.is_sound(self) -> Bool {
+  @owed() >= 0
+    and if @amount == 0 { @payments.size <= 1 } else { @payments.all(payment => payment.part > 0) }
+}
+
+pub fn Invoice.owed(self) -> Foreign {
+  claim result.units == @owed_units()
+
+  @amount - @payments.sum(payment => payment.part)
+}
+
+pub spec fn Invoice.owed_units(self) -> Int {
+  @amount.units - @payments.sum(payment => payment.part.units)
+}
+
+// An invoice for 0 waits for its one payment, since the bank may still take something.
+pub fn Invoice.is_paid(self) -> Bool { not @payments.is_empty() and @owed() == 0 }
+
+pub spec fn Invoice.is_settled(self) -> Bool { @payments.size > 0 and @owed_units() == 0 }
+
+// What has left the bank.
+pub fn Invoice.paid(self) -> Money {
+  claim result.units == @paid_cents() and result >= 0
+
+  @payments.sum(payment => payment.amount)
+}
+
+pub spec fn Invoice.paid_cents(self) -> Int { @payments.sum(payment => payment.amount.units) }
+
+// What's still owed, in home money.
+pub fn Invoice.due(self, rates: Rates) -> Money {
+  claim result.units == rates.cents(@owed_units(), @currency) and result >= 0
+
+  rates.convert(@owed(), @currency)
+}
+
+pub fn Invoice.cost(self, rates: Rates) -> Money {
+  claim result.units == @cents(rates) and result >= 0
+
+  @paid() + @due(rates)
+}
+
+pub spec fn Invoice.cents(self, rates: Rates) -> Int {
+  @paid_cents() + rates.cents(@owed_units(), @currency)
+}
+
+pub fn Invoice.check_takes(self, payment: Payment, today: time.Date) {
+  claim succeeds == @takes(payment, today)
+  claim if succeeds and @is_sound() {
+    Invoice { ..self, payments: @payments + [payment] }.is_sound()
+  }
+
+  if @is_paid() { fail Refusal.already_paid }
+  if payment.part > @owed() { fail Refusal.more_than_owed }
+  if payment.part == 0 and @amount > 0 { fail Refusal.settles_nothing }
+  if payment.day > today { fail Refusal.paid_after_today }
+}
+
+pub spec fn Invoice.takes(self, payment: Payment, today: time.Date) -> Bool {
+  payment.day <= today
+    and if @amount == 0 {
+      not @is_settled() and payment.part.units <= @owed_units()
+    } else {
+      0 < payment.part.units <= @owed_units()
+    }
+}
+
+// Any payment locks what it's for.
+pub fn Invoice.check_is_unlocked(self) {
+  claim succeeds == @payments.is_empty()
+
+  if @is_paid() { fail Refusal.already_paid }
+  if not @payments.is_empty() { fail Refusal.partly_paid }
+}
