@@ -355,6 +355,10 @@ dialog.request-sheet { width: min(42rem, 100vw); max-width: none }
 .lines > li > div { flex: 1; min-width: 0; overflow-wrap: anywhere }
 .lines small { display: block; color: var(--muted-foreground) }
 .amount { font-weight: 600; white-space: nowrap }
+.lines > .part { padding-block: 0.3rem; font-size: 0.87rem }
+.delivered .lines > .part { padding-left: 1rem }
+.delivered .lines > li:has(+ .part) { padding-bottom: 0.2rem; border-bottom: none }
+.part .sum { min-width: 5.5rem; margin-left: auto; text-align: end; white-space: nowrap }
 
 .seal {
   display: grid;
@@ -388,6 +392,7 @@ dialog.request-sheet { width: min(42rem, 100vw); max-width: none }
 }
 .bill > header strong { font-size: 1.3rem }
 .bill > footer .badge { margin-right: auto }
+.paid-and-owed { display: block; margin-left: 1.15rem; color: var(--muted-foreground) }
 .cargo {
   display: flex;
   gap: 3px;

@@ -1,7 +1,7 @@
 import test_tabs { BrowserTab, css, open_tab }
 import ../rules/fixtures
 import ../rules/sample { sample_board }
-import ./helpers { budgets_left, has_toast, titles }
+import ./helpers { budgets_left, has_toast, parts, titles }
 
 with test_tabs
 
@@ -218,10 +218,10 @@ test "a board from when everything was paid whole opens with every figure as it 
     == ["T$52,142.11 left", "T$24,763.20 left", "T$12,340.50 left", "T$17,959.00 left"]
   tab.click("Donated linen")
   expect not tab.is_visible("Record payment for the goods")
-  for label in ["Close", "Clinic solar batteries", "Take back payment for the goods"] {
-    tab.click(label)
-  }
-
+  for label in ["Close", "Clinic solar batteries"] { tab.click(label) }
+  expect parts(tab, ".delivered") == ["Paid NZD 8,900.00 on Jan 23, 2027: T$12,402.15"]
+  tab.click("Take back payment for the goods")
+  expect parts(tab, ".delivered") == ["NZD 8,900.00 owed: T$12,549.00"]
   expect tab.texts(css(".delivered header strong")) == ["T$13,536.00"]
 }
 

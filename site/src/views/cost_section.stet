@@ -1,11 +1,12 @@
 // How a request's delivered cost is made up.
 import locale
+import ../rules/bills { Bill }
 import ../rules/cards { Card }
 import ../rules/costs
-import ../rules/invoices { Invoice, Payment }
+import ../rules/invoices { Invoice }
 import ../rules/money { Currency, Foreign, Money }
 import ../store
-import ./payment { PaymentButton }
+import ./payment { PartLine, PaymentLines }
 import ./request_card { CostBar }
 import ./show
 
@@ -22,21 +23,10 @@ pub view CostSection(card: Card) {
         name="Goods from {quote.supplier}"
         amount={card.goods}
         note={terms(request.invoice())}
-      >
-        if request.stage.is_placed {
-          <PaymentButton
-            name="the goods"
-            due={card.goods}
-            is_paid={request.invoice().is_paid()}
-            on.pay={store.take_step(card.id, :pay(Payment {
-              day: store.today(),
-              part: quote.price,
-              amount: value,
-            }))}
-            on.take_back={store.take_step(card.id, :take_back_payment(0))}
-          />
-        }
-      </CostLine>
+      />
+      if request.stage.is_placed {
+        <PaymentLines payee={:supplier(card.id)} name="the goods" invoice={request.invoice()}/>
+      }
       if is_unbilled {
         <CostLine
           name="Freight, as the supplier estimates it"
@@ -56,6 +46,7 @@ pub view CostSection(card: Card) {
           amount={bill.share_of(card.id, board.rates)}
           note="Share of {terms(bill.invoice())}"
         />
+        if not bill.payments.is_empty() { <ShareLines bill={bill} request={card.id}/> }
       }
     </ul>
     if request.stage == :received and (is_unbilled or not request.expects_freight_bill) {
@@ -72,12 +63,29 @@ pub view CostSection(card: Card) {
   </section>
 }
 
-view CostLine(name: Str, note: Str, amount: Money, children: view()) {
+view CostLine(name: Str, note: Str, amount: Money) {
   <li>
     <div>{name}<small>{note}</small></div>
-    children()
     <span class="amount">{show.home(amount)}</span>
   </li>
+}
+
+// A request's share of each payment on a bill, and of what's still owed.
+view ShareLines(bill: Bill, request: Int) {
+  invoice = bill.invoice()
+
+  for at, payment in bill.payments key at {
+    <PartLine
+      text="Share of {show.home(payment.amount)}, paid for {show.payment(payment, bill.currency)}"
+      amount={bill.share_in(payment.amount, request)}
+    />
+  }
+  if not invoice.is_paid() {
+    <PartLine
+      text="Share of {show.foreign(invoice.owed(), bill.currency)} owed"
+      amount={bill.share_in(invoice.due(store.current.rates), request)}
+    />
+  }
 }
 
 pub fn terms(invoice: Invoice) -> Text {

@@ -4,16 +4,15 @@ import icons { Icon }
 import locale
 import extra/data_table
 import ../rules/bills { Basis, Bill, Quantity }
-import ../rules/invoices { Payment }
 import ../rules/money { Money }
 import ../store
 import ./bill_form { BillForm }
 import ./cost_section { terms }
-import ./payment { PaymentButton }
+import ./payment { PaymentLines }
 import ./request_card { RequestLink }
 import ./show
 
-data ShareRow { key id: Int, title: Text, measure: Quantity, share: Money }
+data ShareRow { key id: Int, title: Text, measure: Quantity, share: Money, paid: Money }
 ShareRow is fields.Fields
 
 // Unpaid bills come first, and then the newest.
@@ -63,13 +62,16 @@ view BillCard(id: Int, bill: Bill) {
       <strong>{show.home(total)}</strong>
     </header>
     <Shares bill={bill}/>
+    <ul class="lines">
+      <PaymentLines payee={:bill(id)} name={bill.name} invoice={bill.invoice()}/>
+    </ul>
     <footer>
       if bill.is_paid() {
         <span class="badge success">"Paid"</span>
+      } else if not bill.payments.is_empty() {
+        <span class="badge warning">"Partly paid"</span>
       } else {
         <span class="badge warning">"Unpaid"</span>
-      }
-      if not bill.is_paid() {
         <button class="small ghost" aria-label="Edit {bill.name}" on.click={@is_editing = true}>
           <Icon name={icons.pencil}/>"Edit"
         </button>
@@ -81,17 +83,6 @@ view BillCard(id: Int, bill: Bill) {
           <Icon name={icons.trash_2}/>"Delete"
         </button>
       }
-      <PaymentButton
-        name={bill.name}
-        due={total}
-        is_paid={bill.is_paid()}
-        on.pay={store.change(:pay_bill(id, Payment {
-          day: store.today(),
-          part: bill.amount,
-          amount: value,
-        }))}
-        on.take_back={store.change(:take_back_bill_payment(id, 0))}
-      />
     </footer>
   </article>
   if @is_editing { <BillForm id={id} on.close={@is_editing = false}/> }
@@ -104,6 +95,7 @@ fn share_rows(bill: Bill) -> List<ShareRow> {
       title: store.current.requests[line.request].details.title,
       measure: line.measure,
       share: bill.share_of(line.request, store.current.rates),
+      paid: bill.paid_share(line.request),
     }
   })
 }
@@ -128,6 +120,7 @@ view Shares(bill: Bill) {
   ]
   live table = data_table.table(@rows, row => "{row.id}", @columns, is_paged: false)
   live total = @rows.sum(row => row.share)
+  live is_partly_paid = not bill.payments.is_empty() and not bill.is_paid()
 
   // Each share is drawn as a container, whose length is its part of the bill.
   <div class="cargo" aria-hidden="true">
@@ -141,10 +134,17 @@ view Shares(bill: Bill) {
   <data_table.Table table={@table} label="Shares of {bill.name}">
     view cell(row, field) {
       match field {
-        "title" => <span class="labeled">
-          <span class="swatch load-{(@rows.find(row) else 0) % 4}"></span>
-          <RequestLink id={row.id}/>
-        </span>
+        "title" => {
+          <span class="labeled">
+            <span class="swatch load-{(@rows.find(row) else 0) % 4}"></span>
+            <RequestLink id={row.id}/>
+          </span>
+          if @is_partly_paid {
+            <small class="paid-and-owed">
+              "{show.home(row.paid)} paid, {show.home(row.share - row.paid)} owed"
+            </small>
+          }
+        }
         "measure" => "{measure_text(row.measure, bill.basis)}"
         else => <span class="amount">{show.home(row.share)}</span>
       }

@@ -1,5 +1,8 @@
+import json
 import test_tabs { css, open_tab }
-import ./helpers { budgets_left }
+import ../rules/fixtures { payment, today }
+import ../rules/sample { sample_board }
+import ./helpers { budgets_left, parts }
 
 with test_tabs
 
@@ -41,4 +44,30 @@ test "a bill whose payment is taken back follows the rate again" {
   expect tab.texts(css(".bill header strong")) == ["T$11,491.50", "T$185.00", "T$4,624.80"]
   tab.click("Board")
   expect tab.texts(css(".stage-received .cost"))[0] == "T$16,345.00 committed"
+}
+
+test "a bill and a sheet show each payment and what's owed, and any one can be taken back" {
+  var board = sample_board(today)
+  for paid in [payment(1000, 1430), payment(2000, 2860), payment(3000, 4290)] {
+    board.pay_bill(3, paid, today)
+  }
+
+  tab = open_tab("/")
+  tab.store(:unsent, "board", json.encode(board))
+  tab.reload()
+  tab.click("Shipping bills")
+  tab.double_click("Take back payment 2 for Southern Trader 44, Auckland")
+  expect parts(tab, ".bill:first-child") == [
+    "Paid NZD 1,000.00 on Jan 8, 2027: T$1,430.00",
+    "Paid NZD 3,000.00 on Jan 8, 2027: T$4,290.00",
+    "NZD 4,150.00 owed: T$5,851.50",
+  ]
+  expect tab.texts(css(".bill .badge")) == ["Partly paid", "Unpaid", "Paid"]
+  tab.click("PR-003 Rainwater tanks, 5,000 L")
+  expect parts(tab, ".delivered") == [
+    "NZD 7,400.00 owed: T$10,434.00",
+    "Share of T$1,430.00, paid for NZD 1,000.00 on Jan 8, 2027: T$1,320.00",
+    "Share of T$4,290.00, paid for NZD 3,000.00 on Jan 8, 2027: T$3,960.00",
+    "Share of NZD 4,150.00 owed: T$5,401.38",
+  ]
 }

@@ -7,6 +7,12 @@ pub fn budgets_left(tab: BrowserTab) -> List<Text> { tab.texts(css(".budget-stri
 
 pub fn next_step(tab: BrowserTab) -> Text { tab.texts(css(".next-step p")).join("") }
 
+// Each payment that's listed inside `place`, and what's owed.
+pub fn parts(tab: BrowserTab, place: Str) -> List<Text> {
+  (texts, sums) = (tab.texts(css("{place} .part > div")), tab.texts(css("{place} .part > .sum")))
+  List.filled_by(texts.size, i => "{texts[i]}: {sums[i]}")
+}
+
 pub fn has_toast(tab: BrowserTab, text: Str) -> Bool { tab.has_text(css(".toasts"), text) }
 
 pub fn sign(tab: BrowserTab, signers: [Str]) {

@@ -1,40 +1,84 @@
-// Recording a payment, for a request's goods or for a bill.
+// The payments to a supplier or on a bill: showing them, recording one, and taking one back.
 import editing { Draft }
+import ../rules/board { Change }
+import ../rules/invoices { Invoice, Payment }
 import ../rules/money { Amount, Money }
 import ../store
 import ./forms { Field, FormButtons, FormDialog }
 import ./show
 
-data Entered { amount: Amount }
+pub type Payee = supplier(request: Int) | bill(id: Int)
 
-// `due` is the amount at today's rate, which is seldom just what the bank takes.
-pub view PaymentButton(name: Str, due: Money, is_paid: Bool, on.pay: Amount, on.take_back) {
-  if is_paid {
-    <button class="small ghost" aria-label="Take back payment for {name}" on.click={on.take_back()}>
-      "Take back payment"
-    </button>
-  } else {
-    <Unpaid name={name} due={due} on.pay={on.pay(value)}/>
+fn Payee.paying(self, payment: Payment) -> Change {
+  match self {
+    :supplier(id) => :take_step(id, :pay(payment))
+    :bill(id) => :pay_bill(id, payment)
   }
 }
 
-// The form goes with this view once the payment is saved, and stays open if that's refused.
-view Unpaid(name: Str, due: Money, on.pay: Amount) {
+fn Payee.taking_back(self, at: Int) -> Change {
+  match self {
+    :supplier(id) => :take_step(id, :take_back_payment(at))
+    :bill(id) => :take_back_bill_payment(id, at)
+  }
+}
+
+// A line for each payment, and one for what's still owed.
+pub view PaymentLines(payee: Payee, name: Str, invoice: Invoice) {
+  count = invoice.payments.size
+
+  // With the count in the key, a double click can't take back the next payment too.
+  for at, payment in invoice.payments key (at, count) {
+    which = if count == 1 { "payment" } else { "payment {at + 1}" }
+    <PartLine text="Paid {show.payment(payment, invoice.currency)}" amount={payment.amount}>
+      <button
+        class="small ghost"
+        aria-label="Take back {which} for {name}"
+        on.click={store.change(payee.taking_back(at))}
+      >
+        "Take back"
+      </button>
+    </PartLine>
+  }
+  if not invoice.is_paid() { <Owed payee={payee} name={name} invoice={invoice}/> }
+}
+
+pub view PartLine(text: Str, amount: Money, children: view()) {
+  <li class="part">
+    <div>{text}</div>
+    children()
+    <span class="sum">{show.home(amount)}</span>
+  </li>
+}
+
+// The form goes with this view once nothing is owed, even if another tab paid it.
+view Owed(payee: Payee, name: Str, invoice: Invoice) {
   var is_paying = false
 
-  <button class="small" aria-label="Record payment for {name}" on.click={@is_paying = true}>
-    "Record payment"
-  </button>
-  if @is_paying {
-    <PaymentForm name={name} due={due} on.close={@is_paying = false} on.pay={on.pay(value)}/>
-  }
+  <PartLine
+    text="{show.foreign(invoice.owed(), invoice.currency)} owed"
+    amount={invoice.due(store.current.rates)}
+  >
+    <button class="small" aria-label="Record payment for {name}" on.click={@is_paying = true}>
+      "Record payment"
+    </button>
+    if @is_paying {
+      <PaymentForm payee={payee} name={name} invoice={invoice} on.close={@is_paying = false}/>
+    }
+  </PartLine>
 }
 
-view PaymentForm(name: Str, due: Money, on.pay: Amount, on.close) {
-  var draft = Draft<Entered>.blank()
-    .preset((edit new) => if Amount.of(due) is some(amount) { new.amount.set(amount) })
+data Entered { amount: Amount }
 
-  fn save(entered: Entered) { on.pay(entered.amount) }
+view PaymentForm(payee: Payee, name: Str, invoice: Invoice, on.close) {
+  live due = invoice.due(store.current.rates)
+  var draft = Draft<Entered>.blank()
+    .preset((edit new) => if Amount.of(@due) is some(amount) { new.amount.set(amount) })
+
+  fn save(entered: Entered) {
+    payment = Payment { day: store.today(), part: invoice.owed(), amount: entered.amount }
+    if store.change(payee.paying(payment)) { on.close() }
+  }
 
   <FormDialog title="Payment for {name}" on.close={on.close()}>
     <form edits={edit @draft} key="payment" on.submit={save(form)}>
@@ -42,7 +86,7 @@ view PaymentForm(name: Str, due: Money, on.pay: Amount, on.close) {
         <input autofocus inputmode="decimal" value={edit @draft.amount}/>
       </Field>
       <p class="hint">
-        "At the board's rate it comes to {show.home(due)}. Enter what really left the bank, with its fees. "
+        "At the board's rate it comes to {show.home(@due)}. Enter what really left the bank, with its fees. "
         "New exchange rates won't change that amount."
       </p>
       <FormButtons submit="Save payment" on.cancel={on.close()}/>
