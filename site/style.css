@@ -476,6 +476,7 @@ dialog.form-dialog.wide { width: min(48rem, 100vw - 1.5rem) }
 
 .apart { margin-right: auto }
 .preview h3 { margin: 0 }
+.preview > p { margin: 0 }
 .effects > li:last-child { border: none }
 .covered:empty { display: none }
 .covered .amount { min-width: 6.5rem; text-align: end }

@@ -1,7 +1,7 @@
 // What a supplier or a shipping bill asks for, and the payments that settle it part by part.
 import json { Json }
 import time
-import ./money { Amount, Currency, Foreign, Invoiced, Money, Rates }
+import ./money { Amount, Currency, Foreign, Invoiced, Money, Rates, Ratio }
 import ./refusals { Refusal }
 
 // `part` is what it settles, in the invoice's currency. `amount` is what really left the bank, so
@@ -15,6 +15,8 @@ pub fn settling(whole: Invoiced, payment: WholePayment?) -> List<Payment> {
   WholePayment { day, amount } = payment else return []
   [Payment { day, part: whole, amount }]
 }
+
+pub type Percent = Ratio where 0 <= it <= 100, "Enter a percentage above 0, and no more than 100."
 
 pub data Invoice { amount: Invoiced, currency: Currency, payments: List<Payment> }
 
@@ -62,6 +64,14 @@ pub fn Invoice.cost(self, rates: Rates) -> Money {
 
 pub spec fn Invoice.cents(self, rates: Rates) -> Int {
   @paid_cents() + rates.cents(@owed_units(), @currency)
+}
+
+// A percentage is of the whole invoice, whatever has been paid.
+pub fn Invoice.part_for(self, percent: Percent) -> Invoiced {
+  // The result is the nearest cent, and half a cent rounds up.
+  claim -50_000_000 < result.units * 100_000_000 - @amount.units * percent.units <= 50_000_000
+
+  @amount.mul_div(percent.units, 100_000_000, :half_up) else panic("it's no more than the whole")
 }
 
 pub fn Invoice.check_takes(self, payment: Payment, today: time.Date) {

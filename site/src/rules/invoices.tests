@@ -26,3 +26,9 @@ test "an invoice for 0 takes one payment" {
   donated.payments.push(payment(0, 12))
   expect not donated.is_sound()
 }
+
+test "a percentage is of the whole invoice, and half a cent rounds up" {
+  expect [deposit_paid.part_for(70), deposit_paid.part_for(33.3335)] == [700, 333.34]
+  expect deposit_paid.part_for(33.333499) == 333.33
+  expect Invoice { ..deposit_paid, amount: 19_999_999_998 }.part_for(100) == 19_999_999_998
+}

@@ -1,7 +1,7 @@
 import test_tabs { BrowserTab, css, open_tab }
 import ../rules/fixtures
 import ../rules/sample { sample_board }
-import ./helpers { budgets_left, has_toast, parts, titles }
+import ./helpers { budgets_left, has_toast, parts, pay_deposit, titles }
 
 with test_tabs
 
@@ -70,6 +70,22 @@ test "a backup that was edited to drop the freight estimates changes nothing" {
   restore_text(tab, backup.replace(`"expects_freight_bill":true`, `"expects_freight_bill":false`))
   expect has_toast(tab, "That file isn't a sound backup of a board, so nothing has changed.")
   expect budgets_left(tab) == before
+}
+
+test "a backup that settles more than an invoice is refused" {
+  tab = open_tab("/")
+  pay_deposit(tab)
+  tab.click("Close")
+  before = tab.stored(:unsent, "board") else panic("it's saved")
+  if each(true, false) {
+    restore_text(tab, before.replace("354000.00", "1180000.01"))
+    expect has_toast(tab, "That file isn't a sound backup of a board, so nothing has changed.")
+    expect tab.stored(:unsent, "board") == before
+  } else {
+    restore_text(tab, before.replace("354000.00", "1180000.00"))
+    tab.click("Replace it")
+    expect tab.texts(css(".stage-ordered .cost")) == ["T$9,017.00 committed"]
+  }
 }
 
 test "a saved board that can't be read is reported, and not passed off as the sample" {

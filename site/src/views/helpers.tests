@@ -13,6 +13,39 @@ pub fn parts(tab: BrowserTab, place: Str) -> List<Text> {
   List.filled_by(texts.size, i => "{texts[i]}: {sums[i]}")
 }
 
+pub fn pay(tab: BrowserTab, name: Str, entries: [(Str, Str)]) {
+  tab.click("Record payment for {name}")
+  for (field, text) in entries { tab.type(field, text) }
+  tab.click("Save payment")
+}
+
+// From the sample: 30% of the outboard, paid yesterday. It leaves the outboard's sheet open.
+pub fn pay_deposit(tab: BrowserTab) {
+  tab.click("Ambulance boat outboard")
+  pay(tab, "the goods", [
+    ("Or as a percentage of the invoice", "30"),
+    ("Amount paid, in TOP", "5620"),
+    ("Date paid", "2027-02-28"),
+    ("Reference, if any", "TV-101"),
+  ])
+}
+
+// From the sample: about half of the latest voyage. It leaves the bills showing.
+pub fn pay_part_of_voyage(tab: BrowserTab) {
+  tab.click("Shipping bills")
+  pay(tab, "Southern Trader 44, Auckland", [
+    ("Part settled, in NZD", "4000"),
+    ("Amount paid, in TOP", "5650"),
+  ])
+}
+
+// Saves a new rate, and goes back to the board.
+pub fn set_rate(tab: BrowserTab, currency: Str, rate: Str) {
+  tab.click("Exchange rates")
+  tab.type("New rate for {currency}", rate)
+  for label in ["Save new rates", "Board"] { tab.click(label) }
+}
+
 pub fn has_toast(tab: BrowserTab, text: Str) -> Bool { tab.has_text(css(".toasts"), text) }
 
 pub fn sign(tab: BrowserTab, signers: [Str]) {

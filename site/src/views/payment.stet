@@ -1,15 +1,14 @@
 // The payments to a supplier or on a bill: showing them, recording one, and taking one back.
-import editing { Draft }
 import ../rules/board { Change }
 import ../rules/invoices { Invoice, Payment }
-import ../rules/money { Amount, Money }
+import ../rules/money { Money }
 import ../store
-import ./forms { Field, FormButtons, FormDialog }
+import ./payment_form { PaymentForm }
 import ./show
 
 pub type Payee = supplier(request: Int) | bill(id: Int)
 
-fn Payee.paying(self, payment: Payment) -> Change {
+pub fn Payee.paying(self, payment: Payment) -> Change {
   match self {
     :supplier(id) => :take_step(id, :pay(payment))
     :bill(id) => :pay_bill(id, payment)
@@ -66,30 +65,4 @@ view Owed(payee: Payee, name: Str, invoice: Invoice) {
       <PaymentForm payee={payee} name={name} invoice={invoice} on.close={@is_paying = false}/>
     }
   </PartLine>
-}
-
-data Entered { amount: Amount }
-
-view PaymentForm(payee: Payee, name: Str, invoice: Invoice, on.close) {
-  live due = invoice.due(store.current.rates)
-  var draft = Draft<Entered>.blank()
-    .preset((edit new) => if Amount.of(@due) is some(amount) { new.amount.set(amount) })
-
-  fn save(entered: Entered) {
-    payment = Payment { day: store.today(), part: invoice.owed(), amount: entered.amount }
-    if store.change(payee.paying(payment)) { on.close() }
-  }
-
-  <FormDialog title="Payment for {name}" on.close={on.close()}>
-    <form edits={edit @draft} key="payment" on.submit={save(form)}>
-      <Field label="Amount paid, in {store.current.rates.home}">
-        <input autofocus inputmode="decimal" value={edit @draft.amount}/>
-      </Field>
-      <p class="hint">
-        "At the board's rate it comes to {show.home(@due)}. Enter what really left the bank, with its fees. "
-        "New exchange rates won't change that amount."
-      </p>
-      <FormButtons submit="Save payment" on.cancel={on.close()}/>
-    </form>
-  </FormDialog>
 }
