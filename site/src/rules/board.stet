@@ -148,6 +148,7 @@ pub fn Board.take_step(edit self, id: Int, step: Step, today: time.Date) {
 
   claim if succeeds {
     steps.pays_as_told((old @requests)[id], @requests[id], step, today)
+      and steps.marks_as_told((old @requests)[id], @requests[id], step)
   }
 
   // The guard on orders doesn't work by refusing them: any approved request can be ordered.

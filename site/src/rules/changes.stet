@@ -106,6 +106,7 @@ spec fn keeps_payments_for_goods(was: Board, now: Board) -> Bool {
   every id, request in now.requests {
     if was.requests.get(id) is some(before) {
       request.payments == before.payments
+        and request.is_freight_invoiced == before.is_freight_invoiced
     } else {
       request.payments.is_empty()
     }

@@ -12,20 +12,20 @@ pub fn delivered(request: Request, bills: Bills, rates: Rates) -> Money {
     == unshared_cents(request, bills, rates) + shared_cents(request.id, bills, rates)
   claim result >= 0
 
-  // Before the goods are here, no bill takes the cost below the goods and the whole estimate.
+  // Before the goods are here, no bill takes the cost below the invoice and the whole estimate.
   claim if request.stage != :received {
-    result.units >= goods_cents(request, rates) + quoted_freight_cents(request, rates)
+    result.units >= invoice_cents(request, rates) + estimate_cents(request, rates)
   }
 
-  goods(request, rates) + estimate(request, bills, rates) + billed(request.id, bills, rates)
+  request.invoice().cost(rates) + estimate(request, bills, rates) + billed(request.id, bills, rates)
 }
 
-// The goods, and the part of the freight that no bill has charged. Until they're received, the
-// freight is the larger of its estimate and its shares of freight bills.
+// The supplier's invoice, and the part of the freight that no bill has charged. Until the goods are
+// received, the freight is the larger of its estimate and its shares of freight bills.
 pub spec fn unshared_cents(request: Request, bills: Bills, rates: Rates) -> Int {
-  estimated = quoted_freight_cents(request, rates)
+  estimated = estimate_cents(request, rates)
   charged = freight_cents(request.id, bills, rates)
-  goods_cents(request, rates)
+  invoice_cents(request, rates)
     + if request.stage != :received {
       max(estimated, charged) - charged
     } else if awaits_freight_bill(request, bills) {
@@ -36,9 +36,10 @@ pub spec fn unshared_cents(request: Request, bills: Bills, rates: Rates) -> Int 
 }
 
 // What has left the bank, and what's still owed at today's rate.
-spec fn goods_cents(request: Request, rates: Rates) -> Int { request.invoice().cents(rates) }
+spec fn invoice_cents(request: Request, rates: Rates) -> Int { request.invoice().cents(rates) }
 
-spec fn quoted_freight_cents(request: Request, rates: Rates) -> Int {
+spec fn estimate_cents(request: Request, rates: Rates) -> Int {
+  if request.is_freight_invoiced { return 0 }
   rates.cents(request.chosen.freight.units, request.chosen.currency)
 }
 
@@ -53,6 +54,7 @@ pub spec fn shared_cents(id: Int, bills: Bills, rates: Rates) -> Int {
 
 spec fn awaits_freight_bill(request: Request, bills: Bills) -> Bool {
   request.expects_freight_bill
+    and not request.is_freight_invoiced
     and every _, bill in bills { bill.kind != :freight or not bill.lists(request.id) }
 }
 
@@ -60,7 +62,7 @@ spec fn awaits_freight_bill(request: Request, bills: Bills) -> Bool {
 pub fn once_received(request: Request, bills: Bills, rates: Rates) -> Money {
   claim if delivered(request, bills, rates) returns cost { result <= cost }
 
-  goods(request, rates)
+  request.invoice().cost(rates)
     + unbilled_estimate(request, bills, rates)
     + billed(request.id, bills, rates)
 }
@@ -70,11 +72,29 @@ pub fn quoted(quote: Quote, rates: Rates) -> Money {
   rates.convert(quote.price, quote.currency) + rates.convert(quote.freight, quote.currency)
 }
 
-pub fn goods(request: Request, rates: Rates) -> Money { request.invoice().cost(rates) }
+// The goods' own value. An invoice that has the freight too is divided as price to freight.
+pub fn goods(request: Request, rates: Rates) -> Money {
+  spec cents = invoice_cents(request, rates)
+  spec whole = request.chosen.price.units + request.chosen.freight.units
+  claim 0 <= result.units <= cents
+  claim if request.is_freight_invoiced and request.chosen.freight > 0 {
+    // It's the nearest cent, and half a cent rounds up.
+    -whole < 2 * (result.units * whole - cents * request.chosen.price.units) <= whole
+  } else {
+    result.units == cents
+  }
+
+  invoice = request.invoice()
+  cost = invoice.cost(rates)
+  if invoice.amount == request.chosen.price { return cost }
+  cost.mul_div(request.chosen.price.units, invoice.amount.units, :half_up)
+    else panic("the price is a part of the invoice")
+}
 
 // What's left of the supplier's estimate. Freight bills use it up, since more of them may come.
 // Once the goods are received, any freight bill replaces all of it.
 pub fn estimate(request: Request, bills: Bills, rates: Rates) -> Money {
+  if request.is_freight_invoiced { return 0 }
   if request.stage == :received { return unbilled_estimate(request, bills, rates) }
   whole = rates.convert(request.chosen.freight, request.chosen.currency)
   max(whole - billed_freight(request.id, bills, rates), 0)
@@ -88,6 +108,7 @@ fn unbilled_estimate(request: Request, bills: Bills, rates: Rates) -> Money {
 // Whether it has an estimate, and its first freight bill is still to come.
 pub fn is_unbilled(request: Request, bills: Bills) -> Bool {
   request.expects_freight_bill
+    and not request.is_freight_invoiced
     and request.chosen.freight > 0
     and not bills.any((_, bill) => bill.kind == :freight and bill.covers(request.id))
 }

@@ -55,3 +55,19 @@ test "a request is spent only when it's received, and its goods and bills are pa
   expect standing(Request { ..request, payments: [] }, bills) == :committed
   expect standing(Request { ..request, payments: [payment(999.99, 1500)] }, bills) == :committed
 }
+
+test "an invoice with the freight is divided as price to freight, and the goods round half up" {
+  var marked = Request { ..pump, chosen: nzd_quote("Kiwi", 1, freight: 1), stage: :ordered }
+  marked.is_freight_invoiced = true
+  marked.payments = [payment(2, 3.01)]
+  expect (goods(marked, nzd_at(2)), delivered(marked, Bills(), nzd_at(2))) == (1.51, 3.01)
+  marked.chosen = nzd_quote("Kiwi", 0, freight: 2)
+  expect (goods(marked, nzd_at(2)), delivered(marked, Bills(), nzd_at(2))) == (0, 3.01)
+}
+
+test "the largest price and freight make one invoice, at the largest rate" {
+  chosen = nzd_quote("Kiwi", 9_999_999_999, freight: 9_999_999_999)
+  marked = Request { ..pump, chosen, stage: :ordered, is_freight_invoiced: true }
+  expect delivered(marked, Bills(), nzd_at(1000)) == 19_999_999_998_000
+  expect goods(marked, nzd_at(1000)) == 9_999_999_999_000
+}

@@ -22,6 +22,7 @@ pub data Purchase {
   stage: Stage = :quoted,
   approved: Int = 0,
   paid: List<Paid> = [],
+  is_marked: Bool = false,  // The supplier invoices the freight.
   is_bill_coming: Bool = true,
 }
 
@@ -59,7 +60,9 @@ fn Ledger.at_home(self, cents: Int, coin: Coin) -> Int {
 
 pub fn Invoice.lists(self, id: Int) -> Bool { @weights.any(line => line.0 == id) }
 
-pub fn Purchase.owed(self) -> Int { @price - @paid.sum(it => it.part) }
+pub fn Purchase.owed(self) -> Int {
+  @price + (if @is_marked { @freight } else { 0 }) - @paid.sum(it => it.part)
+}
 
 pub fn Invoice.owed(self) -> Int { @amount - @paid.sum(it => it.part) }
 
@@ -79,6 +82,12 @@ fn share_in(total: Int, invoice: Invoice, id: Int) -> Int {
 }
 
 pub fn Ledger.goods(self, id: Int) -> Int {
+  Purchase { price, freight, is_marked, .. } = @purchases[id]
+  if not is_marked { return @invoiced(id) }
+  (2 * @invoiced(id) * price + price + freight) / (2 * (price + freight))
+}
+
+fn Ledger.invoiced(self, id: Int) -> Int {
   purchase = @purchases[id]
   purchase.paid.sum(it => it.bank) + @at_home(purchase.owed(), purchase.coin)
 }
@@ -88,7 +97,7 @@ fn Ledger.estimate(self, id: Int) -> Int {
   purchase = @purchases[id]
   is_billed = @invoices.any((_, invoice) => invoice.kind == :freight and invoice.lists(id))
   is_replaced = purchase.stage == :received and (is_billed or not purchase.is_bill_coming)
-  if is_replaced { 0 } else { purchase.freight }
+  if is_replaced or purchase.is_marked { 0 } else { purchase.freight }
 }
 
 fn Ledger.shares(self, id: Int, kind: Kind) -> Int {
@@ -101,7 +110,7 @@ fn Ledger.freight(self, id: Int) -> Int {
 
 pub fn Ledger.estimate_left(self, id: Int) -> Int { @freight(id) - @shares(id, :freight) }
 
-pub fn Ledger.cost(self, id: Int) -> Int { @goods(id) + @freight(id) + @shares(id, :charges) }
+pub fn Ledger.cost(self, id: Int) -> Int { @invoiced(id) + @freight(id) + @shares(id, :charges) }
 
 pub fn Ledger.paid(self, id: Int) -> Int {
   @purchases[id].paid.sum(it => it.bank)

@@ -15,6 +15,7 @@ pub table Refusal     | message: Str {
   more_than_owed      | "That part is more than is still owed."
   settles_nothing     | "The part that a payment settles has to be above 0."
   paid_after_today    | "A payment can't be dated after today."
+  no_freight_to_mark  | "Only an order with quoted freight can have that on its supplier's invoice."
   already_ordered     | "It has been ordered. Cancel the order first."
   on_a_bill           | "It has a share of a shipping bill. Take it off that bill first."
   unsound_bill        | "A bill needs a name, and one fair share for each request that it covers."

@@ -45,6 +45,7 @@ pub type Event =
   | moved(to: Stage)
   | part_paid(Payment, Currency)
   | part_taken_back(Payment, Currency)
+  | freight_marked(is_invoiced: Bool)
   | paid(amount: Money)  // This and the next are left from when goods were paid whole.
   | payment_taken_back
   | split_explained(Explanation)
@@ -62,8 +63,9 @@ pub data Request {
   other_quotes: List<Quote> = [],
   stage: Stage = :quoted,
   signatures: List<Signature> = [],
-  approved_cost: Money = 0,      // This is 0 while the request is quoted.
-  payments: List<Payment> = [],  // To the supplier, in the order that they were recorded.
+  approved_cost: Money = 0,           // This is 0 while the request is quoted.
+  payments: List<Payment> = [],       // To the supplier, in the order that they were recorded.
+  is_freight_invoiced: Bool = false,  // Whether the supplier's invoice has the quoted freight too.
   expects_freight_bill: Bool = true,
   history: List<Entry> = [],
 }
@@ -122,8 +124,11 @@ pub fn Request.quote_count(self) -> Int { 1 + @other_quotes.size }
 
 // What the supplier asks for.
 pub fn Request.invoice(self) -> Invoice {
-  Invoice { amount: @chosen.price, currency: @chosen.currency, payments: @payments }
+  amount = @chosen.price + if @is_freight_invoiced { @chosen.freight } else { 0 }
+  Invoice { amount, currency: @chosen.currency, payments: @payments }
 }
+
+pub fn Request.may_invoice_freight(self) -> Bool { @stage.is_placed and @chosen.freight > 0 }
 
 pub fn Request.has_quote_from(self, supplier: Str) -> Bool {
   @quotes().any(quote => is_same_name(quote.supplier, supplier))
@@ -135,6 +140,8 @@ pub fn Request.is_sound(self) -> Bool {
     and @has_different_signers()
     and (@payments.is_empty() or @stage.is_placed)
     and @invoice().is_sound()
+    and (not @is_freight_invoiced or @may_invoice_freight())
+    and @mark_on_record() == @is_freight_invoiced
     and (@expects_freight_bill or @stage == :received)
     and @approved_cost >= 0
     and (if @stage == :quoted {
@@ -168,6 +175,13 @@ fn Request.has_different_signers(self) -> Bool {
 // The amount of the latest approval in the history.
 fn Request.approval_on_record(self) -> Money? {
   @history.filter_map(entry => if entry.event is :approved(up_to) { up_to } else { none }).last()
+}
+
+// Whether the history last says that the supplier invoices the freight.
+fn Request.mark_on_record(self) -> Bool {
+  marks =
+    @history.filter_map(entry => if entry.event is :freight_marked(mark) { mark } else { none })
+  marks.last() else false
 }
 
 fn Request.payments_made(self) -> List<Payment> {

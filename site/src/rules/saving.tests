@@ -85,6 +85,16 @@ test "a backup's parts are above 0, and settle no more than the invoice" {
   })
 }
 
+test "a backup's mark has to be in its history, and on an order with quoted freight" {
+  (id, freight, is_noted, is_fair) =
+    each((3, 9, true, true), (3, 9, false, false), (3, 0, true, false), (1, 9, true, false))
+  expect is_fair == is_accepted_after(id, request => {
+    request.chosen.freight = Foreign.units(freight)
+    request.is_freight_invoiced = true
+    if is_noted { request.note(today, :freight_marked(true)) }
+  })
+}
+
 test "a backup can't list a signer twice, or lead to a number below 1" {
   expect not is_accepted_after(2, hose => hose.signatures.push(copy hose.signatures[0]))
   expect Board.from_stand_in(Saved { ..clinic().stand_in(), last_request: -1 }) is none

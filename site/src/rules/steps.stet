@@ -21,6 +21,7 @@ pub type Step =
   | approve_overrun(reason: Text)
   | pay(Payment)
   | take_back_payment(at: Int)
+  | mark_freight(is_invoiced: Bool)
   | expect_freight_bill(Bool)
   | explain_split(Explanation)
 
@@ -81,6 +82,7 @@ pub fn take_step(edit request: Request, step: Step, facts: Facts) {
   claim request.history.starts_with(was.history)
   claim if succeeds { request.records_edits_since(was) }
   claim if succeeds { pays_as_told(was, request, step, facts.today) }
+  claim if succeeds and was.is_sound() { marks_as_told(was, request, step) }
 
   match step {
     :describe(details) => describe(edit request, details, facts.today)
@@ -94,6 +96,7 @@ pub fn take_step(edit request: Request, step: Step, facts: Facts) {
     :approve_overrun(reason) => approve_overrun(edit request, reason, facts)
     :pay(payment) => pay(edit request, payment, facts.today)
     :take_back_payment(at) => take_back_payment(edit request, at, facts.today)
+    :mark_freight(is_invoiced) => mark_freight(edit request, is_invoiced, facts.today)
     :expect_freight_bill(is_expected) => expect_freight_bill(edit request, is_expected)
     :explain_split(explanation) => request.note(facts.today, :split_explained(explanation))
   }
@@ -107,6 +110,15 @@ pub spec fn pays_as_told(was: Request, now: Request, step: Step, today: time.Dat
     :take_back_payment(at) =>
       0 <= at < was.payments.size and now.payments == was.payments.without(at)
     else => now.payments == was.payments
+  }
+}
+
+// The mark changes by its own step while nothing is paid, and goes when the order is canceled.
+pub spec fn marks_as_told(was: Request, now: Request, step: Step) -> Bool {
+  if step is :mark_freight(is_invoiced) {
+    was.payments.is_empty() and now.is_freight_invoiced == is_invoiced
+  } else {
+    now.is_freight_invoiced == (was.is_freight_invoiced and now.stage.is_placed)
   }
 }
 
@@ -217,6 +229,7 @@ fn move(edit request: Request, to: Stage, facts: Facts) {
     if to == :quoted { request.approved_cost = 0 }
     request.expects_freight_bill = true
     request.note(facts.today, :moved(to))
+    if not to.is_placed { set_mark(edit request, false, facts.today) }
   }
 
   request.stage = to
@@ -265,6 +278,20 @@ fn take_back_payment(edit request: Request, at: Int, today: time.Date) {
   if not 0 <= at < request.payments.size { fail Refusal.gone }
   payment = request.payments.remove(at)
   request.note(today, :part_taken_back(payment, copy request.chosen.currency))
+}
+
+fn mark_freight(edit request: Request, is_invoiced: Bool, today: time.Date) {
+  claim if succeeds and (old request).is_sound() { request.is_sound() }
+
+  if not request.may_invoice_freight() { fail Refusal.no_freight_to_mark }
+  request.invoice().check_is_unlocked()
+  set_mark(edit request, is_invoiced, today)
+}
+
+fn set_mark(edit request: Request, is_invoiced: Bool, today: time.Date) {
+  if request.is_freight_invoiced == is_invoiced { return }
+  request.is_freight_invoiced = is_invoiced
+  request.note(today, :freight_marked(is_invoiced))
 }
 
 // The estimate can be dropped only once the goods are here, or it could hide part of the cost.

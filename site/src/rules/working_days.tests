@@ -93,7 +93,8 @@ fn Office.move(edit self, id: Int, to: Stage) {
   is_allowed = if to is :quoted | :approved { was.paid.is_empty() } else { was.stage != :quoted }
   if not @step(id, is_allowed, :move(to)) or to == was.stage { return }
   approved = if to == :quoted { 0 } else { was.approved }
-  @ledger.purchases[id] = Purchase { ..was, stage: to, approved, is_bill_coming: true }
+  is_marked = was.is_marked and to is not :quoted | :approved
+  @ledger.purchases[id] = Purchase { ..was, stage: to, approved, is_marked, is_bill_coming: true }
 }
 
 // It's often all that's owed, and sometimes a cent too much.
@@ -119,6 +120,12 @@ fn Office.take_back_payment(edit self, id: Int) {
   count = @ledger.purchases[id].paid.size
   at = @rng.below(max(count, 1))
   if @step(id, at < count, :take_back_payment(at)) { _ = @ledger.purchases[id].paid.remove(at) }
+}
+
+fn Office.mark(edit self, id: Int, is_marked: Bool) {
+  was = copy @ledger.purchases[id]
+  is_open = @ledger.standing(id) != :reserved and was.freight > 0 and was.paid.is_empty()
+  if @step(id, is_open, :mark_freight(is_marked)) { @ledger.purchases[id].is_marked = is_marked }
 }
 
 fn Office.expect_bill(edit self, id: Int, is_coming: Bool) {
@@ -184,7 +191,7 @@ fn Office.set_rate(edit self, coin: Coin) {
 fn Office.do_something(edit self) {
   if @ledger.purchases.size < 6 { return @raise() }
   (id, number) = (@pick(@ledger.purchases.keys()), @pick([1, 2, 3, 4]))
-  match @rng.below(28) {
+  match @rng.below(31) {
     0 => @delete(id)
     1 => @revise(id)
     2..=6 => @approve(id)
@@ -196,6 +203,7 @@ fn Office.do_something(edit self) {
     20..=23 => @pay_bill(number)
     24 => @take_back_bill_payment(number)
     25 => @remove_bill(number)
+    26..=28 => @mark(id, @pick([true, true, false]))
     else => @set_rate(@pick(Coin.all))
   }
 }

@@ -14,19 +14,13 @@ pub view CostSection(card: Card) {
   (request, board) = (card.request, store.current)
   quote = request.chosen
   is_unbilled = costs.is_unbilled(request, board.bills)
+  is_dropped = not request.expects_freight_bill and not request.is_freight_invoiced
 
   <section class="delivered">
     <header><h3>"Delivered cost"</h3><strong>{show.home(card.cost)}</strong></header>
     <CostBar card={card}/>
     <ul class="lines">
-      <CostLine
-        name="Goods from {quote.supplier}"
-        amount={card.goods}
-        note={terms(request.invoice())}
-      />
-      if request.stage.is_placed {
-        <PaymentLines payee={:supplier(card.id)} name="the goods" invoice={request.invoice()}/>
-      }
+      <InvoiceLines card={card}/>
       if is_unbilled {
         <CostLine
           name="Freight, as the supplier estimates it"
@@ -44,12 +38,22 @@ pub view CostSection(card: Card) {
         <CostLine
           name={bill.name}
           amount={bill.share_of(card.id, board.rates)}
-          note="Share of {terms(bill.invoice())}"
+          note="Share of {terms(bill.amount, bill.invoice())}"
         />
         if not bill.payments.is_empty() { <ShareLines bill={bill} request={card.id}/> }
       }
     </ul>
-    if request.stage == :received and (is_unbilled or not request.expects_freight_bill) {
+    if request.may_invoice_freight() {
+      <label>
+        <input
+          type="checkbox"
+          checked={request.is_freight_invoiced}
+          on.change={store.take_step(card.id, :mark_freight(checked))}
+        />
+        "The supplier invoices the freight"
+      </label>
+    }
+    if request.stage == :received and (is_unbilled or is_dropped) {
       <label>
         <input
           type="checkbox"
@@ -70,6 +74,31 @@ view CostLine(name: Str, note: Str, amount: Money) {
   </li>
 }
 
+// What the supplier asks for, and once it's ordered, the payments.
+view InvoiceLines(card: Card) {
+  (request, quote, invoice) = (card.request, card.request.chosen, card.request.invoice())
+
+  <CostLine
+    name="Goods from {quote.supplier}"
+    amount={card.goods}
+    note={terms(quote.price, invoice)}
+  />
+  if request.is_freight_invoiced {
+    <CostLine
+      name="Freight, on the supplier's invoice"
+      amount={invoice.cost(store.current.rates) - card.goods}
+      note={terms(quote.freight, invoice)}
+    />
+  }
+  if request.stage.is_placed {
+    <PaymentLines
+      payee={:supplier(card.id)}
+      name={if request.is_freight_invoiced { "the goods and freight" } else { "the goods" }}
+      invoice={invoice}
+    />
+  }
+}
+
 // A request's share of each payment on a bill, and of what's still owed.
 view ShareLines(bill: Bill, request: Int) {
   invoice = bill.invoice()
@@ -88,10 +117,11 @@ view ShareLines(bill: Bill, request: Int) {
   }
 }
 
-pub fn terms(invoice: Invoice) -> Text {
+// `amount` is the whole invoice, or one item on it.
+pub fn terms(amount: Foreign, invoice: Invoice) -> Text {
   last_day = invoice.payments.map(payment => payment.day).max()
-    else return at_board_rate(invoice.amount, invoice.currency)
-  price = show.foreign(invoice.amount, invoice.currency)
+    else return at_board_rate(amount, invoice.currency)
+  price = show.foreign(amount, invoice.currency)
   if invoice.is_paid() { "{price}, paid {locale.date(last_day)}" } else { "{price}, partly paid" }
 }
 

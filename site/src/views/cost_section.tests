@@ -1,5 +1,5 @@
-import test_tabs { BrowserTab, css, open_tab }
-import ./helpers { add_bill, next_step }
+import test_tabs { BrowserTab, css, open_tab, role }
+import ./helpers { add_bill, has_toast, next_step, parts, pay, pay_deposit }
 
 with test_tabs
 
@@ -43,4 +43,65 @@ test "what's left of an estimate goes when the goods are received, and comes bac
   expect figures(tab) == ["T$13,286.11", "T$12,402.15", "T$883.96"]
   for label in ["More for this request", "Send back to Shipped"] { tab.click(label) }
   expect figures(tab)[0] == "T$13,389.15"
+}
+
+const mark = "The supplier invoices the freight"
+
+fn open_marked_outboard() -> BrowserTab {
+  tab = open_tab("/")
+  for label in ["Ambulance boat outboard", mark] { tab.click(label) }
+  tab
+}
+
+test "freight on the supplier's invoice is paid with the goods, and counted once" {
+  set_time_limit(2m)
+  tab = open_marked_outboard()
+  expect parts(tab, ".delivered") == ["JPY 1,395,000.00 owed: T$22,041.00"]
+  expect figures(tab) == ["T$22,041.00", "T$18,644.00", "T$3,397.00"]
+  pay(tab, "the goods and freight", [("Amount paid, in TOP", "22100")])
+  for label in ["Mark as shipped", "Mark as received"] { tab.click(label) }
+  expect tab.texts(css(".delivered label")) == [mark]
+  tab.click("Close")
+  expect tab.texts(css(".stage-received .cost")).last() == "T$22,100.00 spent"
+  tab.click("Budgets")
+  expect tab.texts(css(".register tbody tr:nth-child(5) td"))[5..]
+    == ["T$18,693.91", "T$3,406.09", "T$22,100.00", "T$22,100.00"]
+  add_bill(tab, "PR-005 Ambulance boat outboard", "Freight", "300")
+  expect tab.texts(css(".stage-received .cost")).last() == "T$22,400.00 committed"
+}
+
+test "a bill that's shared by value leaves out the freight on a supplier's invoice" {
+  tab = open_marked_outboard()
+  for label in ["Close", "Shipping bills", "New bill"] { tab.click(label) }
+  for field in ["Voyage or invoice", "Amount"] { tab.type(field, "100") }
+  tab.type("Share it out", "By value of the goods")
+  tab.type("Requests on this bill", "outboard")
+  tab.click(role(:option, "PR-005 Ambulance boat outboard"))
+  for label in ["Amount", "Save bill"] { tab.click(label) }
+  expect tab.is_visible("18,644.00")
+}
+
+test "the mark is cleared by hand or by canceling the order, and the history has each change" {
+  tab = open_marked_outboard()
+  presses: List<Text> = each(
+    [Text(mark)],
+    ["More for this request", "Send back to Approved"],
+    ["More for this request", "Send back to Quoted"],
+  )
+  for label in presses { tab.click(label) }
+  expect tab.is_visible("Freight, as the supplier estimates it")
+  expect tab.texts(css(".history span")).filter(entry => entry.contains("invoices")) == [
+    "Unmarked: the supplier no longer invoices the freight",
+    "Marked: the supplier invoices the freight",
+  ]
+  expect tab.is_visible(mark) == (presses.size == 1)
+}
+
+test "the mark can't change once the supplier has had a payment" {
+  tab = open_tab("/")
+  pay_deposit(tab)
+  before = tab.stored(:unsent, "board")
+  tab.click(mark)
+  expect has_toast(tab, "It's partly paid. Take its payments back first.")
+  expect not tab.is_checked(mark) and tab.stored(:unsent, "board") == before
 }

@@ -57,7 +57,7 @@ view BillCard(id: Int, bill: Bill) {
     <header>
       <hgroup>
         <h3>{bill.name}</h3>
-        <p>"{bill.kind.label} · {locale.date(bill.day)} · {terms(bill.invoice())}"</p>
+        <p>"{bill.kind.label} · {locale.date(bill.day)} · {terms(bill.amount, bill.invoice())}"</p>
       </hgroup>
       <strong>{show.home(total)}</strong>
     </header>

@@ -37,6 +37,8 @@ fn describe(event: Event) -> Text {
     :part_paid(payment, currency) => "Paid {describe_payment(payment, currency)}"
     :part_taken_back(payment, currency) =>
       "Payment taken back: {describe_payment(payment, currency)}"
+    :freight_marked(true) => "Marked: the supplier invoices the freight"
+    :freight_marked(false) => "Unmarked: the supplier no longer invoices the freight"
     :paid(amount) => "Paid {show.home(amount)} for the goods"
     :payment_taken_back => "Payment taken back"
     :split_explained(given) =>
