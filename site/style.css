@@ -443,7 +443,9 @@ form.panel { max-width: none }
 .figures { display: grid; gap: 0.25rem; margin: 0 }
 .figures > div { display: flex; justify-content: space-between; gap: 1rem }
 .figures :is(dt, dd) { margin: 0; font-weight: 400 }
-.register button.link { white-space: nowrap }
+:is(.register, .payments) button.link { white-space: nowrap }
+.payments { margin-top: 1rem }
+.payments .total { max-width: none; margin: 0; text-align: end }
 
 /* The approval table. */
 

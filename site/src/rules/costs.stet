@@ -125,12 +125,15 @@ pub fn billed_freight(id: Int, bills: Bills, rates: Rates) -> Money {
 
 // The part of the delivered cost that has left the bank. No rate comes into it.
 pub fn paid(request: Request, bills: Bills) -> Money {
-  spec paid_shares = bills.values()
-    .sum(bill => if bill.lists(request.id) { bill.paid_share(request.id).units } else { 0 })
-  claim result.units == request.invoice().paid_cents() + paid_shares
+  claim result.units == paid_cents(request, bills)
 
   request.invoice().paid() + bills.values()
     .sum(bill => if bill.covers(request.id) { bill.paid_share(request.id) } else { 0 })
+}
+
+pub spec fn paid_cents(request: Request, bills: Bills) -> Int {
+  request.invoice().paid_cents() + bills.values()
+    .sum(bill => if bill.lists(request.id) { bill.paid_share(request.id).units } else { 0 })
 }
 
 // The whole of a request counts in one place. It's spent only once nothing is left to pay.

@@ -10,6 +10,7 @@ import ./fixtures { clinic, details, nzd_bill, payment, today }
 import ./invoices { Payment }
 import ./ledger { Coin, Invoice, Ledger, Paid, Purchase, level_of, signed_for }
 import ./money { Foreign, Money, Ratio }
+import ./outgoings { outgoings_of }
 import ./refusals { Refusal }
 import ./requests { Quote, Stage }
 import ./steps { Step }
@@ -227,6 +228,14 @@ fn expect_same_figures(board: Board, ledger: Ledger) {
     expect line.balance.reserved.units == ledger.counted(line.id, :reserved)
     expect line.balance.committed.units == ledger.counted(line.id, :committed)
     expect line.balance.spent.units == ledger.counted(line.id, :spent)
+  }
+
+  listed = outgoings_of(board)
+  for id, purchase in ledger.purchases {
+    own = listed.filter(row => row.request == id)
+    shares = ledger.invoices.values().sum(it => if it.lists(id) { it.paid.size } else { 0 })
+    expect (own.size, own.sum(row => row.amount.units))
+      == (purchase.paid.size + shares, ledger.paid(id))
   }
 
   for coin in Coin.all {

@@ -1,4 +1,5 @@
-// Each budget's figures, above the register of requests that they're added up from.
+// Each budget's figures, above the register of requests that they're added up from, and the
+// payments.
 import editing { Draft }
 import icons { Icon }
 import ../rules/board { Budget }
@@ -7,6 +8,7 @@ import ../rules/money { Money }
 import ../store
 import ./budget_bar { BudgetTile }
 import ./forms { Field, FormButtons, FormDialog }
+import ./payment_list { PaymentList }
 import ./register { Register }
 import ./show
 
@@ -28,6 +30,7 @@ pub view BudgetsScreen() {
     for line in store.budget_lines { <BudgetPanel line={line}/> }
   </div>
   <Register/>
+  <PaymentList/>
 }
 
 fn delete(id: Int) { store.change(:remove_budget(id)) }

@@ -46,26 +46,33 @@ fn row_for(card: Card) -> Row {
 }
 
 fn download(rows: [Row]) {
-  var writer = csv.Writer.for_people(',')
-  writer.write_row([
+  headings: List<Text> = [
     "Number", "Request", "Supplier", "Budget", "Stage", "Counts as", "Currency", "Goods", "Freight",
     "Delivered", "Paid",
-  ])
-  for row in rows {
-    words: List<Text> = [
-      row.number,
-      row.title,
-      row.supplier,
-      row.budget,
-      row.stage.name,
-      row.standing.name,
-      store.current.rates.home,
-    ]
-    writer.write_row(words + [row.goods, row.freight, row.cost, row.paid].map(amount => "{amount}"))
-  }
+  ]
+  download_csv("register", headings, rows.map(cells_of))
+}
+
+fn cells_of(row: Row) -> List<Text> {
+  words: List<Text> = [
+    row.number,
+    row.title,
+    row.supplier,
+    row.budget,
+    row.stage.name,
+    row.standing.name,
+    store.current.rates.home,
+  ]
+  words + [row.goods, row.freight, row.cost, row.paid].map(amount => "{amount}")
+}
+
+pub fn download_csv(name: Str, headings: [Text], rows: [List<Text>]) {
+  var writer = csv.Writer.for_people(',')
+  writer.write_row(headings)
+  for row in rows { writer.write_row(row) }
 
   // Excel reads the file as UTF-8 only if it starts with a byte-order mark.
-  Files.download(File(["\u{feff}" + writer.take_text()], "register-{store.today()}.csv"))
+  Files.download(File(["\u{feff}" + writer.take_text()], "{name}-{store.today()}.csv"))
 }
 
 pub view Register() {
