@@ -357,7 +357,8 @@ dialog.request-sheet { width: min(42rem, 100vw); max-width: none }
 .amount { font-weight: 600; white-space: nowrap }
 .lines > .part { padding-block: 0.3rem; font-size: 0.87rem }
 .delivered .lines > .part { padding-left: 1rem }
-.delivered .lines > li:has(+ .part) { padding-bottom: 0.2rem; border-bottom: none }
+.delivered .lines > li:has(+ .part, + .same-invoice) { padding-bottom: 0.2rem; border-bottom: none }
+.part .field-error { color: var(--alarm) }
 .part .sum { min-width: 5.5rem; margin-left: auto; text-align: end; white-space: nowrap }
 
 .seal {

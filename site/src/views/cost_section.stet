@@ -67,8 +67,8 @@ pub view CostSection(card: Card) {
   </section>
 }
 
-view CostLine(name: Str, note: Str, amount: Money) {
-  <li>
+view CostLine(name: Str, note: Str, amount: Money, ...li) {
+  <li ...>
     <div>{name}<small>{note}</small></div>
     <span class="amount">{show.home(amount)}</span>
   </li>
@@ -85,6 +85,7 @@ view InvoiceLines(card: Card) {
   />
   if request.is_freight_invoiced {
     <CostLine
+      class="same-invoice"
       name="Freight, on the supplier's invoice"
       amount={invoice.cost(store.current.rates) - card.goods}
       note={terms(quote.freight, invoice)}
