@@ -119,7 +119,7 @@ pub fn Bill.paid_share(self, request: Int) -> Money {
 pub fn Bill.share_in(self, total: Money, request: Int) -> Money {
   require total >= 0
   spec whole = @lines.sum(line => line.measure.units)
-  claim result.units == cents_for(request, share_out(total, @lines))
+  claim result.units == @cents_in(total, request)
 
   // A request is charged for its own line, to within a cent, and for no other.
   claim result >= 0 and (@lists(request) or result == 0)
@@ -129,6 +129,8 @@ pub fn Bill.share_in(self, total: Money, request: Int) -> Money {
     }
   }
 
+  // Most bills owe nothing, and sharing that out would double the work for each.
+  if total == 0 { return 0 }
   shares = share_out(total, @lines)
   proof each_request_has_one_share(shares)
   shares.sum(share => if share.request == request { share.amount } else { 0 })
@@ -137,6 +139,10 @@ pub fn Bill.share_in(self, total: Money, request: Int) -> Money {
 // The cents of this bill that go into a request's delivered cost.
 pub spec fn Bill.charge_to(self, request: Int, rates: Rates) -> Int {
   if @lists(request) { @share_of(request, rates).units } else { 0 }
+}
+
+spec fn Bill.cents_in(self, total: Money, request: Int) -> Int {
+  if total == 0 { 0 } else { cents_for(request, share_out(total, @lines)) }
 }
 
 spec fn cents_for(request: Int, shares: [Share]) -> Int {
