@@ -41,6 +41,10 @@ pub fn Board.apply(edit self, change: Change, today: time.Date) {
     }
   }
 
+  claim if change is :take_step(id, step) and succeeds {
+    steps.pays_as_told((old @requests)[id], @requests[id], step, today)
+  }
+
   claim if change is :pay_bill(id, payment) {
     if fails { @bills == old @bills } else { adds_payment(old self, self, id, payment) }
   }

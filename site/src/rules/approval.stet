@@ -56,6 +56,17 @@ pub proof fn checks_follow_the_route(request: Request, cost: Money, policy: Poli
       and has_signatures(request, cost, policy))
 }
 
+pub proof fn covers_any_lower_cost(was: Request, now: Request, cost: Money, policy: Policy) {
+  claim if may_be_ordered(was, cost, policy)
+      and now == Request { ..was, stage: now.stage, history: now.history } {
+    every lower: Money {
+      if lower <= cost {
+        has_quotes(now, lower, policy) and has_signatures(now, lower, policy)
+      }
+    }
+  }
+}
+
 // An order can't be taken back from a supplier, so one that outgrows its approval stays where it is
 // and goes back for signatures.
 pub fn is_overrun(request: Request, cost: Money) -> Bool {

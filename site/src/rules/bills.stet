@@ -106,12 +106,15 @@ pub spec fn Bill.lists(self, request: Int) -> Bool {
 // Each payment is shared out on its own, and so is what's still owed. So nothing that happens to
 // the rest of the bill can move a share of a payment.
 pub fn Bill.share_of(self, request: Int, rates: Rates) -> Money {
+  claim result.units == @paid_cents_of(request) + @cents_in(@invoice().due(rates), request)
   claim result >= 0 and (@lists(request) or result == 0)
 
   @paid_share(request) + @share_in(@invoice().due(rates), request)
 }
 
 pub fn Bill.paid_share(self, request: Int) -> Money {
+  claim result.units == @paid_cents_of(request)
+
   @payments.sum(payment => @share_in(payment.amount, request))
 }
 
@@ -119,7 +122,7 @@ pub fn Bill.paid_share(self, request: Int) -> Money {
 pub fn Bill.share_in(self, total: Money, request: Int) -> Money {
   require total >= 0
   spec whole = @lines.sum(line => line.measure.units)
-  claim result.units == @cents_in(total, request)
+  claim result.units == if total == 0 { 0 } else { cents_for(request, share_out(total, @lines)) }
 
   // A request is charged for its own line, to within a cent, and for no other.
   claim result >= 0 and (@lists(request) or result == 0)
@@ -141,8 +144,13 @@ pub spec fn Bill.charge_to(self, request: Int, rates: Rates) -> Int {
   if @lists(request) { @share_of(request, rates).units } else { 0 }
 }
 
-spec fn Bill.cents_in(self, total: Money, request: Int) -> Int {
-  if total == 0 { 0 } else { cents_for(request, share_out(total, @lines)) }
+// The cents of one payment, or of what's owed, that go to a request.
+pub spec fn Bill.cents_in(self, total: Money, request: Int) -> Int {
+  if @lists(request) { @share_in(total, request).units } else { 0 }
+}
+
+pub spec fn Bill.paid_cents_of(self, request: Int) -> Int {
+  @payments.sum(payment => @cents_in(payment.amount, request))
 }
 
 spec fn cents_for(request: Int, shares: [Share]) -> Int {
@@ -168,6 +176,15 @@ pub fn share_out(total: Money, lines: Lines) -> List<Share> {
   List.filled_by(lines.size, i => Share { request: lines[i].request, amount: amounts[i] })
 }
 
+// A share of a payment takes no rate, and the bill's other payments don't come into it either.
+pub proof fn other_payments_move_no_share(was: Bill, now: Bill, payment: Payment, request: Int) {
+  claim if now == Bill { ..was, payments: now.payments }
+      and was.share_in(payment.amount, request) returns before
+      and now.share_in(payment.amount, request) returns after {
+    after == before
+  }
+}
+
 // What the requests are charged for a bill adds up to it, if each one that it covers is listed
 // once.
 pub proof fn charges_add_up(bill: Bill, rates: Rates, requests: [Int]) {
@@ -178,6 +195,31 @@ pub proof fn charges_add_up(bill: Bill, rates: Rates, requests: [Int]) {
 
   claim requests.sum(id => bill.charge_to(id, rates)) == bill.cents(rates)
 
+  // So do their shares of each payment.
+  claim every payment in bill.payments {
+    requests.sum(id => bill.cents_in(payment.amount, id)) == payment.amount.units
+  }
+
   prove bill.lists(bill.lines[0].request) and requests.has(bill.lines[0].request)
   prove bill.share_of(bill.lines[0].request, rates) returns _
+
+  due = bill.invoice().due(rates)
+  shares_add_up(bill, due, requests)
+  prove every payment in bill.payments {
+    requests.sum(id => bill.cents_in(payment.amount, id)) == payment.amount.units
+  } by {
+    shares_add_up(bill, payment.amount, requests)
+  }
+
+  // Adding the payments up request by request comes to the same as adding them one by one.
+  sum_by_rows_or_columns(
+    requests,
+    bill.payments,
+    (id, payment) => bill.cents_in(payment.amount, id),
+    id => bill.paid_cents_of(id),
+    payment => payment.amount.units,
+  )
+  prove every id in requests {
+    bill.charge_to(id, rates) == bill.paid_cents_of(id) + bill.cents_in(due, id)
+  }
 }

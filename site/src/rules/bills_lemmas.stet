@@ -1,6 +1,25 @@
 // The steps of the proofs that each request is charged its own share, and that those add up.
 part of bills
 
+proof fn shares_add_up(bill: Bill, total: Money, requests: [Int]) {
+  require total >= 0
+  require every line in bill.lines { requests.count(id => id == line.request) == 1 }
+  require every id in requests {
+    if bill.lists(id) { bill.share_in(total, id) returns _ }
+  }
+
+  claim requests.sum(id => bill.cents_in(total, id)) == total.units
+
+  if total > 0 {
+    prove bill.lists(bill.lines[0].request) and requests.has(bill.lines[0].request)
+    prove bill.share_in(total, bill.lines[0].request) returns _
+
+    shares = share_out(total, bill.lines)
+    prove every id in requests { bill.cents_in(total, id) == cents_for(id, shares) }
+    each_share_is_charged_once(shares, requests)
+  }
+}
+
 proof fn each_share_is_charged_once(shares: [Share], requests: [Int]) {
   require every share in shares { requests.count(id => id == share.request) == 1 }
   claim requests.sum(id => cents_for(id, shares)) == shares.sum(share => share.amount.units)

@@ -8,7 +8,7 @@ import time
 import ./approval
 import ./bills { Bill }
 import ./costs { Bills }
-import ./invoices { Payment }
+import ./invoices { Invoice, Payment }
 import ./money { Amount, Currency, Money, Rate, Rates }
 import ./policy { Band, Days, Margin, Policy, starting_policy }
 import ./refusals { Refusal }
@@ -172,7 +172,9 @@ pub fn Board.take_step(edit self, id: Int, step: Step, today: time.Date) {
   steps.take_step(edit request, step, Facts { cost: @cost_of(request), policy: @policy, today })
   check_fits(request, @budgets, @rates)
   approval.review(edit request, @cost_of(request), @policy, today)
+  prove fits(request, @budgets, @rates) and request.is_sound()
   proof costs.placing_raises_no_cost(@requests[id], request, @bills, @rates)
+  proof approval.covers_any_lower_cost(@requests[id], request, @cost_of(@requests[id]), @policy)
   if request.stage.is_placed { _ = @orders.add(id) } else { _ = @orders.swap_remove(id) }
   @requests[id] = request
 }
@@ -315,6 +317,20 @@ fn unused_id(ids: [Int]) -> Int {
   var id = (ids.max() else 0).checked_add(1) else 1
   while ids.has(id) { id += 1 }
   id
+}
+
+// On any board, an invoice's settled parts and what's owed make it up, and nothing is overpaid.
+pub proof fn invoices_add_up(board: Board) {
+  claim every _, request in board.requests { adds_up(request.invoice()) }
+  claim every _, bill in board.bills { adds_up(bill.invoice()) }
+}
+
+spec fn adds_up(invoice: Invoice) -> Bool {
+  settled = invoice.payments.sum(payment => payment.part.units)
+  settled <= invoice.amount.units
+    and if invoice.owed() returns owed {
+      owed >= 0 and settled + owed.units == invoice.amount.units
+    }
 }
 
 fn check_fits(request: Request, budgets: Map<Int, Budget>, rates: Rates) {

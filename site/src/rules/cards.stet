@@ -48,10 +48,16 @@ pub fn cards_of(board: Board) -> List<Card> {
   claim every i, card in result { card == card_for(board.requests.values()[i], board) }
   claim every card in result { board.budgets.has(card.request.details.budget) }
 
-  // The cards are charged the whole of each bill, and their costs hold nothing but those bills,
-  // their goods and their estimates.
+  // The cards are charged the whole of each bill and of each payment on it, and their costs hold
+  // nothing but those bills, their goods and their estimates.
   claim every _, bill in board.bills {
     result.sum(card => bill.charge_to(card.id, board.rates)) == bill.cents(board.rates)
+  }
+
+  claim every _, bill in board.bills {
+    every payment in bill.payments {
+      result.sum(card => bill.cents_in(payment.amount, card.id)) == payment.amount.units
+    }
   }
 
   claim result.sum(card => card.cost.units)

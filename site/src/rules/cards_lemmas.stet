@@ -10,6 +10,9 @@ proof fn bills_are_charged_in_full(board: Board) {
 
   claim every _, bill in bills {
     ids.sum(id => bill.charge_to(id, rates)) == bill.cents(rates)
+      and every payment in bill.payments {
+        ids.sum(id => bill.cents_in(payment.amount, id)) == payment.amount.units
+      }
   }
 
   claim board.requests.values().sum(request => costs.shared_cents(request.id, bills, rates))
@@ -23,7 +26,11 @@ proof fn bills_are_charged_in_full(board: Board) {
 
   prove every bill in bills.values() {
     ids.sum(id => bill.charge_to(id, rates)) == bill.cents(rates)
+      and every payment in bill.payments {
+        ids.sum(id => bill.cents_in(payment.amount, id)) == payment.amount.units
+      }
   } by {
+    prove every line in bill.lines { board.requests.has(line.request) }
     prove every line in bill.lines { ids.count(id => id == line.request) == 1 }
     charges_add_up(bill, rates, ids)
   }

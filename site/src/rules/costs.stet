@@ -132,8 +132,7 @@ pub fn paid(request: Request, bills: Bills) -> Money {
 }
 
 pub spec fn paid_cents(request: Request, bills: Bills) -> Int {
-  request.invoice().paid_cents() + bills.values()
-    .sum(bill => if bill.lists(request.id) { bill.paid_share(request.id).units } else { 0 })
+  request.invoice().paid_cents() + bills.values().sum(bill => bill.paid_cents_of(request.id))
 }
 
 // The whole of a request counts in one place. It's spent only once nothing is left to pay.
@@ -163,10 +162,17 @@ pub proof fn rates_change_only_unpaid_amounts(
   was: Rates,
   now: Rates,
 ) {
-  claim if request.invoice().is_paid() { goods(request, now) == goods(request, was) }
+  claim if goods(request, was) returns before and goods(request, now) returns after {
+    if request.invoice().is_paid() { after == before }
+  }
+
+  // A share of a bill moves only by as much as the share of what's still owed.
   claim every _, bill in bills {
-    if bill.is_paid() {
-      bill.share_of(request.id, now) == bill.share_of(request.id, was)
+    if bill.share_of(request.id, was) returns before
+        and bill.share_of(request.id, now) returns after {
+      after.units - bill.cents_in(bill.invoice().due(now), request.id)
+          == before.units - bill.cents_in(bill.invoice().due(was), request.id)
+        and if bill.is_paid() { after == before }
     }
   }
 

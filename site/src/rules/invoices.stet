@@ -21,8 +21,16 @@ pub type Percent = Ratio where 0 <= it <= 100, "Enter a percentage above 0, and 
 pub data Invoice { amount: Invoiced, currency: Currency, payments: List<Payment> }
 
 pub fn Invoice.is_sound(self) -> Bool {
-  @owed() >= 0
+  @settled_units() <= @amount.units
     and if @amount == 0 { @payments.size <= 1 } else { @payments.all(payment => payment.part > 0) }
+}
+
+// However many parts a backup has, adding them up can't overflow.
+fn Invoice.settled_units(self) -> i128 {
+  claim never panics
+  claim result == @amount.units - @owed_units()
+
+  @payments.sum(payment => i128(payment.part.units))
 }
 
 pub fn Invoice.owed(self) -> Foreign {
@@ -36,7 +44,11 @@ pub spec fn Invoice.owed_units(self) -> Int {
 }
 
 // An invoice for 0 waits for its one payment, since the bank may still take something.
-pub fn Invoice.is_paid(self) -> Bool { not @payments.is_empty() and @owed() == 0 }
+pub fn Invoice.is_paid(self) -> Bool {
+  claim result == @is_settled()
+
+  not @payments.is_empty() and @settled_units() == @amount.units
+}
 
 pub spec fn Invoice.is_settled(self) -> Bool { @payments.size > 0 and @owed_units() == 0 }
 

@@ -35,6 +35,8 @@ fn outgoings_for(request: Request, bills: Bills) -> List<Outgoing> {
 }
 
 fn shares_paid(bill: Bill, request: Int) -> List<Outgoing> {
+  claim result.sum(outgoing => outgoing.amount.units) == bill.paid_cents_of(request)
+
   if not bill.covers(request) { return [] }
   bill.payments.map(paid => outgoing(paid, bill.name, request, bill.share_in(paid.amount, request)))
 }

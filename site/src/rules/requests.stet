@@ -141,7 +141,6 @@ pub fn Request.is_sound(self) -> Bool {
     and (@payments.is_empty() or @stage.is_placed)
     and @invoice().is_sound()
     and (not @is_freight_invoiced or @may_invoice_freight())
-    and @mark_on_record() == @is_freight_invoiced
     and (@expects_freight_bill or @stage == :received)
     and @approved_cost >= 0
     and (if @stage == :quoted {
@@ -149,7 +148,7 @@ pub fn Request.is_sound(self) -> Bool {
     } else {
       @approval_on_record() == @approved_cost
     })
-    and are_on_record(@payments, @payments_made(), @payments_taken_back())
+    and are_on_record(@payments, @is_freight_invoiced, @invoice_events())
 }
 
 // This lets more through than `is_same_name` does. Boards that are in use may hold two names that
@@ -177,32 +176,49 @@ fn Request.approval_on_record(self) -> Money? {
   @history.filter_map(entry => if entry.event is :approved(up_to) { up_to } else { none }).last()
 }
 
-// Whether the history last says that the supplier invoices the freight.
-fn Request.mark_on_record(self) -> Bool {
-  marks =
-    @history.filter_map(entry => if entry.event is :freight_marked(mark) { mark } else { none })
-  marks.last() else false
+fn Request.invoice_events(self) -> List<Event> {
+  @history.filter_map(entry => if entry.event.is_about_invoice() { entry.event } else { none })
 }
 
-fn Request.payments_made(self) -> List<Payment> {
-  @history.filter_map(entry => if entry.event is :part_paid(payment, _) { payment } else { none })
+fn Event.is_about_invoice(self) -> Bool {
+  self is :part_paid(_, _) | :part_taken_back(_, _) | :freight_marked(_)
 }
 
-fn Request.payments_taken_back(self) -> List<Payment> {
-  @history.filter_map(entry => if entry.event is :part_taken_back(payment, _) {
-    payment
-  } else {
-    none
-  })
+// The mark is the last one that's recorded. Each payment that was made either stands or was taken
+// back, and there are no others.
+fn are_on_record(payments: [Payment], is_marked: Bool, events: [Event]) -> Bool {
+  marks = events.filter_map(event => if event is :freight_marked(mark) { mark } else { none })
+  made = events.filter_map(event => if event is :part_paid(paid, _) { paid } else { none })
+  taken_back =
+    events.filter_map(event => if event is :part_taken_back(paid, _) { paid } else { none })
+  (marks.last() else false) == is_marked and are_accounted_for(payments, made, taken_back)
 }
 
-// Each payment that was made either stands or was taken back, and there are no others.
-fn are_on_record(standing: [Payment], made: [Payment], taken_back: [Payment]) -> Bool {
+fn are_accounted_for(standing: [Payment], made: [Payment], taken_back: [Payment]) -> Bool {
   claim result == every payment: Payment { is_accounted_for(payment, standing, made, taken_back) }
 
   standing.all(payment => is_accounted_for(payment, standing, made, taken_back))
     and made.all(payment => is_accounted_for(payment, standing, made, taken_back))
     and taken_back.all(payment => is_accounted_for(payment, standing, made, taken_back))
+}
+
+// A payment that's made or taken back stays on record, if the history gets its event.
+pub proof fn payment_is_recorded(was: Request, now: Request) {
+  spec event = now.history[now.history.size - 1].event
+
+  require now.history.size > 0
+  require are_on_record(was.payments, was.is_freight_invoiced, was.invoice_events())
+  require now.invoice_events() == was.invoice_events() + [event]
+  require now.is_freight_invoiced == was.is_freight_invoiced
+  require match event {
+    :part_paid(payment, _) => now.payments == was.payments + [payment]
+    :part_taken_back(payment, _) => any at in 0..was.payments.size {
+      was.payments[at] == payment and now.payments == was.payments.without(at)
+    }
+    else => false
+  }
+
+  claim are_on_record(now.payments, now.is_freight_invoiced, now.invoice_events())
 }
 
 // Two payments may be just alike, so they're counted.
@@ -240,7 +256,12 @@ spec fn Request.noted_since(self, was: Request, event: Event) -> Bool {
   any at in was.history.size..@history.size { @history[at].event == event }
 }
 
-pub fn Request.note(edit self, day: time.Date, event: Event) { @history.push(Entry { day, event }) }
+pub fn Request.note(edit self, day: time.Date, event: Event) {
+  spec before = (old self).invoice_events()
+  claim @invoice_events() == if event.is_about_invoice() { before + [event] } else { before }
+
+  @history.push(Entry { day, event })
+}
 
 pub fn is_same_name(one: Str, other: Str) -> Bool { name_key(one) == name_key(other) }
 

@@ -84,6 +84,11 @@ pub fn take_step(edit request: Request, step: Step, facts: Facts) {
   claim if succeeds { pays_as_told(was, request, step, facts.today) }
   claim if succeeds and was.is_sound() { marks_as_told(was, request, step) }
 
+  // An order takes any payment that fits its invoice.
+  claim if step is :pay(payment) {
+    succeeds == (was.stage.is_placed and was.invoice().takes(payment, facts.today))
+  }
+
   match step {
     :describe(details) => describe(edit request, details, facts.today)
     :add_quote(quote) => add_quote(edit request, quote)
@@ -128,11 +133,14 @@ fn check_is_quoted(request: Request) {
 
 // People sign for one title, supplier and budget, so a change to any needs their signatures again.
 fn clear_signatures(edit request: Request, today: time.Date) {
+  claim if (old request).is_sound() { request.is_sound() }
+
   if not request.signatures.is_empty() { request.note(today, :signatures_cleared) }
   request.signatures = []
 }
 
 fn describe(edit request: Request, details: Details, today: time.Date) {
+  claim if succeeds and (old request).is_sound() { request.is_sound() }
   claim if succeeds { request.records_edits_since(old request) }
 
   was = copy request.details
@@ -156,6 +164,8 @@ fn describe(edit request: Request, details: Details, today: time.Date) {
 }
 
 fn add_quote(edit request: Request, quote: Quote) {
+  claim if succeeds and (old request).is_sound() { request.is_sound() }
+
   check_is_quoted(request)
   if request.has_quote_from(quote.supplier) { fail Refusal.supplier_has_quoted }
   request.other_quotes.push(quote)
@@ -206,6 +216,8 @@ fn sign(edit request: Request, signer: Str, facts: Facts) {
 }
 
 fn unsign(edit request: Request, signer: Str, today: time.Date) {
+  claim if succeeds and (old request).is_sound() { request.is_sound() }
+
   check_is_quoted(request)
   position =
     request.signatures.find_where(signature => signature.signer == signer) else fail Refusal.gone
@@ -270,6 +282,7 @@ fn pay(edit request: Request, payment: Payment, today: time.Date) {
   request.invoice().check_takes(payment, today)
   request.payments.push(payment)
   request.note(today, :part_paid(payment, copy request.chosen.currency))
+  proof if (old request).is_sound() { requests.payment_is_recorded(old request, request) }
 }
 
 fn take_back_payment(edit request: Request, at: Int, today: time.Date) {
@@ -278,6 +291,7 @@ fn take_back_payment(edit request: Request, at: Int, today: time.Date) {
   if not 0 <= at < request.payments.size { fail Refusal.gone }
   payment = request.payments.remove(at)
   request.note(today, :part_taken_back(payment, copy request.chosen.currency))
+  proof if (old request).is_sound() { requests.payment_is_recorded(old request, request) }
 }
 
 fn mark_freight(edit request: Request, is_invoiced: Bool, today: time.Date) {
