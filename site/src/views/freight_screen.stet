@@ -3,7 +3,7 @@ import fields
 import icons { Icon }
 import locale
 import extra/data_table
-import ../rules/bills { Basis, Bill, Quantity }
+import ../rules/bills { Basis, Bill, Quantity, share_out }
 import ../rules/money { Money }
 import ../store
 import ./bill_form { BillForm }
@@ -12,7 +12,7 @@ import ./payment { PaymentLines }
 import ./request_card { RequestLink }
 import ./show
 
-data ShareRow { key id: Int, title: Text, measure: Quantity, share: Money, paid: Money }
+data ShareRow { key id: Int, title: Text, measure: Quantity, share: Money, owed: Money }
 ShareRow is fields.Fields
 
 // Unpaid bills come first, and then the newest.
@@ -89,13 +89,16 @@ view BillCard(id: Int, bill: Bill) {
 }
 
 fn share_rows(bill: Bill) -> List<ShareRow> {
-  bill.lines.map(line => {
+  paid = bill.payments.map(payment => share_out(payment.amount, bill.lines))
+  owed = share_out(bill.invoice().due(store.current.rates), bill.lines)
+  List.filled_by(bill.lines.size, i => {
+    id = bill.lines[i].request
     ShareRow {
-      id: line.request,
-      title: store.current.requests[line.request].details.title,
-      measure: line.measure,
-      share: bill.share_of(line.request, store.current.rates),
-      paid: bill.paid_share(line.request),
+      id,
+      title: store.current.requests[id].details.title,
+      measure: bill.lines[i].measure,
+      share: paid.sum(shares => shares[i].amount) + owed[i].amount,
+      owed: owed[i].amount,
     }
   })
 }
@@ -141,7 +144,7 @@ view Shares(bill: Bill) {
           </span>
           if @is_partly_paid {
             <small class="paid-and-owed">
-              "{show.home(row.paid)} paid, {show.home(row.share - row.paid)} owed"
+              "{show.home(row.share - row.owed)} paid, {show.home(row.owed)} owed"
             </small>
           }
         }
