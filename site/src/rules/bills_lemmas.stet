@@ -11,11 +11,7 @@ proof fn shares_add_up(bill: Bill, total: Money, requests: [Int]) {
   claim requests.sum(id => bill.cents_in(total, id)) == total.units
 
   if total > 0 {
-    prove bill.lists(bill.lines[0].request) and requests.has(bill.lines[0].request)
-    prove bill.share_in(total, bill.lines[0].request) returns _
-
     shares = share_out(total, bill.lines)
-    prove every id in requests { bill.cents_in(total, id) == cents_for(id, shares) }
     each_share_is_charged_once(shares, requests)
   }
 }

@@ -176,6 +176,10 @@ fn Request.approval_on_record(self) -> Money? {
   @history.filter_map(entry => if entry.event is :approved(up_to) { up_to } else { none }).last()
 }
 
+pub spec fn Request.is_invoice_on_record(self) -> Bool {
+  are_on_record(@payments, @is_freight_invoiced, @invoice_events())
+}
+
 fn Request.invoice_events(self) -> List<Event> {
   @history.filter_map(entry => if entry.event.is_about_invoice() { entry.event } else { none })
 }
@@ -207,7 +211,7 @@ pub proof fn payment_is_recorded(was: Request, now: Request) {
   spec event = now.history[now.history.size - 1].event
 
   require now.history.size > 0
-  require are_on_record(was.payments, was.is_freight_invoiced, was.invoice_events())
+  require was.is_invoice_on_record()
   require now.invoice_events() == was.invoice_events() + [event]
   require now.is_freight_invoiced == was.is_freight_invoiced
   require match event {
@@ -218,7 +222,7 @@ pub proof fn payment_is_recorded(was: Request, now: Request) {
     else => false
   }
 
-  claim are_on_record(now.payments, now.is_freight_invoiced, now.invoice_events())
+  claim now.is_invoice_on_record()
 }
 
 // Two payments may be just alike, so they're counted.

@@ -181,6 +181,7 @@ fn revise_quote(edit request: Request, supplier: Str, quote: Quote, today: time.
   if request.chosen.supplier == supplier {
     if not is_same_name(supplier, quote.supplier) { clear_signatures(edit request, today) }
     request.chosen = quote
+    prove if (old request).is_sound() { request.invoice().is_sound() }
   } else {
     _ = take_other_quote(edit request, supplier)
     request.other_quotes.push(quote)
@@ -188,6 +189,8 @@ fn revise_quote(edit request: Request, supplier: Str, quote: Quote, today: time.
 }
 
 fn take_other_quote(edit request: Request, supplier: Str) -> Quote {
+  claim if succeeds and (old request).is_sound() { request.is_sound() }
+
   check_is_quoted(request)
   position =
     request.other_quotes.find_where(quote => quote.supplier == supplier) else fail Refusal.gone
@@ -237,17 +240,21 @@ fn move(edit request: Request, to: Stage, facts: Facts) {
     request.note(facts.today, :placed(facts.cost, copy request.approved_cost))
     if to != :ordered { request.note(facts.today, :moved(to)) }
   } else {
-    if not to.is_placed { request.invoice().check_is_unlocked() }
+    // Canceling an order clears its mark, so a payment stops that too.
+    if not to.is_placed { set_mark(edit request, false, facts.today) }
     if to == :quoted { request.approved_cost = 0 }
     request.expects_freight_bill = true
     request.note(facts.today, :moved(to))
-    if not to.is_placed { set_mark(edit request, false, facts.today) }
   }
 
+  prove if (old request).is_sound() { request.is_invoice_on_record() }
+  prove if (old request).is_sound() { request.invoice().is_sound() }
   request.stage = to
 }
 
 fn approve(edit request: Request, facts: Facts) {
+  claim if (old request).is_invoice_on_record() { request.is_invoice_on_record() }
+
   if not approval.has_signatures(request, facts.cost, facts.policy) {
     fail Refusal.needs_signatures
   }
@@ -295,14 +302,17 @@ fn take_back_payment(edit request: Request, at: Int, today: time.Date) {
 }
 
 fn mark_freight(edit request: Request, is_invoiced: Bool, today: time.Date) {
-  claim if succeeds and (old request).is_sound() { request.is_sound() }
-
   if not request.may_invoice_freight() { fail Refusal.no_freight_to_mark }
-  request.invoice().check_is_unlocked()
   set_mark(edit request, is_invoiced, today)
 }
 
+// It's refused while any payment stands, even if the mark wouldn't change.
 fn set_mark(edit request: Request, is_invoiced: Bool, today: time.Date) {
+  claim if succeeds and (old request).is_sound() {
+    request.is_sound() or (is_invoiced and not request.may_invoice_freight())
+  }
+
+  request.invoice().check_is_unlocked()
   if request.is_freight_invoiced == is_invoiced { return }
   request.is_freight_invoiced = is_invoiced
   request.note(today, :freight_marked(is_invoiced))
