@@ -22,6 +22,7 @@ pub data Card {
 
 pub fn card_for(request: Request, board: Board) -> Card {
   claim result.request == request and result.id == request.id
+  claim result.goods == costs.goods(request, board.rates)
   claim result.cost == costs.delivered(request, board.bills, board.rates)
   claim result.estimate == costs.estimate(request, board.bills, board.rates)
   claim result.paid == costs.paid(request, board.bills)
