@@ -43,6 +43,7 @@ pub fn Board.apply(edit self, change: Change, today: time.Date) {
 
   claim if change is :take_step(id, step) and succeeds {
     steps.pays_as_told((old @requests)[id], @requests[id], step, today)
+      and steps.marks_as_told((old @requests)[id], @requests[id], step)
   }
 
   claim if change is :pay_bill(id, payment) {

@@ -151,6 +151,11 @@ pub fn Board.take_step(edit self, id: Int, step: Step, today: time.Date) {
       and steps.marks_as_told((old @requests)[id], @requests[id], step)
   }
 
+  // An order takes any payment that fits its invoice.
+  claim if step is :pay(payment) and (old @requests).get(id) is some(was) {
+    succeeds == (was.stage.is_placed and was.invoice().takes(payment, today))
+  }
+
   // The guard on orders doesn't work by refusing them: any approved request can be ordered.
   claim if step == :move(:ordered)
       and (old @requests).get(id) is some(was)
