@@ -16,12 +16,15 @@ It's written in Stet, whose pages are experimental. It has been tried only in Ch
 The first visit shows an invented ministry. **Start your own** replaces it with an empty board.
 
 - **Board.** Raise a request with its first quote, and open its card to add quotes, record
-  signatures and payment, or print it. Move it through quoted, approved, ordered, shipped and
+  signatures and payments, or print it. Move it through quoted, approved, ordered, shipped and
   received with the button there, or by dragging.
 - **Shipping bills.** Share a bill by weight, volume or value, or equally. The form shows each
   share, and which requests it would return, before you save.
+- **Payments.** Record one on an order's sheet or on a bill, for all that's owed, a part or a
+  percentage. The form shows what would be left, and who would be returned or go over approval.
 - **Exchange rates.** Type new rates, or move them all with the slider, and see the same preview.
-- **Budgets.** See what each has left, above a register that you can search and download.
+- **Budgets.** See what each has left, above a register and a list of payments, both of which you
+  can search and download.
 - **Approval table.** Set your thresholds, quotes and signers.
 
 N raises a request, and Ctrl+Z or ⌘Z undoes a change. The board is kept in this browser alone, so
@@ -37,17 +40,24 @@ These are **proved** for every input, in site/src/rules.
 
 The figures:
 
-- **A card's delivered cost** is its goods, what's left of its estimate, and its share of each bill
-  that lists it. Goods and bills count at what was paid, or else at the board's rate, to the nearest
-  cent.
-- **Before a request is received, no freight bill takes its cost below its goods and its estimate.**
-- **On any board, the cards' shares of a bill add up to it exactly,** in home money. None is
-  negative, and each is less than a cent from that request's exact proportion.
+- **A card's delivered cost** is its supplier's invoice, what's left of its estimate, and its share
+  of each bill that lists it. An invoice or a bill counts at what left the bank, plus what's still
+  owed at the board's rate, to the nearest cent.
+- **On any board, an invoice's settled parts and what's still owed add up to it exactly,** and
+  what's owed is never negative. That goes for bills too.
+- **Before a request is received, no freight bill takes its cost below its invoice and its
+  estimate.** There's no estimate if the supplier invoices the freight, and the goods are then their
+  part of that invoice's cost, rounded half up.
+- **On any board, the cards' shares of each payment add up to it exactly, and their shares of a bill
+  to the bill,** in home money. None is negative. A share of a payment, or of what's owed, is less
+  than a cent from that request's exact proportion.
+- **The list of payments adds up to what the cards have paid,** and has the latest date first, and
+  then the lowest request number.
 - **A request counts as reserved, committed or spent, and never as two.** Which one is as decided
   below. A budget's three figures add up to the cost of its requests, and what's left is its
   allocation less that. All the budgets together count every request once.
-- **New rates change only unpaid amounts.** They leave alone every payment, every share of a paid
-  bill, and the whole cost of a spent request.
+- **New rates change only unpaid amounts.** They leave alone every payment, every share of one, and
+  the whole cost of a spent request. Nor does another payment on a bill move a share of one.
 
 Every change to the board, including one that's added later:
 
@@ -61,8 +71,13 @@ Every change to the board, including one that's added later:
   carries over to another title, supplier or budget.
 - **No cost is approved with fewer quotes than its route asks for,** unless the same change records
   a reason that isn't blank, with the numbers of quotes held and required.
-- **A payment stays until it's taken back,** by the one action that does that for goods, or the one
-  for bills. A paid bill can't be edited or removed.
+- **A payment is taken just when it fits:** it's for an order or a bill, it isn't dated after today,
+  and its part is above 0 and no more than is owed. An invoice for 0 takes one.
+- **A payment stays until it's taken back,** by the one action that does that for suppliers, or the
+  one for bills. Making or taking back one leaves the others as they were. While any stands, a bill
+  can't be edited or removed, and an order can't be canceled, marked or unmarked.
+- **The mark on a supplier's freight** changes only by its own step, or goes as the order is
+  canceled.
 - **An order can't be deleted without being canceled,** and a request's title, quotes and budget
   change only while it's quoted. Its history is only added to, and gets each change of its title,
   kind of goods or date. Its number isn't used again, and no new one is above 999,999,999.
@@ -78,8 +93,11 @@ Every board, **even one that's saved or restored,** since it's refused otherwise
 - No budget, request or rate that's named is missing.
 - A request's quotes are under different spellings of a supplier's name, and its signatures are
   from different signers.
-- Only an order has a payment, and only a received one has its freight estimate dropped.
-- An approved cost or a payment for goods is the one that the request's history last records.
+- Only an order has a payment to its supplier, only one with quoted freight is marked, and only a
+  received one has its freight estimate dropped.
+- No invoice or bill has more settled than it asks for.
+- An approved cost or a mark is the one that the request's history last records. Its payments to its
+  supplier are those that the history has as made, and not as taken back.
 - A bill lists each request once, and one that's shared equally has equal measures.
 - The ministry, each bill, and each band and its signers have names, and the home currency has no
   rate of its own.
@@ -99,20 +117,24 @@ Every board, **even one that's saved or restored,** since it's refused otherwise
   can save what it does only by way of a method, which has to keep every rule.
 - The rules on waivers and titles cover changes, and say nothing of what was approved or renamed
   before them.
-- A backup isn't signed. Only its approved costs and payments for goods are compared with its
-  histories, so one with an added signature or an altered price is accepted. Its orders aren't
-  checked against the table, which may have changed since they were placed.
+- A backup isn't signed. Only its approved costs, marks and payments to suppliers are compared with
+  its histories, so one with an added signature, an altered price or an altered payment on a bill
+  is accepted. Its orders aren't checked against the table, which may have changed since they were
+  placed, nor its payments' dates against today's.
 
 These are **only tested:**
 
-- The checks on a board that its claims share with the reader: `is_complete`, `has_names` and both
+- The checks on a board that its claims share with the reader: `is_complete`, `has_names` and the
   `is_sound`s. Edited backups try those.
 - When two names are one supplier, kind of goods or title. Many ways to type a name are tried.
 - Which request gets a bill's odd cent, marking an order that has outgrown its approval, who may
   sign, and the previews. Random days of work compare every card and budget with a plain ledger.
 - Finding split orders, which is compared with trying every group of six random requests, and the
   order of their flags.
-- That a board from an earlier version opens, and that a backup numbered too high is refused.
+- That a board from an earlier version opens with its figures unchanged, and that a backup numbered
+  too high is refused.
+- "Still unpaid" on the rates screen, which rows the list of payments has and the total of a search,
+  and that an order which may be marked can be.
 - That an overrun can be approved once it has its signatures and any reason, and the values that a
   bill takes when it's first shared by value.
 - Writing and reading the JSON, Undo, working in two tabs, and all that the page shows and does.
@@ -159,7 +181,10 @@ The limits on what's entered, and that a new table has no blank names, are **che
 - **The list of payments** has the latest date first, and then the lowest request number. A share of
   a bill's payment has a row even if it comes to 0.
 - **A payment from before there were parts** settles its whole invoice, and its entry in the history
-  now names that part. A backup that settles more than an invoice is refused.
+  now names that part. A backup that settles more than an invoice is refused. Earlier versions can't
+  read a board that this one has saved.
+- **In the payment form,** typing a part clears the percentage, and clearing the percentage brings
+  back all that's owed. A bank amount that's been cleared follows the part again.
 - **A bill that's shared by value** takes the goods' values afresh only when it's saved with a
   request added or removed, or after it has been saved shared another way.
 - **A canceled order's freight stays reserved** with the rest of the request, even if it's paid.
@@ -192,5 +217,5 @@ they test.
 
 The page uses Stet's look, sortable board, data tables, undo, dialogs, toasts, tabs, menus,
 tooltips, shortcuts, comboboxes, file button and icons. It leaves out extra/panes, since a request
-opens in a sheet over the board and there's nothing to resize. The lines in that sheet and in the
-previews are short lists with no columns to sort, so they aren't data tables.
+opens in a sheet over the board and there's nothing to resize. The lines in that sheet, under a bill
+and in the previews are short lists with no columns to sort, so they aren't data tables.
