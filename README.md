@@ -185,6 +185,18 @@ The limits on what's entered, and that a new table has no blank names, are **che
   read a board that this one has saved.
 - **In the payment form,** typing a part clears the percentage, and clearing the percentage brings
   back all that's owed. A bank amount that's been cleared follows the part again.
+- **The payment form warns that the part may be wrong** when the bank amount is more than 10% below
+  what the part comes to at the board's rate, for a supplier or a bill. It can still be saved.
+- **A request that isn't in Received can be withdrawn,** with a reason that isn't blank or
+  invisible. The history records the reason, and the stage and cost that it had. An order is
+  canceled by this, so its mark is cleared first.
+- **A withdrawn request costs 0, and counts as withdrawn.** It's in no column, split flag or "Still
+  unpaid". It stays in the register, and opens and prints from there. Nothing changes or deletes it,
+  so its budget can't be deleted either. Undo brings it back.
+- **Withdrawing is refused while a payment to the supplier stands, or a bill lists the request.** At
+  a cost of 0, money that has left the bank would drop out of its budget, or a bill's shares would
+  no longer add up to it. Take the payment back, or the request off the bill, first. For the same
+  reason, a withdrawn request can't be put on a bill.
 - **A bill that's shared by value** takes the goods' values afresh only when it's saved with a
   request added or removed, or after it has been saved shared another way.
 - **A canceled order's freight stays reserved** with the rest of the request, even if it's paid.
