@@ -241,6 +241,31 @@ test "a board from when everything was paid whole opens with every figure as it 
   expect tab.texts(css(".delivered header strong")) == ["T$13,536.00"]
 }
 
+// The last version that couldn't withdraw a request wrote this. It's the sample, with a deposit on
+// the outboard and its freight, and part of the latest voyage paid.
+const deposit_backup: Str = embed "deposit_backup.json"
+
+test "a board from before requests could be withdrawn opens with every figure as it was" {
+  tab = open_earlier(deposit_backup, each(true, false))
+  expect tab.texts(css(".cost")) == [
+    "T$50,694.00 reserved",
+    "T$2,688.00 reserved",
+    "T$8,248.50 reserved",
+    "T$20,847.50 reserved",
+    "T$2,971.50 reserved",
+    "T$22,078.70 committed",
+    "T$21,050.76 committed",
+    "T$13,389.15 committed",
+    "T$16,316.39 spent",
+    "T$7,545.61 committed",
+  ]
+  expect budgets_left(tab)
+    == ["T$52,142.11 left", "T$24,765.98 left", "T$12,340.50 left", "T$17,921.30 left"]
+  tab.click("Exchange rates")
+  expect tab.texts(css(".unpaid"))
+    == ["17,472.52", "13,450.00", "21,300.00", "5,390.00", "976,500.00"]
+}
+
 fn sample_numbered_to(last: Int) -> Text {
   json.encode(sample_board(fixtures.today)).replace(`"last_request":10`, "\"last_request\":{last}")
 }
