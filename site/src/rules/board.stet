@@ -37,6 +37,7 @@ pub type Board {
     }
   }
   claim is_complete(@requests, @bills, @budgets, @rates)
+  claim every _, bill in @bills { not lists_withdrawn(bill, @requests) }
   claim @last_request >= 0
   claim every id, request in @requests { request.id == id and 1 <= id <= @last_request }
 
@@ -89,6 +90,11 @@ fn is_complete(
     and bills.all(
       (_, bill) => rates.knows(bill.currency) and bill.lines.all(line => requests.has(line.request))
     )
+}
+
+// A withdrawn request costs nothing, so it can't take a share of a bill.
+fn lists_withdrawn(bill: Bill, requests: Map<Int, Request>) -> Bool {
+  bill.lines.any(line => requests.get(line.request)?.stage == :withdrawn)
 }
 
 fn fits(request: Request, budgets: Map<Int, Budget>, rates: Rates) -> Bool {
@@ -175,6 +181,7 @@ pub fn Board.take_step(edit self, id: Int, step: Step, today: time.Date) {
 
   var request = copy (@requests.get(id) else fail Refusal.gone)
   steps.take_step(edit request, step, Facts { cost: @cost_of(request), policy: @policy, today })
+  if request.stage == :withdrawn { @check_is_on_no_bill(id) }
   check_fits(request, @budgets, @rates)
   approval.review(edit request, @cost_of(request), @policy, today)
   prove fits(request, @budgets, @rates) and request.is_sound()
@@ -190,9 +197,14 @@ pub fn Board.remove_request(edit self, id: Int) {
   }
 
   request = @requests.get(id) else fail Refusal.gone
+  if request.stage == :withdrawn { fail Refusal.withdrawn }
   if request.stage.is_placed { fail Refusal.already_ordered }
-  if @bills.any((_, bill) => bill.covers(id)) { fail Refusal.on_a_bill }
+  @check_is_on_no_bill(id)
   @requests.retain((other, _) => other != id)
+}
+
+fn Board.check_is_on_no_bill(self, id: Int) {
+  if @bills.any((_, bill) => bill.covers(id)) { fail Refusal.on_a_bill }
 }
 
 // Adds the bill if there's none with this id. Its payments come afterward, by `pay_bill`.
@@ -210,6 +222,7 @@ pub fn Board.save_bill(edit self, id: Int, bill: Bill, today: time.Date) {
   if not bill.is_sound() { fail Refusal.unsound_bill }
   if not @rates.knows(bill.currency) { fail Refusal.no_rate }
   if not bill.lines.all(line => @requests.has(line.request)) { fail Refusal.gone }
+  if lists_withdrawn(bill, @requests) { fail Refusal.withdrawn }
   @bills[id] = bill.replacing(@bills.get(id))
   review_all(edit @requests, @bills, @rates, @policy, today)
 }

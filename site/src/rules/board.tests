@@ -1,4 +1,5 @@
 import ./fixtures { approve, clinic, details, nzd_bill, nzd_quote, nzd_rate, payment, today }
+import ./requests { Entry, Stage, Withdrawal }
 import ./sample { sample_board }
 
 // Request 1 costs 2,000 and 800 of estimated freight, and is approved for 2,940.
@@ -126,4 +127,48 @@ test "the sample's outboard can't be deleted until its order is canceled" {
   board.apply(:take_step(5, :move(:approved)), today)
   board.apply(:remove_request(5), today)
   expect not board.requests.has(5) and json.try_decode<Board>(json.encode(board)) == board
+}
+
+test "a withdrawn request keeps its record, and takes no further change" {
+  var board = with_approved_pump()
+  stage = each(Stage.quoted, :approved, :ordered, :shipped)
+  board.take_step(1, :move(stage), today)
+  was = copy board.requests[1]
+  board.take_step(1, :withdraw("No stock"), today)
+  entry = Entry {
+    day: today,
+    event: :withdrawn(Withdrawal { reason: "No stock", stage, cost: 2800 }),
+  }
+
+  expect board.requests[1]
+    == Request { ..was, stage: :withdrawn, approved_cost: 0, history: was.history + [entry] }
+
+  withdrawn = copy board
+  changes: List<Change> = Stage.all.map(to => Change.take_step(1, :move(to))) + [
+    Change.take_step(1, :describe(Details { ..was.details, category: "Hose" })),
+    :take_step(1, :sign("Head of Division")),
+    :take_step(1, :unsign("Head of Division")),
+    :take_step(1, :pay(payment(1, 1))),
+    :take_step(1, :withdraw("Again")),
+    :remove_request(1),
+    :save_bill(none, nzd_bill(100, [(1, 1)])),
+  ]
+  for change in changes { expect board.apply(change, today) fails Refusal.withdrawn }
+  expect board == withdrawn and json.try_decode<Board>(json.encode(board)) == board
+}
+
+test "a request isn't withdrawn while it's received, on a bill or paid for at all" {
+  var board = with_approved_pump()
+  withdraw = Step.withdraw("No stock")
+  board.take_step(1, :move(:received), today)
+  expect board.take_step(1, withdraw, today) fails Refusal.already_received
+  board.take_step(1, :move(:shipped), today)
+  board.take_step(1, :pay(payment(300, 600)), today)
+  board.save_bill(1, nzd_bill(100, [(1, 1)]), today)
+  expect board.take_step(1, withdraw, today) fails Refusal.partly_paid
+  board.take_step(1, :take_back_payment(0), today)
+  expect board.take_step(1, withdraw, today) fails Refusal.on_a_bill
+  board.remove_bill(1, today)
+  expect board.take_step(1, :move(:withdrawn), today) fails Refusal.not_a_move
+  expect board.take_step(1, withdraw, today) succeeds
 }

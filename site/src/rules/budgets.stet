@@ -49,6 +49,7 @@ pub fn balance(budget: Int, allocation: Money, cards: [Card]) -> Balance {
       :reserved => balance.reserved += card.cost
       :committed => balance.committed += card.cost
       :spent => balance.spent += card.cost
+      :withdrawn => {}
     }
   }
 

@@ -86,10 +86,10 @@ pub fn Card.is_ready_to_approve(self) -> Bool {
     and (@is_overrun() or (@request.stage == :quoted and @missing_quotes() == 0))
 }
 
-// Whether the board sent it back, and nobody has approved it since.
+// Whether the board sent it back, and nobody has approved or withdrawn it since.
 pub fn Card.was_returned(self) -> Bool {
   for entry in reverse @request.history {
-    if entry.event is :approved(_) { return false }
+    if entry.event is :approved(_) | :withdrawn(_) { return false }
     if entry.event is :outgrew(_, _) | :route_changed { return true }
   }
 

@@ -5,7 +5,7 @@ import ./requests { Quote, Request }
 
 pub type Bills = Map<Int, Bill>
 
-pub type Standing = reserved | committed | spent
+pub type Standing = reserved | committed | spent | withdrawn
 
 pub fn delivered(request: Request, bills: Bills, rates: Rates) -> Money {
   claim result.units
@@ -17,6 +17,7 @@ pub fn delivered(request: Request, bills: Bills, rates: Rates) -> Money {
     result.units >= invoice_cents(request, rates) + estimate_cents(request, rates)
   }
 
+  if request.stage == :withdrawn { return 0 }
   request.invoice().cost(rates) + estimate(request, bills, rates) + billed(request.id, bills, rates)
 }
 
@@ -84,6 +85,7 @@ pub fn goods(request: Request, rates: Rates) -> Money {
     result.units == cents
   }
 
+  if request.stage == :withdrawn { return 0 }
   invoice = request.invoice()
   cost = invoice.cost(rates)
   if invoice.amount == request.chosen.price { return cost }
@@ -94,7 +96,7 @@ pub fn goods(request: Request, rates: Rates) -> Money {
 // What's left of the supplier's estimate. Freight bills use it up, since more of them may come.
 // Once the goods are received, any freight bill replaces all of it.
 pub fn estimate(request: Request, bills: Bills, rates: Rates) -> Money {
-  if request.is_freight_invoiced { return 0 }
+  if request.is_freight_invoiced or request.stage == :withdrawn { return 0 }
   if request.stage == :received { return unbilled_estimate(request, bills, rates) }
   whole = rates.convert(request.chosen.freight, request.chosen.currency)
   max(whole - billed_freight(request.id, bills, rates), 0)
@@ -144,8 +146,10 @@ pub fn standing(request: Request, bills: Bills) -> Standing {
     :quoted | :approved => Standing.reserved
     :ordered | :shipped => :committed
     :received => if is_settled { :spent } else { :committed }
+    :withdrawn => :withdrawn
   }
 
+  if request.stage == :withdrawn { return :withdrawn }
   if not request.stage.is_placed { return :reserved }
   if request.stage == :received and is_fully_paid(request, bills) { :spent } else { :committed }
 }

@@ -23,7 +23,7 @@ test "small freight bills use up the estimate, and replace it only once the good
   bills[1] = nzd_bill(10, [(1, 1)])
   bills[2] = nzd_bill(90, [(1, 1), (2, 2)])
   bills[3] = nzd_bill(100, [(1, 1)], kind: :charges)
-  request = Request { ..pump, stage: each(Stage.all) }
+  request = Request { ..pump, stage: each(requests.board_stages) }
   expect (estimate(request, bills, nzd_at(1.5)), delivered(request, bills, nzd_at(1.5)))
     == if request.stage == :received { (0, 1710) } else { (540, 2250) }
 }

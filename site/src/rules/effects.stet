@@ -33,7 +33,7 @@ fn outcome_of(was: Card, now: Card) -> Outcome {
 pub fn unpaid_in(currency: Currency, board: Board) -> Foreign {
   var unpaid: Foreign = 0
   for _, request in board.requests {
-    if request.chosen.currency != currency { continue }
+    if request.chosen.currency != currency or request.stage == :withdrawn { continue }
     unpaid += request.invoice().owed() + estimate_left(request, board)
   }
 

@@ -81,6 +81,18 @@ fn share_in(total: Int, invoice: Invoice, id: Int) -> Int {
   floors[at] + if ahead < total - floors.sum() { 1 } else { 0 }
 }
 
+pub fn Ledger.is_withdrawn(self, id: Int) -> Bool { @purchases[id].stage == :withdrawn }
+
+pub fn Ledger.is_ordered(self, id: Int) -> Bool {
+  @purchases[id].stage is :ordered | :shipped | :received
+}
+
+// Nothing is bought after all, so nothing is owed and nothing is shipped.
+pub fn Ledger.withdraw(edit self, id: Int) {
+  Purchase { budget, coin, .. } = @purchases[id]
+  @purchases[id] = Purchase { budget, coin, price: 0, freight: 0, stage: :withdrawn }
+}
+
 pub fn Ledger.goods(self, id: Int) -> Int {
   Purchase { price, freight, is_marked, .. } = @purchases[id]
   if not is_marked { return @invoiced(id) }
@@ -119,6 +131,7 @@ pub fn Ledger.paid(self, id: Int) -> Int {
 
 pub fn Ledger.standing(self, id: Int) -> Standing {
   purchase = @purchases[id]
+  if purchase.stage == :withdrawn { return :withdrawn }
   if purchase.stage is :quoted | :approved { return :reserved }
   is_owing = purchase.paid.is_empty()
     or purchase.owed() > 0

@@ -17,6 +17,9 @@ pub table Refusal     | message: Str {
   paid_after_today    | "A payment can't be dated after today."
   no_freight_to_mark  | "Only an order with quoted freight can have that on its supplier's invoice."
   already_ordered     | "It has been ordered. Cancel the order first."
+  already_received    | "It has been received, so it can't be withdrawn."
+  withdrawn           | "That request has been withdrawn, so it can't be changed or put on a bill."
+  not_a_move          | "Withdrawing a request takes a reason."
   on_a_bill           | "It has a share of a shipping bill. Take it off that bill first."
   unsound_bill        | "A bill needs a name, and one fair share for each request that it covers."
   budget_in_use       | "Requests are charged to this budget, so it has to stay."

@@ -5,15 +5,23 @@ import unicode
 import ./invoices { Invoice, Payment, WholePayment }
 import ./money { Amount, Currency, ForeignAmount, Money }
 
-pub table Stage | label: Str | is_placed: Bool {
-  quoted        | "Quoted"   | false
-  approved      | "Approved" | false
-  ordered       | "Ordered"  | true
-  shipped       | "Shipped"  | true
-  received      | "Received" | true
+pub table Stage | label: Str  | is_placed: Bool {
+  quoted        | "Quoted"    | false
+  approved      | "Approved"  | false
+  ordered       | "Ordered"   | true
+  shipped       | "Shipped"   | true
+  received      | "Received"  | true
+  withdrawn     | "Withdrawn" | false
 }
 
+// The stages that a request can be moved through, each of which has a column.
+pub const board_stages: List<Stage> = [:quoted, :approved, :ordered, :shipped, :received]
+
 pub type Name = Text where not it.is_blank(), "This can't be blank."
+
+// A reason that's all invisible characters is as blank as one that's all spaces.
+pub type Reason = Text
+  where not it.is_blank() and not as_it_reads(it).is_empty(), "This can't be blank."
 
 // `freight` is the supplier's estimate, in the same currency as the price.
 pub data Quote is Json {
@@ -34,6 +42,9 @@ pub data Explanation is Json { ids: List<Int>, threshold: Money, reason: Name }
 // Why a cost was approved with fewer quotes than its route asks for.
 pub data Waiver is Json { reason: Name, held: Int, required: Int }
 
+// Why a purchase fell through, with the stage and the delivered cost that its request had.
+pub data Withdrawal is Json { reason: Reason, stage: Stage, cost: Money }
+
 pub type Event =
   | signed(signer: Text, up_to: Money)
   | unsigned(signer: Text)
@@ -53,6 +64,7 @@ pub type Event =
   | title_changed(from: Text, to: Text)
   | category_changed(from: Text, to: Text)
   | date_changed(from: time.Date, to: time.Date)
+  | withdrawn(Withdrawal)
 
 pub data Entry is Json { day: time.Date, event: Event }
 
@@ -63,7 +75,7 @@ pub data Request {
   other_quotes: List<Quote> = [],
   stage: Stage = :quoted,
   signatures: List<Signature> = [],
-  approved_cost: Money = 0,           // This is 0 while the request is quoted.
+  approved_cost: Money = 0,           // This is 0 if the request is quoted or withdrawn.
   payments: List<Payment> = [],       // To the supplier, in the order that they were recorded.
   is_freight_invoiced: Bool = false,  // Whether the supplier's invoice has the quoted freight too.
   expects_freight_bill: Bool = true,
@@ -143,12 +155,17 @@ pub fn Request.is_sound(self) -> Bool {
     and (not @is_freight_invoiced or @may_invoice_freight())
     and (@expects_freight_bill or @stage == :received)
     and @approved_cost >= 0
-    and (if @stage == :quoted {
+    and (if @stage is :quoted | :withdrawn {
       @approved_cost == 0
     } else {
       @approval_on_record() == @approved_cost
     })
     and are_on_record(@payments, @is_freight_invoiced, @invoice_events())
+    and (@stage == :withdrawn) == (@withdrawal() is not none)
+}
+
+pub fn Request.withdrawal(self) -> Withdrawal? {
+  @history.filter_map(entry => if entry.event is :withdrawn(given) { given } else { none }).last()
 }
 
 // This lets more through than `is_same_name` does. Boards that are in use may hold two names that

@@ -95,6 +95,29 @@ test "a backup's mark has to be in its history, and on an order with quoted frei
   })
 }
 
+test "a backup can't revive a withdrawn request, or have one with no reason or with a bill" {
+  var board = worked_board()
+  board.take_step(2, :withdraw("No stock"), today)
+  text = json.encode(board)
+  expect json.try_decode<Board>(text) == board
+  (honest, edited) = each(
+    (`"No stock"`, `" "`),
+    (`"No stock"`, `"\u200b"`),
+    (`"stage":"withdrawn"`, `"stage":"quoted"`),
+    (`"request":1`, `"request":2`),
+  )
+  expect text.contains(honest) and json.try_decode<Board>(text.replace(honest, edited)) is none
+}
+
+test "a backup's withdrawals have to be those in its histories" {
+  expect not is_accepted_after(2, hose => (hose.stage, hose.approved_cost) = (:withdrawn, 0))
+  withdrawal = requests.Withdrawal { reason: "No stock", stage: :approved, cost: 20 }
+  expect not is_accepted_after(
+    each(2, 3),
+    request => request.note(today, :withdrawn(copy withdrawal)),
+  )
+}
+
 test "a backup can't list a signer twice, or lead to a number below 1" {
   expect not is_accepted_after(2, hose => hose.signatures.push(copy hose.signatures[0]))
   expect Board.from_stand_in(Saved { ..clinic().stand_in(), last_request: -1 }) is none

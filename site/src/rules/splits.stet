@@ -13,8 +13,9 @@ pub data Split { ids: List<Int>, likeness: Likeness, name: Text, total: Money, t
 // A group that's part of a larger one is left out, since the larger one's flag covers it.
 pub fn find_splits(cards: [Card], policy: Policy) -> List<Split> {
   var found = List<Split>()
+  on_board = cards.filter(card => card.standing != :withdrawn)
   for likeness in Likeness.all {
-    for _, alike in cards.group_by(card => name_key(name_on(card, likeness))) {
+    for _, alike in on_board.group_by(card => name_key(name_on(card, likeness))) {
       found.append(splits_among(alike, likeness, policy))
     }
   }

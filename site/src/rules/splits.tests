@@ -79,3 +79,16 @@ test "an explanation doesn't cover a higher threshold" {
   board.set_rates(nzd_rate(8), today)
   expect not find_splits(cards_of(board), board.policy)[0].is_explained(cards_of(board))
 }
+
+test "a withdrawn request leaves its flag to the others" {
+  var board = clinic()
+  for _ in 0..3 {
+    _ = board.add_request(details("Toner"), nzd_quote("Kiwi", 1500))
+  }
+
+  board.take_step(1, :withdraw("Raised twice"), today)
+  expect find_splits(cards_of(board), board.policy).map(it => (it.ids, it.total))
+    == [([2, 3], 6000)]
+  board.take_step(3, :withdraw("Raised twice"), today)
+  expect find_splits(cards_of(board), board.policy).is_empty()
+}

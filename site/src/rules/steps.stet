@@ -6,7 +6,8 @@ import ./money { Money }
 import ./policy { Policy }
 import ./refusals { Refusal }
 import ./requests {
-  Details, Explanation, Quote, Request, Signature, Stage, Waiver, is_same_name, name_key,
+  Details, Explanation, Quote, Reason, Request, Signature, Stage, Waiver, Withdrawal, is_same_name,
+  name_key,
 }
 
 pub type Step =
@@ -24,6 +25,7 @@ pub type Step =
   | mark_freight(is_invoiced: Bool)
   | expect_freight_bill(Bool)
   | explain_split(Explanation)
+  | withdraw(Reason)
 
 // `cost` is the request's delivered cost before the step.
 pub data Facts { cost: Money, policy: Policy, today: time.Date } where cost >= 0
@@ -89,6 +91,7 @@ pub fn take_step(edit request: Request, step: Step, facts: Facts) {
     succeeds == (was.stage.is_placed and was.invoice().takes(payment, facts.today))
   }
 
+  if request.stage == :withdrawn { fail Refusal.withdrawn }
   match step {
     :describe(details) => describe(edit request, details, facts.today)
     :add_quote(quote) => add_quote(edit request, quote)
@@ -104,6 +107,7 @@ pub fn take_step(edit request: Request, step: Step, facts: Facts) {
     :mark_freight(is_invoiced) => mark_freight(edit request, is_invoiced, facts.today)
     :expect_freight_bill(is_expected) => expect_freight_bill(edit request, is_expected)
     :explain_split(explanation) => request.note(facts.today, :split_explained(explanation))
+    :withdraw(reason) => withdraw(edit request, reason, facts)
   }
 }
 
@@ -231,6 +235,7 @@ fn unsign(edit request: Request, signer: Str, today: time.Date) {
 fn move(edit request: Request, to: Stage, facts: Facts) {
   claim if succeeds and (old request).is_sound() { request.is_sound() }
 
+  if to == :withdrawn { fail Refusal.not_a_move }
   if to == request.stage { return }
   if request.stage == :quoted {
     if to.is_placed { fail Refusal.not_approved }
@@ -322,4 +327,16 @@ fn set_mark(edit request: Request, is_invoiced: Bool, today: time.Date) {
 fn expect_freight_bill(edit request: Request, is_expected: Bool) {
   if request.stage != :received { fail Refusal.not_received }
   request.expects_freight_bill = is_expected
+}
+
+// This cancels an order, so its mark goes. A payment stops it, since a cost of 0 would hand the
+// budget back money that has left the bank.
+fn withdraw(edit request: Request, reason: Reason, facts: Facts) {
+  claim if succeeds and (old request).is_sound() { request.is_sound() }
+
+  if request.stage == :received { fail Refusal.already_received }
+  set_mark(edit request, false, facts.today)
+  withdrawal = Withdrawal { reason, stage: request.stage, cost: facts.cost }
+  request.note(facts.today, :withdrawn(withdrawal))
+  (request.stage, request.approved_cost) = (:withdrawn, 0)
 }

@@ -63,7 +63,7 @@ test "a new title needs new signatures, even after a return, and a retyped one d
 }
 
 test "the kind and the date change at any stage, and just what changed goes in the history" {
-  signed = after(pump, 1000, [head, :move(:approved), :move(each(Stage.all))])
+  signed = after(pump, 1000, [head, :move(:approved), :move(each(requests.board_stages))])
   raised = today.plus_days(-9) else panic("that's a date")
   edited = after(signed, 1000, [:describe(Details { ..pump.details, category: "pump", raised })])
   expect (edited.stage, edited.signatures) == (signed.stage, signed.signatures)

@@ -72,6 +72,14 @@ fn Office.delete(edit self, id: Int) {
   }
 }
 
+fn Office.withdraw(edit self, id: Int) {
+  was = copy @ledger.purchases[id]
+  is_free = was.stage is not :received | :withdrawn
+    and was.paid.is_empty()
+    and @ledger.invoices.all((_, it) => not it.lists(id))
+  if @step(id, is_free, :withdraw("No stock")) { @ledger.withdraw(id) }
+}
+
 fn Office.approve(edit self, id: Int) {
   cost = @ledger.cost(id)
   is_quoted = @ledger.purchases[id].stage == :quoted
@@ -91,7 +99,13 @@ fn Office.approve(edit self, id: Int) {
 fn Office.move(edit self, id: Int, to: Stage) {
   was = copy @ledger.purchases[id]
   if was.stage == :quoted and to == :approved { return @approve(id) }
-  is_allowed = if to is :quoted | :approved { was.paid.is_empty() } else { was.stage != :quoted }
+  is_allowed = match to {
+    _ if was.stage == :withdrawn => false
+    :withdrawn => false
+    :quoted | :approved => was.paid.is_empty()
+    else => was.stage != :quoted
+  }
+
   if not @step(id, is_allowed, :move(to)) or to == was.stage { return }
   approved = if to == :quoted { 0 } else { was.approved }
   is_marked = was.is_marked and to is not :quoted | :approved
@@ -113,7 +127,7 @@ fn Paid.fits(self, owed: Int, earlier: [Paid]) -> Bool {
 fn Office.pay(edit self, id: Int) {
   was = copy @ledger.purchases[id]
   paid = @some_payment(was.owed())
-  is_due = @ledger.standing(id) != :reserved and paid.fits(was.owed(), was.paid)
+  is_due = @ledger.is_ordered(id) and paid.fits(was.owed(), was.paid)
   if @step(id, is_due, :pay(paid.payment())) { @ledger.purchases[id].paid.push(paid) }
 }
 
@@ -125,7 +139,7 @@ fn Office.take_back_payment(edit self, id: Int) {
 
 fn Office.mark(edit self, id: Int, is_marked: Bool) {
   was = copy @ledger.purchases[id]
-  is_open = @ledger.standing(id) != :reserved and was.freight > 0 and was.paid.is_empty()
+  is_open = @ledger.is_ordered(id) and was.freight > 0 and was.paid.is_empty()
   if @step(id, is_open, :mark_freight(is_marked)) { @ledger.purchases[id].is_marked = is_marked }
 }
 
@@ -150,8 +164,8 @@ fn Office.enter_bill(edit self, number: Int) {
     }),
   }
 
-  is_unpaid = @payments_on(number) == 0
-  if @attempt(is_unpaid, board => board.save_bill(number, bill, today)) {
+  is_allowed = @payments_on(number) == 0 and not ids.any(id => @ledger.is_withdrawn(id))
+  if @attempt(is_allowed, board => board.save_bill(number, bill, today)) {
     @ledger.invoices[number] = invoice
   }
 }
@@ -190,9 +204,9 @@ fn Office.set_rate(edit self, coin: Coin) {
 }
 
 fn Office.do_something(edit self) {
-  if @ledger.purchases.size < 6 { return @raise() }
+  if @ledger.purchases.count((_, it) => it.stage != :withdrawn) < 6 { return @raise() }
   (id, number) = (@pick(@ledger.purchases.keys()), @pick([1, 2, 3, 4]))
-  match @rng.below(31) {
+  match @rng.below(32) {
     0 => @delete(id)
     1 => @revise(id)
     2..=6 => @approve(id)
@@ -205,6 +219,7 @@ fn Office.do_something(edit self) {
     24 => @take_back_bill_payment(number)
     25 => @remove_bill(number)
     26..=28 => @mark(id, @pick([true, true, false]))
+    29 => @withdraw(id)
     else => @set_rate(@pick(Coin.all))
   }
 }
@@ -220,8 +235,7 @@ fn expect_same_figures(board: Board, ledger: Ledger) {
     expect card.request.stage == purchase.stage
     expect card.request.approved_cost.units == purchase.approved
     expect card.route.level == level_of(ledger.cost(id))
-    expect card.is_overrun()
-      == (ledger.standing(id) != :reserved and ledger.cost(id) > purchase.approved)
+    expect card.is_overrun() == (ledger.is_ordered(id) and ledger.cost(id) > purchase.approved)
   }
 
   for line in lines_for(board.budgets, cards) {

@@ -2,7 +2,7 @@
 import icons { Icon }
 import extra/sortable
 import ../rules/cards { Card }
-import ../rules/requests { Stage }
+import ../rules/requests { Stage, board_stages }
 import ../screens
 import ../store
 import ./budget_bar { BudgetTile }
@@ -22,7 +22,7 @@ live finished = store.all_cards.filter(card => card.standing == :spent and not c
 live put_away = Set.of(@finished[..max(@finished.size - finished_shown, 0)].map(card => card.id))
 
 fn drop_card(move: sortable.Move<Int>) {
-  stage = Stage.all[move.to.list]
+  stage = board_stages[move.to.list]
   var ids = @arranged.map(card => card.id)
   move.apply(edit ids, id => id)
   was_moved = store.change_together([:take_step(move.id, :move(stage)), :arrange(ids)])
@@ -32,7 +32,7 @@ fn drop_card(move: sortable.Move<Int>) {
 }
 
 pub view BoardScreen() {
-  live columns = Stage.all.map(stage => @arranged.filter(card => card.request.stage == stage))
+  live columns = board_stages.map(stage => @arranged.filter(card => card.request.stage == stage))
   live in_sight = @columns.map(cards => cards.filter(card => not @put_away.has(card.id)))
   live dragging = sortable.board(
     @in_sight,
@@ -47,7 +47,7 @@ pub view BoardScreen() {
   if not store.flagged.is_empty() { <NewestFlags/> }
   if store.all_cards.is_empty() { <FirstSteps/> }
   <div class="board">
-    for index, stage in Stage.all key stage {
+    for index, stage in board_stages key stage {
       <section class="stage stage-{stage.name}">
         <StageHeading stage={stage} cards={@columns[index]}/>
         <sortable.Column board={@dragging} index={index} label={stage.label}>
@@ -92,5 +92,6 @@ pub view StageIcon(stage: Stage) {
     :ordered => <Icon name={icons.send}/>
     :shipped => <Icon name={icons.ship}/>
     :received => <Icon name={icons.tree_palm}/>
+    :withdrawn => <Icon name={icons.ban}/>
   }
 }

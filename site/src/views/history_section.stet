@@ -43,6 +43,8 @@ fn describe(event: Event) -> Text {
     :payment_taken_back => "Payment taken back"
     :split_explained(given) =>
       "Possible split order of {locale.list(given.ids.map(number_for))} explained: {given.reason}"
+    :withdrawn(given) =>
+      "Withdrawn from {given.stage.label}, at {show.home(given.cost)}: {given.reason}"
   }
 }
 

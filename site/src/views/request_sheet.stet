@@ -4,7 +4,7 @@ import locale
 import widgets/dialog
 import widgets/menus
 import ../rules/cards { Card }
-import ../rules/requests { Stage }
+import ../rules/requests { Stage, board_stages }
 import ../store
 import ./approval_section { ApprovalSection }
 import ./board_screen { StageIcon }
@@ -64,7 +64,7 @@ view SheetHeading(card: Card) {
     <menus.Menu class="ghost icon" aria-label="More for this request">
       view label() { <Icon name={icons.ellipsis}/> }
       <menus.MenuItem on.click={@is_editing = true}>"Edit details"</menus.MenuItem>
-      for stage in Stage.all if Int(stage) < Int(card.request.stage) {
+      for stage in board_stages if Int(stage) < Int(card.request.stage) {
         <menus.MenuItem on.click={store.take_step(card.id, :move(stage))}>
           "Send back to {stage.label}"
         </menus.MenuItem>
@@ -85,7 +85,7 @@ view SheetHeading(card: Card) {
 
 view Stages(current: Stage) {
   <ol class="stages">
-    for stage in Stage.all {
+    for stage in board_stages {
       <li class.passed={Int(stage) < Int(current)} aria-current={if stage == current { "step" }}>
         <StageIcon stage={stage}/>
         {stage.label}
@@ -95,11 +95,11 @@ view Stages(current: Stage) {
 }
 
 table next_move(stage: Stage) -> (Stage, Str)? {
-  :quoted   => (:approved, "Approve")
-  :approved => (:ordered, "Place the order")
-  :ordered  => (:shipped, "Mark as shipped")
-  :shipped  => (:received, "Mark as received")
-  :received => none
+  :quoted                 => (:approved, "Approve")
+  :approved               => (:ordered, "Place the order")
+  :ordered                => (:shipped, "Mark as shipped")
+  :shipped                => (:received, "Mark as received")
+  :received or :withdrawn => none
 }
 
 view NextStep(card: Card) {
