@@ -343,6 +343,18 @@ dialog.request-sheet { width: min(42rem, 100vw); max-width: none }
 .next-step.troubled { background: var(--alarm-wash) }
 .next-step p { flex: 1; margin: 0 }
 
+.withdrawal {
+  display: flex;
+  gap: 0.7rem;
+  margin-top: 1rem;
+  padding: 0.75rem 0.9rem;
+  border: 1px solid var(--muted-foreground);
+  border-radius: var(--radius);
+  background: var(--sand);
+}
+.withdrawal > svg { flex: none; margin-top: 0.25rem }
+.withdrawal p { max-width: none; margin: 0; white-space: pre-line; overflow-wrap: anywhere }
+
 .lines { margin: 0; padding: 0; list-style: none }
 .lines > li {
   display: flex;
@@ -375,6 +387,7 @@ dialog.request-sheet { width: min(42rem, 100vw); max-width: none }
 
 .history ol { margin: 0; padding: 0; list-style: none; font-size: 0.87rem }
 .history li { display: grid; grid-template-columns: 7rem 1fr; margin: 0.2rem 0 }
+.history span { overflow-wrap: anywhere }
 .history time { color: var(--muted-foreground) }
 
 .line-buttons { display: flex; align-items: center; gap: 0.15rem }

@@ -14,7 +14,11 @@ pub view ApprovalSection(card: Card) {
   is_open = card.request.stage == :quoted or card.is_overrun()
 
   <section class="approval">
-    <header><h3>"Signatures"</h3><span class="badge">"{card.route.name} route"</span></header>
+    <header>
+      <h3>"Signatures"</h3>
+      // The route for a cost of 0 isn't the one that a withdrawn request took.
+      if card.request.stage != :withdrawn { <span class="badge">"{card.route.name} route"</span> }
+    </header>
     if is_open {
       <p class="hint">
         if policy.route(card.goods).level < card.route.level {
@@ -87,7 +91,9 @@ fn signers_to_show(card: Card, is_open: Bool) -> List<Text> {
 }
 
 view Signer(card: Card, signer: Str, is_open: Bool) {
-  is_signed = approval.is_signed(card.request, signer, card.cost)
+  // Withdrawing a request doesn't revive a signature that had lapsed.
+  cost = card.request.withdrawal()?.cost else card.cost
+  is_signed = approval.is_signed(card.request, signer, cost)
 
   <li>
     <span class="seal" class.signed={is_signed}>

@@ -163,6 +163,7 @@ view CoveredRequests(edit lines: Draft<List<EnteredLine>>, basis: Basis, bill: B
   var search = ""
   live ids = @lines.filter_map(line => line.request.value())
   live offered = store.current.requests.keys()
+    .filter(id => store.current.requests[id].stage != :withdrawn)
     .reversed()
     .map(option_for)
     .filter(option => text_search.contains(option.label, @search))

@@ -1,7 +1,9 @@
 import test_tabs { BrowserTab, css, open_tab }
 import ../rules/fixtures
 import ../rules/sample { sample_board }
-import ./helpers { budgets_left, has_toast, parts, pay_deposit, titles }
+import ./helpers {
+  budgets_left, has_toast, parts, pay_deposit, raise, restore_text, submit_request, titles,
+}
 
 with test_tabs
 
@@ -10,12 +12,6 @@ fn start_board(tab: BrowserTab, ministry: Str) {
   tab.type("Ministry", ministry)
   tab.type("Home currency", "VUV")
   tab.click("Start the board")
-}
-
-fn restore_text(tab: BrowserTab, text: Str) {
-  tab.add_file("backup.json", "application/json", text.bytes)
-  tab.click("Back up or start over")
-  tab.type(css("input[type=file]"), "backup.json")
 }
 
 test "an empty board leads the way to its first request" {
@@ -115,22 +111,6 @@ test "a board that can't be read gives way to a new one, after a question that n
   tab.click("Replace it")
   expect tab.count(css(".alert")) == 0 and tab.is_disabled("Undo")
   expect tab.texts(css(".identity p")) == ["Fisheries"]
-}
-
-fn submit_request(tab: BrowserTab, title: Str) {
-  tab.click("New request")
-  for field in ["What is being bought", "Kind of goods", "Supplier"] { tab.type(field, title) }
-  for field in ["Price", "Estimated freight"] { tab.type(field, "90") }
-  tab.type("Budget", "Boats and vehicles")
-  tab.click("Add request")
-}
-
-// Raises a request, and returns the number that's on its sheet.
-fn raise(tab: BrowserTab, title: Str) -> Text {
-  submit_request(tab, title)
-  number = Text(tab.texts(css(".request-sheet hgroup p"))[0].cut(' ').0)
-  tab.click("Close")
-  number
 }
 
 test "Undo doesn't give a request's number to the next one" {

@@ -63,3 +63,25 @@ pub fn add_bill(tab: BrowserTab, request: Str, kind: Str, amount: Str) {
   tab.click(role(:option, request))
   for label in ["Amount", "Save bill", "Board"] { tab.click(label) }
 }
+
+pub fn restore_text(tab: BrowserTab, text: Str) {
+  tab.add_file("backup.json", "application/json", text.bytes)
+  tab.click("Back up or start over")
+  tab.type(css("input[type=file]"), "backup.json")
+}
+
+pub fn submit_request(tab: BrowserTab, title: Str) {
+  tab.click("New request")
+  for field in ["What is being bought", "Kind of goods", "Supplier"] { tab.type(field, title) }
+  for field in ["Price", "Estimated freight"] { tab.type(field, "90") }
+  tab.type("Budget", "Boats and vehicles")
+  tab.click("Add request")
+}
+
+// Raises a request, and returns the number that's on its sheet.
+pub fn raise(tab: BrowserTab, title: Str) -> Text {
+  submit_request(tab, title)
+  number = Text(tab.texts(css(".request-sheet hgroup p"))[0].cut(' ').0)
+  tab.click("Close")
+  number
+}

@@ -18,7 +18,7 @@ pub view QuotesSection(card: Card) {
     <header>
       <h3>
         "Quotes "
-        if not card.request.stage.is_placed {
+        if card.request.stage is :quoted | :approved {
           <small>"{card.request.quote_count()} in hand, {card.route.quotes} needed"</small>
         }
       </h3>

@@ -15,6 +15,7 @@ import ./request_card { still_needed }
 import ./request_forms { DetailsForm }
 import ./show
 import ./split_flag { SplitFlag }
+import ./withdrawal { WithdrawalForm, WithdrawalNotice }
 
 var open_id: Int? = none
 
@@ -32,12 +33,16 @@ pub view OpenRequest(on.press: KeyEvent) {
     on.keydown={on.press(event)}
   >
     <SheetHeading card={card}/>
-    <Stages current={card.request.stage}/>
-    <NextStep card={card}/>
-    for split in store.flagged if split.ids.has(card.id) key split.ids {
-      <SplitFlag split={split}/>
+    if card.request.withdrawal() is some(given) {
+      <WithdrawalNotice card={card} withdrawal={given}/>
+    } else {
+      <Stages current={card.request.stage}/>
+      <NextStep card={card}/>
+      for split in store.flagged if split.ids.has(card.id) key split.ids {
+        <SplitFlag split={split}/>
+      }
+      <CostSection card={card}/>
     }
-    <CostSection card={card}/>
     <QuotesSection card={card}/>
     <ApprovalSection card={card}/>
     <HistorySection request={card.request}/>
@@ -50,8 +55,9 @@ fn delete(id: Int) {
 
 view SheetHeading(card: Card) {
   var is_editing = false
+  var is_withdrawing = false
 
-  details = card.request.details
+  (details, stage) = (card.request.details, card.request.stage)
 
   <header>
     <hgroup>
@@ -63,14 +69,19 @@ view SheetHeading(card: Card) {
     </hgroup>
     <menus.Menu class="ghost icon" aria-label="More for this request">
       view label() { <Icon name={icons.ellipsis}/> }
-      <menus.MenuItem on.click={@is_editing = true}>"Edit details"</menus.MenuItem>
-      for stage in board_stages if Int(stage) < Int(card.request.stage) {
-        <menus.MenuItem on.click={store.take_step(card.id, :move(stage))}>
-          "Send back to {stage.label}"
-        </menus.MenuItem>
+      if stage != :withdrawn {
+        <menus.MenuItem on.click={@is_editing = true}>"Edit details"</menus.MenuItem>
+        for earlier in board_stages if Int(earlier) < Int(stage) {
+          <menus.MenuItem on.click={store.take_step(card.id, :move(earlier))}>
+            "Send back to {earlier.label}"
+          </menus.MenuItem>
+        }
       }
       <menus.MenuItem on.click={Window.print()}>"Print"</menus.MenuItem>
-      if not card.request.stage.is_placed {
+      if stage is not :received | :withdrawn {
+        <menus.MenuItem on.click={@is_withdrawing = true}>"Withdraw"</menus.MenuItem>
+      }
+      if stage is :quoted | :approved {
         <menus.MenuItem class="danger" on.click={delete(card.id)}>"Delete request"</menus.MenuItem>
       }
     </menus.Menu>
@@ -80,6 +91,9 @@ view SheetHeading(card: Card) {
   </header>
   if @is_editing {
     <DetailsForm request={card.request} on.close={@is_editing = false}/>
+  }
+  if @is_withdrawing {
+    <WithdrawalForm card={card} on.close={@is_withdrawing = false}/>
   }
 }
 
