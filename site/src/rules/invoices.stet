@@ -86,6 +86,14 @@ pub fn Invoice.part_for(self, percent: Percent) -> Invoiced {
   @amount.mul_div(percent.units, 100_000_000, :half_up) else panic("it's no more than the whole")
 }
 
+// Whether the bank amount is more than 10% below what the part comes to at the board's rate.
+pub fn Invoice.looks_short(self, part: Invoiced, amount: Amount, rates: Rates) -> Bool {
+  spec expected = rates.cents(part.units, @currency)
+  claim result == (100 * (expected - amount.units) > 10 * expected)
+
+  amount * 10 < rates.convert(part, @currency) * 9
+}
+
 pub fn Invoice.check_takes(self, payment: Payment, today: time.Date) {
   claim succeeds == @takes(payment, today)
   claim if succeeds and @is_sound() {

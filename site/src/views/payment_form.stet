@@ -29,6 +29,9 @@ pub view PaymentForm(payee: Payee, name: Str, invoice: Invoice, on.close) {
 
   live part_by_percent = @draft.percent.value().map(percent => invoice.part_for(percent))
   live offered = @draft.part.value().map(part => at_board_rate(part, invoice))
+  live looks_short = @draft.part.value() is some(part)
+    and @draft.amount.value() is some(amount)
+    and invoice.looks_short(part, amount, store.current.rates)
 
   // These are tasks, since another tab may change the invoice or the rate too.
   task follow_percent {
@@ -86,6 +89,12 @@ pub view PaymentForm(payee: Payee, name: Str, invoice: Invoice, on.close) {
         </Field>
         <Field label="Reference, if any"><input value={edit @draft.reference}/></Field>
       </div>
+      if @looks_short {
+        <p class="alert warning" role="alert">
+          "The part may be wrong: the amount paid is more than 10% below what it comes to at the board's rate. "
+          "If this is a deposit, enter its part or percentage."
+        </p>
+      }
       <p class="hint">
         if @offered is some(sum) { "At the board's rate it comes to {show.home(sum)}. " }
         "Enter what really left the bank, with its fees. New exchange rates won't change that amount."

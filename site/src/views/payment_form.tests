@@ -54,6 +54,31 @@ test "the form shows who would go over approval or be returned, before anything 
     == ["PR-008 Toner for head office", "Would be returned"]
 }
 
+fn is_warned(tab: BrowserTab) -> Bool { tab.has_text(css(".form-dialog"), "The part may be wrong") }
+
+test "a bank amount that's more than 10% below its part gets a warning" {
+  tab = begin_paying_for_outboard()
+  expect not is_warned(tab)
+  for (amount, is_short) in [
+    ("16779.60", false), ("16779.59", true), ("30000", false), ("5620", true),
+  ] {
+    tab.type(bank, amount)
+    expect is_warned(tab) == is_short
+  }
+
+  tab.type(percent, "30")
+  expect not is_warned(tab)
+}
+
+test "a payment on a bill gets the warning too, and can still be saved" {
+  tab = open_tab("/")
+  for label in ["Shipping bills", "Record payment for Wharf storage, 9 days"] { tab.click(label) }
+  tab.type(bank, "166.49")
+  expect is_warned(tab)
+  tab.click("Save payment")
+  expect tab.texts(css(".bill:has(.success) header strong")).has("T$166.49")
+}
+
 test "a payment that's refused says why, and changes nothing" {
   set_time_limit(2m)
   tab = open_tab("/")
