@@ -472,6 +472,7 @@ form.panel { max-width: none }
 dialog.form-dialog { width: min(36rem, 100vw - 1.5rem); max-width: none }
 dialog.form-dialog.wide { width: min(48rem, 100vw - 1.5rem) }
 .form-dialog > .row { margin-block: 0.7rem 1.2rem }
+.form-dialog .alert { margin: 0 }
 .form-dialog h3 { margin: 0.4rem 0 0; font-size: 1.05rem }
 .fields {
   display: grid;
@@ -481,6 +482,10 @@ dialog.form-dialog.wide { width: min(48rem, 100vw - 1.5rem) }
 }
 .field { display: grid; gap: 0.25rem; min-width: 0 }
 .field .field-error { margin: 0 }
+/* The labels share one row and their messages another, so the boxes line up if a label wraps. */
+.fields.level { row-gap: 0.4rem }
+.fields.level > .field { grid-row: span 2; grid-template-rows: subgrid; row-gap: inherit }
+.fields.level label { align-self: end; margin-block: 0 }
 .fields :is(input, select) { width: 100%; min-width: 0 }
 .preview {
   display: block;

@@ -59,7 +59,7 @@ pub view PaymentForm(payee: Payee, name: Str, invoice: Invoice, on.close) {
 
   <FormDialog title="Payment for {name}" on.close={on.close()}>
     <form edits={edit @draft} key="payment" on.submit={save(form)}>
-      <div class="fields">
+      <div class="fields level">
         <Field label="Part settled, in {invoice.currency}">
           <input
             inputmode="decimal"
@@ -91,7 +91,7 @@ pub view PaymentForm(payee: Payee, name: Str, invoice: Invoice, on.close) {
       </div>
       if @looks_short {
         <p class="alert warning" role="alert">
-          "The part may be wrong: the amount paid is more than 10% below what it comes to at the board's rate. "
+          "The part may be wrong: the amount paid is more than 10% below what that part comes to at the board's rate. "
           "If this is a deposit, enter its part or percentage."
         </p>
       }

@@ -123,3 +123,18 @@ test "an open form follows another tab's rate and payment, and can't pay twice" 
   first.click("Save payment")
   expect has_toast(first, "That part is more than is still owed.")
 }
+
+test "on a phone the first two boxes line up, even with a message under one" {
+  set_time_limit(2m)
+  tab = begin_paying_for_outboard()
+  tab.resize(each(375, 390, 430), 800)  // On a narrower one, they're one above the other.
+  if each(false, true) {
+    tab.type(percent, "101")
+    tab.click("Save payment")
+    expect tab.count(css(".field-error")) == 1
+  }
+
+  wait(1s)
+  (left, right) = (tab.bounding_box(part), tab.bounding_box(percent))
+  expect left.x < right.x and (left.y, left.height) == (right.y, right.height)
+}
