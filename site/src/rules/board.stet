@@ -59,6 +59,8 @@ pub type Board {
   claim every method except [apply, take_step] { returns_only_what_outgrew(old self, self) }
   claim every method { keeps_orders(old self, self) }
   claim every method { keeps_records(old self, self) }
+  claim every method { withdraws_on_record(old self, self) }
+  claim every method { keeps_withdrawn(old self, self) }
   claim every method { @last_request <= max(old @last_request, highest_number) }
   claim every method { keeps_values_on_bills(old self, self) }
 
@@ -160,6 +162,15 @@ pub fn Board.take_step(edit self, id: Int, step: Step, today: time.Date) {
   // An order takes any payment that fits its invoice.
   claim if step is :pay(payment) and (old @requests).get(id) is some(was) {
     succeeds == (was.stage.is_placed and was.invoice().takes(payment, today))
+  }
+
+  // Any request that isn't received can be withdrawn, unless a payment or a bill is in the way.
+  claim if step is :withdraw(reason) and (old @requests).get(id) is some(was) {
+    succeeds
+        == (was.stage is not :received | :withdrawn
+          and was.payments.is_empty()
+          and every _, bill in @bills { not bill.lists(id) })
+      and if succeeds { @requests[id].withdrawal()?.reason == reason }
   }
 
   // The guard on orders doesn't work by refusing them: any approved request can be ordered.
@@ -341,6 +352,24 @@ fn unused_id(ids: [Int]) -> Int {
 pub proof fn invoices_add_up(board: Board) {
   claim every _, request in board.requests { adds_up(request.invoice()) }
   claim every _, bill in board.bills { adds_up(bill.invoice()) }
+}
+
+// On any board, even a restored one, a request that was ever withdrawn still is, and has a reason.
+// No payment or bill is hidden behind its cost of 0.
+pub proof fn withdrawals_stand(board: Board) {
+  claim every _, request in board.requests {
+    if any entry in request.history { entry.event is :withdrawn(_) } { request.stage == :withdrawn }
+  }
+
+  claim every id, request in board.requests {
+    if request.stage == :withdrawn {
+      request.withdrawal() is some(given)
+        and not given.reason.is_blank()
+        and request.approved_cost == 0
+        and request.payments.is_empty()
+        and every _, bill in board.bills { not bill.lists(id) }
+    }
+  }
 }
 
 spec fn adds_up(invoice: Invoice) -> Bool {

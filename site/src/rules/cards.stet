@@ -9,6 +9,7 @@ import ./money { Money }
 import ./policy { Route }
 import ./requests { Request }
 
+// A withdrawn one costs 0, so a budget loses nothing by leaving it out of its three figures.
 pub data Card {
   key id: Int,
   request: Request,
@@ -18,7 +19,7 @@ pub data Card {
   estimate: Money,  // What's left of the supplier's estimate of the freight.
   standing: Standing,
   route: Route,
-}
+} where standing != :withdrawn or cost == 0
 
 pub fn card_for(request: Request, board: Board) -> Card {
   claim result.request == request and result.id == request.id
@@ -67,7 +68,27 @@ pub fn cards_of(board: Board) -> List<Card> {
 
   cards = board.requests.values().map(request => card_for(request, board))
   proof bills_are_charged_in_full(board)
+  proof withdrawn_requests_have_no_shares(board)
   cards
+}
+
+// No money is left on a withdrawn request, and it's never returned or over approval.
+pub proof fn withdrawn_cards_are_empty(board: Board, id: Int) {
+  claim if board.requests.get(id) is some(request)
+      and request.stage == :withdrawn
+      and card_for(request, board) returns card {
+    card.standing == :withdrawn
+      and card.cost == 0
+      and card.goods == 0
+      and card.estimate == 0
+      and card.paid == 0
+      and not card.is_overrun()
+      and not card.was_returned()
+  }
+
+  if board.requests.get(id)?.stage == :withdrawn {
+    prove every bill in board.bills.values() { not bill.lists(id) and bill.paid_cents_of(id) == 0 }
+  }
 }
 
 // Freight and other charges, whether they're billed or estimated.
@@ -88,8 +109,9 @@ pub fn Card.is_ready_to_approve(self) -> Bool {
 
 // Whether the board sent it back, and nobody has approved or withdrawn it since.
 pub fn Card.was_returned(self) -> Bool {
+  if @request.stage == :withdrawn { return false }
   for entry in reverse @request.history {
-    if entry.event is :approved(_) | :withdrawn(_) { return false }
+    if entry.event is :approved(_) { return false }
     if entry.event is :outgrew(_, _) | :route_changed { return true }
   }
 

@@ -44,3 +44,11 @@ proof fn bills_are_charged_in_full(board: Board) {
     bill => bill.cents(rates),
   )
 }
+
+proof fn withdrawn_requests_have_no_shares(board: Board) {
+  claim every request in board.requests.values() {
+    if request.stage == :withdrawn {
+      costs.shared_cents(request.id, board.bills, board.rates) == 0
+    }
+  }
+}

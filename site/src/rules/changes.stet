@@ -87,6 +87,22 @@ spec fn keeps_orders(was: Board, now: Board) -> Bool {
   }
 }
 
+// A request is withdrawn only before it's received. It keeps its number, details, quotes and
+// signatures, and its history gains the reason, with the stage and the cost that it had.
+spec fn withdraws_on_record(was: Board, now: Board) -> Bool {
+  every id, request in now.requests {
+    if request.stage == :withdrawn {
+      was.requests.get(id) is some(before)
+        and (before.stage == :withdrawn or request.is_withdrawal_of(before, was.cost_of(before)))
+    }
+  }
+}
+
+// Nothing changes or deletes a withdrawn request, so it's never approved or ordered.
+spec fn keeps_withdrawn(was: Board, now: Board) -> Bool {
+  every id, before in was.requests { before.stage != :withdrawn or now.requests.get(id) == before }
+}
+
 spec fn keeps_requests(was: Board, now: Board) -> Bool {
   every id, _ in was.requests { now.requests.has(id) }
 }

@@ -9,11 +9,16 @@ pub type Standing = reserved | committed | spent | withdrawn
 
 pub fn delivered(request: Request, bills: Bills, rates: Rates) -> Money {
   claim result.units
-    == unshared_cents(request, bills, rates) + shared_cents(request.id, bills, rates)
+    == if request.stage == :withdrawn {
+      0
+    } else {
+      unshared_cents(request, bills, rates) + shared_cents(request.id, bills, rates)
+    }
+
   claim result >= 0
 
   // Before the goods are here, no bill takes the cost below the invoice and the whole estimate.
-  claim if request.stage != :received {
+  claim if request.stage is not :received | :withdrawn {
     result.units >= invoice_cents(request, rates) + estimate_cents(request, rates)
   }
 
@@ -24,6 +29,7 @@ pub fn delivered(request: Request, bills: Bills, rates: Rates) -> Money {
 // The supplier's invoice, and the part of the freight that no bill has charged. Until the goods are
 // received, the freight is the larger of its estimate and its shares of freight bills.
 pub spec fn unshared_cents(request: Request, bills: Bills, rates: Rates) -> Int {
+  if request.stage == :withdrawn { return 0 }
   estimated = estimate_cents(request, rates)
   charged = freight_cents(request.id, bills, rates)
   invoice_cents(request, rates)
@@ -61,7 +67,9 @@ spec fn awaits_freight_bill(request: Request, bills: Bills) -> Bool {
 
 // What it would cost if it were received now, which is never more than it costs today.
 pub fn once_received(request: Request, bills: Bills, rates: Rates) -> Money {
-  claim if delivered(request, bills, rates) returns cost { result <= cost }
+  claim if request.stage != :withdrawn and delivered(request, bills, rates) returns cost {
+    result <= cost
+  }
 
   request.invoice().cost(rates)
     + unbilled_estimate(request, bills, rates)
@@ -77,13 +85,14 @@ pub fn quoted(quote: Quote, rates: Rates) -> Money {
 pub fn goods(request: Request, rates: Rates) -> Money {
   spec cents = invoice_cents(request, rates)
   spec whole = request.chosen.price.units + request.chosen.freight.units
-  claim 0 <= result.units <= cents
-  claim if request.is_freight_invoiced and request.chosen.freight > 0 {
-    // It's the nearest cent, and half a cent rounds up.
-    -whole < 2 * (result.units * whole - cents * request.chosen.price.units) <= whole
-  } else {
-    result.units == cents
-  }
+  claim if request.stage == :withdrawn { result == 0 } else { 0 <= result.units <= cents }
+  claim request.stage == :withdrawn
+    or if request.is_freight_invoiced and request.chosen.freight > 0 {
+      // It's the nearest cent, and half a cent rounds up.
+      -whole < 2 * (result.units * whole - cents * request.chosen.price.units) <= whole
+    } else {
+      result.units == cents
+    }
 
   if request.stage == :withdrawn { return 0 }
   invoice = request.invoice()

@@ -273,6 +273,22 @@ pub spec fn Request.records_edits_since(self, was: Request) -> Bool {
       or @noted_since(was, :date_changed(before.raised, after.raised)))
 }
 
+pub spec fn Request.is_withdrawal_of(self, was: Request, cost: Money) -> Bool {
+  was.stage != :received
+    and self == Request {
+      ..was,
+      stage: :withdrawn,
+      approved_cost: 0,
+      is_freight_invoiced: false,
+      history: @history,
+    }
+    and @history.starts_with(was.history)
+    and @history.last()?.event is :withdrawn(given)
+    and not given.reason.is_blank()
+    and given.stage == was.stage
+    and given.cost == cost
+}
+
 spec fn Request.noted_since(self, was: Request, event: Event) -> Bool {
   any at in was.history.size..@history.size { @history[at].event == event }
 }
@@ -280,6 +296,8 @@ spec fn Request.noted_since(self, was: Request, event: Event) -> Bool {
 pub fn Request.note(edit self, day: time.Date, event: Event) {
   spec before = (old self).invoice_events()
   claim @invoice_events() == if event.is_about_invoice() { before + [event] } else { before }
+  claim @withdrawal()
+    == if event is :withdrawn(given) { some(given) } else { (old self).withdrawal() }
 
   @history.push(Entry { day, event })
 }

@@ -86,6 +86,18 @@ pub fn take_step(edit request: Request, step: Step, facts: Facts) {
   claim if succeeds { pays_as_told(was, request, step, facts.today) }
   claim if succeeds and was.is_sound() { marks_as_told(was, request, step) }
 
+  claim if was.stage == :withdrawn { fails }
+  claim if succeeds and request.stage == :withdrawn {
+    step is :withdraw(_) and request.is_withdrawal_of(was, facts.cost)
+  }
+
+  claim if step is :withdraw(reason) {
+    succeeds == (was.stage is not :received | :withdrawn and was.payments.is_empty())
+      and if succeeds {
+        request.stage == :withdrawn and request.withdrawal()?.reason == reason
+      }
+  }
+
   // An order takes any payment that fits its invoice.
   claim if step is :pay(payment) {
     succeeds == (was.stage.is_placed and was.invoice().takes(payment, facts.today))
@@ -233,6 +245,7 @@ fn unsign(edit request: Request, signer: Str, today: time.Date) {
 }
 
 fn move(edit request: Request, to: Stage, facts: Facts) {
+  proved require request.stage != :withdrawn
   claim if succeeds and (old request).is_sound() { request.is_sound() }
 
   if to == :withdrawn { fail Refusal.not_a_move }
@@ -321,6 +334,8 @@ fn set_mark(edit request: Request, is_invoiced: Bool, today: time.Date) {
   if request.is_freight_invoiced == is_invoiced { return }
   request.is_freight_invoiced = is_invoiced
   request.note(today, :freight_marked(is_invoiced))
+  prove if (old request).is_sound() { request.is_invoice_on_record() }
+  prove if (old request).is_sound() { request.invoice().is_sound() }
 }
 
 // The estimate can be dropped only once the goods are here, or it could hide part of the cost.
