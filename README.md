@@ -11,13 +11,21 @@ It's written in Stet, whose pages are experimental. It has been tried only in Ch
     stet prove          # proves the claims
     stet release        # writes the site to site/dist
 
+## Open question
+
+**What should withdrawing do with money that's lost?** It's refused while a payment to the supplier
+stands or a bill lists the request, since a cost of 0 would hide that money. So an order whose
+deposit is forfeited, or whose freight was paid for goods that never came, can't be withdrawn
+without taking back a payment that was really made. Until that's decided, it stays committed.
+
 ## Using it
 
 The first visit shows an invented ministry. **Start your own** replaces it with an empty board.
 
 - **Board.** Raise a request with its first quote, and open its card to add quotes, record
   signatures and payments, or print it. Move it through quoted, approved, ordered, shipped and
-  received with the button there, or by dragging.
+  received with the button there, or by dragging. If a purchase falls through, withdraw it from the
+  menu there, which frees its money and keeps its record in the register.
 - **Shipping bills.** Share a bill by weight, volume or value, or equally. The form shows each
   share, and which requests it would return, before you save.
 - **Payments.** Record one on an order's sheet or on a bill, for all that's owed, a part or a
@@ -43,6 +51,8 @@ The figures:
 - **A card's delivered cost** is its supplier's invoice, what's left of its estimate, and its share
   of each bill that lists it. An invoice or a bill counts at what left the bank, plus what's still
   owed at the board's rate, to the nearest cent.
+- **A withdrawn request costs 0 instead,** with nothing paid or estimated, and is never returned or
+  over approval.
 - **On any board, an invoice's settled parts and what's still owed add up to it exactly,** and
   what's owed is never negative. That goes for bills too.
 - **Before a request is received, no freight bill takes its cost below its invoice and its
@@ -53,8 +63,8 @@ The figures:
   than a cent from that request's exact proportion.
 - **The list of payments adds up to what the cards have paid,** and has the latest date first, and
   then the lowest request number.
-- **A request counts as reserved, committed or spent, and never as two.** Which one is as decided
-  below. A budget's three figures add up to the cost of its requests, and what's left is its
+- **A request counts as reserved, committed, spent or withdrawn, and never as two.** Which one is as
+  decided below. A budget's three figures add up to the cost of its requests, and what's left is its
   allocation less that. All the budgets together count every request once.
 - **New rates change only unpaid amounts.** They leave alone every payment, every share of one, and
   the whole cost of a spent request. Nor does another payment on a bill move a share of one.
@@ -81,6 +91,10 @@ Every change to the board, including one that's added later:
 - **An order can't be deleted without being canceled,** and a request's title, quotes and budget
   change only while it's quoted. Its history is only added to, and gets each change of its title,
   kind of goods or date. Its number isn't used again, and no new one is above 999,999,999.
+- **A request can be withdrawn just when** it's quoted, approved, ordered or shipped, has no payment
+  to its supplier, and is on no bill. It keeps its number, details, quotes, signatures and history,
+  which gains the reason, with the stage and the cost that it had.
+- **Nothing changes or deletes a withdrawn request,** so it's never approved or ordered afterward.
 - **A bill that's shared by value keeps its values** while it covers the same requests.
 - **Adding a currency doesn't move the rates' date,** unless there's none yet.
 - **Nothing goes as a side effect.** A request is deleted, and a bill, a budget, a rate or the table
@@ -98,6 +112,8 @@ Every board, **even one that's saved or restored,** since it's refused otherwise
 - No invoice or bill has more settled than it asks for.
 - An approved cost or a mark is the one that the request's history last records. Its payments to its
   supplier are those that the history has as made, and not as taken back.
+- A request is withdrawn just if its history has a withdrawal, whose reason isn't blank. It then has
+  no approved cost, no payment and no share of a bill.
 - A bill lists each request once, and one that's shared equally has equal measures.
 - The ministry, each bill, and each band and its signers have names, and the home currency has no
   rate of its own.
@@ -117,10 +133,11 @@ Every board, **even one that's saved or restored,** since it's refused otherwise
   can save what it does only by way of a method, which has to keep every rule.
 - The rules on waivers and titles cover changes, and say nothing of what was approved or renamed
   before them.
-- A backup isn't signed. Only its approved costs, marks and payments to suppliers are compared with
-  its histories, so one with an added signature, an altered price or an altered payment on a bill
-  is accepted. Its orders aren't checked against the table, which may have changed since they were
-  placed, nor its payments' dates against today's.
+- A backup isn't signed. Only its approved costs, marks, withdrawals and payments to suppliers are
+  compared with its histories, so one with an added signature, an altered price or an altered
+  payment on a bill is accepted. So is one with a withdrawal struck from both stage and history. Its
+  orders aren't checked against the table, which may have changed since they were placed, nor its
+  payments' dates against today's.
 
 These are **only tested:**
 
@@ -137,6 +154,9 @@ These are **only tested:**
   and that an order which may be marked can be.
 - That an overrun can be approved once it has its signatures and any reason, and the values that a
   bill takes when it's first shared by value.
+- That a withdrawn request leaves the columns, the split flags and "Still unpaid", and that a reason
+  of only invisible characters counts as blank.
+- When the payment form shows its warning. Only its test for "more than 10% below" is proved.
 - Writing and reading the JSON, Undo, working in two tabs, and all that the page shows and does.
 
 The limits on what's entered, and that a new table has no blank names, are **checked as it runs.**
@@ -192,7 +212,9 @@ The limits on what's entered, and that a new table has no blank names, are **che
   canceled by this, so its mark is cleared first.
 - **A withdrawn request costs 0, and counts as withdrawn.** It's in no column, split flag or "Still
   unpaid". It stays in the register, and opens and prints from there. Nothing changes or deletes it,
-  so its budget can't be deleted either. Undo brings it back.
+  so its budget can't be deleted either. Undo brings it back. Its sheet shows its signatures as they
+  stood at the cost that it had, and its quotes at today's rates. Earlier versions can't read a
+  board that has one.
 - **Withdrawing is refused while a payment to the supplier stands, or a bill lists the request.** At
   a cost of 0, money that has left the bank would drop out of its budget, or a bill's shares would
   no longer add up to it. Take the payment back, or the request off the bill, first. For the same
