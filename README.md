@@ -44,32 +44,40 @@ both change one field, the later save stands. A tab that's behind saves nothing,
 
 ## The rules that it keeps
 
-These are **proved** for every input, in site/src/rules.
+The three lists below are **proved** for every input, in site/src/rules. The proofs are about the
+board's figures and changes, and not about the screens or the saving. "Where the proofs stop" says
+what they leave out.
 
-The figures:
+An order is *marked* when "The supplier invoices the freight" is ticked on its sheet.
 
-- **A card's delivered cost** is its supplier's invoice, what's left of its estimate, and its share
-  of each bill that lists it. An invoice or a bill counts at what left the bank, plus what's still
-  owed at the board's rate, to the nearest cent.
+### The figures
+
+- **A card's delivered cost** is its supplier's invoice, what's left of its freight estimate, and
+  its share of each bill that lists it. An invoice or a bill counts at what left the bank, plus
+  what's still owed at the board's rate, to the nearest cent.
 - **A withdrawn request costs 0 instead,** with nothing paid or estimated, and is never returned or
   over approval.
-- **On any board, an invoice's settled parts and what's still owed add up to it exactly,** and
-  what's owed is never negative. That goes for bills too.
-- **Before a request is received, no freight bill takes its cost below its invoice and its
-  estimate.** There's no estimate if the supplier invoices the freight, and the goods are then their
-  part of that invoice's cost, rounded half up.
-- **On any board, the cards' shares of each payment add up to it exactly, and their shares of a bill
-  to the bill,** in home money. None is negative. A share of a payment, or of what's owed, is less
-  than a cent from that request's exact proportion.
+- **An invoice's settled parts and what's still owed add up to it exactly,** and what's owed is
+  never negative. That goes for bills too.
+- **Before a request is received, no freight bill takes its cost below its invoice plus its
+  estimate.**
+- **A marked order has no estimate.** Its goods are their part of the invoice's cost, rounded half
+  up.
+- **The cards' shares of a bill add up to it exactly,** in home money, and so do their shares of
+  each payment on it. None is negative. A share of a payment, or of what's owed, is less than a cent
+  from that request's exact proportion.
 - **The list of payments adds up to what the cards have paid,** and has the latest date first, and
   then the lowest request number.
-- **A request counts as reserved, committed, spent or withdrawn, and never as two.** Which one is as
-  decided below. A budget's three figures add up to the cost of its requests, and what's left is its
-  allocation less that. All the budgets together count every request once.
+- **A request counts as reserved, committed, spent or withdrawn, and never as two.** "What was
+  decided" says which. A budget's three figures add up to the cost of its requests, and what's left
+  is its allocation less that. All the budgets together count every request once.
 - **New rates change only unpaid amounts.** They leave alone every payment, every share of one, and
-  the whole cost of a spent request. Nor does another payment on a bill move a share of one.
+  the whole cost of a spent request. Nor does a second payment on a bill move the first's shares.
 
-Every change to the board, including one that's added later:
+### Changes to the board
+
+**Undo, Redo, restoring a backup and starting over go around this list,** since they replace the
+whole board. So they can remove a payment or an order, or bring back a withdrawn request.
 
 - **No order is placed above its approved cost,** or without the quotes and signatures that the
   table asks for at that cost. Any approved request can be ordered, and any quoted one that has its
@@ -77,87 +85,87 @@ Every change to the board, including one that's added later:
 - **A request stays approved only while its approval covers it.** A new rate, bill or band returns
   just those that it no longer covers, and moves no other card to another stage.
 - **An approved cost goes up only to an amount that everyone on its route had already signed for.**
-  Neither it nor a new signature is for more than that day's cost and its margin, and no signature
-  carries over to another title, supplier or budget.
+- **Nobody signs or approves for more than the cost plus the margin,** as they stand at the time. No
+  signature carries over to another title, supplier or budget.
 - **No cost is approved with fewer quotes than its route asks for,** unless the same change records
   a reason that isn't blank, with the numbers of quotes held and required.
 - **A payment is taken just when it fits:** it's for an order or a bill, it isn't dated after today,
   and its part is above 0 and no more than is owed. An invoice for 0 takes one.
-- **A payment stays until it's taken back,** by the one action that does that for suppliers, or the
-  one for bills. Making or taking back one leaves the others as they were. While any stands, a bill
-  can't be edited or removed, and an order can't be canceled, marked or unmarked.
-- **The mark on a supplier's freight** changes only by its own step, or goes as the order is
-  canceled.
+- **A payment stays until it's taken back.** Making or taking back one leaves the others as they
+  were. While any stands, a bill can't be edited or removed, and an order can't be canceled, marked
+  or unmarked.
+- **An order's mark** changes only when it's ticked or unticked, or the order is canceled.
 - **An order can't be deleted without being canceled,** and a request's title, quotes and budget
-  change only while it's quoted. Its history is only added to, and gets each change of its title,
-  kind of goods or date. Its number isn't used again, and no new one is above 999,999,999.
+  change only while it's quoted.
+- **A request's history is only added to,** unless the request is deleted. It gets each change of
+  the title, the kind of goods or the date.
+- **A request's number isn't used again,** and no new one is above 999,999,999.
 - **A request can be withdrawn just when** it's quoted, approved, ordered or shipped, has no payment
   to its supplier, and is on no bill. It keeps its number, details, quotes, signatures and history,
   which gains the reason, with the stage and the cost that it had.
 - **Nothing changes or deletes a withdrawn request,** so it's never approved or ordered afterward.
-- **A bill that's shared by value keeps its values** while it covers the same requests.
+- **A bill keeps its requests' values** while it's shared by value among the same requests.
 - **Adding a currency doesn't move the rates' date,** unless there's none yet.
-- **Nothing goes as a side effect.** A request is deleted, and a bill, a budget, a rate or the table
-  is changed, only by the actions that are for that.
+- **No request is deleted as a side effect,** and no bill, budget, rate or table is changed as one.
 
-Every board, **even one that's saved or restored,** since it's refused otherwise:
+### Every board
 
-- An approved request's approval covers it. One that only an earlier version's cost would cover is
-  returned as it's read.
+These hold **even for a board that's saved or restored,** since it's refused otherwise.
+
+- An approved request's approval covers it. If only an earlier version's way of costing kept it
+  covered, the board opens, and the request is returned.
 - No budget, request or rate that's named is missing.
-- A request's quotes are under different spellings of a supplier's name, and its signatures are
-  from different signers.
+- No two of a request's quotes spell their supplier alike, and nobody has two signatures on it.
 - Only an order has a payment to its supplier, only one with quoted freight is marked, and only a
   received one has its freight estimate dropped.
 - No invoice or bill has more settled than it asks for.
-- An approved cost or a mark is the one that the request's history last records. Its payments to its
-  supplier are those that the history has as made, and not as taken back.
+- A request's approved cost, its mark and its payments to its supplier agree with its history.
 - A request is withdrawn just if its history has a withdrawal, whose reason isn't blank. It then has
   no approved cost, no payment and no share of a bill.
-- A bill lists each request once, and one that's shared equally has equal measures.
+- A bill lists each request once, and one that's shared equally gives each the same weight.
 - The ministry, each bill, and each band and its signers have names, and the home currency has no
   rate of its own.
 - These checks pass every board that the page can make.
 
-**Where the proofs stop:**
+### Where the proofs stop
 
-- They cover calls that return, so they don't rule out a panic.
-- "Every change" means each method that edits a `Board`. A screen never holds the saved board: it
-  names a `Change`, which the method `Board.apply` carries out. Only Undo, Redo, restoring and
-  starting over go around the rules, and the last two ask first. app.stet's claims and package.stet
-  refuse any other way to save, or to make a new board.
-- The few lines of store.stet that save are trusted to do as they say. An edit there could still
-  put back an earlier board, or the sample.
-- A plain function in board.stet or its parts keeps only the claims on the type. One of those stops
-  it from dropping an order, unless it also strikes that from the board's list of orders. A screen
-  can save what it does only by way of a method, which has to keep every rule.
-- The rules on waivers and titles cover changes, and say nothing of what was approved or renamed
-  before them.
-- A backup isn't signed. Only its approved costs, marks, withdrawals and payments to suppliers are
-  compared with its histories, so one with an added signature, an altered price or an altered
-  payment on a bill is accepted. So is one with a withdrawal struck from both stage and history. Its
-  orders aren't checked against the table, which may have changed since they were placed, nor its
-  payments' dates against today's.
+- They don't rule out a panic, which stops a change or a calculation with an error.
+- What a change must never do is proved for each method that edits a `Board`, even one that's added
+  later. That a change does what was asked is proved only for its own method. The page reaches that
+  through `Board.apply`, and it's only tested that this passes the change on unaltered. That affects
+  each "can be" and "just when" above, the date of a bill's payment, and the rates' date.
+- The page can save only by way of `Board.apply`, or by replacing the whole board. The few lines of
+  store.stet that do so are trusted. An edit there could put back an earlier board, or the sample.
+- Most of the checks under "Every board" are their own definition, so it's proved that a board
+  passes them, and only tested that they're written correctly.
+- Nothing proves that a signature, or a quoted request's quote, is never lost to some other change.
+- The rules on waivers and titles say nothing of what an earlier version approved or renamed.
+- **An edited backup can be accepted.** Only its approved costs, marks, withdrawals and payments to
+  suppliers are compared with its histories. So an added signature, an altered price or an altered
+  payment on a bill gets through, as does a withdrawal that's struck from both stage and history.
+  Its orders aren't checked against the table, which may have changed since they were placed, nor
+  its payments' dates against today's.
 
 These are **only tested:**
 
-- The checks on a board that its claims share with the reader: `is_complete`, `has_names` and the
-  `is_sound`s. Edited backups try those.
-- When two names are one supplier, kind of goods or title. Many ways to type a name are tried.
-- Which request gets a bill's odd cent, marking an order that has outgrown its approval, who may
-  sign, and the previews. Random days of work compare every card and budget with a plain ledger.
+- When two names are one supplier, kind of goods or title. The rules on counting quotes and on
+  carrying signatures over rely on that. Many ways to type a name are tried.
+- That restoring and starting over ask first, and that numbers aren't used again after Undo or a
+  restore.
+- Which request gets a bill's odd cent, showing that an order is over approval, who may sign, and
+  the previews. Random days of work compare every card and budget with a plain ledger.
 - Finding split orders, which is compared with trying every group of six random requests, and the
   order of their flags.
 - That a board from an earlier version opens with its figures unchanged, and that a backup numbered
   too high is refused.
-- "Still unpaid" on the rates screen, which rows the list of payments has and the total of a search,
-  and that an order which may be marked can be.
-- That an overrun can be approved once it has its signatures and any reason, and the values that a
-  bill takes when it's first shared by value.
+- "Still unpaid" on the rates screen, which rows the list of payments has, and a search's total.
+- That an order with quoted freight and no payment can be marked, and that one which is over
+  approval can be approved again once it has its signatures and any reason.
+- The values that a bill takes when it's first shared by value.
 - That a withdrawn request leaves the columns, the split flags and "Still unpaid", and that a reason
   of only invisible characters counts as blank.
 - When the payment form shows its warning. Only its test for "more than 10% below" is proved.
-- Writing and reading the JSON, Undo, working in two tabs, and all that the page shows and does.
+- Saving and reading the board, Undo, working in two tabs, and all that the page shows and does.
 
 The limits on what's entered, and that a new table has no blank names, are **checked as it runs.**
 
