@@ -246,6 +246,28 @@ test "a board from before requests could be withdrawn opens with every figure as
     == ["17,472.52", "13,450.00", "21,300.00", "5,390.00", "976,500.00"]
 }
 
+// The last version that didn't record how an order's quotes compared wrote this, of the sample.
+const sample_backup: Str = embed "sample_backup.json"
+
+test "a board from before comparisons were recorded opens with every figure as it was" {
+  tab = open_earlier(sample_backup, each(true, false))
+  expect tab.count(css(".alert")) == 0 and not tab.is_visible("Start your own")
+  expect tab.texts(css(".cost")) == [
+    "T$50,694.00 reserved",
+    "T$2,688.00 reserved",
+    "T$8,248.50 reserved",
+    "T$20,847.50 reserved",
+    "T$2,971.50 reserved",
+    "T$22,041.00 committed",
+    "T$21,041.54 committed",
+    "T$13,389.15 committed",
+    "T$16,316.39 spent",
+    "T$7,545.61 committed",
+  ]
+  expect budgets_left(tab)
+    == ["T$52,142.11 left", "T$24,775.20 left", "T$12,340.50 left", "T$17,959.00 left"]
+}
+
 fn sample_numbered_to(last: Int) -> Text {
   json.encode(sample_board(fixtures.today)).replace(`"last_request":10`, "\"last_request\":{last}")
 }
