@@ -1,5 +1,5 @@
 // Steps and readings that the page's tests share.
-import test_tabs { BrowserTab, css, role }
+import test_tabs { BrowserTab, css, role, wait }
 
 pub fn titles(tab: BrowserTab, stage: Str) -> List<Text> { tab.texts(css(".stage-{stage} h3")) }
 
@@ -47,6 +47,13 @@ pub fn set_rate(tab: BrowserTab, currency: Str, rate: Str) {
 }
 
 pub fn has_toast(tab: BrowserTab, text: Str) -> Bool { tab.has_text(css(".toasts"), text) }
+
+// Returns the messages that are showing, and waits for them to go.
+pub fn take_toasts(tab: BrowserTab) -> List<Text> {
+  texts = tab.texts(css(".toast")).map(text => text.replace(" ×", ""))
+  wait(1m)
+  texts
+}
 
 pub fn sign(tab: BrowserTab, signers: [Str]) {
   for signer in signers { tab.click("Record signature of {signer}") }

@@ -1,5 +1,5 @@
 import test_tabs { BrowserTab, css, open_tab }
-import ./helpers { budgets_left, has_toast, titles }
+import ./helpers { budgets_left, has_toast, pay, take_toasts, titles }
 
 with test_tabs
 
@@ -110,4 +110,26 @@ test "a board's first currency gives its rates a date" {
   expect last_updated(tab) == ""
   add_currency(tab, "CNY")
   expect last_updated(tab) == "Last updated Mar 1, 2027."
+}
+
+test "Ctrl+Z on the slider leaves a payment alone, and the next one says that it took it" {
+  tab = open_tab("/")
+  tab.click("Ambulance boat outboard")
+  pay(tab, "the goods", [])
+  paid = tab.stored(:unsent, "board")
+  for label in ["Close", "Exchange rates"] { tab.click(label) }
+  tab.type("Move every rate", "1")
+  tab.press_in("Move every rate", "control+z")
+  expect tab.value("Move every rate") == "0" and tab.value("New rate for JPY") == ""
+  expect tab.stored(:unsent, "board") == paid
+
+  tab.press("control+z")
+  expect tab.texts(css(".unpaid"))[4] == "1,395,000.00"
+  expect take_toasts(tab)
+    == ["Undid a change to PR-005 Ambulance boat outboard. That removed a payment of T$18,644.00."]
+  tab.click("Redo")
+  expect tab.stored(:unsent, "board") == paid
+  expect take_toasts(tab) == [
+    "Redid a change to PR-005 Ambulance boat outboard. That brought back a payment of T$18,644.00.",
+  ]
 }
