@@ -101,6 +101,9 @@ pub fn redo_change() {
 
 // If this is refused, it's for another tab's change, which clears the history too.
 fn go_back_to(take restored: Board) {
+  // Undo and Redo never go by without a message, which says what changed or why nothing did.
+  claim toasts.show called
+
   restored.number_after(@current)
   _ = save(board => board = copy restored)
 }

@@ -133,3 +133,46 @@ test "Ctrl+Z on the slider leaves a payment alone, and the next one says that it
     "Redid a change to PR-005 Ambulance boat outboard. That brought back a payment of T$18,644.00.",
   ]
 }
+
+// The rates are showing, and there's an order for Undo to take back.
+fn open_rates_after_an_order() -> BrowserTab {
+  tab = open_tab("/")
+  for label in ["Theatre autoclave", "Place the order", "Close", "Exchange rates"] {
+    tab.click(label)
+  }
+
+  tab
+}
+
+test "Ctrl+Z only discards unsaved rates, however they were entered and wherever the focus is" {
+  set_time_limit(2m)
+  tab = open_rates_after_an_order()
+  ordered = tab.stored(:unsent, "board")
+  for (field, text) in [
+    ("Move every rate", "-3"), ("New rate for NZD", "2"), ("New rate for NZD", "x"),
+  ] {
+    for control in ["Move every rate", "Discard", "Add a currency", "Exchange rates", "Undo"] {
+      tab.type(field, text)
+      tab.press_in(control, "control+z")
+      expect tab.value("Move every rate") == "0" and tab.value("New rate for NZD") == ""
+      expect tab.stored(:unsent, "board") == ordered
+    }
+  }
+}
+
+test "Ctrl+Z in a text box discards no other rate, and undoes nothing that's saved" {
+  tab = open_rates_after_an_order()
+  tab.type("Move every rate", "5")
+  tab.press_in("New rate for NZD", "control+z")
+  expect tab.value("New rate for AUD") == "1.6275" and tab.is_disabled("Redo")
+}
+
+test "Ctrl+Z undoes again once the unsaved rates are rubbed out, or left behind" {
+  tab = open_rates_after_an_order()
+  tab.type("New rate for NZD", "2")
+  if each(true, false) { tab.type("New rate for NZD", "") } else { tab.click("Board") }
+  tab.press_in("Undo", "control+z")
+  expect has_toast(tab, "Undid a change to PR-007 Theatre autoclave.")
+  tab.click("Exchange rates")
+  expect tab.value("New rate for NZD") == ""
+}
