@@ -52,6 +52,7 @@ view Page() {
 
   fn run(command: Command) {
     match command {
+      :undo if rates_screen.has_unsaved_rates => rates_screen.discard()
       :undo => store.undo_change()
       :redo => store.redo_change()
       :new_request => begin_request()

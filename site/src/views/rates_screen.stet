@@ -9,6 +9,7 @@ import ../rules/budgets
 import ../rules/cards { cards_of }
 import ../rules/effects { unpaid_in }
 import ../rules/money { Currency, Foreign, Rate, Ratio }
+import ../screens
 import ../store
 import ./budget_bar { BudgetTile }
 import ./currency_form { CurrencyForm }
@@ -37,9 +38,21 @@ fn with_rates(rates: Map<Currency, Rate>) -> Board {
   board
 }
 
+// These are outside the view, since Ctrl+Z has to find them wherever the focus is.
+var typed = Map<Currency, Text>()
+var percent = 0
+
+pub live has_unsaved_rates = @percent != 0 or @typed.any((_, text) => not text.is_blank())
+
+pub fn discard() { (@typed, @percent) = (Map(), 0) }
+
+task discard_on_leaving {
+  restart on screens.showing
+
+  discard()
+}
+
 pub view RatesScreen() {
-  var typed = Map<Currency, Text>()
-  var percent = 0
   var is_adding = false
   live changed = new_rates(@typed)
   live has_mistake = @typed.any((_, text) => is_mistyped(text))
@@ -53,8 +66,6 @@ pub view RatesScreen() {
       }
     }
   }
-
-  fn discard() { (@typed, @percent) = (Map(), 0) }
 
   fn save() {
     if not store.change(:set_rates(@changed)) { return }
