@@ -35,9 +35,11 @@ The first visit shows an invented ministry. **Start your own** replaces it with 
   can search and download.
 - **Approval table.** Set your thresholds, quotes and signers.
 
-N raises a request, and Ctrl+Z or ⌘Z undoes a change. The board is kept in this browser alone, so
-download a backup now and then. If the saved board can't be read, the page shows a sample that can't
-be changed, and a backup is then the saved text as it is.
+N raises a request, and Ctrl+Z or ⌘Z undoes a change and says what that was. While Exchange rates
+has unsaved rates, the key only discards those, unless it's pressed in a text box.
+
+The board is kept in this browser alone, so download a backup now and then. If the saved board can't
+be read, the page shows a sample that can't be changed, and a backup is then the saved text as it is.
 
 Several tabs can be open. A form takes in another tab's change beside what's being typed, and if
 both change one field, the later save stands. A tab that's behind saves nothing, and says so.
@@ -247,6 +249,10 @@ The limits on what's entered, and that a new table has no blank names, are **che
   that's already saved in the browser beyond it still opens, and takes no new request. A sound
   backup that's restored over it goes on from its highest request within the limit.
 - **Undo reaches every change,** even a signature, an order or a payment, and takes its history too.
+- **Undo and Redo name what they changed:** the rates, the table, each budget, bill and request, the
+  order of the cards, or the whole board. They give each payment that they remove or bring back, and
+  the total of several. A list shows its first six, and counts the rest. The Undo button, and Redo,
+  act on the saved board even while there are unsaved rates.
 - **Backups aren't signed.**
 - Every currency has two decimal places. The page records signatures, and doesn't verify them.
 

@@ -13,12 +13,17 @@ import ./rules/refusals { Refusal }
 import ./rules/sample { sample_board }
 import ./rules/splits { find_splits, newest_first }
 import ./rules/steps { Step }
+import ./views/undo_message
 
 const key = "board"
 
 pub var opened_on = today()
 
-var history = undo.History<Board>.new(max_steps: 100)
+// How often the whole board had been replaced, which tells Undo when it's taking that back.
+data Version { board: Board, replacements: Int }
+
+var replacements = 0
+var history = undo.History<Version>.new(max_steps: 100)
 
 // Another tab's change clears the history, or Undo would erase that tab's work.
 live slot =
@@ -76,7 +81,7 @@ pub fn change_together(changes: [Change]) -> ignorable Bool {
 
   if not is_saved { return false }
   announce_effects(before)
-  if before != @current { @history.record(before) }
+  if before != @current { @history.record(version_of(before)) }
   true
 }
 
@@ -85,27 +90,34 @@ pub fn take_step(id: Int, step: Step) -> ignorable Bool { change(:take_step(id, 
 pub fn replace_board(replacement: Board) -> Bool {
   (before, is_stand_in) = (copy @current, @is_unreadable)
   if not save(board => board = replacement) { return false }
-  if not is_stand_in { @history.record(before) }
+  if not is_stand_in { @history.record(version_of(before)) }
+  @replacements += 1
   true
 }
 
+fn version_of(board: Board) -> Version { Version { board, replacements: @replacements } }
+
 pub fn undo_change() {
-  var restored = copy @current
-  if @history.undo(edit restored) { go_back_to(restored) }
+  var restored = version_of(@current)
+  if @history.undo(edit restored) { go_back_to(restored, "Undid") }
 }
 
 pub fn redo_change() {
-  var restored = copy @current
-  if @history.redo(edit restored) { go_back_to(restored) }
+  var restored = version_of(@current)
+  if @history.redo(edit restored) { go_back_to(restored, "Redid") }
 }
 
 // If this is refused, it's for another tab's change, which clears the history too.
-fn go_back_to(take restored: Board) {
+fn go_back_to(take restored: Version, verb: Str) {
   // Undo and Redo never go by without a message, which says what changed or why nothing did.
   claim toasts.show called
 
-  restored.number_after(@current)
-  _ = save(board => board = copy restored)
+  restored.board.number_after(@current)
+  is_replaced = restored.replacements != @replacements
+  message = undo_message.describe(verb, @current, restored.board, is_replaced)
+  if not save(board => board = copy restored.board) { return }
+  @replacements = restored.replacements
+  toasts.show(message, duration: 10s)
 }
 
 fn announce_effects(before: Board) {

@@ -271,6 +271,8 @@ test "Undo and Redo say what they changed, by key or by button, and give each pa
   tab.press("control+shift+z")
   expect take_toasts(tab) == [redone]
   tab.press("escape")
-  for label in ["Undo", "Redo"] { tab.click(label) }
-  expect take_toasts(tab) == [undone, redone]
+  tab.click("Undo")
+  expect take_toasts(tab) == [undone]
+  tab.click("Redo")
+  expect take_toasts(tab) == [redone]
 }

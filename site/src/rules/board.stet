@@ -327,6 +327,8 @@ pub fn Board.remove_budget(edit self, id: Int) {
 
 pub fn Board.arrange(edit self, ids: [Int]) { @card_order = ids }
 
+pub fn Board.place_of(self, id: Int) -> Int { @card_order.find(id) else Int.max_value() }
+
 pub fn Board.unused_bill_id(self) -> Int {
   claim not @bills.has(result)
 

@@ -12,8 +12,7 @@ import ./request_sheet
 import ./show
 import ./split_flag { NewestFlags }
 
-live arranged =
-  store.all_cards.sorted_by(card => store.current.card_order.find(card.id) else Int.max_value())
+live arranged = store.all_cards.sorted_by(card => store.current.place_of(card.id))
 
 // Finished requests pile up over a year, so the board keeps only the newest of them in sight.
 const finished_shown = 6

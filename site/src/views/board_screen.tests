@@ -34,6 +34,13 @@ test "a card that isn't approved can't be dragged to Ordered, and its sheet says
   expect titles(tab, "ordered") == ["Ambulance boat outboard"]
 }
 
+test "undoing a drag names the card that was dragged, even within its column" {
+  tab = wide_tab()
+  drag_card(tab, "Clinic roofing iron", css(".stage-quoted > header"))
+  tab.click("Undo")
+  expect has_toast(tab, "Undid a change to PR-010 Clinic roofing iron and the order of the cards.")
+}
+
 test "cards keep the order that they're put in, and Escape cancels a drag" {
   tab = wide_tab()
   drag_card(tab, "Clinic roofing iron", css(".stage-quoted > header"))

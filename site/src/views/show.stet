@@ -18,8 +18,9 @@ table symbol(currency: Str) -> Str? {
 }
 
 // Home money has a symbol and foreign money has a code, so the two can be told apart at a glance.
-pub fn home(amount: Money) -> Text {
-  currency = store.current.rates.home
+pub fn home(amount: Money) -> Text { in_currency(amount, store.current.rates.home) }
+
+pub fn in_currency(amount: Money, currency: Currency) -> Text {
   sign = if amount < 0 { "−" } else { "" }
   prefix = symbol(currency) else "{currency} "
   "{sign}{prefix}{locale.number(amount.abs(), decimals: 2)}"
