@@ -85,6 +85,17 @@ pub fn submit_request(tab: BrowserTab, title: Str) {
   tab.click("Add request")
 }
 
+// Raises a request in home money with no freight, and leaves its sheet open.
+pub fn raise_from(tab: BrowserTab, supplier: Str, title: Str, price: Str) {
+  tab.click("New request")
+  for field in ["What is being bought", "Kind of goods"] { tab.type(field, title) }
+  tab.type("Budget", "Boats and vehicles")
+  tab.type("Supplier", supplier)
+  tab.type("Price", price)
+  tab.type("Estimated freight", "0")
+  tab.click("Add request")
+}
+
 // Raises a request, and returns the number that's on its sheet.
 pub fn raise(tab: BrowserTab, title: Str) -> Text {
   submit_request(tab, title)

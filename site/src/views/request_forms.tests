@@ -1,7 +1,7 @@
 import json
 import test_tabs { BrowserTab, css, open_tab }
 import ../rules/fixtures { approve, clinic, details, nzd_quote }
-import ./helpers { budgets_left, has_toast, next_step, titles }
+import ./helpers { budgets_left, has_toast, next_step, raise_from, take_toasts, titles }
 
 with test_tabs
 
@@ -101,6 +101,30 @@ test "a doubled space doesn't turn one supplier into the second quote that a rou
   tab.click("Save quote")
   expect next_step(tab) == "It still needs 1 quote, 1 signature."
   expect has_toast(tab, "That supplier has already quoted for this request.")
+}
+
+test "another mark for the glottal stop, or none, doesn't make a second supplier" {
+  tab = open_tab("/")
+  raise_from(tab, "Vava'u Trading", "Rope", "6000")
+  tab.click("Add a quote")
+  for mark in ["`", "´", "ʽ", "ꞌ", ""] {
+    enter_quote(tab, "Vava{mark}u Trading", "TOP", "6100", "0")
+    tab.click("Save quote")
+    expect take_toasts(tab) == ["That supplier has already quoted for this request."]
+  }
+
+  tab.type("Supplier", "Vava'u Timber")
+  tab.click("Save quote")
+  expect tab.texts(css(".quotes .supplier")) == ["Vava'u Trading", "Vava'u Timber"]
+}
+
+test "a backtick in a supplier's name doesn't hide a split order" {
+  tab = open_tab("/")
+  raise_from(tab, "Ha'apai Hardware", "Paint", "3000")
+  tab.click("Close")
+  raise_from(tab, "Ha`apai Hardware", "Timber", "3000")
+  expect tab.texts(css(".request-sheet .split-flag p:first-child"))
+    == ["Possible split order: PR-011 Paint + PR-012 Timber"]
 }
 
 // The request's sheet has to be open.
