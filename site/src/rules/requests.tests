@@ -19,12 +19,31 @@ table Unseen  | text: Str {
   direction   | "\u{200e}"
 }
 
-table Apostrophe | text: Str {
-  straight       | "'"
-  opening        | "‘"
-  closing        | "’"
-  glottal        | "\u{2bb}"
-  modifier       | "\u{2bc}"
+// These are README.md's marks, and a slip or two.
+table Apostrophe   | text: Str {
+  straight         | "'"
+  left_out         | ""
+  doubled          | "''"
+  opening          | "‘"
+  closing          | "’"
+  reversed         | "\u{201b}"
+  backtick         | "`"
+  acute            | "\u{b4}"
+  prime            | "\u{2032}"
+  reversed_prime   | "\u{2035}"
+  modifier_prime   | "\u{2b9}"
+  glottal          | "\u{2bb}"
+  modifier         | "\u{2bc}"
+  reversed_comma   | "\u{2bd}"
+  right_half_ring  | "\u{2be}"
+  left_half_ring   | "\u{2bf}"
+  vertical_line    | "\u{2c8}"
+  modifier_acute   | "\u{2ca}"
+  modifier_grave   | "\u{2cb}"
+  capital_saltillo | "\u{a78b}"
+  saltillo         | "\u{a78c}"
+  wide             | "\u{ff07}"
+  wide_backtick    | "\u{ff40}"
 }
 
 table Firm | island: Str | trade: Str {
@@ -67,4 +86,24 @@ test "a split order is flagged, however its names are typed" (
   }
 
   expect find_splits(cards_of(board), board.policy).size == if firms[0] == firms[1] { 1 } else { 0 }
+}
+
+test "a mark counts for nothing wherever it's typed, and a letter or a digit there does count" {
+  (name, mark) = ("Vavau Trading", each(Apostrophe.all).text)
+  for at in 0..=name.size {
+    expect is_same_name("{name[..at]}{mark}{name[at..]}", name)
+    for other in ["a", "ā", "2"] {
+      expect not is_same_name("{name[..at]}{mark}{other}{name[at..]}", name)
+    }
+  }
+}
+
+test "retyping a mark in the title or the supplier keeps the signatures" (typed: [Typing; 2]) {
+  var board = clinic()
+  (first, second) = (typed[0].name_of(:trading), typed[1].name_of(:trading))
+  id = board.add_request(details(first), nzd_quote(first, 10))
+  board.take_step(id, :sign("Head of Division"), today)
+  board.take_step(id, :describe(details(second)), today)
+  board.take_step(id, :revise_quote(first, nzd_quote(second, 10)), today)
+  expect board.requests[id].signatures.size == 1
 }
