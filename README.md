@@ -240,9 +240,14 @@ The limits on what's entered, and that a new table has no blank names, are **che
 - **Three flags show above the board,** with the number in all and a button for the rest. The flag
   with the latest date raised is first, and on a tie the one with the highest request number. Flags
   aren't merged, and a request's sheet shows all of its own.
-- **Two names are one** if they differ only in capitals, spaces, invisible characters, or the mark
-  that's typed for a glottal stop. A saved request that already has two such quotes still reads, and
-  counts them both.
+- **Two names are one** if they differ only in capitals, spaces, invisible characters or
+  apostrophes. A saved request that already has two such quotes still reads, and counts them both.
+  Their prices can be corrected.
+- **These marks are apostrophes,** and count for nothing in a name:
+  - single quotation marks: ' ‘ ’ ‛ ＇ (U+0027, 2018, 2019, 201B, FF07)
+  - accents on their own: \` ´ ˊ ˋ ｀ (U+0060, 00B4, 02CA, 02CB, FF40)
+  - primes, and the stress mark: ′ ‵ ʹ ˈ (U+2032, 2035, 02B9, 02C8)
+  - the ʻokina and letters like it: ʻ ʼ ʽ ʾ ʿ Ꞌ ꞌ (U+02BB to 02BF, A78B, A78C)
 - **Numbers go on from the highest that's been used,** even after Undo, or restoring a backup over a
   board of the same ministry. A new board starts at 1.
 - **Numbers stop at 999,999,999.** A new request beyond that is refused, and so is a backup. A board

@@ -305,14 +305,32 @@ pub fn Request.note(edit self, day: time.Date, event: Event) {
 pub fn is_same_name(one: Str, other: Str) -> Bool { name_key(one) == name_key(other) }
 
 // Case, spaces and invisible characters don't make a second supplier, or a second kind of goods.
-// Nor does the mark that's typed for an apostrophe or a glottal stop, as in Vava'u.
-pub fn name_key(name: Str) -> Text { as_it_reads(unicode.name_key(name)) }
+// Nor does an apostrophe, as for the glottal stop in Vava'u.
+pub fn name_key(name: Str) -> Text {
+  var key = ""
+  for letter in as_it_reads(unicode.name_key(name)).chars {
+    if not is_apostrophe(letter) { key.push_char(letter) }
+  }
+
+  key
+}
+
+// The apostrophe, and the marks that are typed for one. README.md lists them.
+fn is_apostrophe(letter: Char) -> Bool {
+  match letter {
+    '\'' | '‘' | '’' | '\u{201b}' | '\u{ff07}' => true           // Single quotation marks.
+    '`' | '\u{b4}' | '\u{2ca}' | '\u{2cb}' | '\u{ff40}' => true  // Accents on their own.
+    '\u{2032}' | '\u{2035}' | '\u{2b9}' | '\u{2c8}' => true      // Primes, and the stress mark.
+    '\u{2bb}'..='\u{2bf}' | '\u{a78b}' | '\u{a78c}' => true      // Letters such as the ʻokina.
+    else => false
+  }
+}
 
 fn as_it_reads(name: Str) -> Text {
   var kept = ""
   for letter in name.chars {
     if letter.is_space() or unicode.is_default_ignorable(letter) { continue }
-    kept.push_char(if letter is '‘' | '’' | '\u{2bb}' | '\u{2bc}' { '\'' } else { letter })
+    kept.push_char(letter)
   }
 
   kept

@@ -165,6 +165,17 @@ test "a saved board with two suppliers that only look alike still reads, and can
   expect board.take_step(1, :remove_quote("Ki wi"), today) succeeds
 }
 
+test "two saved quotes that differ only in a mark still count, and a price can be corrected" {
+  var saved = worked_board().stand_in()
+  saved.requests[1].chosen = nzd_quote("Vava'u Trading", 3000)
+  saved.requests[1].other_quotes = [nzd_quote("Vava`u Trading", 3100)]
+  var board = json.decode<Board>(json.encode(saved))
+  supplier = each("Vava'u Trading", "Vava`u Trading")
+  board.take_step(1, :revise_quote(supplier, nzd_quote(supplier, 3200)), today)
+  approve(edit board, 1)
+  expect board.requests[1].quote_count() == 2 and board.requests[1].approved_cost > 5000
+}
+
 const huge = [999_999_998, 999_999_999, 1_000_000_000, Int.max_value() - 1, Int.max_value()]
 
 test "whatever number a saved board has reached, the next request is added or refused" {

@@ -7,7 +7,6 @@ import ./policy { Policy }
 import ./refusals { Refusal }
 import ./requests {
   Details, Explanation, Quote, Reason, Request, Signature, Stage, Waiver, Withdrawal, is_same_name,
-  name_key,
 }
 
 pub type Step =
@@ -191,8 +190,11 @@ fn revise_quote(edit request: Request, supplier: Str, quote: Quote, today: time.
   claim if succeeds and (old request).is_sound() { request.is_sound() }
 
   check_is_quoted(request)
-  is_taken = request.quotes()
-    .any(other => other.supplier != supplier and is_same_name(other.supplier, quote.supplier))
+
+  // An earlier version may have taken two quotes from one firm, and either can still be corrected.
+  is_taken = quote.supplier != supplier
+    and request.quotes()
+      .any(other => other.supplier != supplier and is_same_name(other.supplier, quote.supplier))
   if is_taken { fail Refusal.supplier_has_quoted }
   if request.chosen.supplier == supplier {
     if not is_same_name(supplier, quote.supplier) { clear_signatures(edit request, today) }
@@ -292,9 +294,8 @@ fn approve_overrun(edit request: Request, reason: Str, facts: Facts) {
   if not approval.is_overrun(request, facts.cost) { fail Refusal.already_approved }
   (held, required) = (request.quote_count(), facts.policy.route(facts.cost).quotes)
   if held < required {
-    // A reason that's all invisible characters is as blank as one that's all spaces.
-    if reason.is_blank() or name_key(reason).is_empty() { fail Refusal.needs_reason }
-    request.note(facts.today, :quotes_waived(Waiver { reason, held, required }))
+    given = Reason.of(reason) else fail Refusal.needs_reason
+    request.note(facts.today, :quotes_waived(Waiver { reason: given, held, required }))
   }
 
   approve(edit request, facts)

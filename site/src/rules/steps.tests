@@ -111,6 +111,11 @@ test "an overrun that's short of quotes needs a reason as well, each time" {
   expect after(waived, 6000, [head, finance, blank]) fails Refusal.needs_reason
 }
 
+test "a reason isn't a name, so an apostrophe in it isn't blank" {
+  ordered = after(pump, 1000, ordering)
+  expect after(ordered, 5000, [head, finance, :approve_overrun("'")]) succeeds
+}
+
 test "only an order is paid, only until nothing is owed, and a paid one can't be canceled" {
   expect after(pump, 1000, [:pay(payment(1000, 1000))]) fails Refusal.not_ordered
   paid = after(pump, 1000, [head, :move(:approved), :move(:ordered), :pay(payment(1000, 1000))])
