@@ -13,6 +13,16 @@ pub fn parts(tab: BrowserTab, place: Str) -> List<Text> {
   List.filled_by(texts.size, i => "{texts[i]}: {sums[i]}")
 }
 
+// The open sheet's quotes as they're ranked, and the suppliers that have the badge.
+pub fn quotes(tab: BrowserTab) -> List<Text> {
+  (names, costs) = (tab.texts(css(".quotes .supplier")), tab.texts(css(".quotes .amount")))
+  List.filled_by(names.size, i => "{names[i]} {costs[i]}")
+}
+
+pub fn lowest(tab: BrowserTab) -> List<Text> {
+  tab.texts(css(".quotes li:has(.success) .supplier"))
+}
+
 pub fn pay(tab: BrowserTab, name: Str, entries: [(Str, Str)]) {
   tab.click("Record payment for {name}")
   for (field, text) in entries { tab.type(field, text) }
@@ -57,6 +67,17 @@ pub fn take_toasts(tab: BrowserTab) -> List<Text> {
 
 pub fn sign(tab: BrowserTab, signers: [Str]) {
   for signer in signers { tab.click("Record signature of {signer}") }
+}
+
+// These two start from a request's sheet, and leave it open.
+pub fn begin_withdrawing(tab: BrowserTab) {
+  for label in ["More for this request", "Withdraw"] { tab.click(label) }
+}
+
+pub fn withdraw(tab: BrowserTab, why: Str = "Supplier has no stock") {
+  begin_withdrawing(tab)
+  tab.type("Reason for withdrawing it", why)
+  tab.click("Withdraw the request")
 }
 
 // Saves a bill in home money that covers one request, and goes back to the board.

@@ -1,21 +1,12 @@
 import test_tabs { BrowserTab, css, open_tab, role, wait }
-import ./helpers { budgets_left, has_toast, pay_deposit, raise, restore_text, titles }
+import ./helpers {
+  begin_withdrawing, budgets_left, has_toast, pay_deposit, raise, restore_text, titles, withdraw,
+}
 
 with test_tabs
 
 const outboard = "Ambulance boat outboard"
 const reason = "Reason for withdrawing it"
-
-// These two start from a request's sheet, and leave it open.
-fn begin_withdrawing(tab: BrowserTab) {
-  for label in ["More for this request", "Withdraw"] { tab.click(label) }
-}
-
-fn withdraw(tab: BrowserTab, why: Str = "Supplier has no stock") {
-  begin_withdrawing(tab)
-  tab.type(reason, why)
-  tab.click("Withdraw the request")
-}
 
 fn sample_without(title: Str) -> BrowserTab {
   tab = open_tab("/")
