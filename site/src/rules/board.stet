@@ -10,6 +10,7 @@ import ./bills { Bill }
 import ./costs { Bills }
 import ./invoices { Invoice, Payment }
 import ./money { Amount, Currency, Money, Rate, Rates }
+import ./offers
 import ./policy { Band, Days, Margin, Policy, starting_policy }
 import ./refusals { Refusal }
 import ./requests { Details, Name, Quote, Request }
@@ -61,6 +62,7 @@ pub type Board {
   claim every method { keeps_records(old self, self) }
   claim every method { withdraws_on_record(old self, self) }
   claim every method { keeps_withdrawn(old self, self) }
+  claim every method { keeps_rankings(old self, self) }
   claim every method { @last_request <= max(old @last_request, highest_number) }
   claim every method { keeps_values_on_bills(old self, self) }
 

@@ -103,6 +103,16 @@ spec fn keeps_withdrawn(was: Board, now: Board) -> Bool {
   every id, before in was.requests { before.stage != :withdrawn or now.requests.get(id) == before }
 }
 
+// A request's quotes keep the amounts, the order and the badge that they had just before it was
+// ordered or withdrawn, unless it's sent back.
+spec fn keeps_rankings(was: Board, now: Board) -> Bool {
+  every id, request in now.requests {
+    if request.stage.is_decided() and was.requests.get(id) is some(before) {
+      offers.ranking(request, now.rates) == offers.ranking(before, was.rates)
+    }
+  }
+}
+
 spec fn keeps_requests(was: Board, now: Board) -> Bool {
   every id, _ in was.requests { now.requests.has(id) }
 }

@@ -14,6 +14,9 @@ pub table Stage | label: Str  | is_placed: Bool {
   withdrawn     | "Withdrawn" | false
 }
 
+// Whether it's too late to choose among its quotes.
+pub fn Stage.is_decided(self) -> Bool { @is_placed or self == :withdrawn }
+
 // The stages that a request can be moved through, each of which has a column.
 pub const board_stages: List<Stage> = [:quoted, :approved, :ordered, :shipped, :received]
 

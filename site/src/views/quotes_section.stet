@@ -1,8 +1,7 @@
 // A request's quotes, compared by what each would cost delivered.
 import icons { Icon }
 import ../rules/cards { Card }
-import ../rules/costs
-import ../rules/requests { Quote }
+import ../rules/offers { Offer, ranking }
 import ../store
 import ./request_forms { NewQuoteForm, QuoteForm }
 import ./show
@@ -11,8 +10,7 @@ type Editing = nothing | new_quote | quote(supplier: Text)
 
 pub view QuotesSection(card: Card) {
   var editing = Editing.nothing
-  live ranked = card.request.quotes()
-    .sorted_by(quote => (costs.quoted(quote, store.current.rates), quote.supplier[..]))
+  live ranked = ranking(card.request, store.current.rates)
 
   <section class="quotes">
     <header>
@@ -29,19 +27,19 @@ pub view QuotesSection(card: Card) {
       }
     </header>
     <ul class="lines">
-      for rank, quote in @ranked key quote.supplier {
+      for rank, offer in @ranked.offers key offer.quote.supplier {
         <QuoteLine
           card={card}
-          quote={quote}
-          is_lowest={rank == 0 and @ranked.size > 1}
-          on.revise={@editing = :quote(quote.supplier)}
+          offer={offer}
+          is_lowest={rank == 0 and @ranked.has_lowest}
+          on.revise={@editing = :quote(offer.quote.supplier)}
         />
       }
     </ul>
     match @editing {
       :nothing => {}
       :new_quote => <NewQuoteForm request={card.request} on.close={@editing = :nothing}/>
-      :quote(supplier) => if @ranked.first_where(quote => quote.supplier == supplier)
+      :quote(supplier) => if card.request.quotes().first_where(quote => quote.supplier == supplier)
           is some(quote) {
         <QuoteForm request={card.request} saved={quote} on.close={@editing = :nothing}/>
       }
@@ -49,7 +47,8 @@ pub view QuotesSection(card: Card) {
   </section>
 }
 
-view QuoteLine(card: Card, quote: Quote, is_lowest: Bool, on.revise) {
+view QuoteLine(card: Card, offer: Offer, is_lowest: Bool, on.revise) {
+  quote = offer.quote
   is_chosen = quote == card.request.chosen
 
   <li>
@@ -88,6 +87,6 @@ view QuoteLine(card: Card, quote: Quote, is_lowest: Bool, on.revise) {
         </button>
       </span>
     }
-    <span class="amount">{show.home(costs.quoted(quote, store.current.rates))}</span>
+    <span class="amount">{show.home(offer.cost)}</span>
   </li>
 }
