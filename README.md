@@ -223,8 +223,14 @@ The limits on what's entered, and that a new table has no blank names, are **che
 - **A withdrawn request costs 0, and counts as withdrawn.** It's in no column, split flag or "Still
   unpaid". It stays in the register, and opens and prints from there. Nothing changes or deletes it,
   so its budget can't be deleted either. Undo brings it back. Its sheet shows its signatures as they
-  stood at the cost that it had, and its quotes at today's rates. Earlier versions can't read a
-  board that has one.
+  stood at the cost that it had. Earlier versions can't read a board that has one.
+- **An order's quotes keep the home amounts, the ranking and the badge of the day it was placed,**
+  even if it's withdrawn, and its sheet gives that day. A request that's withdrawn before it's
+  ordered keeps those of its withdrawal. One that's sent back to Approved or Quoted follows the
+  board's rates again.
+- **Where an earlier version didn't record those,** the quotes have no badge, and the sheet says
+  that they're at today's rates. Withdrawing such an order records none. If an earlier version saves
+  the board, as in a tab that was left open, it drops any that were recorded.
 - **Withdrawing is refused while a payment to the supplier stands, or a bill lists the request.** At
   a cost of 0, money that has left the bank would drop out of its budget, or a bill's shares would
   no longer add up to it. Take the payment back, or the request off the bill, first. For the same

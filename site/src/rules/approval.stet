@@ -58,7 +58,8 @@ pub proof fn checks_follow_the_route(request: Request, cost: Money, policy: Poli
 
 pub proof fn covers_any_lower_cost(was: Request, now: Request, cost: Money, policy: Policy) {
   claim if may_be_ordered(was, cost, policy)
-      and now == Request { ..was, stage: now.stage, history: now.history } {
+      and now
+        == Request { ..was, stage: now.stage, comparison: now.comparison, history: now.history } {
     every lower: Money {
       if lower <= cost {
         has_quotes(now, lower, policy) and has_signatures(now, lower, policy)

@@ -50,6 +50,7 @@ pub type Board {
 
   // A board holds nothing that the page would refuse, even if it came from a backup.
   claim every _, request in @requests { request.is_sound() }
+  claim every _, request in @requests { request.has_sound_comparison() }
   claim every _, bill in @bills { bill.is_sound() }
   claim not @ministry.is_blank() and @policy.has_names() and not @rates.foreign.has(@rates.home)
 
@@ -161,6 +162,12 @@ pub fn Board.take_step(edit self, id: Int, step: Step, today: time.Date) {
       and steps.marks_as_told((old @requests)[id], @requests[id], step)
   }
 
+  claim if succeeds
+      and @requests[id].stage.is_decided()
+      and not (old @requests)[id].stage.is_decided() {
+    @requests[id].comparison?.day == today
+  }
+
   // An order takes any payment that fits its invoice.
   claim if step is :pay(payment) and (old @requests).get(id) is some(was) {
     succeeds == (was.stage.is_placed and was.invoice().takes(payment, today))
@@ -197,6 +204,7 @@ pub fn Board.take_step(edit self, id: Int, step: Step, today: time.Date) {
   if request.stage == :withdrawn { @check_is_on_no_bill(id) }
   check_fits(request, @budgets, @rates)
   approval.review(edit request, @cost_of(request), @policy, today)
+  offers.follow_stage(edit request, @requests[id].stage, @rates, today)
   prove fits(request, @budgets, @rates) and request.is_sound()
   proof costs.placing_raises_no_cost(@requests[id], request, @bills, @rates)
   proof approval.covers_any_lower_cost(@requests[id], request, @cost_of(@requests[id]), @policy)

@@ -1,5 +1,5 @@
 import ./fixtures { approve, clinic, details, nzd_bill, nzd_quote, nzd_rate, payment, today }
-import ./requests { Entry, Stage, Withdrawal }
+import ./requests { Comparison, Entry, Stage, Withdrawal }
 import ./sample { sample_board }
 
 // Request 1 costs 2,000 and 800 of estimated freight, and is approved for 2,940.
@@ -140,8 +140,14 @@ test "a withdrawn request keeps its record, and takes no further change" {
     event: :withdrawn(Withdrawal { reason: "No stock", stage, cost: 2800 }),
   }
 
-  expect board.requests[1]
-    == Request { ..was, stage: :withdrawn, approved_cost: 0, history: was.history + [entry] }
+  comparison = Comparison { day: today, amounts: [2800] }
+  expect board.requests[1] == Request {
+    ..was,
+    stage: :withdrawn,
+    approved_cost: 0,
+    comparison,
+    history: was.history + [entry],
+  }
 
   withdrawn = copy board
   changes: List<Change> = Stage.all.map(to => Change.take_step(1, :move(to))) + [

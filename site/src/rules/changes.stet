@@ -104,11 +104,13 @@ spec fn keeps_withdrawn(was: Board, now: Board) -> Bool {
 }
 
 // A request's quotes keep the amounts, the order and the badge that they had just before it was
-// ordered or withdrawn, unless it's sent back.
+// ordered or withdrawn, unless it's sent back. If those weren't recorded, none are made up later.
 spec fn keeps_rankings(was: Board, now: Board) -> Bool {
   every id, request in now.requests {
     if request.stage.is_decided() and was.requests.get(id) is some(before) {
-      offers.ranking(request, now.rates) == offers.ranking(before, was.rates)
+      (not before.stage.is_decided() or request.comparison == before.comparison)
+        and (before.lacks_comparison()
+          or offers.ranking(request, now.rates) == offers.ranking(before, was.rates))
     }
   }
 }

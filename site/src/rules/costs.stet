@@ -198,7 +198,8 @@ pub proof fn rates_change_only_unpaid_amounts(
 // An approved request can be moved straight to Received, where its cost may be another one.
 pub proof fn placing_raises_no_cost(was: Request, now: Request, bills: Bills, rates: Rates) {
   claim if was.stage == :approved
-      and now == Request { ..was, stage: now.stage, history: now.history }
+      and now
+        == Request { ..was, stage: now.stage, comparison: now.comparison, history: now.history }
       and delivered(was, bills, rates) returns before
       and delivered(now, bills, rates) returns after {
     after <= before

@@ -35,10 +35,14 @@ pub data Invoice {
   paid: List<Paid> = [],
 }
 
+// `held` is what it came to in home cents, once its purchase is ordered or withdrawn.
+pub data Tender { coin: Coin, price: Int, freight: Int, held: Int? = none }
+
 pub data Ledger {
   millionths: Map<Coin, Int> = Map(),
   purchases: Map<Int, Purchase> = Map(),
   invoices: Map<Int, Invoice> = Map(),
+  tenders: Map<(Int, Text), Tender> = Map(),  // By purchase and supplier.
 }
 
 const thresholds = [500_000, 2_000_000, 7_500_000]
@@ -172,4 +176,17 @@ pub fn Ledger.return_outgrown(edit self) -> List<Int> {
   }
 
   ids
+}
+
+pub fn Ledger.tendered(self, id: Int, supplier: Text) -> Int {
+  Tender { coin, price, freight, held } = @tenders[(id, supplier)]
+  held else (@at_home(price, coin) + @at_home(freight, coin))
+}
+
+pub fn Ledger.hold_tenders(edit self) {
+  for (id, supplier) in @tenders.keys() {
+    is_held = @purchases.has(id) and @standing(id) != :reserved
+    held = if is_held { some(@tendered(id, supplier)) } else { none }
+    @tenders[(id, supplier)].held = held
+  }
 }

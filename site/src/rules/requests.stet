@@ -48,6 +48,9 @@ pub data Waiver is Json { reason: Name, held: Int, required: Int }
 // Why a purchase fell through, with the stage and the delivered cost that its request had.
 pub data Withdrawal is Json { reason: Reason, stage: Stage, cost: Money }
 
+// What each of a request's `quotes()` came to in home money, on the day that it was decided.
+pub data Comparison is Json { day: time.Date, amounts: List<Money> }
+
 pub type Event =
   | signed(signer: Text, up_to: Money)
   | unsigned(signer: Text)
@@ -82,6 +85,7 @@ pub data Request {
   payments: List<Payment> = [],       // To the supplier, in the order that they were recorded.
   is_freight_invoiced: Bool = false,  // Whether the supplier's invoice has the quoted freight too.
   expects_freight_bill: Bool = true,
+  comparison: Comparison? = none,
   history: List<Entry> = [],
 }
 
@@ -166,6 +170,14 @@ pub fn Request.is_sound(self) -> Bool {
     and are_on_record(@payments, @is_freight_invoiced, @invoice_events())
     and (@stage == :withdrawn) == (@withdrawal() is not none)
 }
+
+pub fn Request.has_sound_comparison(self) -> Bool {
+  kept = @comparison else return true
+  @stage.is_decided() and kept.amounts.size == @quote_count() and kept.amounts.all(it => it >= 0)
+}
+
+// Whether an earlier version ordered or withdrew it, and so didn't record how its quotes compared.
+pub fn Request.lacks_comparison(self) -> Bool { @stage.is_decided() and @comparison is none }
 
 pub fn Request.withdrawal(self) -> Withdrawal? {
   @history.filter_map(entry => if entry.event is :withdrawn(given) { given } else { none }).last()
@@ -283,6 +295,7 @@ pub spec fn Request.is_withdrawal_of(self, was: Request, cost: Money) -> Bool {
       stage: :withdrawn,
       approved_cost: 0,
       is_freight_invoiced: false,
+      comparison: @comparison,
       history: @history,
     }
     and @history.starts_with(was.history)

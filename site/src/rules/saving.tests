@@ -118,6 +118,13 @@ test "a backup's withdrawals have to be those in its histories" {
   )
 }
 
+test "a backup's comparison has an amount for each quote, of a request that's decided" {
+  (id, count, cents, is_fair) =
+    each((3, 1, 0, true), (3, 0, 0, false), (3, 2, 0, false), (3, 1, -1, false), (2, 1, 0, false))
+  kept = requests.Comparison { day: today, amounts: List.filled(count, Money.units(cents)) }
+  expect is_accepted_after(id, request => request.comparison = copy kept) == is_fair
+}
+
 test "a backup can't list a signer twice, or lead to a number below 1" {
   expect not is_accepted_after(2, hose => hose.signatures.push(copy hose.signatures[0]))
   expect Board.from_stand_in(Saved { ..clinic().stand_in(), last_request: -1 }) is none

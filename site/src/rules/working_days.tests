@@ -8,8 +8,9 @@ import ./cards { cards_of }
 import ./effects { effects_of, unpaid_in }
 import ./fixtures { clinic, details, nzd_bill, payment, today }
 import ./invoices { Payment }
-import ./ledger { Coin, Invoice, Ledger, Paid, Purchase, level_of, signed_for }
+import ./ledger { Coin, Invoice, Ledger, Paid, Purchase, Tender, level_of, signed_for }
 import ./money { Foreign, Money, Ratio }
+import ./offers { ranking }
 import ./outgoings { outgoings_of }
 import ./refusals { Refusal }
 import ./requests { Quote, Stage }
@@ -42,6 +43,11 @@ fn quote_for(supplier: Str, purchase: Purchase) -> Quote {
   Quote { supplier, currency: purchase.coin.code, price, freight }
 }
 
+fn Office.note_tender(edit self, id: Int, supplier: Text, offered: Purchase) {
+  Purchase { coin, price, freight, .. } = offered
+  @ledger.tenders[(id, supplier)] = Tender { coin, price, freight }
+}
+
 fn Office.some_purchase(edit self) -> Purchase {
   (budget, coin) = (@pick([1, 2]), @pick(Coin.all))
   Purchase { budget, coin, price: @some_cents(), freight: @some_cents() }
@@ -50,8 +56,11 @@ fn Office.some_purchase(edit self) -> Purchase {
 fn Office.raise(edit self) {
   purchase = @some_purchase()
   id = @board.add_request(details("Pump", budget: purchase.budget), quote_for("Kiwi", purchase))
+  @note_tender(id, "Kiwi", purchase)
   for supplier in ["Moa", "Tui"] {
-    _ = @step(id, true, :add_quote(quote_for(supplier, @some_purchase())))
+    other = @some_purchase()
+    _ = @step(id, true, :add_quote(quote_for(supplier, other)))
+    @note_tender(id, supplier, other)
   }
 
   @ledger.purchases[id] = purchase
@@ -62,6 +71,7 @@ fn Office.revise(edit self, id: Int) {
   is_quoted = @ledger.purchases[id].stage == :quoted
   if not @step(id, is_quoted, :revise_quote("Kiwi", quote_for("Kiwi", revised))) { return }
   _ = @step(id, true, :describe(details("Pump", budget: revised.budget)))
+  @note_tender(id, "Kiwi", revised)
   @ledger.purchases[id] = revised
 }
 
@@ -236,6 +246,10 @@ fn expect_same_figures(board: Board, ledger: Ledger) {
     expect card.request.approved_cost.units == purchase.approved
     expect card.route.level == level_of(ledger.cost(id))
     expect card.is_overrun() == (ledger.is_ordered(id) and ledger.cost(id) > purchase.approved)
+    suppliers: List<Text> = ["Kiwi", "Moa", "Tui"]
+    expect ranking(card.request, board.rates).offers
+        .map(it => (it.cost.units, Text(it.quote.supplier)))
+      == suppliers.map(supplier => (ledger.tendered(id, supplier), supplier)).sorted()
   }
 
   for line in lines_for(board.budgets, cards) {
@@ -266,6 +280,7 @@ test "every card and budget agrees with a plain ledger" (seed: u64) {
     before = copy office.board
     office.do_something()
     returned = office.ledger.return_outgrown()
+    office.ledger.hold_tenders()
     expect_same_figures(office.board, office.ledger)
     announced = effects_of(before, office.board).filter(effect => effect.outcome == :returned)
     expect announced.map(effect => effect.id) == returned

@@ -2,7 +2,8 @@ import test_tabs { BrowserTab, css, open_tab }
 import ../rules/fixtures
 import ../rules/sample { sample_board }
 import ./helpers {
-  budgets_left, has_toast, parts, pay_deposit, raise, restore_text, submit_request, titles,
+  budgets_left, has_toast, lowest, parts, pay_deposit, quotes, raise, restore_text, submit_request,
+  titles, withdraw,
 }
 
 with test_tabs
@@ -266,6 +267,23 @@ test "a board from before comparisons were recorded opens with every figure as i
   ]
   expect budgets_left(tab)
     == ["T$52,142.11 left", "T$24,775.20 left", "T$12,340.50 left", "T$17,959.00 left"]
+}
+
+test "an order from then has no badge and says that it's at today's rates, even once withdrawn" {
+  tab = open_earlier(sample_backup, each(true, false))
+  tab.click("Maternity ward beds")
+  expect lowest(tab) == ["Westcoast Hospital Co."]
+  for label in ["Close", "Ambulance boat outboard"] { tab.click(label) }
+  if each(true, false) {
+    tab.click("Mark as shipped")
+    withdraw(tab)
+  }
+
+  expect quotes(tab)
+    == ["Setouchi Marine T$22,041.00", "Bay Outboards T$23,406.00", "Reef Marine T$24,045.00"]
+  expect lowest(tab).is_empty()
+  expect tab.texts(css(".quotes .hint"))
+    == ["These amounts are at today's rates. They weren't recorded when it was ordered."]
 }
 
 fn sample_numbered_to(last: Int) -> Text {

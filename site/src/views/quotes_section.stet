@@ -1,7 +1,9 @@
 // A request's quotes, compared by what each would cost delivered.
 import icons { Icon }
+import locale
 import ../rules/cards { Card }
 import ../rules/offers { Offer, ranking }
+import ../rules/requests { Request }
 import ../store
 import ./request_forms { NewQuoteForm, QuoteForm }
 import ./show
@@ -36,6 +38,7 @@ pub view QuotesSection(card: Card) {
         />
       }
     </ul>
+    if card.request.stage.is_decided() { <p class="hint">{rates_note(card.request)}</p> }
     match @editing {
       :nothing => {}
       :new_quote => <NewQuoteForm request={card.request} on.close={@editing = :nothing}/>
@@ -45,6 +48,16 @@ pub view QuotesSection(card: Card) {
       }
     }
   </section>
+}
+
+fn rates_note(request: Request) -> Text {
+  last_stage = request.withdrawal()?.stage else request.stage
+  decided = if last_stage.is_placed { "ordered" } else { "withdrawn" }
+  if request.comparison is some(kept) {
+    "These amounts are at the rates of {locale.date(kept.day)}, when it was {decided}."
+  } else {
+    "These amounts are at today's rates. They weren't recorded when it was {decided}."
+  }
 }
 
 view QuoteLine(card: Card, offer: Offer, is_lowest: Bool, on.revise) {
