@@ -1,5 +1,5 @@
 import test_tabs { BrowserTab, css, open_tab, role }
-import ./helpers { has_toast, titles }
+import ./helpers { has_toast, pay, raise_from, take_toasts, titles }
 
 with test_tabs
 
@@ -167,4 +167,65 @@ test "a bill takes today's values when it gains a request, or has been saved sha
 
   tab.click("Save bill")
   expect newest_shares(tab) == ["T$655.52", "T$344.48"]
+}
+
+// The pump's price was meant to be 3,000, as the pipes' is. It leaves the bills showing.
+fn cargo_with_a_mistyped_price() -> BrowserTab {
+  tab = open_tab("/")
+  for (title, price) in [("Pump", "30000"), ("Pipes", "3000")] {
+    raise_from(tab, "{title} Co.", title, price)
+    tab.click("Close")
+  }
+
+  for label in ["Shipping bills", "New bill"] { tab.click(label) }
+  tab.type("Voyage or invoice", "Cargo")
+  tab.type("Amount", "2200")
+  tab.type("Share it out", "By value of the goods")
+  for request in ["PR-011 Pump", "PR-012 Pipes"] {
+    tab.type("Requests on this bill", request)
+    tab.click(role(:option, request))
+  }
+
+  for label in ["Amount", "Save bill"] { tab.click(label) }
+  tab
+}
+
+// Returns the warnings, and goes back to the bills.
+fn correct_the_price(tab: BrowserTab) -> List<Text> {
+  for label in ["Board", "Pump", "Edit quote from Pump Co."] { tab.click(label) }
+  tab.type("Price", "3000")
+  tab.click("Save quote")
+  warnings = take_toasts(tab)
+  for label in ["Close", "Shipping bills"] { tab.click(label) }
+  warnings
+}
+
+const stale = "The price of PR-011 has changed, but not its value on the bill “Cargo”."
+
+test "a corrected price gets a warning, and its bill takes today's values only when it's told to" {
+  set_time_limit(2m)
+  tab = cargo_with_a_mistyped_price()
+  expect correct_the_price(tab) == ["{stale} Edit the bill to use today's values."]
+  expect newest_shares(tab) == ["T$2,000.00", "T$200.00"]
+  for label in ["Edit Cargo", "Use today's values"] { tab.click(label) }
+  expect tab.texts(css(".covered .amount")) == ["T$1,100.00", "T$1,100.00"]
+  expect tab.texts(css(".effects small")) == ["T$5,000.00 → T$4,100.00", "T$3,200.00 → T$4,100.00"]
+  tab.click("Cancel")
+  expect newest_shares(tab) == ["T$2,000.00", "T$200.00"]
+  for label in ["Edit Cargo", "Save bill"] { tab.click(label) }
+  expect newest_shares(tab) == ["T$2,000.00", "T$200.00"]
+  for label in ["Edit Cargo", "Use today's values", "Save bill"] { tab.click(label) }
+  expect newest_shares(tab) == ["T$1,100.00", "T$1,100.00"]
+  tab.click("Board")
+  expect tab.texts(css(".stage-quoted .cost"))[3] == "T$4,100.00 reserved"
+  expect tab.texts(css(".stage-quoted .route"))[3] == "Small purchase route"
+}
+
+test "a paid bill is named in the warning too, and keeps its shares" {
+  set_time_limit(2m)
+  tab = cargo_with_a_mistyped_price()
+  pay(tab, "Cargo", [])
+  expect correct_the_price(tab) == ["{stale} The bill has a payment, so it can't be edited."]
+  expect not tab.is_visible("Edit Cargo") and tab.is_visible("Edit Wharf storage, 9 days")
+  expect tab.texts(css(".bill:nth-child(3) .amount")) == ["T$2,000.00", "T$200.00"]
 }
