@@ -1,5 +1,6 @@
 import test_tabs { BrowserTab, css, open_tab, role }
-import ./helpers { has_toast, pay, raise_from, take_toasts, titles }
+import ../rules/fixtures { clinic, details, nzd_bill, nzd_quote, payment, today }
+import ./helpers { has_toast, open_board, pay, raise_from, take_toasts, titles }
 
 with test_tabs
 
@@ -228,4 +229,72 @@ test "a paid bill is named in the warning too, and keeps its shares" {
   expect correct_the_price(tab) == ["{stale} The bill has a payment, so it can't be edited."]
   expect not tab.is_visible("Edit Cargo") and tab.is_visible("Edit Wharf storage, 9 days")
   expect tab.texts(css(".bill:nth-child(3) .amount")) == ["T$2,000.00", "T$200.00"]
+}
+
+// Of these, just Duty and Levy share the pump by value, and Levy is partly paid.
+fn pump_among_bills() -> Board {
+  var board = clinic()
+  for title in ["Pump", "Hose"] {
+    _ = board.add_request(details(title), nzd_quote("Kiwi", 100))
+  }
+
+  in_paanga = requests.Quote { ..nzd_quote("Local", 100), currency: "TOP" }
+  for quote in [nzd_quote("Dear", 300), nzd_quote("Alike", 100, freight: 9), in_paanga] {
+    board.take_step(1, :add_quote(quote), today)
+  }
+
+  (both, hose) = (nzd_bill(60, [(1, 1), (2, 1)]), nzd_bill(60, [(2, 1)]))
+  for id, bill in [
+    Bill { ..both, name: "Levy", basis: :value },
+    Bill { ..both, name: "Voyage", basis: :weight },
+    Bill { ..both, name: "Storage", basis: :equal },
+    Bill { ..hose, name: "Hose duty", basis: :value },
+    Bill { ..both, name: "Duty", basis: :value },
+  ] {
+    board.save_bill(id, bill, today)
+  }
+
+  board.pay_bill(0, payment(1, 2), today)
+  board
+}
+
+// `share` is the pump's of the duty at today's values, which is T$60.00 if its price is the same.
+data Requoting { press: Text, entry: (Text, Text)? = none, share: Text }
+
+const requotings: List<Requoting> = [
+  Requoting { press: "Edit quote from Kiwi", entry: ("Price", "0"), share: "T$0.00" },
+  Requoting { press: "Edit quote from Kiwi", entry: ("Currency", "TOP"), share: "T$40.00" },
+  Requoting { press: "Choose Dear", share: "T$90.00" },
+  Requoting { press: "Choose Local", share: "T$40.00" },
+  Requoting { press: "Choose Alike", share: "T$60.00" },
+  Requoting { press: "Edit quote from Kiwi", entry: ("Estimated freight", "5"), share: "T$60.00" },
+  Requoting { press: "Edit quote from Dear", entry: ("Price", "5"), share: "T$60.00" },
+]
+
+test "whatever is done to the quotes, just the bills that are left with an old value are named" {
+  set_time_limit(5m)
+  requoting = each(requotings)
+  tab = open_board(pump_among_bills())
+  for label in ["Pump", requoting.press] { tab.click(label) }
+  if requoting.entry is some((field, text)) {
+    tab.type(field, text)
+    tab.click("Save quote")
+  }
+
+  warning = "The price of PR-001 has changed, but not its value on the bill"
+  expected: List<Text> = if requoting.share == "T$60.00" {
+    []
+  } else {
+    [
+      "{warning} “Duty”. Edit the bill to use today's values.",
+      "{warning} “Levy”. The bill has a payment, so it can't be edited.",
+    ]
+  }
+
+  expect take_toasts(tab) == expected
+  for label in ["Close", "Shipping bills", "Edit Duty", "Use today's values", "Save bill"] {
+    tab.click(label)
+  }
+
+  expect newest_shares(tab)[0] == requoting.share
 }

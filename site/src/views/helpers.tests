@@ -1,5 +1,14 @@
 // Steps and readings that the page's tests share.
-import test_tabs { BrowserTab, css, role, wait }
+import json
+import test_tabs { BrowserTab, css, open_tab, role, wait }
+import ../rules/board { Board }
+
+pub fn open_board(board: Board) -> BrowserTab {
+  tab = open_tab("/")
+  tab.store(:unsent, "board", json.encode(board))
+  tab.reload()
+  tab
+}
 
 pub fn titles(tab: BrowserTab, stage: Str) -> List<Text> { tab.texts(css(".stage-{stage} h3")) }
 

@@ -1,16 +1,9 @@
 import json
 import test_tabs { BrowserTab, open_tab }
 import ../rules/fixtures { approve, clinic, details, nzd_quote, payment, today }
-import ./helpers { restore_text, set_rate, take_toasts }
+import ./helpers { open_board, restore_text, set_rate, take_toasts }
 
 with test_tabs
-
-fn open_board(board: Board) -> BrowserTab {
-  tab = open_tab("/")
-  tab.store(:unsent, "board", json.encode(board))
-  tab.reload()
-  tab
-}
 
 fn undo(tab: BrowserTab) -> List<Text> {
   _ = take_toasts(tab)
