@@ -106,7 +106,8 @@ whole board. So they can remove a payment or an order, or bring back a withdrawn
   to its supplier, and is on no bill. It keeps its number, details, quotes, signatures and history,
   which gains the reason, with the stage and the cost that it had.
 - **Nothing changes or deletes a withdrawn request,** so it's never approved or ordered afterward.
-- **A bill keeps its requests' values** while it's shared by value among the same requests.
+- **A bill keeps its requests' values** while it's shared by value among the same requests, unless
+  it's that bill that's saved with "Use today's values".
 - **Adding a currency doesn't move the rates' date,** unless there's none yet.
 - **No request is deleted as a side effect,** and no bill, budget, rate or table is changed as one.
 
@@ -236,7 +237,10 @@ The limits on what's entered, and that a new table has no blank names, are **che
   no longer add up to it. Take the payment back, or the request off the bill, first. For the same
   reason, a withdrawn request can't be put on a bill.
 - **A bill that's shared by value** takes the goods' values afresh only when it's saved with a
-  request added or removed, or after it has been saved shared another way.
+  request added or removed, after it has been saved shared another way, or after "Use today's
+  values" is pressed in its form.
+- **A new price or currency on a chosen quote,** by editing it or choosing another, brings a warning
+  for each bill that shares the request by value, even one that has a payment and can't be edited.
 - **A canceled order's freight stays reserved** with the rest of the request, even if it's paid.
 - **"Last updated"** is the day that a rate was last entered again. Adding a currency leaves it
   alone, unless there's no date yet.

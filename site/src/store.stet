@@ -8,8 +8,9 @@ import widgets/toasts
 import ./rules/board { Board, Change }
 import ./rules/budgets { lines_for }
 import ./rules/cards { Card, cards_of }
-import ./rules/effects { effects_of }
+import ./rules/effects { effects_of, requoted }
 import ./rules/refusals { Refusal }
+import ./rules/requests { number_for }
 import ./rules/sample { sample_board }
 import ./rules/splits { find_splits, newest_first }
 import ./rules/steps { Step }
@@ -81,6 +82,7 @@ pub fn change_together(changes: [Change]) -> ignorable Bool {
 
   if not is_saved { return false }
   announce_effects(before)
+  for id in requoted(before, @current) { warn_of_old_values(id) }
   if before != @current { @history.record(version_of(before)) }
   true
 }
@@ -135,6 +137,23 @@ fn announce_effects(before: Board) {
   if not overran.is_empty() {
     toasts.show(
       "Already ordered, and now over approval: {locale.list(overran)}.",
+      kind: :warning,
+      duration: 10s,
+    )
+  }
+}
+
+fn warn_of_old_values(id: Int) {
+  for _, bill in @current.bills {
+    if bill.basis != :value or not bill.covers(id) { continue }
+    advice = if bill.payments.is_empty() {
+      "Edit the bill to use today's values."
+    } else {
+      "The bill has a payment, so it can't be edited."
+    }
+
+    toasts.show(
+      "The price of {number_for(id)} has changed, but not its value on the bill “{bill.name}”. {advice}",
       kind: :warning,
       duration: 10s,
     )

@@ -9,6 +9,7 @@ pub type Change =
   | remove_request(id: Int)
   | arrange(ids: List<Int>)
   | save_bill(id: Int?, bill: Bill)
+  | revalue_bill(id: Int, bill: Bill)
   | pay_bill(id: Int, payment: Payment)
   | take_back_bill_payment(id: Int, at: Int)
   | remove_bill(id: Int)
@@ -28,7 +29,9 @@ pub fn Board.apply(edit self, change: Change, today: time.Date) {
   claim change is :save_budget(_, _) | :remove_budget(_) or @budgets == old @budgets
   claim change is :set_rates(_) or @rates == old @rates
   claim change is :replace_band(_, _) | :set_allowances(_, _) or @policy == old @policy
+  claim change is :revalue_bill(_, _) or keeps_values_on_bills(old self, self)
   claim change is :save_bill(_, _)
+      | :revalue_bill(_, _)
       | :pay_bill(_, _)
       | :take_back_bill_payment(_, _)
       | :remove_bill(_)
@@ -46,6 +49,10 @@ pub fn Board.apply(edit self, change: Change, today: time.Date) {
       and steps.marks_as_told((old @requests)[id], @requests[id], step)
   }
 
+  claim if change is :revalue_bill(id, _) {
+    every other: Int { other == id or @bills.get(other) == (old @bills).get(other) }
+  }
+
   claim if change is :pay_bill(id, payment) {
     if fails { @bills == old @bills } else { adds_payment(old self, self, id, payment) }
   }
@@ -60,6 +67,7 @@ pub fn Board.apply(edit self, change: Change, today: time.Date) {
     :remove_request(id) => @remove_request(id)
     :arrange(ids) => @arrange(ids)
     :save_bill(id, bill) => @save_bill(id else @unused_bill_id(), bill, today)
+    :revalue_bill(id, bill) => @revalue_bill(id, bill, today)
     :pay_bill(id, payment) => @pay_bill(id, payment, today)
     :take_back_bill_payment(id, at) => @take_back_bill_payment(id, at, today)
     :remove_bill(id) => @remove_bill(id, today)

@@ -65,7 +65,7 @@ pub type Board {
   claim every method { keeps_withdrawn(old self, self) }
   claim every method { keeps_rankings(old self, self) }
   claim every method { @last_request <= max(old @last_request, highest_number) }
-  claim every method { keeps_values_on_bills(old self, self) }
+  claim every method except [apply, revalue_bill] { keeps_values_on_bills(old self, self) }
 
   // Payments are in home money. The exceptions claim just what they do to one.
   claim every method { @rates.home == old @rates.home }
@@ -80,9 +80,14 @@ pub type Board {
   claim every method except [apply, save_budget, remove_budget] { @budgets == old @budgets }
   claim every method except [apply, set_rates] { @rates == old @rates }
   claim every method except [apply, set_policy] { @policy == old @policy }
-  claim every method except [apply, save_bill, pay_bill, take_back_bill_payment, remove_bill] {
-    @bills == old @bills
-  }
+  claim every method except [
+    apply,
+    save_bill,
+    revalue_bill,
+    pay_bill,
+    take_back_bill_payment,
+    remove_bill,
+  ] { @bills == old @bills }
 
 // No money can go missing by way of a budget, a request or a rate that isn't there.
 fn is_complete(
@@ -238,14 +243,28 @@ pub fn Board.save_bill(edit self, id: Int, bill: Bill, today: time.Date) {
 
   claim every other: Int { other == id or @bills.get(other) == (old @bills).get(other) }
 
+  @check_may_save(id, bill)
+  @bills[id] = bill.replacing(@bills.get(id))
+  review_all(edit @requests, @bills, @rates, @policy, today)
+}
+
+// Saves the bill with the values that it's given, in place of those that it had.
+pub fn Board.revalue_bill(edit self, id: Int, bill: Bill, today: time.Date) {
+  claim if fails { identical(self, old self) } else { @bills.get(id) == bill }
+  claim every other: Int { other == id or @bills.get(other) == (old @bills).get(other) }
+
+  @check_may_save(id, bill)
+  @bills[id] = bill
+  review_all(edit @requests, @bills, @rates, @policy, today)
+}
+
+fn Board.check_may_save(self, id: Int, bill: Bill) {
   if @bills.get(id) is some(saved) { saved.invoice().check_is_unlocked() }
   bill.invoice().check_is_unlocked()
   if not bill.is_sound() { fail Refusal.unsound_bill }
   if not @rates.knows(bill.currency) { fail Refusal.no_rate }
   if not bill.lines.all(line => @requests.has(line.request)) { fail Refusal.gone }
   if lists_withdrawn(bill, @requests) { fail Refusal.withdrawn }
-  @bills[id] = bill.replacing(@bills.get(id))
-  review_all(edit @requests, @bills, @rates, @policy, today)
 }
 
 pub fn Board.pay_bill(edit self, id: Int, payment: Payment, today: time.Date) {

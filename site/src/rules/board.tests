@@ -78,6 +78,7 @@ test "a bill is locked while any payment stands, and can't be saved with one" {
   board.take_back_bill_payment(1, 0, today)
   expect board.bills[1].payments == [payment(70, 144)]
   expect board.save_bill(1, bill, today) fails Refusal.partly_paid
+  expect board.revalue_bill(1, bill, today) fails Refusal.partly_paid
   expect board.remove_bill(1, today) fails Refusal.partly_paid
   board.take_back_bill_payment(1, 0, today)
   expect board.remove_bill(1, today) succeeds

@@ -29,6 +29,15 @@ fn outcome_of(was: Card, now: Card) -> Outcome {
   if now.is_overrun() and not was.is_overrun() { :overran } else { :repriced }
 }
 
+// The requests whose chosen quote has another price or currency.
+pub fn requoted(before: Board, after: Board) -> List<Int> {
+  after.requests.keys().filter(id => {
+    was = before.requests.get(id)?.chosen else return false
+    now = after.requests[id].chosen
+    was.price != now.price or was.currency != now.currency
+  })
+}
+
 // How much of a currency is still to be paid, which is all that a change in its rate can reach.
 pub fn unpaid_in(currency: Currency, board: Board) -> Foreign {
   var unpaid: Foreign = 0

@@ -5,7 +5,7 @@ import time
 import widgets/combobox
 import widgets/toasts
 import ../rules/bills { Basis, Bill, Kind, Line, Lines, Measure, Quantity }
-import ../rules/board { Board }
+import ../rules/board { Board, Change }
 import ../rules/costs
 import ../rules/money { Currency, ForeignAmount }
 import ../rules/requests { Name, Request }
@@ -83,12 +83,19 @@ pub view BillForm(id: Int?, on.close) {
     new.currency.set(store.current.rates.home)
   })
 
-  live bill = @draft.value()?.bill(store.current)?.replacing(@saved)
+  var is_revalued = false
+  live as_entered = @draft.value()?.bill(store.current)
+  live bill = if @is_revalued { @as_entered } else { @as_entered?.replacing(@saved) }
+
+  fn saving(complete: Bill) -> Change {
+    if @is_revalued and id is some(known) { return :revalue_bill(known, complete) }
+    :save_bill(id, complete)
+  }
 
   fn save(entered: Entered?) {
     complete = entered?.bill(store.current)
       else return toasts.show("Choose the requests that this bill covers.", kind: :error)
-    if store.change(:save_bill(id, complete)) { on.close() }
+    if store.change(saving(complete)) { on.close() }
   }
 
   <FormDialog
@@ -103,7 +110,10 @@ pub view BillForm(id: Int?, on.close) {
         basis={@draft.basis.value() else :equal}
         bill={@bill}
       />
-      if @bill is some(complete) and with_bill(id, complete, @today) is some(proposed) {
+      if @saved?.basis == :value and @draft.basis.value() == :value {
+        <TodaysValues is_taken={edit @is_revalued}/>
+      }
+      if @bill is some(complete) and with_change(saving(complete), @today) is some(proposed) {
         <div class="preview">
           <h3>"What this would change"</h3><EffectsList proposed={proposed}/>
         </div>
@@ -113,10 +123,23 @@ pub view BillForm(id: Int?, on.close) {
   </FormDialog>
 }
 
-fn with_bill(id: Int?, bill: Bill, today: time.Date) -> Board? {
+fn with_change(change: Change, today: time.Date) -> Board? {
   var board = copy store.current
-  board.save_bill(id else board.unused_bill_id(), bill, today) catch _ { return none }
+  board.apply(change, today) catch _ { return none }
   board
+}
+
+view TodaysValues(edit is_taken: Bool) {
+  <div class="row">
+    <button type="button" class="small" on.click={@is_taken = true}>"Use today's values"</button>
+    <p class="hint" role="status">
+      if @is_taken {
+        "These shares go by today's values. Nothing changes until you save."
+      } else {
+        "The bill keeps its saved values while it covers the same requests."
+      }
+    </p>
+  </div>
 }
 
 view BillFields(edit draft: Draft<Entered?>) {

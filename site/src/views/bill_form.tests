@@ -298,3 +298,22 @@ test "whatever is done to the quotes, just the bills that are left with an old v
 
   expect newest_shares(tab)[0] == requoting.share
 }
+
+test "today's values take in a new rate too, and are offered only on a saved bill that has values" {
+  set_time_limit(2m)
+  tab = duty_before_a_new_rate()
+  for label in ["Edit Voyage 45", "Use today's values"] { tab.click(label) }
+  tab.type("Amount", "2000")
+  tab.click("Save bill")
+  expect newest_shares(tab) == ["T$1,311.03", "T$688.97"]
+  for (opener, basis) in [
+    ("Edit Voyage 45", "Equally"),
+    ("Edit Wharf storage, 9 days", "By value of the goods"),
+    ("New bill", "By value of the goods"),
+  ] {
+    tab.click(opener)
+    tab.type("Share it out", basis)
+    expect not tab.is_visible("Use today's values")
+    tab.click("Cancel")
+  }
+}
