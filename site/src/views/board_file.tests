@@ -1,4 +1,4 @@
-import test_tabs { BrowserTab, css, open_tab }
+import test_tabs { BrowserTab, css, open_tab, wait }
 import ../rules/fixtures
 import ../rules/sample { sample_board }
 import ./helpers {
@@ -143,6 +143,23 @@ test "numbers go on from the highest, however the last requests left the board" 
   for label in presses { tab.click(label) }
   tab.reload()
   expect not tab.is_visible("Rope") and raise(tab, "Buoy") == "PR-013"
+}
+
+// A tab that has worked on the sample, and downloaded a backup.
+fn open_backed_up() -> BrowserTab {
+  tab = open_tab("/")
+  for label in ["Theatre autoclave", "Place the order", "Close"] { tab.click(label) }
+  for label in ["Back up or start over", "Download a backup", "Close"] { tab.click(label) }
+  tab
+}
+
+test "a number that another tab gives out while a restore is asking isn't given out again" {
+  first = open_backed_up()
+  restore_text(first, first.downloads()[0].text())
+  expect raise(open_tab("/"), "Rope") == "PR-011"
+  wait(1s)
+  first.click("Replace it")
+  expect not first.is_visible("Rope") and raise(first, "Anchor") == "PR-012"
 }
 
 test "a new ministry's numbers start at 1, even after Undo and Redo" {
