@@ -162,6 +162,62 @@ test "a number that another tab gives out while a restore is asking isn't given 
   expect not first.is_visible("Rope") and raise(first, "Anchor") == "PR-012"
 }
 
+type Meanwhile =
+  | undo
+  | delete
+  | restore_too
+  | start_afresh
+  | start_other_ministry
+  | restore_other_ministry
+
+test "no number is given out twice, whatever another tab does during a restore" {
+  set_time_limit(10m)
+  (first, second) = (open_backed_up(), open_tab("/"))
+  backup = first.downloads()[0].text()
+  expect raise(second, "Buoy") == "PR-011"
+  wait(1s)
+  restore_text(first, backup)
+  expect raise(second, "Rope") == "PR-012"
+  meanwhile = each(Meanwhile.all)
+  match meanwhile {
+    :undo => second.click("Undo")
+    :delete => for label in ["Rope", "More for this request", "Delete request"] {
+      second.click(label)
+    }
+    :restore_too => restore_text(second, backup)
+    :start_afresh => start_board(second, "Sample Ministry of Health")
+    :start_other_ministry => start_board(second, "Fisheries")
+    :restore_other_ministry =>
+      restore_text(second, sample_numbered_to(40).replace("of Health", "of Works"))
+  }
+
+  if meanwhile is not :undo | :delete { second.click("Replace it") }
+  wait(1s)
+  first.click("Replace it")
+  expect raise(first, "Anchor") == "PR-013"
+}
+
+test "a restore saves nothing over a number that its tab hasn't heard of, and can be tried again" {
+  tab = open_backed_up()
+  restore_text(tab, tab.downloads()[0].text())
+  tab.store(:unsent, "board", sample_numbered_to(11), is_heard: false)
+  tab.click("Replace it")
+  expect tab.stored(:unsent, "board") == sample_numbered_to(11)
+  tab.click("Close")
+  restore_text(tab, tab.downloads()[0].text())
+  tab.click("Replace it")
+  expect raise(tab, "Anchor") == "PR-012"
+}
+
+test "a board that was given up before a restore began has no say in its numbers" {
+  tab = open_earlier(sample_numbered_to(500), false)
+  start_board(tab, "Sample Ministry of Health")
+  tab.click("Replace it")
+  restore_text(tab, sample_numbered_to(10))
+  tab.click("Replace it")
+  expect raise(tab, "Anchor") == "PR-011"
+}
+
 test "a new ministry's numbers start at 1, even after Undo and Redo" {
   tab = open_tab("/")
   start_board(tab, "Fisheries")
