@@ -259,7 +259,9 @@ The limits on what's entered, and that a new table has no blank names, are **che
   - primes, and the stress mark: ′ ‵ ʹ ˈ (U+2032, 2035, 02B9, 02C8)
   - the ʻokina and letters like it: ʻ ʼ ʽ ʾ ʿ Ꞌ ꞌ (U+02BB to 02BF, A78B, A78C)
 - **Numbers go on from the highest that's been used,** even after Undo, or restoring a backup over a
-  board of the same ministry. A new board starts at 1.
+  board of the same ministry. That takes in any that another tab gives out during the restore, even
+  if it then replaces the board, so the browser keeps the ministry and last number of each board
+  that's given up. A new board starts at 1.
 - **Numbers stop at 999,999,999.** A new request beyond that is refused, and so is a backup. A board
   that's already saved in the browser beyond it still opens, and takes no new request. A sound
   backup that's restored over it goes on from its highest request within the limit.

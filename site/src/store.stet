@@ -5,7 +5,7 @@ import storage
 import time
 import extra/undo
 import widgets/toasts
-import ./rules/board { Board, Change }
+import ./rules/board { Board, Change, Numbering }
 import ./rules/budgets { lines_for }
 import ./rules/cards { Card, cards_of }
 import ./rules/effects { effects_of, requoted }
@@ -29,6 +29,10 @@ var history = undo.History<Version>.new(max_steps: 100)
 // Another tab's change clears the history, or Undo would erase that tab's work.
 live slot =
   storage.slot(key, sample_board(@opened_on), area: :unsent, on.outside_change: @history.clear())
+
+// The count of each board that was replaced by one which doesn't go on from it, oldest first. A
+// restore that's under way in another tab may never have seen that board.
+live given_up = storage.slot("numbers", List<Numbering>(), area: :unsent)
 
 pub live current = @slot.value
 pub live is_unreadable = @slot.is_unreadable
@@ -67,7 +71,25 @@ fn save(make: pure fn(edit Board) fails Refusal) -> Bool {
     return false
   }
 
+  (was, now) = (shown.numbering(), @current.numbering())
+  if now.ministry != was.ministry or now.last < was.last {
+    @given_up.change(it => it.push(copy was))
+  }
+
   true
+}
+
+// Marks this moment, for `numberings_since`.
+pub fn boards_given_up() -> Size {
+  @given_up.read_again()
+  @given_up.value.size
+}
+
+// The count of every board that any tab has had since then.
+pub fn numberings_since(mark: Size) -> List<Numbering> {
+  // The list is shorter only if the browser's storage has been cleared, and then it's all new.
+  first = if mark <= boards_given_up() { mark } else { 0 }
+  @given_up.value[first..] + [@current.numbering()]
 }
 
 pub fn change(wanted: Change) -> ignorable Bool { change_together([wanted]) }
@@ -114,7 +136,7 @@ fn go_back_to(take restored: Version, verb: Str) {
   // Undo and Redo never go by without a message, which says what changed or why nothing did.
   claim toasts.show called
 
-  restored.board.number_after(@current)
+  restored.board.number_after(@current.numbering())
   is_replaced = restored.replacements != @replacements
   message = undo_message.describe(verb, @current, restored.board, is_replaced)
   if not save(board => board = copy restored.board) { return }

@@ -20,6 +20,9 @@ pub const highest_number = 999_999_999
 
 pub data Budget is Json { name: Name, allocation: Amount }
 
+// How far a ministry's request numbers had got.
+pub data Numbering is Json { ministry: Text, last: Int } where last <= highest_number
+
 pub type Board {
   pub readonly ministry: Text,
   pub readonly rates: Rates,
@@ -130,16 +133,20 @@ pub fn Board.add_request(edit self, details: Details, quote: Quote) -> Int {
 }
 
 // An earlier version of a ministry's board mustn't give out the numbers that a later one has used.
-pub fn Board.number_after(edit self, later: Board) {
+pub fn Board.number_after(edit self, later: Numbering) {
   claim identical(self, Board { ..old self, last_request: @last_request })
   claim @last_request
     == if later.ministry == @ministry {
-      max(old @last_request, later.last_number_used())
+      max(old @last_request, later.last)
     } else {
       old @last_request
     }
 
-  if later.ministry == @ministry { @last_request = max(@last_request, later.last_number_used()) }
+  if later.ministry == @ministry { @last_request = max(@last_request, later.last) }
+}
+
+pub fn Board.numbering(self) -> Numbering {
+  Numbering { ministry: @ministry, last: @last_number_used() }
 }
 
 // Earlier versions saved such boards, so one still opens. But it isn't restored from a backup.

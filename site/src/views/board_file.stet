@@ -46,10 +46,16 @@ data Entered { ministry: Name, home: Currency }
 pub view BoardFile(on.close) {
   var draft = Draft<Entered>.blank()
 
-  action replace_with(board: Board) {
+  // A restored board goes on from every number that has been used since `begun`.
+  action replace_with(replacement: Board, begun: Size?) {
     skip if running
 
     if not await may_replace() { return }
+    var board = copy replacement
+    if begun is some(mark) {
+      for used in store.numberings_since(mark) { board.number_after(used) }
+    }
+
     if not store.replace_board(board) { return }
     screens.go_to(:board)
     await on.close()
@@ -58,16 +64,18 @@ pub view BoardFile(on.close) {
   action restore(file: File) {
     skip if running
 
-    var board = await read_backup(file) else return toasts.show(unsound, kind: :error)
+    begun = store.boards_given_up()
+    board = await read_backup(file) else return toasts.show(unsound, kind: :error)
     if board.is_numbered_too_high() {
       return toasts.show("{unsound} Request numbers stop at 999,999,999.", kind: :error)
     }
 
-    board.number_after(store.current)
-    replace_with(board)
+    replace_with(board, begun)
   }
 
-  fn start(entered: Entered) { replace_with(Board(entered.ministry.trim(), entered.home)) }
+  fn start(entered: Entered) {
+    replace_with(Board(entered.ministry.trim(), entered.home), none)
+  }
 
   <FormDialog title="Back up or start over" on.close={on.close()}>
     <p class="hint">
