@@ -216,7 +216,8 @@ pub fn Board.take_step(edit self, id: Int, step: Step, today: time.Date) {
   if request.stage == :withdrawn { @check_is_on_no_bill(id) }
   check_fits(request, @budgets, @rates)
   approval.review(edit request, @cost_of(request), @policy, today)
-  offers.follow_stage(edit request, @requests[id].stage, @rates, today)
+  offers.follow_stage(edit request, @requests[id], @rates, today)
+  prove request.signatures.is_empty() or request.is_same_purchase(@requests[id])
   prove fits(request, @budgets, @rates) and request.is_sound()
   proof costs.placing_raises_no_cost(@requests[id], request, @bills, @rates)
   proof approval.covers_any_lower_cost(@requests[id], request, @cost_of(@requests[id]), @policy)

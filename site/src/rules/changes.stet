@@ -109,8 +109,7 @@ spec fn keeps_rankings(was: Board, now: Board) -> Bool {
   every id, request in now.requests {
     if request.stage.is_decided() and was.requests.get(id) is some(before) {
       (not before.stage.is_decided() or request.comparison == before.comparison)
-        and (before.lacks_comparison()
-          or offers.ranking(request, now.rates) == offers.ranking(before, was.rates))
+        and (before.lacks_comparison() or offers.ranks_alike(before, was.rates, request, now.rates))
     }
   }
 }

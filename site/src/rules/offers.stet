@@ -2,7 +2,7 @@
 import time
 import ./costs
 import ./money { Money, Rates }
-import ./requests { Comparison, Quote, Request, Stage }
+import ./requests { Comparison, Quote, Request }
 
 pub data Offer { quote: Quote, cost: Money }
 
@@ -16,15 +16,29 @@ pub fn ranking(request: Request, rates: Rates) -> Ranking {
     == (request.other_quotes.size > 0
       and (request.stage is :quoted | :approved or request.comparison is not none))
 
-  amounts = request.comparison?.amounts else amounts_at(request, rates)
   Ranking {
-    offers: cheapest_first(request.quotes(), amounts),
+    offers: cheapest_first(request.quotes(), amounts_of(request, rates)),
     has_lowest: request.quote_count() > 1 and not request.lacks_comparison(),
   }
 }
 
+fn amounts_of(request: Request, rates: Rates) -> List<Money> {
+  request.comparison?.amounts else amounts_at(request, rates)
+}
+
 fn amounts_at(request: Request, rates: Rates) -> List<Money> {
+  claim are_amounts_at(result, request, rates) and result.all(amount => amount >= 0)
+
   request.quotes().map(quote => costs.quoted(quote, rates))
+}
+
+spec fn are_amounts_at(amounts: [Money], request: Request, rates: Rates) -> Bool {
+  amounts.size == 1 + request.other_quotes.size and every i, amount in amounts {
+    quote = if i == 0 { request.chosen } else { request.other_quotes[i - 1] }
+    amount.units
+      == rates.cents(quote.price.units, quote.currency)
+        + rates.cents(quote.freight.units, quote.currency)
+  }
 }
 
 fn cheapest_first(quotes: [Quote], amounts: [Money]) -> List<Offer> {
@@ -34,10 +48,53 @@ fn cheapest_first(quotes: [Quote], amounts: [Money]) -> List<Offer> {
 }
 
 // Records the comparison as a request is ordered or withdrawn, and drops it if it's sent back.
-pub fn follow_stage(edit request: Request, was: Stage, rates: Rates, today: time.Date) {
+pub fn follow_stage(edit request: Request, was: Request, rates: Rates, today: time.Date) {
+  proved require was.has_sound_comparison() and request.comparison == was.comparison
+  proved require if request.stage.is_decided() {
+    request.chosen == was.chosen and request.other_quotes == was.other_quotes
+  }
+
+  claim request.has_sound_comparison()
+  claim if request.stage.is_decided() and was.stage.is_decided() {
+    request.comparison == was.comparison
+  }
+
+  claim if request.stage.is_decided() and not was.lacks_comparison() {
+    ranks_alike(was, rates, request, rates)
+  }
+
   if not request.stage.is_decided() {
     request.comparison = none
-  } else if not was.is_decided() {
+  } else if not was.stage.is_decided() {
     request.comparison = Comparison { day: today, amounts: amounts_at(request, rates) }
+  }
+
+  proof if request.stage.is_decided() and not was.lacks_comparison() {
+    deciding_keeps_the_ranking(was, request, rates)
+  }
+}
+
+pub spec fn ranks_alike(was: Request, old_rates: Rates, now: Request, new_rates: Rates) -> Bool {
+  if ranking(was, old_rates) returns before and ranking(now, new_rates) returns after {
+    after == before
+  }
+}
+
+// A change of stage leaves the ranking alone, if it keeps the comparison or records a first one.
+proof fn deciding_keeps_the_ranking(was: Request, now: Request, rates: Rates) {
+  require now.chosen == was.chosen and now.other_quotes == was.other_quotes
+  require not was.lacks_comparison()
+  require now.comparison is some(kept)
+    and if was.comparison is some(earlier) {
+      kept == earlier
+    } else {
+      are_amounts_at(kept.amounts, was, rates)
+    }
+
+  claim ranks_alike(was, rates, now, rates)
+
+  if ranking(was, rates) returns _ and ranking(now, rates) returns _ {
+    prove identical(was.quotes(), now.quotes())
+    prove identical(amounts_of(was, rates), amounts_of(now, rates))
   }
 }

@@ -193,6 +193,11 @@ fn Request.has_different_suppliers(self) -> Bool {
   }
 }
 
+pub spec fn Request.lacks_spelling(self, supplier: Str) -> Bool {
+  not is_same_spelling(supplier, @chosen.supplier)
+    and every quote in @other_quotes { not is_same_spelling(supplier, quote.supplier) }
+}
+
 fn is_same_spelling(one: Str, other: Str) -> Bool {
   unicode.name_key(one) == unicode.name_key(other)
 }
@@ -322,13 +327,15 @@ pub fn is_same_name(one: Str, other: Str) -> Bool { name_key(one) == name_key(ot
 
 // Case, spaces and invisible characters don't make a second supplier, or a second kind of goods.
 // Nor does an apostrophe, as for the glottal stop in Vava'u.
-pub fn name_key(name: Str) -> Text {
-  var key = ""
-  for letter in as_it_reads(unicode.name_key(name)).chars {
-    if not is_apostrophe(letter) { key.push_char(letter) }
+pub fn name_key(name: Str) -> Text { without_apostrophes(as_it_reads(unicode.name_key(name))) }
+
+fn without_apostrophes(name: Str) -> Text {
+  var kept = ""
+  for letter in name.chars {
+    if not is_apostrophe(letter) { kept.push_char(letter) }
   }
 
-  key
+  kept
 }
 
 // The apostrophe, and the marks that are typed for one. README.md lists them.

@@ -31,7 +31,7 @@ pub data Facts { cost: Money, policy: Policy, today: time.Date } where cost >= 0
 
 pub fn take_step(edit request: Request, step: Step, facts: Facts) {
   spec was = old request
-  claim request.id == was.id
+  claim request.id == was.id and request.comparison == was.comparison
   claim if succeeds and was.is_sound() { request.is_sound() }
 
   // Only an approved request becomes an order, and nothing that sets its cost changes on the way.
@@ -202,12 +202,14 @@ fn revise_quote(edit request: Request, supplier: Str, quote: Quote, today: time.
     prove if (old request).is_sound() { request.invoice().is_sound() }
   } else {
     _ = take_other_quote(edit request, supplier)
+    prove if (old request).is_sound() { request.lacks_spelling(quote.supplier) }
     request.other_quotes.push(quote)
   }
 }
 
 fn take_other_quote(edit request: Request, supplier: Str) -> Quote {
   claim if succeeds and (old request).is_sound() { request.is_sound() }
+  claim if succeeds and (old request).is_sound() { request.lacks_spelling(supplier) }
 
   check_is_quoted(request)
   position =
