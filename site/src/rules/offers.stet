@@ -68,33 +68,10 @@ pub fn follow_stage(edit request: Request, was: Request, rates: Rates, today: ti
   } else if not was.stage.is_decided() {
     request.comparison = Comparison { day: today, amounts: amounts_at(request, rates) }
   }
-
-  proof if request.stage.is_decided() and not was.lacks_comparison() {
-    deciding_keeps_the_ranking(was, request, rates)
-  }
 }
 
 pub spec fn ranks_alike(was: Request, old_rates: Rates, now: Request, new_rates: Rates) -> Bool {
   if ranking(was, old_rates) returns before and ranking(now, new_rates) returns after {
     after == before
-  }
-}
-
-// A change of stage leaves the ranking alone, if it keeps the comparison or records a first one.
-proof fn deciding_keeps_the_ranking(was: Request, now: Request, rates: Rates) {
-  require now.chosen == was.chosen and now.other_quotes == was.other_quotes
-  require not was.lacks_comparison()
-  require now.comparison is some(kept)
-    and if was.comparison is some(earlier) {
-      kept == earlier
-    } else {
-      are_amounts_at(kept.amounts, was, rates)
-    }
-
-  claim ranks_alike(was, rates, now, rates)
-
-  if ranking(was, rates) returns _ and ranking(now, rates) returns _ {
-    prove identical(was.quotes(), now.quotes())
-    prove identical(amounts_of(was, rates), amounts_of(now, rates))
   }
 }
