@@ -11,13 +11,6 @@ It's written in Stet, whose pages are experimental. It has been tried only in Ch
     stet prove          # proves the claims
     stet release        # writes the site to site/dist
 
-## Open question
-
-**What should withdrawing do with money that's lost?** It's refused while a payment to the supplier
-stands or a bill lists the request, since a cost of 0 would hide that money. So an order whose
-deposit is forfeited, or whose freight was paid for goods that never came, can't be withdrawn
-without taking back a payment that was really made. Until that's decided, it stays committed.
-
 ## Using it
 
 The first visit shows an invented ministry. **Start your own** replaces it with an empty board.
@@ -39,10 +32,15 @@ N raises a request, and Ctrl+Z or ⌘Z undoes a change and says what that was. W
 has unsaved rates, the key only discards those, unless it's pressed in a text box.
 
 The board is kept in this browser alone, so download a backup now and then. If the saved board can't
-be read, the page shows a sample that can't be changed, and a backup is then the saved text as it is.
+be read, the page shows a sample that can't be changed, and a backup is then the saved text as it
+is.
 
 Several tabs can be open. A form takes in another tab's change beside what's being typed, and if
 both change one field, the later save stands. A tab that's behind saves nothing, and says so.
+
+**A limit:** a request can't be withdrawn while a payment to its supplier stands or a bill lists it,
+since a cost of 0 would hide that money. So an order whose deposit is forfeited, or whose freight
+was paid for goods that never came, stays committed.
 
 ## The rules that it keeps
 
@@ -75,6 +73,10 @@ An order is *marked* when "The supplier invoices the freight" is ticked on its s
   is its allocation less that. All the budgets together count every request once.
 - **New rates change only unpaid amounts.** They leave alone every payment, every share of one, and
   the whole cost of a spent request. Nor does a second payment on a bill move the first's shares.
+- **"Lowest delivered" never goes to a dearer quote.** A request has that badge just when it has
+  several quotes, and is quoted, approved, or has a record of how they compared.
+- **Comparing two boards, as Undo and Redo do,** finds just the requests, bills and budgets that
+  differ, and misses no payment that only one of them has. Each Undo and Redo gives a message.
 
 ### Changes to the board
 
@@ -106,6 +108,9 @@ whole board. So they can remove a payment or an order, or bring back a withdrawn
   to its supplier, and is on no bill. It keeps its number, details, quotes, signatures and history,
   which gains the reason, with the stage and the cost that it had.
 - **Nothing changes or deletes a withdrawn request,** so it's never approved or ordered afterward.
+- **Ordering or withdrawing a request keeps its quotes' amounts, ranking and badge** as they were
+  just before, and no rate or other change moves those, or their date, until it's sent back. If an
+  earlier version didn't record them, the amounts follow the rates, and no record is made up.
 - **A bill keeps its requests' values** while it's shared by value among the same requests, unless
   it's that bill that's saved with "Use today's values".
 - **Adding a currency doesn't move the rates' date,** unless there's none yet.
@@ -125,6 +130,8 @@ These hold **even for a board that's saved or restored,** since it's refused oth
 - A request's approved cost, its mark and its payments to its supplier agree with its history.
 - A request is withdrawn just if its history has a withdrawal, whose reason isn't blank. It then has
   no approved cost, no payment and no share of a bill.
+- Only an order or a withdrawn request has a record of how its quotes compared, with one amount for
+  each, and none negative.
 - A bill lists each request once, and one that's shared equally gives each the same weight.
 - The ministry, each bill, and each band and its signers have names, and the home currency has no
   rate of its own.
@@ -136,7 +143,8 @@ These hold **even for a board that's saved or restored,** since it's refused oth
 - What a change must never do is proved for each method that edits a `Board`, even one that's added
   later. That a change does what was asked is proved only for its own method. The page reaches that
   through `Board.apply`, and it's only tested that this passes the change on unaltered. That affects
-  each "can be" and "just when" above, the date of a bill's payment, and the rates' date.
+  each "can be" and "just when" above, the date of a bill's payment, the rates' date, and the day
+  that an order's quotes are given.
 - The page can save only by way of `Board.apply`, or by replacing the whole board. The few lines of
   store.stet that do so are trusted. An edit there could put back an earlier board, or the sample.
 - Most of the checks under "Every board" are their own definition, so it's proved that a board
@@ -147,14 +155,16 @@ These hold **even for a board that's saved or restored,** since it's refused oth
   suppliers are compared with its histories. So an added signature, an altered price or an altered
   payment on a bill gets through, as does a withdrawal that's struck from both stage and history.
   Its orders aren't checked against the table, which may have changed since they were placed, nor
-  its payments' dates against today's.
+  its payments' dates against today's, nor its quotes' recorded amounts against their prices.
 
 These are **only tested:**
 
 - When two names are one supplier, kind of goods or title. The rules on counting quotes and on
   carrying signatures over rely on that. Many ways to type a name are tried.
 - That restoring and starting over ask first, and that numbers aren't used again after Undo or a
-  restore.
+  restore, whatever another tab does meanwhile.
+- What the message of an Undo or a Redo says, and that Ctrl+Z discards unsaved rates.
+- That each quote is shown beside its own amount, and the order of two that cost the same.
 - Which request gets a bill's odd cent, showing that an order is over approval, who may sign, and
   the previews. Random days of work compare every card and budget with a plain ledger.
 - Finding split orders, which is compared with trying every group of six random requests, and the
@@ -164,7 +174,8 @@ These are **only tested:**
 - "Still unpaid" on the rates screen, which rows the list of payments has, and a search's total.
 - That an order with quoted freight and no payment can be marked, and that one which is over
   approval can be approved again once it has its signatures and any reason.
-- The values that a bill takes when it's first shared by value.
+- The values that a bill takes when it's first shared by value or given today's, and the warning
+  when a price changes under it.
 - That a withdrawn request leaves the columns, the split flags and "Still unpaid", and that a reason
   of only invisible characters counts as blank.
 - When the payment form shows its warning. Only its test for "more than 10% below" is proved.
