@@ -137,11 +137,10 @@ fn go_back_to(take restored: Version, verb: Str) {
   claim toasts.show called
 
   restored.board.number_after(@current.numbering())
-  is_replaced = restored.replacements != @replacements
-  message = undo_message.describe(verb, @current, restored.board, is_replaced)
+  (before, is_replaced) = (copy @current, restored.replacements != @replacements)
   if not save(board => board = copy restored.board) { return }
   @replacements = restored.replacements
-  toasts.show(message, duration: 10s)
+  undo_message.announce(verb, before, restored.board, is_replaced)
 }
 
 fn announce_effects(before: Board) {

@@ -1,15 +1,19 @@
 // What Undo and Redo say of the change that they've made.
 import locale
+import widgets/toasts
 import ../rules/board { Board }
 import ../rules/differences { changed_ids, moved_cards, payments_lost }
 import ./show
 
-pub fn describe(verb: Str, was: Board, now: Board, is_replaced: Bool) -> Text {
+pub fn announce(verb: Str, was: Board, now: Board, is_replaced: Bool) {
   subject = if is_replaced { "the whole board" } else { short_list(subjects(was, now)) }
-  var text = "{verb} a change to {subject}."
-  if describe_lost(was, now) is some(payments) { text += " That removed {payments}." }
-  if describe_lost(now, was) is some(payments) { text += " That brought back {payments}." }
-  text
+  var payments = ""
+  if describe_lost(was, now) is some(removed) { payments += " That removed {removed}." }
+  if describe_lost(now, was) is some(restored) { payments += " That brought back {restored}." }
+
+  // Later messages don't push a warning out, so quick presses can't hide a payment.
+  kind: toasts.Kind = if payments.is_empty() { :info } else { :warning }
+  toasts.show("{verb} a change to {subject}.{payments}", kind: kind, duration: 10s)
 }
 
 // Requests come after the rates, the table or the bill that may have returned them.

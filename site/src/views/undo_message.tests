@@ -1,7 +1,7 @@
 import json
 import test_tabs { BrowserTab, open_tab }
 import ../rules/fixtures { approve, clinic, details, nzd_quote, payment, today }
-import ./helpers { open_board, restore_text, set_rate, take_toasts }
+import ./helpers { has_toast, open_board, pay_deposit, restore_text, set_rate, take_toasts }
 
 with test_tabs
 
@@ -49,4 +49,12 @@ test "only a restore is called the whole board, and nothing is said when there's
   expect undo(tab)[0].starts_with("Undid a change to the whole board. That brought back payments")
   expect undo(tab) == ["Undid a change to the exchange rates."]
   expect undo(tab).is_empty()
+}
+
+test "the message about a payment stays in sight through more presses" {
+  tab = open_tab("/")
+  for rate in ["1.4", "1.39", "1.38", "1.37"] { set_rate(tab, "NZD", rate) }
+  pay_deposit(tab)
+  for _ in 0..5 { tab.press("control+z") }
+  expect has_toast(tab, "That removed a payment of T$5,620.00.")
 }
