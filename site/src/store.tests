@@ -2,7 +2,7 @@ import json
 import test_tabs { BrowserTab, css, open_tab, wait }
 import ./rules/fixtures
 import ./rules/money { Rate }
-import ./views/helpers { has_toast, next_step, take_toasts, titles }
+import ./views/helpers { has_toast, next_step, open_saved, take_toasts, titles }
 
 with test_tabs
 
@@ -154,9 +154,7 @@ test "work goes on while the storage is full, and is saved once there's room" {
 test "nothing is saved over a board that can't be read, without a yes" {
   set_time_limit(5m)
   saving = each(savings.filter(saving => saving.press is not "Undo" | "Redo"))
-  tab = open_tab("/")
-  tab.store(:unsent, "board", "damaged")
-  tab.reload()
+  tab = open_saved("damaged")
   for label in saving.path { tab.click(label) }
   for (field, text) in saving.entries { tab.type(field, text) }
   tab.click(saving.press)

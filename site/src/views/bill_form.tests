@@ -1,6 +1,8 @@
-import test_tabs { BrowserTab, css, open_tab, role }
+import test_tabs { BrowserTab, css, open_tab }
 import ../rules/fixtures { clinic, details, nzd_bill, nzd_quote, payment, today }
-import ./helpers { has_toast, open_board, pay, raise_from, take_toasts, titles }
+import ./helpers {
+  enter_bill, enter_request, has_toast, open_board, pay, put_on_bill, take_toasts, titles,
+}
 
 with test_tabs
 
@@ -8,24 +10,9 @@ const autoclave = "PR-007 Theatre autoclave"
 const toner = "PR-008 Toner for head office"
 const outboard = "PR-005 Ambulance boat outboard"
 
-fn begin_bill(currency: Str, amount: Str, requests: [Str]) -> BrowserTab {
-  tab = open_tab("/")
-  tab.click("Shipping bills")
-  tab.click("New bill")
-  tab.type("Voyage or invoice", "Voyage 45")
-  tab.type("Currency", currency)
-  tab.type("Amount", amount)
-  for request in requests {
-    tab.type("Requests on this bill", request)
-    tab.click(role(:option, request))
-  }
-
-  tab.click("Amount")
-  tab
-}
-
 test "a bill's shares and effects show first, and saving it returns what it outgrows" {
-  tab = begin_bill("AUD", "3000", [autoclave, toner])
+  tab = open_tab("/")
+  enter_bill(tab, "Voyage 45", "3000", [autoclave, toner], currency: "AUD")
   tab.type("kg of {autoclave}", "600")
   tab.type("kg of {toner}", "40")
   expect tab.texts(css(".covered .amount")) == ["T$4,359.38", "T$290.62"]
@@ -41,7 +28,8 @@ test "a bill's shares and effects show first, and saving it returns what it outg
 }
 
 test "charges can be shared equally or by value, on top of the estimates" {
-  tab = begin_bill("TOP", "100", [autoclave, toner, outboard])
+  tab = open_tab("/")
+  enter_bill(tab, "Voyage 45", "100", [autoclave, toner, outboard])
   tab.type("Charged for", "Duty and port charges")
   tab.type("Share it out", "Equally")
   expect tab.texts(css(".covered .amount")) == ["T$33.34", "T$33.33", "T$33.33"]
@@ -51,12 +39,11 @@ test "charges can be shared equally or by value, on top of the estimates" {
 }
 
 test "a bill isn't saved without a request, or without its weight" {
-  tab = begin_bill("TOP", "100", [])
+  tab = open_tab("/")
+  enter_bill(tab, "Voyage 45", "100", [])
   tab.click("Save bill")
   expect has_toast(tab, "Choose the requests that this bill covers.")
-  tab.type("Requests on this bill", toner)
-  tab.click(role(:option, toner))
-  tab.click("Amount")
+  put_on_bill(tab, toner)
   for weight in ["", "0"] {
     tab.type("kg of {toner}", weight)
     tab.click("Save bill")
@@ -90,7 +77,8 @@ test "a request that's taken off a bill leaves the rest to the others, with thei
 }
 
 test "a bill can be shared equally after a weight of 0 was turned down" {
-  tab = begin_bill("TOP", "100", [autoclave, toner])
+  tab = open_tab("/")
+  enter_bill(tab, "Voyage 45", "100", [autoclave, toner])
   tab.type("kg of {toner}", "0")
   tab.type("Share it out", "Equally")
   expect tab.texts(css(".covered .amount")) == ["T$50.00", "T$50.00"]
@@ -100,7 +88,8 @@ test "a bill can be shared equally after a weight of 0 was turned down" {
 
 test "what was typed for a weight counts just while its field shows" {
   set_time_limit(5m)
-  tab = begin_bill("TOP", "100", [autoclave, toner])
+  tab = open_tab("/")
+  enter_bill(tab, "Voyage 45", "100", [autoclave, toner])
   tab.type("kg of {autoclave}", "3")
   typed = each("1", "", "0", "heavy")
   tab.type("kg of {toner}", typed)
@@ -120,7 +109,8 @@ const batteries = "PR-004 Clinic solar batteries"
 
 // The duty is shared by value, and the yen has risen since.
 fn duty_before_a_new_rate() -> BrowserTab {
-  tab = begin_bill("TOP", "1000", [outboard, batteries])
+  tab = open_tab("/")
+  enter_bill(tab, "Voyage 45", "1000", [outboard, batteries])
   tab.type("Charged for", "Duty and port charges")
   tab.type("Share it out", "By value of the goods")
   for label in ["Save bill", "Exchange rates"] { tab.click(label) }
@@ -152,9 +142,8 @@ test "a bill takes today's values when it gains a request, or has been saved sha
   tab = duty_before_a_new_rate()
   tab.click("Edit Voyage 45")
   if each(true, false) {
-    tab.type("Requests on this bill", toner)
-    tab.click(role(:option, toner))
-    for label in ["Amount", "Save bill"] { tab.click(label) }
+    put_on_bill(tab, toner)
+    tab.click("Save bill")
     expect newest_shares(tab) == ["T$611.80", "T$321.51", "T$66.69"]
     for label in ["Edit Voyage 45", "Remove: {toner}"] { tab.click(label) }
   } else {
@@ -174,20 +163,12 @@ test "a bill takes today's values when it gains a request, or has been saved sha
 fn cargo_with_a_mistyped_price() -> BrowserTab {
   tab = open_tab("/")
   for (title, price) in [("Pump", "30000"), ("Pipes", "3000")] {
-    raise_from(tab, "{title} Co.", title, price)
-    tab.click("Close")
+    enter_request(tab, title, price: price, freight: "0", supplier: "{title} Co.")
+    for label in ["Add request", "Close"] { tab.click(label) }
   }
 
-  for label in ["Shipping bills", "New bill"] { tab.click(label) }
-  tab.type("Voyage or invoice", "Cargo")
-  tab.type("Amount", "2200")
-  tab.type("Share it out", "By value of the goods")
-  for request in ["PR-011 Pump", "PR-012 Pipes"] {
-    tab.type("Requests on this bill", request)
-    tab.click(role(:option, request))
-  }
-
-  for label in ["Amount", "Save bill"] { tab.click(label) }
+  enter_bill(tab, "Cargo", "2200", ["PR-011 Pump", "PR-012 Pipes"], basis: "By value of the goods")
+  tab.click("Save bill")
   tab
 }
 

@@ -2,8 +2,8 @@ import test_tabs { BrowserTab, css, open_tab, wait }
 import ../rules/fixtures
 import ../rules/sample { sample_board }
 import ./helpers {
-  budgets_left, has_toast, lowest, parts, pay_deposit, quotes, raise, restore_text, submit_request,
-  titles, withdraw,
+  budgets_left, enter_request, has_toast, lowest, open_saved, parts, pay_deposit, quotes, raise,
+  restore_text, titles, withdraw,
 }
 
 with test_tabs
@@ -94,9 +94,7 @@ test "a saved board that can't be read is reported, and not passed off as the sa
 }
 
 test "a saved board that can't be read isn't lost to a click on the sample, and can be downloaded" {
-  tab = open_tab("/")
-  tab.store(:unsent, "board", "a year's work, damaged")
-  tab.reload()
+  tab = open_saved("a year's work, damaged")
   for label in ["Theatre autoclave", "Place the order", "Close"] { tab.click(label) }
   expect tab.has_text(css(".alert"), "The board that's saved in this browser can't be read")
   for label in ["Back up or start over", "Download a backup"] { tab.click(label) }
@@ -104,9 +102,7 @@ test "a saved board that can't be read isn't lost to a click on the sample, and 
 }
 
 test "a board that can't be read gives way to a new one, after a question that names it" {
-  tab = open_tab("/")
-  tab.store(:unsent, "board", "damaged")
-  tab.reload()
+  tab = open_saved("damaged")
   start_board(tab, "Fisheries")
   expect tab.is_visible("Replace the board that can't be read?")
   tab.click("Replace it")
@@ -210,7 +206,7 @@ test "a restore saves nothing over a number that its tab hasn't heard of, and ca
 }
 
 test "a board that was given up before a restore began has no say in its numbers" {
-  tab = open_earlier(sample_numbered_to(500), false)
+  tab = open_saved(sample_numbered_to(500))
   start_board(tab, "Sample Ministry of Health")
   tab.click("Replace it")
   restore_text(tab, sample_numbered_to(10))
@@ -234,14 +230,9 @@ const cartage_backup: Str = embed "cartage_backup.json"
 
 // An earlier version's board arrives either as a backup, or as what's saved in the browser.
 fn open_earlier(text: Str, is_backup: Bool) -> BrowserTab {
+  if not is_backup { return open_saved(text) }
   tab = open_tab("/")
-  if is_backup {
-    restore_text(tab, text)
-  } else {
-    tab.store(:unsent, "board", text)
-    tab.reload()
-  }
-
+  restore_text(tab, text)
   tab
 }
 
@@ -376,7 +367,8 @@ test "the last number is given out, and a request after it is refused" {
   restore_text(tab, sample_numbered_to(999_999_998))
   expect raise(tab, "Anchor") == "PR-999999999"
   full = tab.stored(:unsent, "board") else panic("it's saved")
-  submit_request(tab, "Rope")
+  enter_request(tab, "Rope")
+  tab.click("Add request")
   expect has_toast(tab, "Request numbers stop at 999,999,999, so this board can't take another.")
   expect tab.stored(:unsent, "board") == full
 
@@ -386,11 +378,10 @@ test "the last number is given out, and a request after it is refused" {
 }
 
 test "a saved board that's already past the limit opens, and a sound backup mends it" {
-  tab = open_tab("/")
-  tab.store(:unsent, "board", sample_numbered_to(Int.max_value()))
-  tab.reload()
+  tab = open_saved(sample_numbered_to(Int.max_value()))
   expect tab.count(css(".alert")) == 0
-  submit_request(tab, "Rope")
+  enter_request(tab, "Rope")
+  tab.click("Add request")
   expect has_toast(tab, "Request numbers stop at 999,999,999, so this board can't take another.")
   tab.click("Cancel")
   restore_text(tab, json.encode(Board("Sample Ministry of Health", "TOP")))

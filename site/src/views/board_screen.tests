@@ -1,8 +1,7 @@
-import json
 import test_tabs { BrowserTab, css, open_tab, wait }
 import ../rules/board { Board, Budget }
 import ../rules/fixtures { approve, clinic, details, nzd_bill, nzd_quote, payment, today }
-import ./helpers { budgets_left, has_toast, titles }
+import ./helpers { budgets_left, has_toast, open_board, titles }
 
 with test_tabs
 
@@ -77,9 +76,7 @@ fn busy_year(requests: Int) -> Board {
 
 test "after a busy year the finished cards are put away, and still counted" {
   set_time_limit(120s)
-  tab = open_tab("/")
-  tab.store(:unsent, "board", json.encode(busy_year(400)))
-  tab.reload()
+  tab = open_board(busy_year(400))
   expect titles(tab, "received") == [375, 376, 377, 378, 379, 380].map(id => "Item {id}")
   expect tab.texts(css(".stage-received > header p")) == ["T$83,600.00"]
   expect budgets_left(tab)[0] == "T$12,000.00 left"

@@ -1,7 +1,7 @@
 import json
 import test_tabs { BrowserTab, css, open_tab, role, wait }
 import ../rules/fixtures { approve, clinic, details, nzd_quote, today }
-import ./helpers { budgets_left, has_toast }
+import ./helpers { budgets_left, has_toast, open_board }
 
 with test_tabs
 
@@ -65,9 +65,7 @@ test "a board's only budget can't be deleted from under its order" {
   board.remove_budget(2)
   approve(edit board, board.add_request(details("Pump"), nzd_quote("Kiwi", 10)))
   board.take_step(1, :move(:ordered), today)
-  tab = open_tab("/")
-  tab.store(:unsent, "board", json.encode(board))
-  tab.reload()
+  tab = open_board(board)
   for label in ["Budgets", "Delete Equipment"] { tab.click(label) }
   expect has_toast(tab, "Requests are charged to this budget, so it has to stay.")
   expect tab.stored(:unsent, "board") == json.encode(board)

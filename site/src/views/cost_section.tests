@@ -1,5 +1,7 @@
-import test_tabs { BrowserTab, css, open_tab, role }
-import ./helpers { add_bill, has_toast, next_step, parts, pay, pay_deposit }
+import test_tabs { BrowserTab, css, open_tab }
+import ./helpers {
+  add_bill, enter_bill, enter_request, has_toast, next_step, parts, pay, pay_deposit, put_on_bill,
+}
 
 with test_tabs
 
@@ -11,11 +13,7 @@ fn figures(tab: BrowserTab) -> List<Text> {
 test "freight bills use up the estimate, and duty comes on top" {
   set_time_limit(2m)
   tab = open_tab("/")
-  tab.click("New request")
-  for field in ["What is being bought", "Kind of goods", "Supplier"] { tab.type(field, "Pump") }
-  tab.type("Budget", "Medical equipment")
-  tab.type("Price", "4000")
-  tab.type("Estimated freight", "18000")
+  enter_request(tab, "Pump", price: "4000", freight: "18000", budget: "Medical equipment")
   for label in ["Add request", "Close"] { tab.click(label) }
 
   add_bill(tab, "PR-011 Pump", "Freight", "10")
@@ -72,12 +70,10 @@ test "freight on the supplier's invoice is paid with the goods, and counted once
 
 test "a bill that's shared by value leaves out the freight on a supplier's invoice" {
   tab = open_marked_outboard()
-  for label in ["Close", "Shipping bills", "New bill"] { tab.click(label) }
-  for field in ["Voyage or invoice", "Amount"] { tab.type(field, "100") }
-  tab.type("Share it out", "By value of the goods")
-  tab.type("Requests on this bill", "outboard")
-  tab.click(role(:option, "PR-005 Ambulance boat outboard"))
-  for label in ["Amount", "Save bill"] { tab.click(label) }
+  tab.click("Close")
+  enter_bill(tab, "100", "100", [], basis: "By value of the goods")
+  put_on_bill(tab, "PR-005 Ambulance boat outboard", search: "outboard")
+  tab.click("Save bill")
   expect tab.is_visible("18,644.00")
 }
 

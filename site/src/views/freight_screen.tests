@@ -1,8 +1,7 @@
-import json
 import test_tabs { css, open_tab }
 import ../rules/fixtures { payment, today }
 import ../rules/sample { sample_board }
-import ./helpers { budgets_left, parts }
+import ./helpers { budgets_left, open_board, parts }
 
 with test_tabs
 
@@ -52,9 +51,7 @@ test "a bill and a sheet show each payment and what's owed, and any one can be t
     board.pay_bill(3, paid, today)
   }
 
-  tab = open_tab("/")
-  tab.store(:unsent, "board", json.encode(board))
-  tab.reload()
+  tab = open_board(board)
   tab.click("Shipping bills")
   tab.double_click("Take back payment 2 for Southern Trader 44, Auckland")
   expect parts(tab, ".bill:first-child") == [

@@ -3,12 +3,15 @@ import json
 import test_tabs { BrowserTab, css, open_tab, role, wait }
 import ../rules/board { Board }
 
-pub fn open_board(board: Board) -> BrowserTab {
+// Opens the page in a browser that has saved this text as its board.
+pub fn open_saved(text: Str) -> BrowserTab {
   tab = open_tab("/")
-  tab.store(:unsent, "board", json.encode(board))
+  tab.store(:unsent, "board", text)
   tab.reload()
   tab
 }
+
+pub fn open_board(board: Board) -> BrowserTab { open_saved(json.encode(board)) }
 
 pub fn titles(tab: BrowserTab, stage: Str) -> List<Text> { tab.texts(css(".stage-{stage} h3")) }
 
@@ -89,16 +92,36 @@ pub fn withdraw(tab: BrowserTab, why: Str = "Supplier has no stock") {
   tab.click("Withdraw the request")
 }
 
+// Fills in a new bill, and doesn't save it. A choice that's left out stays as the form has it.
+pub fn enter_bill(
+  tab: BrowserTab,
+  name: Str,
+  amount: Str,
+  requests: [Str],
+  currency: Str? = none,
+  kind: Str? = none,
+  basis: Str? = none,
+) {
+  for label in ["Shipping bills", "New bill"] { tab.click(label) }
+  tab.type("Voyage or invoice", name)
+  if kind is some(choice) { tab.type("Charged for", choice) }
+  if currency is some(choice) { tab.type("Currency", choice) }
+  tab.type("Amount", amount)
+  if basis is some(choice) { tab.type("Share it out", choice) }
+  for request in requests { put_on_bill(tab, request) }
+}
+
+// The last click only closes the list of requests.
+pub fn put_on_bill(tab: BrowserTab, request: Str, search: Str? = none) {
+  tab.type("Requests on this bill", search else request)
+  tab.click(role(:option, request))
+  tab.click("Amount")
+}
+
 // Saves a bill in home money that covers one request, and goes back to the board.
 pub fn add_bill(tab: BrowserTab, request: Str, kind: Str, amount: Str) {
-  for label in ["Shipping bills", "New bill"] { tab.click(label) }
-  tab.type("Voyage or invoice", "{kind} of {amount}")
-  tab.type("Charged for", kind)
-  tab.type("Amount", amount)
-  tab.type("Share it out", "Equally")
-  tab.type("Requests on this bill", request)
-  tab.click(role(:option, request))
-  for label in ["Amount", "Save bill", "Board"] { tab.click(label) }
+  enter_bill(tab, "{kind} of {amount}", amount, [request], kind: kind, basis: "Equally")
+  for label in ["Save bill", "Board"] { tab.click(label) }
 }
 
 pub fn restore_text(tab: BrowserTab, text: Str) {
@@ -107,28 +130,36 @@ pub fn restore_text(tab: BrowserTab, text: Str) {
   tab.type(css("input[type=file]"), "backup.json")
 }
 
-pub fn submit_request(tab: BrowserTab, title: Str) {
+// Fills in a new request, and doesn't add it. Its kind of goods and its supplier are named after it
+// unless they're given, and its currency stays as the form has it.
+pub fn enter_request(
+  tab: BrowserTab,
+  title: Str,
+  price: Str = "90",
+  freight: Str = "90",
+  currency: Str? = none,
+  supplier: Str? = none,
+  kind: Str? = none,
+  budget: Str = "Boats and vehicles",
+) {
   tab.click("New request")
-  for field in ["What is being bought", "Kind of goods", "Supplier"] { tab.type(field, title) }
-  for field in ["Price", "Estimated freight"] { tab.type(field, "90") }
-  tab.type("Budget", "Boats and vehicles")
-  tab.click("Add request")
+  tab.type("What is being bought", title)
+  tab.type("Kind of goods", kind else title)
+  tab.type("Budget", budget)
+  enter_quote(tab, supplier else title, currency, price, freight)
 }
 
-// Raises a request in home money with no freight, and leaves its sheet open.
-pub fn raise_from(tab: BrowserTab, supplier: Str, title: Str, price: Str) {
-  tab.click("New request")
-  for field in ["What is being bought", "Kind of goods"] { tab.type(field, title) }
-  tab.type("Budget", "Boats and vehicles")
+pub fn enter_quote(tab: BrowserTab, supplier: Str, currency: Str?, price: Str, freight: Str) {
   tab.type("Supplier", supplier)
+  if currency is some(choice) { tab.type("Currency", choice) }
   tab.type("Price", price)
-  tab.type("Estimated freight", "0")
-  tab.click("Add request")
+  tab.type("Estimated freight", freight)
 }
 
 // Raises a request, and returns the number that's on its sheet.
 pub fn raise(tab: BrowserTab, title: Str) -> Text {
-  submit_request(tab, title)
+  enter_request(tab, title)
+  tab.click("Add request")
   number = Text(tab.texts(css(".request-sheet hgroup p"))[0].cut(' ').0)
   tab.click("Close")
   number

@@ -1,8 +1,7 @@
-import json
 import test_tabs { BrowserTab, css, open_tab, wait }
 import ../rules/fixtures { clinic, payment, today }
 import ../rules/sample { sample_board }
-import ./helpers { pay_deposit, pay_part_of_voyage }
+import ./helpers { open_board, pay_deposit, pay_part_of_voyage }
 
 with test_tabs
 
@@ -51,22 +50,16 @@ test "the total and the download have just the rows that a search leaves" {
     ]
 }
 
-fn open_budgets_of(saved: Text) -> BrowserTab {
-  tab = open_tab("/")
-  tab.store(:unsent, "board", saved)
-  tab.reload()
-  tab.click("Budgets")
-  tab
-}
-
 test "the total counts rows that are alike, and those on later pages" {
   var board = sample_board(today)
   for _ in 0..60 { board.take_step(5, :pay(payment(100, 2)), today) }
-  tab = open_budgets_of(json.encode(board))
+  tab = open_board(board)
+  tab.click("Budgets")
   expect rows(tab).size < 60 and total(tab) == "Total of 65 rows: T$36,199.15"
 }
 
 test "a board with no payments says so" {
-  tab = open_budgets_of(json.encode(clinic()))
+  tab = open_board(clinic())
+  tab.click("Budgets")
   expect tab.is_visible("Nothing has been paid yet.") and total(tab) == "Total of 0 rows: T$0.00"
 }

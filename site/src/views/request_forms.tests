@@ -1,28 +1,28 @@
-import json
 import test_tabs { BrowserTab, css, open_tab }
 import ../rules/fixtures { approve, clinic, details, nzd_quote }
-import ./helpers { budgets_left, has_toast, next_step, raise_from, take_toasts, titles }
+import ./helpers {
+  budgets_left, enter_quote, enter_request, has_toast, next_step, open_board, take_toasts, titles,
+}
 
 with test_tabs
 
-fn enter_quote(tab: BrowserTab, supplier: Str, currency: Str, price: Str, freight: Str) {
-  tab.type("Supplier", supplier)
-  tab.type("Currency", currency)
-  tab.type("Price", price)
-  tab.type("Estimated freight", freight)
-}
-
-fn enter_generator(tab: BrowserTab) {
-  tab.click("New request")
-  tab.type("What is being bought", "Generator")
-  tab.type("Kind of goods", "Power")
-  tab.type("Budget", "Office and IT")
-  enter_quote(tab, "Tasman Power", "AUD", "3,000.50", "6000")
+fn generator_form() -> BrowserTab {
+  tab = open_tab("/")
+  enter_request(
+    tab,
+    "Generator",
+    price: "3,000.50",
+    freight: "6000",
+    currency: "AUD",
+    supplier: "Tasman Power",
+    kind: "Power",
+    budget: "Office and IT",
+  )
+  tab
 }
 
 test "a new request is routed by its delivered cost, and reserves it" {
-  tab = open_tab("/")
-  enter_generator(tab)
+  tab = generator_form()
   expect tab.texts(css(".preview")) == [
     "T$13,950.78 delivered. That's the Standard route: 2 quotes, signed by Head of Division and Finance Officer.",
   ]
@@ -41,8 +41,7 @@ test "a request with a blank or impossible entry isn't added" {
     ("Price", "1.234"),
     ("Estimated freight", ""),
   ]
-  tab = open_tab("/")
-  enter_generator(tab)
+  tab = generator_form()
   for (field, mistake) in mistakes {
     entered = tab.value(field)
     tab.type(field, mistake)
@@ -105,7 +104,8 @@ test "a doubled space doesn't turn one supplier into the second quote that a rou
 
 test "another mark for the glottal stop, or none, doesn't make a second supplier" {
   tab = open_tab("/")
-  raise_from(tab, "Vava'u Trading", "Rope", "6000")
+  enter_request(tab, "Rope", price: "6000", freight: "0", supplier: "Vava'u Trading")
+  tab.click("Add request")
   tab.click("Add a quote")
   for mark in ["`", "´", "ʽ", "ꞌ", ""] {
     enter_quote(tab, "Vava{mark}u Trading", "TOP", "6100", "0")
@@ -120,9 +120,11 @@ test "another mark for the glottal stop, or none, doesn't make a second supplier
 
 test "a backtick in a supplier's name doesn't hide a split order" {
   tab = open_tab("/")
-  raise_from(tab, "Ha'apai Hardware", "Paint", "3000")
+  enter_request(tab, "Paint", price: "3000", freight: "0", supplier: "Ha'apai Hardware")
+  tab.click("Add request")
   tab.click("Close")
-  raise_from(tab, "Ha`apai Hardware", "Timber", "3000")
+  enter_request(tab, "Timber", price: "3000", freight: "0", supplier: "Ha`apai Hardware")
+  tab.click("Add request")
   expect tab.texts(css(".request-sheet .split-flag p:first-child"))
     == ["Possible split order: PR-011 Paint + PR-012 Timber"]
 }
@@ -173,9 +175,7 @@ test "a new date leaves a request approved, and its history shows how the flag w
 test "spaces around a saved title don't count as an edit of it" {
   var board = clinic()
   approve(edit board, board.add_request(details(" Pump "), nzd_quote("Kiwi", 10)))
-  tab = open_tab("/")
-  tab.store(:unsent, "board", json.encode(board))
-  tab.reload()
+  tab = open_board(board)
   tab.click("Pump")
   edit_detail(tab, "Raised on", "2026-01-01")
   expect tab.texts(css(".history span"))[..2]

@@ -1,8 +1,10 @@
 import json
 import test_tabs { BrowserTab, css, open_tab, wait }
 import time
+import ../rules/board { Board }
 import ../rules/fixtures { clinic, details, nzd_quote }
 import ../rules/requests { Details }
+import ./helpers { enter_request, open_board }
 
 with test_tabs
 
@@ -30,13 +32,15 @@ test "an explanation clears the flag, until another request joins the group" {
     == "Possible split order of PR-008 and PR-009 explained: Different printers"
   tab.click("Close")
 
-  tab.click("New request")
-  tab.type("What is being bought", "Paper")
-  tab.type("Kind of goods", "Stationery")
-  tab.type("Budget", "Office and IT")
-  tab.type("Supplier", "suva office mart")
-  tab.type("Price", "100")
-  tab.type("Estimated freight", "0")
+  enter_request(
+    tab,
+    "Paper",
+    price: "100",
+    freight: "0",
+    supplier: "suva office mart",
+    kind: "Stationery",
+    budget: "Office and IT",
+  )
   tab.click("Add request")
   expect tab.texts(css("dialog .split-flag .reason")) == [
     "Each is from Suva Office Mart. Together they cost T$5,759.50, which reaches the T$5,000.00 threshold of the Standard route.",
@@ -53,21 +57,14 @@ test "a shorter period leaves the toner unflagged" {
 }
 
 // Each request is a kind of goods, a supplier and a day in June, and costs 3,000.
-fn saved_board(requests: [(Str, Str, Int)]) -> Text {
+fn board_with(requests: [(Str, Str, Int)]) -> Board {
   var board = clinic()
   for (kind, supplier, day) in requests {
     raised = time.Date.of(2026, 6, day) else panic("that's a date")
     _ = board.add_request(Details { ..details(kind), raised }, nzd_quote(supplier, 1500))
   }
 
-  json.encode(board)
-}
-
-fn open_board(requests: [(Str, Str, Int)]) -> BrowserTab {
-  tab = open_tab("/")
-  tab.store(:unsent, "board", saved_board(requests))
-  tab.reload()
-  tab
+  board
 }
 
 // A pair of requests for each day, which is named by its letter.
@@ -82,7 +79,7 @@ fn flags(tab: BrowserTab, place: Str = ".flags") -> Text {
 }
 
 test "the board shows the three newest flags and counts them all" {
-  tab = open_board(pairs(each([1, 2, 3, 4, 5], [4, 1, 5, 3, 2])))
+  tab = open_board(board_with(pairs(each([1, 2, 3, 4, 5], [4, 1, 5, 3, 2]))))
   expect flags(tab) == "E D C" and tab.is_visible("5 possible split orders")
   tab.click("Show all")
   expect flags(tab) == "E D C B A"
@@ -100,16 +97,16 @@ test "the board shows the three newest flags and counts them all" {
 }
 
 test "a flag goes by its latest date, and on a tie by its highest number" {
-  tab = open_board([
+  tab = open_board(board_with([
     ("A", "A", 9), ("A", "A", 1),
     ("B", "B", 5), ("C", "C", 5), ("C", "C", 4), ("B", "B", 2),
-  ])
+  ]))
   expect flags(tab) == "A B C"
 }
 
 test "a request's sheet shows all of its flags, even those that the board has no room for" {
   shared = [("Paint", "Kiwi", 1), ("Paint", "Moa", 1), ("Nails", "Kiwi", 2)]
-  tab = open_board(pairs([3, 4, 5]) + shared)
+  tab = open_board(board_with(pairs([3, 4, 5]) + shared))
   expect flags(tab) == "E D C"
   tab.click("Show all")
   tab.click("PR-008 Paint")
@@ -120,10 +117,10 @@ test "a request's sheet shows all of its flags, even those that the board has no
 }
 
 test "an explanation that's being typed outlasts another tab's newer flag" {
-  tab = open_board(pairs([1, 2, 3]))
+  tab = open_board(board_with(pairs([1, 2, 3])))
   tab.click(css(".split-flag:last-child > button"))
   tab.type("Why they're separate purchases", "Two islands")
-  tab.store(:unsent, "board", saved_board(pairs([1, 2, 3, 4])))
+  tab.store(:unsent, "board", json.encode(board_with(pairs([1, 2, 3, 4]))))
   wait(1s)
   expect flags(tab) == "D C B" and tab.is_visible("4 possible split orders")
   tab.click("Clear the flag")
