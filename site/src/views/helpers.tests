@@ -124,6 +124,13 @@ pub fn add_bill(tab: BrowserTab, request: Str, kind: Str, amount: Str) {
   for label in ["Save bill", "Board"] { tab.click(label) }
 }
 
+pub fn start_board(tab: BrowserTab, ministry: Str) {
+  tab.click("Back up or start over")
+  tab.type("Ministry", ministry)
+  tab.type("Home currency", "VUV")
+  tab.click("Start the board")
+}
+
 pub fn restore_text(tab: BrowserTab, text: Str) {
   tab.add_file("backup.json", "application/json", text.bytes)
   tab.click("Back up or start over")
