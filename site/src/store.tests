@@ -23,6 +23,20 @@ test "undoing a mistyped rate brings back the approvals that it returned" {
   expect titles(tab, "approved") == ["Theatre autoclave", "Toner for head office"]
 }
 
+test "Undo goes back 100 changes, and no more" {
+  set_time_limit(5m)
+  tab = open_tab("/")
+  tab.click("Exchange rates")
+  for thousandths in 100..=200 {
+    tab.type("New rate for FJD", "1.{thousandths}")
+    tab.click("Save new rates")
+  }
+
+  expect tab.texts(css(".rate"))[3] == "1.2"
+  for _ in 0..100 { tab.click("Undo") }
+  expect tab.texts(css(".rate"))[3] == "1.1" and tab.is_disabled("Undo")
+}
+
 test "a refused change leaves nothing to undo" {
   tab = open_tab("/")
   tab.click("Budgets")

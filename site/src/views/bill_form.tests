@@ -1,4 +1,4 @@
-import test_tabs { BrowserTab, css, open_tab }
+import test_tabs { BrowserTab, css, open_tab, wait }
 import ../rules/fixtures { clinic, details, nzd_bill, nzd_quote, payment, today }
 import ./helpers {
   enter_bill, enter_request, has_toast, open_board, pay, put_on_bill, take_toasts, titles,
@@ -103,6 +103,24 @@ test "what was typed for a weight counts just while its field shows" {
   }
 
   expect tab.value("kg of {autoclave}") == "3"
+}
+
+test "a bill loses its preview, and isn't saved, once another tab deletes one of its requests" {
+  (first, second) = (open_tab("/"), open_tab("/"))
+  (hospital, roofing) = ("PR-009 Toner for the hospital", "PR-010 Clinic roofing iron")
+  enter_bill(first, "Voyage 45", "10", [hospital, roofing], basis: "Equally")
+  expect first.count(css(".preview")) == 1
+  for label in ["Clinic roofing iron", "More for this request", "Delete request"] {
+    second.click(label)
+  }
+
+  wait(1s)
+  expect first.texts(css(".covered li > div")) == [hospital, "A deleted request"]
+  expect first.count(css(".preview")) == 0
+  first.click("Save bill")
+  expect take_toasts(first) == ["That's no longer on the board."]
+  first.click("Cancel")
+  expect first.count(css(".bill")) == 3
 }
 
 const batteries = "PR-004 Clinic solar batteries"

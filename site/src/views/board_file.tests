@@ -23,6 +23,16 @@ test "an empty board leads the way to its first request" {
   expect tab.count(css(".first-steps .signed")) == 1
 }
 
+test "each of an empty board's first steps opens its screen" {
+  tab = open_tab("/")
+  start_board(tab, "Fisheries")
+  for screen in ["Budgets", "Exchange rates", "Approval table"] {
+    tab.click("Go to {screen}")
+    expect tab.texts(css(".screen-heading h2")) == [screen]
+    tab.click("Board")
+  }
+}
+
 test "a board that has been worked on is replaced only after a yes, and a backup restores it" {
   tab = open_tab("/")
   tab.click("Theatre autoclave")

@@ -1,7 +1,7 @@
 import test_tabs { css, open_tab }
 import ../rules/fixtures { payment, today }
 import ../rules/sample { sample_board }
-import ./helpers { budgets_left, open_board, parts }
+import ./helpers { budgets_left, enter_bill, open_board, parts, pay }
 
 with test_tabs
 
@@ -66,5 +66,30 @@ test "a bill and a sheet show each payment and what's owed, and any one can be t
     "Share of T$1,430.00, paid for NZD 1,000.00 on Jan 8, 2027: T$1,320.00",
     "Share of T$4,290.00, paid for NZD 3,000.00 on Jan 8, 2027: T$3,960.00",
     "Share of NZD 4,150.00 owed: T$5,401.38",
+  ]
+}
+
+test "a payment moves a bill's odd cents, and a request's sheet agrees with its row" {
+  set_time_limit(2m)
+  tab = open_tab("/")
+  requests = [
+    "PR-008 Toner for head office",
+    "PR-009 Toner for the hospital",
+    "PR-010 Clinic roofing iron",
+  ]
+  enter_bill(tab, "Wharfage", "100", requests, kind: "Duty and port charges", basis: "Equally")
+  tab.click("Save bill")
+  expect tab.texts(css(".bill:first-child .amount")) == ["T$33.34", "T$33.33", "T$33.33"]
+  pay(tab, "Wharfage", [
+    ("Or as a percentage of the invoice", "50"),
+    ("Amount paid, in TOP", "50.00"),
+  ])
+  expect tab.texts(css(".bill:first-child .amount")) == ["T$33.34", "T$33.34", "T$33.32"]
+  expect tab.texts(css(".paid-and-owed"))[2] == "T$16.66 paid, T$16.66 owed"
+  tab.click("PR-010 Clinic roofing iron")
+  expect tab.texts(css(".delivered .amount")).last() == "T$33.32"
+  expect parts(tab, ".delivered") == [
+    "Share of T$50.00, paid for TOP 50.00 on Mar 1, 2027: T$16.66",
+    "Share of TOP 50.00 owed: T$16.66",
   ]
 }

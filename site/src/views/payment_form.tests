@@ -1,5 +1,5 @@
 import test_tabs { BrowserTab, css, open_tab, wait }
-import ./helpers { add_bill, has_toast, pay, pay_deposit, set_rate }
+import ./helpers { add_bill, enter_request, has_toast, pay, pay_deposit, set_rate, sign }
 
 with test_tabs
 
@@ -93,6 +93,22 @@ test "a payment that's refused says why, and changes nothing" {
   pay(tab, "the goods", [(field, text)])
   expect has_toast(tab, why) and tab.texts(css(".preview")) == [why]
   expect tab.stored(:unsent, "board") == before and tab.value(field) == text
+}
+
+test "a second half of an odd sum is refused, and clearing the percentage settles the rest" {
+  set_time_limit(2m)
+  tab = open_tab("/")
+  enter_request(tab, "Rope", price: "100.01", freight: "0")
+  tab.click("Add request")
+  sign(tab, ["Head of Division"])
+  for label in ["Approve", "Place the order", "Record payment for the goods"] { tab.click(label) }
+  tab.type(percent, "50")
+  expect tab.texts(css(".left-owed")) == ["It settles TOP 50.01, and leaves TOP 50.00 owed."]
+  for label in ["Save payment", "Record payment for the goods"] { tab.click(label) }
+  tab.type(percent, "50")
+  expect tab.texts(css(".preview")) == ["That part is more than is still owed."]
+  tab.type(percent, "")
+  expect tab.texts(css(".left-owed")) == ["It settles TOP 50.00, and leaves TOP 0.00 owed."]
 }
 
 test "a part or a percentage that's out of range is explained at its field" {

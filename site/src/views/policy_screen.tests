@@ -1,5 +1,5 @@
 import test_tabs { BrowserTab, css, open_tab }
-import ./helpers { has_toast, next_step, titles }
+import ./helpers { has_toast, next_step, take_toasts, titles }
 
 with test_tabs
 
@@ -63,4 +63,18 @@ test "a new margin applies to the signatures that follow" {
   expect tab.is_visible("Up to T$3,120.07")
   tab.click("Toner for the hospital")
   expect tab.is_visible("A signature given now is good for up to T$2,956.80.")
+}
+
+test "a band's preview changes nothing, and goes without a word if the band would be refused" {
+  tab = open_table()
+  tab.click("Edit Small purchase")
+  tab.type("Quotes needed", "2")
+  expect tab.texts(css(".effects :is(.subject, small, .badge)"))
+    == ["PR-008 Toner for head office", "T$2,971.50", "Would be returned"]
+  tab.type("From, in TOP", "100")
+  expect tab.count(css(".form-dialog :is(.preview, .field-error, .alert)")) == 0
+  expect take_toasts(tab).is_empty()
+  for label in ["Cancel", "Board"] { tab.click(label) }
+  expect titles(tab, "approved") == ["Theatre autoclave", "Toner for head office"]
+  expect tab.is_disabled("Undo")
 }

@@ -80,3 +80,28 @@ test "a request that's withdrawn before it's ordered keeps the amounts of its wi
   expect lowest(tab) == ["Westcoast Hospital Co."]
   expect note(tab) == "These amounts are at the rates of Mar 1, 2027, when it was withdrawn."
 }
+
+test "an order that's sent back from Shipped to Ordered keeps the amounts of its order" {
+  tab = open_tab("/")
+  for label in [outboard, "Mark as shipped", "Close"] { tab.click(label) }
+  set_rate(tab, "JPY", "0.017")
+  for label in [outboard, "More for this request", "Send back to Ordered"] { tab.click(label) }
+  expect tab.texts(css(".stages [aria-current]")) == ["Ordered"]
+  tab.click("Close")
+  expect_as_ordered(tab)
+}
+
+test "a request's quotes follow the rates again once its withdrawal is undone" {
+  tab = open_tab("/")
+  tab.click("Maternity ward beds")
+  withdraw(tab)
+  for label in ["Close", "Undo"] { tab.click(label) }
+  set_rate(tab, "USD", "2.60")
+  tab.click("Maternity ward beds")
+  expect quotes(tab) == [
+    "Kauri Medical T$53,157.00",
+    "Coral Sea Health T$54,715.00",
+    "Westcoast Hospital Co. T$55,380.00",
+  ]
+  expect lowest(tab) == ["Kauri Medical"] and note(tab) == ""
+}
