@@ -18,7 +18,7 @@ import ./views/undo_message
 
 const key = "board"
 
-pub var opened_on = today()
+var opened_on = today()
 
 // How often the whole board had been replaced, which tells Undo when it's taking that back.
 data Version { board: Board, replacements: Int }

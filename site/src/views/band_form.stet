@@ -1,9 +1,9 @@
 // Adding, changing or removing one band of the approval table.
 import editing { Draft }
-import ../rules/board { Board }
 import ../rules/money { Amount }
 import ../rules/policy { Band, QuoteCount }
 import ../rules/requests { Name }
+import ../rules/trials { try_change }
 import ../store
 import ./effects_list { EffectsList }
 import ./forms { Field, FormDialog }
@@ -24,17 +24,10 @@ fn Entered.band(self) -> Band {
   Band { from: @from, name: @name.trim(), quotes: @quotes, signers }
 }
 
-fn with_band(revised: Band?, band: Band) -> Board? {
-  var board = copy store.current
-  board.set_policy(
-    board.policy.replacing(revised, copy band) catch _ { return none },
-    store.opened_on,
-  )
-  board
-}
-
 // `revised` is none for a new band.
 pub view BandForm(revised: Band?, on.close) {
+  var today = store.today()
+
   // allow(unchecked-edit): The draft follows the saved band, so another tab's change shows here.
   var draft = Draft.of(revised.map(entered_from)).preset((edit new) => new.switch(true))
 
@@ -56,7 +49,8 @@ pub view BandForm(revised: Band?, on.close) {
       <Field label="Signers that it adds, one on each line">
         <textarea value={edit @draft.signers}></textarea>
       </Field>
-      if @draft.value() is some(entered) and with_band(revised, entered.band()) is some(proposed) {
+      if @draft.value() is some(entered)
+          and try_change(store.current, :replace_band(revised, entered.band()), @today) is :accepted(proposed) {
         <div class="preview"><EffectsList proposed={proposed}/></div>
       }
       <footer>

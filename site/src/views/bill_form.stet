@@ -9,6 +9,7 @@ import ../rules/board { Board, Change }
 import ../rules/costs
 import ../rules/money { Currency, ForeignAmount }
 import ../rules/requests { Name, Request }
+import ../rules/trials { try_change }
 import ../store
 import ./effects_list { EffectsList }
 import ./forms { CurrencyField, Field, FormButtons, FormDialog }
@@ -113,7 +114,8 @@ pub view BillForm(id: Int?, on.close) {
       if @saved?.basis == :value and @draft.basis.value() == :value {
         <TodaysValues is_taken={edit @is_revalued}/>
       }
-      if @bill is some(complete) and with_change(saving(complete), @today) is some(proposed) {
+      if @bill is some(complete)
+          and try_change(store.current, saving(complete), @today) is :accepted(proposed) {
         <div class="preview">
           <h3>"What this would change"</h3><EffectsList proposed={proposed}/>
         </div>
@@ -121,12 +123,6 @@ pub view BillForm(id: Int?, on.close) {
       <FormButtons submit="Save bill" on.cancel={on.close()}/>
     </form>
   </FormDialog>
-}
-
-fn with_change(change: Change, today: time.Date) -> Board? {
-  var board = copy store.current
-  board.apply(change, today) catch _ { return none }
-  board
 }
 
 view TodaysValues(edit is_taken: Bool) {

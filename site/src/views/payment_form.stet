@@ -1,10 +1,9 @@
 // Entering a payment, with what it would leave owed and change shown as it's typed.
 import editing { Draft }
 import time
-import ../rules/board { Board, Change }
 import ../rules/invoices { Invoice, Payment, Percent }
 import ../rules/money { Amount, Invoiced, Money }
-import ../rules/refusals { Refusal }
+import ../rules/trials { try_change }
 import ../store
 import ./effects_list { EffectsList }
 import ./forms { Field, FormButtons, FormDialog }
@@ -112,21 +111,13 @@ pub view PaymentForm(payee: Payee, name: Str, invoice: Invoice, on.close) {
   </FormDialog>
 }
 
-type Outcome = saved(Board) | refused(Refusal)
-
-fn outcome_of(change: Change, today: time.Date) -> Outcome {
-  var board = copy store.current
-  board.apply(change, today) catch refusal { return :refused(refusal) }
-  :saved(board)
-}
-
 view Preview(payee: Payee, invoice: Invoice, payment: Payment, today: time.Date) {
-  live outcome = outcome_of(payee.paying(payment), today)
+  live trial = try_change(store.current, payee.paying(payment), today)
 
   <div class="preview">
-    match @outcome {
+    match @trial {
       :refused(refusal) => <p class="danger">{refusal.message}</p>
-      :saved(proposed) => {
+      :accepted(proposed) => {
         <h3>"What this would change"</h3>
         <p class="left-owed">
           "It settles {show.foreign(payment.part, invoice.currency)}, "

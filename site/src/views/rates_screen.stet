@@ -9,6 +9,7 @@ import ../rules/budgets
 import ../rules/cards { cards_of }
 import ../rules/effects { unpaid_in }
 import ../rules/money { Currency, Foreign, Rate, Ratio }
+import ../rules/trials { try_change }
 import ../screens
 import ../store
 import ./budget_bar { BudgetTile }
@@ -32,12 +33,6 @@ fn new_rates(typed: Map<Currency, Text>) -> Map<Currency, Rate> {
   rates
 }
 
-fn with_rates(rates: Map<Currency, Rate>) -> Board {
-  var board = copy store.current
-  board.set_rates(rates, store.opened_on)
-  board
-}
-
 // These are outside the view, since Ctrl+Z has to find them wherever the focus is.
 var typed = Map<Currency, Text>()
 var percent = 0
@@ -53,6 +48,7 @@ task discard_on_leaving {
 }
 
 pub view RatesScreen() {
+  var today = store.today()
   var is_adding = false
   live changed = new_rates(@typed)
   live has_mistake = @typed.any((_, text) => is_mistyped(text))
@@ -116,7 +112,10 @@ pub view RatesScreen() {
         </button>
       </footer>
     </form>
-    <Outlook proposed={with_rates(@changed)} is_changed={not @changed.is_empty()}/>
+    // No rates are refused, so this always shows.
+    if try_change(store.current, :set_rates(@changed), @today) is :accepted(proposed) {
+      <Outlook proposed={proposed} is_changed={not @changed.is_empty()}/>
+    }
   </div>
 }
 

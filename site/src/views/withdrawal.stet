@@ -2,24 +2,20 @@
 import editing { Draft }
 import icons { Icon }
 import ../rules/cards { Card }
-import ../rules/refusals { Refusal }
 import ../rules/requests { Reason, Withdrawal }
+import ../rules/trials { try_change }
 import ../store
 import ./forms { Field, FormButtons, FormDialog }
 import ./show
 
 data Entered { reason: Reason }
 
-// It's tried on a copy, so that she hears of a payment or a bill before she writes her reason.
-fn obstacle_to_withdrawing(id: Int) -> Refusal? {
-  var board = copy store.current
-  board.take_step(id, :withdraw("Any reason"), store.opened_on) catch refusal { return refusal }
-  none
-}
-
 pub view WithdrawalForm(card: Card, on.close) {
+  var today = store.today()
   var draft = Draft<Entered>.blank()
-  live obstacle = obstacle_to_withdrawing(card.id)
+
+  // It's tried at once, so that she hears of a payment or a bill before she writes her reason.
+  live trial = try_change(store.current, :take_step(card.id, :withdraw("Any reason")), @today)
 
   fn save(entered: Entered) {
     if store.take_step(card.id, :withdraw(entered.reason)) { on.close() }
@@ -30,7 +26,7 @@ pub view WithdrawalForm(card: Card, on.close) {
       <Field label="Reason for withdrawing it">
         <textarea autofocus value={edit @draft.reason}></textarea>
       </Field>
-      if @obstacle is some(refusal) {
+      if @trial is :refused(refusal) {
         <p class="alert danger">{refusal.message}</p>
       } else {
         <p class="hint">
