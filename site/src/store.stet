@@ -8,12 +8,11 @@ import widgets/toasts
 import ./rules/board { Board, Change, Numbering }
 import ./rules/budgets { lines_for }
 import ./rules/cards { Card, cards_of }
-import ./rules/effects { effects_of, requoted }
 import ./rules/refusals { Refusal }
-import ./rules/requests { number_for }
 import ./rules/sample { sample_board }
 import ./rules/splits { find_splits, newest_first }
 import ./rules/steps { Step }
+import ./views/change_warnings
 import ./views/undo_message
 
 const key = "board"
@@ -103,8 +102,7 @@ pub fn change_together(changes: [Change]) -> ignorable Bool {
   })
 
   if not is_saved { return false }
-  announce_effects(before)
-  for id in requoted(before, @current) { warn_of_old_values(id) }
+  change_warnings.announce(before, @current)
   if before != @current { @history.record(version_of(before)) }
   true
 }
@@ -141,42 +139,4 @@ fn go_back_to(take restored: Version, verb: Str) {
   if not save(board => board = copy restored.board) { return }
   @replacements = restored.replacements
   undo_message.announce(verb, before, restored.board, is_replaced)
-}
-
-fn announce_effects(before: Board) {
-  effects = effects_of(before, @current)
-  returned = effects.filter(it => it.outcome == :returned).map(it => it.card.request.number())
-  overran = effects.filter(it => it.outcome == :overran).map(it => it.card.request.number())
-  if not returned.is_empty() {
-    toasts.show(
-      "Returned for a new approval: {locale.list(returned)}.",
-      kind: :warning,
-      duration: 10s,
-    )
-  }
-
-  if not overran.is_empty() {
-    toasts.show(
-      "Already ordered, and now over approval: {locale.list(overran)}.",
-      kind: :warning,
-      duration: 10s,
-    )
-  }
-}
-
-fn warn_of_old_values(id: Int) {
-  for _, bill in @current.bills {
-    if bill.basis != :value or not bill.covers(id) { continue }
-    advice = if bill.payments.is_empty() {
-      "Edit the bill to use today's values."
-    } else {
-      "The bill has a payment, so it can't be edited."
-    }
-
-    toasts.show(
-      "The price of {number_for(id)} has changed, but not its value on the bill “{bill.name}”. {advice}",
-      kind: :warning,
-      duration: 10s,
-    )
-  }
 }
