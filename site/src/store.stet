@@ -5,7 +5,8 @@ import storage
 import time
 import extra/undo
 import widgets/toasts
-import ./rules/board { Board, Change, Numbering }
+import ./numbers
+import ./rules/board { Board, Change }
 import ./rules/budgets { lines_for }
 import ./rules/cards { Card, cards_of }
 import ./rules/refusals { Refusal }
@@ -28,10 +29,6 @@ var history = undo.History<Version>.new(max_steps: 100)
 // Another tab's change clears the history, or Undo would erase that tab's work.
 live slot =
   storage.slot(key, sample_board(@opened_on), area: :unsent, on.outside_change: @history.clear())
-
-// The count of each board that was replaced by one which doesn't go on from it, oldest first. A
-// restore that's under way in another tab may never have seen that board.
-live given_up = storage.slot("numbers", List<Numbering>(), area: :unsent)
 
 pub live current = @slot.value
 pub live is_unreadable = @slot.is_unreadable
@@ -70,25 +67,8 @@ fn save(make: pure fn(edit Board) fails Refusal) -> Bool {
     return false
   }
 
-  (was, now) = (shown.numbering(), @current.numbering())
-  if now.ministry != was.ministry or now.last < was.last {
-    @given_up.change(it => it.push(copy was))
-  }
-
+  numbers.note_save(shown.numbering(), @current.numbering())
   true
-}
-
-// Marks this moment, for `numberings_since`.
-pub fn boards_given_up() -> Size {
-  @given_up.read_again()
-  @given_up.value.size
-}
-
-// The count of every board that any tab has had since then.
-pub fn numberings_since(mark: Size) -> List<Numbering> {
-  // The list is shorter only if the browser's storage has been cleared, and then it's all new.
-  first = if mark <= boards_given_up() { mark } else { 0 }
-  @given_up.value[first..] + [@current.numbering()]
 }
 
 pub fn change(wanted: Change) -> ignorable Bool { change_together([wanted]) }

@@ -6,6 +6,7 @@ import json
 import uploads
 import widgets/dialog
 import widgets/toasts
+import ../numbers { Restore }
 import ../rules/board { Board }
 import ../rules/money { Currency }
 import ../rules/requests { Name }
@@ -43,17 +44,18 @@ fn read_backup(file: File) -> Board? { json.try_decode<Board>(try await Files.re
 
 data Entered { ministry: Name, home: Currency }
 
+type Replacement = empty(Board) | backup(Board, Restore)
+
 pub view BoardFile(on.close) {
   var draft = Draft<Entered>.blank()
 
-  // A restored board goes on from every number that has been used since `begun`.
-  action replace_with(replacement: Board, begun: Size?) {
+  action replace_with(replacement: Replacement) {
     skip if running
 
     if not await may_replace() { return }
-    var board = copy replacement
-    if begun is some(mark) {
-      for used in store.numberings_since(mark) { board.number_after(used) }
+    board = match replacement {
+      :empty(new) => new
+      :backup(restored, begun) => numbers.renumbered(restored, begun, store.current)
     }
 
     if not store.replace_board(board) { return }
@@ -64,17 +66,17 @@ pub view BoardFile(on.close) {
   action restore(file: File) {
     skip if running
 
-    begun = store.boards_given_up()
+    begun = numbers.begin_restore()
     board = await read_backup(file) else return toasts.show(unsound, kind: :error)
     if board.is_numbered_too_high() {
       return toasts.show("{unsound} Request numbers stop at 999,999,999.", kind: :error)
     }
 
-    replace_with(board, begun)
+    replace_with(:backup(board, begun))
   }
 
   fn start(entered: Entered) {
-    replace_with(Board(entered.ministry.trim(), entered.home), none)
+    replace_with(:empty(Board(entered.ministry.trim(), entered.home)))
   }
 
   <FormDialog title="Back up or start over" on.close={on.close()}>
