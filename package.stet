@@ -6,5 +6,9 @@ limits site
   // Only restoring and starting over replace the board, and only they and the sample make one.
   only site/src/views/board_file may use site/src/store.replace_board
   only site/src/views/board_file, site/src/rules/sample may use site/src/rules/board.Board.new
+  // Undo puts back only a board that the store has saved over.
+  only site/src/store may use site/src/undo_history.record, site/src/undo_history.count_replacement
+  only site/src/store may use site/src/undo_history.clear
+  only site/src/undoing may use site/src/undo_history.step_back, site/src/undo_history.step_forward
 
 ui site/

@@ -7,6 +7,7 @@ import widgets/toasts
 import widgets/tooltips
 import ./screens
 import ./store
+import ./undoing
 import ./views/board_file
 import ./views/board_screen { BoardScreen }
 import ./views/budgets_screen { BudgetsScreen }
@@ -21,8 +22,9 @@ import ./views/request_sheet { OpenRequest }
 claim before store.replace_board(_) { board_file.may_replace returned true }
 
 // Every other save goes through Board.apply, but for Undo and Redo.
-claim never uses store.save except [store.change_together, store.replace_board, store.go_back_to]
-claim never uses store.go_back_to except [store.undo_change, store.redo_change]
+claim never uses store.save except [store.change_together, store.replace_board, store.put_back]
+claim never uses store.put_back except [undoing.go_back_to]
+claim never uses undoing.go_back_to except [undoing.undo_change, undoing.redo_change]
 
 // Only one function writes the board, so nothing can skip its checks on what it would overwrite.
 claim never uses Storage.set except [store.save]
@@ -53,8 +55,8 @@ view Page() {
   fn run(command: Command) {
     match command {
       :undo if rates_screen.has_unsaved_rates => rates_screen.discard()
-      :undo => store.undo_change()
-      :redo => store.redo_change()
+      :undo => undoing.undo_change()
+      :redo => undoing.redo_change()
       :new_request => begin_request()
     }
   }

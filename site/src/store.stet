@@ -3,7 +3,6 @@ import json
 import locale
 import storage
 import time
-import extra/undo
 import widgets/toasts
 import ./numbers
 import ./rules/board { Board, Change }
@@ -13,28 +12,24 @@ import ./rules/refusals { Refusal }
 import ./rules/sample { sample_board }
 import ./rules/splits { find_splits, newest_first }
 import ./rules/steps { Step }
+import ./undo_history
 import ./views/change_warnings
-import ./views/undo_message
 
 const key = "board"
 
 var opened_on = today()
 
-// How often the whole board had been replaced, which tells Undo when it's taking that back.
-data Version { board: Board, replacements: Int }
-
-var replacements = 0
-var history = undo.History<Version>.new(max_steps: 100)
-
 // Another tab's change clears the history, or Undo would erase that tab's work.
-live slot =
-  storage.slot(key, sample_board(@opened_on), area: :unsent, on.outside_change: @history.clear())
+live slot = storage.slot(
+  key,
+  sample_board(@opened_on),
+  area: :unsent,
+  on.outside_change: undo_history.clear(),
+)
 
 pub live current = @slot.value
 pub live is_unreadable = @slot.is_unreadable
 pub live is_untouched = @slot.found is none and not @is_unreadable
-pub live can_undo = @history.can_undo()
-pub live can_redo = @history.can_redo()
 pub live all_cards = cards_of(@current)
 
 pub live flagged = newest_first(
@@ -83,7 +78,7 @@ pub fn change_together(changes: [Change]) -> ignorable Bool {
 
   if not is_saved { return false }
   change_warnings.announce(before, @current)
-  if before != @current { @history.record(version_of(before)) }
+  if before != @current { undo_history.record(before) }
   true
 }
 
@@ -92,31 +87,10 @@ pub fn take_step(id: Int, step: Step) -> ignorable Bool { change(:take_step(id, 
 pub fn replace_board(replacement: Board) -> Bool {
   (before, is_stand_in) = (copy @current, @is_unreadable)
   if not save(board => board = replacement) { return false }
-  if not is_stand_in { @history.record(version_of(before)) }
-  @replacements += 1
+  if not is_stand_in { undo_history.record(before) }
+  undo_history.count_replacement()
   true
 }
 
-fn version_of(board: Board) -> Version { Version { board, replacements: @replacements } }
-
-pub fn undo_change() {
-  var restored = version_of(@current)
-  if @history.undo(edit restored) { go_back_to(restored, "Undid") }
-}
-
-pub fn redo_change() {
-  var restored = version_of(@current)
-  if @history.redo(edit restored) { go_back_to(restored, "Redid") }
-}
-
-// If this is refused, it's for another tab's change, which clears the history too.
-fn go_back_to(take restored: Version, verb: Str) {
-  // Undo and Redo never go by without a message, which says what changed or why nothing did.
-  claim toasts.show called
-
-  restored.board.number_after(@current.numbering())
-  (before, is_replaced) = (copy @current, restored.replacements != @replacements)
-  if not save(board => board = copy restored.board) { return }
-  @replacements = restored.replacements
-  undo_message.announce(verb, before, restored.board, is_replaced)
-}
+// This is for Undo and Redo, so it isn't a step for them to take back.
+pub fn put_back(earlier: Board) -> Bool { save(board => board = earlier) }

@@ -3,6 +3,9 @@ import json
 import test_tabs { BrowserTab, css, open_tab, role, wait }
 import ../rules/board { Board }
 
+// A way to save: the presses and entries that lead up to it, and the press that does it.
+pub data Saving { path: List<Text>, entries: List<(Text, Text)> = [], press: Text }
+
 // Opens the page in a browser that has saved this text as its board.
 pub fn open_saved(text: Str) -> BrowserTab {
   tab = open_tab("/")

@@ -3,6 +3,8 @@ import icons { Icon }
 import widgets/tabs
 import ../screens { Screen }
 import ../store
+import ../undo_history
+import ../undoing
 import ./board_file { BoardFile }
 
 pub view Masthead(on.new_request) {
@@ -35,8 +37,8 @@ pub view Masthead(on.new_request) {
         class="ghost icon"
         aria-label="Undo"
         data-tip="Undo"
-        disabled={not store.can_undo}
-        on.click={store.undo_change()}
+        disabled={not undo_history.can_undo}
+        on.click={undoing.undo_change()}
       >
         <Icon name={icons.undo_2}/>
       </button>
@@ -44,8 +46,8 @@ pub view Masthead(on.new_request) {
         class="ghost icon"
         aria-label="Redo"
         data-tip="Redo"
-        disabled={not store.can_redo}
-        on.click={store.redo_change()}
+        disabled={not undo_history.can_redo}
+        on.click={undoing.redo_change()}
       >
         <Icon name={icons.redo_2}/>
       </button>
