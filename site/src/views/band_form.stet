@@ -50,7 +50,8 @@ pub view BandForm(revised: Band?, on.close) {
         <textarea value={edit @draft.signers}></textarea>
       </Field>
       if @draft.value() is some(entered)
-          and try_change(store.current, :replace_band(revised, entered.band()), @today) is :accepted(proposed) {
+          and try_change(store.current, :replace_band(copy revised, entered.band()), @today)
+            is :accepted(proposed) {
         <div class="preview"><EffectsList proposed={proposed}/></div>
       }
       <footer>

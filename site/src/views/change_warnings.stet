@@ -14,7 +14,10 @@ fn warn_of_approvals(was: Board, now: Board) {
   effects = effects_of(was, now)
   returned = effects.filter(it => it.outcome == :returned).map(it => it.card.request.number())
   overran = effects.filter(it => it.outcome == :overran).map(it => it.card.request.number())
-  if not returned.is_empty() { warn("Returned for a new approval: {locale.list(returned)}.") }
+  if not returned.is_empty() {
+    warn("Returned for a new approval: {locale.list(returned)}.")
+  }
+
   if not overran.is_empty() {
     warn("Already ordered, and now over approval: {locale.list(overran)}.")
   }
