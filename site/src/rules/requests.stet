@@ -137,6 +137,8 @@ pub fn number_for(id: Int) -> Text { "PR-{id.zero_pad(3)}" }
 
 pub fn Request.number(self) -> Text { number_for(@id) }
 
+pub fn Request.label(self) -> Text { "{@number()} {@details.title}" }
+
 pub fn Request.quotes(self) -> List<Quote> { [@chosen] + @other_quotes }
 
 pub fn Request.quote_count(self) -> Int { 1 + @other_quotes.size }

@@ -170,7 +170,7 @@ view BillFields(edit draft: Draft<Entered?>) {
 
 fn option_for(id: Int) -> combobox.Option {
   label = if store.current.requests.get(id) is some(request) {
-    "{request.number()} {request.details.title}"
+    request.label()
   } else {
     "A deleted request"
   }

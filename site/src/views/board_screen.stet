@@ -1,5 +1,4 @@
 // The board: what each budget has left, and a column of cards for each stage.
-import icons { Icon }
 import extra/sortable
 import ../rules/cards { Card }
 import ../rules/requests { Stage, board_stages }
@@ -8,9 +7,9 @@ import ../store
 import ./budget_bar { BudgetTile }
 import ./first_steps { FirstSteps }
 import ./request_card { RequestCard }
-import ./request_sheet
 import ./show
 import ./split_flag { NewestFlags }
+import ./stage_icon { StageIcon }
 
 live arranged = store.all_cards.sorted_by(card => store.current.place_of(card.id))
 
@@ -27,7 +26,7 @@ fn drop_card(move: sortable.Move<Int>) {
   was_moved = store.change_together([:take_step(move.id, :move(stage)), :arrange(ids)])
 
   // The sheet shows what's missing.
-  if not was_moved { request_sheet.open(move.id) }
+  if not was_moved { screens.open_sheet(move.id) }
 }
 
 pub view BoardScreen() {
@@ -82,15 +81,4 @@ view StageHeading(stage: Stage, cards: List<Card>) {
     <h2><StageIcon stage={stage}/>"{stage.label} " <small>"{cards.size}"</small></h2>
     <p>{show.home(cards.sum(card => card.cost))}</p>
   </header>
-}
-
-pub view StageIcon(stage: Stage) {
-  match stage {
-    :quoted => <Icon name={icons.file_text}/>
-    :approved => <Icon name={icons.stamp}/>
-    :ordered => <Icon name={icons.send}/>
-    :shipped => <Icon name={icons.ship}/>
-    :received => <Icon name={icons.tree_palm}/>
-    :withdrawn => <Icon name={icons.ban}/>
-  }
 }

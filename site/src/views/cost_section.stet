@@ -1,13 +1,11 @@
 // How a request's delivered cost is made up.
-import locale
 import ../rules/bills { Bill }
 import ../rules/cards { Card }
 import ../rules/costs
-import ../rules/invoices { Invoice }
-import ../rules/money { Currency, Foreign, Money }
+import ../rules/money { Money }
 import ../store
+import ./cost_bar { CostBar }
 import ./payment { PartLine, PaymentLines }
-import ./request_card { CostBar }
 import ./show
 
 pub view CostSection(card: Card) {
@@ -25,20 +23,20 @@ pub view CostSection(card: Card) {
         <CostLine
           name="Freight, as the supplier estimates it"
           amount={card.estimate}
-          note={at_board_rate(quote.freight, quote.currency)}
+          note={show.at_board_rate(quote.freight, quote.currency)}
         />
       } else if card.estimate > 0 {
         <CostLine
           name="What's left of the freight estimate"
           amount={card.estimate}
-          note="{at_board_rate(quote.freight, quote.currency)}, less its freight bills"
+          note="{show.at_board_rate(quote.freight, quote.currency)}, less its freight bills"
         />
       }
       for id, bill in board.bills if bill.covers(card.id) key id {
         <CostLine
           name={bill.name}
           amount={bill.share_of(card.id, board.rates)}
-          note="Share of {terms(bill.amount, bill.invoice())}"
+          note="Share of {show.terms(bill.amount, bill.invoice())}"
         />
         if not bill.payments.is_empty() { <ShareLines bill={bill} request={card.id}/> }
       }
@@ -81,14 +79,14 @@ view InvoiceLines(card: Card) {
   <CostLine
     name="Goods from {quote.supplier}"
     amount={card.goods}
-    note={terms(quote.price, invoice)}
+    note={show.terms(quote.price, invoice)}
   />
   if request.is_freight_invoiced {
     <CostLine
       class="same-invoice"
       name="Freight, on the supplier's invoice"
       amount={invoice.cost(store.current.rates) - card.goods}
-      note={terms(quote.freight, invoice)}
+      note={show.terms(quote.freight, invoice)}
     />
   }
   if request.stage.is_placed {
@@ -116,20 +114,6 @@ view ShareLines(bill: Bill, request: Int) {
       amount={bill.share_in(invoice.due(store.current.rates), request)}
     />
   }
-}
-
-// `amount` is the whole invoice, or one item on it.
-pub fn terms(amount: Foreign, invoice: Invoice) -> Text {
-  last_day = invoice.payments.map(payment => payment.day).max()
-    else return at_board_rate(amount, invoice.currency)
-  price = show.foreign(amount, invoice.currency)
-  if invoice.is_paid() { "{price}, paid {locale.date(last_day)}" } else { "{price}, partly paid" }
-}
-
-fn at_board_rate(amount: Foreign, currency: Currency) -> Text {
-  price = show.foreign(amount, currency)
-  rate = store.current.rates.foreign.get(currency) else return price
-  "{price} at {show.rate(rate)}"
 }
 
 view BudgetNote(card: Card) {

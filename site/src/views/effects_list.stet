@@ -21,7 +21,7 @@ view EffectLine(effect: Effect) {
 
   <li>
     <div>
-      <span class="subject">"{card.request.number()} {card.request.details.title}"</span>
+      <span class="subject">{card.request.label()}</span>
       <small>
         if card.cost == effect.cost_before {
           {show.home(card.cost)}

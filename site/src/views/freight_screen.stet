@@ -7,9 +7,8 @@ import ../rules/bills { Basis, Bill, Quantity, share_out }
 import ../rules/money { Money }
 import ../store
 import ./bill_form { BillForm }
-import ./cost_section { terms }
 import ./payment { PaymentLines }
-import ./request_card { RequestLink }
+import ./request_link { RequestLink }
 import ./show
 
 data ShareRow { key id: Int, title: Text, measure: Quantity, share: Money, owed: Money }
@@ -57,7 +56,9 @@ view BillCard(id: Int, bill: Bill) {
     <header>
       <hgroup>
         <h3>{bill.name}</h3>
-        <p>"{bill.kind.label} · {locale.date(bill.day)} · {terms(bill.amount, bill.invoice())}"</p>
+        <p>
+          "{bill.kind.label} · {locale.date(bill.day)} · {show.terms(bill.amount, bill.invoice())}"
+        </p>
       </hgroup>
       <strong>{show.home(total)}</strong>
     </header>

@@ -1,26 +1,10 @@
 // The payments to a supplier or on a bill: showing them, recording one, and taking one back.
-import ../rules/board { Change }
-import ../rules/invoices { Invoice, Payment }
+import ../rules/invoices { Invoice }
 import ../rules/money { Money }
 import ../store
+import ./payee { Payee }
 import ./payment_form { PaymentForm }
 import ./show
-
-pub type Payee = supplier(request: Int) | bill(id: Int)
-
-pub fn Payee.paying(self, payment: Payment) -> Change {
-  match self {
-    :supplier(id) => :take_step(id, :pay(payment))
-    :bill(id) => :pay_bill(id, payment)
-  }
-}
-
-fn Payee.taking_back(self, at: Int) -> Change {
-  match self {
-    :supplier(id) => :take_step(id, :take_back_payment(at))
-    :bill(id) => :take_back_bill_payment(id, at)
-  }
-}
 
 // A line for each payment, and one for what's still owed.
 pub view PaymentLines(payee: Payee, name: Str, invoice: Invoice) {

@@ -7,7 +7,7 @@ import ../rules/trials { try_change }
 import ../store
 import ./effects_list { EffectsList }
 import ./forms { Field, FormButtons, FormDialog }
-import ./payment { Payee }
+import ./payee { Payee }
 import ./show
 
 // A percentage is only a way to fill in the part.

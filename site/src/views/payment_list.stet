@@ -7,8 +7,8 @@ import extra/data_table { DataTable }
 import ../rules/money { Money }
 import ../rules/outgoings { Outgoing, outgoings_of }
 import ../store
-import ./register { download_csv }
-import ./request_card { RequestLink }
+import ./csv_file { download_csv }
+import ./request_link { RequestLink }
 import ./show
 
 // Two payments may be just alike, so a row is told apart by its position.

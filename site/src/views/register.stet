@@ -1,6 +1,4 @@
 // Every request in one table, to search, sort and download.
-import browser
-import csv
 import fields
 import icons { Icon }
 import extra/data_table { DataTable }
@@ -9,7 +7,8 @@ import ../rules/costs { Standing }
 import ../rules/money { Money }
 import ../rules/requests { Stage }
 import ../store
-import ./request_card { RequestLink }
+import ./csv_file { download_csv }
+import ./request_link { RequestLink }
 import ./show
 
 data Row {
@@ -64,15 +63,6 @@ fn cells_of(row: Row) -> List<Text> {
     store.current.rates.home,
   ]
   words + [row.goods, row.freight, row.cost, row.paid].map(amount => "{amount}")
-}
-
-pub fn download_csv(name: Str, headings: [Text], rows: [List<Text>]) {
-  var writer = csv.Writer.for_people(',')
-  writer.write_row(headings)
-  for row in rows { writer.write_row(row) }
-
-  // Excel reads the file as UTF-8 only if it starts with a byte-order mark.
-  Files.download(File(["\u{feff}" + writer.take_text()], "{name}-{store.today()}.csv"))
 }
 
 pub view Register() {

@@ -1,14 +1,15 @@
 // A request as it's shown on the board.
 import icons { Icon }
 import ../rules/cards { Card }
+import ../screens
 import ../store
-import ./request_sheet
+import ./cost_bar { CostBar }
 import ./show
 
 pub view RequestCard(card: Card) {
   <article class="request" class.troubled={card.is_overrun() or card.was_returned()}>
     <h3>
-      <button class="plain" on.click={request_sheet.open(card.id)}>
+      <button class="plain" on.click={screens.open_sheet(card.id)}>
         {card.request.details.title}
       </button>
     </h3>
@@ -25,33 +26,6 @@ pub view RequestCard(card: Card) {
     }
     <Progress card={card}/>
   </article>
-}
-
-pub view RequestLink(id: Int) {
-  request = store.current.requests.get(id) else return
-
-  <button class="link" on.click={request_sheet.open(id)}>
-    "{request.number()} {request.details.title}"
-  </button>
-}
-
-// The goods and the freight side by side, with a mark at the approved cost.
-pub view CostBar(card: Card) {
-  whole = max(card.cost, card.request.approved_cost)
-  billed = card.shipping() - card.estimate
-
-  <div class="bar" aria-hidden="true">
-    <span class="goods" style.width="{show.percent_of(card.goods, whole)}%"></span>
-    if billed > 0 {
-      <span class="freight" style.width="{show.percent_of(billed, whole)}%"></span>
-    }
-    if card.estimate > 0 {
-      <span class="freight estimated" style.width="{show.percent_of(card.estimate, whole)}%"></span>
-    }
-    if card.request.stage != :quoted {
-      <span class="limit" style.left="{show.percent_of(card.request.approved_cost, whole)}%"></span>
-    }
-  </div>
 }
 
 fn freight_note(card: Card) -> Text {
@@ -84,7 +58,7 @@ view Progress(card: Card) {
       if card.is_ready_to_approve() {
         <span class="success"><Icon name={icons.check}/>"Ready to approve"</span>
       } else {
-        <span><Icon name={icons.signature}/>"Needs {still_needed(card)}"</span>
+        <span><Icon name={icons.signature}/>"Needs {show.still_needed(card)}"</span>
       }
     } else if request.stage == :approved {
       <span><Icon name={icons.stamp}/>"Up to {show.home(request.approved_cost)}"</span>
@@ -94,15 +68,4 @@ view Progress(card: Card) {
       <span><Icon name={icons.banknote}/>"{show.home(card.cost - card.paid)} to pay"</span>
     }
   </p>
-}
-
-pub fn still_needed(card: Card) -> Text {
-  var needs = List<Text>()
-  if card.missing_quotes() > 0 {
-    needs.push(card.missing_quotes().with_noun("quote", "quotes"))
-  }
-
-  signatures = card.missing_signers().size
-  if signatures > 0 { needs.push(signatures.with_noun("signature", "signatures")) }
-  needs.join(", ")
 }

@@ -2,9 +2,9 @@
 import editing { Draft }
 import ../rules/costs
 import ../rules/requests { Details, Quote, Request }
+import ../screens
 import ../store
 import ./forms { CurrencyField, Field, FormButtons, FormDialog, NameField }
-import ./request_sheet
 import ./show
 
 data NewRequest { details: Details, quote: Quote }
@@ -20,7 +20,7 @@ pub view NewRequestForm(on.close) {
     if not store.change(:add_request(entered.details, entered.quote)) { return }
 
     on.close()
-    if store.all_cards.last() is some(card) { request_sheet.open(card.id) }
+    if store.all_cards.last() is some(card) { screens.open_sheet(card.id) }
   }
 
   <FormDialog title="New request" on.close={on.close()}>

@@ -5,31 +5,27 @@ import widgets/dialog
 import widgets/menus
 import ../rules/cards { Card }
 import ../rules/requests { Stage, board_stages }
+import ../screens
 import ../store
 import ./approval_section { ApprovalSection }
-import ./board_screen { StageIcon }
 import ./cost_section { CostSection }
 import ./history_section { HistorySection }
 import ./quotes_section { QuotesSection }
-import ./request_card { still_needed }
 import ./request_forms { DetailsForm }
 import ./show
 import ./split_flag { SplitFlag }
+import ./stage_icon { StageIcon }
 import ./withdrawal { WithdrawalForm, WithdrawalNotice }
 
-var open_id: Int? = none
-
-pub fn open(id: Int) { @open_id = id }
-
 pub view OpenRequest(on.press: KeyEvent) {
-  card = store.all_cards.first_where(card => card.id == @open_id) else return
+  card = store.all_cards.first_where(card => card.id == screens.sheet_id) else return
 
   <dialog.Sheet
     side={:right}
     class="request-sheet"
     key={card.id}
     aria-label={card.request.details.title}
-    on.close={@open_id = none}
+    on.close={screens.close_sheet()}
     on.keydown={on.press(event)}
   >
     <SheetHeading card={card}/>
@@ -50,7 +46,7 @@ pub view OpenRequest(on.press: KeyEvent) {
 }
 
 fn delete(id: Int) {
-  if store.change(:remove_request(id)) { @open_id = none }
+  if store.change(:remove_request(id)) { screens.close_sheet() }
 }
 
 view SheetHeading(card: Card) {
@@ -85,7 +81,7 @@ view SheetHeading(card: Card) {
         <menus.MenuItem class="danger" on.click={delete(card.id)}>"Delete request"</menus.MenuItem>
       }
     </menus.Menu>
-    <button class="ghost icon" aria-label="Close" autofocus on.click={@open_id = none}>
+    <button class="ghost icon" aria-label="Close" autofocus on.click={screens.close_sheet()}>
       <Icon name={icons.x}/>
     </button>
   </header>
@@ -152,7 +148,7 @@ fn situation(card: Card) -> Text {
       if card.is_ready_to_approve() {
         "{returned}It has the quotes and signatures that it needs."
       } else {
-        "{returned}It still needs {still_needed(card)}."
+        "{returned}It still needs {show.still_needed(card)}."
       }
     }
     :approved => "Approved up to {show.home(approved_cost)}. It will be returned if the cost rises by more than {show.home(approved_cost - card.cost)}."

@@ -1,6 +1,7 @@
-// How amounts are written on the page.
+// How amounts, and what a request needs, are written on the page.
 import locale
-import ../rules/invoices { Payment }
+import ../rules/cards { Card }
+import ../rules/invoices { Invoice, Payment }
 import ../rules/money { Currency, Foreign, Money, Ratio }
 import ../rules/policy { Route }
 import ../store
@@ -36,6 +37,20 @@ pub fn payment(paid: Payment, currency: Currency) -> Text {
   if paid.reference.is_blank() { part } else { "{part} ({paid.reference})" }
 }
 
+// `amount` is the whole invoice, or one item on it.
+pub fn terms(amount: Foreign, invoice: Invoice) -> Text {
+  last_day =
+    invoice.payments.map(paid => paid.day).max() else return at_board_rate(amount, invoice.currency)
+  price = foreign(amount, invoice.currency)
+  if invoice.is_paid() { "{price}, paid {locale.date(last_day)}" } else { "{price}, partly paid" }
+}
+
+pub fn at_board_rate(amount: Foreign, currency: Currency) -> Text {
+  price = foreign(amount, currency)
+  ratio = store.current.rates.foreign.get(currency) else return price
+  "{price} at {rate(ratio)}"
+}
+
 // How much of a bar's length a part takes.
 pub fn percent_of(part: Money, whole: Money) -> F64 {
   if whole <= 0 { 0.0 } else { 100.0 * F64(part) / F64(whole) }
@@ -46,6 +61,20 @@ pub fn rate(ratio: Ratio) -> Text { locale.number(ratio, max_decimals: 6) }
 pub fn needs(route: Route) -> Text {
   quotes = route.quotes.with_noun("quote", "quotes")
   if route.signers.is_empty() { quotes } else { "{quotes}, signed by {locale.list(route.signers)}" }
+}
+
+pub fn still_needed(card: Card) -> Text {
+  var missing = List<Text>()
+  if card.missing_quotes() > 0 {
+    missing.push(card.missing_quotes().with_noun("quote", "quotes"))
+  }
+
+  signatures = card.missing_signers().size
+  if signatures > 0 {
+    missing.push(signatures.with_noun("signature", "signatures"))
+  }
+
+  missing.join(", ")
 }
 
 pub fn change(amount: Money) -> Text {

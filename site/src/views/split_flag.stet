@@ -6,7 +6,7 @@ import ../rules/requests { Explanation, Name }
 import ../rules/splits { Split }
 import ../store
 import ./forms { Field, FormButtons, FormDialog }
-import ./request_card { RequestLink }
+import ./request_link { RequestLink }
 import ./show
 
 const flags_shown = 3

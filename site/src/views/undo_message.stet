@@ -34,7 +34,7 @@ fn subjects(was: Board, now: Board) -> List<Text> {
   changed = changed_ids(was.requests, now.requests)
   for id in if changed.is_empty() { moved_cards(was, now) } else { changed } {
     request = now.requests.get(id) else was.requests[id]
-    names.push("{request.number()} {request.details.title}")
+    names.push(request.label())
   }
 
   if was.card_order != now.card_order { names.push("the order of the cards") }
