@@ -10,10 +10,11 @@ import ./bills { Bill }
 import ./costs { Bills }
 import ./invoices { Invoice, Payment }
 import ./money { Amount, Currency, Money, Rate, Rates }
+import ./names { Name }
 import ./offers
 import ./policy { Band, Days, Margin, Policy, starting_policy }
 import ./refusals { Refusal }
-import ./requests { Details, Name, Quote, Request }
+import ./requests { Details, Quote, Request }
 import ./steps { Facts, Step }
 
 pub const highest_number = 999_999_999

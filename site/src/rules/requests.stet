@@ -1,9 +1,12 @@
 // A request to buy something, with its quotes, its signatures and its history.
+part requests_on_record
+part requests_upgrade
+
 import json { Json }
 import time
-import unicode
 import ./invoices { Invoice, Payment, WholePayment }
 import ./money { Amount, Currency, ForeignAmount, Money }
+import ./names { Name, Reason, is_same_name, is_same_spelling }
 
 pub table Stage | label: Str  | is_placed: Bool {
   quoted        | "Quoted"    | false
@@ -19,12 +22,6 @@ pub fn Stage.is_decided(self) -> Bool { @is_placed or self == :withdrawn }
 
 // The stages that a request can be moved through, each of which has a column.
 pub const board_stages: List<Stage> = [:quoted, :approved, :ordered, :shipped, :received]
-
-pub type Name = Text where not it.is_blank(), "This can't be blank."
-
-// A reason that's all invisible characters is as blank as one that's all spaces.
-pub type Reason = Text
-  where not it.is_blank() and not as_it_reads(it).is_empty(), "This can't be blank."
 
 // `freight` is the supplier's estimate, in the same currency as the price.
 pub data Quote is Json {
@@ -88,50 +85,6 @@ pub data Request {
   comparison: Comparison? = none,
   history: List<Entry> = [],
 }
-
-pub Request is Json {
-  version = 2
-
-  // A payment settled the whole price. The entry that recorded it is converted on its own, so a
-  // backup whose payment isn't the one in its history is still refused.
-  fn upgrade(take old: RequestV1) -> Request {
-    (part, currency) = (old.chosen.price, old.chosen.currency)
-    var history = copy old.history
-    if history.find_last_where(entry => entry.event is :paid(_) | :payment_taken_back) is some(at)
-        and history[at].event is :paid(sum)
-        and Amount.of(sum) is some(amount) {
-      history[at].event = :part_paid(Payment { day: history[at].day, part, amount }, currency)
-    }
-
-    Request {
-      id: old.id,
-      details: old.details,
-      chosen: old.chosen,
-      other_quotes: old.other_quotes,
-      stage: old.stage,
-      signatures: old.signatures,
-      approved_cost: old.approved_cost,
-      payments: invoices.settling(part, old.payment),
-      expects_freight_bill: old.expects_freight_bill,
-      history,
-    }
-  }
-}
-
-data RequestV1 {
-  id: Int,
-  details: Details,
-  chosen: Quote,
-  other_quotes: List<Quote> = [],
-  stage: Stage = :quoted,
-  signatures: List<Signature> = [],
-  approved_cost: Money = 0,
-  payment: WholePayment? = none,
-  expects_freight_bill: Bool = true,
-  history: List<Entry> = [],
-}
-
-pub RequestV1 is Json
 
 pub fn number_for(id: Int) -> Text { "PR-{id.zero_pad(3)}" }
 
@@ -200,10 +153,6 @@ pub spec fn Request.lacks_spelling(self, supplier: Str) -> Bool {
     and every quote in @other_quotes { not is_same_spelling(supplier, quote.supplier) }
 }
 
-fn is_same_spelling(one: Str, other: Str) -> Bool {
-  unicode.name_key(one) == unicode.name_key(other)
-}
-
 fn Request.has_different_signers(self) -> Bool {
   every i in 0..@signatures.size {
     every j in 0..i { @signatures[i].signer != @signatures[j].signer }
@@ -215,66 +164,6 @@ fn Request.approval_on_record(self) -> Money? {
   @history.filter_map(entry => if entry.event is :approved(up_to) { up_to } else { none }).last()
 }
 
-pub spec fn Request.is_invoice_on_record(self) -> Bool {
-  are_on_record(@payments, @is_freight_invoiced, @invoice_events())
-}
-
-fn Request.invoice_events(self) -> List<Event> {
-  @history.filter_map(entry => if entry.event.is_about_invoice() { entry.event } else { none })
-}
-
-fn Event.is_about_invoice(self) -> Bool {
-  self is :part_paid(_, _) | :part_taken_back(_, _) | :freight_marked(_)
-}
-
-// The mark is the last one that's recorded. Each payment that was made either stands or was taken
-// back, and there are no others.
-fn are_on_record(payments: [Payment], is_marked: Bool, events: [Event]) -> Bool {
-  marks = events.filter_map(event => if event is :freight_marked(mark) { mark } else { none })
-  made = events.filter_map(event => if event is :part_paid(paid, _) { paid } else { none })
-  taken_back =
-    events.filter_map(event => if event is :part_taken_back(paid, _) { paid } else { none })
-  (marks.last() else false) == is_marked and are_accounted_for(payments, made, taken_back)
-}
-
-fn are_accounted_for(standing: [Payment], made: [Payment], taken_back: [Payment]) -> Bool {
-  claim result == every payment: Payment { is_accounted_for(payment, standing, made, taken_back) }
-
-  standing.all(payment => is_accounted_for(payment, standing, made, taken_back))
-    and made.all(payment => is_accounted_for(payment, standing, made, taken_back))
-    and taken_back.all(payment => is_accounted_for(payment, standing, made, taken_back))
-}
-
-// A payment that's made or taken back stays on record, if the history gets its event.
-pub proof fn payment_is_recorded(was: Request, now: Request) {
-  spec event = now.history[now.history.size - 1].event
-
-  require now.history.size > 0
-  require was.is_invoice_on_record()
-  require now.invoice_events() == was.invoice_events() + [event]
-  require now.is_freight_invoiced == was.is_freight_invoiced
-  require match event {
-    :part_paid(payment, _) => now.payments == was.payments + [payment]
-    :part_taken_back(payment, _) => any at in 0..was.payments.size {
-      was.payments[at] == payment and now.payments == was.payments.without(at)
-    }
-    else => false
-  }
-
-  claim now.is_invoice_on_record()
-}
-
-// Two payments may be just alike, so they're counted.
-fn is_accounted_for(
-  payment: Payment,
-  standing: [Payment],
-  made: [Payment],
-  taken_back: [Payment],
-) -> Bool {
-  made.count(it => it == payment)
-    == standing.count(it => it == payment) + taken_back.count(it => it == payment)
-}
-
 // People sign for one thing, from one supplier and one budget. Retyping a name changes none of
 // them.
 pub spec fn Request.is_same_purchase(self, other: Request) -> Bool {
@@ -283,7 +172,9 @@ pub spec fn Request.is_same_purchase(self, other: Request) -> Bool {
     and @details.budget == other.details.budget
 }
 
-spec fn reads_the_same(one: Str, other: Str) -> Bool { one == other or is_same_name(one, other) }
+spec fn reads_the_same(one: Str, other: Str) -> Bool {
+  one == other or is_same_name(one, other)
+}
 
 // Any change to the title, the kind of goods or the date raised has gone in the history.
 pub spec fn Request.records_edits_since(self, was: Request) -> Bool {
@@ -323,40 +214,4 @@ pub fn Request.note(edit self, day: time.Date, event: Event) {
     == if event is :withdrawn(given) { some(given) } else { (old self).withdrawal() }
 
   @history.push(Entry { day, event })
-}
-
-pub fn is_same_name(one: Str, other: Str) -> Bool { name_key(one) == name_key(other) }
-
-// Case, spaces and invisible characters don't make a second supplier, or a second kind of goods.
-// Nor does an apostrophe, as for the glottal stop in Vava'u.
-pub fn name_key(name: Str) -> Text { without_apostrophes(as_it_reads(unicode.name_key(name))) }
-
-fn without_apostrophes(name: Str) -> Text {
-  var kept = ""
-  for letter in name.chars {
-    if not is_apostrophe(letter) { kept.push_char(letter) }
-  }
-
-  kept
-}
-
-// The apostrophe, and the marks that are typed for one. README.md lists them.
-fn is_apostrophe(letter: Char) -> Bool {
-  match letter {
-    '\'' | '‘' | '’' | '\u{201b}' | '\u{ff07}' => true           // Single quotation marks.
-    '`' | '\u{b4}' | '\u{2ca}' | '\u{2cb}' | '\u{ff40}' => true  // Accents on their own.
-    '\u{2032}' | '\u{2035}' | '\u{2b9}' | '\u{2c8}' => true      // Primes, and the stress mark.
-    '\u{2bb}'..='\u{2bf}' | '\u{a78b}' | '\u{a78c}' => true      // Letters such as the ʻokina.
-    else => false
-  }
-}
-
-fn as_it_reads(name: Str) -> Text {
-  var kept = ""
-  for letter in name.chars {
-    if letter.is_space() or unicode.is_default_ignorable(letter) { continue }
-    kept.push_char(letter)
-  }
-
-  kept
 }

@@ -2,8 +2,9 @@
 import time
 import ./cards { Card }
 import ./money { Money }
+import ./names { name_key }
 import ./policy { Policy }
-import ./requests { Request, name_key }
+import ./requests { Request }
 
 pub type Likeness = category | supplier
 

@@ -3,11 +3,10 @@ import time
 import ./approval
 import ./invoices { Payment }
 import ./money { Money }
+import ./names { Reason, is_same_name }
 import ./policy { Policy }
 import ./refusals { Refusal }
-import ./requests {
-  Details, Explanation, Quote, Reason, Request, Signature, Stage, Waiver, Withdrawal, is_same_name,
-}
+import ./requests { Details, Explanation, Quote, Request, Signature, Stage, Waiver, Withdrawal }
 
 pub type Step =
   | describe(Details)
@@ -193,8 +192,9 @@ fn revise_quote(edit request: Request, supplier: Str, quote: Quote, today: time.
 
   // An earlier version may have taken two quotes from one firm, and either can still be corrected.
   is_taken = quote.supplier != supplier
-    and request.quotes()
-      .any(other => other.supplier != supplier and is_same_name(other.supplier, quote.supplier))
+    and request.quotes().any(
+      other => other.supplier != supplier and is_same_name(other.supplier, quote.supplier)
+    )
   if is_taken { fail Refusal.supplier_has_quoted }
   if request.chosen.supplier == supplier {
     if not is_same_name(supplier, quote.supplier) { clear_signatures(edit request, today) }

@@ -4,7 +4,7 @@ import icons { Icon }
 import locale
 import ../rules/approval
 import ../rules/cards { Card }
-import ../rules/requests { Name }
+import ../rules/names { Name }
 import ../store
 import ./forms { Field, FormButtons, FormDialog }
 import ./show

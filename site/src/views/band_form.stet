@@ -1,8 +1,8 @@
 // Adding, changing or removing one band of the approval table.
 import editing { Draft }
 import ../rules/money { Amount }
+import ../rules/names { Name }
 import ../rules/policy { Band, QuoteCount }
-import ../rules/requests { Name }
 import ../rules/trials { try_change }
 import ../store
 import ./effects_list { EffectsList }

@@ -8,7 +8,8 @@ import ../rules/bills { Basis, Bill, Kind, Line, Lines, Measure, Quantity }
 import ../rules/board { Board, Change }
 import ../rules/costs
 import ../rules/money { Currency, ForeignAmount }
-import ../rules/requests { Name, Request }
+import ../rules/names { Name }
+import ../rules/requests { Request }
 import ../rules/trials { try_change }
 import ../store
 import ./effects_list { EffectsList }

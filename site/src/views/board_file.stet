@@ -9,7 +9,7 @@ import widgets/toasts
 import ../numbers { Restore }
 import ../rules/board { Board }
 import ../rules/money { Currency }
-import ../rules/requests { Name }
+import ../rules/names { Name }
 import ../screens
 import ../store
 import ./forms { Field, FormDialog }

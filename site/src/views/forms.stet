@@ -5,7 +5,7 @@ import text_search
 import widgets/combobox
 import widgets/dialog
 import ../rules/money { Currency }
-import ../rules/requests { Name }
+import ../rules/names { Name }
 import ../store
 
 // A click outside does nothing, so that a slip of the mouse can't lose a half-filled form.

@@ -2,7 +2,8 @@
 import editing { Draft }
 import icons { Icon }
 import ../rules/board { Change }
-import ../rules/requests { Explanation, Name }
+import ../rules/names { Name }
+import ../rules/requests { Explanation }
 import ../rules/splits { Split }
 import ../store
 import ./forms { Field, FormButtons, FormDialog }

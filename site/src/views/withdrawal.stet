@@ -2,7 +2,8 @@
 import editing { Draft }
 import icons { Icon }
 import ../rules/cards { Card }
-import ../rules/requests { Reason, Withdrawal }
+import ../rules/names { Reason }
+import ../rules/requests { Withdrawal }
 import ../rules/trials { try_change }
 import ../store
 import ./forms { Field, FormButtons, FormDialog }
