@@ -192,9 +192,8 @@ fn revise_quote(edit request: Request, supplier: Str, quote: Quote, today: time.
 
   // An earlier version may have taken two quotes from one firm, and either can still be corrected.
   is_taken = quote.supplier != supplier
-    and request.quotes().any(
-      other => other.supplier != supplier and is_same_name(other.supplier, quote.supplier)
-    )
+    and request.quotes()
+      .any(other => other.supplier != supplier and is_same_name(other.supplier, quote.supplier))
   if is_taken { fail Refusal.supplier_has_quoted }
   if request.chosen.supplier == supplier {
     if not is_same_name(supplier, quote.supplier) { clear_signatures(edit request, today) }
@@ -262,8 +261,12 @@ fn move(edit request: Request, to: Stage, facts: Facts) {
     request.note(facts.today, :placed(facts.cost, copy request.approved_cost))
     if to != :ordered { request.note(facts.today, :moved(to)) }
   } else {
-    // Canceling an order clears its mark, so a payment stops that too.
-    if not to.is_placed { set_mark(edit request, false, facts.today) }
+    if not to.is_placed {
+      // Only an order can have a payment or a mark.
+      request.invoice().check_is_unlocked()
+      set_mark(edit request, false, facts.today)
+    }
+
     if to == :quoted { request.approved_cost = 0 }
     request.expects_freight_bill = true
     request.note(facts.today, :moved(to))
@@ -324,16 +327,17 @@ fn take_back_payment(edit request: Request, at: Int, today: time.Date) {
 
 fn mark_freight(edit request: Request, is_invoiced: Bool, today: time.Date) {
   if not request.may_invoice_freight() { fail Refusal.no_freight_to_mark }
+  request.invoice().check_is_unlocked()
   set_mark(edit request, is_invoiced, today)
 }
 
-// It's refused while any payment stands, even if the mark wouldn't change.
+// The mark changes what the invoice asks for, so nothing may have been paid on that.
 fn set_mark(edit request: Request, is_invoiced: Bool, today: time.Date) {
-  claim if succeeds and (old request).is_sound() {
+  proved require request.payments.is_empty()
+  claim if (old request).is_sound() {
     request.is_sound() or (is_invoiced and not request.may_invoice_freight())
   }
 
-  request.invoice().check_is_unlocked()
   if request.is_freight_invoiced == is_invoiced { return }
   request.is_freight_invoiced = is_invoiced
   request.note(today, :freight_marked(is_invoiced))
@@ -347,12 +351,13 @@ fn expect_freight_bill(edit request: Request, is_expected: Bool) {
   request.expects_freight_bill = is_expected
 }
 
-// This cancels an order, so its mark goes. A payment stops it, since a cost of 0 would hand the
-// budget back money that has left the bank.
 fn withdraw(edit request: Request, reason: Reason, facts: Facts) {
   claim if succeeds and (old request).is_sound() { request.is_sound() }
 
   if request.stage == :received { fail Refusal.already_received }
+
+  // A cost of 0 would hand the budget back money that has left the bank.
+  request.invoice().check_is_unlocked()
   set_mark(edit request, false, facts.today)
   withdrawal = Withdrawal { reason, stage: request.stage, cost: facts.cost }
   request.note(facts.today, :withdrawn(withdrawal))
