@@ -54,7 +54,6 @@ pub type Board {
 
   // A board holds nothing that the page would refuse, even if it came from a backup.
   claim every _, request in @requests { request.is_sound() }
-  claim every _, request in @requests { request.has_sound_comparison() }
   claim every _, bill in @bills { bill.is_sound() }
   claim not @ministry.is_blank() and @policy.has_names() and not @rates.foreign.has(@rates.home)
 
@@ -217,7 +216,7 @@ pub fn Board.take_step(edit self, id: Int, step: Step, today: time.Date) {
   if request.stage == :withdrawn { @check_is_on_no_bill(id) }
   check_fits(request, @budgets, @rates)
   approval.review(edit request, @cost_of(request), @policy, today)
-  offers.follow_stage(edit request, @requests[id], @rates, today)
+  offers.record_comparison(edit request, @requests[id], @rates, today)
   prove request.signatures.is_empty() or request.is_same_purchase(@requests[id])
   prove fits(request, @budgets, @rates) and request.is_sound()
   proof costs.placing_raises_no_cost(@requests[id], request, @bills, @rates)

@@ -47,14 +47,16 @@ fn cheapest_first(quotes: [Quote], amounts: [Money]) -> List<Offer> {
     .sorted_by(offer => (offer.cost, offer.quote.supplier[..]))
 }
 
-// Records the comparison as a request is ordered or withdrawn, and drops it if it's sent back.
-pub fn follow_stage(edit request: Request, was: Request, rates: Rates, today: time.Date) {
-  proved require was.has_sound_comparison() and request.comparison == was.comparison
+// Records the comparison as a request is ordered or withdrawn. The step that sends it back drops it.
+pub fn record_comparison(edit request: Request, was: Request, rates: Rates, today: time.Date) {
+  proved require was.is_sound() and request.is_sound()
   proved require if request.stage.is_decided() {
-    request.chosen == was.chosen and request.other_quotes == was.other_quotes
+    request.chosen == was.chosen
+      and request.other_quotes == was.other_quotes
+      and request.comparison == was.comparison
   }
 
-  claim request.has_sound_comparison()
+  claim request.is_sound()
   claim if request.stage.is_decided() and was.stage.is_decided() {
     request.comparison == was.comparison
   }
@@ -63,9 +65,7 @@ pub fn follow_stage(edit request: Request, was: Request, rates: Rates, today: ti
     ranks_alike(was, rates, request, rates)
   }
 
-  if not request.stage.is_decided() {
-    request.comparison = none
-  } else if not was.stage.is_decided() {
+  if request.stage.is_decided() and not was.stage.is_decided() {
     request.comparison = Comparison { day: today, amounts: amounts_at(request, rates) }
   }
 }

@@ -124,9 +124,10 @@ pub fn Request.is_sound(self) -> Bool {
     })
     and are_on_record(@payments, @is_freight_invoiced, @invoice_events())
     and (@stage == :withdrawn) == (@withdrawal() is not none)
+    and @has_sound_comparison()
 }
 
-pub fn Request.has_sound_comparison(self) -> Bool {
+fn Request.has_sound_comparison(self) -> Bool {
   kept = @comparison else return true
   @stage.is_decided() and kept.amounts.size == @quote_count() and kept.amounts.all(it => it >= 0)
 }

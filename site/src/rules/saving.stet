@@ -37,7 +37,7 @@ pub Board is StandIn {
       take saved
     is_sound = last_request >= 0
       and requests.all((id, request) => request.id == id and 1 <= id <= last_request)
-      and requests.all((_, request) => request.is_sound() and request.has_sound_comparison())
+      and requests.all((_, request) => request.is_sound())
       and bills.all((_, bill) => bill.is_sound() and not lists_withdrawn(bill, requests))
       and not ministry.is_blank()
       and policy.has_names()

@@ -30,7 +30,9 @@ pub data Facts { cost: Money, policy: Policy, today: time.Date } where cost >= 0
 
 pub fn take_step(edit request: Request, step: Step, facts: Facts) {
   spec was = old request
-  claim request.id == was.id and request.comparison == was.comparison
+  claim request.id == was.id
+  claim request.comparison == was.comparison
+    or (request.comparison is none and not request.stage.is_decided())
   claim if succeeds and was.is_sound() { request.is_sound() }
 
   // Only an approved request becomes an order, and nothing that sets its cost changes on the way.
@@ -262,9 +264,10 @@ fn move(edit request: Request, to: Stage, facts: Facts) {
     if to != :ordered { request.note(facts.today, :moved(to)) }
   } else {
     if not to.is_placed {
-      // Only an order can have a payment or a mark.
+      // Only an order can have a payment or a mark, and its quotes follow the rates again.
       request.invoice().check_is_unlocked()
       set_mark(edit request, false, facts.today)
+      request.comparison = none
     }
 
     if to == :quoted { request.approved_cost = 0 }
