@@ -253,7 +253,7 @@ pub fn Board.save_bill(edit self, id: Int, bill: Bill, today: time.Date) {
 
   @check_may_save(id, bill)
   @bills[id] = bill.replacing(@bills.get(id))
-  review_all(edit @requests, @bills, @rates, @policy, today)
+  review_all(edit @requests, @bills, @rates, @policy, :on(today))
 }
 
 // Saves the bill with the values that it's given, in place of those that it had.
@@ -263,7 +263,7 @@ pub fn Board.revalue_bill(edit self, id: Int, bill: Bill, today: time.Date) {
 
   @check_may_save(id, bill)
   @bills[id] = bill
-  review_all(edit @requests, @bills, @rates, @policy, today)
+  review_all(edit @requests, @bills, @rates, @policy, :on(today))
 }
 
 fn Board.check_may_save(self, id: Int, bill: Bill) {
@@ -282,7 +282,7 @@ pub fn Board.pay_bill(edit self, id: Int, payment: Payment, today: time.Date) {
   edit bill = @bills.get(id) else fail Refusal.gone
   bill.invoice().check_takes(payment, today)
   bill.payments.push(payment)
-  review_all(edit @requests, @bills, @rates, @policy, today)
+  review_all(edit @requests, @bills, @rates, @policy, :on(today))
 }
 
 pub fn Board.take_back_bill_payment(edit self, id: Int, at: Int, today: time.Date) {
@@ -292,7 +292,7 @@ pub fn Board.take_back_bill_payment(edit self, id: Int, at: Int, today: time.Dat
   edit bill = @bills.get(id) else fail Refusal.gone
   if not 0 <= at < bill.payments.size { fail Refusal.gone }
   _ = bill.payments.remove(at)
-  review_all(edit @requests, @bills, @rates, @policy, today)
+  review_all(edit @requests, @bills, @rates, @policy, :on(today))
 }
 
 // Removing a bill can raise a received order's cost, since its estimate then counts again.
@@ -303,7 +303,7 @@ pub fn Board.remove_bill(edit self, id: Int, today: time.Date) {
 
   if @bills.get(id) is some(saved) { saved.invoice().check_is_unlocked() }
   @bills.retain((other, _) => other != id)
-  review_all(edit @requests, @bills, @rates, @policy, today)
+  review_all(edit @requests, @bills, @rates, @policy, :on(today))
 }
 
 // The rates change together, so that a request isn't returned because of only some of them.
@@ -333,7 +333,7 @@ pub fn Board.set_rates(edit self, changed: Map<Currency, Rate>, today: time.Date
     if currency != @rates.home { @rates.foreign[currency] = rate }
   }
 
-  review_all(edit @requests, @bills, @rates, @policy, today)
+  review_all(edit @requests, @bills, @rates, @policy, :on(today))
 }
 
 pub fn Board.set_policy(edit self, policy: Policy, today: time.Date) {
@@ -341,7 +341,7 @@ pub fn Board.set_policy(edit self, policy: Policy, today: time.Date) {
   claim @policy == policy
 
   @policy = policy
-  review_all(edit @requests, @bills, @rates, @policy, today)
+  review_all(edit @requests, @bills, @rates, @policy, :on(today))
 }
 
 // Adds the budget if there's none with this id.
@@ -442,12 +442,16 @@ spec fn is_reviewed(was: Request, now: Request) -> Bool {
       and now.history.starts_with(was.history))
 }
 
+// The date that a return is given in the request's history.
+type ReturnDate = on(time.Date) | of_last_entry
+
+// Returns just the approved requests that their approval no longer covers.
 fn review_all(
   edit requests: Map<Int, Request>,
   bills: Bills,
   rates: Rates,
   policy: Policy,
-  today: time.Date,
+  dated: ReturnDate,
 ) {
   claim every id: Int { requests.has(id) == (old requests).has(id) }
   claim every id, request in requests {
@@ -472,6 +476,11 @@ fn review_all(
 
   for _, edit request in requests {
     if request.stage != :approved { continue }
-    approval.review(edit request, costs.delivered(request, bills, rates), policy, today)
+    day = match dated {
+      :on(today) => today
+      :of_last_entry => request.history.last()?.day else request.details.raised
+    }
+
+    approval.review(edit request, costs.delivered(request, bills, rates), policy, day)
   }
 }

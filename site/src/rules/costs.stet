@@ -65,17 +65,6 @@ spec fn awaits_freight_bill(request: Request, bills: Bills) -> Bool {
     and every _, bill in bills { bill.kind != :freight or not bill.lists(request.id) }
 }
 
-// What it would cost if it were received now, which is never more than it costs today.
-pub fn once_received(request: Request, bills: Bills, rates: Rates) -> Money {
-  claim if request.stage != :withdrawn and delivered(request, bills, rates) returns cost {
-    result <= cost
-  }
-
-  request.invoice().cost(rates)
-    + unbilled_estimate(request, bills, rates)
-    + billed(request.id, bills, rates)
-}
-
 // What a quote would cost delivered, going by its supplier's own estimate.
 pub fn quoted(quote: Quote, rates: Rates) -> Money {
   rates.convert(quote.price, quote.currency) + rates.convert(quote.freight, quote.currency)

@@ -50,12 +50,13 @@ pub Board is StandIn {
         continue
       }
 
-      // Earlier versions costed every request as a received one is now.
-      cost = costs.once_received(request, bills, rates)
+      cost = cost_in_earlier_versions(request, bills, rates)
       if not approval.may_be_ordered(request, cost, policy) { return none }
     }
 
-    reviewed = with_outgrown_returned(requests, bills, rates, policy)
+    // A saved board has to read the same in every tab and on every day, so this takes no date.
+    var reviewed = requests
+    review_all(edit reviewed, bills, rates, policy, :of_last_entry)
     orders = Set.of(reviewed.keys().filter(id => reviewed[id].stage.is_placed))
     Board {
       ministry,
@@ -71,52 +72,19 @@ pub Board is StandIn {
   }
 }
 
-// A saved board has to read the same in every tab and on every day, so a return takes the date of
-// the last entry in the request's history.
-fn with_outgrown_returned(
-  take requests: Map<Int, Request>,
-  bills: Bills,
-  rates: Rates,
-  policy: Policy,
-) -> Map<Int, Request> {
-  claim every id: Int { result.has(id) == requests.has(id) }
-  claim every id, now in result { requests.get(id) is some(was) and is_reviewed(was, now) }
-
-  claim every id, now in result {
-    if requests[id].is_sound() { now.is_sound() }
+// This serves only old boards. They were approved when any freight bill replaced the whole
+// estimate, as one now does only once the goods are received.
+fn cost_in_earlier_versions(request: Request, bills: Bills, rates: Rates) -> Money {
+  claim if request.stage != :withdrawn and costs.delivered(request, bills, rates) returns cost {
+    result <= cost
   }
 
-  // It returns just those that their approval doesn't cover.
-  claim every id, was in requests {
-    if result[id].stage != was.stage {
-      not approval.may_be_ordered(was, costs.delivered(was, bills, rates), policy)
-    }
-  }
-
-  claim every _, now in result {
-    if now.stage == :approved {
-      approval.may_be_ordered(now, costs.delivered(now, bills, rates), policy)
-    }
-  }
-
-  for _, edit request in requests {
-    if request.stage != :approved { continue }
-    day = request.history.last()?.day else request.details.raised
-    approval.review(edit request, costs.delivered(request, bills, rates), policy, day)
-  }
-
-  requests
+  costs.delivered(Request { ..request, stage: :received }, bills, rates)
 }
 
 // The checks never cost the purchaser her work: any board that the page can hold passes them.
 pub proof fn every_board_is_accepted(board: Board) {
   claim if Board.from_stand_in(board.stand_in()) returns found { found == board }
-
-  prove if with_outgrown_returned(
-    board.requests, board.bills, board.rates, board.policy,
-  ) returns reviewed {
-    reviewed == board.requests
-  }
 
   if Board.from_stand_in(board.stand_in()) returns some(found) {
     prove found.requests == board.requests
