@@ -4,7 +4,7 @@ part cards_lemmas
 import ./approval
 import ./bills { charges_add_up }
 import ./board { Board }
-import ./costs { Standing }
+import ./costs { Breakdown, Standing }
 import ./money { Money }
 import ./policy { Route }
 import ./requests { Request }
@@ -22,26 +22,27 @@ pub data Card {
 } where standing != :withdrawn or cost == 0
 
 pub fn card_for(request: Request, board: Board) -> Card {
+  spec parts = costs.breakdown(request, board.bills, board.rates)
   claim result.request == request and result.id == request.id
-  claim result.goods == costs.goods(request, board.rates)
+  claim result.goods == parts.goods
   claim result.cost == costs.delivered(request, board.bills, board.rates)
-  claim result.estimate == costs.estimate(request, board.bills, board.rates)
+  claim result.estimate == parts.estimate
   claim result.paid == costs.paid(request, board.bills)
   claim result.standing == costs.standing(request, board.bills)
 
   // The route goes by the delivered cost, and not by the price of the goods.
   claim result.route == board.policy.route(result.cost)
 
-  cost = board.cost_of(request)
+  Breakdown { goods, estimate, delivered } = costs.breakdown(request, board.bills, board.rates)
   Card {
     id: request.id,
     request,
-    goods: costs.goods(request, board.rates),
-    cost,
+    goods,
+    cost: delivered,
     paid: costs.paid(request, board.bills),
-    estimate: costs.estimate(request, board.bills, board.rates),
+    estimate,
     standing: costs.standing(request, board.bills),
-    route: board.policy.route(cost),
+    route: board.policy.route(delivered),
   }
 }
 

@@ -1,11 +1,31 @@
 // What a request costs once it's delivered, and which part of a budget it counts in.
-import ./bills { Bill }
+import ./bills { Bill, Measure, Quantity }
 import ./money { Money, Rates }
 import ./requests { Quote, Request }
 
 pub type Bills = Map<Int, Bill>
 
 pub type Standing = reserved | committed | spent | withdrawn
+
+// `estimate` is what's left of the supplier's estimate of the freight.
+pub data Breakdown { goods: Money, estimate: Money, delivered: Money }
+
+// A withdrawn request costs nothing. That's decided here, so the parts needn't look for one.
+pub fn breakdown(request: Request, bills: Bills, rates: Rates) -> Breakdown {
+  claim if request.stage == :withdrawn {
+    result == Breakdown { goods: 0, estimate: 0, delivered: 0 }
+  } else {
+    result.goods == goods(request, rates) and result.estimate == estimate(request, bills, rates)
+  }
+
+  if request.stage == :withdrawn { return Breakdown { goods: 0, estimate: 0, delivered: 0 } }
+  left = estimate(request, bills, rates)
+  Breakdown {
+    goods: goods(request, rates),
+    estimate: left,
+    delivered: request.invoice().cost(rates) + left + billed(request.id, bills, rates),
+  }
+}
 
 pub fn delivered(request: Request, bills: Bills, rates: Rates) -> Money {
   claim result.units
@@ -22,8 +42,7 @@ pub fn delivered(request: Request, bills: Bills, rates: Rates) -> Money {
     result.units >= invoice_cents(request, rates) + estimate_cents(request, rates)
   }
 
-  if request.stage == :withdrawn { return 0 }
-  request.invoice().cost(rates) + estimate(request, bills, rates) + billed(request.id, bills, rates)
+  breakdown(request, bills, rates).delivered
 }
 
 // The supplier's invoice, and the part of the freight that no bill has charged. Until the goods are
@@ -71,19 +90,17 @@ pub fn quoted(quote: Quote, rates: Rates) -> Money {
 }
 
 // The goods' own value. An invoice that has the freight too is divided as price to freight.
-pub fn goods(request: Request, rates: Rates) -> Money {
+fn goods(request: Request, rates: Rates) -> Money {
   spec cents = invoice_cents(request, rates)
   spec whole = request.chosen.price.units + request.chosen.freight.units
-  claim if request.stage == :withdrawn { result == 0 } else { 0 <= result.units <= cents }
-  claim request.stage == :withdrawn
-    or if request.is_freight_invoiced and request.chosen.freight > 0 {
-      // It's the nearest cent, and half a cent rounds up.
-      -whole < 2 * (result.units * whole - cents * request.chosen.price.units) <= whole
-    } else {
-      result.units == cents
-    }
+  claim 0 <= result.units <= cents
+  claim if request.is_freight_invoiced and request.chosen.freight > 0 {
+    // It's the nearest cent, and half a cent rounds up.
+    -whole < 2 * (result.units * whole - cents * request.chosen.price.units) <= whole
+  } else {
+    result.units == cents
+  }
 
-  if request.stage == :withdrawn { return 0 }
   invoice = request.invoice()
   cost = invoice.cost(rates)
   if invoice.amount == request.chosen.price { return cost }
@@ -91,10 +108,20 @@ pub fn goods(request: Request, rates: Rates) -> Money {
     else panic("the price is a part of the invoice")
 }
 
+// A request's measure on a bill that's shared by value is its goods, whatever bills it's already
+// on. Donated goods have no price, and a measure can't be 0, so they count as the least there is.
+pub fn value_on_bill(request: Request, rates: Rates) -> Measure {
+  value = Quantity.from_decimal(breakdown(request, Bills(), rates).goods, :half_up)
+    else panic("a measure has room for any amount of money")
+  max(value, 0.001)
+}
+
 // What's left of the supplier's estimate. Freight bills use it up, since more of them may come.
 // Once the goods are received, any freight bill replaces all of it.
 pub fn estimate(request: Request, bills: Bills, rates: Rates) -> Money {
-  if request.is_freight_invoiced or request.stage == :withdrawn { return 0 }
+  proved require request.stage != :withdrawn
+
+  if request.is_freight_invoiced { return 0 }
   if request.stage == :received { return unbilled_estimate(request, bills, rates) }
   whole = rates.convert(request.chosen.freight, request.chosen.currency)
   max(whole - billed_freight(request.id, bills, rates), 0)

@@ -71,3 +71,9 @@ test "the largest price and freight make one invoice, at the largest rate" {
   expect delivered(marked, Bills(), nzd_at(1000)) == 19_999_999_998_000
   expect goods(marked, nzd_at(1000)) == 9_999_999_999_000
 }
+
+test "a request's value on a bill is its goods to the cent, or the least measure if that's 0" {
+  expect value_on_bill(pump, nzd_at(1.23457)) == 1234.57
+  expect value_on_bill(Request { ..pump, chosen: nzd_quote("Kiwi", 0) }, nzd_at(2)) == 0.001
+  expect value_on_bill(Request { ..pump, stage: :withdrawn }, nzd_at(2)) == 0.001
+}

@@ -55,6 +55,8 @@ pub fn unpaid_in(currency: Currency, board: Board) -> Foreign {
 
 // In the quote's currency. The part that bills have used up is counted with those bills.
 fn estimate_left(request: Request, board: Board) -> Foreign {
+  proved require request.stage != :withdrawn
+
   quote = request.chosen
   if costs.is_unbilled(request, board.bills) { return quote.freight }
   if costs.estimate(request, board.bills, board.rates) == 0 { return 0 }

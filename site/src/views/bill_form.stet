@@ -4,12 +4,11 @@ import text_search
 import time
 import widgets/combobox
 import widgets/toasts
-import ../rules/bills { Basis, Bill, Kind, Line, Lines, Measure, Quantity }
+import ../rules/bills { Basis, Bill, Kind, Line, Lines, Measure }
 import ../rules/board { Board, Change }
 import ../rules/costs
 import ../rules/money { Currency, ForeignAmount }
 import ../rules/names { Name }
-import ../rules/requests { Request }
 import ../rules/trials { try_change }
 import ../store
 import ./effects_list { EffectsList }
@@ -49,7 +48,7 @@ fn Entered.bill(self, board: Board) -> Bill? {
   for line in @lines {
     measure = match @basis {
       :weight | :volume => try line.measure
-      :value => value_of(try board.requests.get(line.request), board)
+      :value => costs.value_on_bill(try board.requests.get(line.request), board.rates)
       :equal => 1
     }
 
@@ -65,11 +64,6 @@ fn Entered.bill(self, board: Board) -> Bill? {
     basis: @basis,
     lines: try Lines.of(lines),
   }
-}
-
-// Donated goods have no price, and a measure can't be 0, so they count as the least there is.
-fn value_of(request: Request, board: Board) -> Measure {
-  Quantity.units(max(costs.goods(request, board.rates).units * 10, 1))
 }
 
 // `id` is none for a new bill.

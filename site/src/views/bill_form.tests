@@ -1,5 +1,6 @@
 import test_tabs { BrowserTab, css, open_tab, wait }
 import ../rules/fixtures { clinic, details, nzd_bill, nzd_quote, payment, today }
+import ../rules/requests { Quote }
 import ./helpers {
   enter_bill, enter_request, has_toast, open_board, pay, put_on_bill, take_toasts, titles,
 }
@@ -237,7 +238,7 @@ fn pump_among_bills() -> Board {
     _ = board.add_request(details(title), nzd_quote("Kiwi", 100))
   }
 
-  in_paanga = requests.Quote { ..nzd_quote("Local", 100), currency: "TOP" }
+  in_paanga = Quote { ..nzd_quote("Local", 100), currency: "TOP" }
   for quote in [nzd_quote("Dear", 300), nzd_quote("Alike", 100, freight: 9), in_paanga] {
     board.take_step(1, :add_quote(quote), today)
   }
