@@ -62,6 +62,9 @@ pub BillV1 is Json
 
 pub data Share { request: Int, amount: Money }
 
+// A request's share of a whole bill, and the part of that which is still owed.
+pub data Portion { share: Money, owed: Money }
+
 pub fn Bill.invoice(self) -> Invoice {
   Invoice { amount: @amount, currency: @currency, payments: @payments }
 }
@@ -110,6 +113,24 @@ pub fn Bill.share_of(self, request: Int, rates: Rates) -> Money {
   claim result >= 0 and (@lists(request) or result == 0)
 
   @paid_share(request) + @share_in(@invoice().due(rates), request)
+}
+
+// Each line's `share_of`, in order. Calling that for each would share the whole bill out again for
+// every line, which is slow on a long one.
+pub fn Bill.portions(self, rates: Rates) -> List<Portion> {
+  claim result.size == @lines.size
+  claim every i, line in @lines {
+    if @is_sound() and @share_of(line.request, rates) returns share {
+      result[i].share == share
+        and result[i].owed.units == @cents_in(@invoice().due(rates), line.request)
+    }
+  }
+
+  paid = @payments.map(payment => share_out(payment.amount, @lines))
+  owed = share_out(@invoice().due(rates), @lines)
+  List.filled_by(@lines.size, i => {
+    Portion { share: paid.sum(shares => shares[i].amount) + owed[i].amount, owed: owed[i].amount }
+  })
 }
 
 pub fn Bill.paid_share(self, request: Int) -> Money {

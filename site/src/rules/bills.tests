@@ -49,4 +49,6 @@ test "each payment is shared out on its own, and so is what's owed" {
   bill.payments = [payment(0.50, 1), payment(0.50, 1)]
   expect [1, 2, 3].map(id => bill.share_of(id, nzd_at(2))) == [1.02, 0.99, 0.99]
   expect [1, 2, 3].map(id => bill.paid_share(id)) == [0.68, 0.66, 0.66]
+  expect bill.portions(nzd_at(2)).map(it => (it.share, it.owed))
+    == [(1.02, 0.34), (0.99, 0.33), (0.99, 0.33)]
 }

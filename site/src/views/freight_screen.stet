@@ -3,7 +3,7 @@ import fields
 import icons { Icon }
 import locale
 import extra/data_table
-import ../rules/bills { Basis, Bill, Quantity, share_out }
+import ../rules/bills { Basis, Bill, Line, Portion, Quantity }
 import ../rules/money { Money }
 import ../store
 import ./bill_form { BillForm }
@@ -90,16 +90,15 @@ view BillCard(id: Int, bill: Bill) {
 }
 
 fn share_rows(bill: Bill) -> List<ShareRow> {
-  paid = bill.payments.map(payment => share_out(payment.amount, bill.lines))
-  owed = share_out(bill.invoice().due(store.current.rates), bill.lines)
+  portions = bill.portions(store.current.rates)
   List.filled_by(bill.lines.size, i => {
-    id = bill.lines[i].request
+    (Line { request, measure }, Portion { share, owed }) = (bill.lines[i], portions[i])
     ShareRow {
-      id,
-      title: store.current.requests[id].details.title,
-      measure: bill.lines[i].measure,
-      share: paid.sum(shares => shares[i].amount) + owed[i].amount,
-      owed: owed[i].amount,
+      id: request,
+      title: store.current.requests[request].details.title,
+      measure,
+      share,
+      owed,
     }
   })
 }
