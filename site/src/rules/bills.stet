@@ -126,11 +126,24 @@ pub fn Bill.portions(self, rates: Rates) -> List<Portion> {
     }
   }
 
-  paid = @payments.map(payment => share_out(payment.amount, @lines))
-  owed = share_out(@invoice().due(rates), @lines)
+  paid = @payments.map(payment => @shares_in(payment.amount))
+  owed = @shares_in(@invoice().due(rates))
   List.filled_by(@lines.size, i => {
-    Portion { share: paid.sum(shares => shares[i].amount) + owed[i].amount, owed: owed[i].amount }
+    Portion { share: paid.sum(shares => shares[i]) + owed[i], owed: owed[i] }
   })
+}
+
+// Each line's `share_in`, in order.
+fn Bill.shares_in(self, total: Money) -> List<Money> {
+  require total >= 0
+  claim result.size == @lines.size
+  claim every i, line in @lines {
+    if @is_sound() and @share_in(total, line.request) returns share { result[i] == share }
+  }
+
+  shares = share_out(total, @lines)
+  proof each_request_has_one_share(shares)
+  shares.map(share => share.amount)
 }
 
 pub fn Bill.paid_share(self, request: Int) -> Money {

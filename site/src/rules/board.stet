@@ -33,7 +33,7 @@ pub type Board {
   pub readonly bills: Bills = Map(),
   pub readonly card_order: List<Int> = [],  // A request that isn't listed comes last.
   last_request: Int = 0,
-  orders: Set<Int> = Set(),  // The requests that have been ordered, and not canceled since.
+  orders: Set<Int> = Set(),  // The requests that have been ordered, and not sent back or withdrawn.
 }
   // Whatever changes, a request stays approved only while its approval covers its delivered cost.
   claim every _, request in @requests {
@@ -46,8 +46,8 @@ pub type Board {
   claim @last_request >= 0
   claim every id, request in @requests { request.id == id and 1 <= id <= @last_request }
 
-  // An order can't be deleted without being canceled. Unlike the claims on every method, this binds
-  // a plain function too.
+  // An order can't be deleted until it's sent back. Unlike the claims on every method, this binds a
+  // plain function too.
   claim every id: Int {
     @orders.has(id) == (@requests.get(id) is some(request) and request.stage.is_placed)
   }

@@ -47,7 +47,8 @@ fn cheapest_first(quotes: [Quote], amounts: [Money]) -> List<Offer> {
     .sorted_by(offer => (offer.cost, offer.quote.supplier[..]))
 }
 
-// Records the comparison as a request is ordered or withdrawn. The step that sends it back drops it.
+// Records the comparison as a request is ordered or withdrawn. The step that sends it back drops
+// it.
 pub fn record_comparison(edit request: Request, was: Request, rates: Rates, today: time.Date) {
   proved require was.is_sound() and request.is_sound()
   proved require if request.stage.is_decided() {

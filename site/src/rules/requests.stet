@@ -173,9 +173,7 @@ pub spec fn Request.is_same_purchase(self, other: Request) -> Bool {
     and @details.budget == other.details.budget
 }
 
-spec fn reads_the_same(one: Str, other: Str) -> Bool {
-  one == other or is_same_name(one, other)
-}
+spec fn reads_the_same(one: Str, other: Str) -> Bool { one == other or is_same_name(one, other) }
 
 // Any change to the title, the kind of goods or the date raised has gone in the history.
 pub spec fn Request.records_edits_since(self, was: Request) -> Bool {

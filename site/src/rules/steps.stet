@@ -134,7 +134,7 @@ pub spec fn pays_as_told(was: Request, now: Request, step: Step, today: time.Dat
   }
 }
 
-// The mark changes by its own step while nothing is paid, and goes when the order is canceled.
+// The mark changes by its own step while nothing is paid, and goes once it's no longer an order.
 pub spec fn marks_as_told(was: Request, now: Request, step: Step) -> Bool {
   if step is :mark_freight(is_invoiced) {
     was.payments.is_empty() and now.is_freight_invoiced == is_invoiced
