@@ -1,4 +1,5 @@
 import test_tabs { BrowserTab, css, open_tab, wait }
+import ./views/helpers { budgets_left, enter_bill, enter_request, next_step, pay, sign }
 
 with test_tabs
 
@@ -44,6 +45,43 @@ test "a card that isn't ordered yet shows the route that its delivered cost take
     "Major route",
     "Small purchase route",
   ]
+}
+
+test "README.md's purchase goes from quote to spent, with the figures that it gives" {
+  set_time_limit(2m)
+  tab = open_tab("/")
+  expect budgets_left(tab)[3] == "T$17,959.00 left"
+  enter_request(
+    tab,
+    "Water pump",
+    price: "2000",
+    freight: "500",
+    currency: "NZD",
+    supplier: "Tasman Pumps",
+    kind: "Pumps",
+  )
+  expect tab.texts(css(".preview")) == [
+    "T$3,525.00 delivered. That's the Small purchase route: 1 quote, signed by Head of Division.",
+  ]
+  tab.click("Add request")
+  expect tab.is_visible("Counted as reserved in Boats and vehicles, which has T$14,434.00 left.")
+  sign(tab, ["Head of Division"])
+  tab.click("Approve")
+  expect next_step(tab).starts_with("Approved up to T$3,701.25.")
+  tab.click("Place the order")
+  expect tab.texts(css(".stage-ordered .cost")).last() == "T$3,525.00 committed"
+  pay(tab, "the goods", [("Amount paid, in TOP", "2830")])
+  for label in ["Mark as shipped", "Close"] { tab.click(label) }
+  expect tab.texts(css(".stage-shipped .cost")).last() == "T$3,535.00 committed"
+
+  enter_bill(tab, "Voyage 45", "600", ["PR-011 Water pump"], currency: "NZD", basis: "Equally")
+  expect tab.texts(css(".covered .amount")) == ["T$846.00"]
+  expect tab.texts(css(".effects small")) == ["T$3,535.00 → T$3,676.00"]
+  tab.click("Save bill")
+  pay(tab, "Voyage 45", [])
+  for label in ["Board", "Water pump", "Mark as received", "Close"] { tab.click(label) }
+  expect tab.texts(css(".stage-received .cost")).last() == "T$3,676.00 spent"
+  expect budgets_left(tab)[3] == "T$14,283.00 left"
 }
 
 test "every screen fits a phone" {
