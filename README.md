@@ -103,17 +103,16 @@ These are proved:
 - A request stays approved only while its approval covers it. A new rate, bill or band returns just
   those that it no longer covers, and moves no other card to another stage.
 - A signature is for an amount, and lapses while the cost is above it. Nobody signs or approves for
-  more than the cost plus the margin, as they stand at the time, and the margin never reaches into
-  the next band.
+  more than the cost plus the margin, as they stand at the time.
 - An approved cost goes up only to an amount that everyone on its route had already signed for.
 - No cost is approved with fewer quotes than its route asks for, unless the same change records a
   waiver that isn't blank, with the numbers of quotes held and required.
 - No signature carries over to another title, supplier or budget. A request's title, quotes and
   budget change only while it's quoted.
 
-Who may sign is only tested, as is the starting margin of 5%. So is showing that an order is over
-approval, and that it can still be received, paid, and approved again with its signatures and any
-waiver.
+Who may sign is only tested, as is that the margin starts at 5% and never reaches into the next
+band. So is showing that an order is over approval, and that it can still be received, paid, and
+approved again with its signatures and any waiver.
 
 ### Payments
 
@@ -155,8 +154,9 @@ A bill is shared by weight, by volume, by the value of the goods, or equally. Th
 
 These are only tested:
 
-- An odd cent goes to the request that lost most by rounding.
-- In every other case, a bill that's saved shared by value takes today's values.
+- Odd cents go to the requests that lost most by rounding.
+- A bill takes today's values with that button, when it's saved with a request added or removed, and
+  when it's newly shared by value.
 - A new price or currency on a chosen quote, by editing it or choosing another, brings a warning for
   each bill that shares the request by value, even one that has a payment.
 
